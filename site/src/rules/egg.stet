@@ -1,0 +1,82 @@
+// An egg: a number, the primes that have been cracked off it, and the tests that it has failed.
+// Other modules can only change one through these methods, so its claims hold whatever they do.
+import ./primes { Number, Prime, is_prime, press_primes }
+
+pub spec fn product(pieces: [Prime]) -> Int {
+  last = pieces.last() else return 1
+  product(pieces[..pieces.size - 1]) * last.value
+}
+
+// `rest` is the part that's still in the shell.
+pub type Egg {
+  pub readonly number: Number,
+  pub readonly rest: Number,
+  pub readonly pieces: List<Prime> = [],
+  pub readonly failed: Set<Int> = Set(),
+}
+  // The pieces always multiply back to the original number.
+  claim product(@pieces) * @rest == @number
+  // What it remembers stays true, even after other primes have been cracked off.
+  claim every tried in @failed { tried >= 2 and @rest % tried != 0 }
+
+// What's left of an egg once its last piece is known to be prime.
+pub type Factors { pub readonly number: Number, pub readonly pieces: List<Prime> }
+  claim product(@pieces) == @number
+
+pub fn Egg.new(number: Number) -> Egg {
+  claim result.number == number and result.rest == number and result.failed.is_empty()
+
+  Egg { number, rest: number }
+}
+
+// Whether a press for this prime could tell the egg anything new.
+pub fn Egg.wants(self, prime: Prime) -> Bool {
+  claim if @failed.has(prime.value) { not result }
+  claim if prime.value * prime.value <= @rest and @rest % prime.value == 0 { result }
+
+  prime.value * prime.value <= @rest and not @failed.has(prime.value)
+}
+
+// The tests that stand between the egg and a bin, smallest first.
+pub fn Egg.needs(self) -> List<Prime> { press_primes.filter(prime => @wants(prime)) }
+
+pub fn Egg.is_proven(self) -> Bool { not press_primes.any(prime => @wants(prime)) }
+
+// One stroke of a press. Returns true if the prime was cracked off.
+pub fn Egg.test(edit self, prime: Prime) -> Bool {
+  // Every caller has to prove this, so no egg anywhere is given a test that it has failed.
+  proved require not @failed.has(prime.value)
+  proved require prime.value * prime.value <= @rest
+  claim result == (old @rest % prime.value == 0)
+  claim @number == old @number
+  claim @pieces == if result { old @pieces + [prime] } else { old @pieces }
+  claim every tried in old @failed { @failed.has(tried) }
+  claim every tried in @failed { (old @failed).has(tried) or tried == prime.value }
+  claim @failed.has(prime.value) == not result
+
+  if @rest % prime.value != 0 {
+    @failed.add(prime.value)
+    return false
+  }
+
+  spec whole = @rest
+  @rest /= prime.value
+  @pieces.push(prime)
+  proof division_is_unique(whole, @rest, prime.value, 0)
+  prove every tried in @failed { @rest % tried != 0 } by {
+    if @rest % tried == 0 { primes.divides_through(tried, @rest, whole) }
+  }
+
+  true
+}
+
+// All of the egg's primes, once its failed tests show that the rest is one of them. Nothing here
+// divides: the egg's memory is the whole proof.
+pub fn Egg.hatch(self) -> Factors? {
+  claim (result is not none) == @is_proven()
+  claim if result is some(factors) { factors.number == @number and is_prime(@rest) }
+
+  if not @is_proven() { return none }
+  proof primes.square_root_is_enough(@rest)
+  Factors { number: @number, pieces: @pieces + [Prime.known(@rest)] }
+}
