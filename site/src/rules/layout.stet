@@ -1,0 +1,147 @@
+// The plan of the mill: where its wheels stand, and which tracks join them. Every wheel is a
+// switch, which turns clockwise with eggs in its pockets, and most have a press at the hub.
+// Lengths are in eggs, and y runs down.
+import math { tau }
+import shading { Vec2, direction, saturate, vec2 }
+import ./primes { Prime }
+
+pub const pocket_count = 8
+pub const pocket_radius: F32 = 1.36
+pub const wheel_radius: F32 = 1.92
+pub const most_wheels = 150
+pub const floor_reach = vec2(70, 50)
+
+// Wheels stand far enough apart for an egg to wait on the track between them.
+pub const least_spacing: F32 = 4.6
+
+pub type WheelId = Int
+pub const hopper: WheelId = 0
+
+// Pocket 0 is on the right, and the others follow it clockwise.
+pub type Pocket = Int where 0 <= it < pocket_count
+
+pub data Wheel { at: Vec2, press: Prime? = none }
+
+// Eggs only roll one way along a track.
+pub data Track { from: WheelId, to: WheelId }
+
+// A track leaves from the pocket `exit` and ends at the pocket `entry`. It holds one egg in each of
+// its slots.
+pub data Course { exit: Pocket, entry: Pocket, start: Vec2, end: Vec2, slots: Int }
+
+pub table Refusal | reason: Str {
+  too_close       | "That's too close to another wheel."
+  off_the_floor   | "That's beyond the edge of the floor."
+  too_many_wheels | "The mill has as many wheels as it can turn."
+  no_such_wheel   | "That wheel has gone."
+  same_wheel      | "A track has to lead to another wheel."
+  already_laid    | "That track is already there."
+  is_the_hopper   | "The hopper has to stay as it is."
+}
+
+pub type Layout {
+  pub readonly wheels: Map<WheelId, Wheel>,
+  pub readonly tracks: List<Track> = [],
+  next_id: WheelId = 1,
+}
+
+pub fn Layout.new(hopper_at: Vec2) -> Layout {
+  var wheels = Map<WheelId, Wheel>()
+  wheels[hopper] = Wheel { at: hopper_at }
+  Layout { wheels }
+}
+
+// ## Building
+
+pub fn Layout.add_wheel(edit self, at: Vec2, press: Prime?) -> WheelId {
+  if @wheels.size >= most_wheels { fail Refusal.too_many_wheels }
+  if @objection_to(at) is some(refusal) { fail refusal }
+  @wheels[@next_id] = Wheel { at, press }
+  @next_id += 1
+  @next_id - 1
+}
+
+pub fn Layout.move_wheel(edit self, id: WheelId, to: Vec2) {
+  if @objection_to(to, ignoring: id) is some(refusal) { fail refusal }
+  edit wheel = @wheels.get(id) else fail Refusal.no_such_wheel
+  wheel.at = to
+}
+
+pub fn Layout.fit_press(edit self, id: WheelId, press: Prime?) {
+  if id == hopper { fail Refusal.is_the_hopper }
+  edit wheel = @wheels.get(id) else fail Refusal.no_such_wheel
+  wheel.press = press
+}
+
+pub fn Layout.remove_wheel(edit self, id: WheelId) {
+  if id == hopper { fail Refusal.is_the_hopper }
+  @wheels.retain((other, _) => other != id)
+  @tracks.retain(track => track.from != id and track.to != id)
+}
+
+pub fn Layout.lay(edit self, track: Track) {
+  if not @wheels.has(track.from) or not @wheels.has(track.to) { fail Refusal.no_such_wheel }
+  if track.from == track.to { fail Refusal.same_wheel }
+  if @tracks.has(track) { fail Refusal.already_laid }
+  @tracks.push(track)
+}
+
+pub fn Layout.lift(edit self, track: Track) { @tracks.retain(other => other != track) }
+
+// Why a wheel can't stand here, or none if it can.
+pub fn Layout.objection_to(self, at: Vec2, ignoring: WheelId? = none) -> Refusal? {
+  if not (at.x.abs() <= floor_reach.x and at.y.abs() <= floor_reach.y) { return :off_the_floor }
+  if @wheels.any((id, wheel) => ignoring != id and (wheel.at - at).length() < least_spacing) {
+    return :too_close
+  }
+
+  none
+}
+
+// ## Measuring
+
+pub fn Layout.center(self, id: WheelId) -> Vec2 {
+  (@wheels.get(id) else panic("there's no such wheel")).at
+}
+
+pub fn Layout.press_at(self, id: WheelId) -> Prime? { (try @wheels.get(id)).press }
+
+pub fn Layout.has_press(self, prime: Prime) -> Bool {
+  @wheels.any((_, wheel) => wheel.press == prime)
+}
+
+pub fn Layout.course(self, track: Track) -> Course {
+  course_between(@center(track.from), @center(track.to))
+}
+
+// A track keeps to the left of the line between two hubs. So eggs peel off a wheel the way that it
+// turns, and a track that comes back runs beside this one.
+pub fn course_between(from: Vec2, to: Vec2) -> Course {
+  heading = ((to.y - from.y).atan2(to.x - from.x) / tau * F32(pocket_count)).round()
+  ahead = heading.to_int_clamped(-pocket_count, pocket_count)
+  (exit, entry) = (pocket(ahead - 1), pocket(ahead - 3))
+  (start, end) = (from + pocket_offset(F32(exit)), to + pocket_offset(F32(entry)))
+  steps = ((end - start).length() + 0.25).to_int_clamped(2, 1000)
+  Course { exit, entry, start, end, slots: steps - 1 }
+}
+
+pub fn pocket(turns: Int) -> Pocket { turns.floor_mod(pocket_count) }
+
+// From the hub to a pocket, or to a place between two of them.
+pub fn pocket_offset(pocket: F32) -> Vec2 {
+  direction(pocket / F32(pocket_count) * tau) * pocket_radius
+}
+
+pub fn Course.distance_to(self, at: Vec2) -> F32 {
+  span = @end - @start
+  (at - @start - span * saturate((at - @start).dot(span) / span.length_squared())).length()
+}
+
+pub fn Layout.wheel_under(self, at: Vec2) -> WheelId? {
+  @wheels.keys().first_where(id => (@center(id) - at).length() <= wheel_radius)
+}
+
+pub fn Layout.track_under(self, at: Vec2) -> Track? {
+  nearest = try @tracks.min_by(track => @course(track).distance_to(at))
+  if @course(nearest).distance_to(at) <= 0.7 { nearest } else { none }
+}
