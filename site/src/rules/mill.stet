@@ -1,0 +1,123 @@
+// The mill at work. It runs in beats, like a clock, and knows nothing of how it's drawn.
+import ./bins { Bins }
+import ./egg { Factors }
+import ./layout { Layout, WheelId }
+import ./primes { Number }
+import ./roller { Place, Roller, Stroke }
+import ./routes { Network }
+import ./traffic { Floor }
+
+// A press has no room once this many eggs are going round it, waiting for their turn.
+const longest_queue = 3
+
+pub type Mill {
+  pub readonly plan: Layout,
+  pub readonly network: Network,
+  pub readonly rollers: List<Roller> = [],
+  pub readonly bins: Bins,
+  pub readonly poured: Int = 0,
+  pub readonly hatched: Int = 0,
+  pub readonly beats: Int = 0,
+}
+  // No egg is lost, and none comes from nowhere.
+  claim @poured == @hatched + @rollers.size
+
+// An egg whose last piece has been proved prime, and the number of beats that it took.
+pub data Hatching { roller: Int, place: Place, factors: Factors, beats: Int }
+
+// What happened in one beat.
+pub data News { strokes: List<Stroke> = [], hatchings: List<Hatching> = [] }
+
+pub fn Mill.new(take plan: Layout) -> Mill {
+  Mill { network: Network.of(plan), plan, bins: Bins.new() }
+}
+
+// Returns false if there's no room under the hopper.
+pub fn Mill.pour(edit self, number: Number) -> Bool {
+  claim @poured == old @poured + (if result { 1 } else { 0 })
+  claim if result { @rollers.last()?.egg.number == number }
+
+  place = Floor.of(@rollers).room_under_hopper() else return false
+  var roller = Roller.new(@poured, number, @beats)
+  roller.advance_to(place)
+  @rollers.push(roller)
+  @poured += 1
+  true
+}
+
+pub fn Mill.beat(edit self) -> News {
+  claim @poured == old @poured
+  claim @hatched == old @hatched + result.hatchings.size
+
+  @beats += 1
+  hatchings = hatch_proven(edit @rollers, edit @bins, @beats)
+  @hatched += hatchings.size
+  strokes = strike_all(edit @rollers, edit @bins)
+  steer_all(edit @rollers, @network)
+  traffic.move_all(edit @rollers, @network.courses)
+  News { strokes, hatchings }
+}
+
+pub fn Mill.full_presses(self) -> Set<WheelId> { Queues.of(@rollers).full }
+
+// An egg hatches as soon as it's proven and off the anvil, and its last piece goes in a bin.
+fn hatch_proven(edit rollers: List<Roller>, edit bins: Bins, now: Int) -> List<Hatching> {
+  claim rollers.size + result.size == old rollers.size
+
+  var hatchings = List<Hatching>()
+  arrivals = replace(edit rollers, [])
+  for k, roller in take arrivals {
+    invariant rollers.size + hatchings.size == k
+
+    if roller.riding() is not none and roller.egg.hatch() is some(factors) {
+      if factors.pieces.last() is some(prime) { bins.add(prime) }
+      beats = now - roller.poured_at
+      hatchings.push(Hatching { roller: roller.id, place: roller.place, factors, beats })
+    } else {
+      rollers.push(roller)
+    }
+  }
+
+  hatchings
+}
+
+fn strike_all(edit rollers: [Roller], edit bins: Bins) -> List<Stroke> {
+  var strokes = List<Stroke>()
+  for edit roller in rollers {
+    stroke = roller.strike() else continue
+    if stroke.cracked { bins.add(stroke.prime) }
+    strokes.push(stroke)
+  }
+
+  strokes
+}
+
+// A switch chooses for each egg that has come onto its wheel, and thinks again about one that has
+// gone all the way round without getting onto its track.
+fn steer_all(edit rollers: [Roller], network: Network) {
+  var queues = Queues.of(rollers)
+  for edit roller in rollers {
+    wheel = roller.riding() else continue
+    has_lapped = roller.stalled % layout.pocket_count == 0
+    if roller.errand is none or (has_lapped and not roller.is_queued_at(wheel)) {
+      roller.steer(network.routes_from(wheel), queues.full)
+      queues.count(roller)
+    }
+  }
+}
+
+type Queues { lengths: Map<WheelId, Int> = Map(), full: Set<WheelId> = Set() }
+
+fn Queues.of(rollers: [Roller]) -> Queues {
+  var queues = Queues {}
+  for roller in rollers { queues.count(roller) }
+  queues
+}
+
+fn Queues.count(edit self, roller: Roller) {
+  wheel = roller.riding() else return
+  if not roller.is_queued_at(wheel) { return }
+  edit length = @lengths.get_or_insert(wheel, 0)
+  length += 1
+  if length >= longest_queue { @full.add(wheel) }
+}

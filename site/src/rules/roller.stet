@@ -1,0 +1,65 @@
+// An egg on its way through the mill: where it is, and where a switch has sent it.
+import ./egg { Egg }
+import ./layout { Pocket, Track, WheelId }
+import ./primes { Number, Prime }
+import ./routes { Route }
+import ./steering
+
+// A pocket, an anvil or a slot holds one egg.
+pub type Place =
+  | hopper
+  | pocket(wheel: WheelId, pocket: Pocket)
+  | anvil(wheel: WheelId)
+  | slot(track: Track, slot: Int)
+
+// `was` is its place a beat ago. `stalled` counts the beats since it last got anywhere, and going
+// round a wheel doesn't count as that.
+pub type Roller {
+  pub readonly id: Int,
+  pub readonly poured_at: Int,
+  pub readonly egg: Egg,
+  pub readonly errand: Route? = none,
+  pub place: Place = :hopper,
+  pub was: Place = :hopper,
+  pub stalled: Int = 0,
+}
+  // No egg is ever on its way to a test that it has already failed, or that it has no need of.
+  claim if @errand is some(route) { not @egg.failed.has(route.prime.value) }
+  claim if @errand is some(route) { @egg.wants(route.prime) }
+
+// What a press did to an egg. `rest` is what was left in the shell.
+pub data Stroke { roller: Int, wheel: WheelId, prime: Prime, cracked: Bool, rest: Number }
+
+pub fn Roller.new(id: Int, number: Number, poured_at: Int) -> Roller {
+  Roller { id, poured_at, egg: Egg.new(number) }
+}
+
+pub fn Roller.steer(edit self, routes: [Route], full: Set<WheelId>) {
+  claim @errand == steering.choose(@egg, routes, full)
+
+  @errand = steering.choose(@egg, routes, full)
+}
+
+pub fn Roller.drop_errand(edit self) { @errand = none }
+
+// Gives the egg the test that it came for, if it's on that press's anvil.
+pub fn Roller.strike(edit self) -> Stroke? {
+  route = try @errand
+  if @place != :anvil(route.wheel) { return none }
+  (wheel, prime) = (route.wheel, route.prime)
+  @errand = none
+  cracked = @egg.test(prime)
+  Stroke { roller: @id, wheel, prime, cracked, rest: @egg.rest }
+}
+
+pub fn Roller.advance_to(edit self, take place: Place) { (@place, @stalled) = (place, 0) }
+
+// The wheel whose pocket it's in.
+pub fn Roller.riding(self) -> WheelId? {
+  if @place is :pocket(wheel, _) { wheel } else { none }
+}
+
+// Whether it's in a pocket of this wheel, and waiting for the press at its hub.
+pub fn Roller.is_queued_at(self, wheel: WheelId) -> Bool {
+  @riding() == wheel and @errand?.wheel == wheel
+}

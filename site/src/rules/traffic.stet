@@ -1,0 +1,113 @@
+// How eggs move in one beat. Each goes at most one place onward, and only to a place that's free.
+import ./layout { Course, Pocket, Track, WheelId }
+import ./roller { Place, Roller }
+
+// A press takes eggs from the pockets on its left, and puts them back on its right.
+const intakes: [Pocket; 3] = [3, 4, 5]
+const outlets: [Pocket; 3] = [0, 7, 1]
+
+// A wheel always keeps a pocket free, so that the egg on its anvil can get off.
+const most_on_a_wheel = layout.pocket_count - 1
+
+// The hopper leaves room on its wheel for eggs that are passing through.
+const most_under_the_hopper = 4
+
+// The places that have an egg in them.
+pub type Floor { taken: Set<Place> }
+
+pub fn Floor.of(rollers: [Roller]) -> Floor {
+  Floor { taken: Set.of(rollers.map(roller => roller.place)) }
+}
+
+pub fn move_all(edit rollers: [Roller], courses: Map<Track, Course>) {
+  for edit roller in rollers { turn_with_wheel(edit roller) }
+
+  // An egg that takes a track or an anvil does so in place of turning with its wheel.
+  var floor = Floor.of(rollers)
+  for k in order_on_tracks(rollers, courses) { floor.roll_along(edit rollers[k], courses) }
+  for edit roller in rollers { floor.leave_by_track(edit roller, courses) }
+  for edit roller in rollers { floor.leave_anvil(edit roller) }
+  for edit roller in rollers { floor.mount_anvil(edit roller) }
+}
+
+// A free pocket that an egg can drop into from the hopper.
+pub fn Floor.room_under_hopper(self) -> Place? {
+  if @load_on(layout.hopper) >= most_under_the_hopper { return none }
+  @free_pocket(layout.hopper, [4, 3, 5, 2, 6, 1, 7, 0])
+}
+
+fn turn_with_wheel(edit roller: Roller) {
+  roller.was = roller.place
+  roller.stalled += 1
+  if roller.was is :pocket(wheel, pocket) {
+    roller.place = :pocket(wheel, layout.pocket(pocket + 1))
+  }
+}
+
+// Eggs at the front of a track move first, to make room for those behind. Where two tracks end at
+// one pocket, it goes to the egg that has waited longer.
+fn order_on_tracks(rollers: [Roller], courses: Map<Track, Course>) -> List<Int> {
+  var queue = List<(Int, Int, Int)>()
+  for k, roller in rollers {
+    :slot(track, slot) = roller.place else continue
+    queue.push((course_of(track, courses).slots - slot, -roller.stalled, k))
+  }
+
+  queue.sorted().map(((_, _, k)) => k)
+}
+
+fn Floor.roll_along(edit self, edit roller: Roller, courses: Map<Track, Course>) {
+  :slot(track, slot) = roller.was else return
+  course = course_of(track, courses)
+  if slot + 1 < course.slots {
+    _ = @move(edit roller, :slot(track, slot + 1))
+  } else if @load_on(track.to) < most_on_a_wheel {
+    // The next switch makes up its own mind.
+    if @move(edit roller, :pocket(track.to, course.entry)) { roller.drop_errand() }
+  }
+}
+
+fn Floor.leave_by_track(edit self, edit roller: Roller, courses: Map<Track, Course>) {
+  track = roller.errand?.first_track else return
+  if roller.was == :pocket(track.from, course_of(track, courses).exit) {
+    _ = @move(edit roller, :slot(track, 0))
+  }
+}
+
+fn Floor.leave_anvil(edit self, edit roller: Roller) {
+  :anvil(wheel) = roller.was else return
+  if roller.errand is none and @free_pocket(wheel, outlets) is some(outlet) {
+    _ = @move(edit roller, outlet)
+  }
+}
+
+fn Floor.mount_anvil(edit self, edit roller: Roller) {
+  :pocket(wheel, pocket) = roller.was else return
+  if roller.is_queued_at(wheel) and intakes.has(pocket) { _ = @move(edit roller, :anvil(wheel)) }
+}
+
+// Returns false, and leaves the egg where it is, if the place is taken.
+fn Floor.move(edit self, edit roller: Roller, place: Place) -> Bool {
+  if @taken.has(place) { return false }
+  @taken.swap_remove(roller.place)
+  @taken.add(place)
+  roller.advance_to(place)
+  true
+}
+
+fn Floor.free_pocket(self, wheel: WheelId, choices: [Pocket]) -> Place? {
+  choices.map(pocket => Place.pocket(wheel, pocket)).first_where(place => not @taken.has(place))
+}
+
+fn Floor.load_on(self, wheel: WheelId) -> Int {
+  var load = if @taken.has(:anvil(wheel)) { 1 } else { 0 }
+  for pocket in 0..layout.pocket_count {
+    if @taken.has(:pocket(wheel, pocket)) { load += 1 }
+  }
+
+  load
+}
+
+fn course_of(track: Track, courses: Map<Track, Course>) -> Course {
+  courses.get(track) else panic("an egg is using a track that isn't there")
+}
