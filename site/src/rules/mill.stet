@@ -1,8 +1,9 @@
 // The mill at work. It runs in beats, like a clock, and knows nothing of how it's drawn.
+import ./air
 import ./bins { Bins }
 import ./egg { Factors }
 import ./layout { Layout, WheelId }
-import ./primes { Number }
+import ./primes { Number, Prime }
 import ./roller { Place, Roller, Stroke }
 import ./routes { Network }
 import ./traffic { Floor }
@@ -37,9 +38,8 @@ pub fn Mill.pour(edit self, number: Number) -> Bool {
   claim @poured == old @poured + (if result { 1 } else { 0 })
   claim if result { @rollers.last()?.egg.number == number }
 
-  place = Floor.of(@rollers).room_under_hopper() else return false
-  var roller = Roller.new(@poured, number, @beats)
-  roller.advance_to(place)
+  var floor = Floor.of(@rollers), roller = Roller.new(@poured, number, @beats)
+  if not floor.drop_from_hopper(edit roller) { return false }
   @rollers.push(roller)
   @poured += 1
   true
@@ -54,8 +54,47 @@ pub fn Mill.beat(edit self) -> News {
   @hatched += hatchings.size
   strokes = strike_all(edit @rollers, edit @bins)
   steer_all(edit @rollers, @network)
+  air.lift_the_stuck(edit @rollers)
   traffic.move_all(edit @rollers, @network.courses)
+  air.bring_back(edit @rollers, @network)
   News { strokes, hatchings }
+}
+
+// Changes the layout while the mill runs. Any egg whose place has gone floats back to the hopper.
+pub fn Mill.rebuild(edit self, take plan: Layout) {
+  claim @rollers.size == old @rollers.size
+  claim every k in 0..@rollers.size { @rollers[k].egg == (old @rollers)[k].egg }
+
+  @network = Network.of(plan)
+  @plan = plan
+  for edit roller in @rollers { adjust(edit roller, @plan, @network) }
+}
+
+fn adjust(edit roller: Roller, plan: Layout, network: Network) {
+  // An egg that's under the hammer still gets its test, unless the press has been changed.
+  is_under_hammer = roller.errand is some(route)
+    and roller.place == :anvil(route.wheel)
+    and plan.press_at(route.wheel) == route.prime
+  if not is_under_hammer { roller.drop_errand() }
+  if not exists(roller.place, plan, network) { roller.advance_to(:returning) }
+  if not exists(roller.was, plan, network) { roller.was = roller.place }
+}
+
+fn exists(place: Place, plan: Layout, network: Network) -> Bool {
+  match place {
+    :pocket(wheel, _) => plan.wheels.has(wheel)
+    :anvil(wheel) => plan.press_at(wheel) is not none
+    :slot(track, slot) => network.courses.get(track) is some(course) and slot < course.slots
+    :hopper | :circling | :returning => true
+  }
+}
+
+// The primes that circling eggs are waiting for, smallest first. Each egg asks for the smallest
+// that it needs.
+pub fn Mill.wanted(self) -> List<Prime> {
+  circling = @rollers.filter(roller => roller.place == :circling)
+  asked = Set.of(circling.filter_map(roller => roller.egg.needs().first()))
+  primes.press_primes.filter(prime => asked.has(prime))
 }
 
 pub fn Mill.full_presses(self) -> Set<WheelId> { Queues.of(@rollers).full }

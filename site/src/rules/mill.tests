@@ -1,5 +1,7 @@
+import shading { vec2 }
 import ./bins { Bin }
-import ./helpers { loop_of, row_of }
+import ./helpers { loop_of, prime, row_of }
+import ./layout { Track }
 
 // Runs the mill, and gathers all of its news.
 fn run(edit mill: Mill, beats: Int) -> News {
@@ -60,4 +62,141 @@ fn output_of(presses: [Number]) -> Int {
 
 test "a second press for a busy prime shares its work" {
   expect output_of([2, 2]) * 2 > output_of([2, 3]) * 3
+}
+
+test "an egg that needs a missing press circles until one is built and joined up" {
+  var mill = Mill.new(row_of([2, 3]))
+  expect mill.pour(2 * 35)
+  _ = run(edit mill, 200)
+  expect mill.rollers.map(roller => roller.place) == [:circling]
+  expect mill.wanted() == [prime(5)] and binned(mill) == [2]
+
+  var plan = row_of([2, 3, 5])
+  plan.lift(Track { from: 2, to: 3 })
+  mill.rebuild(plan)
+  _ = run(edit mill, 50)
+  expect mill.rollers.map(roller => roller.place) == [:circling]
+
+  // It remembers that it failed 2 and 3, so it rolls straight past them.
+  mill.rebuild(row_of([2, 3, 5]))
+  expect run(edit mill, 100).strokes.map(stroke => stroke.prime) == [prime(5)]
+  expect binned(mill) == [2, 5, 7] and mill.wanted().is_empty()
+}
+
+test "an egg whose track is taken up floats back to the hopper" {
+  var mill = Mill.new(row_of([2]))
+  expect mill.pour(4)
+  while mill.rollers[0].place is not :slot(..) { _ = mill.beat() }
+  mill.rebuild(row_of([]))
+  expect mill.rollers[0].place == :returning
+}
+
+test "a small loop that's packed with eggs doesn't lock up" {
+  var mill = Mill.new(loop_of([2, 3, 5, 7]))
+  for k in 0..600 {
+    _ = mill.pour(2 + k * 37 % 119)
+    _ = mill.beat()
+  }
+
+  _ = run(edit mill, 1500)
+  expect mill.poured > 60 and mill.hatched == mill.poured
+}
+
+// ## Any mill, changed in any way while it runs
+
+type SmallId = Int where 0 <= it <= 7
+type SmallPrime = Int where 0 <= it <= 4
+
+type Step =
+  | pour(Number)
+  | flood(Number)
+  | wait(u8)
+  | lay(SmallId, SmallId)
+  | lift(SmallId, SmallId)
+  | remove(SmallId)
+  | fit(SmallId, SmallPrime?)
+  | move(SmallId, i8)
+
+fn changed(take plan: Layout, step: Step) -> Layout {
+  match step {
+    :lay(from, to) => plan.lay(Track { from, to })
+    :lift(from, to) => plan.lift(Track { from, to })
+    :remove(id) => plan.remove_wheel(id)
+    :fit(id, choice) => plan.fit_press(id, choice.map(k => primes.press_primes[k]))
+    :move(id, y) => plan.move_wheel(id, vec2(F32(id) * 6 - 60, F32(y) / 4))
+    else => {}
+  }
+
+  plan
+}
+
+// Watches from outside, with its own record of what was poured, tested and cracked.
+data Auditor {
+  numbers: List<Int> = [],
+  pieces: Map<Int, List<Int>> = Map(),
+  failures: Set<(Int, Int)> = Set(),
+}
+
+fn Auditor.pour(edit self, edit mill: Mill, number: Number) {
+  if mill.pour(number) { @numbers.push(number) }
+}
+
+fn Auditor.beat(edit self, edit mill: Mill) {
+  news = mill.beat()
+  for stroke in news.strokes {
+    expect mill.plan.press_at(stroke.wheel) == stroke.prime
+    expect not @failures.has((stroke.roller, stroke.prime.value))
+    if stroke.cracked {
+      @pieces.get_or_insert(stroke.roller, []).push(stroke.prime.value)
+    } else {
+      @failures.add((stroke.roller, stroke.prime.value))
+    }
+  }
+
+  for hatching in news.hatchings {
+    edit pieces = @pieces.get_or_insert(hatching.roller, [])
+    var rest = @numbers[hatching.roller]
+    for piece in pieces { rest /= piece }
+    pieces.push(rest)
+    expect hatching.factors.pieces.map(prime => Int(prime.value)) == pieces
+  }
+
+  on_floor = mill.rollers.filter(roller => not roller.is_aloft()).map(roller => roller.place)
+  expect Set.of(on_floor).size == on_floor.size
+  expect on_floor.all(place => exists(place, mill.plan, mill.network))
+  expect Bin.all.sum(bin => mill.bins.pile(bin).count) == @pieces.values().sum(list => list.size)
+}
+
+fn Auditor.follow(edit self, edit mill: Mill, step: Step) {
+  match step {
+    :pour(number) => @pour(edit mill, number)
+    :flood(number) => for k in 0..20 {
+      @pour(edit mill, 2 + (number + k) % 160)
+      @beat(edit mill)
+    }
+    :wait(beats) => for _ in 0..beats % 32 { @beat(edit mill) }
+    else => mill.rebuild(changed(mill.plan, step) catch _ { return })
+  }
+}
+
+test "eggs never collide, repeat a failed test or lose a piece" (steps: List<Step>) {
+  set_time_limit(120s)
+  var mill = Mill.new(loop_of([2, 3, 2, 5, 7, 11])), auditor = Auditor {}
+  auditor.follow(edit mill, :flood(100))
+  for step in steps {
+    auditor.follow(edit mill, step)
+    auditor.beat(edit mill)
+  }
+
+  // Left alone, it hatches every egg that it has the presses for.
+  for _ in 0..5000 {
+    if mill.rollers.all(roller => roller.place == :circling) { break }
+    auditor.beat(edit mill)
+  }
+
+  reachable = mill.network.routes_from(layout.hopper).map(route => route.prime)
+  for roller in mill.rollers {
+    expect roller.place == :circling and not roller.egg.is_proven()
+    expect not roller.egg.needs().any(need => reachable.has(need))
+  }
 }

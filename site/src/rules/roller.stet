@@ -5,12 +5,15 @@ import ./primes { Number, Prime }
 import ./routes { Route }
 import ./steering
 
-// A pocket, an anvil or a slot holds one egg.
+// A pocket, an anvil or a slot holds one egg. The air has room for any number: an egg is `circling`
+// while it lacks a press, and `returning` while it floats back to the hopper.
 pub type Place =
   | hopper
   | pocket(wheel: WheelId, pocket: Pocket)
   | anvil(wheel: WheelId)
   | slot(track: Track, slot: Int)
+  | circling
+  | returning
 
 // `was` is its place a beat ago. `stalled` counts the beats since it last got anywhere, and going
 // round a wheel doesn't count as that.
@@ -63,3 +66,5 @@ pub fn Roller.riding(self) -> WheelId? {
 pub fn Roller.is_queued_at(self, wheel: WheelId) -> Bool {
   @riding() == wheel and @errand?.wheel == wheel
 }
+
+pub fn Roller.is_aloft(self) -> Bool { @place is :circling | :returning }

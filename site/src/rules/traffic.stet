@@ -30,10 +30,14 @@ pub fn move_all(edit rollers: [Roller], courses: Map<Track, Course>) {
   for edit roller in rollers { floor.mount_anvil(edit roller) }
 }
 
-// A free pocket that an egg can drop into from the hopper.
-pub fn Floor.room_under_hopper(self) -> Place? {
-  if @load_on(layout.hopper) >= most_under_the_hopper { return none }
-  @free_pocket(layout.hopper, [4, 3, 5, 2, 6, 1, 7, 0])
+// Drops an egg from the hopper into a pocket of its wheel. Returns false if there's no room.
+pub fn Floor.drop_from_hopper(edit self, edit roller: Roller) -> Bool {
+  claim roller.egg == old roller.egg
+
+  if @load_on(layout.hopper) >= most_under_the_hopper { return false }
+  pocket = @free_pocket(layout.hopper, [4, 3, 5, 2, 6, 1, 7, 0]) else return false
+  roller.was = :hopper
+  @move(edit roller, pocket)
 }
 
 fn turn_with_wheel(edit roller: Roller) {
