@@ -1,0 +1,112 @@
+// Ready-made layouts, and the way that the class adds a press to any layout.
+import math { pi, tau }
+import shading { Vec2, direction, vec2 }
+import ./layout { Layout, Refusal, Track, WheelId }
+import ./primes { Prime, press_primes }
+import ./routes { Network }
+
+pub table Plan | title: Str {
+  spiral       | "A young spiral"
+  one_loop     | "One long loop"
+  whole_mill   | "All 65 presses"
+  bare_floor   | "A bare floor"
+}
+
+pub fn Plan.layout(self) -> Layout {
+  var plan = Layout.new(if self == :one_loop { on_oval(0) } else { spiral_sites[0] })
+  _ = @build(edit plan) catch refusal { panic("a ready-made layout was refused: {refusal.reason}") }
+  plan
+}
+
+fn Plan.build(self, edit plan: Layout) {
+  // Half of all numbers are even, so the spirals begin with a second press for 2.
+  match self {
+    :spiral => build_spiral(edit plan, press_primes[..1] + press_primes[..12])
+    :whole_mill => build_spiral(edit plan, press_primes[..1] + press_primes)
+    :one_loop => build_loop(edit plan)
+    :bare_floor => {}
+  }
+}
+
+// ## The spiral
+
+const step_along: F32 = 5.5
+const lap_gap: F32 = 6.0
+const straight: F32 = 16.6
+
+// Places for wheels, on a spiral that's shaped like a running track so as to fill a wide screen.
+const spiral_sites: List<Vec2> = walk_spiral()
+
+fn walk_spiral() -> List<Vec2> {
+  var sites: List<Vec2> = [on_spiral(0, 0)]
+  for half_lap in 0..12 {
+    for k in 0..2000 {
+      at = on_spiral(half_lap, F32(k) / 1000)
+      if (at - sites[sites.size - 1]).length() >= step_along { sites.push(at) }
+    }
+  }
+
+  sites
+}
+
+// Each half lap is a straight, while `along` goes from 0 to 1, and then a bend, from 1 to 2.
+fn on_spiral(half_lap: Int, along: F32) -> Vec2 {
+  side: F32 = if half_lap % 2 == 0 { 1 } else { -1 }
+  level = -lap_gap * F32((half_lap + 1) / 2)
+  if along < 1 { return vec2((along - 0.5) * straight, level) * side }
+  radius = lap_gap * F32(half_lap + 1) / 2
+  (vec2(straight / 2, level + radius) + direction((along - 1.5) * pi) * radius) * side
+}
+
+fn build_spiral(edit plan: Layout, presses: [Prime]) {
+  for k, prime in presses {
+    wheel = plan.add_wheel(spiral_sites[k + 1], prime)
+    join(edit plan, wheel, plan.wheels.keys())
+  }
+}
+
+// ## The loop
+
+const loop_wheels = 15
+
+fn on_oval(k: Int) -> Vec2 {
+  direction(F32(k) / F32(loop_wheels) * tau + pi) * vec2(17, 11.5)
+}
+
+fn build_loop(edit plan: Layout) {
+  for k in 1..loop_wheels {
+    wheel = plan.add_wheel(on_oval(k), press_primes[k - 1])
+    plan.lay(Track { from: wheel - 1, to: wheel })
+  }
+
+  plan.lay(Track { from: loop_wheels - 1, to: layout.hopper })
+}
+
+// ## Adding a press
+
+// The innermost place on the spiral that's still free.
+pub fn next_site(plan: Layout) -> Vec2? {
+  if plan.wheels.size >= layout.most_wheels { return none }
+  spiral_sites.first_where(site => plan.objection_to(site) is none)
+}
+
+// Makes sure that eggs can get from the hopper to a press for this prime, by building one or by
+// laying tracks to the one that's there.
+pub fn provide(edit plan: Layout, prime: Prime) {
+  routes = Network.of(plan).routes_from(layout.hopper).map(route => route)
+  if routes.any(route => route.prime == prime) { return }
+  wheel = plan.wheels.keys().first_where(id => plan.press_at(id) == prime)
+    else plan.add_wheel(next_site(plan) else fail Refusal.too_many_wheels, prime)
+  join(edit plan, wheel, [layout.hopper] + routes.map(route => route.wheel))
+}
+
+// Lays a track in from the nearest of the neighbors, and one out to the next nearest. On the
+// spiral, that leads inward, which is the way back for an egg that has skipped a busy press.
+fn join(edit plan: Layout, wheel: WheelId, neighbors: [WheelId]) {
+  at = plan.center(wheel)
+  nearest = neighbors.filter(id => id != wheel).sorted_by(id => (plan.center(id) - at).length())
+  is_second_close = nearest.size > 1 and (plan.center(nearest[1]) - at).length() < 1.5 * lap_gap
+  way_out = Track { from: wheel, to: nearest[if is_second_close { 1 } else { 0 }] }
+  plan.lay(Track { from: nearest[0], to: wheel })
+  if not plan.tracks.has(way_out) { plan.lay(way_out) }
+}

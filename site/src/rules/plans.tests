@@ -1,0 +1,26 @@
+import ./helpers { prime }
+
+fn reachable(plan: Layout, from: WheelId) -> Set<Prime> {
+  Set.of(Network.of(plan).routes_from(from).map(route => route.prime))
+}
+
+test "in every ready-made layout, each press can be reached from each wheel" {
+  for (choice, count) in [(Plan.spiral, 12), (:one_loop, 14), (:whole_mill, 65), (:bare_floor, 0)] {
+    plan = choice.layout()
+    for id, _ in plan.wheels { expect reachable(plan, id) == Set.of(press_primes[..count]) }
+  }
+}
+
+test "any layout can be grown into a whole mill" {
+  var plan = each(Plan.all).layout()
+  for prime in press_primes { provide(edit plan, prime) }
+  expect reachable(plan, layout.hopper).size == 65
+}
+
+test "a press that's cut off is joined up, and not built again" {
+  var plan = Plan.spiral.layout()
+  _ = plan.add_wheel(vec2(40, 0), prime(41))
+  wheels = plan.wheels.size
+  provide(edit plan, prime(41))
+  expect plan.wheels.size == wheels and reachable(plan, layout.hopper).has(prime(41))
+}
