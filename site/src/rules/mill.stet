@@ -97,6 +97,8 @@ pub fn Mill.wanted(self) -> List<Prime> {
   primes.press_primes.filter(prime => asked.has(prime))
 }
 
+pub fn Mill.aloft(self) -> Int { @rollers.count(roller => roller.is_aloft()) }
+
 pub fn Mill.full_presses(self) -> Set<WheelId> { Queues.of(@rollers).full }
 
 // An egg hatches as soon as it's proven and off the anvil, and its last piece goes in a bin.

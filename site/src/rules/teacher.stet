@@ -1,0 +1,93 @@
+// The teacher, who chooses the numbers and pours them in.
+import random { Rng }
+import ./layout
+import ./mill { Mill }
+import ./primes { Number, largest_number, press_primes }
+
+pub const beats_a_minute = 180
+
+pub table Pour | title: Str {
+  lesson       | "A lesson"
+  anything     | "Any to 100,000"
+  counting     | "2, 3, 4, 5…"
+  evens        | "A flood of evens"
+}
+
+// In eggs a minute.
+pub type Pace = Int where 0 <= it <= beats_a_minute
+
+// The teacher waits while this many eggs are in the air, apart from in a lesson, which gets easier.
+const most_aloft = 48
+const most_aloft_in_a_lesson = 14
+
+// `credit` builds up with each beat, and an egg costs a minute's worth of beats.
+pub type Teacher {
+  pub pour: Pour = :lesson,
+  pub pace: Pace = 60,
+  rng: Rng,
+  credit: Int = 0,
+  counted: Number = largest_number,
+}
+
+pub fn Teacher.new(seed: Int) -> Teacher { Teacher { rng: random.new(seed) } }
+
+pub fn Teacher.is_waiting(self, mill: Mill) -> Bool {
+  @pour != :lesson and mill.aloft() >= most_aloft
+}
+
+// Call this once in each beat.
+pub fn Teacher.attend(edit self, edit mill: Mill) {
+  if @pace == 0 or @is_waiting(mill) { return }
+  @credit += @pace
+  if @credit < beats_a_minute { return }
+  number = @choose(mill)
+  if number is some(chosen) and mill.pour(chosen) {
+    @credit -= beats_a_minute
+    if @pour == :counting { @counted = chosen }
+  } else {
+    @credit = beats_a_minute
+  }
+}
+
+fn Teacher.choose(edit self, mill: Mill) -> Number? {
+  match @pour {
+    :lesson => @for_lesson(mill)
+    :anything => @any_number()
+    :counting => if @counted == largest_number { 2 } else { @counted + 1 }
+    :evens => @mostly_even()
+  }
+}
+
+fn Teacher.any_number(edit self) -> Number { 2 + @rng.below(largest_number - 1) }
+
+// Three in four are multiples of 16, which bury the rest unless the 2s have presses to spare.
+fn Teacher.mostly_even(edit self) -> Number {
+  if @rng.below(4) == 0 { 2 + @rng.below(1000) } else { 16 * (1 + @rng.below(largest_number / 64)) }
+}
+
+// A lesson has numbers of every size, but none that needs more than the next few missing presses.
+// It's none if the mill is so bare that no such number turns up.
+fn Teacher.for_lesson(edit self, mill: Mill) -> Number? {
+  routes = mill.network.routes_from(layout.hopper)
+  built = press_primes.find_where(prime => not routes.any(route => route.prime == prime))
+    else return @any_number()
+  if mill.aloft() >= most_aloft_in_a_lesson and built < 4 { return none }
+  ahead = if mill.aloft() >= most_aloft_in_a_lesson { 0 } else { 3 + built / 2 }
+  for _ in 0..400 {
+    number = @any_number()
+    if presses_needed(number) <= built + ahead { return number }
+  }
+
+  none
+}
+
+// How many presses it takes to finish a number, counting up from the one for 2.
+pub fn presses_needed(number: Number) -> Int {
+  var rest: Int = number
+  for k, prime in press_primes {
+    if prime.value * prime.value > rest { return k }
+    while rest % prime.value == 0 { rest /= prime.value }
+  }
+
+  press_primes.size
+}
