@@ -1,0 +1,14 @@
+// What every shader needs to know about the frame that's being drawn.
+import shading { Camera2d, mix, smoothstep }
+import ./paint { Paint }
+
+// `camera` is the part of the floor that shows. `zoom` is how many of the page's pixels an egg's
+// length covers, and `pixel` is the size on the floor of one of the canvas's. `phase` goes from 0.0
+// to 1.0 in each beat, and `turn` is how many pockets the wheels had turned by when it began.
+pub data Instant { camera: Camera2d, zoom: F32, pixel: F32, phase: F32, turn: F32, seconds: F32 }
+
+// How far everything has moved since the last beat. It lingers a little at each end, like
+// clockwork.
+pub fn Instant.travel(self) -> F32 { mix(@phase, smoothstep(0, 1, @phase), 0.4) }
+
+pub fn Instant.paint(self) -> Paint { Paint { pixel: @pixel } }

@@ -1,0 +1,43 @@
+// Tracks: two brass rails on a wooden bed, with arrows that creep the way the eggs go.
+import shading { Quad, Rgba, Vec2, fract, saturate, srgb, vec2 }
+import ../rules/layout { Course }
+import ./instant { Instant }
+import ./paint { amber, brass, chalk, outline }
+
+const half_width: F32 = 0.36
+const bed = srgb(0x4a3020)
+
+// `signal` lights the arrows as the switch sends an egg this way, and `jam` turns the bed amber.
+// Both go from 0.0 to 1.0.
+pub data TrackSprite { start: Vec2, end: Vec2, height: F32 = 0.14, signal: F32 = 0, jam: F32 = 0 }
+
+pub fn TrackSprite.of(course: Course) -> TrackSprite {
+  TrackSprite { start: course.start, end: course.end }
+}
+
+pub fn TrackSprite.quad(self) -> Quad { Quad.stroke(@start, @end, 0.65 + @height * 1.6) }
+
+pub fn TrackSprite.color_at(self, at: Vec2, now: Instant) -> Rgba {
+  var coat = now.paint()
+  coat.shadow(@edge(at - paint.shadow_fall * @height), 0.06 + @height * 0.4)
+
+  (local, edge) = (@local(at), @edge(at))
+  sleeper = shading.smoothstep(0.3, 0.38, (fract(local.x * 3) - 0.5).abs())
+  coat.fill(edge, bed.mix(amber * 0.6, @jam) * (1.15 - sleeper * 0.45))
+
+  arrow = (fract(local.x + local.y.abs() * 0.9 - now.travel()) - 0.5).abs() * 0.7 - 0.05
+  lit = @signal * saturate(2.2 - local.x * 0.7)
+  coat.fill(max(max(arrow, local.y.abs() - 0.19), edge), brass.mix(chalk, lit), 0.45 + lit * 0.55)
+
+  shine = 0.95 + edge * 3
+  coat.fill(outline(edge + 0.04, 0.045), brass * shine)
+  coat.color
+}
+
+// A point's distance along the track, and to the right of it.
+fn TrackSprite.local(self, at: Vec2) -> Vec2 {
+  ahead = (@end - @start).normalize_or_zero()
+  vec2((at - @start).dot(ahead), (at - @start).dot(ahead.perpendicular()))
+}
+
+fn TrackSprite.edge(self, at: Vec2) -> F32 { paint.segment(at, @start, @end) - half_width }
