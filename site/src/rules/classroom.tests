@@ -13,7 +13,7 @@ test "left alone, the class grows the spiral into a whole mill, and eggs keep ha
     expect room.tally.in_last_minute() >= 20
   }
 
-  expect room.mill.network.routes_from(layout.hopper).size == 66
+  expect room.mill.network.routes_from(layout.hopper).size == 67
 }
 
 test "without the class, a lesson goes on with numbers that the mill can finish" {

@@ -42,6 +42,17 @@ test "a prime stays out of the bins until its last test" {
   expect binned(mill) == [29] and mill.bins.pile(:small).count == 1
 }
 
+test "an egg lies on the anvil for two beats" {
+  var mill = Mill.new(row_of([2])), beats_on_anvil = 0
+  expect mill.pour(5)
+  for _ in 0..40 {
+    _ = mill.beat()
+    beats_on_anvil += mill.rollers.count(roller => roller.place == :anvil(1))
+  }
+
+  expect beats_on_anvil == 2
+}
+
 test "2 and 3 need no press at all" {
   var mill = Mill.new(row_of([]))
   expect mill.pour(2) and mill.pour(3)

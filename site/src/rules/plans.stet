@@ -19,10 +19,9 @@ pub fn Plan.layout(self) -> Layout {
 }
 
 fn Plan.build(self, edit plan: Layout) {
-  // Half of all numbers are even, so the spirals begin with a second press for 2.
   match self {
-    :spiral => build_spiral(edit plan, press_primes[..1] + press_primes[..12])
-    :whole_mill => build_spiral(edit plan, press_primes[..1] + press_primes)
+    :spiral => build_spiral(edit plan, press_primes[..12])
+    :whole_mill => build_spiral(edit plan, press_primes)
     :one_loop => build_loop(edit plan)
     :bare_floor => {}
   }
@@ -59,7 +58,8 @@ fn on_spiral(half_lap: Int, along: F32) -> Vec2 {
 }
 
 fn build_spiral(edit plan: Layout, presses: [Prime]) {
-  for k, prime in presses {
+  // Most of the cracking is of 2s and 3s, so they get two presses each.
+  for k, prime in (presses[..2] + presses).sorted_by(prime => prime.value) {
     wheel = plan.add_wheel(spiral_sites[k + 1], prime)
     join(edit plan, wheel, plan.wheels.keys())
   }

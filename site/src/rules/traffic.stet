@@ -6,6 +6,9 @@ import ./roller { Place, Roller }
 const intakes: [Pocket; 3] = [3, 4, 5]
 const outlets: [Pocket; 3] = [0, 7, 1]
 
+// The hammer falls in one beat and lifts in the next, so a press is half as fast as a track.
+const beats_on_an_anvil = 2
+
 // A wheel always keeps a pocket free, so that the egg on its anvil can get off.
 const most_on_a_wheel = layout.pocket_count - 1
 
@@ -80,7 +83,7 @@ fn Floor.leave_by_track(edit self, edit roller: Roller, courses: Map<Track, Cour
 
 fn Floor.leave_anvil(edit self, edit roller: Roller) {
   :anvil(wheel) = roller.was else return
-  if roller.errand is none and @free_pocket(wheel, outlets) is some(outlet) {
+  if roller.stalled >= beats_on_an_anvil and @free_pocket(wheel, outlets) is some(outlet) {
     _ = @move(edit roller, outlet)
   }
 }
