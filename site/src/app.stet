@@ -4,10 +4,10 @@ import gpu
 import graphics
 import shading { vec2 }
 import ./lens { Lens }
-import ./rules/classroom { Classroom }
+import ./rules/layout
 import ./scene/instant { Instant }
-import ./scene/numerals { Numerals }
-import ./scene/scene
+import ./scene/scene { Scene }
+import ./session
 
 var screen: HTMLCanvasElement? = none
 var has_gpu: Bool? = none
@@ -28,18 +28,31 @@ task find_gpu {
 task play {
   run while @has_gpu == true and @screen is some(canvas)
 
-  numerals = Numerals()
-  room = Classroom.new(:spiral, 1)
-  var lens = Lens()
+  var scene = Scene(), lens = Lens(), last_frame = await Window.next_frame()
   loop {
-    _ = await Window.next_frame()
+    this_frame = await Window.next_frame()
+
+    // A hidden tab gets no frames, so the gap is limited.
+    seconds = min(this_frame - last_frame, 250.0) / 1000
+    last_frame = this_frame
+    scene.advance(F32(seconds))
+    for news in session.advance(seconds) { scene.hear(news, session.room.mill) }
+
     graphics.resize_to_display(canvas)
     lens.size = vec2(F32(max(canvas.client_width, 1)), F32(max(canvas.client_height, 1)))
-    lens.frame(room.mill.plan.wheels.values().map(wheel => wheel.at), 2.6, 1)
+    lens.frame(session.room.mill.plan, 1)
     camera = lens.camera()
-    pixel = camera.size.y / F32(max(canvas.height, 1))
-    now = Instant { camera, zoom: lens.zoom(), pixel, phase: 0, turn: 0, seconds: 0 }
-    scene.draw(canvas, numerals, room.mill, now)
+    now = Instant {
+      camera,
+      zoom: lens.zoom(),
+      pixel: camera.size.y / F32(max(canvas.height, 1)),
+      phase: F32(session.phase),
+      turn: F32(session.room.mill.beats % layout.pocket_count),
+      seconds: F32(this_frame / 1000),
+    }
+
+    scene.follow(session.room.mill, now, F32(seconds))
+    scene.draw(canvas, session.room.mill, now)
   }
 }
 

@@ -1,6 +1,6 @@
 import shading { Vec2, vec2 }
 import test_tabs { BrowserTab, TestColor, css, open_blank_tab, open_tab, wait }
-import ./rules/plans { Plan }
+import ./scene/motion
 
 with test_tabs
 
@@ -8,7 +8,7 @@ test "without a GPU, the page says what it needs" {
   expect open_tab("/").is_visible("This page needs WebGPU.")
 }
 
-test "the board, the wheels, the tracks and the presses are drawn" {
+test "the board, the machinery and the eggs are drawn" {
   set_time_limit(120s)
   tab = open_blank_tab()
   tab.add_gpu()
@@ -16,18 +16,33 @@ test "the board, the wheels, the tracks and the presses are drawn" {
   tab.visit("/")
   wait(40ms)
 
-  plan = Plan.spiral.layout()
+  mill = session.opening_room().mill
   var lens = Lens()
   lens.size = vec2(900, 560)
-  lens.frame(plan.wheels.values().map(wheel => wheel.at), 2.6, 1)
+  lens.frame(mill.plan, 1)
   board = color_on_floor(tab, lens, vec2(0, -3))
   expect board.g > board.r and board.g < 110
-  hammer = color_on_floor(tab, lens, plan.center(1) + vec2(0.4, -0.66))
+  hammer = color_on_floor(tab, lens, mill.plan.center(1) + vec2(0.4, -0.45))
   expect hammer.r > 220 and hammer.g < 150
-  for brown in [plan.center(1) + vec2(1.6, 0.65), plan.center(1) + vec2(2.75, -0.75)] {
-    color = color_on_floor(tab, lens, brown)
-    expect color.r > color.g > color.b
+  now = Instant {
+    camera: lens.camera(),
+    zoom: lens.zoom(),
+    pixel: 0,
+    phase: 0.05,
+    turn: 0,
+    seconds: 0,
   }
+
+  for roller in mill.rollers {
+    if roller.place is not :slot(..) or roller.was is not :slot(..) { continue }
+
+    // Any one point of a shell may be under a speckle or a crack.
+    top = motion.position_of(roller, mill, now) - vec2(0, 0.27)
+    expect [-1, 0, 1].any(k => color_on_floor(tab, lens, top + vec2(F32(k) * 0.12, 0)).b > 130)
+  }
+
+  twos = tab.color_at(css("canvas"), 70, 496)
+  expect twos.r > twos.g + 20
 }
 
 fn color_on_floor(tab: BrowserTab, lens: Lens, at: Vec2) -> TestColor {

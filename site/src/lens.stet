@@ -1,11 +1,17 @@
 // Which part of the floor the window shows.
 import shading { Camera2d, Vec2, vec2 }
 import extra/gestures { Motion, Placement }
+import ./rules/layout { Layout }
+import ./rules/plans
+import ./scene/shelf
 
 const least_zoom = 4.0
 
 // A mill of one wheel shouldn't fill the window.
 const most_fitted_zoom = 46.0
+
+const wheel_margin = vec2(2.5, 2.5)
+const site_margin = vec2(3.8, 4.4)
 
 // `size` is the canvas's, in the page's pixels.
 pub type Lens { pub size: Vec2 = vec2(1, 1), placement: Placement = Placement { scale: 30 } }
@@ -22,17 +28,28 @@ pub fn Lens.to_floor(self, on_canvas: Vec2) -> Vec2 { (on_canvas - @origin()) / 
 
 fn Lens.origin(self) -> Vec2 { vec2(F32(@placement.x), F32(@placement.y)) }
 
-// Moves part of the way, from 0.0 to 1.0, toward showing all of these places with a margin.
-pub fn Lens.frame(edit self, places: [Vec2], margin: F32, part: F32) {
-  var low = places.first() else return
+// The part of the canvas that's above the bins.
+fn Lens.clear_size(self) -> Vec2 { @size - vec2(0, shelf.height_in(@size)) }
+
+// Moves part of the way, from 0.0 to 1.0, toward showing the whole mill. That includes the site of
+// the next press, and the eggs that may circle it.
+pub fn Lens.frame(edit self, plan: Layout, part: F32) {
+  var low = plan.center(layout.hopper)
   var high = low
-  for place in places { (low, high) = (low.min(place), high.max(place)) }
-  fit = @size / (high - low + vec2(2, 2) * margin)
+  for _, wheel in plan.wheels {
+    (low, high) = (low.min(wheel.at - wheel_margin), high.max(wheel.at + wheel_margin))
+  }
+
+  if plans.next_site(plan) is some(site) {
+    (low, high) = (low.min(site - site_margin), high.max(site + site_margin))
+  }
+
+  fit = @clear_size() / (high - low)
   @approach(low.mix(high, 0.5), F64(min(fit.x, fit.y)).clamp(least_zoom, most_fitted_zoom), part)
 }
 
 fn Lens.approach(edit self, center: Vec2, zoom: F64, part: F32) {
-  middle = @size / 2
+  middle = @clear_size() / 2
   new_center = @to_floor(middle).mix(center, part)
   scale = @placement.scale + (zoom - @placement.scale) * F64(part)
   origin = middle - new_center * F32(scale)

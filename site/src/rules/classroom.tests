@@ -21,7 +21,7 @@ test "without the class, a lesson goes on with numbers that the mill can finish"
   room.class_builds = false
   run_minutes(edit room, 10)
   expect room.mill.plan == Plan.spiral.layout()
-  expect room.mill.wanted().map(prime => prime.value) == [41]
+  expect room.mill.wanted().map(prime => prime.value) == [37]
   expect room.tally.in_last_minute() >= 40
 }
 

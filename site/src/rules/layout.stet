@@ -106,8 +106,8 @@ pub fn Layout.center(self, id: WheelId) -> Vec2 {
 
 pub fn Layout.press_at(self, id: WheelId) -> Prime? { (try @wheels.get(id)).press }
 
-pub fn Layout.has_press(self, prime: Prime) -> Bool {
-  @wheels.any((_, wheel) => wheel.press == prime)
+pub fn Layout.wheel_with(self, prime: Prime) -> WheelId? {
+  @wheels.keys().first_where(id => @press_at(id) == prime)
 }
 
 pub fn Layout.course(self, track: Track) -> Course {

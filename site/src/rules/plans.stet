@@ -20,7 +20,7 @@ pub fn Plan.layout(self) -> Layout {
 
 fn Plan.build(self, edit plan: Layout) {
   match self {
-    :spiral => build_spiral(edit plan, press_primes[..12])
+    :spiral => build_spiral(edit plan, press_primes[..11])
     :whole_mill => build_spiral(edit plan, press_primes)
     :one_loop => build_loop(edit plan)
     :bare_floor => {}
@@ -90,14 +90,24 @@ pub fn next_site(plan: Layout) -> Vec2? {
   spiral_sites.first_where(site => plan.objection_to(site) is none)
 }
 
+// Where the press for this prime stands, or else where the class would put it.
+pub fn site_for(plan: Layout, prime: Prime) -> Vec2? {
+  if plan.wheel_with(prime) is some(wheel) { plan.center(wheel) } else { next_site(plan) }
+}
+
 // Makes sure that eggs can get from the hopper to a press for this prime, by building one or by
 // laying tracks to the one that's there.
 pub fn provide(edit plan: Layout, prime: Prime) {
-  routes = Network.of(plan).routes_from(layout.hopper).map(route => route)
+  network = Network.of(plan)
+  routes = network.routes_from(layout.hopper)
   if routes.any(route => route.prime == prime) { return }
-  wheel = plan.wheels.keys().first_where(id => plan.press_at(id) == prime)
-    else plan.add_wheel(next_site(plan) else fail Refusal.too_many_wheels, prime)
+  wheel = plan.wheel_with(prime) else build_press(edit plan, prime)
   join(edit plan, wheel, [layout.hopper] + routes.map(route => route.wheel))
+}
+
+fn build_press(edit plan: Layout, prime: Prime) -> WheelId {
+  site = next_site(plan) else fail Refusal.too_many_wheels
+  plan.add_wheel(site, prime)
 }
 
 // Lays a track in from the nearest of the neighbors, and one out to the next nearest. On the

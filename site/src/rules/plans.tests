@@ -5,7 +5,7 @@ fn reachable(plan: Layout, from: WheelId) -> Set<Prime> {
 }
 
 test "in every ready-made layout, each press can be reached from each wheel" {
-  for (choice, count) in [(Plan.spiral, 12), (:one_loop, 14), (:whole_mill, 65), (:bare_floor, 0)] {
+  for (choice, count) in [(Plan.spiral, 11), (:one_loop, 14), (:whole_mill, 65), (:bare_floor, 0)] {
     plan = choice.layout()
     for id, _ in plan.wheels { expect reachable(plan, id) == Set.of(press_primes[..count]) }
   }

@@ -1,5 +1,5 @@
 // What every shader needs to know about the frame that's being drawn.
-import shading { Camera2d, mix, smoothstep }
+import shading { Camera2d, Vec2, mix, smoothstep }
 import ./paint { Paint }
 
 // `camera` is the part of the floor that shows. `zoom` is how many of the page's pixels an egg's
@@ -12,3 +12,7 @@ pub data Instant { camera: Camera2d, zoom: F32, pixel: F32, phase: F32, turn: F3
 pub fn Instant.travel(self) -> F32 { mix(@phase, smoothstep(0, 1, @phase), 0.4) }
 
 pub fn Instant.paint(self) -> Paint { Paint { pixel: @pixel } }
+
+// These two are in the page's pixels.
+pub fn Instant.canvas_size(self) -> Vec2 { @camera.size * @zoom }
+pub fn Instant.to_canvas(self, at: Vec2) -> Vec2 { (at - @camera.top_left) * @zoom }

@@ -1,25 +1,53 @@
-// Turns the mill's layout into things to draw.
-import ../rules/layout { Track }
+// Turns the mill into things to draw.
+import shading { saturate }
+import ../rules/layout { Track, WheelId }
 import ../rules/mill { Mill }
+import ../rules/roller { Roller }
+import ./eggs { EggSprite }
+import ./hopper { HopperSprite }
+import ./instant { Instant }
+import ./motion
 import ./paint
 import ./presses { PressSprite }
 import ./tracks { TrackSprite }
 import ./wheels { WheelSprite }
 
+// The sprites are kept by what they stand for, so that each egg can leave its mark on them.
 pub data Machinery {
-  tracks: List<TrackSprite> = [],
-  wheels: List<WheelSprite> = [],
-  presses: List<PressSprite> = [],
+  hopper: HopperSprite,
+  tracks: Map<Track, TrackSprite> = Map(),
+  wheels: Map<WheelId, WheelSprite> = Map(),
+  presses: Map<WheelId, PressSprite> = Map(),
+  eggs: List<EggSprite> = [],
 }
 
-pub fn Machinery.of(mill: Mill) -> Machinery {
-  var parts = Machinery {}
-  for _, course in mill.network.courses { parts.tracks.push(TrackSprite.of(course)) }
-  for _, wheel in mill.plan.wheels {
+pub fn Machinery.of(mill: Mill, now: Instant) -> Machinery {
+  var parts = Machinery { hopper: HopperSprite { at: mill.plan.center(layout.hopper) } }
+  for track, course in mill.network.courses { parts.tracks[track] = TrackSprite.of(course) }
+  for id, wheel in mill.plan.wheels {
     hub_color = wheel.press.map(prime => paint.color_of(prime.value)) else paint.brass
-    parts.wheels.push(WheelSprite { at: wheel.at, hub_color })
-    if wheel.press is some(prime) { parts.presses.push(PressSprite.of(wheel.at, prime.value)) }
+    parts.wheels[id] = WheelSprite { at: wheel.at, hub_color }
+    if wheel.press is some(prime) { parts.presses[id] = PressSprite.of(wheel.at, prime.value) }
+  }
+
+  for roller in mill.rollers {
+    if not roller.is_aloft() { parts.add_egg(roller, mill, now) }
   }
 
   parts
+}
+
+fn Machinery.add_egg(edit self, roller: Roller, mill: Mill, now: Instant) {
+  var egg = EggSprite.of(roller.egg, roller.id, motion.position_of(roller, mill, now))
+  if roller.place is :anvil(wheel) and edit @presses.get(wheel) is some(press) {
+    press.drop = motion.hammer_drop(roller, now)
+    egg.squash = saturate(press.drop * 2 - 1)
+  }
+
+  if roller.place is :slot(track, slot) and edit @tracks.get(track) is some(sprite) {
+    if slot == 0 and roller.stalled == 0 { sprite.signal = 1 - now.phase * now.phase }
+    sprite.jam = max(sprite.jam, saturate((F32(roller.stalled) + now.phase - 3) / 6))
+  }
+
+  @eggs.push(egg)
 }

@@ -3,11 +3,13 @@
 import gpu
 import graphics as g
 import math { pi }
-import shading { Camera2d, Quad, Vec2, direction, gray, transparent, vec2 }
+import shading { Vec2, direction, gray, vec2 }
 import ./paint
 
 // A digit is 1.0 high, and is centered in a cell of this size.
 const cell = vec2(1.2, 1.6)
+const cell_columns = 48
+const cell_rows = 64
 const advance: F32 = 0.8
 const pen_radius: F32 = 0.1
 
@@ -19,6 +21,8 @@ pub type Numerals { atlas: g.Texture }
 // A number that's been fitted into a box. `scale` is the size of a digit's units.
 pub data Label { number: u32, digits: u32, scale: Vec2 }
 
+pub fn Label.blank() -> Label { Label { number: 0, digits: 0, scale: vec2(1, 1) } }
+
 pub fn Label.fit(number: Int, width: F32, height: F32) -> Label {
   digits = max(number, 1).ilog10() + 1
 
@@ -27,37 +31,36 @@ pub fn Label.fit(number: Int, width: F32, height: F32) -> Label {
   Label { number: u32(number), digits: u32(digits), scale: vec2(across, min(height, across * 1.4)) }
 }
 
-data PenStroke { from: Vec2, to: Vec2 }
+data PenStroke { digit: Int, from: Vec2, to: Vec2 }
 
 pub fn Numerals.new() -> Numerals {
+  strokes = gpu.Buffer.of(pen_strokes())
+  atlas = g.create_writable_texture(10 * cell_columns, cell_rows)
+  atlas.fill((column, row) => {
+    in_cell = vec2(F32(column % cell_columns) + 0.5, F32(row) + 0.5) / vec2(cell_columns, cell_rows)
+    at = (in_cell - vec2(0.5, 0.5)) * cell
+    var nearest = reach
+    for stroke in strokes.items() {
+      if stroke.digit != column / cell_columns { continue }
+      nearest = min(nearest, paint.segment(at, stroke.from, stroke.to))
+    }
+
+    gray(reach - nearest).opaque()
+  })
+
+  Numerals { atlas }
+}
+
+fn pen_strokes() -> List<PenStroke> {
   var strokes = List<PenStroke>()
   for digit in 0..10 {
-    points = path_of(digit).map(point => point + vec2(F32(digit) + 0.5, 0.5) * cell)
+    points = path_of(digit)
     for k in 1..points.size {
-      strokes.push(PenStroke { from: points[k - 1], to: points[k] })
+      strokes.push(PenStroke { digit, from: points[k - 1], to: points[k] })
     }
   }
 
-  sampler = g.Sampler { repeats: false, mipmaps: false }
-  atlas = g.create_texture_by_drawing(
-    720,
-    96,
-    transparent,
-    format: :r16_float,
-    sampler: sampler,
-    (edit pass) => {
-      pass.camera = Camera2d { top_left: Vec2.zero(), size: vec2(10, 1) * cell }
-      pass.draw_quads(
-        gpu.Buffer.of(strokes),
-        :max,
-        stroke => Quad.stroke(stroke.from, stroke.to, reach),
-        (pixel, stroke) => gray(reach - paint.segment(pixel.position_2d(), stroke.from, stroke.to))
-          .opaque(),
-      )
-    },
-  )
-
-  Numerals { atlas }
+  strokes
 }
 
 // The distance to the label's ink, from a point that's measured from its center.

@@ -2,42 +2,105 @@
 import browser
 import gpu
 import graphics as g
-import shading { black }
-import ../rules/mill { Mill }
+import shading { Camera2d, Quad, Rgba, Vec2, black }
+import ../rules/bins { Bin }
+import ../rules/mill { Mill, News }
+import ../rules/teacher { beats_a_minute }
 import ./board
+import ./debris { Debris }
+import ./eggs
 import ./instant { Instant }
 import ./machinery { Machinery }
+import ./motion
 import ./numerals { Numerals }
+import ./paint
+import ./shelf { Shelf, YolkSprite }
+import ./sky { Aloft, Sky }
 
-pub fn draw(canvas: HTMLCanvasElement, numerals: Numerals, mill: Mill, now: Instant) {
-  parts = Machinery.of(mill)
-  presses = gpu.Buffer.of(parts.presses)
+// What the picture has to remember from one frame to the next. The mill never depends on it.
+pub type Scene { numerals: Numerals, shelf: Shelf, debris: Debris, pub readonly sky: Sky }
+
+pub fn Scene.new() -> Scene {
+  Scene { numerals: Numerals(), shelf: Shelf(), debris: Debris(), sky: Sky() }
+}
+
+// Call this after each beat.
+pub fn Scene.hear(edit self, news: News, mill: Mill) {
+  for hatching in news.hatchings {
+    prime = hatching.factors.pieces.last() else continue
+    at = motion.spot_of(hatching.place, mill)
+    @shelf.launch(prime.value, at)
+    @debris.hatch(at, eggs.gold, paint.color_of(prime.value))
+  }
+
+  for stroke in news.strokes {
+    at = motion.spot_of(:anvil(stroke.wheel), mill)
+    if stroke.cracked {
+      @shelf.launch(stroke.prime.value, at)
+      @debris.crack(at, eggs.shell_of(stroke.roller), paint.color_of(stroke.prime.value))
+    } else {
+      @debris.thud(at)
+    }
+  }
+}
+
+pub fn Scene.advance(edit self, seconds: F32) {
+  @shelf.advance(seconds)
+  @debris.advance(seconds)
+}
+
+// Call this once the mill has caught up with the same stretch of time.
+pub fn Scene.follow(edit self, mill: Mill, now: Instant, seconds: F32) {
+  @sky.follow(mill, now, seconds * beats_a_minute / 60)
+}
+
+pub fn Scene.draw(self, canvas: HTMLCanvasElement, mill: Mill, now: Instant) {
   g.Frame.new(canvas).render_to_screen(black, (edit pass) => {
     pass.camera = now.camera
     pass.fill(pixel => board.color_at(pixel.position_2d(), pixel.uv, now))
-    pass.draw_quads(
-      gpu.Buffer.of(parts.tracks),
-      :premultiplied,
-      it => it.quad(),
-      (pixel, it) => it.color_at(pixel.position_2d(), now),
-    )
-    pass.draw_quads(
-      gpu.Buffer.of(parts.wheels),
-      :premultiplied,
-      it => it.quad(),
-      (pixel, it) => it.color_at(pixel.position_2d(), now),
-    )
-    pass.draw_quads(
-      presses,
-      :premultiplied,
-      it => it.quad(),
-      (pixel, it) => it.frame_at(pixel.position_2d(), now),
-    )
-    pass.draw_quads(
-      presses,
-      :premultiplied,
-      it => it.quad(),
-      (pixel, it) => it.hammer_at(pixel.position_2d(), now, numerals),
-    )
+    draw_machinery(edit pass, Machinery.of(mill, now), now, @numerals)
+    layer(edit pass, @debris.specks, it => it.quad(), (it, at) => it.color_at(at, now))
+    draw_aloft(edit pass, @sky.sprites(mill, now), now, @numerals)
+
+    pass.camera = Camera2d { top_left: Vec2.zero(), size: now.canvas_size() }
+    draw_bins(edit pass, @shelf.yolks(mill.bins, now), now, @numerals)
   })
+}
+
+fn draw_machinery(edit pass: g.RenderPass, parts: Machinery, now: Instant, numerals: Numerals) {
+  presses = parts.presses.values()
+  layer(edit pass, parts.tracks.values(), it => it.quad(), (it, at) => it.color_at(at, now))
+  layer(edit pass, parts.wheels.values(), it => it.quad(), (it, at) => it.color_at(at, now))
+  layer(edit pass, presses, it => it.quad(), (it, at) => it.frame_at(at, now))
+  layer(edit pass, parts.eggs, it => it.quad(), (it, at) => it.color_at(at, now, numerals))
+  layer(edit pass, presses, it => it.quad(), (it, at) => it.hammer_at(at, now, numerals))
+  layer(edit pass, [parts.hopper], it => it.quad(), (it, at) => it.color_at(at, now))
+}
+
+fn draw_aloft(edit pass: g.RenderPass, aloft: Aloft, now: Instant, numerals: Numerals) {
+  layer(edit pass, aloft.marks, it => it.quad(), (it, at) => it.color_at(at, now, numerals))
+  layer(edit pass, aloft.balloons, it => it.quad(), (it, at) => it.color_at(at, now, numerals))
+  layer(edit pass, aloft.eggs, it => it.quad(), (it, at) => it.color_at(at, now, numerals))
+}
+
+fn draw_bins(edit pass: g.RenderPass, yolks: [YolkSprite], now: Instant, numerals: Numerals) {
+  bins = Bin.all.map(bin => shelf.bin_sprite(bin, now.canvas_size()))
+  layer(edit pass, bins, it => it.quad(), (it, at) => it.back_at(at, now))
+  layer(edit pass, yolks, it => it.quad(), (it, at) => it.color_at(at, now, numerals))
+  layer(edit pass, bins, it => it.quad(), (it, at) => it.front_at(at, now))
+}
+
+// Draws sprites of one kind, in order.
+fn layer<T: Plain>(
+  edit pass: g.RenderPass,
+  sprites: [T],
+  quad: pure fn(T) -> Quad,
+  color_at: pure fn(T, Vec2) -> Rgba,
+) {
+  pass.draw_quads(
+    gpu.Buffer.of(sprites),
+    :premultiplied,
+    sprite => quad(sprite),
+    (pixel, sprite) => color_at(sprite, pixel.position_2d()),
+  )
 }

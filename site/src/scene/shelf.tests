@@ -1,0 +1,38 @@
+import shading { Camera2d }
+import ../rules/helpers { prime }
+
+const now = Instant {
+  camera: Camera2d { top_left: vec2(-20, -10), size: vec2(40, 25) },
+  zoom: 20,
+  pixel: 0.05,
+  phase: 0,
+  turn: 0,
+  seconds: 0,
+}
+
+fn is_inside(yolk: YolkSprite, bin: Bin) -> Bool {
+  sprite = bin_sprite(bin, now.canvas_size())
+  (yolk.at.x - sprite.center.x).abs() + yolk.radius <= sprite.half_size.x
+    and yolk.at.y - yolk.radius >= sprite.center.y - sprite.half_size.y
+}
+
+test "a yolk flies from where it was cracked to its own bin" {
+  var bins = Bins.new(), shelf = Shelf()
+  bins.add(prime(41))
+  shelf.launch(41, vec2(5, 0))
+  expect shelf.yolks(bins, now).map(yolk => yolk.at) == [vec2(500, 200)]
+
+  shelf.advance(flight_seconds)
+  yolks = shelf.yolks(bins, now)
+  expect yolks.size == 1 and yolks[0].label.number == 41 and is_inside(yolks[0], :middling)
+}
+
+test "a pile never overflows its bin, and its newest yolk shows" {
+  var bins = Bins.new()
+  for _ in 0..300 {
+    bins.add(prime(2))
+    yolks = Shelf().yolks(bins, now)
+    expect yolks.all(yolk => is_inside(yolk, :twos))
+    expect yolks[yolks.size - 1].at.y < now.canvas_size().y
+  }
+}

@@ -1,0 +1,110 @@
+// Keeps track of where every egg appears. The rules give no position to one that's in the air, so
+// here it drifts from wherever it was toward its orbit, or toward the hopper.
+import math { tau }
+import shading { Vec2, direction, mix, saturate, smoothstep, srgb, vec2 }
+import ../rules/air
+import ../rules/layout
+import ../rules/mill { Mill }
+import ../rules/plans
+import ../rules/roller { Roller }
+import ./balloons { BalloonSprite }
+import ./eggs { EggSprite }
+import ./instant { Instant }
+import ./marks { Mark }
+import ./motion
+import ./numerals { Label }
+import ./paint { alarm }
+
+const inner_orbit: F32 = 3.0
+const orbit_gap: F32 = 1.5
+const eggs_in_inner_orbit = 12
+const homeward = srgb(0x4aa8e8)
+
+pub type Sky { pub readonly positions: Map<Int, Vec2> = Map() }
+
+pub fn Sky.new() -> Sky { Sky {} }
+
+// Circling eggs gather round the place where the first press that they lack belongs.
+pub fn gathering_place(mill: Mill) -> Vec2? {
+  plans.site_for(mill.plan, try mill.wanted().first()) else mill.plan.center(layout.hopper)
+}
+
+// `beats` is the time that has passed since the last call.
+pub fn Sky.follow(edit self, mill: Mill, now: Instant, beats: F32) {
+  hopper = mill.plan.center(layout.hopper)
+  center = gathering_place(mill) else hopper
+  circling = mill.rollers.filter(roller => roller.place == :circling).map(roller => roller.id)
+  @positions = Map.of(mill.rollers, roller => {
+    position = if circling.find(roller.id) is some(rank) {
+      @drift(roller, center + orbit(rank, circling.size, now), 1 - (beats * -0.6).exp())
+    } else if roller.place == :returning {
+      @drift(roller, hopper, saturate(beats * 1.6 / max(beats_to_hopper(roller, now), 0.5)))
+    } else {
+      motion.position_of(roller, mill, now)
+    }
+
+    (roller.id, position)
+  })
+}
+
+fn Sky.drift(self, roller: Roller, goal: Vec2, part: F32) -> Vec2 {
+  (@positions.get(roller.id) else goal).mix(goal, part)
+}
+
+fn beats_to_hopper(roller: Roller, now: Instant) -> F32 {
+  F32(air.flight_beats - roller.stalled) - now.phase
+}
+
+// The eggs fill one orbit after another, and are spread evenly round each.
+fn orbit(rank: Int, count: Int, now: Instant) -> Vec2 {
+  var first = 0, room = eggs_in_inner_orbit, radius = inner_orbit
+  while rank >= first + room {
+    (first, room, radius) = (first + room, room + 6, radius + orbit_gap)
+  }
+
+  share = F32(rank - first) / F32(min(room, count - first))
+  direction(share * tau + now.seconds * 2.2 / radius) * radius + vec2(0, 0.7)
+}
+
+pub data Aloft {
+  eggs: List<EggSprite> = [],
+  balloons: List<BalloonSprite> = [],
+  marks: List<Mark> = [],
+}
+
+pub fn Sky.sprites(self, mill: Mill, now: Instant) -> Aloft {
+  var aloft = Aloft {}
+  for roller in mill.rollers {
+    if roller.is_aloft() and @positions.get(roller.id) is some(at) { aloft.add(roller, at, now) }
+  }
+
+  if mill.wanted().first() is some(prime) and gathering_place(mill) is some(site) {
+    is_vacant = mill.plan.wheel_under(site) is none
+    number: Int? = if is_vacant { prime.value } else { none }
+    aloft.marks.push(
+      Mark.ring(site, layout.wheel_radius, alarm.mix(paint.chalk, 0.2), number: number)
+    )
+  }
+
+  aloft
+}
+
+fn Aloft.add(edit self, roller: Roller, at: Vec2, now: Instant) {
+  // From far away they're drawn larger, so that they can't be missed.
+  size = 1 + smoothstep(30, 10, now.zoom) * 0.6
+  var egg = EggSprite { ..EggSprite.of(roller.egg, roller.id, at), height: 0.9, size }
+  var balloon = BalloonSprite { at, color: homeward, label: Label.blank(), size: size * 0.8 }
+  if roller.place == :circling and roller.egg.needs().first() is some(prime) {
+    egg.halo = alarm.with_alpha(0.6 + (now.seconds * 5).sin() * 0.25)
+    inflated = mix(0.3, 1, smoothstep(0, 2, F32(roller.stalled) + now.phase))
+    balloon = BalloonSprite {
+      at,
+      color: alarm,
+      label: Label.fit(prime.value, 0.98, 0.48),
+      size: size * inflated,
+    }
+  }
+
+  @eggs.push(egg)
+  @balloons.push(balloon)
+}

@@ -1,0 +1,31 @@
+import shading { Camera2d }
+import ../rules/helpers { row_of }
+
+fn run(edit mill: Mill, edit sky: Sky, beats: Int) {
+  for _ in 0..beats {
+    _ = mill.beat()
+    for step in 0..10 {
+      camera = Camera2d { top_left: Vec2.zero(), size: vec2(1, 1) }
+      phase = F32(step) / 10
+      seconds = (F32(mill.beats) + phase) / 3
+      now = Instant { camera, zoom: 30, pixel: 0.03, phase, turn: 0, seconds }
+      before = copy sky.positions
+      sky.follow(mill, now, 0.1)
+
+      // No egg ever jumps.
+      for id, at in sky.positions { expect (at - (before.get(id) else at)).length() < 3.5 }
+    }
+  }
+}
+
+test "an egg circles the site of the press that it lacks, and then floats home" {
+  var mill = Mill.new(row_of([2])), sky = Sky()
+  expect mill.pour(9)
+  run(edit mill, edit sky, 60)
+  site = plans.next_site(mill.plan) else panic("there's no site")
+  expect 1 < (sky.positions.values()[0] - site).length() < 3.5
+
+  mill.rebuild(row_of([2, 3]))
+  run(edit mill, edit sky, air.flight_beats)
+  expect (sky.positions.values()[0] - mill.plan.center(layout.hopper)).length() < 0.3
+}
