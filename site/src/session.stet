@@ -2,15 +2,28 @@
 // picture, so they outlast the loss of the GPU.
 import ./rules/classroom { Classroom }
 import ./rules/mill { News }
-import ./rules/teacher { beats_a_minute }
+import ./rules/plans { Plan }
+import ./rules/teacher { Pace, Pour, beats_a_minute }
+
+pub table Speed | label: Str | factor: F64 {
+  slow          | "½×"       | 0.5
+  normal        | "1×"       | 1.0
+  fast          | "3×"       | 3.0
+  racing        | "10×"      | 10.0
+}
 
 // The page opens partway through a lesson, with eggs on the tracks and a few already circling.
 const head_start = 250
 
 pub var room = opening_room()
+pub var speed = Speed.normal
+pub var is_paused = false
 
 // How far the present beat has got, from 0.0 to 1.0.
 pub var phase = 0.0
+
+// This goes up each time that the mill is replaced by a new one.
+pub var fresh_starts = 0
 
 pub fn opening_room() -> Classroom {
   var opening = Classroom.new(:spiral, 1)
@@ -20,7 +33,25 @@ pub fn opening_room() -> Classroom {
   opening
 }
 
-// Lets some time pass, and returns the news of each beat that began in it.
+pub fn start_over(plan: Plan) {
+  var fresh = Classroom.new(plan, Random.below(1_000_000))
+  (fresh.teacher.pour, fresh.teacher.pace) = (@room.teacher.pour, @room.teacher.pace)
+  (@room, @phase) = (fresh, 0)
+  @fresh_starts += 1
+}
+
+pub fn set_speed(chosen: Speed) { (@speed, @is_paused) = (chosen, false) }
+pub fn toggle_pause() { @is_paused = not @is_paused }
+pub fn set_pour(pour: Pour) { @room.teacher.pour = pour }
+pub fn set_pace(pace: Pace) { @room.teacher.pace = pace }
+pub fn set_class_builds(is_on: Bool) { @room.class_builds = is_on }
+
+// How much of the mill's time passes in this many real seconds.
+pub fn mill_seconds(real_seconds: F64) -> F64 {
+  if @is_paused { 0 } else { real_seconds * @speed.factor }
+}
+
+// Lets some of the mill's time pass, and returns the news of each beat that began in it.
 pub fn advance(seconds: F64) -> List<News> {
   var news = List<News>()
   @phase += seconds * F64(beats_a_minute) / 60

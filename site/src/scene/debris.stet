@@ -4,7 +4,7 @@ import shading { Quad, Rgb, Rgba, Vec2, direction, random, smoothstep, vec2 }
 import ./instant { Instant }
 import ./paint { chalk, circle, outline }
 
-type Shape = ring | shard | star
+type Shape = ring | shard | star | puff
 
 // `age` goes from 0.0 to 1.0 over `seconds`.
 pub data Speck {
@@ -24,7 +24,10 @@ pub fn Debris.new() -> Debris { Debris {} }
 
 // A test that fails only raises a little dust.
 pub fn Debris.thud(edit self, at: Vec2) {
-  @specks.push(Speck { shape: :ring, at, color: chalk * 0.6, radius: 0.95, seconds: 0.3 })
+  for side in [vec2(-1, 0), vec2(1, 0)] {
+    puff = Speck { shape: :puff, at: at + side * 0.55, color: chalk, radius: 0.3, seconds: 0.4 }
+    @specks.push(Speck { ..puff, velocity: side * 1.6 })
+  }
 }
 
 pub fn Debris.crack(edit self, at: Vec2, shell: Rgb, color: Rgb) {
@@ -71,6 +74,7 @@ pub fn Speck.color_at(self, on_floor: Vec2, now: Instant) -> Rgba {
     )
     :shard =>
       coat.fill(max(at.x.abs() * 0.9 + at.y * 0.5, -at.y) - size * 0.45, @color * (0.8 + at.x))
+    :puff => coat.blur(circle(at, @radius * (0.3 + @age * 0.3)), 0.1, @color, left * 0.5)
     :star => {
       points = (at.x.abs().sqrt() + at.y.abs().sqrt()).powi(2)
       coat.fill((points - size) * 0.5, @color.mix(shading.white, 0.4))

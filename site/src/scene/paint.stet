@@ -35,6 +35,9 @@ pub fn Paint.fill(edit self, distance: F32, color: Rgb, opacity: F32 = 1) {
   @wash(color, saturate(0.5 - distance / @pixel) * opacity)
 }
 
+// Thin dark lines look paler than they are, so ink is spread a little wider than its shape.
+pub fn Paint.write(edit self, distance: F32) { @fill(distance - @pixel * 0.2, ink) }
+
 pub fn Paint.blur(edit self, distance: F32, softness: F32, color: Rgb, opacity: F32) {
   @wash(color, smoothstep(softness, -softness, distance) * opacity)
 }

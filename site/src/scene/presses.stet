@@ -2,7 +2,7 @@
 import shading { Quad, Rgb, Rgba, Vec2, smoothstep, vec2, white }
 import ./instant { Instant }
 import ./numerals { Label, Numerals }
-import ./paint { ink, outline, rounded_box, steel }
+import ./paint { outline, rounded_box, steel }
 
 // Where an egg lies to be tested, measured from the hub.
 pub const anvil = vec2(0, 0.3)
@@ -44,6 +44,6 @@ pub fn PressSprite.hammer_at(self, on_floor: Vec2, now: Instant, numerals: Numer
   face = rounded_box(at + vec2(0, 0.035), hammer - vec2(0.025, 0.06), 0.11)
   coat.fill(face, @color * (0.92 - at.y * 0.45))
   coat.fill(max(outline(face + 0.035, 0.014), at.y + 0.2), white, 0.45)
-  coat.fill(numerals.distance(@label, at + vec2(0, 0.03)), ink)
+  coat.write(numerals.distance(@label, at + vec2(0, 0.03)))
   coat.color
 }

@@ -4,7 +4,7 @@ import shading { Quad, Rgb, Rgba, Vec2, mix, smoothstep, srgb, vec2, white }
 import ../rules/bins { Bin, Bins, Pile }
 import ./instant { Instant }
 import ./numerals { Label, Numerals }
-import ./paint { Paint, circle, ink, outline, rounded_box }
+import ./paint { Paint, circle, outline, rounded_box }
 
 const flight_seconds: F32 = 1.3
 
@@ -135,6 +135,6 @@ pub fn YolkSprite.color_at(self, on_canvas: Vec2, now: Instant, numerals: Numera
   coat.shadow(circle(at - vec2(0.06, 0.1), 1), 0.18)
   coat.fill(circle(at, 1), @color * paint.dome_light(at))
   coat.blur(circle(at - vec2(-0.36, -0.58), 0.1), 0.16, white, 0.8)
-  coat.fill(numerals.distance(@label, at), ink)
+  coat.write(numerals.distance(@label, at))
   coat.color
 }

@@ -1,0 +1,65 @@
+// These run without a GPU, where the mill goes on unseen.
+import test_tabs { BrowserTab, css, open_tab, wait }
+
+with test_tabs
+
+fn figures(tab: BrowserTab) -> List<Text> { tab.texts(css(".figures dd")) }
+
+fn start_over(tab: BrowserTab, title: Str) {
+  tab.click("Start over")
+  tab.click(title)
+}
+
+test "counting up fills the bins, the list and the figures" {
+  tab = open_tab("/")
+  expect tab.is_visible("The picture needs a browser with WebGPU.")
+  tab.type("Numbers to pour", "2, 3, 4, 5…")
+  tab.type("Pace", "10")
+  start_over(tab, "A young spiral")
+  expect figures(tab) == ["0", "0", "–", "–"] and tab.is_visible("10 eggs a minute")
+
+  // That's time to pour the eggs from 2 to 12.
+  wait(68s)
+  tab.type("Pace", "0")
+  wait(30s)
+  expect tab.texts(css(".bin-counts dt"))[3..5] == ["7", "11–31"]
+  expect tab.texts(css(".bin-counts dd")).map(text => text.replace(" found", "")).join(" ")
+    == "10 5 2 1 1 0 0 0"
+
+  // An exponent is read here as a plain digit.
+  expect tab.texts(css(".equations li")).sorted()
+    == ["10 = 2 × 5", "11 is prime", "12 = 22 × 3", "7 is prime", "8 = 23", "9 = 32"]
+  expect figures(tab)[1] == "0" and figures(tab)[3] == "–"
+}
+
+test "the opening figures are the mill's, and stand still while it's paused" {
+  tab = open_tab("/")
+  tab.click("Pause")
+  wait(10s)
+  room = session.opening_room()
+  easy = room.tally.easy_seconds() else 0
+  expect figures(tab)
+    == ["{room.tally.in_last_minute()}", "{room.mill.rollers.size}", "{easy} s", "–"]
+}
+
+test "the page says which press is missing, until the class builds it" {
+  tab = open_tab("/")
+  expect tab.has_text(css(".shortage"), "eggs are circling. There's no press for 37.")
+  tab.click("The class builds what's missing")
+  wait(60s)
+  expect tab.has_text(css(".shortage"), "There's no press for 37.")
+
+  tab.click("The class builds what's missing")
+  tab.click("10×")
+  wait(2s)
+  expect not tab.has_text(css(".shortage"), "for 37.")
+}
+
+test "the page says when the teacher is waiting" {
+  tab = open_tab("/")
+  tab.type("Numbers to pour", "Any to 100,000")
+  start_over(tab, "A bare floor")
+  expect tab.is_visible("No egg is waiting for a press.")
+  wait(90s)
+  expect tab.is_visible("The air is full of eggs, so the teacher is waiting.")
+}

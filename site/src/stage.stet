@@ -1,0 +1,87 @@
+// The canvas, and the loop that runs the mill and draws it.
+import browser
+import gpu
+import graphics
+import shading { vec2 }
+import ./lens { Lens }
+import ./scene/instant { Instant }
+import ./scene/scene { Scene }
+import ./session
+
+// A hidden tab gets no frames, so the time that one frame can cover is limited.
+const longest_frame = 0.25
+
+var screen: HTMLCanvasElement? = none
+var has_gpu: Bool? = none
+var lens = Lens()
+
+// A browser may take its GPU away, as after a long sleep, and then have none for a while.
+task find_gpu {
+  loop {
+    @has_gpu = await gpu.start()
+    if @has_gpu == true {
+      await gpu.lost()
+      @has_gpu = none
+    }
+
+    await sleep(2s)
+  }
+}
+
+task play {
+  run while @has_gpu == true and @screen is some(canvas)
+  restart on session.fresh_starts
+
+  var scene = Scene(), last_frame = await Window.next_frame()
+  aim(canvas, 1)
+  loop {
+    this_frame = await Window.next_frame()
+    real_seconds = min((this_frame - last_frame) / 1000, longest_frame)
+    last_frame = this_frame
+    aim(canvas, F32(1 - (real_seconds * -2.5).exp()))
+    show_frame(edit scene, canvas, session.mill_seconds(real_seconds))
+  }
+}
+
+// With no picture, the figures beside it can still be watched.
+task play_unseen {
+  run while @has_gpu == false
+
+  loop {
+    await sleep(250ms)
+    _ = session.advance(session.mill_seconds(0.25))
+  }
+}
+
+// Moves the lens part of the way, from 0.0 to 1.0, toward what it should show.
+fn aim(canvas: HTMLCanvasElement, part: F32) {
+  graphics.resize_to_display(canvas)
+  @lens.size = vec2(F32(max(canvas.client_width, 1)), F32(max(canvas.client_height, 1)))
+  @lens.frame(session.room.mill.plan, part)
+}
+
+fn show_frame(edit scene: Scene, canvas: HTMLCanvasElement, seconds: F64) {
+  scene.advance(F32(seconds))
+  for news in session.advance(seconds) { scene.hear(news, session.room.mill) }
+  now = instant_on(canvas)
+  scene.follow(session.room.mill, now, F32(seconds))
+  scene.draw(canvas, session.room.mill, now)
+}
+
+fn instant_on(canvas: HTMLCanvasElement) -> Instant {
+  pixel_ratio = F32(max(canvas.height, 1)) / @lens.size.y
+  Instant.new(@lens.camera(), @lens.zoom(), pixel_ratio, session.room.mill.beats, session.phase)
+}
+
+pub view Stage() {
+  <div class="stage">
+    <canvas
+      role="img"
+      aria-label="A mill on a chalkboard, where numbered eggs roll along tracks from press to press, and primes drop into colored bins."
+      on.mount={@screen = element}
+    ></canvas>
+    if @has_gpu == false {
+      <p class="no-gpu">"The picture needs a browser with WebGPU."</p>
+    }
+  </div>
+}
