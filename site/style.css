@@ -32,8 +32,18 @@ body { margin: 0; background: var(--timber) }
 .bar { grid-area: bar; display: flex; flex-wrap: wrap; align-items: center; gap: 8px 16px; padding: 8px 14px }
 .bar h1 { margin: 0 auto 0 0; font-size: 1.4rem; color: #f0c873 }
 
+.bar .row { --gap: 0 }
+.bar .prime { width: auto }
+
 .stage { grid-area: stage; position: relative; background: #21423b }
 .stage canvas { position: absolute; inset: 0; width: 100%; height: 100%; touch-action: none }
+.stage .with-press, .stage .with-erase { cursor: crosshair }
+.stage .with-move { cursor: move }
+.stage .hint { position: absolute; top: 8px; left: 14px; max-width: 90%; margin: 0; font-style: italic; opacity: 0.85; text-shadow: 0 1px 3px #000; pointer-events: none }
+
+/* This leaves out the bins, whose height scene/shelf.stet works out in the same way. */
+.above-bins { position: absolute; inset: 0 0 clamp(44px, 12.5%, 110px); pointer-events: none }
+.above-bins > * { pointer-events: auto }
 .stage .no-gpu { position: absolute; inset: 45% 1rem auto; text-align: center }
 
 .bin-counts { grid-area: bins; display: grid; grid-template-columns: repeat(8, minmax(0, 1fr)); margin: 0; padding: 5px 0 7px; border-top: 3px solid #6b4527 }

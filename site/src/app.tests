@@ -1,84 +1,27 @@
 // These look at the picture. Each works out where things belong from a mill and a lens of its own.
-import shading { Rgb, Vec2, vec2 }
-import test_tabs { BrowserTab, TestColor, css, open_blank_tab, wait }
-import ./lens { Lens }
+import shading { vec2 }
+import test_tabs { css, wait }
 import ./rules/bins { Bin }
-import ./rules/layout { Layout }
-import ./rules/plans
-import ./scene/instant { Instant }
+import ./rules/layout
+import ./rules/plans { Plan }
 import ./scene/motion
 import ./scene/paint
 import ./scene/shelf { Shelf }
 import ./scene/sky { Sky }
+import ./session
+import ./viewer { Viewer, is_board, is_brown, is_red, is_shade_of }
 
 with test_tabs
 
-// A page that's paused, and which draws only when it's looked at, since drawing is slow here.
-data Viewer { tab: BrowserTab, lens: Lens }
-
-fn Viewer.open() -> Viewer {
-  tab = open_blank_tab()
-  tab.add_gpu()
-  tab.resize(1200, 760)
-  tab.set_frame_rate(10)
-  tab.set_gpu_drawing(false)
-  tab.visit("/")
-  tab.click("Pause")
-  var viewer = Viewer { tab, lens: Lens() }
-  viewer.frame(Plan.spiral.layout())
-  viewer
-}
-
-fn Viewer.frame(edit self, plan: Layout) {
-  box = @tab.bounding_box(css("canvas"))
-  @lens.size = vec2(F32(box.width.round()), F32(box.height.round()))
-  @lens.frame(plan, 1)
-}
-
-fn Viewer.look(self) {
-  wait(200ms)
-  @tab.set_gpu_drawing(true)
-  wait(200ms)
-  @tab.set_gpu_drawing(false)
-}
-
-fn Viewer.instant(self, beats: Int) -> Instant {
-  Instant.new(@lens.camera(), @lens.zoom(), 1, beats, 0)
-}
-
-fn Viewer.on_canvas(self, at: Vec2) -> TestColor {
-  @tab.color_at(css("canvas"), F64(at.x), F64(at.y))
-}
-
-fn Viewer.on_floor(self, at: Vec2) -> TestColor { @on_canvas(@instant(0).to_canvas(at)) }
-
-fn is_board(color: TestColor) -> Bool { color.r < color.g < 110 }
-fn is_brown(color: TestColor) -> Bool { color.r > color.g > color.b and color.b < 110 }
-
-fn is_red(color: TestColor) -> Bool {
-  color.r > 170 and color.r > color.g + 60 and color.r > color.b + 60
-}
-
-// Whether it's a lighter or darker shade of a color.
-fn is_shade_of(color: TestColor, wanted: Rgb) -> Bool {
-  (seen, hue) = (shading.vec3(F32(color.r), F32(color.g), F32(color.b)), wanted.to_srgb())
-  seen.length() > 150
-    and seen.normalize_or_zero().dot(shading.vec3(hue.r, hue.g, hue.b).normalize_or_zero()) > 0.993
-}
-
-// Any one point of a shell may be under a speckle or a crack.
-fn Viewer.has_egg_at(self, at: Vec2) -> Bool {
-  [-1, 0, 1].any(k => @on_floor(at + vec2(F32(k) * 0.12, -0.27)).b > 130)
-}
-
 // The 7 has its bar at the top right, and nothing below the end of that.
-fn Viewer.has_chalked_37(self) -> Bool {
+fn has_chalked_37(viewer: Viewer) -> Bool {
   site = plans.next_site(Plan.spiral.layout()) else panic("there's no site")
-  is_red(@on_floor(site + vec2(0.48, -0.6))) and is_board(@on_floor(site + vec2(0.8, 0.4)))
+  is_red(viewer.on_floor(site + vec2(0.48, -0.6)))
+    and is_board(viewer.on_floor(site + vec2(0.8, 0.4)))
 }
 
 test "the opening picture has its machinery, eggs, balloons and bins" {
-  set_time_limit(180s)
+  set_time_limit(5m)
   viewer = Viewer.open()
   viewer.look()
   mill = session.opening_room().mill
@@ -112,7 +55,7 @@ test "the opening picture has its machinery, eggs, balloons and bins" {
     expect viewer.has_egg_at(balloon.at) and is_red(viewer.on_floor(balloon.at + vec2(0.1, -1.75)))
   }
 
-  expect viewer.has_chalked_37()
+  expect has_chalked_37(viewer)
 
   yolks = Shelf().yolks(mill.bins, now)
   for bin in Bin.all {
@@ -123,12 +66,12 @@ test "the opening picture has its machinery, eggs, balloons and bins" {
 }
 
 test "the picture comes back after the GPU is lost" {
-  set_time_limit(180s)
+  set_time_limit(5m)
   viewer = Viewer.open()
   viewer.look()
   viewer.tab.lose_gpu()
   wait(10s)
   viewer.look()
 
-  expect viewer.has_chalked_37()
+  expect has_chalked_37(viewer)
 }

@@ -5,7 +5,8 @@ import ./rules/layout { Layout }
 import ./rules/plans
 import ./scene/shelf
 
-const least_zoom = 4.0
+pub const least_zoom = 4.0
+pub const most_zoom = 160.0
 
 // A mill of one wheel shouldn't fill the window.
 const most_fitted_zoom = 46.0
@@ -28,8 +29,12 @@ pub fn Lens.to_floor(self, on_canvas: Vec2) -> Vec2 { (on_canvas - @origin()) / 
 
 fn Lens.origin(self) -> Vec2 { vec2(F32(@placement.x), F32(@placement.y)) }
 
+pub fn Lens.follow(edit self, motion: Motion) {
+  @placement.follow(motion, min_scale: least_zoom, max_scale: most_zoom)
+}
+
 // The part of the canvas that's above the bins.
-fn Lens.clear_size(self) -> Vec2 { @size - vec2(0, shelf.height_in(@size)) }
+pub fn Lens.clear_size(self) -> Vec2 { @size - vec2(0, shelf.height_in(@size)) }
 
 // Moves part of the way, from 0.0 to 1.0, toward showing the whole mill. That includes the site of
 // the next press, and the eggs that may circle it.

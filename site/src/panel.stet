@@ -3,6 +3,7 @@ import ./equation { Equation }
 import ./rules/bins { Bin }
 import ./rules/teacher { Pace, Pour }
 import ./session
+import ./workbench
 
 pub view BinCounts() {
   <dl class="bin-counts" aria-label="Primes in the bins">
@@ -54,6 +55,9 @@ pub view Shortage() {
         is_built = session.room.mill.plan.wheel_with(prime) is not none
         lack = if is_built { "No track leads to" } else { "There's no press for" }
         <p>"{@circling.with_noun("egg is", "eggs are")} circling. {lack} {prime.value}."</p>
+        <button class="primary small" on.click={workbench.provide(prime)}>
+          if is_built { "Join it" } else { "Build it" }
+        </button>
       } else {
         <p class="muted">"No egg is waiting for a press."</p>
       }

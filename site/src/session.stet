@@ -1,6 +1,7 @@
 // The classroom that the page is showing, and its clock. They're kept here and not with the
 // picture, so they outlast the loss of the GPU.
 import ./rules/classroom { Classroom }
+import ./rules/layout { Layout }
 import ./rules/mill { News }
 import ./rules/plans { Plan }
 import ./rules/teacher { Pace, Pour, beats_a_minute }
@@ -40,6 +41,7 @@ pub fn start_over(plan: Plan) {
   @fresh_starts += 1
 }
 
+pub fn rebuild(plan: Layout) { @room.mill.rebuild(plan) }
 pub fn set_speed(chosen: Speed) { (@speed, @is_paused) = (chosen, false) }
 pub fn toggle_pause() { @is_paused = not @is_paused }
 pub fn set_pour(pour: Pour) { @room.teacher.pour = pour }

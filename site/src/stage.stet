@@ -3,17 +3,20 @@ import browser
 import gpu
 import graphics
 import shading { vec2 }
-import ./lens { Lens }
+import extra/gestures
+import extra/zoomable/buttons
+import ./hand
 import ./scene/instant { Instant }
 import ./scene/scene { Scene }
 import ./session
+import ./viewpoint
+import ./workbench
 
 // A hidden tab gets no frames, so the time that one frame can cover is limited.
 const longest_frame = 0.25
 
 var screen: HTMLCanvasElement? = none
 var has_gpu: Bool? = none
-var lens = Lens()
 
 // A browser may take its GPU away, as after a long sleep, and then have none for a while.
 task find_gpu {
@@ -33,6 +36,7 @@ task play {
   restart on session.fresh_starts
 
   var scene = Scene(), last_frame = await Window.next_frame()
+  viewpoint.show_all()
   aim(canvas, 1)
   loop {
     this_frame = await Window.next_frame()
@@ -56,8 +60,8 @@ task play_unseen {
 // Moves the lens part of the way, from 0.0 to 1.0, toward what it should show.
 fn aim(canvas: HTMLCanvasElement, part: F32) {
   graphics.resize_to_display(canvas)
-  @lens.size = vec2(F32(max(canvas.client_width, 1)), F32(max(canvas.client_height, 1)))
-  @lens.frame(session.room.mill.plan, part)
+  size = vec2(F32(max(canvas.client_width, 1)), F32(max(canvas.client_height, 1)))
+  viewpoint.aim(size, part)
 }
 
 fn show_frame(edit scene: Scene, canvas: HTMLCanvasElement, seconds: F64) {
@@ -65,12 +69,18 @@ fn show_frame(edit scene: Scene, canvas: HTMLCanvasElement, seconds: F64) {
   for news in session.advance(seconds) { scene.hear(news, session.room.mill) }
   now = instant_on(canvas)
   scene.follow(session.room.mill, now, F32(seconds))
-  scene.draw(canvas, session.room.mill, now)
+  scene.draw(canvas, session.room.mill, hand.marks(), now)
 }
 
 fn instant_on(canvas: HTMLCanvasElement) -> Instant {
-  pixel_ratio = F32(max(canvas.height, 1)) / @lens.size.y
-  Instant.new(@lens.camera(), @lens.zoom(), pixel_ratio, session.room.mill.beats, session.phase)
+  pixel_ratio = F32(max(canvas.height, 1)) / viewpoint.lens.size.y
+  Instant.new(
+    viewpoint.lens.camera(),
+    viewpoint.lens.zoom(),
+    pixel_ratio,
+    session.room.mill.beats,
+    session.phase,
+  )
 }
 
 pub view Stage() {
@@ -78,8 +88,21 @@ pub view Stage() {
     <canvas
       role="img"
       aria-label="A mill on a chalkboard, where numbered eggs roll along tracks from press to press, and primes drop into colored bins."
+      tabindex="0"
+      class="with-{workbench.tool.name}"
       on.mount={@screen = element}
+      on.pointerdown={hand.press(event)}
+      on.pointermove={hand.move(event)}
+      on.pointerup={hand.lift(event)}
+      on.pointercancel={hand.cancel(event)}
+      on.pointerleave={hand.leave()}
+      on.wheel.prevent={viewpoint.move(gestures.wheel(event, always_zooms: true))}
+      on.keydown={viewpoint.move_by_key(event)}
     ></canvas>
+    <p class="hint">{workbench.tool.hint}</p>
+    <div class="above-bins">
+      <buttons.Buttons can_zoom_in={true} can_zoom_out={true} on.zoom={viewpoint.zoom(value)}/>
+    </div>
     if @has_gpu == false {
       <p class="no-gpu">"The picture needs a browser with WebGPU."</p>
     }

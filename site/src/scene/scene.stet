@@ -11,6 +11,7 @@ import ./debris { Debris }
 import ./eggs
 import ./instant { Instant }
 import ./machinery { Machinery }
+import ./marks { Mark }
 import ./motion
 import ./numerals { Numerals }
 import ./paint
@@ -54,13 +55,15 @@ pub fn Scene.follow(edit self, mill: Mill, now: Instant, seconds: F32) {
   @sky.follow(mill, now, seconds * beats_a_minute / 60)
 }
 
-pub fn Scene.draw(self, canvas: HTMLCanvasElement, mill: Mill, now: Instant) {
+pub fn Scene.draw(self, canvas: HTMLCanvasElement, mill: Mill, marks: [Mark], now: Instant) {
   g.Frame.new(canvas).render_to_screen(black, (edit pass) => {
     pass.camera = now.camera
     pass.fill(pixel => board.color_at(pixel.position_2d(), pixel.uv, now))
     draw_machinery(edit pass, Machinery.of(mill, now), now, @numerals)
     layer(edit pass, @debris.specks, it => it.quad(), (it, at) => it.color_at(at, now))
-    draw_aloft(edit pass, @sky.sprites(mill, now), now, @numerals)
+    aloft = @sky.sprites(mill, now)
+    draw_marks(edit pass, aloft.marks + marks, now, @numerals)
+    draw_aloft(edit pass, aloft, now, @numerals)
 
     pass.camera = Camera2d { top_left: Vec2.zero(), size: now.canvas_size() }
     draw_bins(edit pass, @shelf.yolks(mill.bins, now), now, @numerals)
@@ -77,8 +80,11 @@ fn draw_machinery(edit pass: g.RenderPass, parts: Machinery, now: Instant, numer
   layer(edit pass, [parts.hopper], it => it.quad(), (it, at) => it.color_at(at, now))
 }
 
+fn draw_marks(edit pass: g.RenderPass, marks: [Mark], now: Instant, numerals: Numerals) {
+  layer(edit pass, marks, it => it.quad(), (it, at) => it.color_at(at, now, numerals))
+}
+
 fn draw_aloft(edit pass: g.RenderPass, aloft: Aloft, now: Instant, numerals: Numerals) {
-  layer(edit pass, aloft.marks, it => it.quad(), (it, at) => it.color_at(at, now, numerals))
   layer(edit pass, aloft.balloons, it => it.quad(), (it, at) => it.color_at(at, now, numerals))
   layer(edit pass, aloft.eggs, it => it.quad(), (it, at) => it.color_at(at, now, numerals))
 }

@@ -1,0 +1,98 @@
+// The pointer on the canvas. It uses the tool in hand, or else moves the view.
+import shading { Vec2, vec2 }
+import extra/gestures
+import ./rules/layout { WheelId }
+import ./scene/marks { Mark }
+import ./scene/paint
+import ./scene/sky
+import ./session
+import ./tools { Change }
+import ./viewpoint
+import ./workbench
+
+var pointers = gestures.Pointers.new()
+
+// This is kept in the canvas's pixels, since the floor may move under a pointer that's still.
+var cursor: Vec2? = none
+
+// The wheel that a drag began on.
+var gripped: WheelId? = none
+
+pub fn press(event: PointerEvent) {
+  if event.button != 0 { return }
+  @pointers.press(event)
+  note(event)
+
+  // A second finger makes it a pinch.
+  can_grip = @pointers.count() == 1 and workbench.tool.grips()
+  @gripped = if can_grip { wheel_under_cursor() } else { none }
+}
+
+pub fn move(event: PointerEvent) {
+  note(event)
+  motion = @pointers.move(event) else return
+  if @gripped is none { viewpoint.move(motion) }
+}
+
+pub fn lift(event: PointerEvent) {
+  note(event)
+  if @pointers.lift(event) {
+    @gripped = none
+    tap()
+  } else if @gripped is not none and pending() is some(change) {
+    workbench.make(change)
+  }
+
+  @gripped = none
+  if event.touch { leave() }
+}
+
+pub fn cancel(event: PointerEvent) {
+  @pointers.cancel(event)
+  (@gripped, @cursor) = (none, none)
+}
+
+pub fn leave() { @cursor = none }
+
+fn note(event: PointerEvent) { @cursor = vec2(F32(event.x), F32(event.y)) }
+
+// There's no place under the cursor while it's over the bins.
+fn place_under_cursor() -> Vec2? {
+  on_canvas = try @cursor
+  if on_canvas.y < viewpoint.lens.clear_size().y {
+    viewpoint.lens.to_floor(on_canvas)
+  } else {
+    none
+  }
+}
+
+fn wheel_under_cursor() -> WheelId? { session.room.mill.plan.wheel_under(try place_under_cursor()) }
+
+// The change that would be made if the pointer were let go, or clicked, now.
+fn pending() -> Change? {
+  at = try place_under_cursor()
+  if @gripped is some(wheel) {
+    return workbench.tool.on_drop(session.room.mill.plan, wheel, at)
+  }
+
+  workbench.tool.on_tap(session.room.mill.plan, at, workbench.prime)
+}
+
+fn tap() {
+  at = place_under_cursor() else return
+  if pending() is some(change) { return workbench.make(change) }
+
+  // Clicking the ring that the eggs are circling builds their press.
+  site = sky.gathering_place(session.room.mill) else return
+  if (at - site).length() < layout.wheel_radius
+      and session.room.mill.wanted().first() is some(prime) {
+    workbench.provide(prime)
+  }
+}
+
+// The chalk marks that show what the tool is about to do.
+pub fn marks() -> List<Mark> {
+  if pending() is some(change) { return change.marks(session.room.mill.plan) }
+  wheel = wheel_under_cursor() else return []
+  [tools.ring(session.room.mill.plan.center(wheel), paint.chalk * 0.6)]
+}

@@ -1,0 +1,69 @@
+import test_tabs { css, wait }
+import ./rules/plans { Plan }
+import ./viewer { Viewer, is_board, is_brown, is_shade_of }
+
+with test_tabs
+
+const hopper = Plan.bare_floor.layout().center(layout.hopper)
+const below = hopper + vec2(0, 8)
+
+// A point on the wood of a wheel, between two of its pockets.
+const on_wood = vec2(0.66, 1.6)
+
+test "a press is built, joined to the hopper, moved and erased" {
+  set_time_limit(5m)
+  viewer = Viewer.on_bare_floor()
+  viewer.tab.click("Press")
+  viewer.tab.type("Prime to press", "Press for 5")
+  viewer.click_at(below)
+  viewer.tab.click("Track")
+  viewer.drag(hopper, below)
+  viewer.run("1×", 1s)
+  viewer.look()
+  track = layout.course_between(hopper, below)
+  expect is_shade_of(viewer.on_floor(below + vec2(0.5, -0.7)), paint.color_of(5))
+  expect is_brown(viewer.on_floor(track.start.mix(track.end, 0.5)))
+
+  aside = below + vec2(9, 0)
+  viewer.tab.click("Move")
+  viewer.drag(below, aside)
+  viewer.look()
+  expect is_board(viewer.on_floor(below + on_wood)) and is_brown(viewer.on_floor(aside + on_wood))
+
+  viewer.tab.click("Erase")
+  viewer.click_at(aside)
+  viewer.look()
+  expect is_board(viewer.on_floor(aside + on_wood))
+
+  viewer.tab.click("Undo")
+  viewer.look()
+  expect is_brown(viewer.on_floor(aside + on_wood)) and viewer.tab.is_enabled("Redo")
+}
+
+test "a drag shows its chalk arrow, and one on the floor moves the view" {
+  set_time_limit(5m)
+  viewer = Viewer.on_bare_floor()
+  viewer.point_at(hopper)
+  viewer.tab.pointer_down()
+  viewer.point_at(below)
+  viewer.look()
+  expect viewer.on_floor(layout.course_between(hopper, below).end).b > 170
+
+  viewer.point_at(hopper + vec2(0, 3))
+  viewer.tab.pointer_up()
+  expect viewer.tab.is_visible("That's too close to another wheel.")
+  expect viewer.tab.is_disabled("Undo")
+
+  viewer.drag(below, below + vec2(6, 0))
+  viewer.look()
+  expect is_board(viewer.on_floor(hopper + on_wood))
+  expect is_brown(viewer.on_floor(hopper + vec2(6, 0) + on_wood))
+}
+
+test "clicking the ring that eggs are circling builds their press" {
+  set_time_limit(5m)
+  viewer = Viewer.open()
+  viewer.click_at(plans.next_site(Plan.spiral.layout()) else panic("there's no site"))
+  viewer.run("1×", 500ms)
+  expect viewer.tab.is_visible("No egg is waiting for a press.")
+}

@@ -1,0 +1,96 @@
+// The bar of controls above the mill.
+import icons { Icon }
+import widgets/menus
+import ./rules/plans { Plan }
+import ./rules/primes { press_primes }
+import ./session { Speed }
+import ./tools { Tool }
+import ./workbench
+
+pub view Toolbar() {
+  <header class="bar">
+    <h1>"The Prime Cracking Mill"</h1>
+    <Tools/>
+    <div class="row">
+      <button
+        class="ghost icon"
+        aria-label="Undo"
+        data-tip="Undo"
+        disabled={not workbench.history.can_undo()}
+        on.click={workbench.step_back()}
+      >
+        <Icon name={icons.undo_2}/>
+      </button>
+      <button
+        class="ghost icon"
+        aria-label="Redo"
+        data-tip="Redo"
+        disabled={not workbench.history.can_redo()}
+        on.click={workbench.step_forward()}
+      >
+        <Icon name={icons.redo_2}/>
+      </button>
+    </div>
+    <Speeds/>
+    <StartOver/>
+  </header>
+}
+
+fn icon_of(tool: Tool) -> icons.Drawing {
+  match tool {
+    :track => icons.train_track
+    :press => icons.hammer
+    :move => icons.move
+    :erase => icons.eraser
+  }
+}
+
+view Tools() {
+  live prime: Int = workbench.prime.value
+
+  if workbench.tool == :press {
+    <select
+      class="prime"
+      aria-label="Prime to press"
+      value={@prime}
+      on.change={workbench.pick_prime(value)}
+    >
+      for choice in press_primes key choice.value {
+        <option value="{choice.value}">"Press for {choice.value}"</option>
+      }
+    </select>
+  }
+  <div class="segmented" role="group" aria-label="Tool">
+    for tool in Tool.all {
+      <button aria-pressed={tool == workbench.tool} on.click={workbench.pick(tool)}>
+        <Icon name={icon_of(tool)}/>
+        {tool.label}
+      </button>
+    }
+  </div>
+}
+
+view Speeds() {
+  <div class="segmented" role="group" aria-label="Speed">
+    <button aria-label="Pause" aria-pressed={session.is_paused} on.click={session.toggle_pause()}>
+      <Icon name={icons.pause}/>
+    </button>
+    for speed in Speed.all {
+      <button
+        aria-pressed={speed == session.speed and not session.is_paused}
+        on.click={session.set_speed(speed)}
+      >
+        {speed.label}
+      </button>
+    }
+  </div>
+}
+
+view StartOver() {
+  <menus.Menu class="ghost">
+    view label() { "Start over" }
+    for plan in Plan.all {
+      <menus.MenuItem on.click={workbench.start_over(plan)}>{plan.title}</menus.MenuItem>
+    }
+  </menus.Menu>
+}

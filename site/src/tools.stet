@@ -1,0 +1,88 @@
+// What each tool would do to the layout, and the chalk marks that show it beforehand.
+import shading { Rgb, Vec2 }
+import ./rules/layout { Layout, Track, WheelId, wheel_radius }
+import ./rules/primes { Prime }
+import ./scene/marks { Mark }
+import ./scene/paint
+
+pub table Tool | label: Str | hint: Str {
+  track        | "Track"    | "Drag from one wheel to another to lay a track, or to the bare floor for a new switch."
+  press        | "Press"    | "Click the floor to build a press, or a wheel to change its prime. Then lay tracks to it."
+  move         | "Move"     | "Drag a wheel to move it, with its tracks."
+  erase        | "Erase"    | "Click a track or a wheel to take it away. Its eggs float back to the hopper."
+}
+
+pub type Change =
+  | lay(Track)
+  | branch(from: WheelId, at: Vec2)
+  | build(at: Vec2, prime: Prime)
+  | refit(wheel: WheelId, prime: Prime)
+  | move(wheel: WheelId, to: Vec2)
+  | remove(WheelId)
+  | lift(Track)
+
+// Whether a drag that starts on a wheel takes hold of it. Any other drag moves the view.
+pub fn Tool.grips(self) -> Bool { self is :track | :move }
+
+// What comes of dragging from a wheel, and letting go here.
+pub fn Tool.on_drop(self, plan: Layout, gripped: WheelId, at: Vec2) -> Change? {
+  if not plan.wheels.has(gripped) { return none }
+  if self == :move { return :move(gripped, at) }
+  target = plan.wheel_under(at) else return :branch(gripped, at)
+  if target == gripped { none } else { :lay(Track { from: gripped, to: target }) }
+}
+
+pub fn Tool.on_tap(self, plan: Layout, at: Vec2, prime: Prime) -> Change? {
+  wheel = plan.wheel_under(at)
+  match self {
+    :press => if wheel is some(id) { :refit(id, prime) } else { :build(at, prime) }
+    :erase => if wheel is some(id) { :remove(id) } else { :lift(try plan.track_under(at)) }
+    :track | :move => none
+  }
+}
+
+// The layout with this change made. It fails with a Refusal if the change isn't allowed.
+pub fn Change.applied_to(self, take plan: Layout) -> Layout {
+  match self {
+    :lay(track) => plan.lay(track)
+    :branch(from, at) => {
+      to = plan.add_wheel(at, none)
+      plan.lay(Track { from, to })
+    }
+    :build(at, prime) => _ = plan.add_wheel(at, prime)
+    :refit(wheel, prime) => plan.fit_press(wheel, prime)
+    :move(wheel, to) => plan.move_wheel(wheel, to)
+    :remove(wheel) => plan.remove_wheel(wheel)
+    :lift(track) => plan.lift(track)
+  }
+
+  plan
+}
+
+// The marks are red if the change would be refused, and amber if it takes something away.
+pub fn Change.marks(self, plan: Layout) -> List<Mark> {
+  color = @color_on(plan)
+  match self {
+    :lay(track) => [
+      arrow(plan.center(track.from), plan.center(track.to), color),
+      ring(plan.center(track.to), color),
+    ]
+    :branch(from, at) => [arrow(plan.center(from), at, color), ring(at, color)]
+    :build(at, prime) => [Mark.ring(at, wheel_radius, color, number: prime.value)]
+    :refit(wheel, _) | :remove(wheel) => [ring(plan.center(wheel), color)]
+    :move(wheel, to) => [Mark.arrow(plan.center(wheel), to, color), ring(to, color)]
+    :lift(track) => [arrow(plan.center(track.from), plan.center(track.to), color)]
+  }
+}
+
+fn Change.color_on(self, plan: Layout) -> Rgb {
+  _ = @applied_to(plan) catch _ { return paint.alarm }
+  if self is :remove(_) | :lift(_) { paint.amber } else { paint.chalk }
+}
+
+pub fn ring(at: Vec2, color: Rgb) -> Mark { Mark.ring(at, wheel_radius + 0.25, color) }
+
+fn arrow(from: Vec2, to: Vec2, color: Rgb) -> Mark {
+  course = layout.course_between(from, to)
+  Mark.arrow(course.start, course.end, color)
+}
