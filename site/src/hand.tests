@@ -67,3 +67,24 @@ test "clicking the ring that eggs are circling builds their press" {
   viewer.run("1×", 500ms)
   expect viewer.tab.is_visible("No egg is waiting for a press.")
 }
+
+test "a long track is a bridge over the wheels in its way" {
+  set_time_limit(5m)
+  viewer = Viewer.open()
+  plan = Plan.spiral.layout()
+
+  // This runs from the 19 to the 7, across the hopper.
+  viewer.drag(plan.center(10), plan.center(6))
+  viewer.look()
+  bridge = layout.course_between(plan.center(10), plan.center(6))
+  hub = plan.center(layout.hopper)
+  ahead = (bridge.end - bridge.start).normalize_or_zero()
+  over_hopper = bridge.start + ahead * (hub - bridge.start).dot(ahead)
+  expect (over_hopper - hub).length() < layout.wheel_radius
+
+  // Its bed is much darker than the wheel or the basket.
+  for k in -2..=2 {
+    bed = over_hopper + ahead * (F32(k) * 0.3) + ahead.perpendicular() * 0.23
+    expect viewer.on_floor(bed).r < 100
+  }
+}

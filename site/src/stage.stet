@@ -35,7 +35,7 @@ task play {
   run while @has_gpu == true and @screen is some(canvas)
   restart on session.fresh_starts
 
-  var scene = Scene(), last_frame = await Window.next_frame()
+  var scene = Scene(session.room.mill), last_frame = await Window.next_frame()
   viewpoint.show_all()
   aim(canvas, 1)
   loop {
@@ -43,7 +43,7 @@ task play {
     real_seconds = min((this_frame - last_frame) / 1000, longest_frame)
     last_frame = this_frame
     aim(canvas, F32(1 - (real_seconds * -2.5).exp()))
-    show_frame(edit scene, canvas, session.mill_seconds(real_seconds))
+    show_frame(edit scene, canvas, real_seconds)
   }
 }
 
@@ -64,11 +64,12 @@ fn aim(canvas: HTMLCanvasElement, part: F32) {
   viewpoint.aim(size, part)
 }
 
-fn show_frame(edit scene: Scene, canvas: HTMLCanvasElement, seconds: F64) {
+fn show_frame(edit scene: Scene, canvas: HTMLCanvasElement, real_seconds: F64) {
+  seconds = session.mill_seconds(real_seconds)
   scene.advance(F32(seconds))
   for news in session.advance(seconds) { scene.hear(news, session.room.mill) }
   now = instant_on(canvas)
-  scene.follow(session.room.mill, now, F32(seconds))
+  scene.follow(session.room.mill, now, F32(seconds), F32(real_seconds))
   scene.draw(canvas, session.room.mill, hand.marks(), now)
 }
 

@@ -30,10 +30,11 @@ pub fn Viewer.frame(edit self, plan: Layout) {
   @lens.frame(plan, 1)
 }
 
+// Gives a new wheel time to rise, and then draws the picture.
 pub fn Viewer.look(self) {
-  wait(200ms)
+  wait(600ms)
   @tab.set_gpu_drawing(true)
-  wait(200ms)
+  wait(100ms)
   @tab.set_gpu_drawing(false)
 }
 

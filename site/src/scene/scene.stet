@@ -8,21 +8,29 @@ import ../rules/mill { Mill, News }
 import ../rules/teacher { beats_a_minute }
 import ./board
 import ./debris { Debris }
-import ./eggs
+import ./eggs { EggSprite }
 import ./instant { Instant }
 import ./machinery { Machinery }
 import ./marks { Mark }
+import ./moods { Moods }
 import ./motion
 import ./numerals { Numerals }
 import ./paint
 import ./shelf { Shelf, YolkSprite }
 import ./sky { Aloft, Sky }
+import ./tracks { TrackSprite }
 
 // What the picture has to remember from one frame to the next. The mill never depends on it.
-pub type Scene { numerals: Numerals, shelf: Shelf, debris: Debris, pub readonly sky: Sky }
+pub type Scene {
+  numerals: Numerals,
+  shelf: Shelf,
+  debris: Debris,
+  moods: Moods,
+  pub readonly sky: Sky,
+}
 
-pub fn Scene.new() -> Scene {
-  Scene { numerals: Numerals(), shelf: Shelf(), debris: Debris(), sky: Sky() }
+pub fn Scene.new(mill: Mill) -> Scene {
+  Scene { numerals: Numerals(), shelf: Shelf(), debris: Debris(), moods: Moods(mill), sky: Sky() }
 }
 
 // Call this after each beat.
@@ -51,7 +59,8 @@ pub fn Scene.advance(edit self, seconds: F32) {
 }
 
 // Call this once the mill has caught up with the same stretch of time.
-pub fn Scene.follow(edit self, mill: Mill, now: Instant, seconds: F32) {
+pub fn Scene.follow(edit self, mill: Mill, now: Instant, seconds: F32, real_seconds: F32) {
+  @moods.follow(mill, real_seconds)
   @sky.follow(mill, now, seconds * beats_a_minute / 60)
 }
 
@@ -59,7 +68,7 @@ pub fn Scene.draw(self, canvas: HTMLCanvasElement, mill: Mill, marks: [Mark], no
   g.Frame.new(canvas).render_to_screen(black, (edit pass) => {
     pass.camera = now.camera
     pass.fill(pixel => board.color_at(pixel.position_2d(), pixel.uv, now))
-    draw_machinery(edit pass, Machinery.of(mill, now), now, @numerals)
+    draw_machinery(edit pass, Machinery.of(mill, @moods, now), now, @numerals)
     layer(edit pass, @debris.specks, it => it.quad(), (it, at) => it.color_at(at, now))
     aloft = @sky.sprites(mill, now)
     draw_marks(edit pass, aloft.marks + marks, now, @numerals)
@@ -72,12 +81,22 @@ pub fn Scene.draw(self, canvas: HTMLCanvasElement, mill: Mill, marks: [Mark], no
 
 fn draw_machinery(edit pass: g.RenderPass, parts: Machinery, now: Instant, numerals: Numerals) {
   presses = parts.presses.values()
-  layer(edit pass, parts.tracks.values(), it => it.quad(), (it, at) => it.color_at(at, now))
+  draw_tracks(edit pass, parts.ground.tracks.values(), now)
   layer(edit pass, parts.wheels.values(), it => it.quad(), (it, at) => it.color_at(at, now))
   layer(edit pass, presses, it => it.quad(), (it, at) => it.frame_at(at, now))
-  layer(edit pass, parts.eggs, it => it.quad(), (it, at) => it.color_at(at, now, numerals))
+  draw_eggs(edit pass, parts.ground.eggs, now, numerals)
   layer(edit pass, presses, it => it.quad(), (it, at) => it.hammer_at(at, now, numerals))
   layer(edit pass, [parts.hopper], it => it.quad(), (it, at) => it.color_at(at, now))
+  draw_tracks(edit pass, parts.bridges.tracks.values(), now)
+  draw_eggs(edit pass, parts.bridges.eggs, now, numerals)
+}
+
+fn draw_tracks(edit pass: g.RenderPass, sprites: [TrackSprite], now: Instant) {
+  layer(edit pass, sprites, it => it.quad(), (it, at) => it.color_at(at, now))
+}
+
+fn draw_eggs(edit pass: g.RenderPass, sprites: [EggSprite], now: Instant, numerals: Numerals) {
+  layer(edit pass, sprites, it => it.quad(), (it, at) => it.color_at(at, now, numerals))
 }
 
 fn draw_marks(edit pass: g.RenderPass, marks: [Mark], now: Instant, numerals: Numerals) {
@@ -86,7 +105,7 @@ fn draw_marks(edit pass: g.RenderPass, marks: [Mark], now: Instant, numerals: Nu
 
 fn draw_aloft(edit pass: g.RenderPass, aloft: Aloft, now: Instant, numerals: Numerals) {
   layer(edit pass, aloft.balloons, it => it.quad(), (it, at) => it.color_at(at, now, numerals))
-  layer(edit pass, aloft.eggs, it => it.quad(), (it, at) => it.color_at(at, now, numerals))
+  draw_eggs(edit pass, aloft.eggs, now, numerals)
 }
 
 fn draw_bins(edit pass: g.RenderPass, yolks: [YolkSprite], now: Instant, numerals: Numerals) {

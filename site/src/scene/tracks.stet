@@ -11,8 +11,17 @@ const bed = srgb(0x4a3020)
 // Both go from 0.0 to 1.0.
 pub data TrackSprite { start: Vec2, end: Vec2, height: F32 = 0.14, signal: F32 = 0, jam: F32 = 0 }
 
+// A long track is raised, so that it can cross whatever is in its way.
+pub fn is_bridge(course: Course) -> Bool { course.slots >= 7 }
+
+pub const bridge_height: F32 = 0.45
+
 pub fn TrackSprite.of(course: Course) -> TrackSprite {
-  TrackSprite { start: course.start, end: course.end }
+  if not is_bridge(course) { return TrackSprite { start: course.start, end: course.end } }
+
+  // Other tracks run in under their wheels, but a bridge has to stop short of the pockets.
+  inset = (course.end - course.start).normalize_or_zero() * 0.8
+  TrackSprite { start: course.start + inset, end: course.end - inset, height: bridge_height }
 }
 
 pub fn TrackSprite.quad(self) -> Quad { Quad.stroke(@start, @end, 0.65 + @height * 1.6) }
