@@ -23,7 +23,7 @@ body { margin: 0; background: var(--timber) }
 
 .classroom {
   display: grid;
-  grid-template: "bar bar" auto "stage panel" minmax(0, 1fr) "bins panel" auto / minmax(0, 1fr) 290px;
+  grid-template: "bar bar" auto "hint panel" auto "stage panel" minmax(0, 1fr) "bins panel" auto / minmax(0, 1fr) 290px;
   height: 100dvh;
   color: var(--chalk);
   background: var(--timber);
@@ -35,11 +35,12 @@ body { margin: 0; background: var(--timber) }
 .bar .row { --gap: 0 }
 .bar .prime { width: auto }
 
+.hint { grid-area: hint; margin: 0; padding: 4px 14px; font-style: italic; color: #d5dccb; background: #17302b }
+
 .stage { grid-area: stage; position: relative; background: #21423b }
 .stage canvas { position: absolute; inset: 0; width: 100%; height: 100%; touch-action: none }
 .stage .with-press, .stage .with-erase { cursor: crosshair }
 .stage .with-move { cursor: move }
-.stage .hint { position: absolute; top: 8px; left: 14px; max-width: 90%; margin: 0; font-style: italic; opacity: 0.85; text-shadow: 0 1px 3px #000; pointer-events: none }
 
 /* This leaves out the bins, whose height scene/shelf.stet works out in the same way. */
 .above-bins { position: absolute; inset: 0 0 clamp(44px, 12.5%, 110px); pointer-events: none }
@@ -70,8 +71,19 @@ body { margin: 0; background: var(--timber) }
 .equation sup { line-height: 0 }
 .equation b { color: var(--bin) }
 
+.request { display: flex; flex-direction: row; gap: 6px }
+.request input { flex: 1; min-width: 0 }
+.sum { font-size: 1.15rem; font-weight: 600 }
+.doing { min-height: 2lh }
+
+.tests { display: flex; flex-wrap: wrap; gap: 3px; margin: 0; padding: 0; list-style: none; font-size: 11px }
+.tests li { min-width: 25px; margin: 0; border: 1px solid var(--bin); border-radius: 9px; text-align: center; color: var(--bin) }
+.tests .missing { border: 1px dashed var(--alarm); color: var(--alarm) }
+.tests .failed { border: 1px solid transparent; background: var(--bin); color: #2a1d16 }
+.tests .next { outline: 2px solid var(--chalk); font-weight: 700 }
+
 @media (max-width: 800px) {
-  .classroom { grid-template: "bar" auto "stage" min(62dvh, 105vw) "bins" auto "panel" auto / minmax(0, 1fr); height: auto }
+  .classroom { grid-template: "bar" auto "hint" auto "stage" min(62dvh, 105vw) "bins" auto "panel" auto / minmax(0, 1fr); height: auto }
   .bar h1 { font-size: 1.15rem }
   .bin-counts { font-size: 10px }
   .bin-counts div { flex-direction: column; align-items: center }

@@ -1,6 +1,7 @@
 // The page: a bar of controls, the mill, and a panel beside it.
 import widgets/toasts
 import widgets/tooltips
+import ./inspector { Inspector }
 import ./panel { BinCounts, Figures, Pouring, Shortage }
 import ./stage { Stage }
 import ./toolbar { Toolbar }
@@ -12,6 +13,7 @@ view Page() {
     <BinCounts/>
     <aside class="panel">
       <Shortage/>
+      <Inspector/>
       <Pouring/>
       <Figures/>
     </aside>

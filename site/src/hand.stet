@@ -81,6 +81,7 @@ fn pending() -> Change? {
 fn tap() {
   at = place_under_cursor() else return
   if pending() is some(change) { return workbench.make(change) }
+  if viewpoint.egg_near(at) is some(id) { return viewpoint.watch(:rolling(id)) }
 
   // Clicking the ring that the eggs are circling builds their press.
   site = sky.gathering_place(session.room.mill) else return
@@ -90,8 +91,22 @@ fn tap() {
   }
 }
 
-// The chalk marks that show what the tool is about to do.
-pub fn marks() -> List<Mark> {
+pub fn marks() -> List<Mark> { watch_marks() + tool_marks() }
+
+// A ring round the egg that's being watched, and one round the press that it's making for.
+fn watch_marks() -> List<Mark> {
+  at = viewpoint.watched_position() else return []
+  var rings: List<Mark> = [Mark.ring(at, 0.8, paint.chalk)]
+  if session.watch is some(watch) and watch.roller(session.room.mill)?.errand is some(route) {
+    color = paint.color_of(route.prime.value)
+    rings.push(tools.ring(session.room.mill.plan.center(route.wheel), color))
+  }
+
+  rings
+}
+
+// What the tool is about to do.
+fn tool_marks() -> List<Mark> {
   if pending() is some(change) { return change.marks(session.room.mill.plan) }
   wheel = wheel_under_cursor() else return []
   [tools.ring(session.room.mill.plan.center(wheel), paint.chalk * 0.6)]

@@ -5,8 +5,8 @@ import ./rules/layout { Layout }
 import ./rules/plans
 import ./scene/shelf
 
-pub const least_zoom = 4.0
-pub const most_zoom = 160.0
+const least_zoom = 4.0
+const most_zoom = 160.0
 
 // A mill of one wheel shouldn't fill the window.
 const most_fitted_zoom = 46.0
@@ -53,7 +53,8 @@ pub fn Lens.frame(edit self, plan: Layout, part: F32) {
   @approach(low.mix(high, 0.5), F64(min(fit.x, fit.y)).clamp(least_zoom, most_fitted_zoom), part)
 }
 
-fn Lens.approach(edit self, center: Vec2, zoom: F64, part: F32) {
+// Moves part of the way toward showing this place in the middle, at this zoom.
+pub fn Lens.approach(edit self, center: Vec2, zoom: F64, part: F32) {
   middle = @clear_size() / 2
   new_center = @to_floor(middle).mix(center, part)
   scale = @placement.scale + (zoom - @placement.scale) * F64(part)

@@ -5,6 +5,7 @@ import ./rules/layout { Layout }
 import ./rules/mill { News }
 import ./rules/plans { Plan }
 import ./rules/teacher { Pace, Pour, beats_a_minute }
+import ./rules/watch { Watch }
 
 pub table Speed | label: Str | factor: F64 {
   slow          | "½×"       | 0.5
@@ -17,6 +18,7 @@ pub table Speed | label: Str | factor: F64 {
 const head_start = 250
 
 pub var room = opening_room()
+pub var watch: Watch? = none
 pub var speed = Speed.normal
 pub var is_paused = false
 
@@ -37,8 +39,13 @@ pub fn opening_room() -> Classroom {
 pub fn start_over(plan: Plan) {
   var fresh = Classroom.new(plan, Random.below(1_000_000))
   (fresh.teacher.pour, fresh.teacher.pace) = (@room.teacher.pour, @room.teacher.pace)
-  (@room, @phase) = (fresh, 0)
+  (@room, @phase, @watch) = (fresh, 0, none)
   @fresh_starts += 1
+}
+
+pub fn set_watch(chosen: Watch?) {
+  if chosen is some(:asked_for(number)) { @room.ask_for(number) }
+  @watch = chosen
 }
 
 pub fn rebuild(plan: Layout) { @room.mill.rebuild(plan) }
@@ -59,7 +66,9 @@ pub fn advance(seconds: F64) -> List<News> {
   @phase += seconds * F64(beats_a_minute) / 60
   while @phase >= 1 {
     @phase -= 1
-    news.push(@room.beat())
+    latest = @room.beat()
+    if edit @watch is some(watched) { watched.keep_up(latest, @room) }
+    news.push(latest)
   }
 
   news

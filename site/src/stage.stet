@@ -70,6 +70,7 @@ fn show_frame(edit scene: Scene, canvas: HTMLCanvasElement, real_seconds: F64) {
   for news in session.advance(seconds) { scene.hear(news, session.room.mill) }
   now = instant_on(canvas)
   scene.follow(session.room.mill, now, F32(seconds), F32(real_seconds))
+  viewpoint.see_eggs(scene.sky.positions)
   scene.draw(canvas, session.room.mill, hand.marks(), now)
 }
 
@@ -85,6 +86,7 @@ fn instant_on(canvas: HTMLCanvasElement) -> Instant {
 }
 
 pub view Stage() {
+  <p class="hint">{workbench.tool.hint}</p>
   <div class="stage">
     <canvas
       role="img"
@@ -100,7 +102,6 @@ pub view Stage() {
       on.wheel.prevent={viewpoint.move(gestures.wheel(event, always_zooms: true))}
       on.keydown={viewpoint.move_by_key(event)}
     ></canvas>
-    <p class="hint">{workbench.tool.hint}</p>
     <div class="above-bins">
       <buttons.Buttons can_zoom_in={true} can_zoom_out={true} on.zoom={viewpoint.zoom(value)}/>
     </div>

@@ -1,18 +1,55 @@
-// Where the viewer is looking. The lens keeps the whole mill in sight until they move it.
+// Where the viewer is looking. The lens keeps the whole mill in sight until they move it, or
+// choose an egg for it to follow.
 import shading { Vec2 }
 import extra/gestures { Motion }
 import ./lens { Lens }
+import ./rules/watch { Watch }
 import ./session
 
-type Subject = whole_mill | anywhere
+const close_up_zoom = 64.0
+
+// A click counts as being on an egg from a little way off, since eggs don't keep still.
+const click_reach: F32 = 0.9
+
+type Subject = whole_mill | watched_egg | anywhere
 
 pub var lens = Lens()
 var subject = Subject.whole_mill
 
+// Where each egg was last drawn, by its id.
+var egg_positions = Map<Int, Vec2>()
+
 // Moves the lens part of the way, from 0.0 to 1.0, toward its subject.
 pub fn aim(canvas_size: Vec2, part: F32) {
   @lens.size = canvas_size
-  if @subject == :whole_mill { @lens.frame(session.room.mill.plan, part) }
+  if @subject == :watched_egg and watched_position() is some(at) {
+    @lens.approach(at, close_up_zoom, part)
+  } else if @subject != :anywhere {
+    @lens.frame(session.room.mill.plan, part)
+  }
+}
+
+pub fn see_eggs(positions: Map<Int, Vec2>) { @egg_positions = positions }
+
+pub fn egg_near(at: Vec2) -> Int? {
+  near = @egg_positions.map((id, position) => ((position - at).length(), id))
+  (distance, id) = try near.min_by(it => it.0)
+  if distance <= click_reach { id } else { none }
+}
+
+pub fn watched_position() -> Vec2? {
+  :rolling(id) = try session.watch else return none
+  @egg_positions.get(id)
+}
+
+pub fn watch(chosen: Watch) {
+  session.set_watch(chosen)
+  @subject = :watched_egg
+}
+
+pub fn stop_watching() {
+  session.set_watch(none)
+  if @subject == :watched_egg { show_all() }
 }
 
 pub fn show_all() { @subject = :whole_mill }

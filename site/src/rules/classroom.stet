@@ -2,6 +2,7 @@
 import ./mill { Mill, News }
 import ./plans { Plan }
 
+import ./primes { Number }
 import ./tally { Tally }
 import ./teacher { Teacher }
 
@@ -9,11 +10,15 @@ import ./teacher { Teacher }
 const slowest_to_notice = 60
 const quickest_to_notice = 12
 
+// A number that someone has asked for. It goes in ahead of the teacher's.
+pub type Request = waiting(Number) | poured(id: Int)
+
 pub type Classroom {
   pub mill: Mill,
   pub teacher: Teacher,
   pub class_builds: Bool,
   pub readonly tally: Tally,
+  pub readonly request: Request? = none,
   unnoticed_beats: Int = 0,
 }
 
@@ -30,9 +35,17 @@ pub fn Classroom.beat(edit self) -> News {
   @build_if_noticed()
   news = @mill.beat()
   @tally.record(news.hatchings, @mill.beats)
-  @teacher.attend(edit @mill)
+  if @request is some(:waiting(number)) {
+    if @mill.pour(number) { @request = :poured(@mill.poured - 1) }
+  } else {
+    @teacher.attend(edit @mill)
+  }
+
   news
 }
+
+// This takes the place of any request that's still waiting.
+pub fn Classroom.ask_for(edit self, number: Number) { @request = :waiting(number) }
 
 fn Classroom.build_if_noticed(edit self) {
   prime = @mill.wanted().first() else {

@@ -74,7 +74,9 @@ pub fn EggSprite.color_at(self, on_floor: Vec2, now: Instant, numerals: Numerals
   coat.fill(max(@crack(at), edge), ink, 0.7)
   coat.blur(paint.circle(at - vec2(-0.17, -0.23), 0.04), 0.09, white, 0.7)
   @paint_band(edit coat, round, edge)
-  coat.write(number)
+
+  // From far away, the digits would only make the shell look dirty.
+  if now.zoom * @size * @label.scale.y > 4.6 { coat.write(number) }
   coat.color
 }
 

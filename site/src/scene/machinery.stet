@@ -49,6 +49,7 @@ fn Machinery.add_wheel(edit self, id: WheelId, wheel: Wheel, mood: Mood) {
 
 fn Machinery.add_egg(edit self, roller: Roller, mill: Mill, now: Instant) {
   var egg = EggSprite.of(roller.egg, roller.id, motion.position_of(roller, mill, now))
+  egg.size = 1 + now.remoteness() * 0.15
   if roller.place is :anvil(wheel) and edit @presses.get(wheel) is some(press) {
     press.drop = motion.hammer_drop(roller, now)
     egg.squash = saturate(press.drop * 2 - 1)

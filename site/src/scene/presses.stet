@@ -1,5 +1,5 @@
 // Presses: a hammer that shows its prime, sliding on two posts above an anvil.
-import shading { Quad, Rgb, Rgba, Vec2, smoothstep, vec2, white }
+import shading { Quad, Rgb, Rgba, Vec2, vec2, white }
 import ./instant { Instant }
 import ./numerals { Label, Numerals }
 import ./paint { outline, rounded_box, steel }
@@ -33,7 +33,7 @@ pub fn PressSprite.frame_at(self, on_floor: Vec2, now: Instant) -> Rgba {
 
 pub fn PressSprite.hammer_at(self, on_floor: Vec2, now: Instant, numerals: Numerals) -> Rgba {
   // From far away the hammer is drawn larger, so that its number can still be read.
-  growth = 1 + smoothstep(30, 12, now.zoom) * 0.55
+  growth = 1 + now.remoteness() * 0.45
   center = vec2(0, hammer_rest + @drop * hammer_fall - (growth - 1) * 0.1)
   at = ((on_floor - @at) / @size - center) / growth
   var coat = paint.Paint { pixel: now.pixel / growth }

@@ -91,7 +91,7 @@ pub fn Sky.sprites(self, mill: Mill, now: Instant) -> Aloft {
 
 fn Aloft.add(edit self, roller: Roller, at: Vec2, now: Instant) {
   // From far away they're drawn larger, so that they can't be missed.
-  size = 1 + smoothstep(30, 10, now.zoom) * 0.6
+  size = 1 + now.remoteness() * 0.5
   var egg = EggSprite { ..EggSprite.of(roller.egg, roller.id, at), height: 0.9, size }
   var balloon = BalloonSprite { at, color: homeward, label: Label.blank(), size: size * 0.8 }
   if roller.place == :circling and roller.egg.needs().first() is some(prime) {

@@ -1,0 +1,107 @@
+// The panel for one egg: its pieces, the tests that it remembers, and where it's going.
+import ./equation { Equation }
+import ./rules/bins { Bin }
+import ./rules/primes { Number, Prime, press_primes }
+import ./rules/roller { Roller }
+import ./session
+import ./viewpoint
+
+pub view Inspector() {
+  <section class="inspector">
+    <h2>"Watch one egg"</h2>
+    <Request/>
+    if session.watch is some(watch) {
+      match watch {
+        :asked_for(number) => <p>"{number.with_commas()} is next into the mill."</p>
+        :hatched(factors) => <p class="sum">
+          <Equation number={factors.number} pieces={factors.pieces}/>
+        </p>
+        :rolling(_) => if watch.roller(session.room.mill) is some(roller) {
+          <Progress roller={roller}/>
+        }
+      }
+      <button class="small" on.click={viewpoint.stop_watching()}>"Stop watching"</button>
+    } else {
+      <p class="muted">
+        "Or click any egg, or "
+        <button
+          class="link"
+          disabled={session.room.mill.rollers.is_empty()}
+          on.click={watch_oldest()}
+        >
+          "find the oldest"
+        </button>
+        "."
+      </p>
+    }
+  </section>
+}
+
+fn watch_oldest() {
+  if session.room.mill.rollers.min_by(roller => roller.id) is some(oldest) {
+    viewpoint.watch(:rolling(oldest.id))
+  }
+}
+
+view Request() {
+  var typed = ""
+  var is_refused = false
+
+  fn submit() {
+    number = read_number(@typed)
+    @is_refused = number is none
+    viewpoint.watch(:asked_for(number else return))
+    @typed = ""
+  }
+
+  <form class="request" on.submit={submit()}>
+    <input
+      aria-label="Your own number"
+      placeholder="Your own number"
+      inputmode="numeric"
+      value={edit @typed}
+    />
+    <button>"Pour"</button>
+  </form>
+  if @is_refused {
+    <p class="danger" role="alert">"Choose a whole number from 2 to 100,000."</p>
+  }
+}
+
+fn read_number(typed: Str) -> Number? { Number.of(try typed.trim().replace(",", "").to_int()) }
+
+view Progress(roller: Roller) {
+  live tests = press_primes.filter(prime => prime.value * prime.value <= roller.egg.rest)
+
+  <p class="sum">
+    if roller.egg.pieces.is_empty() {
+      "Is {roller.egg.number.with_commas()} prime?"
+    } else {
+      <Equation number={roller.egg.number} pieces={roller.egg.pieces} rest={roller.egg.rest}/>
+    }
+  </p>
+  <p class="doing">{doing(roller)}</p>
+  <ul class="tests" aria-label="The tests up to its square root">
+    for prime in @tests key prime.value {
+      <li
+        class="bin-{Bin.for_number(prime.value).name}"
+        class.failed={roller.egg.failed.has(prime.value)}
+        class.next={roller.errand?.prime == prime}
+        class.missing={session.room.mill.plan.wheel_with(prime) is none}
+      >
+        if roller.egg.failed.has(prime.value) { <s>"{prime.value}"</s> } else { "{prime.value}" }
+      </li>
+    }
+  </ul>
+}
+
+fn doing(roller: Roller) -> Text {
+  need = roller.egg.needs().first() else return "No test is left, so that's prime."
+  if roller.place == :circling {
+    return "It's circling until it can get to a press for {need.value}."
+  }
+
+  if roller.place == :returning { return "It's floating back to the hopper." }
+  route = roller.errand else return "It's waiting for a switch to choose a press."
+  "It's going to be tested for {route.prime.value}."
+}

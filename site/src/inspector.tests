@@ -1,0 +1,43 @@
+import test_tabs { css, open_tab, wait }
+
+with test_tabs
+
+expect ["2", " 100,000 ", "1", "100001", "-7", "2.5", ""].map(typed => read_number(typed))
+  == [some(2), some(100_000), none, none, none, none, none]
+
+test "an egg of your own shows its pieces, its failed tests and the press that it lacks" {
+  tab = open_tab("/")
+  tab.type("Pace", "0")
+  tab.click("Start over")
+  tab.click("A young spiral")
+  tab.click("The class builds what's missing")
+  tab.type("Your own number", "1")
+  tab.click("Pour")
+  expect tab.is_visible("Choose a whole number from 2 to 100,000.")
+
+  tab.type("Your own number", "{2 * 37 * 41}")
+  tab.click("Pour")
+  expect tab.is_visible("3,034 is next into the mill.")
+  wait(1s)
+  expect tab.texts(css(".sum, .doing")) == ["Is 3,034 prime?", "It's going to be tested for 2."]
+
+  wait(90s)
+  expect tab.texts(css(".sum, .doing"))
+    == ["3,034 = 2 × 1,517?", "It's circling until it can get to a press for 37."]
+  expect tab.texts(css(".tests .failed")).join(" ") == "2 3 5 7 11 13 17 19 23 29 31"
+  expect tab.texts(css(".tests .missing")) == ["37"]
+  expect tab.is_visible("1 egg is circling. There's no press for 37.")
+
+  tab.click("Build it")
+  wait(60s)
+  expect tab.texts(css(".sum")) == ["3,034 = 2 × 37 × 41"]
+  tab.click("Stop watching")
+  expect tab.count(css(".sum")) == 0 and tab.is_disabled("find the oldest")
+}
+
+test "the oldest egg is the one that was poured first" {
+  tab = open_tab("/")
+  tab.click("find the oldest")
+  first = session.opening_room().mill.rollers[0]
+  expect tab.has_text(css(".sum"), first.egg.number.with_commas())
+}

@@ -1,0 +1,21 @@
+// One egg that someone is watching, from before it's poured until after it has hatched.
+import ./classroom { Classroom }
+import ./egg { Factors }
+import ./mill { Mill, News }
+import ./primes { Number }
+import ./roller { Roller }
+
+pub type Watch = asked_for(Number) | rolling(id: Int) | hatched(Factors)
+
+// Call this after each beat.
+pub fn Watch.keep_up(edit self, news: News, room: Classroom) {
+  if self is :asked_for(_) and room.request is some(:poured(id)) { self = :rolling(id) }
+  for hatching in news.hatchings {
+    if self == :rolling(hatching.roller) { self = :hatched(hatching.factors) }
+  }
+}
+
+pub fn Watch.roller(self, mill: Mill) -> Roller? {
+  :rolling(id) = self else return none
+  mill.rollers.first_where(roller => roller.id == id)
+}
