@@ -5,6 +5,7 @@ import graphics
 import shading { vec2 }
 import extra/gestures
 import extra/zoomable/buttons
+import ./chimes
 import ./hand
 import ./scene/instant { Instant }
 import ./scene/scene { Scene }
@@ -67,7 +68,9 @@ fn aim(canvas: HTMLCanvasElement, part: F32) {
 fn show_frame(edit scene: Scene, canvas: HTMLCanvasElement, real_seconds: F64) {
   seconds = session.mill_seconds(real_seconds)
   scene.advance(F32(seconds))
-  for news in session.advance(seconds) { scene.hear(news, session.room.mill) }
+  news = session.advance(seconds)
+  for beat in news { scene.hear(beat, session.room.mill) }
+  chimes.play(news)
   now = instant_on(canvas)
   scene.follow(session.room.mill, now, F32(seconds), F32(real_seconds))
   viewpoint.see_eggs(scene.sky.positions)

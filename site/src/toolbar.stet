@@ -1,6 +1,7 @@
 // The bar of controls above the mill.
 import icons { Icon }
 import widgets/menus
+import ./chimes
 import ./rules/plans { Plan }
 import ./rules/primes { press_primes }
 import ./session { Speed }
@@ -32,7 +33,12 @@ pub view Toolbar() {
       </button>
     </div>
     <Speeds/>
-    <StartOver/>
+    <div class="row extras">
+      <StartOver/>
+      <button class="ghost icon" aria-label="Chimes" data-tip="Chimes" aria-pressed={chimes.are_on} on.click={chimes.toggle()}>
+        <Icon name={if chimes.are_on { icons.volume_2 } else { icons.volume_x }}/>
+      </button>
+    </div>
   </header>
 }
 

@@ -65,7 +65,7 @@ pub fn EggSprite.color_at(self, on_floor: Vec2, now: Instant, numerals: Numerals
   round = on_shell(at.rotate(direction((@at.x * 2.1 + @at.y * 1.7 + @seed).sin() * 0.2)))
   edge = edge_of(round)
   coat.blur(edge - 0.14, 0.22, @halo.rgb(), @halo.a)
-  if edge > coat.pixel { return coat.color }
+  if edge > 0.03 + coat.pixel { return coat.color }
 
   number = numerals.distance(@label, at + vec2(0.015, 0))
   clear_of_number = smoothstep(0, 0.1, paint.rounded_box(at, vec2(0.36, 0.14), 0.1))

@@ -112,7 +112,7 @@ fn BinSprite.edge(self, at: Vec2) -> F32 {
 pub fn BinSprite.back_at(self, at: Vec2, now: Instant) -> Rgba {
   var coat = Paint { pixel: now.pixel * now.zoom }
   coat.shadow(@edge(at), 10)
-  coat.fill(@edge(at), @color * 0.07 + shading.gray(0.006), 0.96)
+  coat.fill(@edge(at), @color * 0.07 + shading.gray(0.006))
   coat.color
 }
 
