@@ -33,18 +33,16 @@ body { margin: 0; background: var(--timber) }
 .bar h1 { margin: 0 auto 0 0; font-size: 1.4rem; color: #f0c873 }
 
 .bar .row { --gap: 0 }
-.bar .prime { width: auto }
 
-.hint { grid-area: hint; margin: 0; padding: 4px 14px; font-style: italic; color: #d5dccb; background: #17302b }
+.hint { grid-area: hint; display: flex; align-items: center; gap: 10px; min-height: 30px; padding: 0 14px; background: #17302b }
+.hint p { margin: 0; font-style: italic; color: #d5dccb }
+.hint select { flex: none; width: auto; height: 26px; min-height: 0; padding-block: 0 }
 
 .stage { grid-area: stage; position: relative; background: #21423b }
 .stage canvas { position: absolute; inset: 0; width: 100%; height: 100%; touch-action: none }
 .stage .with-press, .stage .with-erase { cursor: crosshair }
 .stage .with-move { cursor: move }
-
-/* This leaves out the bins, whose height scene/shelf.stet works out in the same way. */
-.above-bins { position: absolute; inset: 0 0 clamp(44px, 12.5%, 110px); pointer-events: none }
-.above-bins > * { pointer-events: auto }
+.stage .zoom-corner { position: absolute; top: 0; left: 0; width: 124px; height: 48px }
 .stage .no-gpu { position: absolute; inset: 45% 1rem auto; text-align: center }
 
 .bin-counts { grid-area: bins; display: grid; grid-template-columns: repeat(8, minmax(0, 1fr)); margin: 0; padding: 5px 0 7px; border-top: 3px solid #6b4527 }
@@ -82,9 +80,21 @@ body { margin: 0; background: var(--timber) }
 .tests .failed { border: 1px solid transparent; background: var(--bin); color: #2a1d16 }
 .tests .next { outline: 2px solid var(--chalk); font-weight: 700 }
 
+.help { width: 36rem }
+.help h2 { outline: none }
+
+@media (max-width: 1150px) {
+  .bar { gap: 6px; padding: 6px 10px }
+  .bar h1 { font-size: 1.05rem }
+  .bin-counts { font-size: 11px }
+  .bin-counts div { flex-direction: column; align-items: center; line-height: 1.2 }
+}
+
 @media (max-width: 800px) {
   .classroom { grid-template: "bar" auto "hint" auto "stage" min(62dvh, 105vw) "bins" auto "panel" auto / minmax(0, 1fr); height: auto }
-  .bar h1 { font-size: 1.15rem }
+  .bar h1 { order: -2; font-size: 1rem }
+  .bar .extras { order: -1 }
+  .bin-counts dt { font-size: 11px }
+  .hint { min-height: 46px }
   .bin-counts { font-size: 10px }
-  .bin-counts div { flex-direction: column; align-items: center }
 }

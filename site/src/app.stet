@@ -1,14 +1,16 @@
 // The page: a bar of controls, the mill, and a panel beside it.
 import widgets/toasts
 import widgets/tooltips
+import ./commands
 import ./inspector { Inspector }
 import ./panel { BinCounts, Figures, Pouring, Shortage }
 import ./stage { Stage }
-import ./toolbar { Toolbar }
+import ./toolbar { Hint, Toolbar }
 
 view Page() {
-  <main class="classroom dark">
+  <main class="classroom dark" on.keydown={commands.hear(event)}>
     <Toolbar/>
+    <Hint/>
     <Stage/>
     <BinCounts/>
     <aside class="panel">
@@ -17,6 +19,7 @@ view Page() {
       <Pouring/>
       <Figures/>
     </aside>
+    <commands.Help/>
     <toasts.ToastList/>
     <tooltips.Tooltips/>
   </main>

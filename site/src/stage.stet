@@ -89,7 +89,6 @@ fn instant_on(canvas: HTMLCanvasElement) -> Instant {
 }
 
 pub view Stage() {
-  <p class="hint">{workbench.tool.hint}</p>
   <div class="stage">
     <canvas
       role="img"
@@ -105,7 +104,7 @@ pub view Stage() {
       on.wheel.prevent={viewpoint.move(gestures.wheel(event, always_zooms: true))}
       on.keydown={viewpoint.move_by_key(event)}
     ></canvas>
-    <div class="above-bins">
+    <div class="zoom-corner">
       <buttons.Buttons can_zoom_in={true} can_zoom_out={true} on.zoom={viewpoint.zoom(value)}/>
     </div>
     if @has_gpu == false {

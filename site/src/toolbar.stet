@@ -2,6 +2,7 @@
 import icons { Icon }
 import widgets/menus
 import ./chimes
+import ./commands
 import ./rules/plans { Plan }
 import ./rules/primes { press_primes }
 import ./session { Speed }
@@ -38,6 +39,9 @@ pub view Toolbar() {
       <button class="ghost icon" aria-label="Chimes" data-tip="Chimes" aria-pressed={chimes.are_on} on.click={chimes.toggle()}>
         <Icon name={if chimes.are_on { icons.volume_2 } else { icons.volume_x }}/>
       </button>
+      <button class="ghost icon" aria-label="How it works" data-tip="How it works" on.click={commands.open_help()}>
+        <Icon name={icons.circle_question_mark}/>
+      </button>
     </div>
   </header>
 }
@@ -52,20 +56,6 @@ fn icon_of(tool: Tool) -> icons.Drawing {
 }
 
 view Tools() {
-  live prime: Int = workbench.prime.value
-
-  if workbench.tool == :press {
-    <select
-      class="prime"
-      aria-label="Prime to press"
-      value={@prime}
-      on.change={workbench.pick_prime(value)}
-    >
-      for choice in press_primes key choice.value {
-        <option value="{choice.value}">"Press for {choice.value}"</option>
-      }
-    </select>
-  }
   <div class="segmented" role="group" aria-label="Tool">
     for tool in Tool.all {
       <button aria-pressed={tool == workbench.tool} on.click={workbench.pick(tool)}>
@@ -99,4 +89,20 @@ view StartOver() {
       <menus.MenuItem on.click={workbench.start_over(plan)}>{plan.title}</menus.MenuItem>
     }
   </menus.Menu>
+}
+
+// The line above the picture, which says how to use the tool in hand.
+pub view Hint() {
+  live prime: Int = workbench.prime.value
+
+  <div class="hint">
+    if workbench.tool == :press {
+      <select aria-label="Prime to press" value={@prime} on.change={workbench.pick_prime(value)}>
+        for choice in press_primes key choice.value {
+          <option value="{choice.value}">"Press for {choice.value}"</option>
+        }
+      </select>
+    }
+    <p>{workbench.tool.hint}</p>
+  </div>
 }

@@ -7,7 +7,7 @@ import ./scene/paint
 
 pub table Tool | label: Str | hint: Str {
   track        | "Track"    | "Drag from one wheel to another to lay a track, or to the bare floor for a new switch."
-  press        | "Press"    | "Click the floor to build a press, or a wheel to change its prime. Then lay tracks to it."
+  press        | "Press"    | "Click the floor to build a press, or a wheel to change its prime."
   move         | "Move"     | "Drag a wheel to move it, with its tracks."
   erase        | "Erase"    | "Click a track or a wheel to take it away. Its eggs float back to the hopper."
 }

@@ -34,7 +34,7 @@ pub fn Instant.new(
 pub fn Instant.travel(self) -> F32 { mix(@phase, smoothstep(0, 1, @phase), 0.4) }
 
 // This goes from 0.0 to 1.0 as the view draws back, and small things need to be drawn larger.
-pub fn Instant.remoteness(self) -> F32 { smoothstep(30, 12, @zoom) }
+pub fn Instant.remoteness(self) -> F32 { smoothstep(23, 11, @zoom) }
 
 pub fn Instant.paint(self) -> Paint { Paint { pixel: @pixel } }
 
