@@ -6,7 +6,7 @@ import ../rules/air
 import ../rules/layout
 import ../rules/mill { Mill }
 import ../rules/plans
-import ../rules/roller { Roller }
+import ../rules/roller { Place, Roller }
 import ./balloons { BalloonSprite }
 import ./eggs { EggSprite }
 import ./instant { Instant }
@@ -18,6 +18,7 @@ import ./paint { alarm }
 const inner_orbit: F32 = 3.0
 const orbit_gap: F32 = 1.5
 const eggs_in_inner_orbit = 12
+const golden_angle: F32 = 2.4
 const homeward = srgb(0x4aa8e8)
 
 pub type Sky { pub readonly positions: Map<Int, Vec2> = Map() }
@@ -33,12 +34,12 @@ pub fn gathering_place(mill: Mill) -> Vec2? {
 pub fn Sky.follow(edit self, mill: Mill, now: Instant, beats: F32) {
   hopper = mill.plan.center(layout.hopper)
   center = gathering_place(mill) else hopper
-  circling = mill.rollers.filter(roller => roller.place == :circling).map(roller => roller.id)
+  (circling, returning) = (ids_in(mill, :circling), ids_in(mill, :returning))
   @positions = Map.of(mill.rollers, roller => {
     position = if circling.find(roller.id) is some(rank) {
       @drift(roller, center + orbit(rank, circling.size, now), 1 - (beats * -0.6).exp())
-    } else if roller.place == :returning {
-      @drift(roller, hopper, saturate(beats * 1.6 / max(beats_to_hopper(roller, now), 0.5)))
+    } else if returning.find(roller.id) is some(rank) {
+      @drift(roller, hopper + in_bunch(rank), saturate(beats * 2 / beats_to_hopper(roller, now)))
     } else {
       motion.position_of(roller, mill, now)
     }
@@ -47,12 +48,23 @@ pub fn Sky.follow(edit self, mill: Mill, now: Instant, beats: F32) {
   })
 }
 
+fn ids_in(mill: Mill, place: Place) -> List<Int> {
+  mill.rollers.filter(roller => roller.place == place).map(roller => roller.id)
+}
+
 fn Sky.drift(self, roller: Roller, goal: Vec2, part: F32) -> Vec2 {
   (@positions.get(roller.id) else goal).mix(goal, part)
 }
 
+// An egg that has arrived goes on drifting, as those ahead of it drop in.
 fn beats_to_hopper(roller: Roller, now: Instant) -> F32 {
-  F32(air.flight_beats - roller.stalled) - now.phase
+  max(F32(air.flight_beats - roller.stalled) - now.phase, 1)
+}
+
+// Eggs wait over the hopper in a bunch, packed like a sunflower's seeds, with the next in the
+// middle.
+fn in_bunch(rank: Int) -> Vec2 {
+  direction(F32(rank) * golden_angle) * (F32(rank).sqrt() * 0.9)
 }
 
 // The eggs fill one orbit after another, and are spread evenly round each.

@@ -29,3 +29,13 @@ test "an egg circles the site of the press that it lacks, and then floats home" 
   run(edit mill, edit sky, air.flight_beats)
   expect (sky.positions.values()[0] - mill.plan.center(layout.hopper)).length() < 0.3
 }
+
+test "eggs that come home together don't hide each other" {
+  var mill = Mill.new(row_of([2])), sky = Sky()
+  for number in [9, 15, 21] { expect mill.pour(number) }
+  run(edit mill, edit sky, 80)
+  mill.rebuild(row_of([2, 3]))
+  run(edit mill, edit sky, air.flight_beats)
+  places = sky.positions.values()
+  for k in 0..3 { expect (places[k] - places[(k + 1) % 3]).length() > 0.7 }
+}
