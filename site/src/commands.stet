@@ -54,7 +54,7 @@ pub view Help() {
       <p>
         "Nearly every egg needs the 2s and the 3s, and they can bury the rare eggs that are bound "
         "for the far presses. Turn up the pace, and see how many you can hatch in a minute. Try a "
-        "second press beside a busy one, or a bridge from the hopper to the outer wheels."
+        "second press beside a busy one, or a whole second line of them from the hopper."
       </p>
       <shortcuts.Sheet commands={commands}/>
       <footer>

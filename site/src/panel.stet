@@ -81,6 +81,7 @@ pub view Figures() {
       <div>
         <dt>"Hatched in the last minute"</dt><dd>"{session.room.tally.in_last_minute()}"</dd>
       </div>
+      <div><dt>"The best minute so far"</dt><dd>"{session.room.tally.best_minute}"</dd></div>
       <div><dt>"Eggs in the mill"</dt><dd>"{session.room.mill.rollers.size}"</dd></div>
       <div data-tip="The common work: eggs that the presses from 2 to 31 can finish">
         <dt>"An easy egg takes"</dt><dd>{in_seconds(session.room.tally.easy_seconds())}</dd>

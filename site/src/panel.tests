@@ -16,7 +16,7 @@ test "counting up fills the bins, the list and the figures" {
   tab.type("Numbers to pour", "2, 3, 4, 5…")
   tab.type("Pace", "10")
   start_over(tab, "A young spiral")
-  expect figures(tab) == ["0", "0", "–", "–"] and tab.is_visible("10 eggs a minute")
+  expect figures(tab) == ["0", "0", "0", "–", "–"] and tab.is_visible("10 eggs a minute")
 
   // That's time to pour the eggs from 2 to 12.
   wait(68s)
@@ -29,7 +29,7 @@ test "counting up fills the bins, the list and the figures" {
   // An exponent is read here as a plain digit.
   expect tab.texts(css(".equations li")).sorted()
     == ["10 = 2 × 5", "11 is prime", "12 = 22 × 3", "7 is prime", "8 = 23", "9 = 32"]
-  expect figures(tab)[1] == "0" and figures(tab)[3] == "–"
+  expect figures(tab)[2] == "0" and figures(tab)[4] == "–"
 }
 
 test "the opening figures are the mill's, and stand still while it's paused" {
@@ -38,8 +38,13 @@ test "the opening figures are the mill's, and stand still while it's paused" {
   wait(10s)
   room = session.opening_room()
   easy = room.tally.easy_seconds() else 0
-  expect figures(tab)
-    == ["{room.tally.in_last_minute()}", "{room.mill.rollers.size}", "{easy} s", "–"]
+  expect figures(tab) == [
+    "{room.tally.in_last_minute()}",
+    "{room.tally.best_minute}",
+    "{room.mill.rollers.size}",
+    "{easy} s",
+    "–",
+  ]
 }
 
 test "the page says which press is missing, until the class builds it" {

@@ -36,10 +36,21 @@ pub view Toolbar() {
     <Speeds/>
     <div class="row extras">
       <StartOver/>
-      <button class="ghost icon" aria-label="Chimes" data-tip="Chimes" aria-pressed={chimes.are_on} on.click={chimes.toggle()}>
+      <button
+        class="ghost icon"
+        aria-label="Chimes"
+        data-tip="Chimes"
+        aria-pressed={chimes.are_on}
+        on.click={chimes.toggle()}
+      >
         <Icon name={if chimes.are_on { icons.volume_2 } else { icons.volume_x }}/>
       </button>
-      <button class="ghost icon" aria-label="How it works" data-tip="How it works" on.click={commands.open_help()}>
+      <button
+        class="ghost icon"
+        aria-label="How it works"
+        data-tip="How it works"
+        on.click={commands.open_help()}
+      >
         <Icon name={icons.circle_question_mark}/>
       </button>
     </div>

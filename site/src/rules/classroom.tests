@@ -1,4 +1,6 @@
-import ./layout
+import shading { vec2 }
+import ./layout { Layout, Track }
+import ./primes { press_primes }
 
 fn run_minutes(edit room: Classroom, minutes: Int) {
   for _ in 0..minutes * teacher.beats_a_minute { _ = room.beat() }
@@ -34,9 +36,33 @@ test "the teacher stops pouring hard numbers while the air is full" {
   expect room.teacher.is_waiting(room.mill) and room.mill.poured == poured
 }
 
-test "the arrangement matters: the spiral hatches more than one long loop" {
-  var spiral = Classroom.new(:spiral, 1), long_loop = Classroom.new(:one_loop, 1)
-  run_minutes(edit spiral, 8)
-  run_minutes(edit long_loop, 8)
-  expect spiral.mill.hatched > long_loop.mill.hatched + 30
+// Two rows of presses lead away from the hopper, with tracks both ways along each.
+fn two_lines() -> Layout {
+  var plan = Layout.new(vec2(-40, 0))
+  for side in [-3, 3] {
+    var last = layout.hopper
+    for k, prime in press_primes[..1] + press_primes[..11] {
+      wheel = plan.add_wheel(vec2(F32(k) * 5.5 - 35, F32(side)), prime)
+      plan.lay(Track { from: last, to: wheel })
+      plan.lay(Track { from: wheel, to: last })
+      last = wheel
+    }
+  }
+
+  plan
+}
+
+fn hatched_at_full_pace(plan: Layout) -> Int {
+  var room = Classroom.new(:bare_floor, 1)
+  room.mill.rebuild(plan)
+  room.teacher.pace = 180
+  run_minutes(edit room, 10)
+  room.mill.hatched
+}
+
+test "the arrangement matters: two lines beat the spiral, and that beats one long loop" {
+  set_time_limit(120s)
+  spiral = hatched_at_full_pace(Plan.spiral.layout())
+  expect spiral > hatched_at_full_pace(Plan.one_loop.layout()) * 5 / 4
+  expect hatched_at_full_pace(two_lines()) > spiral * 5 / 4
 }

@@ -9,7 +9,7 @@ import ./routes { Network }
 import ./traffic { Floor }
 
 // A press has no room once this many eggs are going round it, waiting for their turn.
-const longest_queue = 3
+const longest_queue = 2
 
 pub type Mill {
   pub readonly plan: Layout,

@@ -14,6 +14,7 @@ pub type Tally {
   easy_trips: List<Int> = [],
   hard_trips: List<Int> = [],
   pub readonly latest: List<Hatching> = [],
+  pub readonly best_minute: Int = 0,
 }
 
 pub fn Tally.new() -> Tally { Tally {} }
@@ -30,6 +31,8 @@ pub fn Tally.record(edit self, hatchings: [Hatching], now: Int) {
     @latest.insert(0, hatching)
     @latest.truncate(eggs_listed)
   }
+
+  @best_minute = max(@best_minute, @in_last_minute())
 }
 
 pub fn Tally.in_last_minute(self) -> Int { @hatched_at.size }

@@ -21,5 +21,5 @@ test "easy and hard eggs are timed apart, and only the last minute is counted" {
   expect tally.latest.map(it => it.factors.number) == [1369, 1367, 64]
 
   tally.record([], 190)
-  expect tally.in_last_minute() == 1
+  expect tally.in_last_minute() == 1 and tally.best_minute == 3
 }

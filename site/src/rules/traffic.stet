@@ -2,15 +2,15 @@
 import ./layout { Course, Pocket, Track, WheelId }
 import ./roller { Place, Roller }
 
-// A press takes eggs from the pockets on its left, and puts them back on its right.
-const intakes: [Pocket; 3] = [3, 4, 5]
-const outlets: [Pocket; 3] = [0, 7, 1]
+// A press takes eggs from the left half of its wheel, and puts them back on the right half.
+const intakes: [Pocket; 5] = [2, 3, 4, 5, 6]
+const outlets: [Pocket; 5] = [0, 7, 1, 6, 2]
 
 // The hammer falls in one beat and lifts in the next, so a press is half as fast as a track.
 const beats_on_an_anvil = 2
 
-// A wheel always keeps a pocket free, so that the egg on its anvil can get off.
-const most_on_a_wheel = layout.pocket_count - 1
+// This counts the egg on the anvil, so there's always a free pocket for that one to get off into.
+const most_on_a_wheel = layout.pocket_count
 
 // The hopper leaves room on its wheel for eggs that are passing through.
 const most_under_the_hopper = 4
