@@ -3,7 +3,10 @@ import shading { vec2 }
 import test_tabs { css, wait }
 import ./rules/bins { Bin }
 import ./rules/layout
+import ./rules/mill { Mill }
 import ./rules/plans { Plan }
+import ./scene/debris { Debris }
+import ./scene/eggs
 import ./scene/motion
 import ./scene/paint
 import ./scene/shelf { Shelf }
@@ -35,9 +38,20 @@ test "the opening picture has its machinery, eggs, balloons and bins" {
 
   for id, wheel in mill.plan.wheels {
     prime = wheel.press else continue
-    if mill.rollers.any(roller => roller.place == :anvil(id)) { continue }
-    expect is_shade_of(viewer.on_floor(wheel.at + vec2(0.48, -0.66)), paint.color_of(prime.value))
+
+    // The hammer is down if an egg has just been struck, and its face then covers another place.
+    is_down = mill.rollers.any(roller => roller.was == :anvil(id) and roller.place == :anvil(id))
+    face = wheel.at + vec2(0, if is_down { -0.33 } else { -0.72 })
+    expect is_shade_of(viewer.on_floor(face + vec2(0.48, 0)), paint.color_of(prime.value))
+    expect viewer.has_ink_across(now.to_canvas(face))
     expect is_brown(viewer.on_floor(wheel.at + vec2(0.68, 1.64)))
+  }
+
+  // A press glows if it's full, and only then.
+  full = mill.full_presses()
+  expect 0 < full.size < 6
+  for id in 1..=6 {
+    expect (viewer.on_floor(mill.plan.center(id) + vec2(0, 2.2)).r > 110) == full.has(id)
   }
 
   spoke = mill.plan.course(layout.Track { from: 6, to: 1 })
@@ -62,6 +76,7 @@ test "the opening picture has its machinery, eggs, balloons and bins" {
     color = shading.srgb(paint.bin_hex(bin))
     yolk = yolks.last_where(it => it.color == color) else panic("a bin is empty")
     expect is_shade_of(viewer.on_canvas(yolk.at + vec2(0.3, -0.7) * yolk.radius), color)
+    expect viewer.has_ink_across(yolk.at)
   }
 }
 
@@ -74,4 +89,62 @@ test "the picture comes back after the GPU is lost" {
   viewer.look()
 
   expect has_chalked_37(viewer)
+}
+
+test "a clicked egg is seen close up, with its number and a stripe for its failed test of 2" {
+  set_time_limit(5m)
+  viewer = Viewer.open()
+  mill = session.opening_room().mill
+  roller = mill.rollers.first_where(
+    it => it.was is :slot(_, 1) and it.egg.failed.has(2) and it.egg.rest < 9000
+  ) else panic("no such egg is on a track")
+  viewer.click_at(motion.spot_of(roller.was, mill))
+  expect viewer.tab.has_text(css(".sum"), roller.egg.number.with_commas())
+
+  wait(5s)
+  viewer.look()
+  middle = viewer.lens.clear_size() / 2
+  expect [-8, 0, 8].any(x => viewer.on_canvas(middle + vec2(F32(x), -17)).b > 130)
+  expect viewer.has_ink_across(middle)
+
+  // The stripes begin at the top, and the egg rocks a little.
+  expect [0, 4, 8].any(
+    x => is_shade_of(viewer.on_canvas(middle + vec2(F32(x), -24)), paint.color_of(2))
+  )
+}
+
+test "a proven egg turns gold and bursts, and its yolk flies to its bin" {
+  set_time_limit(5m)
+  var viewer = Viewer.on_bare_floor()
+  viewer.tab.type("Your own number", "3")
+  viewer.tab.click("Pour")
+  viewer.tab.click("Stop watching")
+  wait(5s)
+  plan = Plan.bare_floor.layout()
+  viewer.frame(plan)
+
+  // It's poured on the first beat, and is nearly in its pocket after six frames.
+  var mill = Mill.new(plan)
+  expect mill.pour(3)
+  viewer.run("1×", 600ms)
+  viewer.look()
+  egg_at = motion.position_of(mill.rollers[0], mill, viewer.instant(1, phase: 0.8))
+  expect is_shade_of(viewer.on_floor(egg_at + vec2(-0.3, 0)), eggs.gold)
+
+  // It hatches in the next frame, and this is five frames after that.
+  var shelf = Shelf(), debris = Debris()
+  pocket = motion.spot_of(mill.rollers[0].place, mill)
+  _ = mill.beat()
+  shelf.launch(3, pocket)
+  debris.hatch(pocket, eggs.gold, paint.color_of(3))
+  for _ in 0..5 {
+    shelf.advance(0.1)
+    debris.advance(0.1)
+  }
+
+  viewer.run("1×", 600ms)
+  viewer.look()
+  yolk = shelf.yolks(mill.bins, viewer.instant(3))[0]
+  expect is_shade_of(viewer.on_canvas(yolk.at + vec2(0.6, 0) * yolk.radius), paint.color_of(3))
+  expect viewer.on_floor(debris.specks[debris.specks.size - 1].at).r > 240
 }

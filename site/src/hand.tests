@@ -1,6 +1,5 @@
 import test_tabs { css, wait }
 import ./rules/plans { Plan }
-import ./scene/motion
 import ./viewer { Viewer, is_board, is_brown, is_shade_of }
 
 with test_tabs
@@ -88,19 +87,4 @@ test "a long track is a bridge over the wheels in its way" {
     bed = over_hopper + ahead * (F32(k) * 0.3) + ahead.perpendicular() * 0.23
     expect viewer.on_floor(bed).r < 100
   }
-}
-
-test "clicking an egg watches it" {
-  set_time_limit(5m)
-  viewer = Viewer.open()
-  mill = session.opening_room().mill
-  roller = mill.rollers.first_where(it => it.was is :slot(_, 1)) else panic("no egg is on a track")
-  viewer.click_at(motion.spot_of(roller.was, mill))
-  expect viewer.tab.has_text(css(".sum"), roller.egg.number.with_commas())
-
-  // The view closes in on it.
-  wait(5s)
-  viewer.look()
-  middle = viewer.lens.clear_size() / 2
-  expect [-8, 0, 8].any(x => viewer.on_canvas(middle + vec2(F32(x), -17)).b > 130)
 }

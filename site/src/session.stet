@@ -43,7 +43,7 @@ pub fn start_over(plan: Plan) {
   @fresh_starts += 1
 }
 
-pub fn set_watch(chosen: Watch?) {
+pub fn set_watch(take chosen: Watch?) {
   if chosen is some(:asked_for(number)) { @room.ask_for(number) }
   @watch = chosen
 }

@@ -38,8 +38,8 @@ pub fn Viewer.look(self) {
   @tab.set_gpu_drawing(false)
 }
 
-pub fn Viewer.instant(self, beats: Int) -> Instant {
-  Instant.new(@lens.camera(), @lens.zoom(), 1, beats, 0)
+pub fn Viewer.instant(self, beats: Int, phase: F64 = 0) -> Instant {
+  Instant.new(@lens.camera(), @lens.zoom(), 1, beats, phase)
 }
 
 pub fn Viewer.on_canvas(self, at: Vec2) -> TestColor {
@@ -65,6 +65,13 @@ pub fn is_shade_of(color: TestColor, wanted: Rgb) -> Bool {
 // Any one point of a shell may be under a speckle or a crack.
 pub fn Viewer.has_egg_at(self, at: Vec2) -> Bool {
   [-1, 0, 1].any(k => @on_floor(at + vec2(F32(k) * 0.12, -0.27)).b > 130)
+}
+
+// Whether there's any ink along a short level line, which is to say that a number is written there.
+pub fn Viewer.has_ink_across(self, middle: Vec2) -> Bool {
+  List
+    .filled_by(13, k => @on_canvas(middle + vec2(F32(k - 6), 0)))
+    .any(color => max(color.r, color.g) < 80)
 }
 
 pub fn Viewer.point_at(self, at: Vec2) {

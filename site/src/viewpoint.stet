@@ -42,7 +42,7 @@ pub fn watched_position() -> Vec2? {
   @egg_positions.get(id)
 }
 
-pub fn watch(chosen: Watch) {
+pub fn watch(take chosen: Watch) {
   session.set_watch(chosen)
   @subject = :watched_egg
 }
