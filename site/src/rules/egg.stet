@@ -40,7 +40,13 @@ pub fn Egg.wants(self, prime: Prime) -> Bool {
 // The tests that stand between the egg and a bin, smallest first.
 pub fn Egg.needs(self) -> List<Prime> { press_primes.filter(prime => @wants(prime)) }
 
-pub fn Egg.is_proven(self) -> Bool { not press_primes.any(prime => @wants(prime)) }
+pub fn Egg.is_proven(self) -> Bool {
+  claim result == every prime in press_primes {
+    @failed.has(prime.value) or prime.value * prime.value > @rest
+  }
+
+  not press_primes.any(prime => @wants(prime))
+}
 
 // One stroke of a press. Returns true if the prime was cracked off.
 pub fn Egg.test(edit self, prime: Prime) -> Bool {
@@ -75,6 +81,7 @@ pub fn Egg.test(edit self, prime: Prime) -> Bool {
 pub fn Egg.hatch(self) -> Factors? {
   claim (result is not none) == @is_proven()
   claim if result is some(factors) { factors.number == @number and is_prime(@rest) }
+  claim if result is some(factors) { factors.pieces.last()?.value == @rest }
 
   if not @is_proven() { return none }
   proof primes.square_root_is_enough(@rest)

@@ -30,8 +30,8 @@ pub type Roller {
   claim if @errand is some(route) { not @egg.failed.has(route.prime.value) }
   claim if @errand is some(route) { @egg.wants(route.prime) }
 
-// What a press did to an egg. `rest` is what was left in the shell.
-pub data Stroke { roller: Int, wheel: WheelId, prime: Prime, cracked: Bool, rest: Number }
+// What a press did to an egg.
+pub data Stroke { roller: Int, wheel: WheelId, prime: Prime, cracked: Bool }
 
 pub fn Roller.new(id: Int, number: Number, poured_at: Int) -> Roller {
   Roller { id, poured_at, egg: Egg.new(number) }
@@ -47,12 +47,15 @@ pub fn Roller.drop_errand(edit self) { @errand = none }
 
 // Gives the egg the test that it came for, if it's on that press's anvil.
 pub fn Roller.strike(edit self) -> Stroke? {
+  claim if result is some(stroke) { not (old @egg).failed.has(stroke.prime.value) }
+  claim if result is some(stroke) { stroke.cracked == (old @egg.rest % stroke.prime.value == 0) }
+
   route = try @errand
   if @place != :anvil(route.wheel) { return none }
   (wheel, prime) = (route.wheel, route.prime)
   @errand = none
   cracked = @egg.test(prime)
-  Stroke { roller: @id, wheel, prime, cracked, rest: @egg.rest }
+  Stroke { roller: @id, wheel, prime, cracked }
 }
 
 pub fn Roller.advance_to(edit self, take place: Place) { (@place, @stalled) = (place, 0) }
