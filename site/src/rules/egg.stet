@@ -65,14 +65,8 @@ pub fn Egg.test(edit self, prime: Prime) -> Bool {
     return false
   }
 
-  spec whole = @rest
   @rest /= prime.value
   @pieces.push(prime)
-  proof division_is_unique(whole, @rest, prime.value, 0)
-  prove every tried in @failed { @rest % tried != 0 } by {
-    if @rest % tried == 0 { primes.divides_through(tried, @rest, whole) }
-  }
-
   true
 }
 

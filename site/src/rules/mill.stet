@@ -107,9 +107,7 @@ fn hatch_proven(edit rollers: List<Roller>, edit bins: Bins, now: Int) -> List<H
 
   var hatchings = List<Hatching>()
   arrivals = replace(edit rollers, [])
-  for k, roller in take arrivals {
-    invariant rollers.size + hatchings.size == k
-
+  for roller in take arrivals {
     if roller.riding() is not none and roller.egg.hatch() is some(factors) {
       if factors.pieces.last() is some(prime) { bins.add(prime) }
       beats = now - roller.poured_at

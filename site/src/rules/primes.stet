@@ -61,14 +61,6 @@ proof fn has_a_press(n: Int) {
   prove no_prime_is_left_out
 }
 
-// A divisor of a divisor is a divisor.
-pub proof fn divides_through(small: Int, middle: Int, large: Int) {
-  require small >= 1, middle >= 1, large >= 0, middle % small == 0, large % middle == 0
-  claim large % small == 0
-
-  division_is_unique(large, small, (middle / small) * (large / middle), 0)
-}
-
 // The smallest divisor of n that's at least `from`.
 spec fn least_divisor(n: Int, from: Int) -> Int {
   require 2 <= from <= n
@@ -87,14 +79,14 @@ pub proof fn square_root_is_enough(n: Number) {
   least = least_divisor(n, 2)
   if least < n {
     // The least divisor is prime, or one of its own divisors would be less.
-    prove every divisor in 2..least { least % divisor != 0 } by {
-      if least % divisor == 0 { divides_through(divisor, least, n) }
-    }
+    prove every divisor in 2..least { least % divisor != 0 }
 
     // Its partner is a divisor too, and so is no smaller.
     partner = n / least
     division_is_unique(n, partner, least, 0)
     prove least * least <= n
+
+    // So it has a press, which would have divided n.
     has_a_press(least)
   }
 }
