@@ -133,10 +133,9 @@ test "a proven egg turns gold and bursts, and its yolk flies to its bin" {
 
   // It hatches in the next frame, and this is five frames after that.
   var shelf = Shelf(), debris = Debris()
-  pocket = motion.spot_of(mill.rollers[0].place, mill)
-  _ = mill.beat()
-  shelf.launch(3, pocket)
-  debris.hatch(pocket, eggs.gold, paint.color_of(3))
+  news = mill.beat()
+  shelf.hear(news, mill)
+  debris.hear(news, mill)
   for _ in 0..5 {
     shelf.advance(0.1)
     debris.advance(0.1)

@@ -1,7 +1,10 @@
 // What flies off when a hammer lands or an egg hatches. It's only for show.
 import math { tau }
 import shading { Quad, Rgb, Rgba, Vec2, direction, random, smoothstep, vec2 }
+import ../rules/mill { Mill, News }
+import ./eggs
 import ./instant { Instant }
+import ./motion
 import ./paint { chalk, circle, outline }
 
 type Shape = ring | shard | star | puff
@@ -22,20 +25,36 @@ pub type Debris { pub readonly specks: List<Speck> = [], seed: Int = 0 }
 
 pub fn Debris.new() -> Debris { Debris {} }
 
+pub fn Debris.hear(edit self, news: News, mill: Mill) {
+  for hatching in news.hatchings {
+    prime = hatching.factors.pieces.last() else continue
+    @hatch(motion.spot_of(hatching.place, mill), eggs.gold, paint.color_of(prime.value))
+  }
+
+  for stroke in news.strokes {
+    at = motion.spot_of(:anvil(stroke.wheel), mill)
+    if stroke.cracked {
+      @crack(at, eggs.shell_of(stroke.roller), paint.color_of(stroke.prime.value))
+    } else {
+      @thud(at)
+    }
+  }
+}
+
 // A test that fails only raises a little dust.
-pub fn Debris.thud(edit self, at: Vec2) {
+fn Debris.thud(edit self, at: Vec2) {
   for side in [vec2(-1, 0), vec2(1, 0)] {
     puff = Speck { shape: :puff, at: at + side * 0.55, color: chalk, radius: 0.3, seconds: 0.4 }
     @specks.push(Speck { ..puff, velocity: side * 1.6 })
   }
 }
 
-pub fn Debris.crack(edit self, at: Vec2, shell: Rgb, color: Rgb) {
+fn Debris.crack(edit self, at: Vec2, shell: Rgb, color: Rgb) {
   @specks.push(Speck { shape: :ring, at, color, radius: 1.7, seconds: 0.5 })
   @scatter(7, Speck { shape: :shard, at, color: shell, radius: 0.17, seconds: 0.8 })
 }
 
-pub fn Debris.hatch(edit self, at: Vec2, shell: Rgb, color: Rgb) {
+fn Debris.hatch(edit self, at: Vec2, shell: Rgb, color: Rgb) {
   @specks.push(Speck { shape: :ring, at, color, radius: 2.2, seconds: 0.7 })
   @scatter(9, Speck { shape: :shard, at, color: shell, radius: 0.27, seconds: 1 })
   @scatter(10, Speck { shape: :star, at, color, radius: 0.4, seconds: 1.2 })

@@ -13,9 +13,7 @@ import ./instant { Instant }
 import ./machinery { Machinery }
 import ./marks { Mark }
 import ./moods { Moods }
-import ./motion
 import ./numerals { Numerals }
-import ./paint
 import ./shelf { Shelf, YolkSprite }
 import ./sky { Aloft, Sky }
 import ./tracks { TrackSprite }
@@ -35,22 +33,8 @@ pub fn Scene.new(mill: Mill) -> Scene {
 
 // Call this after each beat.
 pub fn Scene.hear(edit self, news: News, mill: Mill) {
-  for hatching in news.hatchings {
-    prime = hatching.factors.pieces.last() else continue
-    at = motion.spot_of(hatching.place, mill)
-    @shelf.launch(prime.value, at)
-    @debris.hatch(at, eggs.gold, paint.color_of(prime.value))
-  }
-
-  for stroke in news.strokes {
-    at = motion.spot_of(:anvil(stroke.wheel), mill)
-    if stroke.cracked {
-      @shelf.launch(stroke.prime.value, at)
-      @debris.crack(at, eggs.shell_of(stroke.roller), paint.color_of(stroke.prime.value))
-    } else {
-      @debris.thud(at)
-    }
-  }
+  @shelf.hear(news, mill)
+  @debris.hear(news, mill)
 }
 
 pub fn Scene.advance(edit self, seconds: F32) {

@@ -2,7 +2,9 @@
 // prime. Lengths here are in the page's pixels, since the bins stay put when the floor is moved.
 import shading { Quad, Rgb, Rgba, Vec2, mix, smoothstep, srgb, vec2, white }
 import ../rules/bins { Bin, Bins, Pile }
+import ../rules/mill { Mill, News }
 import ./instant { Instant }
+import ./motion
 import ./numerals { Label, Numerals }
 import ./paint { Paint, circle, outline, rounded_box }
 
@@ -20,7 +22,21 @@ pub type Shelf { flights: List<Flight> = [] }
 
 pub fn Shelf.new() -> Shelf { Shelf {} }
 
-pub fn Shelf.launch(edit self, prime: Int, from: Vec2) {
+// This goes in the order that the mill fills its bins, so that each flight matches its yolk.
+pub fn Shelf.hear(edit self, news: News, mill: Mill) {
+  for hatching in news.hatchings {
+    prime = hatching.factors.pieces.last() else continue
+    @launch(prime.value, motion.spot_of(hatching.place, mill))
+  }
+
+  for stroke in news.strokes {
+    if stroke.cracked {
+      @launch(stroke.prime.value, motion.spot_of(:anvil(stroke.wheel), mill))
+    }
+  }
+}
+
+fn Shelf.launch(edit self, prime: Int, from: Vec2) {
   @flights.push(Flight { bin: Bin.for_number(prime), from })
 }
 

@@ -1,5 +1,5 @@
 import shading { Camera2d }
-import ../rules/helpers { prime }
+import ../rules/helpers { prime, row_of }
 
 const now = Instant {
   camera: Camera2d { top_left: vec2(-20, -10), size: vec2(40, 25) },
@@ -35,4 +35,13 @@ test "a pile never overflows its bin, and its newest yolk shows" {
     expect yolks.all(yolk => is_inside(yolk, :twos))
     expect yolks[yolks.size - 1].at.y < now.canvas_size().y
   }
+}
+
+test "each piece of an egg is launched from its press, and a failed test launches nothing" {
+  var mill = Mill.new(row_of([2, 3])), shelf = Shelf()
+  expect mill.pour(2 * 3 * 5)
+  for _ in 0..60 { shelf.hear(mill.beat(), mill) }
+  expect shelf.flights.map(flight => flight.bin) == [:twos, :threes, :fives]
+  expect shelf.flights.map(flight => mill.plan.wheel_under(flight.from))
+    == [some(1), some(2), some(2)]
 }

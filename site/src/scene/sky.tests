@@ -25,6 +25,12 @@ test "an egg circles the site of the press that it lacks, and then floats home" 
   site = plans.next_site(mill.plan) else panic("there's no site")
   expect 1 < (sky.positions.values()[0] - site).length() < 3.5
 
+  now = Instant.new(Camera2d { top_left: Vec2.zero(), size: vec2(1, 1) }, 30, 1, mill.beats, 0)
+  aloft = sky.sprites(mill, now)
+  expect aloft.balloons.map(it => (it.label.number, it.color)) == [(3, alarm)]
+  expect aloft.eggs.map(it => it.label.number) == [9]
+    and aloft.marks.map(it => it.label.number) == [3]
+
   mill.rebuild(row_of([2, 3]))
   run(edit mill, edit sky, air.flight_beats)
   expect (sky.positions.values()[0] - mill.plan.center(layout.hopper)).length() < 0.3

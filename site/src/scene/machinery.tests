@@ -1,0 +1,17 @@
+import shading { Camera2d, vec2 }
+import ../rules/helpers { row_of }
+
+test "a press shows its prime, and an egg what's left of it, with its cracks and stripes" {
+  var mill = Mill.new(row_of([2, 3, 5])), strokes = 0
+  expect mill.pour(3 * 59)
+
+  // It fails 2, is cracked by 3, and then fails 3.
+  while strokes < 3 { strokes += mill.beat().strokes.size }
+  now = Instant.new(Camera2d { top_left: vec2(0, 0), size: vec2(1, 1) }, 30, 1, mill.beats, 0)
+  parts = Machinery.of(mill, Moods(mill), now)
+  expect parts.presses.values().map(it => (it.label.number, it.drop)) == [(2, 0), (3, 1), (5, 0)]
+
+  egg = parts.ground.eggs[0]
+  expect (egg.label.number, egg.cracks, egg.tests, egg.failed) == (59, 1, 4, [0b11, 0, 0])
+  expect egg.at == mill.plan.center(2) + presses.anvil
+}
