@@ -1,7 +1,7 @@
 // Eggs that can't get on are lifted out by balloon, so that the mill never locks up. They keep
 // their pieces and their memory, and start again from the hopper.
 import ./layout
-import ./roller { Roller }
+import ./roller { Roller, are_unchanged }
 import ./routes { Network }
 import ./traffic { Floor }
 
@@ -12,6 +12,8 @@ pub const patience = 96
 pub const flight_beats = 12
 
 pub fn lift_the_stuck(edit rollers: [Roller]) {
+  claim are_unchanged(rollers, old rollers)
+
   for edit roller in rollers {
     if roller.is_aloft() { continue }
     if is_lost(roller) and roller.stalled >= layout.pocket_count {
@@ -27,6 +29,8 @@ pub fn lift_the_stuck(edit rollers: [Roller]) {
 fn is_lost(roller: Roller) -> Bool { roller.riding() is not none and roller.errand is none }
 
 pub fn bring_back(edit rollers: [Roller], network: Network) {
+  claim are_unchanged(rollers, old rollers)
+
   var floor = Floor.of(rollers)
   for edit roller in rollers {
     if roller.place == :circling and has_work(roller, network) {

@@ -18,10 +18,26 @@ pub type Egg {
   claim product(@pieces) * @rest == @number
   // What it remembers stays true, even after other primes have been cracked off.
   claim every tried in @failed { tried >= 2 and @rest % tried != 0 }
+  claim every method { @grew_from(old self) }
+
+// Whether it has the same number as an earlier egg, and all of that one's pieces and failures.
+pub spec fn Egg.grew_from(self, earlier: Egg) -> Bool {
+  @number == earlier.number
+    and earlier.pieces.size <= @pieces.size
+    and (every k, piece in earlier.pieces { @pieces[k] == piece })
+    and every tried in earlier.failed { @failed.has(tried) }
+}
 
 // What's left of an egg once its last piece is known to be prime.
 pub type Factors { pub readonly number: Number, pub readonly pieces: List<Prime> }
   claim product(@pieces) == @number
+
+// Whether these are the pieces that were cracked off an egg, and then the rest of it.
+pub spec fn Factors.came_from(self, egg: Egg) -> Bool {
+  @number == egg.number
+    and @pieces.last()?.value == egg.rest
+    and @pieces[..@pieces.size - 1] == egg.pieces
+}
 
 pub fn Egg.new(number: Number) -> Egg {
   claim result.number == number and result.rest == number and result.failed.is_empty()
@@ -31,7 +47,7 @@ pub fn Egg.new(number: Number) -> Egg {
 
 // Whether a press for this prime could tell the egg anything new.
 pub fn Egg.wants(self, prime: Prime) -> Bool {
-  claim if @failed.has(prime.value) { not result }
+  claim result == (not @failed.has(prime.value) and prime.value * prime.value <= @rest)
   claim if prime.value * prime.value <= @rest and @rest % prime.value == 0 { result }
 
   prime.value * prime.value <= @rest and not @failed.has(prime.value)
@@ -74,8 +90,7 @@ pub fn Egg.test(edit self, prime: Prime) -> Bool {
 // divides: the egg's memory is the whole proof.
 pub fn Egg.hatch(self) -> Factors? {
   claim (result is not none) == @is_proven()
-  claim if result is some(factors) { factors.number == @number and is_prime(@rest) }
-  claim if result is some(factors) { factors.pieces.last()?.value == @rest }
+  claim if result is some(factors) { factors.came_from(self) and is_prime(@rest) }
 
   if not @is_proven() { return none }
   proof primes.square_root_is_enough(@rest)

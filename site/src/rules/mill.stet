@@ -4,7 +4,7 @@ import ./bins { Bins }
 import ./egg { Factors }
 import ./layout { Layout, WheelId }
 import ./primes { Number, Prime }
-import ./roller { Place, Roller, Stroke }
+import ./roller { Place, Roller, Stroke, are_unchanged }
 import ./routes { Network }
 import ./traffic { Floor }
 
@@ -22,9 +22,25 @@ pub type Mill {
 }
   // No egg is lost, and none comes from nowhere.
   claim @poured == @hatched + @rollers.size
+  // Each egg has an id of its own, which is never given to another.
+  claim every roller in @rollers { roller.id < @poured }
+  claim every later in 0..@rollers.size {
+    every earlier in 0..later { @rollers[earlier].id < @rollers[later].id }
+  }
+  // Whatever is done to the mill, each egg in it is either new, or was there before and has kept
+  // its number, its pieces and its memory.
+  claim every method {
+    @poured >= old @poured and every roller in @rollers {
+      roller.id >= old @poured or any earlier in old @rollers { roller.grew_from(earlier) }
+    }
+  }
 
 // An egg whose last piece has been proved prime, and the number of beats that it took.
 pub data Hatching { roller: Int, place: Place, factors: Factors, beats: Int }
+
+spec fn Hatching.is_of(self, roller: Roller, now: Int) -> Bool {
+  @roller == roller.id and @factors.came_from(roller.egg) and @beats == now - roller.poured_at
+}
 
 // What happened in one beat.
 pub data News { strokes: List<Stroke> = [], hatchings: List<Hatching> = [] }
@@ -37,6 +53,7 @@ pub fn Mill.new(take plan: Layout) -> Mill {
 pub fn Mill.pour(edit self, number: Number) -> Bool {
   claim @poured == old @poured + (if result { 1 } else { 0 })
   claim if result { @rollers.last()?.egg.number == number }
+  claim identical(@rollers[..old @rollers.size], old @rollers)
 
   var floor = Floor.of(@rollers), roller = Roller.new(@poured, number, @beats)
   if not floor.drop_from_hopper(edit roller) { return false }
@@ -48,6 +65,13 @@ pub fn Mill.pour(edit self, number: Number) -> Bool {
 pub fn Mill.beat(edit self) -> News {
   claim @poured == old @poured
   claim @hatched == old @hatched + result.hatchings.size
+
+  // The eggs that were ready hatch, and the others stay.
+  spec ready = (old @rollers).filter(roller => is_ready(roller))
+  spec staying = (old @rollers).filter(roller => not is_ready(roller))
+  claim result.hatchings.size == ready.size and @rollers.size == staying.size
+  claim every k, hatching in result.hatchings { hatching.is_of(ready[k], @beats) }
+  claim every k, roller in @rollers { roller.grew_from(staying[k]) }
 
   @beats += 1
   hatchings = hatch_proven(edit @rollers, edit @bins, @beats)
@@ -62,8 +86,7 @@ pub fn Mill.beat(edit self) -> News {
 
 // Changes the layout while the mill runs. Any egg whose place has gone floats back to the hopper.
 pub fn Mill.rebuild(edit self, take plan: Layout) {
-  claim @rollers.size == old @rollers.size
-  claim every k in 0..@rollers.size { @rollers[k].egg == (old @rollers)[k].egg }
+  claim are_unchanged(@rollers, old @rollers)
 
   @network = Network.of(plan)
   @plan = plan
@@ -101,9 +124,15 @@ pub fn Mill.aloft(self) -> Int { @rollers.count(roller => roller.is_aloft()) }
 
 pub fn Mill.full_presses(self) -> Set<WheelId> { Queues.of(@rollers).full }
 
-// An egg hatches as soon as it's proven and off the anvil, and its last piece goes in a bin.
+// An egg hatches as soon as it's proven and on a wheel.
+spec fn is_ready(roller: Roller) -> Bool { roller.place is :pocket(..) and roller.egg.is_proven() }
+
+// Its last piece goes in a bin.
 fn hatch_proven(edit rollers: List<Roller>, edit bins: Bins, now: Int) -> List<Hatching> {
+  spec ready = (old rollers).filter(roller => is_ready(roller))
   claim rollers.size + result.size == old rollers.size
+  claim identical(rollers, (old rollers).filter(roller => not is_ready(roller)))
+  claim result.size == ready.size and every k, hatching in result { hatching.is_of(ready[k], now) }
 
   var hatchings = List<Hatching>()
   arrivals = replace(edit rollers, [])
@@ -121,6 +150,8 @@ fn hatch_proven(edit rollers: List<Roller>, edit bins: Bins, now: Int) -> List<H
 }
 
 fn strike_all(edit rollers: [Roller], edit bins: Bins) -> List<Stroke> {
+  claim every k, roller in rollers { roller.grew_from((old rollers)[k]) }
+
   var strokes = List<Stroke>()
   for edit roller in rollers {
     stroke = roller.strike() else continue
@@ -134,6 +165,8 @@ fn strike_all(edit rollers: [Roller], edit bins: Bins) -> List<Stroke> {
 // A switch chooses for each egg that has come onto its wheel, and thinks again about one that has
 // gone all the way round without getting onto its track.
 fn steer_all(edit rollers: [Roller], network: Network) {
+  claim are_unchanged(rollers, old rollers)
+
   var queues = Queues.of(rollers)
   for edit roller in rollers {
     wheel = roller.riding() else continue

@@ -2,6 +2,7 @@ import shading { vec2 }
 import ./bins { Bin }
 import ./helpers { loop_of, prime, row_of }
 import ./layout { Track }
+import ./teacher
 
 // Runs the mill, and gathers all of its news.
 fn run(edit mill: Mill, beats: Int) -> News {
@@ -111,6 +112,44 @@ test "a small loop that's packed with eggs doesn't lock up" {
 
   _ = run(edit mill, 1500)
   expect mill.poured > 60 and mill.hatched == mill.poured
+}
+
+// Pours numbers that keep the one press busy, until an egg that has had some tests is lifted out of
+// the jam. Returns that egg as it was just before, and the beats that it had spent getting nowhere.
+fn pour_until_jammed(edit mill: Mill) -> (Roller, Int) {
+  var moved_at = Map<Int, Int>()
+  for _ in 0..2000 {
+    _ = mill.pour(2 * 3.pow(9))
+    before = copy mill.rollers
+    _ = mill.beat()
+    for earlier in before {
+      roller = mill.rollers.first_where(it => it.id == earlier.id) else continue
+      if roller.place == :returning and not earlier.is_aloft() and earlier.egg.pieces.size > 0 {
+        return (earlier, mill.beats - 1 - moved_at[roller.id])
+      }
+
+      is_going_round = roller.riding() is not none and roller.riding() == earlier.riding()
+      if roller.place != earlier.place and not is_going_round { moved_at[roller.id] = mill.beats }
+    }
+  }
+
+  panic("nothing jammed")
+}
+
+test "an egg is lifted after 32 seconds in a jam, and keeps its number, pieces and memory" {
+  var mill = Mill.new(loop_of([2, 3]))
+  (jammed, waited) = pour_until_jammed(edit mill)
+  expect waited == 32 * teacher.beats_a_minute / 60
+  expect jammed.egg.pieces == [prime(2)] and jammed.egg.failed == Set.of([2])
+  expect mill.rollers.first_where(it => it.id == jammed.id)?.egg == jammed.egg
+
+  // It goes back in through the hopper, and carries on from where it was.
+  news = run(edit mill, 3000)
+  tests = news.strokes.filter(stroke => stroke.roller == jammed.id).map(stroke => stroke.prime)
+  expect tests == List.filled(8, prime(3))
+  hatching = news.hatchings.first_where(it => it.roller == jammed.id) else panic("it never hatched")
+  expect hatching.factors.number == 39_366
+  expect hatching.factors.pieces == [prime(2)] + List.filled(9, prime(3))
 }
 
 // ## Any mill, changed in any way while it runs

@@ -30,6 +30,21 @@ pub type Roller {
   claim if @errand is some(route) { not @egg.failed.has(route.prime.value) }
   claim if @errand is some(route) { @egg.wants(route.prime) }
 
+// Whether it's the same egg as an earlier one, which may since have had some tests.
+pub spec fn Roller.grew_from(self, earlier: Roller) -> Bool {
+  @id == earlier.id and @poured_at == earlier.poured_at and @egg.grew_from(earlier.egg)
+}
+
+// Whether it's the same egg, and nothing has changed but where it is and where it's going.
+pub spec fn Roller.is_unchanged_from(self, earlier: Roller) -> Bool {
+  @id == earlier.id and @poured_at == earlier.poured_at and identical(@egg, earlier.egg)
+}
+
+pub spec fn are_unchanged(rollers: [Roller], earlier: [Roller]) -> Bool {
+  rollers.size == earlier.size
+    and every k in 0..rollers.size { rollers[k].is_unchanged_from(earlier[k]) }
+}
+
 // What a press did to an egg.
 pub data Stroke { roller: Int, wheel: WheelId, prime: Prime, cracked: Bool }
 

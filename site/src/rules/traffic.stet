@@ -1,6 +1,6 @@
 // How eggs move in one beat. Each goes at most one place onward, and only to a place that's free.
 import ./layout { Course, Pocket, Track, WheelId }
-import ./roller { Place, Roller }
+import ./roller { Place, Roller, are_unchanged }
 
 // A press takes eggs from the left half of its wheel, and puts them back on the right half.
 const intakes: [Pocket; 5] = [2, 3, 4, 5, 6]
@@ -23,6 +23,8 @@ pub fn Floor.of(rollers: [Roller]) -> Floor {
 }
 
 pub fn move_all(edit rollers: [Roller], courses: Map<Track, Course>) {
+  claim are_unchanged(rollers, old rollers)
+
   for edit roller in rollers { turn_with_wheel(edit roller) }
 
   // An egg that takes a track or an anvil does so in place of turning with its wheel.
@@ -35,7 +37,7 @@ pub fn move_all(edit rollers: [Roller], courses: Map<Track, Course>) {
 
 // Drops an egg from the hopper into a pocket of its wheel. Returns false if there's no room.
 pub fn Floor.drop_from_hopper(edit self, edit roller: Roller) -> Bool {
-  claim roller.egg == old roller.egg
+  claim roller.is_unchanged_from(old roller)
 
   if @load_on(layout.hopper) >= most_under_the_hopper { return false }
   pocket = @free_pocket(layout.hopper, [4, 3, 5, 2, 6, 1, 7, 0]) else return false
