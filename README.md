@@ -35,7 +35,7 @@ These are only tested, some of them on random layouts that are changed while the
 
 - Every wheel is a switch, with or without a press at its hub, and tracks run one way. A press has no room while two eggs are waiting for it.
 - A press is useful to an egg that hasn't failed its prime, if that prime is no more than the square root of what's left.
-- Eggs circle in the air, so that they can't block the tracks. They go back in through the hopper, on blue balloons, as do eggs that are jammed for half a minute or whose track is taken away.
+- Eggs circle in the air, so that they can't block the tracks. They go back in through the hopper, on blue balloons, as do eggs that are jammed for 32 seconds or whose track is taken away.
 - "A lesson" has numbers of every size, but holds back those that need presses far beyond the mill's. "Any to 100,000" doesn't, and then the teacher waits while 48 eggs are in the air.
 - Undo goes back to the layout before your last change, so it also takes away what the class has built since. Nothing is saved when the page is closed.
 

@@ -1,7 +1,7 @@
 // Eggs that can't get on are lifted out by balloon, so that the mill never locks up. They keep
 // their pieces and their memory, and start again from the hopper.
 import ./layout
-import ./roller { Roller, are_unchanged }
+import ./roller { Place, Roller, are_unchanged }
 import ./routes { Network }
 import ./traffic { Floor }
 
@@ -11,8 +11,21 @@ pub const patience = 96
 // It takes this many beats to float back to the hopper.
 pub const flight_beats = 12
 
+// The claims here spell out their numbers, so that a change to a constant is noticed. A lap of a
+// wheel takes 8 beats, and 96 beats are 32 seconds.
+spec fn place_after_lifting(roller: Roller) -> Place {
+  if roller.place is :circling | :returning { return roller.place }
+  if roller.place is :pocket(..) and roller.errand is none and roller.stalled >= 8 {
+    return :circling
+  }
+
+  if roller.stalled >= 96 { :returning } else { roller.place }
+}
+
 pub fn lift_the_stuck(edit rollers: [Roller]) {
   claim are_unchanged(rollers, old rollers)
+  claim every k, roller in rollers { roller.place == place_after_lifting((old rollers)[k]) }
+  claim every roller in rollers { roller.is_aloft() or roller.stalled < 96 }
 
   for edit roller in rollers {
     if roller.is_aloft() { continue }
@@ -31,6 +44,23 @@ fn is_lost(roller: Roller) -> Bool { roller.riding() is not none and roller.erra
 pub fn bring_back(edit rollers: [Roller], network: Network) {
   claim are_unchanged(rollers, old rollers)
 
+  // An egg stops circling when the hopper has a route to a press that it needs, and only then.
+  claim every k, earlier in old rollers {
+    if earlier.place == :circling {
+      rollers[k].place == if has_work(earlier, network) { :returning } else { :circling }
+    }
+  }
+
+  // No other egg is touched, unless it has floated for 12 beats and drops onto the hopper's wheel.
+  claim every k, earlier in old rollers {
+    earlier.place == :circling
+      or identical(rollers[k], earlier)
+      or (earlier.place == :returning
+        and earlier.stalled >= 12
+        and rollers[k].riding() == layout.hopper
+        and rollers[k].stalled == 0)
+  }
+
   var floor = Floor.of(rollers)
   for edit roller in rollers {
     if roller.place == :circling and has_work(roller, network) {
@@ -41,6 +71,8 @@ pub fn bring_back(edit rollers: [Roller], network: Network) {
   }
 }
 
-fn has_work(roller: Roller, network: Network) -> Bool {
+pub fn has_work(roller: Roller, network: Network) -> Bool {
+  claim result == any route in network.routes_from(layout.hopper) { roller.egg.wants(route.prime) }
+
   network.routes_from(layout.hopper).any(route => roller.egg.wants(route.prime))
 }

@@ -27,6 +27,8 @@ pub type Mill {
   claim every later in 0..@rollers.size {
     every earlier in 0..later { @rollers[earlier].id < @rollers[later].id }
   }
+  // No egg is left in a jam for more than 96 beats, which is 32 seconds.
+  claim every roller in @rollers { roller.is_aloft() or roller.stalled <= 96 }
   // Whatever is done to the mill, each egg in it is either new, or was there before and has kept
   // its number, its pieces and its memory.
   claim every method {
@@ -73,13 +75,20 @@ pub fn Mill.beat(edit self) -> News {
   claim every k, hatching in result.hatchings { hatching.is_of(ready[k], @beats) }
   claim every k, roller in @rollers { roller.grew_from(staying[k]) }
 
+  // No egg is left circling while the hopper has a route to a press that it needs.
+  claim every roller in @rollers {
+    roller.place != :circling or not air.has_work(roller, @network)
+  }
+
   @beats += 1
   hatchings = hatch_proven(edit @rollers, edit @bins, @beats)
   @hatched += hatchings.size
   strokes = strike_all(edit @rollers, edit @bins)
   steer_all(edit @rollers, @network)
   air.lift_the_stuck(edit @rollers)
+  prove every roller in @rollers { roller.is_aloft() or roller.stalled < 96 }
   traffic.move_all(edit @rollers, @network.courses)
+  prove every roller in @rollers { roller.is_aloft() or roller.stalled <= 96 }
   air.bring_back(edit @rollers, @network)
   News { strokes, hatchings }
 }

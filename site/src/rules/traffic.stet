@@ -22,17 +22,85 @@ pub fn Floor.of(rollers: [Roller]) -> Floor {
   Floor { taken: Set.of(rollers.map(roller => roller.place)) }
 }
 
-pub fn move_all(edit rollers: [Roller], courses: Map<Track, Course>) {
-  claim are_unchanged(rollers, old rollers)
+// An egg's wait only starts again when it gets somewhere, and going round a wheel doesn't count.
+pub spec fn is_a_beat_on(roller: Roller, earlier: Roller, courses: Map<Track, Course>) -> Bool {
+  roller.was == earlier.place
+    and if roller.place == carried(earlier.place) {
+      roller.stalled == earlier.stalled + 1 and roller.errand == earlier.errand
+    } else {
+      roller.stalled == 0 and is_a_step_on(roller, earlier, courses)
+    }
+}
 
-  for edit roller in rollers { turn_with_wheel(edit roller) }
+spec fn carried(place: Place) -> Place {
+  :pocket(wheel, pocket) = place else return place
+  :pocket(wheel, if pocket == 7 { 0 } else { pocket + 1 })
+}
+
+// An egg only leaves a wheel for the track or the press that its switch chose, and it comes to the
+// next switch with no errand.
+spec fn is_a_step_on(roller: Roller, earlier: Roller, courses: Map<Track, Course>) -> Bool {
+  if earlier.place is :slot(track, slot) {
+    course = courses.get(track) else return false
+    if slot + 1 >= course.slots {
+      return roller.place == :pocket(track.to, course.entry) and roller.errand is none
+    }
+  }
+
+  roller.errand == earlier.errand and match (earlier.place, roller.place) {
+    (:pocket(wheel, pocket), :slot(track, 0)) => earlier.errand?.first_track == track
+      and track.from == wheel
+      and courses.get(track)?.exit == pocket
+    (:pocket(wheel, _), :anvil(press)) => press == wheel and earlier.errand?.wheel == press
+    (:anvil(press), :pocket(wheel, _)) => wheel == press and earlier.stalled >= 1
+    (:slot(track, slot), :slot(same, next)) => same == track and next == slot + 1
+    else => false
+  }
+}
+
+pub spec fn are_a_beat_on(
+  rollers: [Roller],
+  earlier: [Roller],
+  courses: Map<Track, Course>,
+) -> Bool {
+  are_unchanged(rollers, earlier)
+    and every k in 0..rollers.size { is_a_beat_on(rollers[k], earlier[k], courses) }
+}
+
+pub fn move_all(edit rollers: [Roller], courses: Map<Track, Course>) {
+  claim are_a_beat_on(rollers, old rollers, courses)
+
+  for k, edit roller in rollers {
+    invariant every done in 0..k { is_a_beat_on(rollers[done], (old rollers)[done], courses) }
+
+    turn_with_wheel(edit roller)
+  }
 
   // An egg that takes a track or an anvil does so in place of turning with its wheel.
   var floor = Floor.of(rollers)
-  for k in order_on_tracks(rollers, courses) { floor.roll_along(edit rollers[k], courses) }
-  for edit roller in rollers { floor.leave_by_track(edit roller, courses) }
-  for edit roller in rollers { floor.leave_anvil(edit roller) }
-  for edit roller in rollers { floor.mount_anvil(edit roller) }
+  for k in order_on_tracks(rollers, courses) {
+    invariant are_a_beat_on(rollers, old rollers, courses)
+
+    floor.roll_along(edit rollers[k], courses)
+  }
+
+  for edit roller in rollers {
+    invariant are_a_beat_on(rollers, old rollers, courses)
+
+    floor.leave_by_track(edit roller, courses)
+  }
+
+  for edit roller in rollers {
+    invariant are_a_beat_on(rollers, old rollers, courses)
+
+    floor.leave_anvil(edit roller)
+  }
+
+  for edit roller in rollers {
+    invariant are_a_beat_on(rollers, old rollers, courses)
+
+    floor.mount_anvil(edit roller)
+  }
 }
 
 // Drops an egg from the hopper into a pocket of its wheel. Returns false if there's no room.
@@ -46,6 +114,8 @@ pub fn Floor.drop_from_hopper(edit self, edit roller: Roller) -> Bool {
 }
 
 fn turn_with_wheel(edit roller: Roller) {
+  claim roller.place == carried(old roller.place)
+
   roller.was = roller.place
   roller.stalled += 1
   if roller.was is :pocket(wheel, pocket) {
