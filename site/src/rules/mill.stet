@@ -6,10 +6,8 @@ import ./layout { Layout, WheelId }
 import ./primes { Number, Prime }
 import ./roller { Place, Roller, Stroke, are_unchanged }
 import ./routes { Network }
+import ./switches
 import ./traffic { Floor }
-
-// A press has no room once this many eggs are going round it, waiting for their turn.
-const longest_queue = 2
 
 pub type Mill {
   pub readonly plan: Layout,
@@ -84,7 +82,7 @@ pub fn Mill.beat(edit self) -> News {
   hatchings = hatch_proven(edit @rollers, edit @bins, @beats)
   @hatched += hatchings.size
   strokes = strike_all(edit @rollers, edit @bins)
-  steer_all(edit @rollers, @network)
+  switches.steer_all(edit @rollers, @network)
   air.lift_the_stuck(edit @rollers)
   prove every roller in @rollers { roller.is_aloft() or roller.stalled < 96 }
   traffic.move_all(edit @rollers, @network.courses)
@@ -131,7 +129,11 @@ pub fn Mill.wanted(self) -> List<Prime> {
 
 pub fn Mill.aloft(self) -> Int { @rollers.count(roller => roller.is_aloft()) }
 
-pub fn Mill.full_presses(self) -> Set<WheelId> { Queues.of(@rollers).full }
+pub fn Mill.full_presses(self) -> Set<WheelId> {
+  claim every wheel: WheelId { result.has(wheel) == switches.is_full(wheel, @rollers) }
+
+  switches.full_presses(@rollers)
+}
 
 // An egg hatches as soon as it's proven and on a wheel.
 spec fn is_ready(roller: Roller) -> Bool { roller.place is :pocket(..) and roller.egg.is_proven() }
@@ -169,36 +171,4 @@ fn strike_all(edit rollers: [Roller], edit bins: Bins) -> List<Stroke> {
   }
 
   strokes
-}
-
-// A switch chooses for each egg that has come onto its wheel, and thinks again about one that has
-// gone all the way round without getting onto its track.
-fn steer_all(edit rollers: [Roller], network: Network) {
-  claim are_unchanged(rollers, old rollers)
-
-  var queues = Queues.of(rollers)
-  for edit roller in rollers {
-    wheel = roller.riding() else continue
-    has_lapped = roller.stalled % layout.pocket_count == 0
-    if roller.errand is none or (has_lapped and not roller.is_queued_at(wheel)) {
-      roller.steer(network.routes_from(wheel), queues.full)
-      queues.count(roller)
-    }
-  }
-}
-
-type Queues { lengths: Map<WheelId, Int> = Map(), full: Set<WheelId> = Set() }
-
-fn Queues.of(rollers: [Roller]) -> Queues {
-  var queues = Queues {}
-  for roller in rollers { queues.count(roller) }
-  queues
-}
-
-fn Queues.count(edit self, roller: Roller) {
-  wheel = roller.riding() else return
-  if not roller.is_queued_at(wheel) { return }
-  edit length = @lengths.get_or_insert(wheel, 0)
-  length += 1
-  if length >= longest_queue { @full.add(wheel) }
 }
