@@ -48,7 +48,7 @@ pub fn set_watch(take chosen: Watch?) {
   @watch = chosen
 }
 
-pub fn rebuild(plan: Layout) { @room.mill.rebuild(plan) }
+pub fn rebuild(plan: Layout) { @room.rebuild(plan) }
 pub fn set_speed(chosen: Speed) { (@speed, @is_paused) = (chosen, false) }
 pub fn toggle_pause() { @is_paused = not @is_paused }
 pub fn set_pour(pour: Pour) { @room.teacher.pour = pour }

@@ -1,8 +1,9 @@
 // The mill and the people around it: the teacher pours, and the class builds what's missing.
+import ./layout { Layout }
 import ./mill { Mill, News }
 import ./plans { Plan }
-
 import ./primes { Number }
+import ./roller { are_unchanged }
 import ./tally { Tally }
 import ./teacher { Teacher }
 
@@ -14,13 +15,15 @@ const quickest_to_notice = 12
 pub type Request = waiting(Number) | poured(id: Int)
 
 pub type Classroom {
-  pub mill: Mill,
+  pub readonly mill: Mill,
   pub teacher: Teacher,
   pub class_builds: Bool,
   pub readonly tally: Tally,
   pub readonly request: Request? = none,
   unnoticed_beats: Int = 0,
 }
+  // The page can only reach the mill through these methods, and none of them swaps an egg.
+  claim every method { @mill.grew_from(old @mill) }
 
 pub fn Classroom.new(plan: Plan, seed: Int) -> Classroom {
   Classroom {
@@ -32,6 +35,8 @@ pub fn Classroom.new(plan: Plan, seed: Int) -> Classroom {
 }
 
 pub fn Classroom.beat(edit self) -> News {
+  claim @mill.hatched == old @mill.hatched + result.hatchings.size
+
   @build_if_noticed()
   news = @mill.beat()
   @tally.record(news.hatchings, @mill.beats)
@@ -44,10 +49,19 @@ pub fn Classroom.beat(edit self) -> News {
   news
 }
 
+pub fn Classroom.rebuild(edit self, take plan: Layout) {
+  claim are_unchanged(@mill.rollers, old @mill.rollers)
+
+  @mill.rebuild(plan)
+}
+
 // This takes the place of any request that's still waiting.
 pub fn Classroom.ask_for(edit self, number: Number) { @request = :waiting(number) }
 
 fn Classroom.build_if_noticed(edit self) {
+  claim are_unchanged(@mill.rollers, old @mill.rollers) and @mill.hatched == old @mill.hatched
+  claim if not old @class_builds { identical(@mill, old @mill) }
+
   prime = @mill.wanted().first() else {
     @unnoticed_beats = 0
     return

@@ -54,7 +54,7 @@ fn two_lines() -> Layout {
 
 fn hatched_at_full_pace(plan: Layout) -> Int {
   var room = Classroom.new(:bare_floor, 1)
-  room.mill.rebuild(plan)
+  room.rebuild(plan)
   room.teacher.pace = 180
   run_minutes(edit room, 10)
   room.mill.hatched

@@ -27,13 +27,15 @@ pub type Mill {
   }
   // No egg is left in a jam for more than 96 beats, which is 32 seconds.
   claim every roller in @rollers { roller.is_aloft() or roller.stalled <= 96 }
-  // Whatever is done to the mill, each egg in it is either new, or was there before and has kept
-  // its number, its pieces and its memory.
-  claim every method {
-    @poured >= old @poured and every roller in @rollers {
-      roller.id >= old @poured or any earlier in old @rollers { roller.grew_from(earlier) }
-    }
+  claim every method { self.grew_from(old self) }
+
+// Whether each egg in it is either new, or was in the earlier mill and has kept its number, its
+// pieces and its memory.
+pub spec fn Mill.grew_from(self, earlier: Mill) -> Bool {
+  @poured >= earlier.poured and every roller in @rollers {
+    roller.id >= earlier.poured or any was in earlier.rollers { roller.grew_from(was) }
   }
+}
 
 // An egg whose last piece has been proved prime, and the number of beats that it took.
 pub data Hatching { roller: Int, place: Place, factors: Factors, beats: Int }

@@ -32,11 +32,19 @@ pub type Teacher {
 pub fn Teacher.new(seed: Int) -> Teacher { Teacher { rng: random.new(seed) } }
 
 pub fn Teacher.is_waiting(self, mill: Mill) -> Bool {
+  // The limit is spelled out here, so that a change to the constant is noticed.
+  spec in_the_air = mill.rollers.count(roller => roller.place is :circling | :returning)
+  claim result == (@pour != :lesson and in_the_air >= 48)
+
   @pour != :lesson and mill.aloft() >= most_aloft
 }
 
 // Call this once in each beat.
 pub fn Teacher.attend(edit self, edit mill: Mill) {
+  claim if old @pace == 0 or (old self).is_waiting(old mill) { identical(mill, old mill) }
+  claim old mill.poured <= mill.poured <= old mill.poured + 1 and mill.hatched == old mill.hatched
+  claim identical(mill.rollers[..old mill.rollers.size], old mill.rollers)
+
   if @pace == 0 or @is_waiting(mill) { return }
   @credit += @pace
   if @credit < beats_a_minute { return }
