@@ -1,6 +1,6 @@
 // The mill at work. It runs in beats, like a clock, and knows nothing of how it's drawn.
 import ./air
-import ./bins { Bins }
+import ./bins { Bin, Bins }
 import ./egg { Factors }
 import ./layout { Layout, WheelId }
 import ./primes { Number, Prime }
@@ -27,7 +27,7 @@ pub type Mill {
   }
   // No egg is left in a jam for more than 96 beats, which is 32 seconds.
   claim every roller in @rollers { roller.is_aloft() or roller.stalled <= 96 }
-  claim every method { self.grew_from(old self) }
+  claim every method { @grew_from(old self) }
 
 // Whether each egg in it is either new, or was in the earlier mill and has kept its number, its
 // pieces and its memory.
@@ -55,7 +55,7 @@ pub fn Mill.new(take plan: Layout) -> Mill {
 pub fn Mill.pour(edit self, number: Number) -> Bool {
   claim @poured == old @poured + (if result { 1 } else { 0 })
   claim if result { @rollers.last()?.egg.number == number }
-  claim identical(@rollers[..old @rollers.size], old @rollers)
+  claim identical(@rollers[..old @rollers.size], old @rollers) and identical(@bins, old @bins)
 
   var floor = Floor.of(@rollers), roller = Roller.new(@poured, number, @beats)
   if not floor.drop_from_hopper(edit roller) { return false }
@@ -73,7 +73,16 @@ pub fn Mill.beat(edit self) -> News {
   spec staying = (old @rollers).filter(roller => not is_ready(roller))
   claim result.hatchings.size == ready.size and @rollers.size == staying.size
   claim every k, hatching in result.hatchings { hatching.is_of(ready[k], @beats) }
-  claim every k, roller in @rollers { roller.grew_from(staying[k]) }
+
+  // An egg only changes by a stroke that's in the news.
+  claim result.strokes == staying.filter_map(roller => roller.due_stroke())
+  claim every k, roller in @rollers { roller.had_its_stroke(staying[k]) }
+
+  // Each piece that's cracked off or hatched goes into its bin, once, and nothing else does.
+  claim every bin: Bin {
+    @bins.pile(bin).count
+      == (old @bins).pile(bin).count + hatched_for(bin, ready) + cracked_for(bin, result.strokes)
+  }
 
   // No egg is left circling while the hopper has a route to a press that it needs.
   claim every roller in @rollers {
@@ -95,7 +104,7 @@ pub fn Mill.beat(edit self) -> News {
 
 // Changes the layout while the mill runs. Any egg whose place has gone floats back to the hopper.
 pub fn Mill.rebuild(edit self, take plan: Layout) {
-  claim are_unchanged(@rollers, old @rollers)
+  claim are_unchanged(@rollers, old @rollers) and identical(@bins, old @bins)
 
   @network = Network.of(plan)
   @plan = plan
@@ -140,12 +149,23 @@ pub fn Mill.full_presses(self) -> Set<WheelId> {
 // An egg hatches as soon as it's proven and on a wheel.
 spec fn is_ready(roller: Roller) -> Bool { roller.place is :pocket(..) and roller.egg.is_proven() }
 
-// Its last piece goes in a bin.
+spec fn hatched_for(bin: Bin, ready: [Roller]) -> Int {
+  ready.count(roller => bin.is_for(roller.egg.rest))
+}
+
+spec fn cracked_for(bin: Bin, strokes: [Stroke]) -> Int {
+  strokes.count(stroke => stroke.cracked and bin.is_for(stroke.prime.value))
+}
+
+// An egg's last piece goes in a bin as it hatches.
 fn hatch_proven(edit rollers: List<Roller>, edit bins: Bins, now: Int) -> List<Hatching> {
   spec ready = (old rollers).filter(roller => is_ready(roller))
   claim rollers.size + result.size == old rollers.size
   claim identical(rollers, (old rollers).filter(roller => not is_ready(roller)))
   claim result.size == ready.size and every k, hatching in result { hatching.is_of(ready[k], now) }
+  claim every bin: Bin {
+    bins.pile(bin).count == (old bins).pile(bin).count + hatched_for(bin, ready)
+  }
 
   var hatchings = List<Hatching>()
   arrivals = replace(edit rollers, [])
@@ -163,7 +183,11 @@ fn hatch_proven(edit rollers: List<Roller>, edit bins: Bins, now: Int) -> List<H
 }
 
 fn strike_all(edit rollers: [Roller], edit bins: Bins) -> List<Stroke> {
-  claim every k, roller in rollers { roller.grew_from((old rollers)[k]) }
+  claim every k, roller in rollers { roller.had_its_stroke((old rollers)[k]) }
+  claim result == (old rollers).filter_map(roller => roller.due_stroke())
+  claim every bin: Bin {
+    bins.pile(bin).count == (old bins).pile(bin).count + cracked_for(bin, result)
+  }
 
   var strokes = List<Stroke>()
   for edit roller in rollers {

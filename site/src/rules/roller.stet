@@ -60,8 +60,25 @@ pub fn Roller.steer(edit self, routes: [Route], full: Set<WheelId>) {
 
 pub fn Roller.drop_errand(edit self) { @errand = none }
 
-// Gives the egg the test that it came for, if it's on that press's anvil.
+// An egg is due the test that it came for, if it's on that press's anvil.
+pub spec fn Roller.due_stroke(self) -> Stroke? {
+  route = try @errand
+  if @place != :anvil(route.wheel) { return none }
+  cracked = @egg.rest % route.prime.value == 0
+  Stroke { roller: @id, wheel: route.wheel, prime: route.prime, cracked }
+}
+
+// Whether it's an earlier egg with one more piece or one more failure if that was due a stroke, and
+// otherwise with no change.
+pub spec fn Roller.had_its_stroke(self, earlier: Roller) -> Bool {
+  stroke = earlier.due_stroke() else return @is_unchanged_from(earlier)
+  @grew_from(earlier)
+    and @egg.pieces == earlier.egg.pieces + (if stroke.cracked { [stroke.prime] } else { [] })
+    and @egg.failed.has(stroke.prime.value) == not stroke.cracked
+}
+
 pub fn Roller.strike(edit self) -> Stroke? {
+  claim result == (old self).due_stroke() and @had_its_stroke(old self)
   claim if result is some(stroke) { not (old @egg).failed.has(stroke.prime.value) }
   claim if result is some(stroke) { stroke.cracked == (old @egg.rest % stroke.prime.value == 0) }
 
