@@ -42,7 +42,8 @@ pub fn lift_the_stuck(edit rollers: [Roller]) {
 fn is_lost(roller: Roller) -> Bool { roller.riding() is not none and roller.errand is none }
 
 pub fn bring_back(edit rollers: [Roller], network: Network) {
-  claim are_unchanged(rollers, old rollers)
+  proved require traffic.are_apart(rollers)
+  claim are_unchanged(rollers, old rollers) and traffic.are_apart(rollers)
 
   // An egg stops circling when the hopper has a route to a press that it needs, and only then.
   claim every k, earlier in old rollers {
@@ -63,6 +64,8 @@ pub fn bring_back(edit rollers: [Roller], network: Network) {
 
   var floor = Floor.of(rollers)
   for edit roller in rollers {
+    invariant floor.holds(rollers)
+
     if roller.place == :circling and has_work(roller, network) {
       roller.advance_to(:returning)
     } else if roller.place == :returning and roller.stalled >= flight_beats {

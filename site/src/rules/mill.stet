@@ -25,6 +25,8 @@ pub type Mill {
   claim every later in 0..@rollers.size {
     every earlier in 0..later { @rollers[earlier].id < @rollers[later].id }
   }
+  // Two eggs never share a pocket, an anvil or a place on a track.
+  claim traffic.are_apart(@rollers)
   // No egg is left in a jam for more than 96 beats, which is 32 seconds.
   claim every roller in @rollers { roller.is_aloft() or roller.stalled <= 96 }
   claim every method { @grew_from(old self) }

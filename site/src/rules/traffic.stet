@@ -18,7 +18,29 @@ const most_under_the_hopper = 4
 // The places that have an egg in them.
 pub type Floor { taken: Set<Place> }
 
+// Whether no two eggs share a pocket, an anvil or a slot.
+pub spec fn are_apart(rollers: [Roller]) -> Bool {
+  every one in 0..rollers.size {
+    every other in 0..rollers.size {
+      one == other or rollers[one].is_aloft() or rollers[one].place != rollers[other].place
+    }
+  }
+}
+
+// Whether the eggs are apart, and it has the place of each one that isn't in the air.
+pub spec fn Floor.holds(self, rollers: [Roller]) -> Bool {
+  are_apart(rollers) and every roller in rollers { roller.is_aloft() or @taken.has(roller.place) }
+}
+
+// Whether an egg has stayed put or gone to a place that was free, and has left the others' alone.
+pub spec fn Floor.follows(self, earlier: Floor, from: Place, to: Place) -> Bool {
+  (from == to or (not earlier.taken.has(to) and @taken.has(to)))
+    and every place in earlier.taken { @taken.has(place) or (place == from and from != to) }
+}
+
 pub fn Floor.of(rollers: [Roller]) -> Floor {
+  claim if are_apart(rollers) { result.holds(rollers) }
+
   Floor { taken: Set.of(rollers.map(roller => roller.place)) }
 }
 
@@ -68,7 +90,8 @@ pub spec fn are_a_beat_on(
 }
 
 pub fn move_all(edit rollers: [Roller], courses: Map<Track, Course>) {
-  claim are_a_beat_on(rollers, old rollers, courses)
+  proved require are_apart(rollers)
+  claim are_a_beat_on(rollers, old rollers, courses) and are_apart(rollers)
 
   for k, edit roller in rollers {
     invariant every done in 0..k { is_a_beat_on(rollers[done], (old rollers)[done], courses) }
@@ -79,25 +102,25 @@ pub fn move_all(edit rollers: [Roller], courses: Map<Track, Course>) {
   // An egg that takes a track or an anvil does so in place of turning with its wheel.
   var floor = Floor.of(rollers)
   for k in order_on_tracks(rollers, courses) {
-    invariant are_a_beat_on(rollers, old rollers, courses)
+    invariant are_a_beat_on(rollers, old rollers, courses) and floor.holds(rollers)
 
     floor.roll_along(edit rollers[k], courses)
   }
 
   for edit roller in rollers {
-    invariant are_a_beat_on(rollers, old rollers, courses)
+    invariant are_a_beat_on(rollers, old rollers, courses) and floor.holds(rollers)
 
     floor.leave_by_track(edit roller, courses)
   }
 
   for edit roller in rollers {
-    invariant are_a_beat_on(rollers, old rollers, courses)
+    invariant are_a_beat_on(rollers, old rollers, courses) and floor.holds(rollers)
 
     floor.leave_anvil(edit roller)
   }
 
   for edit roller in rollers {
-    invariant are_a_beat_on(rollers, old rollers, courses)
+    invariant are_a_beat_on(rollers, old rollers, courses) and floor.holds(rollers)
 
     floor.mount_anvil(edit roller)
   }
@@ -106,6 +129,7 @@ pub fn move_all(edit rollers: [Roller], courses: Map<Track, Course>) {
 // Drops an egg from the hopper into a pocket of its wheel. Returns false if there's no room.
 pub fn Floor.drop_from_hopper(edit self, edit roller: Roller) -> Bool {
   claim roller.is_unchanged_from(old roller)
+  claim @follows(old self, old roller.place, roller.place)
 
   if @load_on(layout.hopper) >= most_under_the_hopper { return false }
   pocket = @free_pocket(layout.hopper, [4, 3, 5, 2, 6, 1, 7, 0]) else return false
