@@ -27,7 +27,7 @@ pub data Track { from: WheelId, to: WheelId }
 
 // A track leaves from the pocket `exit` and ends at the pocket `entry`. It holds one egg in each of
 // its slots.
-pub data Course { exit: Pocket, entry: Pocket, start: Vec2, end: Vec2, slots: Int }
+pub data Course { exit: Pocket, entry: Pocket, start: Vec2, end: Vec2, slots: Int } where slots >= 1
 
 pub table Refusal | reason: Str {
   too_close       | "That's too close to another wheel."
@@ -44,6 +44,14 @@ pub type Layout {
   pub readonly tracks: List<Track> = [],
   next_id: WheelId = 1,
 }
+  claim @wheels.has(hopper) and @wheels.size <= 150
+  claim every id, _ in @wheels { id < @next_id }
+  // A track always joins two wheels that are there.
+  claim every track in @tracks {
+    @wheels.has(track.from) and @wheels.has(track.to) and track.from != track.to
+  }
+  // A change that's refused leaves the layout as it was.
+  claim every method { succeeds or identical(self, old self) }
 
 pub fn Layout.new(hopper_at: Vec2) -> Layout {
   var wheels = Map<WheelId, Wheel>()

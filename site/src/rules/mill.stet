@@ -25,6 +25,9 @@ pub type Mill {
   claim every later in 0..@rollers.size {
     every earlier in 0..later { @rollers[earlier].id < @rollers[later].id }
   }
+  // The switches' routes are never out of date, and nor is any egg's place or errand.
+  claim @network.is_of(@plan)
+  claim every roller in @rollers { roller.is_in(@plan, @network.courses) }
   // Two eggs never share a pocket, an anvil or a place on a track.
   claim traffic.are_apart(@rollers)
   // No egg is left in a jam for more than 96 beats, which is 32 seconds.
@@ -80,6 +83,9 @@ pub fn Mill.beat(edit self) -> News {
   claim result.strokes == staying.filter_map(roller => roller.due_stroke())
   claim every k, roller in @rollers { roller.had_its_stroke(staying[k]) }
 
+  // The press that gives a test is one for that prime.
+  claim every stroke in result.strokes { @plan.press_at(stroke.wheel) == stroke.prime }
+
   // Each piece that's cracked off or hatched goes into its bin, once, and nothing else does.
   claim every bin: Bin {
     @bins.pile(bin).count
@@ -95,10 +101,15 @@ pub fn Mill.beat(edit self) -> News {
   hatchings = hatch_proven(edit @rollers, edit @bins, @beats)
   @hatched += hatchings.size
   strokes = strike_all(edit @rollers, edit @bins)
+  prove every roller in @rollers { roller.is_in(@plan, @network.courses) }
   switches.steer_all(edit @rollers, @network)
+  prove every roller in @rollers { roller.is_in(@plan, @network.courses) }
   air.lift_the_stuck(edit @rollers)
   prove every roller in @rollers { roller.is_aloft() or roller.stalled < 96 }
+  prove every roller in @rollers { roller.is_in(@plan, @network.courses) }
+  spec unmoved = @rollers
   traffic.move_all(edit @rollers, @network.courses)
+  proof traffic.stay_in(@plan, @network.courses, @rollers, unmoved)
   prove every roller in @rollers { roller.is_aloft() or roller.stalled <= 96 }
   air.bring_back(edit @rollers, @network)
   News { strokes, hatchings }
@@ -186,6 +197,11 @@ fn hatch_proven(edit rollers: List<Roller>, edit bins: Bins, now: Int) -> List<H
 
 fn strike_all(edit rollers: [Roller], edit bins: Bins) -> List<Stroke> {
   claim every k, roller in rollers { roller.had_its_stroke((old rollers)[k]) }
+  claim every k, earlier in old rollers {
+    rollers[k].place == earlier.place
+      and (rollers[k].errand is none or rollers[k].errand == earlier.errand)
+  }
+
   claim result == (old rollers).filter_map(roller => roller.due_stroke())
   claim every bin: Bin {
     bins.pile(bin).count == (old bins).pile(bin).count + cracked_for(bin, result)

@@ -1,6 +1,6 @@
 // An egg on its way through the mill: where it is, and where a switch has sent it.
 import ./egg { Egg }
-import ./layout { Pocket, Track, WheelId }
+import ./layout { Course, Layout, Pocket, Track, WheelId }
 import ./primes { Number, Prime }
 import ./routes { Route }
 import ./steering
@@ -43,6 +43,23 @@ pub spec fn Roller.is_unchanged_from(self, earlier: Roller) -> Bool {
 pub spec fn are_unchanged(rollers: [Roller], earlier: [Roller]) -> Bool {
   rollers.size == earlier.size
     and every k in 0..rollers.size { rollers[k].is_unchanged_from(earlier[k]) }
+}
+
+// Whether its place is in this layout, and the press that it's been sent to has the prime that it's
+// been sent for.
+pub spec fn Roller.is_in(self, plan: Layout, courses: Map<Track, Course>) -> Bool {
+  @place.is_in(plan, courses)
+    and if @errand is some(route) { plan.press_at(route.wheel) == route.prime }
+}
+
+pub spec fn Place.is_in(self, plan: Layout, courses: Map<Track, Course>) -> Bool {
+  match self {
+    :pocket(wheel, _) => plan.wheels.has(wheel)
+    :anvil(wheel) => plan.press_at(wheel) is not none
+    :slot(track, slot) => courses.get(track) is some(course) and 0 <= slot < course.slots
+    :circling | :returning => true
+    :hopper => false
+  }
 }
 
 // What a press did to an egg.

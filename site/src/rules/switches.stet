@@ -56,6 +56,10 @@ pub fn steer_all(edit rollers: [Roller], network: Network) {
     rollers[k].place == earlier.place and rollers[k].stalled == earlier.stalled
   }
 
+  claim every k, roller in rollers {
+    if roller.errand is some(route) { (old rollers)[k].errand == route or network.offers(route) }
+  }
+
   // The oldest egg goes first, and each choice allows for those that were made before it.
   claim every k, earlier in old rollers {
     had_its_turn(rollers[k], earlier, rollers[..k] + (old rollers)[k..], network)
@@ -90,6 +94,7 @@ fn Queues.give_turn(
 ) {
   proved require every wheel: WheelId { @length_at(wheel) == waiting_for(wheel, rollers) }
   claim had_its_turn(roller, old roller, rollers, network)
+  claim if roller.errand is some(route) { old roller.errand == route or network.offers(route) }
   claim every wheel: WheelId {
     @length_at(wheel) - Int(is_waiting_for(wheel, roller))
       == (old self).length_at(wheel) - Int(is_waiting_for(wheel, old roller))

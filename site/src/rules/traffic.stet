@@ -1,5 +1,5 @@
 // How eggs move in one beat. Each goes at most one place onward, and only to a place that's free.
-import ./layout { Course, Pocket, Track, WheelId }
+import ./layout { Course, Layout, Pocket, Track, WheelId }
 import ./roller { Place, Roller, are_unchanged }
 
 // A press takes eggs from the left half of its wheel, and puts them back on the right half.
@@ -87,6 +87,18 @@ pub spec fn are_a_beat_on(
 ) -> Bool {
   are_unchanged(rollers, earlier)
     and every k in 0..rollers.size { is_a_beat_on(rollers[k], earlier[k], courses) }
+}
+
+pub proof fn stay_in(
+  plan: Layout,
+  courses: Map<Track, Course>,
+  rollers: [Roller],
+  earlier: [Roller],
+) {
+  require are_a_beat_on(rollers, earlier, courses)
+  require every track, _ in courses { plan.tracks.has(track) }
+  require every roller in earlier { roller.is_in(plan, courses) }
+  claim every roller in rollers { roller.is_in(plan, courses) }
 }
 
 pub fn move_all(edit rollers: [Roller], courses: Map<Track, Course>) {
