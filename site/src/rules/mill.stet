@@ -26,7 +26,7 @@ pub type Mill {
     every earlier in 0..later { @rollers[earlier].id < @rollers[later].id }
   }
   // The switches' routes are never out of date, and nor is any egg's place or errand.
-  claim @network.is_of(@plan)
+  claim @network.is_of(@plan) and @network.has_the_best_routes(@plan)
   claim every roller in @rollers { roller.is_in(@plan, @network.courses) }
   // Two eggs never share a pocket, an anvil or a place on a track.
   claim traffic.are_apart(@rollers)
