@@ -2,7 +2,9 @@ import shading { vec2 }
 import ./bins { Bin }
 import ./helpers { loop_of, prime, row_of }
 import ./layout { Track }
+import ./model
 import ./teacher
+import ./plans
 
 // Runs the mill, and gathers all of its news.
 fn run(edit mill: Mill, beats: Int) -> News {
@@ -166,6 +168,8 @@ type Step =
   | remove(SmallId)
   | fit(SmallId, SmallPrime?)
   | move(SmallId, i8)
+  | build(SmallId, SmallPrime?)
+  | undo
 
 fn changed(take plan: Layout, step: Step) -> Layout {
   match step {
@@ -174,6 +178,11 @@ fn changed(take plan: Layout, step: Step) -> Layout {
     :remove(id) => plan.remove_wheel(id)
     :fit(id, choice) => plan.fit_press(id, choice.map(k => primes.press_primes[k]))
     :move(id, y) => plan.move_wheel(id, vec2(F32(id) * 6 - 60, F32(y) / 4))
+    :build(from, choice) => {
+      at = vec2(F32(from) * 6 - 60, 6)
+      to = plan.add_wheel(at, choice.map(k => primes.press_primes[k]))
+      plan.lay(Track { from, to })
+    }
     else => {}
   }
 
@@ -185,6 +194,7 @@ data Auditor {
   numbers: List<Int> = [],
   pieces: Map<Int, List<Int>> = Map(),
   failures: Set<(Int, Int)> = Set(),
+  earlier_plans: List<Layout> = [],
 }
 
 fn Auditor.pour(edit self, edit mill: Mill, number: Number) {
@@ -192,7 +202,9 @@ fn Auditor.pour(edit self, edit mill: Mill, number: Number) {
 }
 
 fn Auditor.beat(edit self, edit mill: Mill) {
+  before = copy mill.rollers
   news = mill.beat()
+  model.check_beat(before, news, mill)
   for stroke in news.strokes {
     expect mill.plan.press_at(stroke.wheel) == stroke.prime
     expect not @failures.has((stroke.roller, stroke.prime.value))
@@ -225,8 +237,29 @@ fn Auditor.follow(edit self, edit mill: Mill, step: Step) {
       @beat(edit mill)
     }
     :wait(beats) => for _ in 0..beats % 32 { @beat(edit mill) }
-    else => mill.rebuild(changed(mill.plan, step) catch _ { return })
+    :undo => if @earlier_plans.pop() is some(plan) { mill.rebuild(plan) }
+    else => {
+      plan = changed(mill.plan, step) catch _ { return }
+      @earlier_plans.push(mill.plan)
+      mill.rebuild(plan)
+    }
   }
+}
+
+// Random steps seldom keep a mill crowded for long enough to jam it.
+test "a mill that's kept crowded follows the same rules" {
+  set_time_limit(120s)
+  var mill = Mill.new(each(plans.Plan.spiral.layout(), loop_of([2, 3]), row_of([3, 2, 2])))
+  var auditor = Auditor {}, longest_wait = 0
+  for k in 0..800 {
+    auditor.pour(edit mill, if k % 4 == 0 { 2 + k * 97 } else { 2 * 3.pow(k % 10) })
+    auditor.beat(edit mill)
+    for roller in mill.rollers {
+      if not roller.is_aloft() { longest_wait = max(longest_wait, roller.stalled) }
+    }
+  }
+
+  expect longest_wait == 96 and mill.hatched > 10
 }
 
 test "eggs never collide, repeat a failed test or lose a piece" (steps: List<Step>) {

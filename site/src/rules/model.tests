@@ -1,0 +1,88 @@
+// A slow, plain account of one beat, to hold the mill against. The claims cover each part of a beat
+// by itself, so this checks that they're all run, in order, and that eggs move when they can.
+import ./layout { WheelId, hopper }
+import ./mill { Mill, News }
+import ./roller { Place, Roller }
+import ./routes { Route }
+
+// `before` has the eggs as they were before the beat that gave this news.
+pub fn check_beat(before: [Roller], news: News, mill: Mill) {
+  staying = before.filter(roller => not news.hatchings.any(it => it.roller == roller.id))
+  errands = errands_after_steering(staying, mill)
+  for k, earlier in staying {
+    roller = mill.rollers[k]
+    expect (roller.id, roller.egg.number) == (earlier.id, earlier.egg.number)
+    if earlier.is_aloft() {
+      check_flight(earlier, roller, mill)
+    } else {
+      is_lost = earlier.place is :pocket(..) and errands[k] is none
+      expect roller.is_aloft() == (earlier.stalled >= if is_lost { 8 } else { 96 })
+      if not roller.is_aloft() { check_move(earlier, roller, errands[k], mill) }
+    }
+  }
+}
+
+fn errands_after_steering(rollers: [Roller], mill: Mill) -> List<Route?> {
+  var errands = rollers.map(roller => roller.errand)
+  for k, roller in rollers {
+    :pocket(wheel, _) = roller.place else continue
+    if errands[k] is some(route) and (route.wheel == wheel or roller.stalled % 8 != 0) { continue }
+    useful = mill.network.routes_from(wheel).filter(route => roller.egg.needs().has(route.prime))
+    choice =
+      useful.min_by(route => (waiting_at(route.wheel, rollers, errands) >= 2, route.distance))
+    errands[k] = choice
+  }
+
+  errands
+}
+
+fn waiting_at(press: WheelId, rollers: [Roller], errands: [Route?]) -> Int {
+  var waiting = 0
+  for k, roller in rollers {
+    if roller.riding() == press and errands[k]?.wheel == press { waiting += 1 }
+  }
+
+  waiting
+}
+
+fn is_taken(place: Place, mill: Mill) -> Bool { mill.rollers.any(roller => roller.place == place) }
+
+fn load_on(wheel: WheelId, mill: Mill) -> Int {
+  mill.rollers.count(roller => roller.riding() == wheel or roller.place == :anvil(wheel))
+}
+
+// An egg only stays in the air if it has nothing to do, or no room to land.
+fn check_flight(earlier: Roller, roller: Roller, mill: Mill) {
+  if earlier.place == :circling {
+    needs = roller.egg.needs()
+    has_work = mill.network.routes_from(hopper).any(route => needs.has(route.prime))
+    expect roller.place == if has_work { :returning } else { :circling }
+  } else if roller.is_aloft() {
+    expect roller.place == :returning and (roller.stalled < 12 or load_on(hopper, mill) >= 4)
+  } else {
+    expect earlier.stalled >= 11 and roller.was == :hopper and load_on(hopper, mill) <= 4
+  }
+}
+
+// An egg only waits if there's another in its way.
+fn check_move(earlier: Roller, roller: Roller, errand: Route?, mill: Mill) {
+  match earlier.place {
+    :pocket(wheel, pocket) => {
+      expect roller.errand == errand
+      route = errand else return
+      if route.first_track is some(track) {
+        if pocket == mill.plan.course(track).exit { expect is_taken(:slot(track, 0), mill) }
+      } else if 2 <= pocket <= 6 {
+        expect is_taken(:anvil(wheel), mill)
+      } else {
+        expect roller.riding() == wheel
+      }
+    }
+    :slot(track, slot) => if slot + 1 < mill.plan.course(track).slots {
+      expect is_taken(:slot(track, slot + 1), mill)
+    }
+    else => {}
+  }
+
+  if roller.riding() is some(wheel) { expect load_on(wheel, mill) <= 8 }
+}
