@@ -61,7 +61,22 @@ pub fn Layout.new(hopper_at: Vec2) -> Layout {
 
 // ## Building
 
+// Whether every other wheel is as it was.
+spec fn Layout.differs_only_at(self, earlier: Layout, changed: WheelId) -> Bool {
+  every id: WheelId {
+    id == changed or identical(@wheels.get(id), earlier.wheels.get(id))
+  }
+}
+
 pub fn Layout.add_wheel(edit self, at: Vec2, press: Prime?) -> WheelId {
+  claim succeeds == (old @wheels.size < 150 and (old self).objection_to(at) is none)
+  claim if succeeds { not (old @wheels).has(result) and @press_at(result) == press }
+  claim if succeeds {
+    @differs_only_at(old self, result) and identical(@center(result), at)
+  }
+
+  claim @tracks == old @tracks
+
   if @wheels.size >= most_wheels { fail Refusal.too_many_wheels }
   if @objection_to(at) is some(refusal) { fail refusal }
   @wheels[@next_id] = Wheel { at, press }
@@ -70,31 +85,64 @@ pub fn Layout.add_wheel(edit self, at: Vec2, press: Prime?) -> WheelId {
 }
 
 pub fn Layout.move_wheel(edit self, id: WheelId, to: Vec2) {
+  claim succeeds == (old @wheels.has(id) and (old self).objection_to(to, ignoring: id) is none)
+  claim if succeeds {
+    identical(@center(id), to) and @press_at(id) == (old self).press_at(id)
+  }
+
+  claim @differs_only_at(old self, id) and @tracks == old @tracks
+
   if @objection_to(to, ignoring: id) is some(refusal) { fail refusal }
   edit wheel = @wheels.get(id) else fail Refusal.no_such_wheel
   wheel.at = to
 }
 
 pub fn Layout.fit_press(edit self, id: WheelId, press: Prime?) {
+  claim succeeds == (id != hopper and old @wheels.has(id))
+  claim if succeeds {
+    @press_at(id) == press and identical(@center(id), (old self).center(id))
+  }
+
+  claim @differs_only_at(old self, id) and @tracks == old @tracks
+
   if id == hopper { fail Refusal.is_the_hopper }
   edit wheel = @wheels.get(id) else fail Refusal.no_such_wheel
   wheel.press = press
 }
 
 pub fn Layout.remove_wheel(edit self, id: WheelId) {
+  claim succeeds == (id != hopper) and @differs_only_at(old self, id)
+  claim if succeeds { not @wheels.has(id) }
+  claim every track in old @tracks { track.from == id or track.to == id or @tracks.has(track) }
+  claim every track in @tracks { (old @tracks).has(track) }
+
   if id == hopper { fail Refusal.is_the_hopper }
   @wheels.retain((other, _) => other != id)
   @tracks.retain(track => track.from != id and track.to != id)
 }
 
 pub fn Layout.lay(edit self, track: Track) {
+  spec has_both_ends = old (@wheels.has(track.from) and @wheels.has(track.to))
+  claim succeeds == (has_both_ends and track.from != track.to and not old @tracks.has(track))
+  claim if succeeds {
+    @tracks == old @tracks + [track] and identical(@wheels, old @wheels)
+  }
+
   if not @wheels.has(track.from) or not @wheels.has(track.to) { fail Refusal.no_such_wheel }
   if track.from == track.to { fail Refusal.same_wheel }
   if @tracks.has(track) { fail Refusal.already_laid }
   @tracks.push(track)
 }
 
-pub fn Layout.lift(edit self, track: Track) { @tracks.retain(other => other != track) }
+pub fn Layout.lift(edit self, track: Track) {
+  claim every other: Track {
+    @tracks.has(other) == (other != track and (old @tracks).has(other))
+  }
+
+  claim identical(@wheels, old @wheels)
+
+  @tracks.retain(other => other != track)
+}
 
 // Why a wheel can't stand here, or none if it can.
 pub fn Layout.objection_to(self, at: Vec2, ignoring: WheelId? = none) -> Refusal? {

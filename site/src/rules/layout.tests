@@ -50,3 +50,11 @@ test "the mill has a limit on its wheels" {
 
   expect layout.add_wheel(vec2(-20, 0), none) fails Refusal.too_many_wheels
 }
+
+test "a track in any direction leaves and arrives on the sides that face each other" {
+  (from, ahead) = (vec2(10, -20), direction(F32(each(0..16)) / 16 * tau + 0.1))
+  to = from + ahead * 10
+  course = course_between(from, to)
+  expect (course.start - from).dot(ahead) > 0 and (course.end - to).dot(ahead) < 0
+  expect (F32(course.slots + 1) - (course.end - course.start).length()).abs() < 1
+}
