@@ -25,8 +25,8 @@ spec fn place_after_lifting(roller: Roller) -> Place {
 pub fn lift_the_stuck(edit rollers: [Roller]) {
   claim are_unchanged(rollers, old rollers)
   claim every k, roller in rollers { roller.place == place_after_lifting((old rollers)[k]) }
-  claim every k, roller in rollers {
-    roller.errand is none or roller.errand == (old rollers)[k].errand
+  claim every k, earlier in old rollers {
+    rollers[k].errand == if rollers[k].place == earlier.place { earlier.errand } else { none }
   }
 
   claim every roller in rollers { roller.is_aloft() or roller.stalled < 96 }
@@ -48,7 +48,9 @@ fn is_lost(roller: Roller) -> Bool { roller.riding() is not none and roller.erra
 pub fn bring_back(edit rollers: [Roller], network: Network) {
   proved require traffic.are_apart(rollers)
   claim are_unchanged(rollers, old rollers) and traffic.are_apart(rollers)
-  claim every k, roller in rollers { roller.errand == (old rollers)[k].errand }
+  claim every k, earlier in old rollers {
+    rollers[k].errand == earlier.errand and (rollers[k].was == earlier.was or rollers[k].was == :hopper)
+  }
 
   // An egg stops circling when the hopper has a route to a press that it needs, and only then.
   claim every k, earlier in old rollers {

@@ -59,6 +59,11 @@ pub fn Bins.add(edit self, prime: Prime) {
     }
   }
 
+  // Only the oldest is ever dropped from the top.
+  spec home = Bin.for_number(prime.value)
+  spec all = (old self).pile(home).top + [prime]
+  claim @pile(home).top == all or @pile(home).top == all[1..]
+
   edit pile = @piles[Int(Bin.for_number(prime.value))]
   pile.count += 1
   pile.top.push(prime)

@@ -28,6 +28,10 @@ pub type Mill {
   // The switches' routes are never out of date, and nor is any egg's place or errand.
   claim @network.is_of(@plan) and @network.has_the_best_routes(@plan)
   claim every roller in @rollers { roller.is_in(@plan, @network.courses) }
+  // The picture draws an egg on its way from its last place, so that has to be there too.
+  claim every roller in @rollers {
+    roller.was == :hopper or roller.was.is_in(@plan, @network.courses)
+  }
   // Two eggs never share a pocket, an anvil or a place on a track.
   claim traffic.are_apart(@rollers)
   // No egg is left in a jam for more than 96 beats, which is 32 seconds.
@@ -118,6 +122,11 @@ pub fn Mill.beat(edit self) -> News {
 // Changes the layout while the mill runs. Any egg whose place has gone floats back to the hopper.
 pub fn Mill.rebuild(edit self, take plan: Layout) {
   claim are_unchanged(@rollers, old @rollers) and identical(@bins, old @bins)
+  claim identical(@plan, old plan)
+  claim every k, earlier in old @rollers {
+    @rollers[k].place
+      == if earlier.place.is_in(@plan, @network.courses) { earlier.place } else { :returning }
+  }
 
   @network = Network.of(plan)
   @plan = plan

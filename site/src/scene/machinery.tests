@@ -1,5 +1,5 @@
 import shading { Camera2d, vec2 }
-import ../rules/helpers { row_of }
+import ../rules/helpers { loop_of, row_of }
 
 test "a press shows its prime, and an egg what's left of it, with its cracks and stripes" {
   var mill = Mill.new(row_of([2, 3, 5])), strokes = 0
@@ -14,4 +14,20 @@ test "a press shows its prime, and an egg what's left of it, with its cracks and
   egg = parts.ground.eggs[0]
   expect (egg.label.number, egg.cracks, egg.tests, egg.failed) == (59, 1, 4, [0b11, 0, 0])
   expect egg.at == mill.plan.center(2) + presses.anvil
+}
+
+test "every egg can still be drawn just after the track or wheel that it has left is erased" {
+  var mill = Mill.new(loop_of([2, 3, 5]))
+  for k in 0..each(30..38) {
+    _ = mill.pour(60 + k)
+    _ = mill.beat()
+  }
+
+  var plan = copy mill.plan
+  if each(true, false) { plan.remove_wheel(1) } else { plan.lift(Track { from: 0, to: 1 }) }
+  mill.rebuild(plan)
+  now = Instant.new(Camera2d { top_left: vec2(0, 0), size: vec2(1, 1) }, 30, 1, mill.beats, 0.5)
+  parts = Machinery.of(mill, Moods(mill), now)
+  expect 0 < mill.aloft() < mill.rollers.size
+  expect parts.ground.eggs.size + parts.bridges.eggs.size == mill.rollers.size - mill.aloft()
 }
