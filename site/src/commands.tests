@@ -20,6 +20,26 @@ test "keys pick a tool, undo a change and open the help" {
   expect tab.count(css("dialog")) == 0
 }
 
+test "undo also takes away what the class has built since, and redo puts it back" {
+  tab = open_tab("/")
+  tab.click("Build it")
+  tab.click("10×")
+  wait(30s)
+  tab.click("Pause")
+  tab.type("Your own number", "{53 * 53}")
+  tab.click("Pour")
+  tab.click("1×")
+  wait(3s)
+  tab.click("Pause")
+  expect tab.count(css(".tests li")) == 16 and tab.count(css(".tests .missing")) == 0
+
+  tab.click("Undo")
+  expect tab.texts(css(".tests .missing")) == ["37", "41", "43", "47", "53"]
+  expect tab.has_text(css(".sum"), "2,809")
+  tab.click("Redo")
+  expect tab.count(css(".tests .missing")) == 0
+}
+
 test "nothing that can be clicked or typed makes the page panic" {
   set_time_limit(2m)
   open_tab("/").run_random_steps(150)

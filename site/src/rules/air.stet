@@ -49,7 +49,8 @@ pub fn bring_back(edit rollers: [Roller], network: Network) {
   proved require traffic.are_apart(rollers)
   claim are_unchanged(rollers, old rollers) and traffic.are_apart(rollers)
   claim every k, earlier in old rollers {
-    rollers[k].errand == earlier.errand and (rollers[k].was == earlier.was or rollers[k].was == :hopper)
+    rollers[k].errand == earlier.errand
+      and (rollers[k].was == earlier.was or rollers[k].was == :hopper)
   }
 
   // An egg stops circling when the hopper has a route to a press that it needs, and only then.

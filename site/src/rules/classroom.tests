@@ -1,4 +1,5 @@
 import shading { vec2 }
+import ./helpers { prime, row_of }
 import ./layout { Layout, Track }
 import ./primes { press_primes }
 
@@ -34,6 +35,40 @@ test "the teacher stops pouring hard numbers while the air is full" {
   poured = room.mill.poured
   run_minutes(edit room, 1)
   expect room.teacher.is_waiting(room.mill) and room.mill.poured == poured
+}
+
+// Eggs are circling for 5 and for 7, and nothing more is being poured.
+fn short_of_presses(eggs: Int) -> Classroom {
+  var room = Classroom.new(:bare_floor, 1)
+  room.teacher.pace = 0
+  room.rebuild(row_of([2, 3, 5]))
+  room.ask_for(49)
+  run_minutes(edit room, 1)
+  room.rebuild(row_of([2, 3]))
+  for _ in 1..eggs {
+    room.ask_for(25)
+    run_minutes(edit room, 1)
+  }
+
+  room
+}
+
+test "the class builds the smallest missing press first, and sooner if more eggs are circling" {
+  (eggs, beats) = each((2, 58), (20, 40), (55, 12))
+  var room = short_of_presses(eggs)
+  expect room.mill.wanted() == [prime(5), prime(7)] and room.mill.aloft() == eggs
+
+  room.class_builds = true
+  for _ in 1..beats { _ = room.beat() }
+  expect room.mill.plan == row_of([2, 3])
+  _ = room.beat()
+  expect room.mill.wanted() == [prime(7)]
+
+  // It takes a while to notice the next one too.
+  for _ in 1..12 { _ = room.beat() }
+  expect room.mill.wanted() == [prime(7)]
+  run_minutes(edit room, 10)
+  expect room.mill.hatched == eggs
 }
 
 // Two rows of presses lead away from the hopper, with tracks both ways along each.

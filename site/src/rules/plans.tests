@@ -1,4 +1,4 @@
-import ./helpers { prime }
+import ./helpers { prime, row_of }
 
 fn reachable(plan: Layout, from: WheelId) -> Set<Prime> {
   Set.of(Network.of(plan).routes_from(from).map(route => route.prime))
@@ -23,4 +23,26 @@ test "a press that's cut off is joined up, and not built again" {
   wheels = plan.wheels.size
   provide(edit plan, prime(41))
   expect plan.wheels.size == wheels and reachable(plan, layout.hopper).has(prime(41))
+}
+
+type SmallId = Int where 0 <= it <= 4
+
+test "in any layout, the class makes a press reachable and takes nothing away" (
+  tracks: List<(SmallId, SmallId)>,
+  cut: SmallId,
+  choice: SmallId,
+) {
+  var before = row_of([2, 3, 5, 2])
+  before.lift(Track { from: cut, to: cut + 1 })
+  for (from, to) in tracks {
+    if from != to and not before.tracks.has(Track { from, to }) { before.lay(Track { from, to }) }
+  }
+
+  var plan = copy before
+  wanted = press_primes[choice]
+  provide(edit plan, wanted)
+  expect reachable(plan, layout.hopper).has(wanted)
+  expect before.tracks.all(track => plan.tracks.has(track))
+  expect before.wheels.all((id, wheel) => plan.wheels.get(id) == wheel)
+  expect plan.wheels.size == if wanted.value > 5 { 6 } else { 5 }
 }

@@ -23,3 +23,13 @@ test "easy and hard eggs are timed apart, and only the last minute is counted" {
   tally.record([], 190)
   expect tally.in_last_minute() == 1 and tally.best_minute == 3
 }
+
+test "the times are those of the latest 20 eggs, and the latest six are listed" {
+  var tally = Tally.new()
+  expect tally.best_minute == 0
+  for k in 1..=30 { tally.record([hatching(k * 2, k * 30)], k) }
+
+  // The eggs from the 11th on took from 110 to 300 seconds.
+  expect tally.easy_seconds() == 205
+  expect tally.latest.map(it => it.factors.number) == [60, 58, 56, 54, 52, 50]
+}

@@ -59,6 +59,10 @@ test "a lesson has numbers of every size, but none that needs a press far beyond
   expect numbers.any(number => number < 1000) and numbers.any(number => number > 95_000)
 }
 
+test "three in four of a flood of evens are multiples of 16" {
+  expect 7400 < choices(:evens, Mill.new(row_of([])), 10_000).count(n => n % 16 == 0) < 7900
+}
+
 // A mill with presses for these primes, and this many eggs in the air that it can't finish.
 fn with_eggs_aloft(presses: [Number], count: Int) -> Mill {
   var mill = Mill.new(row_of(presses))
@@ -83,6 +87,12 @@ test "with 14 eggs in the air, a lesson keeps to numbers that the mill can finis
   aloft = each(13, 14)
   numbers = choices(:lesson, with_eggs_aloft([2, 3, 5, 7], aloft), 100)
   expect numbers.all(number => presses_needed(number) <= 4) == (aloft == 14)
+}
+
+test "with 14 eggs in the air, a lesson stops until the mill has presses up to 7" {
+  aloft = each(13, 14)
+  var teacher = Teacher.new(1)
+  expect (teacher.choose(with_eggs_aloft([2, 3, 5], aloft)) is none) == (aloft == 14)
 }
 
 test "counting skips no number while the hopper is full, and starts again after 100,000" {
