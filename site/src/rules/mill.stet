@@ -114,6 +114,7 @@ pub fn Mill.beat(edit self) -> News {
   spec unmoved = @rollers
   traffic.move_all(edit @rollers, @network.courses)
   proof traffic.stay_in(@plan, @network.courses, @rollers, unmoved)
+  prove every roller in @rollers { roller.was.is_in(@plan, @network.courses) }
   prove every roller in @rollers { roller.is_aloft() or roller.stalled <= 96 }
   air.bring_back(edit @rollers, @network)
   News { strokes, hatchings }
@@ -191,7 +192,14 @@ fn hatch_proven(edit rollers: List<Roller>, edit bins: Bins, now: Int) -> List<H
 
   var hatchings = List<Hatching>()
   arrivals = replace(edit rollers, [])
-  for roller in take arrivals {
+  for at, roller in take arrivals {
+    // The bins have the last piece of each egg that has hatched so far.
+    invariant every bin: Bin {
+      bins.pile(bin).count
+        == (old bins).pile(bin).count
+          + hatched_for(bin, (old rollers)[..at].filter(it => is_ready(it)))
+    }
+
     if roller.riding() is not none and roller.egg.hatch() is some(factors) {
       if factors.pieces.last() is some(prime) { bins.add(prime) }
       beats = now - roller.poured_at

@@ -84,6 +84,8 @@ pub proof fn square_root_is_enough(n: Number) {
     // Its partner is a divisor too, and so is no smaller.
     partner = n / least
     division_is_unique(n, partner, least, 0)
+
+    // That puts it at or below the square root.
     prove least * least <= n
 
     // So it has a press, which would have divided n.

@@ -95,8 +95,6 @@ pub fn Network.of(plan: Layout) -> Network {
       every route in found { plan.press_at(route.wheel) == route.prime }
     }
 
-    invariant every start, found in routes { are_the_best(found, start, plan, courses) }
-
     ways = explore(exits, id, proof_only(courses))
     found = routes_to_presses(plan, ways)
     prove are_the_best(found, id, plan, courses)
@@ -121,12 +119,8 @@ fn exits_of(courses: Map<Track, Course>) -> Map<WheelId, List<Leg>> {
     invariant every done, _ in courses { _rest.has(done) or has_exit(exits, done) }
     invariant are_legs(exits, courses)
 
-    spec before = exits
     exits.get_or_insert(track.from, []).push(Leg { track, beats: course.slots + beats_on_a_wheel })
     prove has_exit(exits, track)
-    prove every other: Track {
-      if has_exit(before, other) { has_exit(exits, other) }
-    }
   }
 
   exits

@@ -68,6 +68,8 @@ pub fn steer_all(edit rollers: [Roller], network: Network) {
   var queues = Queues.of(rollers)
   for k in 0..rollers.size {
     invariant identical(rollers[k..], (old rollers)[k..])
+
+    // The queues' lengths keep up with each choice.
     invariant every wheel: WheelId { queues.length_at(wheel) == waiting_for(wheel, rollers) }
     invariant every done in 0..k {
       had_its_turn(
