@@ -101,6 +101,8 @@ pub fn Mill.beat(edit self) -> News {
     roller.place != :circling or not air.has_work(roller, @network)
   }
 
+  claim @beats == old @beats + 1 and identical(@plan, old @plan)
+
   @beats += 1
   hatchings = hatch_proven(edit @rollers, edit @bins, @beats)
   @hatched += hatchings.size

@@ -105,6 +105,8 @@ pub fn Network.of(plan: Layout) -> Network {
 }
 
 pub fn Network.routes_from(self, wheel: WheelId) -> read List<Route> {
+  claim @routes.get(wheel) == result
+
   @routes.get(wheel) else panic("there's no such wheel")
 }
 

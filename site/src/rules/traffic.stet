@@ -89,6 +89,7 @@ pub spec fn are_a_beat_on(
     and every k in 0..rollers.size { is_a_beat_on(rollers[k], earlier[k], courses) }
 }
 
+// Eggs that move like that never leave the layout.
 pub proof fn stay_in(
   plan: Layout,
   courses: Map<Track, Course>,
