@@ -14,29 +14,43 @@ stet test     # runs the tests, some of them in Chromium
 
 ## Its rules
 
-These are proved, for every number and every layout:
+These are proved, for every number and every layout, and hold while the layout is changed:
 
 - **An egg's pieces always multiply back to its number,** both while it's being cracked and once it has hatched (egg.stet).
 - **Nothing in a bin could still be divided.** Prime means what it does in school: no smaller number but 1 divides it. The mill never checks this by dividing. An egg hatches on its memory of failed tests alone, and the proof shows that to be enough (primes.stet, egg.stet, bins.stet).
-- **No egg is sent to a test that it has failed, or given one,** and it never forgets a failure (roller.stet, egg.stet).
-- **Of the routes that it's given, a switch picks the nearest useful press with room.** If they're all full it picks the nearest useful one, and it picks nothing only if none is useful (steering.stet).
-- **The number of eggs poured is the number hatched plus the number in the mill,** and changing the layout changes no egg (mill.stet).
+- **No egg is sent to a test that it has failed, or given one,** and the press that tests it is one for the prime that it was sent for (roller.stet, mill.stet).
+- **An egg keeps its number, its pieces and its memory until it hatches,** on the tracks and in the air. Only a press's stroke changes it, by one piece or one failure. The number of eggs poured is the number hatched plus the number in the mill (mill.stet, classroom.stet).
+- **Each piece goes into the right bin, once** (bins.stet, mill.stet).
+- **A switch picks the nearest useful press with room,** counting the eggs that it has just steered. If they're all full it picks the nearest useful one, and it picks nothing only if none can be reached. It chooses for each egg that comes onto its wheel, and again after each lap unless the egg is waiting for that wheel's own press (switches.stet, steering.stet).
+- **Each wheel has the shortest route to every press that it can reach** (routes.stet), and an egg only leaves a wheel by balloon, by hatching, or for the track or the press that was chosen (traffic.stet).
+- **Two eggs never share a pocket, an anvil or a place on a track,** and none is left on one that has been erased (mill.stet).
+- **An egg is lifted out after 32 seconds in a jam,** or after a lap with no press to go to, and not before. No beat leaves one circling while the hopper has a route to a press that it needs (air.stet, mill.stet).
+- **The teacher pours nothing while 48 eggs are in the air,** except in a lesson (teacher.stet).
+- **Changing one wheel or track changes no other,** except that an erased wheel takes its tracks with it, and a change that's refused does nothing (layout.stet).
 
-These are only tested, some of them on random layouts that are changed while the mill runs:
+The proofs stop at these places:
 
-- The routes that a switch is given are the shortest, and the press that tests an egg is for the prime that it was sent for.
-- Each piece goes into the right bin, once.
-- Two eggs never share a pocket, an anvil or a place on a track.
-- The mill gets on with its work: it takes eggs in, doesn't lock up, and hatches every egg whose presses it can reach. The proofs alone would allow a mill that stood still.
-- Which presses count as full, what the teacher pours, what the class builds, and the figures in the panel.
+- They're about calls that return, so they don't rule out a panic.
+- They'd allow a mill that took no egg in, or whose eggs never got anywhere.
+- The switches' choices, the single steps and the moment of lifting are each proved of one part of a beat. That a beat runs each of those parts once, and in order, is only tested.
+- "Nearest" counts the places on each track, and three more for each wheel. How many places a track has, and whether a wheel has room to stand, are worked out from the floor's geometry, which is only tested.
+- They count in beats. That the page runs three a second, and only replaces the mill when you start over, is only tested.
+
+These are only tested:
+
+- The mill gets on with its work: it takes eggs in, moves each one unless another is in its way, doesn't lock up, and hatches every egg whose presses it can reach. rules/model.tests holds each beat against a plain account of it, in mills that are kept jammed and in ones that are changed at random while they run.
+- What the teacher pours and how fast, including that every number from 2 to 100,000 can come up.
+- Which change a click or a drag makes, what the class builds and when, undo, and the figures and equations in the panel.
 - All that's drawn. The tests look in the picture for wheels, tracks, hammers, eggs, balloons, chalk marks, yolks and bins, and read the page's text. They check the chimes' pitches, but don't listen to them.
+
+A few things are checked at run time, and panic if they're wrong: that a wheel or a track is there when it's looked up, that a ready-made layout can be built, and any index or sum that the compiler couldn't prove safe.
 
 ## Choices that the brief left open
 
 - Every wheel is a switch, with or without a press at its hub, and tracks run one way. A press has no room while two eggs are waiting for it.
 - A press is useful to an egg that hasn't failed its prime, if that prime is no more than the square root of what's left.
 - Eggs circle in the air, so that they can't block the tracks. They go back in through the hopper, on blue balloons, as do eggs that are jammed for 32 seconds or whose track is taken away.
-- "A lesson" has numbers of every size, but holds back those that need presses far beyond the mill's. "Any to 100,000" doesn't, and then the teacher waits while 48 eggs are in the air.
+- "A lesson" has numbers of every size, but holds back those that need presses far beyond the mill's. With 14 eggs in the air it keeps to numbers that the mill can finish, or stops if the presses don't yet go up to 7. The other choices hold nothing back, and then the teacher waits while 48 eggs are in the air.
 - Undo goes back to the layout before your last change, so it also takes away what the class has built since. Nothing is saved when the page is closed.
 
 ## The code
