@@ -68,6 +68,9 @@ pub fn Mill.pour(edit self, number: Number) -> Bool {
 
   var floor = Floor.of(@rollers), roller = Roller.new(@poured, number, @beats)
   if not floor.drop_from_hopper(edit roller) { return false }
+
+  // The hopper's wheel is in every layout.
+  prove roller.was == :hopper and roller.is_in(@plan, @network.courses)
   @rollers.push(roller)
   @poured += 1
   true
@@ -133,10 +136,20 @@ pub fn Mill.rebuild(edit self, take plan: Layout) {
 
   @network = Network.of(plan)
   @plan = plan
-  for edit roller in @rollers { adjust(edit roller, @plan, @network) }
+  for edit roller in @rollers {
+    adjust(edit roller, @plan, @network)
+    prove roller.is_in(@plan, @network.courses)
+    prove roller.was == :hopper or roller.was.is_in(@plan, @network.courses)
+  }
 }
 
 fn adjust(edit roller: Roller, plan: Layout, network: Network) {
+  claim roller.place
+    == if exists(old roller.place, plan, network) { old roller.place } else { :returning }
+  claim roller.was
+    == if exists(old roller.was, plan, network) { old roller.was } else { roller.place }
+  claim if roller.errand is some(route) { plan.press_at(route.wheel) == route.prime }
+
   // An egg that's under the hammer still gets its test, unless the press has been changed.
   is_under_hammer = roller.errand is some(route)
     and roller.place == :anvil(route.wheel)
