@@ -81,3 +81,10 @@ test "the page says when the teacher is waiting" {
   wait(90s)
   expect tab.is_visible("The air is full of eggs, so the teacher is waiting.")
 }
+
+test "a press that's built while the mill is paused is no longer asked for" {
+  tab = open_tab("/")
+  tab.click("Pause")
+  tab.click("Build it")
+  expect tab.texts(css(".shortage")) == ["No egg is waiting for a press."]
+}
