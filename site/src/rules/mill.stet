@@ -36,6 +36,10 @@ pub type Mill {
   claim traffic.are_apart(@rollers)
   // No egg is left in a jam for more than 96 beats, which is 32 seconds.
   claim every roller in @rollers { roller.is_aloft() or roller.stalled <= 96 }
+  // No egg circles while the hopper has a route to a press that it needs.
+  claim every roller in @rollers {
+    roller.place != :circling or not air.has_work(roller, @network)
+  }
   claim every method { @grew_from(old self) }
 
 // Whether each egg in it is either new, or was in the earlier mill and has kept its number, its
@@ -97,11 +101,6 @@ pub fn Mill.beat(edit self) -> News {
   claim every bin: Bin {
     @bins.pile(bin).count
       == (old @bins).pile(bin).count + hatched_for(bin, ready) + cracked_for(bin, result.strokes)
-  }
-
-  // No egg is left circling while the hopper has a route to a press that it needs.
-  claim every roller in @rollers {
-    roller.place != :circling or not air.has_work(roller, @network)
   }
 
   claim @beats == old @beats + 1 and identical(@plan, old @plan)
@@ -171,6 +170,9 @@ fn exists(place: Place, plan: Layout, network: Network) -> Bool {
 // The primes that circling eggs are waiting for, smallest first. Each egg asks for the smallest
 // that it needs.
 pub fn Mill.wanted(self) -> List<Prime> {
+  // Nobody is asked for a press that eggs can already get to.
+  claim every route in @network.routes_from(layout.hopper) { not result.has(route.prime) }
+
   circling = @rollers.filter(roller => roller.place == :circling)
   asked = Set.of(circling.filter_map(roller => roller.egg.needs().first()))
   primes.press_primes.filter(prime => asked.has(prime))
