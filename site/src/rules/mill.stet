@@ -124,13 +124,22 @@ pub fn Mill.beat(edit self) -> News {
   News { strokes, hatchings }
 }
 
-// Changes the layout while the mill runs. Any egg whose place has gone floats back to the hopper.
+// An egg floats back to the hopper if its place has gone, or if it no longer has to circle.
+spec fn place_after_rebuilding(roller: Roller, plan: Layout, network: Network) -> Place {
+  is_released = roller.place == :circling and air.has_work(roller, network)
+  if is_released or not roller.place.is_in(plan, network.courses) {
+    :returning
+  } else {
+    roller.place
+  }
+}
+
+// Changes the layout while the mill runs.
 pub fn Mill.rebuild(edit self, take plan: Layout) {
   claim are_unchanged(@rollers, old @rollers) and identical(@bins, old @bins)
   claim identical(@plan, old plan)
   claim every k, earlier in old @rollers {
-    @rollers[k].place
-      == if earlier.place.is_in(@plan, @network.courses) { earlier.place } else { :returning }
+    @rollers[k].place == place_after_rebuilding(earlier, @plan, @network)
   }
 
   @network = Network.of(plan)
@@ -143,8 +152,9 @@ pub fn Mill.rebuild(edit self, take plan: Layout) {
 }
 
 fn adjust(edit roller: Roller, plan: Layout, network: Network) {
-  claim roller.place
-    == if exists(old roller.place, plan, network) { old roller.place } else { :returning }
+  spec is_released = old roller.place == :circling and air.has_work(old roller, network)
+  spec stays = exists(old roller.place, plan, network) and not is_released
+  claim roller.place == if stays { old roller.place } else { :returning }
   claim roller.was
     == if exists(old roller.was, plan, network) { old roller.was } else { roller.place }
   claim if roller.errand is some(route) { plan.press_at(route.wheel) == route.prime }
@@ -155,6 +165,7 @@ fn adjust(edit roller: Roller, plan: Layout, network: Network) {
     and plan.press_at(route.wheel) == route.prime
   if not is_under_hammer { roller.drop_errand() }
   if not exists(roller.place, plan, network) { roller.advance_to(:returning) }
+  if roller.place == :circling and air.has_work(roller, network) { roller.advance_to(:returning) }
   if not exists(roller.was, plan, network) { roller.was = roller.place }
 }
 

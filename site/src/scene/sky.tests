@@ -32,7 +32,8 @@ test "an egg circles the site of the press that it lacks, and then floats home" 
     and aloft.marks.map(it => it.label.number) == [3]
 
   mill.rebuild(row_of([2, 3]))
-  run(edit mill, edit sky, air.flight_beats)
+  run(edit mill, edit sky, air.flight_beats - 1)
+  expect mill.rollers.all(roller => roller.place == :returning)
   expect (sky.positions.values()[0] - mill.plan.center(layout.hopper)).length() < 0.3
 }
 
@@ -41,7 +42,8 @@ test "eggs that come home together don't hide each other" {
   for number in [9, 15, 21] { expect mill.pour(number) }
   run(edit mill, edit sky, 80)
   mill.rebuild(row_of([2, 3]))
-  run(edit mill, edit sky, air.flight_beats)
+  run(edit mill, edit sky, air.flight_beats - 1)
+  expect mill.rollers.all(roller => roller.place == :returning)
   places = sky.positions.values()
   for k in 0..3 { expect (places[k] - places[(k + 1) % 3]).length() > 0.7 }
 }
