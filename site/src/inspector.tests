@@ -41,3 +41,20 @@ test "the oldest egg is the one that was poured first" {
   first = session.opening_room().mill.rollers[0]
   expect tab.has_text(css(".sum"), first.egg.number.with_commas())
 }
+
+test "a number of your own isn't lost if you pour another before it has gone in" {
+  tab = open_tab("/")
+  tab.click("Pause")
+  tab.type("Pace", "0")
+  tab.click("Start over")
+  tab.click("A young spiral")
+  for number in ["91", "35"] {
+    tab.type("Your own number", number)
+    tab.click("Pour")
+  }
+
+  tab.click("10×")
+  wait(10s)
+  expect tab.texts(css(".equations li")).sorted() == ["35 = 5 × 7", "91 = 7 × 13"]
+  expect tab.texts(css(".sum")) == ["35 = 5 × 7"]
+}
