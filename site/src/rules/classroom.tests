@@ -101,3 +101,31 @@ test "the arrangement matters: two lines beat the spiral, and that beats one lon
   expect spiral > hatched_at_full_pace(Plan.one_loop.layout()) * 5 / 4
   expect hatched_at_full_pace(two_lines()) > spiral * 5 / 4
 }
+
+type Pause = Int where 0 <= it <= 3
+
+test "every number that's asked for goes in once, in order, and ahead of the teacher's" (
+  requests: List<(Number, Pause)>,
+) {
+  var room = Classroom.new(:bare_floor, 1), poured = List<Number>(), asked = List<Number>()
+  (room.teacher.pour, room.teacher.pace) = (:anything, 180)
+  for (number, beats) in requests {
+    room.ask_for(number)
+    asked.push(number)
+    for _ in 0..beats { note_request(edit room, edit poured, asked) }
+  }
+
+  for _ in 0..requests.size * 10 { note_request(edit room, edit poured, asked) }
+  expect poured == asked
+}
+
+// Runs a beat. While someone is still waiting, any egg that's poured in it should be theirs.
+fn note_request(edit room: Classroom, edit poured: List<Number>, asked: [Number]) {
+  next_id = room.mill.poured
+  _ = room.beat()
+  if poured.size < asked.size
+      and room.mill.rollers.last() is some(roller)
+      and roller.id == next_id {
+    poured.push(roller.egg.number)
+  }
+}
