@@ -12,7 +12,7 @@ pub view Inspector() {
     <Request/>
     if session.watch is some(watch) {
       match watch {
-        :asked_for(number) => <p>"{number.with_commas()} is next into the mill."</p>
+        :asked_for(number) => <p>"{number.with_commas()} is {place_in_line()}."</p>
         :hatched(factors) => <p class="sum">
           <Equation number={factors.number} pieces={factors.pieces}/>
         </p>
@@ -35,6 +35,11 @@ pub view Inspector() {
       </p>
     }
   </section>
+}
+
+fn place_in_line() -> Text {
+  ahead = session.room.requests.size - 1
+  if ahead == 0 { "next into the mill" } else { "in line behind {ahead} more of yours" }
 }
 
 fn watch_oldest() {

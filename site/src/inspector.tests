@@ -53,6 +53,7 @@ test "a number of your own isn't lost if you pour another before it has gone in"
     tab.click("Pour")
   }
 
+  expect tab.is_visible("35 is in line behind 1 more of yours.")
   tab.click("10×")
   wait(10s)
   expect tab.texts(css(".equations li")).sorted() == ["35 = 5 × 7", "91 = 7 × 13"]

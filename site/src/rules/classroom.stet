@@ -11,15 +11,13 @@ import ./teacher { Teacher }
 const slowest_to_notice = 60
 const quickest_to_notice = 12
 
-// A number that someone has asked for. It goes in ahead of the teacher's.
-pub type Request = waiting(Number) | poured(id: Int)
-
+// `requests` has the numbers that people have asked for. They go in ahead of the teacher's.
 pub type Classroom {
   pub readonly mill: Mill,
   pub teacher: Teacher,
   pub class_builds: Bool,
   pub readonly tally: Tally,
-  pub readonly request: Request? = none,
+  pub readonly requests: List<Number> = [],
   unnoticed_beats: Int = 0,
 }
   // The page can only reach the mill through these methods, and none of them swaps an egg.
@@ -37,11 +35,18 @@ pub fn Classroom.new(plan: Plan, seed: Int) -> Classroom {
 pub fn Classroom.beat(edit self) -> News {
   claim @mill.hatched == old @mill.hatched + result.hatchings.size
 
+  // A request only leaves the line by being poured, and nothing else is poured while one waits.
+  claim if (old @requests).first() is some(next) and @mill.poured > old @mill.poured {
+    @mill.rollers.last()?.egg.number == next and @requests == (old @requests)[1..]
+  } else {
+    @requests == old @requests
+  }
+
   @build_if_noticed()
   news = @mill.beat()
   @tally.record(news.hatchings, @mill.beats)
-  if @request is some(:waiting(number)) {
-    if @mill.pour(number) { @request = :poured(@mill.poured - 1) }
+  if @requests.first() is some(number) {
+    if @mill.pour(number) { _ = @requests.remove(0) }
   } else {
     @teacher.attend(edit @mill)
   }
@@ -55,8 +60,11 @@ pub fn Classroom.rebuild(edit self, take plan: Layout) {
   @mill.rebuild(plan)
 }
 
-// This takes the place of any request that's still waiting.
-pub fn Classroom.ask_for(edit self, number: Number) { @request = :waiting(number) }
+pub fn Classroom.ask_for(edit self, number: Number) {
+  claim @requests == old @requests + [number]
+
+  @requests.push(number)
+}
 
 fn Classroom.build_if_noticed(edit self) {
   claim are_unchanged(@mill.rollers, old @mill.rollers) and @mill.hatched == old @mill.hatched

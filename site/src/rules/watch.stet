@@ -9,7 +9,9 @@ pub type Watch = asked_for(Number) | rolling(id: Int) | hatched(Factors)
 
 // Call this after each beat.
 pub fn Watch.keep_up(edit self, news: News, room: Classroom) {
-  if self is :asked_for(_) and room.request is some(:poured(id)) { self = :rolling(id) }
+  // The number that's being watched was the last in line, so it's the egg that has just been
+  // poured.
+  if self is :asked_for(_) and room.requests.is_empty() { self = :rolling(room.mill.poured - 1) }
   for hatching in news.hatchings {
     if self == :rolling(hatching.roller) { self = :hatched(hatching.factors) }
   }
