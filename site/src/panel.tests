@@ -88,3 +88,13 @@ test "a press that's built while the mill is paused is no longer asked for" {
   tab.click("Build it")
   expect tab.texts(css(".shortage")) == ["No egg is waiting for a press."]
 }
+
+test "the page also says so when a lesson has stopped for want of the first presses" {
+  tab = open_tab("/")
+  start_over(tab, "A bare floor")
+  wait(60s)
+  in_the_mill = figures(tab)[2]
+  wait(60s)
+  expect figures(tab)[2] == in_the_mill
+  expect tab.is_visible("The air is full of eggs, so the teacher is waiting.")
+}
