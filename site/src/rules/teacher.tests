@@ -119,3 +119,12 @@ test "the teacher doesn't hurry to make up for the time that the hopper was full
 
   expect mill.poured == 5
 }
+
+test "with room under the hopper, the teacher either pours or is said to be waiting" {
+  presses: List<Number> = each([], [2, 3, 5], [2, 3, 7, 11], [7, 5, 3, 2], [2, 3, 5, 7, 11])
+  var mill = with_eggs_aloft(presses, each(0, 13, 14, 47, 48)), teacher = Teacher.new(1)
+  (teacher.pour, teacher.pace) = (each(Pour.all), 60)
+  (before, is_waiting) = (mill.poured, teacher.is_waiting(mill))
+  for _ in 0..9 { teacher.attend(edit mill) }
+  expect mill.poured - before == if is_waiting { 0 } else { 3 }
+}
