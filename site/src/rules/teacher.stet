@@ -20,6 +20,9 @@ pub type Pace = Int where 0 <= it <= beats_a_minute
 const most_aloft = 48
 const most_aloft_in_a_lesson = 14
 
+// Without presses for all of these, too few numbers can be finished for a lesson to get easier.
+const first_primes = [2, 3, 5, 7]
+
 // `credit` builds up with each beat, and an egg costs a minute's worth of beats.
 pub type Teacher {
   pub pour: Pour = :lesson,
@@ -32,11 +35,18 @@ pub type Teacher {
 pub fn Teacher.new(seed: Int) -> Teacher { Teacher { rng: random.new(seed) } }
 
 pub fn Teacher.is_waiting(self, mill: Mill) -> Bool {
-  // The limit is spelled out here, so that a change to the constant is noticed.
+  // The limits are spelled out here, so that a change to a constant is noticed.
   spec in_the_air = mill.rollers.count(roller => roller.place is :circling | :returning)
-  claim result == (@pour != :lesson and in_the_air >= 48)
+  spec is_bare = any prime in [2, 3, 5, 7] {
+    every route in mill.network.routes_from(layout.hopper) { route.prime.value != prime }
+  }
 
-  @pour != :lesson and mill.aloft() >= most_aloft
+  claim result == if @pour == :lesson { in_the_air >= 14 and is_bare } else { in_the_air >= 48 }
+
+  if @pour != :lesson { return mill.aloft() >= most_aloft }
+  routes = mill.network.routes_from(layout.hopper)
+  mill.aloft() >= most_aloft_in_a_lesson
+    and not first_primes.all(prime => routes.any(route => route.prime.value == prime))
 }
 
 // Call this once in each beat.
@@ -74,12 +84,11 @@ fn Teacher.mostly_even(edit self) -> Number {
 }
 
 // A lesson has numbers of every size, but none that needs more than the next few missing presses.
-// It's none if the mill is so bare that no such number turns up.
+// It's none if no such number turns up, and then the teacher tries again in the next beat.
 fn Teacher.for_lesson(edit self, mill: Mill) -> Number? {
   routes = mill.network.routes_from(layout.hopper)
   built = press_primes.find_where(prime => not routes.any(route => route.prime == prime))
     else return @any_number()
-  if mill.aloft() >= most_aloft_in_a_lesson and built < 4 { return none }
   ahead = if mill.aloft() >= most_aloft_in_a_lesson { 0 } else { 3 + built / 2 }
   for _ in 0..400 {
     number = @any_number()

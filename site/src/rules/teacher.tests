@@ -91,8 +91,10 @@ test "with 14 eggs in the air, a lesson keeps to numbers that the mill can finis
 
 test "with 14 eggs in the air, a lesson stops until the mill has presses up to 7" {
   aloft = each(13, 14)
-  var teacher = Teacher.new(1)
-  expect (teacher.choose(with_eggs_aloft([2, 3, 5], aloft)) is none) == (aloft == 14)
+  var mill = with_eggs_aloft([2, 3, 5], aloft), teacher = Teacher.new(1)
+  teacher.pace = 180
+  teacher.attend(edit mill)
+  expect (mill.poured == aloft) == (aloft == 14)
 }
 
 test "counting skips no number while the hopper is full, and starts again after 100,000" {
