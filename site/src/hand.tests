@@ -88,3 +88,16 @@ test "a long track is a bridge over the wheels in its way" {
     expect viewer.on_floor(bed).r < 100
   }
 }
+
+test "a click that changes nothing doesn't use up Redo" {
+  set_time_limit(5m)
+  viewer = Viewer.on_bare_floor()
+  viewer.tab.click("Press")
+  viewer.click_at(below)
+  viewer.click_at(below + vec2(6, 0))
+  viewer.tab.click("Undo")
+
+  // This gives the first press the prime that it already has.
+  viewer.click_at(below)
+  expect viewer.tab.is_enabled("Redo")
+}
