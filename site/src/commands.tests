@@ -1,4 +1,5 @@
 import test_tabs { BrowserTab, becomes_true, css, open_tab, wait }
+import ./rules/plans { Plan }
 
 with test_tabs
 
@@ -67,4 +68,39 @@ test "undo brings back the layout that starting over took away" {
   expect missing_presses(tab)[0] == "2" and tab.is_enabled("Undo")
   tab.click("Undo")
   expect missing_presses(tab)[0] == "41"
+}
+
+type Step = start_over(Plan) | undo | redo
+
+table presses_lacking(plan: Plan) -> Int {
+  :spiral     => 54
+  :one_loop   => 51
+  :whole_mill => 0
+  :bare_floor => 65
+}
+
+test "each layout that's left behind can be reached again by undo or redo" (steps: [Step; 6]) {
+  set_time_limit(2m)
+  tab = open_tab("/")
+  tab.click("Pause")
+  var layouts: List<Plan> = [:spiral], at = 0
+  for step in steps {
+    match step {
+      :start_over(plan) => {
+        tab.click("Start over")
+        tab.click(plan.title)
+        if plan != layouts[at] { (layouts, at) = (layouts[..at + 1] + [plan], at + 1) }
+      }
+      :undo => {
+        tab.press("control+z")
+        at = max(at - 1, 0)
+      }
+      :redo => {
+        tab.press("control+shift+z")
+        at = min(at + 1, layouts.size - 1)
+      }
+    }
+
+    expect missing_presses(tab).size == presses_lacking(layouts[at])
+  }
 }
