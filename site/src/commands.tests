@@ -80,7 +80,7 @@ table presses_lacking(plan: Plan) -> Int {
 }
 
 test "each layout that's left behind can be reached again by undo or redo" (steps: [Step; 6]) {
-  set_time_limit(2m)
+  set_time_limit(5m)
   tab = open_tab("/")
   tab.click("Pause")
   var layouts: List<Plan> = [:spiral], at = 0

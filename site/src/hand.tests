@@ -52,7 +52,11 @@ test "a drag shows its chalk arrow, and one on the floor moves the view" {
   viewer.point_at(hopper + vec2(0, 3))
   viewer.tab.pointer_up()
   expect viewer.tab.is_visible("That's too close to another wheel.")
+
+  // The only step to undo is the start on a bare floor.
+  viewer.tab.click("Undo")
   expect viewer.tab.is_disabled("Undo")
+  viewer.tab.click("Redo")
 
   viewer.drag(below, below + vec2(6, 0))
   viewer.look()

@@ -44,8 +44,13 @@ pub fn provide(wanted: Prime) {
 }
 
 fn adopt(plan: Layout) {
-  @history.record(session.room.mill.plan)
+  remember_before(plan)
   session.rebuild(plan)
+}
+
+// Lets Undo bring back the present layout, unless the next one is just the same.
+fn remember_before(next: Layout) {
+  if next != session.room.mill.plan { @history.record(session.room.mill.plan) }
 }
 
 pub fn step_back() {
@@ -59,6 +64,6 @@ pub fn step_forward() {
 }
 
 pub fn start_over(plan: Plan) {
-  @history.clear()
+  remember_before(plan.layout())
   session.start_over(plan)
 }
