@@ -105,3 +105,12 @@ test "a click that changes nothing doesn't use up Redo" {
   viewer.click_at(below)
   expect viewer.tab.is_enabled("Redo")
 }
+
+test "a drag that's let go over the panel builds nothing behind it" {
+  set_time_limit(5m)
+  viewer = Viewer.on_bare_floor()
+  beside_canvas = viewer.lens.to_floor(vec2(viewer.lens.size.x + 100, 200))
+  viewer.drag(hopper, beside_canvas)
+  viewer.tab.click("Undo")
+  expect viewer.tab.is_disabled("Undo")
+}
