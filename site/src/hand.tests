@@ -114,3 +114,23 @@ test "a drag that's let go over the panel builds nothing behind it" {
   viewer.tab.click("Undo")
   expect viewer.tab.is_disabled("Undo")
 }
+
+test "a drag only changes the layout if it's let go where the floor can be seen" {
+  set_time_limit(5m)
+  viewer = Viewer.on_bare_floor()
+  size = viewer.lens.clear_size()
+  for tool in ["Track", "Move"] {
+    viewer.tab.click(tool)
+    for outward in [vec2(1, 0), vec2(0, 1), vec2(-1, 0), vec2(0, -1)] {
+      for past_edge in [-5, 5] {
+        end = (size + size * outward) / 2 + outward * F32(past_edge)
+        viewer.drag(hopper, viewer.lens.to_floor(end))
+
+        // If the drag did nothing, this undoes the start on a bare floor, which is then redone.
+        viewer.tab.click("Undo")
+        expect viewer.tab.is_enabled("Undo") == (past_edge < 0)
+        if past_edge > 0 { viewer.tab.click("Redo") }
+      }
+    }
+  }
+}
