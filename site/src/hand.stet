@@ -56,14 +56,10 @@ pub fn leave() { @cursor = none }
 
 fn note(event: PointerEvent) { @cursor = vec2(F32(event.x), F32(event.y)) }
 
-// There's no place under the cursor while it's over the bins.
+// There's no place under the cursor while it's over the bins, or has been dragged off the canvas.
 fn place_under_cursor() -> Vec2? {
-  on_canvas = try @cursor
-  if on_canvas.y < viewpoint.lens.clear_size().y {
-    viewpoint.lens.to_floor(on_canvas)
-  } else {
-    none
-  }
+  (at, size) = (try @cursor, viewpoint.lens.clear_size())
+  if 0 <= at.x < size.x and 0 <= at.y < size.y { viewpoint.lens.to_floor(at) } else { none }
 }
 
 fn wheel_under_cursor() -> WheelId? { session.room.mill.plan.wheel_under(try place_under_cursor()) }

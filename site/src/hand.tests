@@ -124,6 +124,9 @@ test "a drag only changes the layout if it's let go where the floor can be seen"
     for outward in [vec2(1, 0), vec2(0, 1), vec2(-1, 0), vec2(0, -1)] {
       for past_edge in [-5, 5] {
         end = (size + size * outward) / 2 + outward * F32(past_edge)
+
+        // The left edge is the window's, and a test's pointer can't leave that.
+        if end.x < 0 { continue }
         viewer.drag(hopper, viewer.lens.to_floor(end))
 
         // If the drag did nothing, this undoes the start on a bare floor, which is then redone.
