@@ -29,3 +29,7 @@ test "a change that would be refused is marked in red" {
   expect crowded.marks(plan).all(mark => mark.color == paint.alarm)
   expect clear.marks(plan).all(mark => mark.color == paint.chalk)
 }
+
+test "a drag lays no track if the eraser has been picked up on the way" {
+  expect Tool.erase.on_drop(plan, 2, vec2(-53, 1)) is none
+}
