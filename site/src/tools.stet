@@ -21,11 +21,23 @@ pub type Change =
   | remove(WheelId)
   | lift(Track)
 
+// Each kind of change can only come of the tool whose hint describes it.
+spec fn Change.tool(self) -> Tool {
+  match self {
+    :lay(_) | :branch(..) => :track
+    :build(..) | :refit(..) => :press
+    :move(..) => :move
+    :remove(_) | :lift(_) => :erase
+  }
+}
+
 // Whether a drag that starts on a wheel takes hold of it. Any other drag moves the view.
 pub fn Tool.grips(self) -> Bool { self is :track | :move }
 
 // What comes of dragging from a wheel, and letting go here.
 pub fn Tool.on_drop(self, plan: Layout, gripped: WheelId, at: Vec2) -> Change? {
+  claim if result is some(change) { change.tool() == self }
+
   if not plan.wheels.has(gripped) { return none }
   if self == :move { return :move(gripped, at) }
   target = plan.wheel_under(at) else return :branch(gripped, at)
@@ -33,6 +45,8 @@ pub fn Tool.on_drop(self, plan: Layout, gripped: WheelId, at: Vec2) -> Change? {
 }
 
 pub fn Tool.on_tap(self, plan: Layout, at: Vec2, prime: Prime) -> Change? {
+  claim if result is some(change) { change.tool() == self }
+
   wheel = plan.wheel_under(at)
   match self {
     :press => if wheel is some(id) { :refit(id, prime) } else { :build(at, prime) }
