@@ -38,7 +38,8 @@ pub fn Tool.grips(self) -> Bool { self is :track | :move }
 pub fn Tool.on_drop(self, plan: Layout, gripped: WheelId, at: Vec2) -> Change? {
   claim if result is some(change) { change.tool() == self }
 
-  if not plan.wheels.has(gripped) { return none }
+  // Another tool may have been picked, or the wheel undone, since the drag began.
+  if not @grips() or not plan.wheels.has(gripped) { return none }
   if self == :move { return :move(gripped, at) }
   target = plan.wheel_under(at) else return :branch(gripped, at)
   if target == gripped { none } else { :lay(Track { from: gripped, to: target }) }
