@@ -5,6 +5,8 @@ with test_tabs
 expect ["2", " 100,000 ", "1", "100001", "-7", "2.5", ""].map(typed => read_number(typed))
   == [some(2), some(100_000), none, none, none, none, none]
 
+expect read_number(each("2,5", "7,11")) is none
+
 test "an egg of your own shows its pieces, its failed tests and the press that it lacks" {
   tab = open_tab("/")
   tab.type("Pace", "0")
