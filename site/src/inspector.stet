@@ -73,7 +73,12 @@ view Request() {
   }
 }
 
-fn read_number(typed: Str) -> Number? { Number.of(try typed.trim().replace(",", "").to_int()) }
+// A comma may only mark the thousands.
+fn read_number(typed: Str) -> Number? {
+  written = typed.trim()
+  number = try written.replace(",", "").to_int()
+  if written.has(',') and written != number.with_commas() { none } else { Number.of(number) }
+}
 
 view Progress(roller: Roller) {
   live tests = press_primes.filter(prime => prime.value * prime.value <= roller.egg.rest)
