@@ -137,3 +137,24 @@ test "a drag only changes the layout if it's let go where the floor can be seen"
     }
   }
 }
+
+// ## With the keyboard alone
+
+test "a press is built and joined to the hopper by keys" {
+  set_time_limit(5m)
+  var viewer = Viewer.on_bare_floor()
+  viewer.zoom(2)
+  viewer.tab.press("b")
+  viewer.aim_at(below)
+  viewer.tab.press("enter")
+  viewer.tab.press("t")
+  for end in [hopper, below] {
+    viewer.aim_at(end)
+    viewer.tab.press("space")
+  }
+
+  viewer.tab.type("Your own number", "4")
+  viewer.tab.press("enter")
+  viewer.run("10×", 2s)
+  expect viewer.tab.texts(css(".bin-twos dd")) == ["2 found"]
+}
