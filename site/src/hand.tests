@@ -1,5 +1,7 @@
 import test_tabs { css, wait }
 import ./rules/plans { Plan }
+import ./scene/motion
+import ./tools { Tool }
 import ./viewer { Viewer, is_board, is_brown, is_shade_of }
 
 with test_tabs
@@ -157,4 +159,30 @@ test "a press is built and joined to the hopper by keys" {
   viewer.tab.press("enter")
   viewer.run("10×", 2s)
   expect viewer.tab.texts(css(".bin-twos dd")) == ["2 found"]
+}
+
+test "keys can use every tool, and choose an egg" {
+  set_time_limit(5m)
+  var viewer = Viewer.open()
+  mill = session.opening_room().mill
+  viewer.zoom(2)
+  for tool in Tool.all {
+    viewer.tab.click(tool.label)
+    viewer.aim_at(mill.plan.center(10))
+    if tool.grips() {
+      viewer.tab.press("space")
+      viewer.aim_at(mill.plan.center(10) + vec2(-7, -2))
+    }
+
+    expect viewer.tab.is_disabled("Undo")
+    viewer.tab.press(if tool.grips() { "space" } else { "enter" })
+    viewer.tab.click("Undo")
+  }
+
+  viewer.tab.click("Track")
+  viewer.zoom(2)
+  roller = mill.rollers.first_where(it => it.was is :slot(..)) else panic("no egg is on a track")
+  viewer.aim_at(motion.spot_of(roller.was, mill))
+  viewer.tab.press("enter")
+  expect viewer.tab.has_text(css(".sum"), roller.egg.number.with_commas())
 }

@@ -98,3 +98,9 @@ test "the page also says so when a lesson has stopped for want of the first pres
   expect figures(tab)[2] == in_the_mill
   expect tab.is_visible("The air is full of eggs, so the teacher is waiting.")
 }
+
+test "the keyboard can reach everything that has a tip" {
+  tab = open_tab("/")
+  expect tab.count(css("[data-tip]")) > 0
+  expect tab.texts(css("[data-tip]:not(button):not([tabindex='0'])")) == []
+}
