@@ -56,6 +56,10 @@ pub view Help() {
         "for the far presses. Turn up the pace, and see how many you can hatch in a minute. Try a "
         "second press beside a busy one, or a whole second line of them from the hopper."
       </p>
+      <p>
+        "To build without a mouse, Tab to the picture, and aim its middle with the arrows, + and −. "
+        "Enter clicks there, and Space starts or ends a drag."
+      </p>
       <shortcuts.Sheet commands={commands}/>
       <footer>
         <button class="primary" on.click={@shows_help = false}>"Back to the mill"</button>

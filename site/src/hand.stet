@@ -1,4 +1,4 @@
-// The pointer on the canvas. It uses the tool in hand, or else moves the view.
+// The pointer and the keys on the canvas. They use the tool in hand, or else move the view.
 import shading { Vec2, vec2 }
 import extra/gestures
 import ./rules/layout { WheelId }
@@ -12,8 +12,12 @@ import ./workbench
 
 var pointers = gestures.Pointers.new()
 
-// This is kept in the canvas's pixels, since the floor may move under a pointer that's still.
-var cursor: Vec2? = none
+// A pointer is kept in the canvas's pixels, since the floor may move under one that's still. The
+// keys aim at the middle of the view, and move the floor under that.
+type Cursor = pointer(Vec2) | middle
+
+var cursor: Cursor? = none
+pub live is_aiming_by_keys = @cursor is some(:middle)
 
 // The wheel that a drag began on.
 var gripped: WheelId? = none
@@ -39,11 +43,10 @@ pub fn lift(event: PointerEvent) {
   if @pointers.lift(event) {
     @gripped = none
     tap()
-  } else if @gripped is not none and pending() is some(change) {
-    workbench.make(change)
+  } else {
+    let_go()
   }
 
-  @gripped = none
   if event.touch { leave() }
 }
 
@@ -52,13 +55,52 @@ pub fn cancel(event: PointerEvent) {
   (@gripped, @cursor) = (none, none)
 }
 
-pub fn leave() { @cursor = none }
+pub fn leave() {
+  if not @is_aiming_by_keys { @cursor = none }
+}
 
-fn note(event: PointerEvent) { @cursor = vec2(F32(event.x), F32(event.y)) }
+fn note(event: PointerEvent) {
+  stop_aiming()
+  @cursor = :pointer(vec2(F32(event.x), F32(event.y)))
+}
+
+// Enter is a click, and Space begins or ends a drag.
+pub fn hear(event: KeyEvent) {
+  if viewpoint.move_by_key(event) { return start_aiming() }
+  if event.key == "Escape" { @gripped = none }
+  if event.key is not "Enter" | " " { return }
+  event.prevent_default()
+
+  // Nothing is changed until it has been shown where.
+  if not @is_aiming_by_keys { return start_aiming() }
+  if event.repeat { return }
+  if @gripped is not none {
+    let_go()
+  } else if event.key == "Enter" {
+    tap()
+  } else if workbench.tool.grips() {
+    @gripped = wheel_under_cursor()
+  }
+}
+
+// A pointer that's in the middle of a drag keeps the cursor.
+pub fn start_aiming() {
+  if @pointers.count() == 0 { @cursor = :middle }
+}
+
+pub fn stop_aiming() {
+  if @is_aiming_by_keys { (@gripped, @cursor) = (none, none) }
+}
+
+fn let_go() {
+  if @gripped is not none and pending() is some(change) { workbench.make(change) }
+  @gripped = none
+}
 
 // There's no place under the cursor while it's over the bins, or has been dragged off the canvas.
 fn place_under_cursor() -> Vec2? {
-  (at, size) = (try @cursor, viewpoint.lens.clear_size())
+  size = viewpoint.lens.clear_size()
+  at = if (try @cursor) is :pointer(on_canvas) { on_canvas } else { size / 2 }
   if 0 <= at.x < size.x and 0 <= at.y < size.y { viewpoint.lens.to_floor(at) } else { none }
 }
 
@@ -87,7 +129,13 @@ fn tap() {
   }
 }
 
-pub fn marks() -> List<Mark> { watch_marks() + tool_marks() }
+pub fn marks() -> List<Mark> { watch_marks() + tool_marks() + aim_marks() }
+
+// The keys have no pointer to show where they're aiming.
+fn aim_marks() -> List<Mark> {
+  at = place_under_cursor() else return []
+  if @is_aiming_by_keys { [Mark.ring(at, 10 / viewpoint.lens.zoom(), paint.chalk)] } else { [] }
+}
 
 // A ring round the egg that's being watched, and one round the press that it's making for.
 fn watch_marks() -> List<Mark> {

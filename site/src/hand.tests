@@ -186,3 +186,21 @@ test "keys can use every tool, and choose an egg" {
   viewer.tab.press("enter")
   expect viewer.tab.has_text(css(".sum"), roller.egg.number.with_commas())
 }
+
+test "keys change nothing until their aim shows, or after a drag has been given up" {
+  set_time_limit(5m)
+  var viewer = Viewer.open()
+  viewer.tab.click("Press")
+  viewer.tab.press_in(css("canvas"), "enter")
+  expect viewer.tab.has_text(css(".hint"), "Aim with the arrows")
+
+  viewer.tab.click("Track")
+  viewer.zoom(2)
+  plan = Plan.spiral.layout()
+  viewer.aim_at(plan.center(10))
+  viewer.tab.press("space")
+  viewer.aim_at(plan.center(6))
+  viewer.tab.press("escape")
+  viewer.tab.press("space")
+  expect viewer.tab.is_disabled("Undo")
+}

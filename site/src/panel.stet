@@ -83,10 +83,10 @@ pub view Figures() {
       </div>
       <div><dt>"The best minute so far"</dt><dd>"{session.room.tally.best_minute}"</dd></div>
       <div><dt>"Eggs in the mill"</dt><dd>"{session.room.mill.rollers.size}"</dd></div>
-      <div data-tip="The common work: eggs that the presses from 2 to 31 can finish">
+      <div tabindex="0" data-tip="The common work: eggs that the presses from 2 to 31 can finish">
         <dt>"An easy egg takes"</dt><dd>{in_seconds(session.room.tally.easy_seconds())}</dd>
       </div>
-      <div data-tip="The rare work: eggs that need a press beyond 31">
+      <div tabindex="0" data-tip="The rare work: eggs that need a press beyond 31">
         <dt>"A hard egg takes"</dt><dd>{in_seconds(session.room.tally.hard_seconds())}</dd>
       </div>
     </dl>

@@ -102,7 +102,9 @@ pub view Stage() {
       on.pointercancel={hand.cancel(event)}
       on.pointerleave={hand.leave()}
       on.wheel.prevent={viewpoint.move(gestures.wheel(event, always_zooms: true))}
-      on.keydown={viewpoint.move_by_key(event)}
+      on.keydown={hand.hear(event)}
+      on.keyup={if event.key == "Tab" { hand.start_aiming() }}
+      on.blur={hand.stop_aiming()}
     ></canvas>
     <div class="zoom-corner">
       <buttons.Buttons can_zoom_in={true} can_zoom_out={true} on.zoom={viewpoint.zoom(value)}/>

@@ -3,6 +3,7 @@ import icons { Icon }
 import widgets/menus
 import ./chimes
 import ./commands
+import ./hand
 import ./rules/plans { Plan }
 import ./rules/primes { press_primes }
 import ./session { Speed }
@@ -114,6 +115,10 @@ pub view Hint() {
         }
       </select>
     }
-    <p>{workbench.tool.hint}</p>
+    if hand.is_aiming_by_keys {
+      <p>"Aim with the arrows, + and −. Enter clicks, and Space starts or ends a drag."</p>
+    } else {
+      <p>{workbench.tool.hint}</p>
+    }
   </div>
 }

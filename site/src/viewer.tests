@@ -124,7 +124,13 @@ pub fn Viewer.aim_at(edit self, at: Vec2) {
   off = (@instant(0).to_canvas(at) - @lens.clear_size() / 2) / step
   (across, down) = (off.x.round().to_int_clamped(-50, 50), off.y.round().to_int_clamped(-50, 50))
   for key in ["left", "right"] { @tab.press_in(css("canvas"), key) }
-  for _ in 0..across.abs() { @tab.press(if across < 0 { "left" } else { "right" }) }
-  for _ in 0..down.abs() { @tab.press(if down < 0 { "up" } else { "down" }) }
+  for _ in 0..across.abs() {
+    @tab.press(if across < 0 { "left" } else { "right" })
+  }
+
+  for _ in 0..down.abs() {
+    @tab.press(if down < 0 { "up" } else { "down" })
+  }
+
   @lens.follow(Motion { x: 0, y: 0, dx: F64(step.x) * F64(-across), dy: F64(step.y) * F64(-down) })
 }

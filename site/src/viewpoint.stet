@@ -66,8 +66,10 @@ pub fn zoom(factor: F64) {
   move(Motion { x: F64(middle.x), y: F64(middle.y), scale: factor })
 }
 
-pub fn move_by_key(event: KeyEvent) {
-  motion = gestures.key(event, F64(@lens.size.x), F64(@lens.size.y)) else return
+// Returns false if it isn't a key that moves the view.
+pub fn move_by_key(event: KeyEvent) -> Bool {
+  motion = gestures.key(event, F64(@lens.size.x), F64(@lens.size.y)) else return false
   event.prevent_default()
   if event.key == "0" { show_all() } else { move(motion) }
+  true
 }
