@@ -1,3 +1,4 @@
+import random
 import test_tabs { BrowserTab, becomes_true, css, open_tab, wait }
 import ./rules/plans { Plan }
 
@@ -72,6 +73,9 @@ test "undo brings back the layout that starting over took away" {
 
 type Step = start_over(Plan) | undo | redo
 
+const steps: List<Step> =
+  Plan.all.map(plan => Step.start_over(plan)) + [:undo, :undo, :undo, :redo, :redo]
+
 table presses_lacking(plan: Plan) -> Int {
   :spiral     => 54
   :one_loop   => 51
@@ -79,13 +83,13 @@ table presses_lacking(plan: Plan) -> Int {
   :bare_floor => 65
 }
 
-test "each layout that's left behind can be reached again by undo or redo" (steps: [Step; 6]) {
+test "each layout that's left behind can be reached again by undo or redo" {
   set_time_limit(5m)
   tab = open_tab("/")
   tab.click("Pause")
-  var layouts: List<Plan> = [:spiral], at = 0
-  for step in steps {
-    match step {
+  var layouts: List<Plan> = [:spiral], at = 0, rng = random.new(each(1, 2))
+  for _ in 0..60 {
+    match steps[rng.below(steps.size)] {
       :start_over(plan) => {
         tab.click("Start over")
         tab.click(plan.title)
