@@ -142,6 +142,14 @@ pub fn Mill.rebuild(edit self, take plan: Layout) {
     @rollers[k].place == place_after_rebuilding(earlier, @plan, @network)
   }
 
+  // Building doesn't put off the lifting of an egg that's in a jam.
+  claim every k, earlier in old @rollers {
+    @rollers[k].stalled == if @rollers[k].place == earlier.place { earlier.stalled } else { 0 }
+  }
+
+  // No egg goes on by a route through the old layout, which may use a track that has gone.
+  claim every roller in @rollers { roller.errand is none or roller.place is :anvil(_) }
+
   @network = Network.of(plan)
   @plan = plan
   for edit roller in @rollers {
@@ -155,6 +163,8 @@ fn adjust(edit roller: Roller, plan: Layout, network: Network) {
   spec is_released = old roller.place == :circling and air.has_work(old roller, network)
   spec stays = exists(old roller.place, plan, network) and not is_released
   claim roller.place == if stays { old roller.place } else { :returning }
+  claim roller.stalled == if stays { old roller.stalled } else { 0 }
+  claim roller.errand is none or roller.place is :anvil(_)
   claim roller.was
     == if exists(old roller.was, plan, network) { old roller.was } else { roller.place }
   claim if roller.errand is some(route) { plan.press_at(route.wheel) == route.prime }
@@ -183,6 +193,11 @@ fn exists(place: Place, plan: Layout, network: Network) -> Bool {
 pub fn Mill.wanted(self) -> List<Prime> {
   // Nobody is asked for a press that eggs can already get to.
   claim every route in @network.routes_from(layout.hopper) { not result.has(route.prime) }
+
+  // No circling egg is overlooked.
+  claim every roller in @rollers {
+    if roller.place == :circling and roller.egg.needs().first() is some(prime) { result.has(prime) }
+  }
 
   circling = @rollers.filter(roller => roller.place == :circling)
   asked = Set.of(circling.filter_map(roller => roller.egg.needs().first()))
