@@ -66,6 +66,7 @@ pub fn Mill.new(take plan: Layout) -> Mill {
 
 // Returns false if there's no room under the hopper.
 pub fn Mill.pour(edit self, number: Number) -> Bool {
+  claim result or any roller in old @rollers { roller.riding() == layout.hopper }
   claim @poured == old @poured + (if result { 1 } else { 0 })
   claim if result { @rollers.last()?.egg.number == number }
   claim identical(@rollers[..old @rollers.size], old @rollers) and identical(@bins, old @bins)

@@ -143,6 +143,7 @@ pub fn move_all(edit rollers: [Roller], courses: Map<Track, Course>) {
 pub fn Floor.drop_from_hopper(edit self, edit roller: Roller) -> Bool {
   claim roller.is_unchanged_from(old roller)
   claim @follows(old self, old roller.place, roller.place)
+  claim result or any pocket: Pocket { (old @taken).has(:pocket(layout.hopper, pocket)) }
 
   if @load_on(layout.hopper) >= most_under_the_hopper { return false }
   pocket = @free_pocket(layout.hopper, [4, 3, 5, 2, 6, 1, 7, 0]) else return false
@@ -216,6 +217,8 @@ fn Floor.free_pocket(self, wheel: WheelId, choices: [Pocket]) -> Place? {
 }
 
 fn Floor.load_on(self, wheel: WheelId) -> Int {
+  claim result <= 1 or any pocket: Pocket { @taken.has(:pocket(wheel, pocket)) }
+
   var load = if @taken.has(:anvil(wheel)) { 1 } else { 0 }
   for pocket in 0..layout.pocket_count {
     if @taken.has(:pocket(wheel, pocket)) { load += 1 }
