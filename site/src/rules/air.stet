@@ -29,6 +29,10 @@ pub fn lift_the_stuck(edit rollers: [Roller]) {
     rollers[k].errand == if rollers[k].place == earlier.place { earlier.errand } else { none }
   }
 
+  claim every k, earlier in old rollers {
+    rollers[k].stalled == if rollers[k].place == earlier.place { earlier.stalled } else { 0 }
+  }
+
   claim every roller in rollers { roller.is_aloft() or roller.stalled < 96 }
 
   for edit roller in rollers {

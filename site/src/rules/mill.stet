@@ -104,6 +104,19 @@ pub fn Mill.beat(edit self) -> News {
       == (old @bins).pile(bin).count + hatched_for(bin, ready) + cracked_for(bin, result.strokes)
   }
 
+  // No egg is taken off the floor without cause.
+  claim every k, roller in @rollers {
+    if roller.is_aloft() { may_be_aloft(staying[k], @network) }
+  }
+
+  // An egg that stays on the floor has either got somewhere or waited just one beat more.
+  claim every k, earlier in staying {
+    if not earlier.is_aloft() and not @rollers[k].is_aloft() {
+      @rollers[k].stalled == earlier.stalled + 1
+        or (@rollers[k].stalled == 0 and @rollers[k].place != earlier.place)
+    }
+  }
+
   claim @beats == old @beats + 1 and identical(@plan, old @plan)
 
   @beats += 1
@@ -216,6 +229,14 @@ pub fn Mill.full_presses(self) -> Set<WheelId> {
 // An egg hatches as soon as it's proven and on a wheel.
 spec fn is_ready(roller: Roller) -> Bool { roller.place is :pocket(..) and roller.egg.is_proven() }
 
+// An egg is only lifted after 96 beats in a jam, or after a lap of a wheel that has no route to any
+// press that it needs.
+spec fn may_be_aloft(roller: Roller, network: Network) -> Bool {
+  roller.is_aloft()
+    or roller.stalled >= 96
+    or (roller.stalled >= 8 and switches.is_stranded(roller, network))
+}
+
 spec fn hatched_for(bin: Bin, ready: [Roller]) -> Int {
   ready.count(roller => bin.is_for(roller.egg.rest))
 }
@@ -260,6 +281,7 @@ fn strike_all(edit rollers: [Roller], edit bins: Bins) -> List<Stroke> {
   claim every k, roller in rollers { roller.had_its_stroke((old rollers)[k]) }
   claim every k, earlier in old rollers {
     rollers[k].place == earlier.place
+      and rollers[k].stalled == earlier.stalled
       and (rollers[k].errand is none or rollers[k].errand == earlier.errand)
   }
 

@@ -50,6 +50,12 @@ spec fn had_its_turn(roller: Roller, earlier: Roller, rollers: [Roller], network
   }
 }
 
+// Whether it's on a wheel that has no route to any press that it needs.
+pub spec fn is_stranded(roller: Roller, network: Network) -> Bool {
+  roller.place is :pocket(wheel, _)
+    and every route in network.routes_from(wheel) { not roller.egg.wants(route.prime) }
+}
+
 pub fn steer_all(edit rollers: [Roller], network: Network) {
   claim are_unchanged(rollers, old rollers)
   claim every k, earlier in old rollers {
@@ -58,6 +64,10 @@ pub fn steer_all(edit rollers: [Roller], network: Network) {
 
   claim every k, roller in rollers {
     if roller.errand is some(route) { (old rollers)[k].errand == route or network.offers(route) }
+  }
+
+  claim every roller in rollers {
+    if roller.place is :pocket(..) and roller.errand is none { is_stranded(roller, network) }
   }
 
   // The oldest egg goes first, and each choice allows for those that were made before it.
@@ -96,6 +106,7 @@ fn Queues.give_turn(
 ) {
   proved require every wheel: WheelId { @length_at(wheel) == waiting_for(wheel, rollers) }
   claim had_its_turn(roller, old roller, rollers, network)
+  claim if roller.place is :pocket(..) and roller.errand is none { is_stranded(roller, network) }
   claim if roller.errand is some(route) { old roller.errand == route or network.offers(route) }
   claim every wheel: WheelId {
     @length_at(wheel) - Int(is_waiting_for(wheel, roller))
