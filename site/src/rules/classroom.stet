@@ -82,6 +82,10 @@ fn Classroom.build_if_noticed(edit self) {
 
   // If there's no room for another press, the eggs go on circling until someone makes some.
   var plan = copy @mill.plan
-  plans.provide(edit plan, prime) catch _ { return }
+  plans.provide(edit plan, prime) catch refusal {
+    if refusal == :too_many_wheels { return }
+    panic("the class only builds where it may: {refusal.reason}")
+  }
+
   @mill.rebuild(plan)
 }

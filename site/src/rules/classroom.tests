@@ -129,3 +129,13 @@ fn note_request(edit room: Classroom, edit poured: List<Number>, asked: [Number]
     poured.push(roller.egg.number)
   }
 }
+
+test "with no room for another wheel, the class builds nothing and the egg goes on circling" {
+  var room = Classroom.new(:bare_floor, 1), plan = Plan.bare_floor.layout()
+  while plans.next_site(plan) is some(site) { _ = plan.add_wheel(site, none) }
+  room.rebuild(plan)
+  (room.teacher.pace, room.class_builds) = (0, true)
+  room.ask_for(4)
+  run_minutes(edit room, 1)
+  expect room.mill.plan == plan and room.mill.wanted() == [prime(2)]
+}
