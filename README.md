@@ -5,12 +5,21 @@ A mill on a classroom chalkboard, drawn by WebGPU. A teacher pours in numbers up
 - **Arrange it.** Drag from wheel to wheel to lay tracks, and build, move or erase presses and switches. Turn up the pace, and try to keep the 2s and 3s from burying the rare eggs. The panel counts what hatches in a minute, and times easy and hard eggs apart.
 - **Watch one egg.** Click it, or pour a number of your own. The view follows it, and the panel shows its pieces, its failed tests and where it's going.
 - **Change the lesson.** Choose what's poured, start over from another layout or a bare floor, run at ten times the speed, or turn on the chimes. Drag the floor to look around, scroll or pinch to zoom, and press `?` for the keys.
+- **Without a mouse,** Tab to the picture and aim its middle with the arrows, + and −. Enter clicks there, Space starts or ends a drag, and Escape gives one up.
 
 ```sh
 stet run      # serves it at http://127.0.0.1:8080
 stet prove    # proves the claims
 stet test     # runs the tests, some of them in Chromium
 ```
+
+## Open questions for the owner
+
+- **Should a layout outlast a reload?** Nothing is saved, so a reload or a closed tab loses what the class has built, with no warning. It could be kept in the browser.
+- **Should Undo leave the class's presses standing?** It goes back to the layout before your last change, so it also takes away all that the class has built since. Redo brings that back, until you make another change.
+- **Should eggs on their way to a press use up its room?** Only those on its own wheel do, so a switch may send a whole crowd toward a press that looks free.
+- **Should your own number go ahead of the eggs that are floating back?** It waits for them, which can take minutes in a bad jam.
+- **Should the view draw back to show every circling egg?** It leaves room for the first dozen. Any more circle partly out of sight, and over the wheels nearby.
 
 ## Its rules
 
@@ -21,29 +30,31 @@ These are proved, for every number and every layout, and hold while the layout i
 - **No egg is sent to a test that it has failed, or given one,** and the press that tests it is one for the prime that it was sent for (roller.stet, mill.stet).
 - **An egg keeps its number, its pieces and its memory until it hatches,** on the tracks and in the air. Only a press's stroke changes it, by one piece or one failure. The number of eggs poured is the number hatched plus the number in the mill (mill.stet, classroom.stet).
 - **Each piece goes into the right bin, once** (bins.stet, mill.stet).
-- **A switch picks the nearest useful press with room,** counting the eggs that it has just steered. If they're all full it picks the nearest useful one, and it picks nothing only if none can be reached. It chooses for each egg that comes onto its wheel, and again after each lap unless the egg is waiting for that wheel's own press (switches.stet, steering.stet).
+- **A switch picks the nearest useful press with room,** counting the eggs that are waiting on each press's own wheel, even those steered in the same beat. If they're all full it picks the nearest useful one, and it picks nothing only if none can be reached. It chooses for each egg that comes onto its wheel, and again after each lap unless the egg is waiting for that wheel's own press (switches.stet, steering.stet).
 - **Each wheel has the shortest route to every press that it can reach** (routes.stet), and an egg only leaves a wheel by balloon, by hatching, or for the track or the press that was chosen (traffic.stet).
 - **Two eggs never share a pocket, an anvil or a place on a track,** and none is left on one that has been erased (mill.stet).
-- **An egg is lifted out after 32 seconds in a jam,** or after a lap with no press to go to, and not before. No beat leaves one circling while the hopper has a route to a press that it needs (air.stet, mill.stet).
-- **The teacher pours nothing while 48 eggs are in the air,** except in a lesson (teacher.stet).
-- **Changing one wheel or track changes no other,** except that an erased wheel takes its tracks with it, and a change that's refused does nothing (layout.stet).
+- **An egg is lifted out after 32 seconds in a jam,** or after a lap without getting anywhere if it has no press to go to. It's lifted no sooner unless its place is taken away, and building doesn't start its wait again (air.stet, mill.stet).
+- **No egg circles while the hopper has a route to a press that it needs.** The smallest press that each circling egg needs is asked for, and none that can already be reached (mill.stet).
+- **The teacher pours nothing while 48 eggs are in the air,** except in a lesson. That stops at 14, but only if the hopper has no route to a press for one of 2, 3, 5 and 7 (teacher.stet).
+- **A number of your own only leaves the line by being poured,** in its turn, and the teacher pours nothing meanwhile (classroom.stet). Starting over clears the line.
+- **Changing one wheel or track changes no other,** except that an erased wheel takes its tracks with it, and a change that's refused does nothing (layout.stet). Each tool only makes its own kind of change (tools.stet).
 
 The proofs stop at these places:
 
 - They're about calls that return, so they don't rule out a panic.
-- They'd allow a mill that took no egg in, or whose eggs never got anywhere.
-- The switches' choices, the single steps and the moment of lifting are each proved of one part of a beat. That a beat runs each of those parts once, and in order, is only tested.
+- The hopper is proved to take an egg whenever its wheel is empty, but they'd allow a teacher who never poured, or eggs that never got anywhere.
+- The switches' choices, the single steps and the lifting of an egg with no press to go to are each proved of one part of a beat. That a beat runs each of those parts once, and in order, is only tested.
 - "Nearest" counts the places on each track, and three more for each wheel. How many places a track has, and whether a wheel has room to stand, are worked out from the floor's geometry, which is only tested.
 - They count in beats. That the page runs three a second, and only replaces the mill when you start over, is only tested.
 
 These are only tested:
 
 - The mill gets on with its work: it takes eggs in, moves each one unless another is in its way, doesn't lock up, and hatches every egg whose presses it can reach. rules/model.tests holds each beat against a plain account of it, in mills that are kept jammed and in ones that are changed at random while they run.
-- What the teacher pours and how fast, including that every number from 2 to 100,000 can come up.
-- Which change a click or a drag makes, what the class builds and when, undo, and the figures and equations in the panel.
+- That the panel says when the teacher is waiting, and what's poured otherwise and how fast, including that every number from 2 to 100,000 can come up.
+- Which wheel or track a click, a drag or a key changes, what the class builds and when, undo, and the figures and equations in the panel.
 - All that's drawn. The tests look in the picture for wheels, tracks, hammers, eggs, balloons, chalk marks, yolks and bins, and read the page's text. They check the chimes' pitches, but don't listen to them.
 
-A few things are checked at run time, and panic if they're wrong: that a wheel or a track is there when it's looked up, that a ready-made layout can be built, and any index or sum that the compiler couldn't prove safe.
+A few things are checked at run time, and panic if they're wrong: that a wheel or a track is there when it's looked up, that a ready-made layout can be built, that the class is only ever refused for lack of room, and any index or sum that the compiler couldn't prove safe.
 
 ## Choices that the brief left open
 
@@ -51,7 +62,9 @@ A few things are checked at run time, and panic if they're wrong: that a wheel o
 - A press is useful to an egg that hasn't failed its prime, if that prime is no more than the square root of what's left.
 - Eggs circle in the air, so that they can't block the tracks. They go back in through the hopper, on blue balloons, as do eggs that are jammed for 32 seconds or whose track is taken away.
 - "A lesson" has numbers of every size, but holds back those that need presses far beyond the mill's. With 14 eggs in the air it keeps to numbers that the mill can finish, or stops if the presses don't yet go up to 7. The other choices hold nothing back, and then the teacher waits while 48 eggs are in the air.
-- Undo goes back to the layout before your last change, so it also takes away what the class has built since. Nothing is saved when the page is closed.
+- Undo keeps the last 100 layouts. After starting over, it brings back the old layout, but not its eggs or what was in the bins. A drag that's let go outside the picture, or over the bins, does nothing.
+- The class only builds on the spiral's sites. If your wheels block all of those, it stops, and "Build it" says that the mill is full, though you can still build elsewhere.
+- The chimes only ring while there's a picture.
 
 ## The code
 

@@ -37,7 +37,7 @@ pub fn Lens.follow(edit self, motion: Motion) {
 pub fn Lens.clear_size(self) -> Vec2 { @size - vec2(0, shelf.height_in(@size)) }
 
 // Moves part of the way, from 0.0 to 1.0, toward showing the whole mill. That includes the site of
-// the next press, and the eggs that may circle it.
+// the next press, and the innermost of the eggs that may circle it.
 pub fn Lens.frame(edit self, plan: Layout, part: F32) {
   var low = plan.center(layout.hopper)
   var high = low

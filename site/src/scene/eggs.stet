@@ -1,5 +1,5 @@
-// Eggs. Each shows what's left of its number, has a crack for every piece that it has lost, and
-// wears its failed tests as a band of colors, which closes up as it's proved prime.
+// Eggs. Each shows what's left of its number, has a crack for each of the first five pieces that
+// it loses, and wears its failed tests as a band of colors, which closes up as it's proved prime.
 import math { tau }
 import shading { Quad, Rgb, Rgba, Vec2, direction, fract, noise, smoothstep, srgb, vec2, white }
 import ../rules/egg { Egg }
