@@ -57,8 +57,8 @@ pub view Help() {
         "second press beside a busy one, or a whole second line of them from the hopper."
       </p>
       <p>
-        "To build without a mouse, Tab to the picture, and aim its middle with the arrows, + and −. "
-        "Enter clicks there, and Space starts or ends a drag."
+        "To build without a mouse, Tab to the picture, and aim its middle with the arrows, + and "
+        "−. Enter clicks there, and Space starts or ends a drag."
       </p>
       <shortcuts.Sheet commands={commands}/>
       <footer>

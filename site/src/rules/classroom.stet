@@ -37,7 +37,9 @@ pub fn Classroom.beat(edit self) -> News {
 
   // A request only leaves the line by being poured, and nothing else is poured while one waits.
   claim if (old @requests).first() is some(next) and @mill.poured > old @mill.poured {
-    @mill.rollers.last()?.egg.number == next and @requests == (old @requests)[1..]
+    @mill.poured == old @mill.poured + 1
+      and @mill.rollers.last()?.egg.number == next
+      and @requests == (old @requests)[1..]
   } else {
     @requests == old @requests
   }
