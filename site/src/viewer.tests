@@ -24,6 +24,14 @@ pub fn Viewer.open() -> Viewer {
   viewer
 }
 
+// Reloads the page and pauses it. `plan` is the layout that it should then have.
+pub fn Viewer.reload(edit self, plan: Layout) {
+  @tab.reload()
+  @tab.click("Pause")
+  wait(300ms)
+  @frame(plan)
+}
+
 pub fn Viewer.frame(edit self, plan: Layout) {
   box = @tab.bounding_box(css("canvas"))
   @lens.size = vec2(F32(box.width.round()), F32(box.height.round()))

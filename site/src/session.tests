@@ -1,0 +1,80 @@
+// What outlasts a reload.
+import shading { Vec2, vec2 }
+import test_tabs { css, wait }
+import ./rules/layout
+import ./rules/plans
+import ./scene/paint
+import ./viewer { Viewer, is_board, is_brown, is_shade_of }
+import ./rules/primes
+
+with test_tabs
+
+const hopper = Plan.bare_floor.layout().center(layout.hopper)
+
+fn has_press(viewer: Viewer, at: Vec2, prime: Int) -> Bool {
+  is_shade_of(viewer.on_floor(at + vec2(0.5, -0.7)), paint.color_of(prime))
+}
+
+fn has_track(viewer: Viewer, from: Vec2, to: Vec2) -> Bool {
+  course = layout.course_between(from, to)
+  is_brown(viewer.on_floor(course.start.mix(course.end, 0.5)))
+}
+
+test "a mill that was built by hand is there after a reload, with the teacher's choices" {
+  set_time_limit(5m)
+  var viewer = Viewer.on_bare_floor()
+  (two, misplaced, three) = (hopper + vec2(8, 0), hopper + vec2(0, 7), hopper + vec2(4, 8))
+  viewer.tab.click("Press")
+  viewer.click_at(two)
+  viewer.tab.type("Prime to press", "Press for 3")
+  viewer.click_at(misplaced)
+  viewer.tab.click("Track")
+  for (from, to) in [(hopper, two), (two, misplaced), (misplaced, hopper)] { viewer.drag(from, to) }
+  viewer.tab.click("Move")
+  viewer.drag(misplaced, three)
+  viewer.tab.type("Numbers to pour", "A flood of evens")
+
+  var plan = Plan.bare_floor.layout()
+  for at in [two, three] { _ = plan.add_wheel(at, none) }
+  viewer.reload(plan)
+  expect viewer.tab.value("Numbers to pour") == "evens" and viewer.tab.value("Pace") == "0"
+  expect not viewer.tab.is_checked("The class builds what's missing")
+  expect viewer.tab.texts(css(".bin-counts dd")).all(text => text == "0 found")
+  expect viewer.tab.texts(css(".figures dd")) == ["0", "0", "0", "–", "–"]
+  expect viewer.tab.is_disabled("Undo")
+
+  viewer.look()
+  expect has_press(viewer, two, 2) and has_press(viewer, three, 3)
+  for (from, to) in [(hopper, two), (two, three), (three, hopper)] {
+    expect has_track(viewer, from, to) and not has_track(viewer, to, from)
+  }
+
+  viewer.tab.type("Your own number", "12")
+  viewer.tab.click("Pour")
+  viewer.run("10×", 3s)
+  expect viewer.tab.texts(css(".sum")) == ["12 = 22 × 3"]
+}
+
+test "what the class builds is kept, and so are an erasure and its undoing" {
+  set_time_limit(5m)
+  var viewer = Viewer.open(), grown = Plan.spiral.layout()
+  plans.provide(edit grown, primes.press_primes[11])
+  site = grown.center(14)
+  viewer.run("10×", 2.5s)
+  viewer.reload(grown)
+  viewer.look()
+  expect has_press(viewer, site, 37)
+
+  viewer.tab.click("Erase")
+  viewer.click_at(site)
+  viewer.tab.click("Undo")
+  viewer.reload(grown)
+  viewer.look()
+  expect has_press(viewer, site, 37)
+
+  viewer.tab.click("Erase")
+  viewer.click_at(site)
+  viewer.reload(Plan.spiral.layout())
+  viewer.look()
+  expect is_board(viewer.on_floor(site + vec2(0.5, -0.7)))
+}
