@@ -1,6 +1,7 @@
 import random
-import test_tabs { BrowserTab, becomes_true, css, open_tab, wait }
+import test_tabs { css, open_tab, wait }
 import ./rules/plans { Plan }
+import ./viewer { missing_presses }
 
 with test_tabs
 
@@ -45,19 +46,6 @@ test "undo also takes away what the class has built since, and redo puts it back
 test "nothing that can be clicked or typed makes the page panic" {
   set_time_limit(2m)
   open_tab("/").run_random_steps(150)
-}
-
-// The presses that the layout lacks, as the panel shows them for an egg that needs all 65.
-fn missing_presses(tab: BrowserTab) -> List<Text> {
-  if tab.count(css(".tests li")) == 0 {
-    tab.type("Your own number", "99991")
-    tab.click("Pour")
-    tab.click("1×")
-    expect becomes_true(10s, () => tab.count(css(".tests li")) == 65)
-    tab.click("Pause")
-  }
-
-  tab.texts(css(".tests .missing"))
 }
 
 test "undo brings back the layout that starting over took away" {

@@ -1,10 +1,11 @@
 // What outlasts a reload.
+import random
 import shading { Vec2, vec2 }
-import test_tabs { css, wait }
+import test_tabs { BrowserTab, css, open_tab, wait }
 import ./rules/layout
 import ./rules/plans
 import ./scene/paint
-import ./viewer { Viewer, is_board, is_brown, is_shade_of }
+import ./viewer { Viewer, is_board, is_brown, is_shade_of, missing_presses }
 import ./rules/primes
 
 with test_tabs
@@ -77,4 +78,47 @@ test "what the class builds is kept, and so are an erasure and its undoing" {
   viewer.reload(Plan.spiral.layout())
   viewer.look()
   expect is_board(viewer.on_floor(site + vec2(0.5, -0.7)))
+}
+
+// ## Any change at all
+
+type Step = start_over | undo | redo | build_it | pour | pace | toggle_class | let_it_run
+
+fn take_step(tab: BrowserTab, step: Step, choice: Int) {
+  match step {
+    :start_over => {
+      tab.click("Start over")
+      tab.click(Plan.all[choice].title)
+    }
+    :undo => tab.press("control+z")
+    :redo => tab.press("control+shift+z")
+    :build_it => if tab.count(css(".shortage button")) == 1 { tab.click(css(".shortage button")) }
+    :pour => tab.type("Numbers to pour", Pour.all[choice].title)
+    :pace => tab.type("Pace", "{choice * 40}")
+    :toggle_class => tab.click("The class builds what's missing")
+    :let_it_run => {
+      tab.click("10×")
+      wait(6s)
+      tab.click("Pause")
+    }
+  }
+}
+
+fn setup_shown(tab: BrowserTab) -> (List<Text>, Text, Text, Bool) {
+  class_builds = tab.is_checked("The class builds what's missing")
+  (missing_presses(tab), tab.value("Numbers to pour"), tab.value("Pace"), class_builds)
+}
+
+test "after any change, a page that's opened has the same presses and the same choices" {
+  set_time_limit(5m)
+  tab = open_tab("/")
+  tab.click("Pause")
+  var rng = random.new(each(1, 2))
+  for _ in 0..50 {
+    take_step(tab, Step.all[rng.below(Step.all.size)], rng.below(4))
+    shown = setup_shown(tab)
+    reopened = open_tab("/")
+    expect setup_shown(reopened) == shown
+    reopened.close()
+  }
 }

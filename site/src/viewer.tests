@@ -1,6 +1,6 @@
 // Helpers for tests that point at the picture and read its colors.
 import shading { Rgb, Vec2, vec2 }
-import test_tabs { BrowserTab, TestColor, css, open_blank_tab, wait }
+import test_tabs { BrowserTab, TestColor, becomes_true, css, open_blank_tab, wait }
 import extra/gestures { Motion }
 import ./lens { Lens }
 import ./rules/layout { Layout }
@@ -141,4 +141,17 @@ pub fn Viewer.aim_at(edit self, at: Vec2) {
   }
 
   @lens.follow(Motion { x: 0, y: 0, dx: F64(step.x) * F64(-across), dy: F64(step.y) * F64(-down) })
+}
+
+// The presses that the layout lacks, as the panel shows them for an egg that needs all 65.
+pub fn missing_presses(tab: BrowserTab) -> List<Text> {
+  if tab.count(css(".tests li")) == 0 {
+    tab.type("Your own number", "99991")
+    tab.click("Pour")
+    tab.click("1×")
+    expect becomes_true(10s, () => tab.count(css(".tests li")) == 65)
+    tab.click("Pause")
+  }
+
+  tab.texts(css(".tests .missing"))
 }
