@@ -3,7 +3,7 @@
 // Lengths are in eggs, and y runs down.
 import math { tau }
 import shading { Vec2, direction, saturate, vec2 }
-import ./primes { Prime }
+import ./primes { Prime, largest_root }
 
 pub const pocket_count = 8
 pub const pocket_radius: F32 = 1.36
@@ -20,7 +20,8 @@ pub const hopper: WheelId = 0
 // Pocket 0 is on the right, and the others follow it clockwise.
 pub type Pocket = Int where 0 <= it < pocket_count
 
-pub data Wheel { at: Vec2, press: Prime? = none }
+// No egg could need a press for a prime beyond `largest_root`.
+pub data Wheel { at: Vec2, press: Prime? = none } where (press?.value else 2) <= largest_root
 
 // Eggs only roll one way along a track.
 pub data Track { from: WheelId, to: WheelId }
@@ -44,16 +45,28 @@ pub type Layout {
   pub readonly tracks: List<Track> = [],
   next_id: WheelId = 1,
 }
-  claim @wheels.has(hopper) and @wheels.size <= 150
-  claim every id, _ in @wheels { id < @next_id }
+  claim @wheels.size <= 150
+  claim @wheels.get(hopper) is some(wheel) and wheel.press is none
+  claim every id, _ in @wheels { 0 <= id < @next_id }
+  // Each wheel stands on the floor, and clear of the others.
+  claim every _, wheel in @wheels { is_on_the_floor(wheel.at) }
+  claim every id, wheel in @wheels {
+    every other_id, other in @wheels { id == other_id or not are_too_close(wheel.at, other.at) }
+  }
   // A track always joins two wheels that are there.
   claim every track in @tracks {
     @wheels.has(track.from) and @wheels.has(track.to) and track.from != track.to
+  }
+  // No track is laid twice.
+  claim every later in 0..@tracks.size {
+    every earlier in 0..later { @tracks[earlier] != @tracks[later] }
   }
   // A change that's refused leaves the layout as it was.
   claim every method { succeeds or identical(self, old self) }
 
 pub fn Layout.new(hopper_at: Vec2) -> Layout {
+  require is_on_the_floor(hopper_at)
+
   var wheels = Map<WheelId, Wheel>()
   wheels[hopper] = Wheel { at: hopper_at }
   Layout { wheels }
@@ -146,12 +159,23 @@ pub fn Layout.lift(edit self, track: Track) {
 
 // Why a wheel can't stand here, or none if it can.
 pub fn Layout.objection_to(self, at: Vec2, ignoring: WheelId? = none) -> Refusal? {
-  if not (at.x.abs() <= floor_reach.x and at.y.abs() <= floor_reach.y) { return :off_the_floor }
-  if @wheels.any((id, wheel) => ignoring != id and (wheel.at - at).length() < least_spacing) {
+  if not is_on_the_floor(at) { return :off_the_floor }
+  if @wheels.any((id, wheel) => ignoring != id and are_too_close(wheel.at, at)) {
     return :too_close
   }
 
   none
+}
+
+fn is_on_the_floor(at: Vec2) -> Bool { at.x.abs() <= floor_reach.x and at.y.abs() <= floor_reach.y }
+
+fn are_too_close(one: Vec2, other: Vec2) -> Bool {
+  vec2(gap(one.x, other.x), gap(one.y, other.y)).length() < least_spacing
+}
+
+// Unlike with `abs`, the prover can see that this rounds the same whichever comes first.
+fn gap(a: F32, b: F32) -> F32 {
+  if a < b { b - a } else if b < a { a - b } else { 0 }
 }
 
 // ## Measuring

@@ -4,7 +4,7 @@
 pub const largest_number = 100_000
 
 // No number in the mill has a square root beyond this.
-const largest_root = 316
+pub const largest_root = 316
 
 pub type Number = Int where 2 <= it <= largest_number
 
