@@ -4,6 +4,7 @@ import ./mill { Mill, News }
 import ./plans { Plan }
 import ./primes { Number }
 import ./roller { are_unchanged }
+import ./setup { Setup }
 import ./tally { Tally }
 import ./teacher { Teacher }
 
@@ -30,6 +31,24 @@ pub fn Classroom.new(plan: Plan, seed: Int) -> Classroom {
     class_builds: plan != :bare_floor,
     tally: Tally.new(),
   }
+}
+
+pub fn Classroom.reopened(setup: Setup, seed: Int) -> Classroom {
+  claim identical(result.setup(), setup)
+  claim result.mill.poured == 0 and result.mill.rollers.is_empty() and result.requests.is_empty()
+
+  var teacher = Teacher.new(seed)
+  (teacher.pour, teacher.pace) = (setup.pour, setup.pace)
+  Classroom {
+    mill: Mill.new(setup.plan),
+    teacher,
+    class_builds: setup.class_builds,
+    tally: Tally.new(),
+  }
+}
+
+pub fn Classroom.setup(self) -> Setup {
+  Setup { plan: @mill.plan, pour: @teacher.pour, pace: @teacher.pace, class_builds: @class_builds }
 }
 
 pub fn Classroom.beat(edit self) -> News {

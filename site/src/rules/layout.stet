@@ -1,6 +1,7 @@
 // The plan of the mill: where its wheels stand, and which tracks join them. Every wheel is a
 // switch, which turns clockwise with eggs in its pockets, and most have a press at the hub.
 // Lengths are in eggs, and y runs down.
+import json { Json }
 import math { tau }
 import shading { Vec2, direction, saturate, vec2 }
 import ./primes { Prime, largest_root }
@@ -22,9 +23,11 @@ pub type Pocket = Int where 0 <= it < pocket_count
 
 // No egg could need a press for a prime beyond `largest_root`.
 pub data Wheel { at: Vec2, press: Prime? = none } where (press?.value else 2) <= largest_root
+pub Wheel is Json
 
 // Eggs only roll one way along a track.
 pub data Track { from: WheelId, to: WheelId }
+pub Track is Json
 
 // A track leaves from the pocket `exit` and ends at the pocket `entry`. It holds one egg in each of
 // its slots.
@@ -43,13 +46,14 @@ pub table Refusal | reason: Str {
 pub type Layout {
   pub readonly wheels: Map<WheelId, Wheel>,
   pub readonly tracks: List<Track> = [],
-  next_id: WheelId = 1,
+  pub readonly next_id: WheelId = 1,
 }
   claim @wheels.size <= 150
   claim @wheels.get(hopper) is some(wheel) and wheel.press is none
   claim every id, _ in @wheels { 0 <= id < @next_id }
   // Each wheel stands on the floor, and clear of the others.
   claim every _, wheel in @wheels { is_on_the_floor(wheel.at) }
+  // allow(slow-guard): there are at most 150 wheels.
   claim every id, wheel in @wheels {
     every other_id, other in @wheels { id == other_id or not are_too_close(wheel.at, other.at) }
   }
@@ -58,11 +62,15 @@ pub type Layout {
     @wheels.has(track.from) and @wheels.has(track.to) and track.from != track.to
   }
   // No track is laid twice.
+  // allow(slow-guard): it stops at the first repeat, and only so many tracks can join 150 wheels.
   claim every later in 0..@tracks.size {
     every earlier in 0..later { @tracks[earlier] != @tracks[later] }
   }
   // A change that's refused leaves the layout as it was.
   claim every method { succeeds or identical(self, old self) }
+
+// A layout that's read is refused unless it obeys those claims.
+pub Layout is Json
 
 pub fn Layout.new(hopper_at: Vec2) -> Layout {
   require is_on_the_floor(hopper_at)

@@ -1,5 +1,6 @@
 // Primes, and the one fact about them that the mill relies on: a number that can be divided at all
 // can be divided by a prime no larger than its square root.
+import json { Json }
 
 pub const largest_number = 100_000
 
@@ -16,6 +17,8 @@ pub spec fn is_prime(n: Int) -> Bool {
 // Presses and bins only take this type, so neither can be given a number that could be divided.
 pub type Prime { pub readonly value: Number }
   claim is_prime(@value)
+
+pub Prime is Json
 
 pub fn Prime.of(n: Number) -> Prime? {
   claim (result is not none) == is_prime(n)
