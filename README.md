@@ -5,6 +5,7 @@ A mill on a classroom chalkboard, drawn by WebGPU. A teacher pours in numbers up
 - **Arrange it.** Drag from wheel to wheel to lay tracks, and build, move or erase presses and switches. Turn up the pace, and try to keep the 2s and 3s from burying the rare eggs. The panel counts what hatches in a minute, and times easy and hard eggs apart.
 - **Watch one egg.** Click it, or pour a number of your own. The view follows it, and the panel shows its pieces, its failed tests and where it's going.
 - **Change the lesson.** Choose what's poured, start over from another layout or a bare floor, run at ten times the speed, or turn on the chimes. Drag the floor to look around, scroll or pinch to zoom, and press `?` for the keys.
+- **Come back to it.** After each change, the browser keeps the layout, what's poured, the pace and whether the class builds. The page reopens with those, at 1×, with no eggs, empty bins and nothing to undo. It keeps one mill: two tabs never change each other's floor, but the latest change in either, even the class's, replaces all that was kept.
 - **Without a mouse,** Tab to the picture and aim its middle with the arrows, + and −. Enter clicks there, Space starts or ends a drag, and Escape gives one up.
 
 ```sh
@@ -15,7 +16,6 @@ stet test     # runs the tests, some of them in Chromium
 
 ## Open questions for the owner
 
-- **Should a layout outlast a reload?** Nothing is saved, so a reload or a closed tab loses what the class has built, with no warning. It could be kept in the browser.
 - **Should Undo leave the class's presses standing?** It goes back to the layout before your last change, so it also takes away all that the class has built since. Redo brings that back, until you make another change.
 - **Should eggs on their way to a press use up its room?** Only those on its own wheel do, so a switch may send a whole crowd toward a press that looks free.
 - **Should your own number go ahead of the eggs that are floating back?** It waits for them, which can take minutes in a bad jam.
@@ -38,6 +38,8 @@ These are proved, for every number and every layout, and hold while the layout i
 - **The teacher pours nothing while 48 eggs are in the air,** except in a lesson. That stops at 14, but only if the hopper has no route to a press for one of 2, 3, 5 and 7 (teacher.stet).
 - **A number of your own only leaves the line by being poured,** in its turn, and the teacher pours nothing meanwhile (classroom.stet). Starting over clears the line.
 - **Changing one wheel or track changes no other,** except that an erased wheel takes its tracks with it, and a change that's refused does nothing (layout.stet). Each tool only makes its own kind of change (tools.stet).
+- **Every layout obeys the mill's rules, even one that the browser kept.** It has at most 150 wheels, all on the floor and clear of each other. The hopper is there and has no press, each press is for a prime up to 313, and each track joins two wheels and is laid once (layout.stet).
+- **What's kept reads back exactly:** every wheel, place, press and track, and the three choices. A classroom that's reopened has just those, and no eggs (setup.stet, classroom.stet). That's for any layout in which fewer than a million million wheels have ever been built.
 
 The proofs stop at these places:
 
@@ -51,10 +53,11 @@ These are only tested:
 
 - The mill gets on with its work: it takes eggs in, moves each one unless another is in its way, doesn't lock up, and hatches every egg whose presses it can reach. rules/model.tests holds each beat against a plain account of it, in mills that are kept jammed and in ones that are changed at random while they run.
 - That the panel says when the teacher is waiting, and what's poured otherwise and how fast, including that every number from 2 to 100,000 can come up.
+- That the page saves after each change and opens with what it saved, and what it says when it can't read or can't save.
 - Which wheel or track a click, a drag or a key changes, what the class builds and when, undo, and the figures and equations in the panel.
 - All that's drawn. The tests look in the picture for wheels, tracks, hammers, eggs, balloons, chalk marks, yolks and bins, and read the page's text. They check the chimes' pitches, but don't listen to them.
 
-A few things are checked at run time, and panic if they're wrong: that a wheel or a track is there when it's looked up, that a ready-made layout can be built, that the class is only ever refused for lack of room, and any index or sum that the compiler couldn't prove safe.
+A few things are checked at run time, and panic if they're wrong: that a wheel or a track is there when it's looked up, that a ready-made layout can be built, that a press's prime is no more than 313, that the class is only ever refused for lack of room, and any index or sum that the compiler couldn't prove safe.
 
 ## Choices that the brief left open
 
@@ -63,11 +66,12 @@ A few things are checked at run time, and panic if they're wrong: that a wheel o
 - Eggs circle in the air, so that they can't block the tracks. They go back in through the hopper, on blue balloons, as do eggs that are jammed for 32 seconds or whose track is taken away.
 - "A lesson" has numbers of every size, but holds back those that need presses far beyond the mill's. With 14 eggs in the air it keeps to numbers that the mill can finish, or stops if the presses don't yet go up to 7. The other choices hold nothing back, and then the teacher waits while 48 eggs are in the air.
 - Undo keeps the last 100 layouts. After starting over, it brings back the old layout, but not its eggs or what was in the bins. A drag that's let go outside the picture, or over the bins, does nothing.
+- If what's kept can't be read, a notice says so until it's dismissed, and the next change is kept in its place. A browser that's killed outright may lose its last minute of changes.
 - The class only builds on the spiral's sites. If your wheels block all of those, it stops, and "Build it" says that the mill is full, though you can still build elsewhere.
 - The chimes only ring while there's a picture.
 
 ## The code
 
-It's all in site/src. rules/ is the mill itself, which runs in whole beats and knows nothing of the page, so start with rules/mill.stet. scene/ draws it, with each shape cut out of a quad by its shader, and the digits too. The files at the top are the page: session.stet holds the mill, stage.stet runs and draws it, and hand.stet and tools.stet change it.
+It's all in site/src. rules/ is the mill itself, which runs in whole beats and knows nothing of the page, so start with rules/mill.stet. scene/ draws it, with each shape cut out of a quad by its shader, and the digits too. The files at the top are the page: session.stet holds the mill and keeps it in the browser, stage.stet runs and draws it, and hand.stet and tools.stet change it.
 
-The page uses Stet's look, icons, dialog, menus, toasts, tooltips and shortcuts, with extra/gestures, extra/undo and the buttons of extra/zoomable. It leaves out zoomable's frame, which scales markup where this has to redraw a canvas, and extra/data_table, since the panel's few figures are labeled values and not a table.
+The page uses Stet's look, icons, dialog, menus, toasts, tooltips, shortcuts and storage slot, with extra/gestures, extra/undo and the buttons of extra/zoomable. It leaves out zoomable's frame, which scales markup where this has to redraw a canvas, and extra/data_table, since the panel's few figures are labeled values and not a table.

@@ -3,7 +3,7 @@ import widgets/toasts
 import widgets/tooltips
 import ./commands
 import ./inspector { Inspector }
-import ./panel { BinCounts, Figures, Pouring, Shortage }
+import ./panel { BinCounts, Figures, Pouring, Shortage, Unkept }
 import ./stage { Stage }
 import ./toolbar { Hint, Toolbar }
 
@@ -14,6 +14,7 @@ view Page() {
     <Stage/>
     <BinCounts/>
     <aside class="panel">
+      <Unkept/>
       <Shortage/>
       <Inspector/>
       <Pouring/>

@@ -16,6 +16,16 @@ pub view BinCounts() {
   </dl>
 }
 
+pub view Unkept() {
+  if session.is_unkept {
+    <section>
+      <p class="danger" role="alert">
+        "The mill isn't being kept, because this browser won't save it. A reload would lose your latest changes."
+      </p>
+    </section>
+  }
+}
+
 pub view Pouring() {
   live pour = session.room.teacher.pour
   live pace: Int = session.room.teacher.pace

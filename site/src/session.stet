@@ -1,9 +1,12 @@
 // The classroom that the page is showing, and its clock. They're kept here and not with the
-// picture, so they outlast the loss of the GPU.
+// picture, so they outlast the loss of the GPU. Its setup is also kept in the browser.
+import storage
+import widgets/toasts
 import ./rules/classroom { Classroom }
 import ./rules/layout { Layout }
 import ./rules/mill { News }
 import ./rules/plans { Plan }
+import ./rules/setup
 import ./rules/teacher { Pace, Pour, beats_a_minute }
 import ./rules/watch { Watch }
 
@@ -14,10 +17,26 @@ pub table Speed | label: Str | factor: F64 {
   racing        | "10×"      | 10.0
 }
 
-// The page opens partway through a lesson, with eggs on the tracks and a few already circling.
+// A first visit opens partway through a lesson, with eggs on the tracks and a few already circling.
 const head_start = 250
 
-pub var room = opening_room()
+// This follows what other tabs keep, so it's only read as the page opens.
+live kept = storage.slot(
+  "mill",
+  Classroom.new(:spiral, 1).setup(),
+  from_text: setup.read,
+  to_text: setup.write,
+  shows_notice: false,
+)
+
+pub live is_unkept = @kept.has_failed
+
+pub var room = if @kept.found is some(found) {
+  Classroom.reopened(found, new_seed())
+} else {
+  opening_room()
+}
+
 pub var watch: Watch? = none
 pub var speed = Speed.normal
 pub var is_paused = false
@@ -28,6 +47,20 @@ pub var phase = 0.0
 // This goes up each time that the mill is replaced by a new one.
 pub var fresh_starts = 0
 
+task tell_if_unreadable {
+  if @kept.is_unreadable {
+    toasts.show(
+      "The kept mill couldn't be read, so this is a new one.",
+      kind: :warning,
+      duration: 0s,
+    )
+  }
+}
+
+fn new_seed() -> Int { Random.below(1_000_000) }
+
+fn keep() { @kept.set(@room.setup()) }
+
 pub fn opening_room() -> Classroom {
   var opening = Classroom.new(:spiral, 1)
   opening.class_builds = false
@@ -37,10 +70,11 @@ pub fn opening_room() -> Classroom {
 }
 
 pub fn start_over(plan: Plan) {
-  var fresh = Classroom.new(plan, Random.below(1_000_000))
+  var fresh = Classroom.new(plan, new_seed())
   (fresh.teacher.pour, fresh.teacher.pace) = (@room.teacher.pour, @room.teacher.pace)
   (@room, @phase, @watch) = (fresh, 0, none)
   @fresh_starts += 1
+  keep()
 }
 
 pub fn set_watch(take chosen: Watch?) {
@@ -48,12 +82,29 @@ pub fn set_watch(take chosen: Watch?) {
   @watch = chosen
 }
 
-pub fn rebuild(plan: Layout) { @room.rebuild(plan) }
+pub fn rebuild(plan: Layout) {
+  is_a_change = plan != @room.mill.plan
+  @room.rebuild(plan)
+  if is_a_change { keep() }
+}
+
+pub fn set_pour(pour: Pour) {
+  @room.teacher.pour = pour
+  keep()
+}
+
+pub fn set_pace(pace: Pace) {
+  @room.teacher.pace = pace
+  keep()
+}
+
+pub fn set_class_builds(is_on: Bool) {
+  @room.class_builds = is_on
+  keep()
+}
+
 pub fn set_speed(chosen: Speed) { (@speed, @is_paused) = (chosen, false) }
 pub fn toggle_pause() { @is_paused = not @is_paused }
-pub fn set_pour(pour: Pour) { @room.teacher.pour = pour }
-pub fn set_pace(pace: Pace) { @room.teacher.pace = pace }
-pub fn set_class_builds(is_on: Bool) { @room.class_builds = is_on }
 
 // How much of the mill's time passes in this many real seconds.
 pub fn mill_seconds(real_seconds: F64) -> F64 {
@@ -66,7 +117,9 @@ pub fn advance(seconds: F64) -> List<News> {
   @phase += seconds * F64(beats_a_minute) / 60
   while @phase >= 1 {
     @phase -= 1
+    plan_before = copy @room.mill.plan
     latest = @room.beat()
+    if @room.mill.plan != plan_before { keep() }
     if edit @watch is some(watched) { watched.keep_up(latest, @room) }
     news.push(latest)
   }

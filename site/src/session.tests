@@ -1,9 +1,10 @@
 // What outlasts a reload.
 import random
 import shading { Vec2, vec2 }
-import test_tabs { BrowserTab, css, open_tab, wait }
+import test_tabs { BrowserTab, css, open_blank_tab, open_tab, wait }
 import ./rules/layout
 import ./rules/plans
+import ./rules/samples
 import ./scene/paint
 import ./viewer { Viewer, is_board, is_brown, is_shade_of, missing_presses }
 import ./rules/primes
@@ -78,6 +79,84 @@ test "what the class builds is kept, and so are an erasure and its undoing" {
   viewer.reload(Plan.spiral.layout())
   viewer.look()
   expect is_board(viewer.on_floor(site + vec2(0.5, -0.7)))
+}
+
+const unreadable = "The kept mill couldn't be read"
+const unkept = "The mill isn't being kept"
+
+fn open_with(kept: Str) -> BrowserTab {
+  tab = open_blank_tab()
+  tab.store(:local, "mill", kept)
+  tab.visit("/")
+  tab
+}
+
+test "a kept mill reopens running at 1×, and nothing is kept until there's a change" {
+  tab = open_tab("/")
+  tab.click("10×")
+  tab.click("Pause")
+  expect tab.stored(:local, "mill") is none and not tab.has_text(css("body"), unreadable)
+
+  tab.store(:local, "mill", samples.small_mill)
+  tab.reload()
+  expect tab.attribute("1×", "aria-pressed") == "true" and not tab.has_text(css("body"), unreadable)
+  expect tab.texts(css(".figures dd"))[2] == "0"
+
+  // It's kept at 20 eggs a minute.
+  wait(3.5s)
+  expect tab.texts(css(".figures dd"))[2] == "1"
+}
+
+test "if what's kept can't be used, the page opens as on a first visit and says so" {
+  set_time_limit(5m)
+  first_visit = open_tab("/", browser: "another").texts(css(".panel, .bin-counts"))
+  for text in samples.damaged_texts() {
+    tab = open_with(text)
+    expect tab.has_text(css("body"), unreadable)
+    expect tab.texts(css(".panel, .bin-counts")) == first_visit
+    tab.close()
+  }
+}
+
+test "while the browser won't save, the mill runs on and the panel says so" {
+  set_time_limit(5m)
+  var viewer = Viewer.open(), grown = Plan.spiral.layout()
+  plans.provide(edit grown, primes.press_primes[11])
+  viewer.tab.click("The class builds what's missing")
+  viewer.tab.set_storage_full(true)
+  viewer.tab.click("Build it")
+  viewer.tab.type("Your own number", "{37 * 37}")
+  viewer.tab.click("Pour")
+  viewer.run("10×", 12s)
+  expect viewer.tab.texts(css(".sum")) == ["1,369 = 372"]
+  expect viewer.tab.has_text(css(".panel"), unkept)
+
+  viewer.tab.set_storage_full(false)
+  viewer.tab.click("Stop watching")
+  wait(5s)
+  viewer.frame(grown)
+  viewer.drag(grown.center(11), grown.center(1))
+  expect not viewer.tab.has_text(css(".panel"), unkept)
+
+  viewer.reload(grown)
+  viewer.look()
+  expect has_press(viewer, grown.center(14), 37)
+  expect has_track(viewer, grown.center(11), grown.center(1))
+}
+
+test "two tabs leave each other's floors alone, and the latest change is kept" {
+  (first, second) = (open_tab("/"), open_tab("/"))
+  for tab in [first, second] { tab.click("Pause") }
+  take_step(first, :start_over, Int(Plan.one_loop))
+  expect missing_presses(second)[0] == "37"
+  second.reload()
+  expect missing_presses(second)[0] == "47"
+
+  // The first tab's floor is the same after this, but it's still the latest change.
+  take_step(second, :start_over, Int(Plan.bare_floor))
+  take_step(first, :start_over, Int(Plan.one_loop))
+  expect missing_presses(second)[0] == "2"
+  expect missing_presses(open_tab("/"))[0] == "47"
 }
 
 // ## Any change at all
