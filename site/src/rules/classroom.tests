@@ -139,3 +139,36 @@ test "with no room for another wheel, the class builds nothing and the egg goes 
   run_minutes(edit room, 1)
   expect room.mill.plan == plan and room.mill.wanted() == [prime(2)]
 }
+
+// ## Letting a request in first
+
+const longest_wait = 35 * teacher.beats_a_minute / 60
+
+// Runs until all of these are in, and expects each to go in in its turn and in time.
+fn pour_own(edit room: Classroom, numbers: [Number]) {
+  for number in numbers { room.ask_for(number) }
+  for number in numbers {
+    (id, became_first) = (room.mill.poured, room.mill.beats)
+    while room.mill.poured == id {
+      expect room.mill.beats - became_first < longest_wait
+      _ = room.beat()
+    }
+
+    expect room.mill.rollers.last()?.egg.number == number
+  }
+}
+
+test "a number of your own is in within 35 seconds, even in a flooded loop" {
+  set_time_limit(120s)
+  var room = Classroom.new(:one_loop, each(1, 2, 3))
+  room.teacher.pour = :evens
+  for minute in 1..=20 {
+    while room.mill.beats < minute * teacher.beats_a_minute { _ = room.beat() }
+    if minute % 2 == 0 { pour_own(edit room, [91]) }
+    if minute == 5 { pour_own(edit room, [35, 49, 97]) }
+  }
+
+  room.teacher.pace = 0
+  run_minutes(edit room, 20)
+  expect room.mill.hatched == room.mill.poured
+}
