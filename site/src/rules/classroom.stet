@@ -13,6 +13,7 @@ const slowest_to_notice = 60
 const quickest_to_notice = 12
 
 // `requests` has the numbers that people have asked for. They go in ahead of the teacher's.
+// `waited` is the number of beats that have passed without the first of them going in.
 pub type Classroom {
   pub readonly mill: Mill,
   pub teacher: Teacher,
@@ -20,7 +21,11 @@ pub type Classroom {
   pub readonly tally: Tally,
   pub readonly requests: List<Number> = [],
   unnoticed_beats: Int = 0,
+  waited: ProofOnly<Int> = proof_only(0),
 }
+  // The first number in line is in within 105 beats, which is 35 seconds.
+  claim @waited < 105
+  claim @waited == 0 or not @requests.is_empty()
   // The page can only reach the mill through these methods, and none of them swaps an egg.
   claim every method { @mill.grew_from(old @mill) }
 
@@ -63,11 +68,15 @@ pub fn Classroom.beat(edit self) -> News {
     @requests == old @requests
   }
 
+  claim @waited == if 0 < @requests.size == old @requests.size { old @waited + 1 } else { 0 }
+
   @build_if_noticed()
   news = @mill.beat()
   @tally.record(news.hatchings, @mill.beats)
   if @requests.first() is some(number) {
-    if @mill.pour(number) { _ = @requests.remove(0) }
+    is_in = @mill.pour(number)
+    if is_in { _ = @requests.remove(0) }
+    @waited = proof_only(if is_in { 0 } else { @waited + 1 })
   } else {
     @teacher.attend(edit @mill)
   }

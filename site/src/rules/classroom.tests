@@ -172,3 +172,31 @@ test "a number of your own is in within 35 seconds, even in a flooded loop" {
   run_minutes(edit room, 20)
   expect room.mill.hatched == room.mill.poured
 }
+
+fn on_hoppers_wheel(room: Classroom) -> List<Int> {
+  room.mill.rollers.filter(roller => roller.riding() == layout.hopper).map(roller => roller.id)
+}
+
+type SmallId = Int where 0 <= it <= 3
+
+test "in any jam, a request only waits while the same eight eggs fill the hopper's wheel" (
+  tracks: List<(SmallId, SmallId)>,
+  number: Number,
+) {
+  set_time_limit(120s)
+  var room = Classroom.new(:bare_floor, 1), plan = helpers.loop_of([2, 3, 5])
+  for (from, to) in tracks {
+    if from != to and not plan.tracks.has(Track { from, to }) { plan.lay(Track { from, to }) }
+  }
+
+  room.rebuild(plan)
+  (room.teacher.pour, room.teacher.pace) = (:evens, 180)
+  for beat in 0..300 {
+    if beat >= 100 and room.requests.is_empty() { room.ask_for(number) }
+    (line, riders) = (room.requests.size, on_hoppers_wheel(room))
+    _ = room.beat()
+    if line > 0 and room.requests.size == line {
+      expect riders.size == 8 and on_hoppers_wheel(room) == riders
+    }
+  }
+}
