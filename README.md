@@ -18,7 +18,6 @@ stet test     # runs the tests, some of them in Chromium
 
 - **Should Undo leave the class's presses standing?** It goes back to the layout before your last change, so it also takes away all that the class has built since. Redo brings that back, until you make another change.
 - **Should eggs on their way to a press use up its room?** Only those on its own wheel do, so a switch may send a whole crowd toward a press that looks free.
-- **Should your own number go ahead of the eggs that are floating back?** It waits for them, which can take minutes in a bad jam.
 - **Should the view draw back to show every circling egg?** It leaves room for the first dozen. Any more circle partly out of sight, and over the wheels nearby.
 
 ## Its rules
@@ -37,6 +36,7 @@ These are proved, for every number and every layout, and hold while the layout i
 - **No egg circles while the hopper has a route to a press that it needs.** The smallest press that each circling egg needs is asked for, and none that can already be reached (mill.stet).
 - **The teacher pours nothing while 48 eggs are in the air,** except in a lesson. That stops at 14, but only if the hopper has no route to a press for one of 2, 3, 5 and 7 (teacher.stet).
 - **A number of your own only leaves the line by being poured,** in its turn, and the teacher pours nothing meanwhile (classroom.stet). Starting over clears the line.
+- **The first number in your line is in within 35 seconds,** on any layout. While it waits, no other egg comes onto the hopper's wheel, by track or by balloon, and it takes any pocket there that's free. The rules above hold meanwhile, so no egg is lifted early, lost or changed to let it in (classroom.stet, mill.stet).
 - **Changing one wheel or track changes no other,** except that an erased wheel takes its tracks with it, and a change that's refused does nothing (layout.stet). Each tool only makes its own kind of change (tools.stet).
 - **Every layout obeys the mill's rules, even one that the browser kept.** It has at most 150 wheels, all on the floor and clear of each other. The hopper is there and has no press, each press is for a prime up to 313, and each track joins two wheels and is laid once (layout.stet).
 - **What's kept reads back exactly:** every wheel, place, press and track, and the three choices. A classroom that's reopened has just those, and no eggs (setup.stet, classroom.stet). That's for any layout in which fewer than a million million wheels have ever been built.
@@ -44,7 +44,7 @@ These are proved, for every number and every layout, and hold while the layout i
 The proofs stop at these places:
 
 - They're about calls that return, so they don't rule out a panic.
-- The hopper is proved to take an egg whenever its wheel is empty, but they'd allow a teacher who never poured, or eggs that never got anywhere.
+- The hopper is proved to take an egg whenever its wheel is empty, but they'd allow a teacher who never poured, or eggs that never got anywhere. That the wheel is open to other eggs whenever your line is empty is only tested.
 - The switches' choices, the single steps and the lifting of an egg with no press to go to are each proved of one part of a beat. That a beat runs each of those parts once, and in order, is only tested.
 - "Nearest" counts the places on each track, and three more for each wheel. How many places a track has, and whether a wheel has room to stand, are worked out from the floor's geometry, which is only tested.
 - They count in beats. That the page runs three a second, and only replaces the mill when you start over, is only tested.

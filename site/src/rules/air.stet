@@ -49,7 +49,8 @@ pub fn lift_the_stuck(edit rollers: [Roller]) {
 // Whether its switch has found no press to send it to.
 fn is_lost(roller: Roller) -> Bool { roller.riding() is not none and roller.errand is none }
 
-pub fn bring_back(edit rollers: [Roller], network: Network) {
+// No egg lands while the hopper's wheel `is_reserved`.
+pub fn bring_back(edit rollers: [Roller], network: Network, is_reserved: Bool) {
   proved require traffic.are_apart(rollers)
   claim are_unchanged(rollers, old rollers) and traffic.are_apart(rollers)
   claim every k, earlier in old rollers {
@@ -70,6 +71,7 @@ pub fn bring_back(edit rollers: [Roller], network: Network) {
       or identical(rollers[k], earlier)
       or (earlier.place == :returning
         and earlier.stalled >= 12
+        and not is_reserved
         and rollers[k].riding() == layout.hopper
         and rollers[k].stalled == 0)
   }
@@ -80,7 +82,7 @@ pub fn bring_back(edit rollers: [Roller], network: Network) {
 
     if roller.place == :circling and has_work(roller, network) {
       roller.advance_to(:returning)
-    } else if roller.place == :returning and roller.stalled >= flight_beats {
+    } else if roller.place == :returning and roller.stalled >= flight_beats and not is_reserved {
       _ = floor.drop_from_hopper(edit roller)
     }
   }

@@ -1,5 +1,5 @@
 // The mill and the people around it: the teacher pours, and the class builds what's missing.
-import ./layout { Layout }
+import ./layout { Layout, Pocket }
 import ./mill { Mill, News }
 import ./plans { Plan }
 import ./primes { Number }
@@ -12,7 +12,7 @@ import ./teacher { Teacher }
 const slowest_to_notice = 60
 const quickest_to_notice = 12
 
-// `requests` has the numbers that people have asked for. They go in ahead of the teacher's.
+// `requests` has the numbers that people have asked for. They go in ahead of any other egg.
 // `waited` is the number of beats that have passed without the first of them going in.
 pub type Classroom {
   pub readonly mill: Mill,
@@ -26,6 +26,10 @@ pub type Classroom {
   // The first number in line is in within 105 beats, which is 35 seconds.
   claim @waited < 105
   claim @waited == 0 or not @requests.is_empty()
+  // It's only kept waiting by eggs that have been stuck for as long, and those are soon lifted.
+  claim every roller in @mill.rollers {
+    roller.riding() != layout.hopper or roller.stalled >= @waited
+  }
   // The page can only reach the mill through these methods, and none of them swaps an egg.
   claim every method { @mill.grew_from(old @mill) }
 
@@ -70,11 +74,16 @@ pub fn Classroom.beat(edit self) -> News {
 
   claim @waited == if 0 < @requests.size == old @requests.size { old @waited + 1 } else { 0 }
 
+  // It's never left waiting while the hopper's wheel has a free pocket.
+  claim @waited == 0 or every pocket: Pocket {
+    any roller in @mill.rollers { roller.place == :pocket(layout.hopper, pocket) }
+  }
+
   @build_if_noticed()
-  news = @mill.beat()
+  news = @mill.beat(is_reserved: not @requests.is_empty())
   @tally.record(news.hatchings, @mill.beats)
   if @requests.first() is some(number) {
-    is_in = @mill.pour(number)
+    is_in = @mill.pour(number, is_request: true)
     if is_in { _ = @requests.remove(0) }
     @waited = proof_only(if is_in { 0 } else { @waited + 1 })
   } else {

@@ -200,3 +200,15 @@ test "in any jam, a request only waits while the same eight eggs fill the hopper
     }
   }
 }
+
+test "once the line is empty, the mill runs just as it would by itself" {
+  var room = Classroom.new(:one_loop, 1)
+  (room.teacher.pour, room.class_builds) = (:evens, false)
+  run_minutes(edit room, 3)
+  pour_own(edit room, [91])
+  room.teacher.pace = 0
+  var alone = copy room.mill
+  for _ in 0..200 {
+    expect room.beat() == alone.beat() and room.mill.rollers == alone.rollers
+  }
+}

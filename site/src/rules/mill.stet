@@ -2,7 +2,7 @@
 import ./air
 import ./bins { Bin, Bins }
 import ./egg { Factors }
-import ./layout { Layout, WheelId }
+import ./layout { Layout, Pocket, WheelId }
 import ./primes { Number, Prime }
 import ./roller { Place, Roller, Stroke, are_unchanged }
 import ./routes { Network }
@@ -64,15 +64,21 @@ pub fn Mill.new(take plan: Layout) -> Mill {
   Mill { network: Network.of(plan), plan, bins: Bins.new() }
 }
 
-// Returns false if there's no room under the hopper.
-pub fn Mill.pour(edit self, number: Number) -> Bool {
+// Returns false if there's no room under the hopper. For a request, any free pocket is room.
+pub fn Mill.pour(edit self, number: Number, is_request: Bool = false) -> Bool {
   claim result or any roller in old @rollers { roller.riding() == layout.hopper }
+  claim if is_request and not result {
+    every pocket: Pocket {
+      any roller in old @rollers { roller.place == :pocket(layout.hopper, pocket) }
+    }
+  }
+
   claim @poured == old @poured + (if result { 1 } else { 0 })
   claim if result { @rollers.last()?.egg.number == number }
   claim identical(@rollers[..old @rollers.size], old @rollers) and identical(@bins, old @bins)
 
   var floor = Floor.of(@rollers), roller = Roller.new(@poured, number, @beats)
-  if not floor.drop_from_hopper(edit roller) { return false }
+  if not floor.drop_from_hopper(edit roller, is_request) { return false }
 
   // The hopper's wheel is in every layout.
   prove roller.was == :hopper and roller.is_in(@plan, @network.courses)
@@ -81,7 +87,8 @@ pub fn Mill.pour(edit self, number: Number) -> Bool {
   true
 }
 
-pub fn Mill.beat(edit self) -> News {
+// If the hopper's wheel `is_reserved`, its free pockets are left free for a request.
+pub fn Mill.beat(edit self, is_reserved: Bool = false) -> News {
   claim @poured == old @poured
   claim @hatched == old @hatched + result.hatchings.size
 
@@ -117,6 +124,13 @@ pub fn Mill.beat(edit self) -> News {
     }
   }
 
+  // No egg comes onto a wheel that's reserved.
+  claim every k, roller in @rollers {
+    if is_reserved and roller.riding() == layout.hopper {
+      staying[k].riding() == layout.hopper and roller.stalled == staying[k].stalled + 1
+    }
+  }
+
   claim @beats == old @beats + 1 and identical(@plan, old @plan)
 
   @beats += 1
@@ -130,11 +144,11 @@ pub fn Mill.beat(edit self) -> News {
   prove every roller in @rollers { roller.is_aloft() or roller.stalled < 96 }
   prove every roller in @rollers { roller.is_in(@plan, @network.courses) }
   spec unmoved = @rollers
-  traffic.move_all(edit @rollers, @network.courses)
+  traffic.move_all(edit @rollers, @network.courses, is_reserved)
   proof traffic.stay_in(@plan, @network.courses, @rollers, unmoved)
   prove every roller in @rollers { roller.was.is_in(@plan, @network.courses) }
   prove every roller in @rollers { roller.is_aloft() or roller.stalled <= 96 }
-  air.bring_back(edit @rollers, @network)
+  air.bring_back(edit @rollers, @network, is_reserved)
   News { strokes, hatchings }
 }
 

@@ -161,6 +161,7 @@ type SmallPrime = Int where 0 <= it <= 4
 
 type Step =
   | pour(Number)
+  | request(Number)
   | flood(Number)
   | wait(u8)
   | lay(SmallId, SmallId)
@@ -195,6 +196,7 @@ data Auditor {
   pieces: Map<Int, List<Int>> = Map(),
   failures: Set<(Int, Int)> = Set(),
   earlier_plans: List<Layout> = [],
+  requests: List<Number> = [],
 }
 
 fn Auditor.pour(edit self, edit mill: Mill, number: Number) {
@@ -203,8 +205,13 @@ fn Auditor.pour(edit self, edit mill: Mill, number: Number) {
 
 fn Auditor.beat(edit self, edit mill: Mill) {
   before = copy mill.rollers
-  news = mill.beat()
-  model.check_beat(before, news, mill)
+  is_request_waiting = not @requests.is_empty()
+  news = mill.beat(is_reserved: is_request_waiting)
+  model.check_beat(before, news, mill, is_request_waiting)
+  if is_request_waiting and mill.pour(@requests[0], is_request: true) {
+    @numbers.push(@requests.remove(0))
+  }
+
   for stroke in news.strokes {
     expect mill.plan.press_at(stroke.wheel) == stroke.prime
     expect not @failures.has((stroke.roller, stroke.prime.value))
@@ -232,6 +239,7 @@ fn Auditor.beat(edit self, edit mill: Mill) {
 fn Auditor.follow(edit self, edit mill: Mill, step: Step) {
   match step {
     :pour(number) => @pour(edit mill, number)
+    :request(number) => @requests.push(number)
     :flood(number) => for k in 0..20 {
       @pour(edit mill, 2 + (number + k) % 160)
       @beat(edit mill)
@@ -273,7 +281,10 @@ test "eggs never collide, repeat a failed test or lose a piece" (steps: List<Ste
 
   // Left alone, it hatches every egg that it has the presses for.
   for _ in 0..5000 {
-    if mill.rollers.all(roller => roller.place == :circling) { break }
+    if auditor.requests.is_empty() and mill.rollers.all(roller => roller.place == :circling) {
+      break
+    }
+
     auditor.beat(edit mill)
   }
 

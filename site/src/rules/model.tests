@@ -6,14 +6,15 @@ import ./roller { Place, Roller }
 import ./routes { Route }
 
 // `before` has the eggs as they were before the beat that gave this news.
-pub fn check_beat(before: [Roller], news: News, mill: Mill) {
+pub fn check_beat(before: [Roller], news: News, mill: Mill, is_request_waiting: Bool) {
   staying = before.filter(roller => not news.hatchings.any(it => it.roller == roller.id))
   errands = errands_after_steering(staying, mill)
   for k, earlier in staying {
     roller = mill.rollers[k]
     expect (roller.id, roller.egg.number) == (earlier.id, earlier.egg.number)
+    if is_request_waiting and roller.riding() == hopper { expect earlier.riding() == hopper }
     if earlier.is_aloft() {
-      check_flight(earlier, roller, mill)
+      check_flight(earlier, roller, mill, is_request_waiting)
     } else {
       is_lost = earlier.place is :pocket(..) and errands[k] is none
       expect roller.is_aloft() == (earlier.stalled >= if is_lost { 8 } else { 96 })
@@ -51,14 +52,15 @@ fn load_on(wheel: WheelId, mill: Mill) -> Int {
   mill.rollers.count(roller => roller.riding() == wheel or roller.place == :anvil(wheel))
 }
 
-// An egg only stays in the air if it has nothing to do, or no room to land.
-fn check_flight(earlier: Roller, roller: Roller, mill: Mill) {
+// An egg only stays in the air if it has nothing to do, no room to land, or a request ahead of it.
+fn check_flight(earlier: Roller, roller: Roller, mill: Mill, is_request_waiting: Bool) {
   if earlier.place == :circling {
     needs = roller.egg.needs()
     has_work = mill.network.routes_from(hopper).any(route => needs.has(route.prime))
     expect roller.place == if has_work { :returning } else { :circling }
   } else if roller.is_aloft() {
-    expect roller.place == :returning and (roller.stalled < 12 or load_on(hopper, mill) >= 4)
+    expect roller.place == :returning
+    expect roller.stalled < 12 or load_on(hopper, mill) >= 4 or is_request_waiting
   } else {
     expect earlier.stalled >= 11 and roller.was == :hopper and load_on(hopper, mill) <= 4
   }

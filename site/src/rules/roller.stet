@@ -24,7 +24,7 @@ pub type Roller {
   pub readonly errand: Route? = none,
   pub place: Place = :hopper,
   pub was: Place = :hopper,
-  pub stalled: Int = 0,
+  pub stalled: Size = 0,
 }
   // No egg is ever on its way to a test that it has already failed, or that it has no need of.
   claim if @errand is some(route) { not @egg.failed.has(route.prime.value) }

@@ -12,7 +12,7 @@ const beats_on_an_anvil = 2
 // This counts the egg on the anvil, so there's always a free pocket for that one to get off into.
 const most_on_a_wheel = layout.pocket_count
 
-// The hopper leaves room on its wheel for eggs that are passing through.
+// The hopper leaves room on its wheel for eggs that are passing through, unless it has a request.
 const most_under_the_hopper = 4
 
 // The places that have an egg in them.
@@ -102,9 +102,15 @@ pub proof fn stay_in(
   claim every roller in rollers { roller.is_in(plan, courses) }
 }
 
-pub fn move_all(edit rollers: [Roller], courses: Map<Track, Course>) {
+spec fn has_rolled_under_the_hopper(roller: Roller) -> Bool {
+  roller.was is :slot(..) and roller.riding() == layout.hopper
+}
+
+// While the hopper's wheel `is_reserved`, eggs wait at the ends of the tracks that lead to it.
+pub fn move_all(edit rollers: [Roller], courses: Map<Track, Course>, is_reserved: Bool) {
   proved require are_apart(rollers)
   claim are_a_beat_on(rollers, old rollers, courses) and are_apart(rollers)
+  claim every roller in rollers { not (is_reserved and has_rolled_under_the_hopper(roller)) }
 
   for k, edit roller in rollers {
     invariant every done in 0..k { is_a_beat_on(rollers[done], (old rollers)[done], courses) }
@@ -117,7 +123,7 @@ pub fn move_all(edit rollers: [Roller], courses: Map<Track, Course>) {
   for k in order_on_tracks(rollers, courses) {
     invariant are_a_beat_on(rollers, old rollers, courses) and floor.holds(rollers)
 
-    floor.roll_along(edit rollers[k], courses)
+    floor.roll_along(edit rollers[k], courses, is_reserved)
   }
 
   for edit roller in rollers {
@@ -140,12 +146,15 @@ pub fn move_all(edit rollers: [Roller], courses: Map<Track, Course>) {
 }
 
 // Drops an egg from the hopper into a pocket of its wheel. Returns false if there's no room.
-pub fn Floor.drop_from_hopper(edit self, edit roller: Roller) -> Bool {
+pub fn Floor.drop_from_hopper(edit self, edit roller: Roller, is_request: Bool = false) -> Bool {
   claim roller.is_unchanged_from(old roller)
   claim @follows(old self, old roller.place, roller.place)
   claim result or any pocket: Pocket { (old @taken).has(:pocket(layout.hopper, pocket)) }
+  claim if is_request and not result {
+    every pocket: Pocket { (old @taken).has(:pocket(layout.hopper, pocket)) }
+  }
 
-  if @load_on(layout.hopper) >= most_under_the_hopper { return false }
+  if not is_request and @load_on(layout.hopper) >= most_under_the_hopper { return false }
   pocket = @free_pocket(layout.hopper, [4, 3, 5, 2, 6, 1, 7, 0]) else return false
   roller.was = :hopper
   @move(edit roller, pocket)
@@ -173,12 +182,12 @@ fn order_on_tracks(rollers: [Roller], courses: Map<Track, Course>) -> List<Int> 
   queue.sorted().map(((_, _, k)) => k)
 }
 
-fn Floor.roll_along(edit self, edit roller: Roller, courses: Map<Track, Course>) {
+fn Floor.roll_along(edit self, edit roller: Roller, courses: Map<Track, Course>, is_reserved: Bool) {
   :slot(track, slot) = roller.was else return
   course = course_of(track, courses)
   if slot + 1 < course.slots {
     _ = @move(edit roller, :slot(track, slot + 1))
-  } else if @load_on(track.to) < most_on_a_wheel {
+  } else if @load_on(track.to) < most_on_a_wheel and not (is_reserved and track.to == layout.hopper) {
     // The next switch makes up its own mind.
     if @move(edit roller, :pocket(track.to, course.entry)) { roller.drop_errand() }
   }
