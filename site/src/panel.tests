@@ -1,5 +1,9 @@
 // These run without a GPU, where the mill goes on unseen.
-import test_tabs { BrowserTab, css, open_tab, wait }
+import shading { vec2 }
+import test_tabs { BrowserTab, css, open_blank_tab, open_tab, wait }
+import ./rules/layout { Layout }
+import ./rules/plans
+import ./rules/setup { Setup }
 
 with test_tabs
 
@@ -103,4 +107,43 @@ test "the keyboard can reach everything that has a tip" {
   tab = open_tab("/")
   expect tab.count(css("[data-tip]")) > 0
   expect tab.texts(css("[data-tip]:not(button):not([tabindex='0'])")) == []
+}
+
+// Opens a page with this layout, where the class isn't building and a 4 is circling.
+fn with_4_circling(plan: Layout) -> BrowserTab {
+  tab = open_blank_tab()
+  tab.store(:local, "mill", setup.write(Setup {
+    plan,
+    pour: :lesson,
+    pace: 0,
+    class_builds: false,
+  }))
+
+  tab.visit("/")
+  tab.type("Your own number", "4")
+  tab.click("Pour")
+  wait(5s)
+  expect tab.is_visible("1 egg is circling. There's no press for 2.")
+  tab
+}
+
+const mill_is_full = "The mill has as many wheels as it can turn."
+
+test "Build it finds room when every site of the spiral is blocked" {
+  tab = with_4_circling(plans.blocked_spiral())
+  tab.click("Build it")
+  expect not tab.is_visible(mill_is_full)
+  wait(60s)
+  expect tab.texts(css(".sum")) == ["4 = 22"]
+}
+
+test "Build it says that the mill is full once it has 150 wheels" {
+  var plan = plans.blocked_spiral()
+  for k in 0..65 {
+    _ = plan.add_wheel(vec2(F32(k % 4) * 5 + 50, F32(k / 4) * 5 - 40), none)
+  }
+
+  tab = with_4_circling(plan)
+  tab.click("Build it")
+  expect plan.wheels.size == 150 and tab.is_visible(mill_is_full)
 }

@@ -212,3 +212,12 @@ test "once the line is empty, the mill runs just as it would by itself" {
     expect room.beat() == alone.beat() and room.mill.rollers == alone.rollers
   }
 }
+
+test "when every site of the spiral is blocked, the class builds on other free floor" {
+  var room = Classroom.new(:bare_floor, 1)
+  room.rebuild(plans.blocked_spiral())
+  (room.teacher.pace, room.class_builds) = (0, true)
+  room.ask_for(4)
+  run_minutes(edit room, 2)
+  expect room.tally.latest.map(it => it.factors.pieces) == [[prime(2), prime(2)]]
+}

@@ -46,3 +46,11 @@ test "in any layout, the class makes a press reachable and takes nothing away" (
   expect before.wheels.all((id, wheel) => plan.wheels.get(id) == wheel)
   expect plan.wheels.size == if wanted.value > 5 { 6 } else { 5 }
 }
+
+// A bare floor, with a switch between each pair of the spiral's sites.
+pub fn blocked_spiral() -> Layout {
+  var plan = Plan.bare_floor.layout()
+  for pair in spiral_sites[1..].chunks(2) { _ = plan.add_wheel(pair[0].mix(pair[1], 0.5), none) }
+  expect plan.wheels.size == 85 and spiral_sites.all(site => plan.objection_to(site) is not none)
+  plan
+}
