@@ -86,6 +86,9 @@ fn build_loop(edit plan: Layout) {
 
 // The innermost place on the spiral that's still free.
 pub fn next_site(plan: Layout) -> Vec2? {
+  claim (result is none) == (plan.wheels.size == 150)
+  claim if result is some(site) { plan.objection_to(site) is none }
+
   if plan.wheels.size >= layout.most_wheels { return none }
   spiral_sites.first_where(site => plan.objection_to(site) is none)
 }
@@ -106,6 +109,8 @@ pub fn provide(edit plan: Layout, prime: Prime) {
 }
 
 fn build_press(edit plan: Layout, prime: Prime) -> WheelId {
+  claim succeeds == (old plan.wheels.size < 150)
+
   site = next_site(plan) else fail Refusal.too_many_wheels
   plan.add_wheel(site, prime)
 }

@@ -54,3 +54,26 @@ pub fn blocked_spiral() -> Layout {
   expect plan.wheels.size == 85 and spiral_sites.all(site => plan.objection_to(site) is not none)
   plan
 }
+
+type Nudge = Int where -6 <= it <= 6
+
+test "however wheels are put in the way, there's a site near the mill until there are 150" (
+  hopper_at: (Nudge, Nudge),
+  nudges: List<(Nudge, Nudge)>,
+) {
+  set_time_limit(120s)
+  var plan = blocked_spiral()
+  _ = plan.move_wheel(layout.hopper, vec2(F32(hopper_at.0) * 11, F32(hopper_at.1) * 8)) catch _ {}
+  while plan.wheels.size < 150 {
+    site = next_site(plan) else panic("there's no site with {plan.wheels.size} wheels")
+    expect plan.objection_to(site) is none
+    expect plan.wheels.any((_, wheel) => (wheel.at - site).length() < 10)
+
+    // A wheel that's a little off one site may block its neighbors too.
+    (x, y) = if nudges.is_empty() { (5, 5) } else { nudges[plan.wheels.size % nudges.size] }
+    beside = site + vec2(F32(x), F32(y)) / 2
+    _ = plan.add_wheel(if plan.objection_to(beside) is none { beside } else { site }, none)
+  }
+
+  expect next_site(plan) is none
+}
