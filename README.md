@@ -39,6 +39,7 @@ These are proved, for every number and every layout, and hold while the layout i
 - **The first number in your line is in within 35 seconds,** on any layout. While it waits, no other egg comes onto the hopper's wheel, by track or by balloon, and it takes any pocket there that's free. The rules above hold meanwhile, so no egg is lifted early, lost or changed to let it in (classroom.stet, mill.stet).
 - **Changing one wheel or track changes no other,** except that an erased wheel takes its tracks with it, and a change that's refused does nothing (layout.stet). Each tool only makes its own kind of change (tools.stet).
 - **Every layout obeys the mill's rules, even one that the browser kept.** It has at most 150 wheels, all on the floor and clear of each other. The hopper is there and has no press, each press is for a prime up to 313, and each track joins two wheels and is laid once (layout.stet).
+- **The class and "Build it" are only refused a place for a press at 150 wheels** (plans.stet). That the floor has a free place until then is checked on every call, and that it's near the mill is only tested.
 - **What's kept reads back exactly:** every wheel, place, press and track, and the three choices. A classroom that's reopened has just those, and no eggs (setup.stet, classroom.stet). That's for any layout in which fewer than a million million wheels have ever been built.
 
 The proofs stop at these places:
@@ -67,7 +68,7 @@ A few things are checked at run time, and panic if they're wrong: that a wheel o
 - "A lesson" has numbers of every size, but holds back those that need presses far beyond the mill's. With 14 eggs in the air it keeps to numbers that the mill can finish, or stops if the presses don't yet go up to 7. The other choices hold nothing back, and then the teacher waits while 48 eggs are in the air.
 - Undo keeps the last 100 layouts. After starting over, it brings back the old layout, but not its eggs or what was in the bins. A drag that's let go outside the picture, or over the bins, does nothing.
 - If what's kept can't be read, a notice says so until it's dismissed, and the next change is kept in its place. A browser that's killed outright may lose its last minute of changes.
-- The class only builds on the spiral's sites. If your wheels block all of those, it stops, and "Build it" says that the mill is full, though you can still build elsewhere.
+- The class and "Build it" use the innermost free site of the spiral. If your wheels block all of those, they use free floor near the hopper, and the chalk ring marks the place.
 - The chimes only ring while there's a picture.
 
 ## The code

@@ -84,13 +84,28 @@ fn build_loop(edit plan: Layout) {
 
 // ## Adding a press
 
-// The innermost place on the spiral that's still free.
+// A grid over the whole floor. One of its places is always free: taking every other row and column
+// gives 165 of them, which are so far apart that no wheel can block two.
+const spare_sites: List<Vec2> =
+  List.filled_by(29 * 21, k => vec2(F32(k % 29), F32(k / 29)) * 5 - layout.floor_reach)
+
+// The innermost place on the spiral that's still free, or else the spare one nearest the hopper.
 pub fn next_site(plan: Layout) -> Vec2? {
   claim (result is none) == (plan.wheels.size == 150)
   claim if result is some(site) { plan.objection_to(site) is none }
 
   if plan.wheels.size >= layout.most_wheels { return none }
-  spiral_sites.first_where(site => plan.objection_to(site) is none)
+  first_free(spiral_sites, plan) else spare_site(plan)
+}
+
+fn spare_site(plan: Layout) -> Vec2 {
+  hopper = plan.center(layout.hopper)
+  nearest_first = spare_sites.sorted_by(site => (site - hopper).length())
+  first_free(nearest_first, plan) else panic("149 wheels can't block every spare site")
+}
+
+fn first_free(sites: [Vec2], plan: Layout) -> Vec2? {
+  sites.first_where(site => plan.objection_to(site) is none)
 }
 
 // Where the press for this prime stands, or else where the class would put it.

@@ -1,5 +1,5 @@
 import shading { Camera2d }
-import ../rules/helpers { row_of }
+import ../rules/helpers { prime, row_of }
 
 fn run(edit mill: Mill, edit sky: Sky, beats: Int) {
   for _ in 0..beats {
@@ -46,4 +46,18 @@ test "eggs that come home together don't hide each other" {
   expect mill.rollers.all(roller => roller.place == :returning)
   places = sky.positions.values()
   for k in 0..3 { expect (places[k] - places[(k + 1) % 3]).length() > 0.7 }
+}
+
+test "when the spiral's sites are blocked, the ring is on the free floor where the press goes" {
+  var plan = plans.blocked_spiral(), mill = Mill.new(plan), sky = Sky()
+  expect mill.pour(4)
+  for _ in 0..20 { _ = mill.beat() }
+  now = Instant.new(Camera2d { top_left: Vec2.zero(), size: vec2(1, 1) }, 30, 1, mill.beats, 0)
+  sky.follow(mill, now, 0)
+  [ring] = sky.sprites(mill, now).marks else panic("there isn't just one mark")
+  expect ring.label.number == 2 and plan.objection_to(ring.to) is none
+  expect (sky.positions.values()[0] - ring.to).length() < 4
+
+  plans.provide(edit plan, prime(2))
+  expect plan.wheel_under(ring.to).map(wheel => plan.press_at(wheel)) == some(some(prime(2)))
 }
