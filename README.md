@@ -18,7 +18,6 @@ stet test     # runs the tests, some of them in Chromium
 
 - **Should Undo leave the class's presses standing?** It goes back to the layout before your last change, so it also takes away all that the class has built since. Redo brings that back, until you make another change.
 - **Should eggs on their way to a press use up its room?** Only those on its own wheel do, so a switch may send a whole crowd toward a press that looks free.
-- **Should the view draw back to show every circling egg?** It leaves room for the first dozen. Any more circle partly out of sight, and over the wheels nearby.
 
 ## Its rules
 
@@ -56,6 +55,7 @@ These are only tested:
 - That the panel says when the teacher is waiting, and what's poured otherwise and how fast, including that every number from 2 to 100,000 can come up.
 - That the page saves after each change and opens with what it saved, and what it says when it can't read or can't save.
 - Which wheel or track a click, a drag or a key changes, what the class builds and when, undo, and the figures and equations in the panel.
+- Where eggs circle, and that the view holds them, on drawn floors and screens.
 - All that's drawn. The tests look in the picture for wheels, tracks, hammers, eggs, balloons, chalk marks, yolks and bins, and read the page's text. They check the chimes' pitches, but don't listen to them.
 
 A few things are checked at run time, and panic if they're wrong: that a wheel or a track is there when it's looked up, that a ready-made layout can be built, that a press's prime is no more than 313, that the class is only ever refused for lack of room, and any index or sum that the compiler couldn't prove safe.
@@ -65,6 +65,8 @@ A few things are checked at run time, and panic if they're wrong: that a wheel o
 - Every wheel is a switch, with or without a press at its hub, and tracks run one way. A press has no room while two eggs are waiting for it.
 - A press is useful to an egg that hasn't failed its prime, if that prime is no more than the square root of what's left.
 - Eggs circle in the air, so that they can't block the tracks. They go back in through the hopper, on blue balloons, as do eggs that are jammed for 32 seconds or whose track is taken away.
+- The first dozen eggs circle the missing press's place. Any more circle in clear air nearby, with a chalk arrow to that place. They may pass over a wheel on their way there, and they don't move while the mill is paused, even if you build under them.
+- While the view shows the whole mill, it draws back to hold every circling egg, and closes in when they've gone. It keeps still during a drag, and once you've moved it, until you choose "Show all".
 - "A lesson" has numbers of every size, but holds back those that need presses far beyond the mill's. With 14 eggs in the air it keeps to numbers that the mill can finish, or stops if the presses don't yet go up to 7. The other choices hold nothing back, and then the teacher waits while 48 eggs are in the air.
 - Undo keeps the last 100 layouts. After starting over, it brings back the old layout, but not its eggs or what was in the bins. A drag that's let go outside the picture, or over the bins, does nothing.
 - If what's kept can't be read, a notice says so until it's dismissed, and the next change is kept in its place. A browser that's killed outright may lose its last minute of changes.

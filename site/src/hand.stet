@@ -22,6 +22,8 @@ pub live is_aiming_by_keys = @cursor is some(:middle)
 // The wheel that a drag began on.
 var gripped: WheelId? = none
 
+pub fn is_dragging() -> Bool { @gripped is not none or @pointers.count() > 0 }
+
 pub fn press(event: PointerEvent) {
   if event.button != 0 { return }
   @pointers.press(event)
@@ -66,7 +68,12 @@ fn note(event: PointerEvent) {
 
 // Enter is a click, and Space begins or ends a drag.
 pub fn hear(event: KeyEvent) {
-  if viewpoint.move_by_key(event) { return start_aiming() }
+  if viewpoint.move_by_key(event) {
+    // The view doesn't glide during a drag, so a key that shows the whole mill does that at once.
+    if is_dragging() { viewpoint.aim(viewpoint.lens.size, 1) }
+    return start_aiming()
+  }
+
   if event.key == "Escape" { @gripped = none }
   if event.key is not "Enter" | " " { return }
   event.prevent_default()

@@ -28,11 +28,12 @@ fn outline_of(at: Vec2, size: F32) -> List<Vec2> {
 // Runs the sky and the lens for a lap of the outermost eggs, and checks each frame once they've
 // had time to settle.
 fn check_crowd(mill: Mill, canvas: Vec2) {
-  var lens = Lens { size: canvas }, air = Sky()
+  var lens = Lens { size: canvas }, air = Sky(), extent = List<Vec2>()
   for frame in 0..50 {
-    lens.frame(mill.plan, 0.7)
+    lens.frame(mill.plan, extent, 0.7)
     now = Instant.new(lens.camera(), lens.zoom(), 1, frame * 2, 0)
     air.follow(mill, now, 2)
+    extent = air.crowd_extent(mill, now)
     if frame < 10 { continue }
     for rank, balloon in air.sprites(mill, now).balloons {
       for point in outline_of(balloon.at, balloon.size) {

@@ -38,12 +38,13 @@ task play {
 
   var scene = Scene(session.room.mill), last_frame = await Window.next_frame()
   viewpoint.show_all()
-  aim(canvas, 1)
+  viewpoint.see_eggs(Map(), [])
+  aim(canvas, 1, is_dragging: false)
   loop {
     this_frame = await Window.next_frame()
     real_seconds = min((this_frame - last_frame) / 1000, longest_frame)
     last_frame = this_frame
-    aim(canvas, F32(1 - (real_seconds * -2.5).exp()))
+    aim(canvas, F32(1 - (real_seconds * -2.5).exp()), is_dragging: hand.is_dragging())
     show_frame(edit scene, canvas, real_seconds)
   }
 }
@@ -59,10 +60,10 @@ task play_unseen {
 }
 
 // Moves the lens part of the way, from 0.0 to 1.0, toward what it should show.
-fn aim(canvas: HTMLCanvasElement, part: F32) {
+fn aim(canvas: HTMLCanvasElement, part: F32, is_dragging: Bool) {
   graphics.resize_to_display(canvas)
   size = vec2(F32(max(canvas.client_width, 1)), F32(max(canvas.client_height, 1)))
-  viewpoint.aim(size, part)
+  viewpoint.aim(size, part, is_dragging)
 }
 
 fn show_frame(edit scene: Scene, canvas: HTMLCanvasElement, real_seconds: F64) {
@@ -73,7 +74,7 @@ fn show_frame(edit scene: Scene, canvas: HTMLCanvasElement, real_seconds: F64) {
   chimes.play(news)
   now = instant_on(canvas)
   scene.follow(session.room.mill, now, F32(seconds), F32(real_seconds))
-  viewpoint.see_eggs(scene.sky.positions)
+  viewpoint.see_eggs(scene.sky.positions, scene.sky.crowd_extent(session.room.mill, now))
   scene.draw(canvas, session.room.mill, hand.marks(), now)
 }
 

@@ -35,7 +35,7 @@ pub fn Viewer.reload(edit self, plan: Layout) {
 pub fn Viewer.frame(edit self, plan: Layout) {
   box = @tab.bounding_box(css("canvas"))
   @lens.size = vec2(F32(box.width.round()), F32(box.height.round()))
-  @lens.frame(plan, 1)
+  @lens.frame(plan, [], 1)
 }
 
 // Gives a new wheel time to rise, and then draws the picture.

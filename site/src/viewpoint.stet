@@ -1,5 +1,5 @@
-// Where the viewer is looking. The lens keeps the whole mill in sight until they move it, or
-// choose an egg for it to follow.
+// Where the viewer is looking. The lens keeps the whole mill and its circling eggs in sight until
+// they move it, or choose an egg for it to follow.
 import shading { Vec2 }
 import extra/gestures { Motion }
 import ./lens { Lens }
@@ -19,17 +19,23 @@ var subject = Subject.whole_mill
 // Where each egg was last drawn, by its id.
 var egg_positions = Map<Int, Vec2>()
 
-// Moves the lens part of the way, from 0.0 to 1.0, toward its subject.
-pub fn aim(canvas_size: Vec2, part: F32) {
+// The places that have to show for every circling egg to be seen.
+var crowd_extent = List<Vec2>()
+
+// Moves the lens part of the way, from 0.0 to 1.0, toward its subject. The whole mill isn't framed
+// during a drag, so that the floor stays still under the pointer.
+pub fn aim(canvas_size: Vec2, part: F32, is_dragging: Bool = false) {
   @lens.size = canvas_size
   if @subject == :watched_egg and watched_position() is some(at) {
     @lens.approach(at, close_up_zoom, part)
-  } else if @subject != :anywhere {
-    @lens.frame(session.room.mill.plan, part)
+  } else if @subject != :anywhere and not is_dragging {
+    @lens.frame(session.room.mill.plan, @crowd_extent, part)
   }
 }
 
-pub fn see_eggs(positions: Map<Int, Vec2>) { @egg_positions = positions }
+pub fn see_eggs(positions: Map<Int, Vec2>, crowd: List<Vec2>) {
+  (@egg_positions, @crowd_extent) = (positions, crowd)
+}
 
 pub fn egg_near(at: Vec2) -> Int? {
   near = @egg_positions.map((id, position) => ((position - at).length(), id))

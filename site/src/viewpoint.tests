@@ -3,7 +3,10 @@ import shading { vec2 }
 import test_tabs { css, wait }
 import ./rules/plans { Plan }
 import ./scene/paint
-import ./viewer { Viewer, is_red, is_shade_of }
+import ./scene/sky { Sky }
+import ./viewer { Viewer, is_brown, is_red, is_shade_of }
+import ./rules/layout
+import ./rules/primes
 
 with test_tabs
 
@@ -28,6 +31,16 @@ fn let_it_crowd(viewer: Viewer) {
   expect viewer.tab.texts(css(".figures dd"))[2] == "76"
 }
 
+// Works out the view of the 76 from a mill and a sky of its own.
+fn frame_the_crowd(edit viewer: Viewer) {
+  var room = session.opening_room(), air = Sky()
+  (room.class_builds, room.teacher.pour) = (false, :anything)
+  for _ in 0..900 { _ = room.beat() }
+  now = viewer.instant(room.mill.beats)
+  air.follow(room.mill, now, 0)
+  viewer.lens.frame(room.mill.plan, air.crowd_extent(room.mill, now), 1)
+}
+
 fn shows_every_press(viewer: Viewer) -> Bool {
   Plan.spiral.layout().wheels.values().all(wheel => {
     prime = wheel.press else return true
@@ -48,9 +61,61 @@ fn has_red_at_an_edge(viewer: Viewer) -> Bool {
 
 test "76 circling eggs are all in the picture, and hide no press" {
   set_time_limit(5m)
-  viewer = about_to_crowd(each(1280, 390), 800)
+  var viewer = about_to_crowd(each(1280, 390), 800)
   let_it_crowd(viewer)
+  frame_the_crowd(edit viewer)
   viewer.look()
   expect not has_red_at_an_edge(viewer)
   expect shows_every_press(viewer)
+}
+
+test "the floor stays still while a wheel is held, then draws back, and closes in when they've gone" {
+  set_time_limit(5m)
+  var viewer = about_to_crowd(1280, 800)
+  viewer.point_at(Plan.spiral.layout().center(layout.hopper))
+  viewer.tab.pointer_down()
+  let_it_crowd(viewer)
+  viewer.look()
+  expect shows_every_press(viewer)
+
+  // It's still on its way after the first few frames.
+  viewer.tab.pointer_up()
+  viewer.look()
+  expect not shows_every_press(viewer)
+  frame_the_crowd(edit viewer)
+  expect not shows_every_press(viewer)
+  wait(3s)
+  viewer.look()
+  expect shows_every_press(viewer)
+
+  // That releases all 76, and the mill is paused, so none comes back to circle for 41.
+  viewer.tab.click("Build it")
+  var grown = Plan.spiral.layout()
+  plans.provide(edit grown, primes.press_primes[11])
+  wait(3s)
+  viewer.frame(grown)
+  viewer.look()
+  expect shows_every_press(viewer)
+}
+
+test "a view that has been moved by hand is left alone" {
+  set_time_limit(5m)
+  var viewer = about_to_crowd(1280, 800)
+  for factor in [0.5, 2.0] { viewer.zoom(factor) }
+  let_it_crowd(viewer)
+  viewer.look()
+  expect shows_every_press(viewer)
+}
+
+test "the key for the whole mill still works in the middle of a drag" {
+  set_time_limit(5m)
+  var viewer = Viewer.open()
+  plan = Plan.spiral.layout()
+  viewer.zoom(2)
+  viewer.aim_at(plan.center(10))
+  for key in ["space", "0"] { viewer.tab.press(key) }
+  viewer.frame(plan)
+  viewer.look()
+  expect is_brown(viewer.on_floor(plan.center(9) + vec2(0.68, 1.64)))
+  expect is_brown(viewer.on_floor(plan.center(4) + vec2(0.68, 1.64)))
 }

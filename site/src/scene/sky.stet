@@ -1,6 +1,5 @@
 // Keeps track of where every egg appears. The rules give no position to one that's in the air, so
 // here it drifts from wherever it was toward its orbit, or toward the hopper.
-import math { tau }
 import shading { Vec2, direction, mix, saturate, smoothstep, srgb, vec2 }
 import ../rules/air
 import ../rules/layout
@@ -8,6 +7,7 @@ import ../rules/mill { Mill }
 import ../rules/plans
 import ../rules/roller { Place, Roller }
 import ./balloons { BalloonSprite }
+import ./crowd { Crowd }
 import ./eggs { EggSprite }
 import ./instant { Instant }
 import ./marks { Mark }
@@ -15,13 +15,10 @@ import ./motion
 import ./numerals { Label }
 import ./paint { alarm }
 
-const inner_orbit: F32 = 3.0
-const orbit_gap: F32 = 1.5
-const eggs_in_inner_orbit = 12
 const golden_angle: F32 = 2.4
 const homeward = srgb(0x4aa8e8)
 
-pub type Sky { pub readonly positions: Map<Int, Vec2> = Map() }
+pub type Sky { pub readonly positions: Map<Int, Vec2> = Map(), crowd: Crowd? = none }
 
 pub fn Sky.new() -> Sky { Sky {} }
 
@@ -33,11 +30,11 @@ pub fn gathering_place(mill: Mill) -> Vec2? {
 // `beats` is the time that has passed since the last call.
 pub fn Sky.follow(edit self, mill: Mill, now: Instant, beats: F32) {
   hopper = mill.plan.center(layout.hopper)
-  center = gathering_place(mill) else hopper
   (circling, returning) = (ids_in(mill, :circling), ids_in(mill, :returning))
+  @crowd = gathering_place(mill).map(site => Crowd.new(mill.plan, site, circling.size))
   @positions = Map.of(mill.rollers, roller => {
-    position = if circling.find(roller.id) is some(rank) {
-      @drift(roller, center + orbit(rank, circling.size, now), 1 - (beats * -0.6).exp())
+    position = if @crowd is some(crowd) and circling.find(roller.id) is some(rank) {
+      @drift(roller, crowd.place_of(rank, now), 1 - (beats * -0.6).exp())
     } else if returning.find(roller.id) is some(rank) {
       @drift(roller, hopper + in_bunch(rank), saturate(beats * 2 / beats_to_hopper(roller, now)))
     } else {
@@ -67,16 +64,17 @@ fn in_bunch(rank: Int) -> Vec2 {
   direction(F32(rank) * golden_angle) * (F32(rank).sqrt() * 0.9)
 }
 
-// The eggs fill one orbit after another, and are spread evenly round each.
-fn orbit(rank: Int, count: Int, now: Instant) -> Vec2 {
-  var first = 0, room = eggs_in_inner_orbit, radius = inner_orbit
-  while rank >= first + room {
-    (first, room, radius) = (first + room, room + 6, radius + orbit_gap)
-  }
-
-  share = F32(rank - first) / F32(min(room, count - first))
-  direction(share * tau + now.seconds * 2.2 / radius) * radius + vec2(0, 0.7)
+// Places that the view has to hold, if it's to show every circling egg and its balloon, both where
+// they are and all the way round their orbits.
+pub fn Sky.crowd_extent(self, mill: Mill, now: Instant) -> List<Vec2> {
+  crowd = @crowd else return []
+  eggs = ids_in(mill, :circling).filter_map(id => @positions.get(id)) + crowd.inner_corners()
+  (top_left, bottom_right) = (vec2(-0.8, -2.1) * size_aloft(now), vec2(0.8, 0.7) * size_aloft(now))
+  eggs.flat_map(at => [at + top_left, at + bottom_right]) + crowd.overflow_corners()
 }
+
+// From far away they're drawn larger, so that they can't be missed.
+fn size_aloft(now: Instant) -> F32 { 1 + now.remoteness() * 0.5 }
 
 pub data Aloft {
   eggs: List<EggSprite> = [],
@@ -98,12 +96,12 @@ pub fn Sky.sprites(self, mill: Mill, now: Instant) -> Aloft {
     )
   }
 
+  if @crowd is some(crowd) { aloft.marks.extend(crowd.marks()) }
   aloft
 }
 
 fn Aloft.add(edit self, roller: Roller, at: Vec2, now: Instant) {
-  // From far away they're drawn larger, so that they can't be missed.
-  size = 1 + now.remoteness() * 0.5
+  size = size_aloft(now)
   var egg = EggSprite { ..EggSprite.of(roller.egg, roller.id, at), height: 0.9, size }
   var balloon = BalloonSprite { at, color: homeward, label: Label.blank(), size: size * 0.8 }
   if roller.place == :circling and roller.egg.needs().first() is some(prime) {

@@ -61,3 +61,23 @@ test "when the spiral's sites are blocked, the ring is on the free floor where t
   plans.provide(edit plan, prime(2))
   expect plan.wheel_under(ring.to).map(wheel => plan.press_at(wheel)) == some(some(prime(2)))
 }
+
+test "a dozen eggs circle the site, and an arrow leads there from the rest" {
+  eggs = each(12, 13, 76)
+  var mill = Mill.new(row_of([3, 5])), sky = Sky()
+  while mill.aloft() < eggs {
+    if mill.poured < eggs { _ = mill.pour(4) }
+    _ = mill.beat()
+  }
+
+  now = Instant.new(Camera2d { top_left: Vec2.zero(), size: vec2(1, 1) }, 30, 1, mill.beats, 0)
+  sky.follow(mill, now, 0)
+  (places, marks) = (sky.positions.values(), sky.sprites(mill, now).marks)
+  site = marks[0].to
+  expect places[..12].all(at => ((at - site - vec2(0, 0.7)).length() - 3).abs() < 0.01)
+  expect marks.size == if eggs > 12 { 2 } else { 1 }
+  if marks.get(1) is some(arrow) {
+    expect (arrow.to - site).length() < 5 and (arrow.from - site).length() < 16
+    expect places[12..].all(at => (at - arrow.from).length() < 8.5)
+  }
+}
