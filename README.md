@@ -14,11 +14,6 @@ stet prove    # proves the claims
 stet test     # runs the tests, some of them in Chromium
 ```
 
-## Open questions for the owner
-
-- **Should Undo leave the class's presses standing?** It goes back to the layout before your last change, so it also takes away all that the class has built since. Redo brings that back, until you make another change.
-- **Should eggs on their way to a press use up its room?** Only those on its own wheel do, so a switch may send a whole crowd toward a press that looks free.
-
 ## Its rules
 
 These are proved, for every number and every layout, and hold while the layout is changed:
@@ -62,16 +57,16 @@ A few things are checked at run time, and panic if they're wrong: that a wheel o
 
 ## Choices that the brief left open
 
-- Every wheel is a switch, with or without a press at its hub, and tracks run one way. A press has no room while two eggs are waiting for it.
+- Every wheel is a switch, with or without a press at its hub, and tracks run one way. A press has no room while two eggs are waiting for it. Only those on its own wheel count, and not those on their way.
 - A press is useful to an egg that hasn't failed its prime, if that prime is no more than the square root of what's left.
-- Eggs circle in the air, so that they can't block the tracks. They go back in through the hopper, on blue balloons, as do eggs that are jammed for 32 seconds or whose track is taken away.
+- Eggs circle in the air, so that they can't block the tracks. A jammed egg is lifted after 32 seconds. It goes back in through the hopper, on a blue balloon, as does one that has stopped circling or whose track is taken away.
 - The first dozen eggs circle the missing press's place. Any more circle in clear air nearby, with a chalk arrow to that place. They may pass over a wheel on their way there, and they don't move while the mill is paused, even if you build under them.
 - While the view shows the whole mill, it draws back to hold every circling egg, and closes in when they've gone. It keeps still during a drag, and once you've moved it, until you choose "Show all".
 - "A lesson" has numbers of every size, but holds back those that need presses far beyond the mill's. With 14 eggs in the air it keeps to numbers that the mill can finish, or stops if the presses don't yet go up to 7. The other choices hold nothing back, and then the teacher waits while 48 eggs are in the air.
-- Undo keeps the last 100 layouts. After starting over, it brings back the old layout, but not its eggs or what was in the bins. A drag that's let go outside the picture, or over the bins, does nothing.
+- Undo goes back to the whole earlier layout, so it also takes away what the class has built since. It keeps the last 100 layouts. After starting over, it brings back the old layout, but not its eggs or what was in the bins. A drag that's let go outside the picture, or over the bins, does nothing.
 - If what's kept can't be read, a notice says so until it's dismissed, and the next change is kept in its place. A browser that's killed outright may lose its last minute of changes.
 - The class and "Build it" use the innermost free site of the spiral. If your wheels block all of those, they use free floor near the hopper, and the chalk ring marks the place.
-- The chimes only ring while there's a picture.
+- The chimes need a picture, and are silent without one.
 
 ## The code
 
