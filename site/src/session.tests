@@ -1,7 +1,7 @@
 // What outlasts a reload.
 import random
 import shading { Vec2, vec2 }
-import test_tabs { BrowserTab, css, open_blank_tab, open_tab, wait }
+import test_tabs { BrowserTab, browser_only, css, open_blank_tab, open_tab, wait }
 import ./rules/layout
 import ./rules/plans
 import ./rules/samples
@@ -105,6 +105,22 @@ test "a kept mill reopens running at 1×, and nothing is kept until there's a ch
   // It's kept at 20 eggs a minute.
   wait(3.5s)
   expect tab.texts(css(".figures dd"))[2] == "1"
+}
+
+// The proof that a setup reads back assumes that the browser's parser finds the same numbers.
+test "a browser gives back the largest mill to the last digit" {
+  browser_only()
+  var plan = Plan.whole_mill.layout(), rng = random.new(1)
+  plan.remove_wheel(5)
+  while plan.wheels.size < 150 {
+    at = vec2(F32(rng.float() * 2 - 1), F32(rng.float() * 2 - 1)) * layout.floor_reach
+    if plan.objection_to(at) is none { _ = plan.add_wheel(at, none) }
+  }
+
+  before = setup.Setup { plan, pour: :counting, pace: 0, class_builds: false }
+  tab = open_with(setup.write(before))
+  tab.type("Pace", "10")
+  expect setup.read(tab.stored(:local, "mill") else "") == setup.Setup { ..before, pace: 10 }
 }
 
 test "if what's kept can't be used, the page opens as on a first visit and says so" {
