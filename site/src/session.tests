@@ -143,14 +143,16 @@ test "while the browser won't save, the mill runs on and the panel says so" {
   viewer.tab.click("Build it")
   viewer.tab.type("Your own number", "{37 * 37}")
   viewer.tab.click("Pour")
+
+  // Moving the view by hand keeps it still while a crowd gathers for 41.
+  wait(5s)
+  viewer.frame(grown)
+  for factor in [0.5, 2.0] { viewer.zoom(factor) }
   viewer.run("10×", 12s)
   expect viewer.tab.texts(css(".sum")) == ["1,369 = 372"]
   expect viewer.tab.has_text(css(".panel"), unkept)
 
   viewer.tab.set_storage_full(false)
-  viewer.tab.click("Stop watching")
-  wait(5s)
-  viewer.frame(grown)
   viewer.drag(grown.center(11), grown.center(1))
   expect not viewer.tab.has_text(css(".panel"), unkept)
 
