@@ -1,7 +1,7 @@
 // What outlasts a reload.
 import random
 import shading { Vec2, vec2 }
-import test_tabs { BrowserTab, browser_only, css, open_blank_tab, open_tab, wait }
+import test_tabs { BrowserTab, css, open_blank_tab, open_tab, wait }
 import ./rules/layout
 import ./rules/plans
 import ./rules/samples
@@ -109,7 +109,6 @@ test "a kept mill reopens running at 1×, and nothing is kept until there's a ch
 
 // The proof that a setup reads back assumes that the browser's parser finds the same numbers.
 test "a browser gives back the largest mill to the last digit" {
-  browser_only()
   var plan = Plan.whole_mill.layout(), rng = random.new(1)
   plan.remove_wheel(5)
   while plan.wheels.size < 150 {
@@ -119,6 +118,9 @@ test "a browser gives back the largest mill to the last digit" {
 
   before = setup.Setup { plan, pour: :counting, pace: 0, class_builds: false }
   tab = open_with(setup.write(before))
+
+  // Asking for a box moves the test to Chromium.
+  expect tab.bounding_box(css("canvas")).width > 0
   tab.type("Pace", "10")
   expect setup.read(tab.stored(:local, "mill") else "") == setup.Setup { ..before, pace: 10 }
 }
