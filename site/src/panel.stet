@@ -20,7 +20,8 @@ pub view Unkept() {
   if session.is_unkept {
     <section>
       <p class="danger" role="alert">
-        "The mill isn't being kept, because this browser won't save it. A reload would lose your latest changes."
+        "The mill isn't being kept, because this browser won't save it. "
+        "A reload would lose your latest changes."
       </p>
     </section>
   }

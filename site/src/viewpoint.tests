@@ -69,7 +69,7 @@ test "76 circling eggs are all in the picture, and hide no press" {
   expect shows_every_press(viewer)
 }
 
-test "the floor stays still while a wheel is held, then draws back, and closes in when they've gone" {
+test "the view is still while a wheel is held, then draws back, and closes in afterward" {
   set_time_limit(5m)
   var viewer = about_to_crowd(1280, 800)
   viewer.point_at(Plan.spiral.layout().center(layout.hopper))

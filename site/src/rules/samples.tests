@@ -16,24 +16,24 @@ pub fn mill_of(wheels: Int) -> Text {
   small_mill.replace(`],"tracks"`, added.join("") + `],"tracks"`)
 }
 
-pub table Damage | sound: Str | damaged: Str {
-  two_wheels_in_one_place   | `"x":12,"y":0`   | `"x":0,"y":0`
-  wheels_too_close          | `"x":12`         | `"x":10`
-  wheel_beyond_the_floor    | `"x":12`         | `"x":70.5`
-  wheel_at_no_place         | `"x":12`         | `"x":"NaN"`
-  hopper_beyond_the_floor   | `"x":0,"y":0`    | `"x":0,"y":-51`
-  no_hopper                 | `[0,`            | `[2,`
-  one_wheel_twice           | `[3,`            | `[3,{"at":{"x":30,"y":0}}],[3,`
-  press_for_4               | `"value":2`      | `"value":4`
-  press_for_317             | `"value":2`      | `"value":317`
-  press_on_the_hopper       | `"x":0,"y":0}`   | `"x":0,"y":0},"press":{"value":2}`
-  track_to_a_missing_wheel  | `"to":3`         | `"to":2`
-  track_to_its_own_wheel    | `"to":3`         | `"to":1`
+pub table Damage            | sound: Str        | damaged: Str {
+  two_wheels_in_one_place   | `"x":12,"y":0`    | `"x":0,"y":0`
+  wheels_too_close          | `"x":12`          | `"x":10`
+  wheel_beyond_the_floor    | `"x":12`          | `"x":70.5`
+  wheel_at_no_place         | `"x":12`          | `"x":"NaN"`
+  hopper_beyond_the_floor   | `"x":0,"y":0`     | `"x":0,"y":-51`
+  no_hopper                 | `[0,`             | `[2,`
+  one_wheel_twice           | `[3,`             | `[3,{"at":{"x":30,"y":0}}],[3,`
+  press_for_4               | `"value":2`       | `"value":4`
+  press_for_317             | `"value":2`       | `"value":317`
+  press_on_the_hopper       | `"x":0,"y":0}`    | `"x":0,"y":0},"press":{"value":2}`
+  track_to_a_missing_wheel  | `"to":3`          | `"to":2`
+  track_to_its_own_wheel    | `"to":3`          | `"to":1`
   one_track_twice           | `"from":1,"to":3` | `"from":0,"to":1`
-  next_id_in_use            | `999`            | `3`
-  next_id_about_to_overflow | `999`            | `9007199254740991`
-  unknown_pour              | `evens`          | `odds`
-  pace_too_fast             | `"pace":20`      | `"pace":181`
+  next_id_in_use            | `999`             | `3`
+  next_id_about_to_overflow | `999`             | `9007199254740991`
+  unknown_pour              | `evens`           | `odds`
+  pace_too_fast             | `"pace":20`       | `"pace":181`
 }
 
 // None of these should be accepted.

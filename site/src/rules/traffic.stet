@@ -182,12 +182,18 @@ fn order_on_tracks(rollers: [Roller], courses: Map<Track, Course>) -> List<Int> 
   queue.sorted().map(((_, _, k)) => k)
 }
 
-fn Floor.roll_along(edit self, edit roller: Roller, courses: Map<Track, Course>, is_reserved: Bool) {
+fn Floor.roll_along(
+  edit self,
+  edit roller: Roller,
+  courses: Map<Track, Course>,
+  is_reserved: Bool,
+) {
   :slot(track, slot) = roller.was else return
   course = course_of(track, courses)
+  is_open = not (is_reserved and track.to == layout.hopper)
   if slot + 1 < course.slots {
     _ = @move(edit roller, :slot(track, slot + 1))
-  } else if @load_on(track.to) < most_on_a_wheel and not (is_reserved and track.to == layout.hopper) {
+  } else if is_open and @load_on(track.to) < most_on_a_wheel {
     // The next switch makes up its own mind.
     if @move(edit roller, :pocket(track.to, course.entry)) { roller.drop_errand() }
   }
