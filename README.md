@@ -34,7 +34,7 @@ These are proved, for every number and every layout, and hold while the layout i
 - **Changing one wheel or track changes no other,** except that an erased wheel takes its tracks with it, and a change that's refused does nothing (layout.stet). Each tool only makes its own kind of change (tools.stet).
 - **Every layout obeys the mill's rules, even one that the browser kept.** It has at most 150 wheels, all on the floor and clear of each other. The hopper is there and has no press, each press is for a prime up to 313, and each track joins two wheels and is laid once (layout.stet).
 - **The class and "Build it" are only refused a place for a press at 150 wheels** (plans.stet). That the floor has a free place until then is checked on every call, and that it's near the mill is only tested.
-- **What's kept reads back exactly:** every wheel, place, press and track, and the three choices. A classroom that's reopened has just those, and no eggs (setup.stet, classroom.stet). That's for any layout in which fewer than a million million wheels have ever been built.
+- **What's kept reads back exactly:** every wheel, place, press and track, and the three choices. A classroom that's reopened has just those, and no eggs (setup.stet, classroom.stet). That's for any layout in which fewer than a million million wheels have ever been built. That the browser's parser finds the same numbers is only tested.
 
 The proofs stop at these places:
 
@@ -46,7 +46,7 @@ The proofs stop at these places:
 
 These are only tested:
 
-- The mill gets on with its work: it takes eggs in, moves each one unless another is in its way, doesn't lock up, and hatches every egg whose presses it can reach. rules/model.tests holds each beat against a plain account of it, in mills that are kept jammed and in ones that are changed at random while they run.
+- The mill gets on with its work: it takes eggs in, moves each one unless another is in its way or your own number is going in ahead of it, doesn't lock up, and hatches every egg whose presses it can reach. rules/model.tests holds each beat against a plain account of it, in mills that are kept jammed and in ones that are changed at random while they run.
 - That the panel says when the teacher is waiting, and what's poured otherwise and how fast, including that every number from 2 to 100,000 can come up.
 - That the page saves after each change and opens with what it saved, and what it says when it can't read or can't save.
 - Which wheel or track a click, a drag or a key changes, what the class builds and when, undo, and the figures and equations in the panel.
@@ -61,7 +61,7 @@ A few things are checked at run time, and panic if they're wrong: that a wheel o
 - A press is useful to an egg that hasn't failed its prime, if that prime is no more than the square root of what's left.
 - Eggs circle in the air, so that they can't block the tracks. A jammed egg is lifted after 32 seconds. It goes back in through the hopper, on a blue balloon, as does one that has stopped circling or whose track is taken away.
 - The first dozen eggs circle the missing press's place. Any more circle in clear air nearby, with a chalk arrow to that place. They may pass over a wheel on their way there, and they don't move while the mill is paused, even if you build under them.
-- While the view shows the whole mill, it draws back to hold every circling egg, and closes in when they've gone. It keeps still during a drag, and once you've moved it, until you choose "Show all".
+- While the view shows the whole mill, it draws back to hold every circling egg, and closes in when they've gone. It doesn't during a drag, or after you've moved it yourself. "Show all" hands it back.
 - "A lesson" has numbers of every size, but holds back those that need presses far beyond the mill's. With 14 eggs in the air it keeps to numbers that the mill can finish, or stops if the presses don't yet go up to 7. The other choices hold nothing back, and then the teacher waits while 48 eggs are in the air.
 - Undo goes back to the whole earlier layout, so it also takes away what the class has built since. It keeps the last 100 layouts. After starting over, it brings back the old layout, but not its eggs or what was in the bins. A drag that's let go outside the picture, or over the bins, does nothing.
 - If what's kept can't be read, a notice says so until it's dismissed, and the next change is kept in its place. A browser that's killed outright may lose its last minute of changes.
