@@ -5,6 +5,7 @@ A mill on a classroom chalkboard, drawn by WebGPU. A teacher pours in numbers up
 - **Arrange it.** Drag from wheel to wheel to lay tracks, and build, move or erase presses and switches. Turn up the pace, and try to keep the 2s and 3s from burying the rare eggs. The panel counts what hatches in a minute, and times easy and hard eggs apart.
 - **Watch one egg.** Click it, or pour a number of your own. The view follows it, and the panel shows its pieces, its failed tests and where it's going.
 - **Change the lesson.** Choose what's poured, start over from another layout or a bare floor, run at ten times the speed, or turn on the chimes. Drag the floor to look around, scroll or pinch to zoom, and press `?` for the keys.
+- **Run a trial.** Set the lesson aside, and run a fixed basket of numbers through an empty copy of the floor, to find out whether a change helped. See [Trials](#trials).
 - **Come back to it.** After each change, the browser keeps the layout, what's poured, the pace and whether the class builds. The page reopens with those, at 1×, with no eggs, empty bins and nothing to undo. It keeps one mill: two tabs never change each other's floor, but the latest change in either, even the class's, replaces all that was kept.
 - **Without a mouse,** Tab to the picture and aim its middle with the arrows, + and −. Enter clicks there, Space starts or ends a drag, and Escape gives one up.
 
@@ -13,6 +14,21 @@ stet run      # serves it at http://127.0.0.1:8080
 stet prove    # proves the claims
 stet test     # runs the tests, some of them in Chromium
 ```
+
+## Trials
+
+The baskets are "2 to 100", "Needles in a haystack", "The top hundred" and "My own list". A list has 1 to 200 numbers from 2 to 100,000, between spaces or line breaks, each perhaps followed by a comma. "90-99" is a range, and any other comma has to mark thousands.
+
+- **Running.** Each egg goes in as soon as the hopper would take one from the teacher at top pace. Nobody can build, undo, start over or pour until you go back. It ends when every egg has hatched or is circling, or at 600 seconds, and each egg that hasn't hatched is *buried*. "Skip to the end" gets there quickly.
+- **The result** has the number buried, the time, the slowest easy and hard eggs, and a line for each egg. On the floor, each press shows its number of tests, and busy tracks are bold. Those marks stay until the lesson runs or the layout changes.
+- **"Back to the lesson"** works at any moment, and brings it back paused. An unfinished trial records nothing.
+- **Bests.** Each set basket keeps its best result: the fewest buried, and then the fewest seconds. A tie keeps the old one. "Use this layout" brings back its floor, as one change. Bests and your list outlast a reload and Start over, and another tab never wipes out a better result. A damaged best is dropped with a notice.
+
+These always have to hold:
+
+- The same floor and basket give the same result, egg for egg, whatever the speed, whatever ran before, and in whatever order the floor was built.
+- Each egg of the basket is in the result exactly once, hatched or buried, and the mill's rules hold for it.
+- A trial leaves the lesson exactly as it was, and the lesson goes on as it would have.
 
 ## Its rules
 
