@@ -1,7 +1,8 @@
 // The panel for one egg: its pieces, the tests that it remembers, and where it's going.
 import ./equation { Equation }
+import ./rules/baskets { read_number }
 import ./rules/bins { Bin }
-import ./rules/primes { Number, Prime, press_primes }
+import ./rules/primes { press_primes }
 import ./rules/roller { Roller }
 import ./session
 import ./viewpoint
@@ -71,13 +72,6 @@ view Request() {
   if @is_refused {
     <p class="danger" role="alert">"Choose a whole number from 2 to 100,000."</p>
   }
-}
-
-// A comma may only mark the thousands.
-fn read_number(typed: Str) -> Number? {
-  written = typed.trim()
-  number = try written.replace(",", "").to_int()
-  if written.has(',') and written != number.with_commas() { none } else { Number.of(number) }
 }
 
 view Progress(roller: Roller) {
