@@ -1,9 +1,12 @@
 // How well the mill has been doing lately.
 import ./mill { Hatching }
+import ./primes { Number }
 import ./teacher { beats_a_minute }
 
 // The presses from 2 to 31 can finish an easy egg, and any other is hard.
 const presses_for_easy_eggs = 11
+
+pub fn is_easy(number: Number) -> Bool { teacher.presses_needed(number) <= presses_for_easy_eggs }
 
 const eggs_averaged = 20
 const eggs_listed = 6
@@ -24,8 +27,7 @@ pub fn Tally.record(edit self, hatchings: [Hatching], now: Int) {
   @hatched_at.retain(beat => beat > now - beats_a_minute)
   for hatching in hatchings {
     @hatched_at.push(now)
-    is_easy = teacher.presses_needed(hatching.factors.number) <= presses_for_easy_eggs
-    edit trips = if is_easy { @easy_trips } else { @hard_trips }
+    edit trips = if is_easy(hatching.factors.number) { @easy_trips } else { @hard_trips }
     trips.insert(0, hatching.beats)
     trips.truncate(eggs_averaged)
     @latest.insert(0, hatching)

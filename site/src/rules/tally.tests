@@ -1,5 +1,5 @@
 import ./egg { Egg }
-import ./primes { Number, press_primes }
+import ./primes { press_primes }
 
 fn hatching(number: Number, beats: Int) -> Hatching {
   var egg = Egg.new(number)

@@ -1,0 +1,86 @@
+import ./baskets { Basket, read_list }
+import ./classroom { Classroom }
+import ./helpers { loop_of, prime }
+import ./plans { Plan }
+import ./primes { Number }
+
+pub fn run(plan: Layout, eggs: Eggs) -> Outcome {
+  var trial = Trial.new(plan, eggs)
+  while not trial.is_over() { _ = trial.beat() }
+  trial.outcome()
+}
+
+// An egg's pieces in the order that they came off, and for a buried one, the rest and the reason.
+fn told(fate: Fate) -> Text {
+  match fate {
+    :hatched(factors, _) => factors.pieces.map(it => "{it.value}").join(" ")
+    :buried(egg, need) => {
+      reason = need.map(it => "needs {it.value}") else "out of time"
+      (egg.pieces.map(it => "{it.value}") + ["({egg.rest})", reason]).join(" ")
+    }
+  }
+}
+
+test "an egg hatches if the floor can finish it, and is buried if it circles" {
+  plan = loop_of([2, 3])
+  twelve = run(plan, [12])
+  expect twelve.fates.map(told) == ["2 2 3"] and twelve.score.buried == 0
+  expect twelve.score.slowest_easy?.number == 12 and twelve.score.slowest_hard is none
+
+  mixed = run(plan, read_list("12, 70 7-9"))
+  expect mixed.fates.map(told) == ["2 2 3", "2 (35) needs 5", "7", "2 2 2", "3 3"]
+  expect mixed.score.buried == 1
+}
+
+test "a trial stops at 600 seconds, and buries the eggs that are left, poured or not" {
+  Outcome { score, fates } = run(loop_of([2, 3]), List.filled(200, 65_536))
+  expect score.seconds == 600 and fates.size == 200
+  expect score.buried == fates.count(fate => told(fate).ends_with("out of time")) > 100
+  expect told(fates[199]) == "(65536) out of time"
+  expect fates.any(fate => fate is :buried(egg, none) and not egg.pieces.is_empty())
+}
+
+test "the loop finds every needle, but the haystack holds them up" {
+  score = run(Plan.one_loop.layout(), Basket.needles.eggs()).score
+  expect (score.buried, score.seconds) == (0, 357)
+  expect (score.slowest_easy?.seconds, score.slowest_hard?.seconds) == (225, 242)
+
+  alone = run(Plan.one_loop.layout(), Basket.needles.eggs().filter(n => n % 2 == 1)).score
+  expect alone.slowest_hard?.seconds == 56 and alone.slowest_easy is none
+}
+
+test "the top hundred are buried for want of the first press that's missing" {
+  (plan, buried, missing) = each((Plan.spiral, 70, 37), (Plan.one_loop, 60, 47))
+  Outcome { score, fates } = run(plan.layout(), Basket.top_hundred.eggs())
+  expect score.buried == buried
+  expect fates.count(fate => fate is :buried(_, need) and need == prime(missing)) == buried
+}
+
+test "all 65 presses finish the top hundred, and a bare floor only 2 and 3" {
+  Outcome { score, fates } = run(Plan.whole_mill.layout(), Basket.top_hundred.eggs())
+  expect score.buried == 0 and told(fates[90]) == "99991"
+  expect told(fates[99]).split(' ').list().sorted().join(" ") == "2 2 2 2 2 5 5 5 5 5"
+
+  bare = run(Plan.bare_floor.layout(), Basket.first_hundred.eggs())
+  expect bare.score.buried == 97 and bare.fates[..3].map(told) == ["2", "3", "(4) needs 2"]
+}
+
+test "times are rounded up, and an egg's is counted from its own pouring" {
+  expect [1, 3, 4, 1800].map(outcome.whole_seconds) == [1, 1, 2, 600]
+
+  // Each of these is poured after one beat, and hatches in the next.
+  Outcome { score, fates } = run(Plan.bare_floor.layout(), [2, 3, 2, 3, 2, 3])
+  expect fates.all(fate => fate is :hatched(_, 1)) and score.seconds == 3
+  expect score.slowest_easy == outcome.Slowest { number: 2, seconds: 1 }
+}
+
+test "eggs go in just as they would from a teacher who's counting at top pace" {
+  plan = each(Plan.spiral, Plan.one_loop, Plan.whole_mill)
+  var trial = Trial.new(plan.layout(), List.filled_by(200, k => k + 2))
+  var room = Classroom.new(:bare_floor, 1)
+  room.rebuild(trial.mill.plan)
+  (room.teacher.pour, room.teacher.pace) = (:counting, 180)
+  while trial.mill.poured < 200 {
+    expect trial.beat() == room.beat() and trial.mill.rollers == room.mill.rollers
+  }
+}
