@@ -3,6 +3,7 @@ import ./egg { Egg, Factors }
 import ./primes { Number, Prime }
 import ./tally
 import ./teacher { beats_a_minute }
+import ./work { Work }
 
 // `beats` are counted from the egg's own pouring. A buried egg that isn't circling for a press has
 // run out of time.
@@ -20,7 +21,7 @@ pub data Slowest { number: Number, seconds: Int }
 pub data Score { buried: Int, seconds: Int, slowest_easy: Slowest?, slowest_hard: Slowest? }
 
 // `fates` are in the basket's order.
-pub data Outcome { score: Score, fates: List<Fate> }
+pub data Outcome { score: Score, fates: List<Fate>, work: Work }
 
 pub fn Score.of(fates: [Fate], beats: Int) -> Score {
   Score {

@@ -6,15 +6,21 @@ import ./layout { Layout }
 import ./mill { Hatching, Mill, News }
 import ./outcome { Fate, Outcome, Score }
 import ./teacher { beats_a_minute }
+import ./work { Work }
 
 pub const most_seconds = 600
 const most_beats = most_seconds * beats_a_minute / 60
 
 // An egg's id in the mill is its position in `eggs`, and in `hatchings`.
-pub type Trial { pub readonly eggs: Eggs, pub readonly mill: Mill, hatchings: List<Hatching?> }
+pub type Trial {
+  pub readonly eggs: Eggs,
+  pub readonly mill: Mill,
+  hatchings: List<Hatching?>,
+  work: Work,
+}
 
 pub fn Trial.new(plan: Layout, take eggs: Eggs) -> Trial {
-  Trial { mill: Mill.new(plan), hatchings: List.filled(eggs.size, none), eggs }
+  Trial { mill: Mill.new(plan), hatchings: List.filled(eggs.size, none), eggs, work: Work.new() }
 }
 
 pub fn Trial.is_over(self) -> Bool {
@@ -27,6 +33,7 @@ pub fn Trial.beat(edit self) -> News {
   require not @is_over()
 
   news = @mill.beat()
+  @work.record(news, @mill)
   for hatching in news.hatchings { @hatchings[hatching.roller] = hatching }
   if @eggs.get(@mill.poured) is some(next) { _ = @mill.pour(next) }
   news
@@ -34,7 +41,7 @@ pub fn Trial.beat(edit self) -> News {
 
 pub fn Trial.outcome(self) -> Outcome {
   fates = List.filled_by(@eggs.size, id => @fate_of(id))
-  Outcome { score: Score.of(fates, @mill.beats), fates }
+  Outcome { score: Score.of(fates, @mill.beats), fates, work: @work }
 }
 
 fn Trial.fate_of(self, id: Int) -> Fate {

@@ -33,7 +33,7 @@ test "an egg hatches if the floor can finish it, and is buried if it circles" {
 }
 
 test "a trial stops at 600 seconds, and buries the eggs that are left, poured or not" {
-  Outcome { score, fates } = run(loop_of([2, 3]), List.filled(200, 65_536))
+  Outcome { score, fates, .. } = run(loop_of([2, 3]), List.filled(200, 65_536))
   expect score.seconds == 600 and fates.size == 200
   expect score.buried == fates.count(fate => told(fate).ends_with("out of time")) > 100
   expect told(fates[199]) == "(65536) out of time"
@@ -51,13 +51,13 @@ test "the loop finds every needle, but the haystack holds them up" {
 
 test "the top hundred are buried for want of the first press that's missing" {
   (plan, buried, missing) = each((Plan.spiral, 70, 37), (Plan.one_loop, 60, 47))
-  Outcome { score, fates } = run(plan.layout(), Basket.top_hundred.eggs())
+  Outcome { score, fates, .. } = run(plan.layout(), Basket.top_hundred.eggs())
   expect score.buried == buried
   expect fates.count(fate => fate is :buried(_, need) and need == prime(missing)) == buried
 }
 
 test "all 65 presses finish the top hundred, and a bare floor only 2 and 3" {
-  Outcome { score, fates } = run(Plan.whole_mill.layout(), Basket.top_hundred.eggs())
+  Outcome { score, fates, .. } = run(Plan.whole_mill.layout(), Basket.top_hundred.eggs())
   expect score.buried == 0 and told(fates[90]) == "99991"
   expect told(fates[99]).split(' ').list().sorted().join(" ") == "2 2 2 2 2 5 5 5 5 5"
 
@@ -69,7 +69,7 @@ test "times are rounded up, and an egg's is counted from its own pouring" {
   expect [1, 3, 4, 1800].map(outcome.whole_seconds) == [1, 1, 2, 600]
 
   // Each of these is poured after one beat, and hatches in the next.
-  Outcome { score, fates } = run(Plan.bare_floor.layout(), [2, 3, 2, 3, 2, 3])
+  Outcome { score, fates, .. } = run(Plan.bare_floor.layout(), [2, 3, 2, 3, 2, 3])
   expect fates.all(fate => fate is :hatched(_, 1)) and score.seconds == 3
   expect score.slowest_easy == outcome.Slowest { number: 2, seconds: 1 }
 }
@@ -83,4 +83,23 @@ test "eggs go in just as they would from a teacher who's counting at top pace" {
   while trial.mill.poured < 200 {
     expect trial.beat() == room.beat() and trial.mill.rollers == room.mill.rollers
   }
+}
+
+// ## Where the work went
+
+fn work_of(plan: Layout, eggs: Eggs) -> (List<Int>, List<Int>) {
+  work = run(plan, eggs).work
+  (plan.wheels.keys().map(id => work.tests_at(id)), plan.tracks.map(track => work.load_on(track)))
+}
+
+test "each press counts its tests, and each track the eggs that it carried" {
+  expect work_of(loop_of([2, 3]), [12]) == ([0, 2, 0], [1, 0, 0])
+  expect work_of(loop_of([2, 3]), [70]) == ([0, 2, 1], [1, 1, 0])
+
+  (tests, loads) = work_of(Plan.one_loop.layout(), Basket.needles.eggs())
+  expect tests[1] == 497 and tests[14] == 20 and loads.all(load => load >= 100)
+}
+
+test "an egg that waits in a jam is counted once on each track" {
+  expect work_of(helpers.row_of([2]), List.filled(14, 8)) == ([0, 28], [14])
 }
