@@ -165,6 +165,17 @@ pub fn Layout.lift(edit self, track: Track) {
   @tracks.retain(other => other != track)
 }
 
+// Where two routes are just as long, the order of the tracks decides. This puts them in an order
+// that depends only on where their wheels stand, and not on when anything was built.
+pub fn Layout.sort_tracks(edit self) {
+  claim is_permutation(@tracks, old @tracks) and identical(@wheels, old @wheels)
+
+  @tracks = @tracks.sorted_by(track => {
+    (from, to) = (@center(track.from), @center(track.to))
+    (from.x, from.y, to.x, to.y)
+  })
+}
+
 // Why a wheel can't stand here, or none if it can.
 pub fn Layout.objection_to(self, at: Vec2, ignoring: WheelId? = none) -> Refusal? {
   if not is_on_the_floor(at) { return :off_the_floor }

@@ -19,7 +19,8 @@ pub type Trial {
   work: Work,
 }
 
-pub fn Trial.new(plan: Layout, take eggs: Eggs) -> Trial {
+pub fn Trial.new(take plan: Layout, take eggs: Eggs) -> Trial {
+  plan.sort_tracks()
   Trial { mill: Mill.new(plan), hatchings: List.filled(eggs.size, none), eggs, work: Work.new() }
 }
 

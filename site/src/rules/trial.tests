@@ -1,6 +1,9 @@
+import random
+import shading { vec2 }
 import ./baskets { Basket, read_list }
 import ./classroom { Classroom }
 import ./helpers { loop_of, prime }
+import ./layout { Track, WheelId }
 import ./plans { Plan }
 import ./primes { Number }
 
@@ -102,4 +105,79 @@ test "each press counts its tests, and each track the eggs that it carried" {
 
 test "an egg that waits in a jam is counted once on each track" {
   expect work_of(helpers.row_of([2]), List.filled(14, 8)) == ([0, 28], [14])
+}
+
+// ## The order of building
+
+// The same floor, with its wheels built and its tracks laid in these orders.
+fn rebuilt(plan: Layout, wheels: [WheelId], tracks: [Track]) -> Layout {
+  var again = Layout.new(plan.center(layout.hopper)), ids = Map<WheelId, WheelId>()
+  for id in wheels {
+    ids[id] = if id == layout.hopper {
+      id
+    } else {
+      again.add_wheel(plan.center(id), plan.press_at(id))
+    }
+  }
+
+  for track in tracks {
+    again.lay(Track { from: ids[track.from], to: ids[track.to] })
+  }
+
+  again
+}
+
+// Wheels are matched by where they stand, since their ids differ.
+fn expect_same_outcome(plan: Layout, other: Layout, eggs: Eggs) {
+  (ours, theirs) = (run(plan, eggs), run(other, eggs))
+  expect ours.score == theirs.score and ours.fates == theirs.fates
+
+  twins = Map.of(plan.wheels.keys(), id => (id, other.wheel_under(plan.center(id)) else -1))
+  for id, twin in twins { expect ours.work.tests_at(id) == theirs.work.tests_at(twin) }
+  for track in plan.tracks {
+    twin = Track { from: twins[track.from], to: twins[track.to] }
+    expect ours.work.load_on(track) == theirs.work.load_on(twin)
+  }
+}
+
+test "a track that's laid again, or a floor that's built backward, gives the same result" {
+  set_time_limit(2m)
+  (plan, eggs) = (each(Plan.spiral, Plan.whole_mill).layout(), Basket.needles.eggs())
+  var relaid = copy plan
+  relaid.lift(Track { from: 1, to: 2 })
+  relaid.lay(Track { from: 1, to: 2 })
+  expect_same_outcome(plan, relaid, eggs)
+  expect_same_outcome(
+    plan,
+    rebuilt(plan, plan.wheels.keys().reversed(), plan.tracks.reversed()),
+    eggs,
+  )
+}
+
+// A square grid with few kinds of press, so that many routes are just as long as each other.
+fn grid_floor(edit rng: random.Rng) -> Layout {
+  var plan = Layout.new(vec2(0, 0))
+  for k in 1..9 {
+    _ = plan.add_wheel(vec2(F32(k % 3), F32(k / 3)) * 6, primes.press_primes[..4].get(rng.below(5)))
+  }
+
+  for from in 0..9 {
+    for to in 0..9 {
+      if from != to and rng.below(3) == 0 { plan.lay(Track { from, to }) }
+    }
+  }
+
+  plan
+}
+
+type FewEggs = List<Number> where it.size <= 10
+
+test "any floor gives the same result in any order of building" (seed: u16, more: FewEggs) {
+  set_time_limit(2m)
+  var rng = random.new(seed)
+  plan = grid_floor(edit rng)
+  var wheels = plan.wheels.keys(), tracks = copy plan.tracks
+  rng.shuffle(edit wheels)
+  rng.shuffle(edit tracks)
+  expect_same_outcome(plan, rebuilt(plan, wheels, tracks), more + [64, 81, 210, 97, 48])
 }
