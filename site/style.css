@@ -80,6 +80,13 @@ body { margin: 0; background: var(--timber) }
 .tests .failed { border: 1px solid transparent; background: var(--bin); color: #2a1d16 }
 .tests .next { outline: 2px solid var(--chalk); font-weight: 700 }
 
+.basket { display: grid; grid-template-columns: minmax(0, 1fr) auto; gap: 6px }
+.basket > :not(select, button) { grid-column: 1 / -1 }
+.basket textarea { min-height: 3lh; max-height: 8lh }
+.basket .danger { overflow-wrap: anywhere }
+.trial { outline: none }
+.trial progress { width: 100% }
+
 .help { width: 36rem }
 .help h2 { outline: none }
 

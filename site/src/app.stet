@@ -4,8 +4,10 @@ import widgets/tooltips
 import ./commands
 import ./inspector { Inspector }
 import ./panel { BinCounts, Figures, Pouring, Shortage, Unkept }
+import ./session
 import ./stage { Stage }
 import ./toolbar { Hint, Toolbar }
+import ./trials { TrialProgress, Trials }
 
 view Page() {
   <main class="classroom dark" on.keydown={commands.hear(event)}>
@@ -15,10 +17,16 @@ view Page() {
     <BinCounts/>
     <aside class="panel">
       <Unkept/>
-      <Shortage/>
-      <Inspector/>
-      <Pouring/>
-      <Figures/>
+      if session.is_in_trial {
+        <TrialProgress/>
+        <Inspector/>
+      } else {
+        <Shortage/>
+        <Inspector/>
+        <Pouring/>
+        <Trials/>
+        <Figures/>
+      }
     </aside>
     <commands.Help/>
     <toasts.ToastList/>

@@ -27,6 +27,7 @@ pub fn open_help() { @shows_help = true }
 
 pub fn hear(event: KeyEvent) {
   chosen = @listener.press(event, commands) else return
+  if session.is_in_trial and chosen is :pick(_) | :undo | :redo { return }
   match chosen {
     :pick(tool) => workbench.pick(tool)
     :pause => session.toggle_pause()

@@ -24,13 +24,16 @@ var gripped: WheelId? = none
 
 pub fn is_dragging() -> Bool { @gripped is not none or @pointers.count() > 0 }
 
+// In a trial, no tool does anything, so every drag moves the view and a click only picks an egg.
+fn tool_grips() -> Bool { workbench.tool.grips() and not session.is_in_trial }
+
 pub fn press(event: PointerEvent) {
   if event.button != 0 { return }
   @pointers.press(event)
   note(event)
 
   // A second finger makes it a pinch.
-  can_grip = @pointers.count() == 1 and workbench.tool.grips()
+  can_grip = @pointers.count() == 1 and tool_grips()
   @gripped = if can_grip { wheel_under_cursor() } else { none }
 }
 
@@ -85,7 +88,7 @@ pub fn hear(event: KeyEvent) {
     let_go()
   } else if event.key == "Enter" {
     tap()
-  } else if workbench.tool.grips() {
+  } else if tool_grips() {
     @gripped = wheel_under_cursor()
   }
 }
@@ -115,6 +118,7 @@ fn wheel_under_cursor() -> WheelId? { session.room.mill.plan.wheel_under(try pla
 
 // The change that would be made if the pointer were let go, or clicked, now.
 fn pending() -> Change? {
+  if session.is_in_trial { return none }
   at = try place_under_cursor()
   if @gripped is some(wheel) {
     return workbench.tool.on_drop(session.room.mill.plan, wheel, at)
@@ -127,6 +131,8 @@ fn tap() {
   at = place_under_cursor() else return
   if pending() is some(change) { return workbench.make(change) }
   if viewpoint.egg_near(at) is some(id) { return viewpoint.watch(:rolling(id)) }
+
+  if session.is_in_trial { return }
 
   // Clicking the ring that the eggs are circling builds their press.
   site = sky.gathering_place(session.room.mill) else return
@@ -148,7 +154,7 @@ fn aim_marks() -> List<Mark> {
 fn watch_marks() -> List<Mark> {
   at = viewpoint.watched_position() else return []
   var rings: List<Mark> = [Mark.ring(at, 0.8, paint.chalk)]
-  if session.watch is some(watch) and watch.roller(session.room.mill)?.errand is some(route) {
+  if session.watch is some(watch) and watch.roller(session.mill())?.errand is some(route) {
     color = paint.color_of(route.prime.value)
     rings.push(tools.ring(session.room.mill.plan.center(route.wheel), color))
   }
@@ -158,6 +164,7 @@ fn watch_marks() -> List<Mark> {
 
 // What the tool is about to do.
 fn tool_marks() -> List<Mark> {
+  if session.is_in_trial { return [] }
   if pending() is some(change) { return change.marks(session.room.mill.plan) }
   wheel = wheel_under_cursor() else return []
   [tools.ring(session.room.mill.plan.center(wheel), paint.chalk * 0.6)]

@@ -10,26 +10,22 @@ import ./viewpoint
 pub view Inspector() {
   <section class="inspector">
     <h2>"Watch one egg"</h2>
-    <Request/>
+    if not session.is_in_trial { <Request/> }
     if session.watch is some(watch) {
       match watch {
         :asked_for(number) => <p>"{number.with_commas()} is {place_in_line()}."</p>
         :hatched(factors) => <p class="sum">
           <Equation number={factors.number} pieces={factors.pieces}/>
         </p>
-        :rolling(_) => if watch.roller(session.room.mill) is some(roller) {
+        :rolling(_) => if watch.roller(session.mill()) is some(roller) {
           <Progress roller={roller}/>
         }
       }
       <button class="small" on.click={viewpoint.stop_watching()}>"Stop watching"</button>
     } else {
       <p class="muted">
-        "Or click any egg, or "
-        <button
-          class="link"
-          disabled={session.room.mill.rollers.is_empty()}
-          on.click={watch_oldest()}
-        >
+        if session.is_in_trial { "Click any egg, or " } else { "Or click any egg, or " }
+        <button class="link" disabled={session.mill().rollers.is_empty()} on.click={watch_oldest()}>
           "find the oldest"
         </button>
         "."
@@ -44,7 +40,7 @@ fn place_in_line() -> Text {
 }
 
 fn watch_oldest() {
-  if session.room.mill.rollers.min_by(roller => roller.id) is some(oldest) {
+  if session.mill().rollers.min_by(roller => roller.id) is some(oldest) {
     viewpoint.watch(:rolling(oldest.id))
   }
 }
@@ -91,7 +87,7 @@ view Progress(roller: Roller) {
         class="bin-{Bin.for_number(prime.value).name}"
         class.failed={roller.egg.failed.has(prime.value)}
         class.next={roller.errand?.prime == prime}
-        class.missing={session.room.mill.plan.wheel_with(prime) is none}
+        class.missing={session.mill().plan.wheel_with(prime) is none}
       >
         if roller.egg.failed.has(prime.value) { <s>"{prime.value}"</s> } else { "{prime.value}" }
       </li>

@@ -10,7 +10,7 @@ pub view BinCounts() {
     for bin in Bin.all {
       <div class="bin-{bin.name}">
         <dt>{bin.label}</dt>
-        <dd>"{session.room.mill.bins.pile(bin).count.with_commas()} found"</dd>
+        <dd>"{session.mill().bins.pile(bin).count.with_commas()} found"</dd>
       </div>
     }
   </dl>

@@ -1,13 +1,15 @@
-// The classroom that the page is showing, and its clock. They're kept here and not with the
-// picture, so they outlast the loss of the GPU. Its setup is also kept in the browser.
+// The classroom, any trial that's showing in its place, and their clock. They're kept here and not
+// with the picture, so they outlast the loss of the GPU. The setup is also kept in the browser.
 import storage
 import widgets/toasts
+import ./rules/baskets { Eggs }
 import ./rules/classroom { Classroom }
 import ./rules/layout { Layout }
-import ./rules/mill { News }
+import ./rules/mill { Mill, News }
 import ./rules/plans { Plan }
 import ./rules/setup
 import ./rules/teacher { Pace, Pour, beats_a_minute }
+import ./rules/trial { Trial }
 import ./rules/watch { Watch }
 
 pub table Speed | label: Str | factor: F64 {
@@ -46,6 +48,23 @@ pub var phase = 0.0
 
 // This goes up each time that the mill is replaced by a new one.
 pub var fresh_starts = 0
+
+// While there's a trial, `room` stands still.
+pub var trial: Trial? = none
+pub live is_in_trial = @trial is not none
+
+// This goes up each time that a trial is started.
+pub var trials_started = 0
+
+// A trial borrows the clock and the watch, so this is how the lesson had them.
+data Bookmark { speed: Speed, phase: F64, watch: Watch? }
+
+var bookmark: Bookmark? = none
+
+// The mill that's showing.
+pub fn mill() -> Mill {
+  if @trial is some(trial) { trial.mill } else { @room.mill }
+}
 
 task tell_if_unreadable {
   if @kept.is_unreadable {
@@ -115,14 +134,45 @@ pub fn mill_seconds(real_seconds: F64) -> F64 {
 pub fn advance(seconds: F64) -> List<News> {
   var news = List<News>()
   @phase += seconds * F64(beats_a_minute) / 60
-  while @phase >= 1 {
+  while @phase >= 1 and not is_trial_over() {
     @phase -= 1
-    plan_before = copy @room.mill.plan
-    latest = @room.beat()
-    if @room.mill.plan != plan_before { keep() }
-    if edit @watch is some(watched) { watched.keep_up(latest, @room) }
-    news.push(latest)
+    news.push(trial_beat() else lesson_beat())
   }
 
+  // A trial that's over stands at the end of its last beat.
+  @phase = min(@phase, 1)
+  news
+}
+
+fn lesson_beat() -> News {
+  plan_before = copy @room.mill.plan
+  news = @room.beat()
+  if @room.mill.plan != plan_before { keep() }
+  if edit @watch is some(watched) { watched.keep_up(news, @room) }
+  news
+}
+
+// ## Trials
+
+pub fn start_trial(eggs: Eggs) {
+  if @is_in_trial { return }
+  @bookmark = Bookmark { speed: @speed, phase: @phase, watch: @watch }
+  (@trial, @phase, @watch, @is_paused) = (Trial.new(@room.mill.plan, eggs), 0, none, false)
+  @trials_started += 1
+}
+
+pub fn back_to_lesson() {
+  left = @bookmark.take() else return
+  (@speed, @phase, @watch) = (left.speed, left.phase, left.watch)
+  (@trial, @is_paused) = (none, true)
+}
+
+fn is_trial_over() -> Bool { @trial is some(trial) and trial.is_over() }
+
+// It's none if there's no trial.
+fn trial_beat() -> News? {
+  edit running = @trial else return none
+  news = running.beat()
+  if edit @watch is some(watched) { watched.hear(news) }
   news
 }

@@ -36,7 +36,9 @@ task play {
   run while @has_gpu == true and @screen is some(canvas)
   restart on session.fresh_starts
 
-  var scene = Scene(session.room.mill), last_frame = await Window.next_frame()
+  // The lesson's scene is set aside with it, so that even the eggs in the air are where they were.
+  var lesson_scene = Scene(session.room.mill), trial_scene: (Int, Scene)? = none
+  var last_frame = await Window.next_frame()
   viewpoint.show_all()
   viewpoint.see_eggs(Map(), [])
   aim(canvas, 1, is_dragging: false)
@@ -45,7 +47,15 @@ task play {
     real_seconds = min((this_frame - last_frame) / 1000, longest_frame)
     last_frame = this_frame
     aim(canvas, F32(1 - (real_seconds * -2.5).exp()), is_dragging: hand.is_dragging())
-    show_frame(edit scene, canvas, real_seconds)
+    if session.is_in_trial and trial_scene?.0 != session.trials_started {
+      trial_scene = (session.trials_started, Scene(session.mill()))
+    }
+
+    if session.is_in_trial and edit trial_scene is some((_, scene)) {
+      show_frame(edit scene, canvas, real_seconds)
+    } else {
+      show_frame(edit lesson_scene, canvas, real_seconds)
+    }
   }
 }
 
@@ -70,12 +80,12 @@ fn show_frame(edit scene: Scene, canvas: HTMLCanvasElement, real_seconds: F64) {
   seconds = session.mill_seconds(real_seconds)
   scene.advance(F32(seconds))
   news = session.advance(seconds)
-  for beat in news { scene.hear(beat, session.room.mill) }
+  for beat in news { scene.hear(beat, session.mill()) }
   chimes.play(news)
   now = instant_on(canvas)
-  scene.follow(session.room.mill, now, F32(seconds), F32(real_seconds))
-  viewpoint.see_eggs(scene.sky.positions, scene.sky.crowd_extent(session.room.mill, now))
-  scene.draw(canvas, session.room.mill, hand.marks(), now)
+  scene.follow(session.mill(), now, F32(seconds), F32(real_seconds))
+  viewpoint.see_eggs(scene.sky.positions, scene.sky.crowd_extent(session.mill(), now))
+  scene.draw(canvas, session.mill(), hand.marks(), now)
 }
 
 fn instant_on(canvas: HTMLCanvasElement) -> Instant {
@@ -84,7 +94,7 @@ fn instant_on(canvas: HTMLCanvasElement) -> Instant {
     viewpoint.lens.camera(),
     viewpoint.lens.zoom(),
     pixel_ratio,
-    session.room.mill.beats,
+    session.mill().beats,
     session.phase,
   )
 }
@@ -95,7 +105,7 @@ pub view Stage() {
       role="img"
       aria-label="A mill on a chalkboard, where numbered eggs roll along tracks from press to press, and primes drop into colored bins."
       tabindex="0"
-      class="with-{workbench.tool.name}"
+      class={if session.is_in_trial { "in-trial" } else { "with-{workbench.tool.name}" }}
       on.mount={@screen = element}
       on.pointerdown={hand.press(event)}
       on.pointermove={hand.move(event)}

@@ -19,7 +19,7 @@ pub view Toolbar() {
         class="ghost icon"
         aria-label="Undo"
         data-tip="Undo"
-        disabled={not workbench.history.can_undo()}
+        disabled={session.is_in_trial or not workbench.history.can_undo()}
         on.click={workbench.step_back()}
       >
         <Icon name={icons.undo_2}/>
@@ -28,7 +28,7 @@ pub view Toolbar() {
         class="ghost icon"
         aria-label="Redo"
         data-tip="Redo"
-        disabled={not workbench.history.can_redo()}
+        disabled={session.is_in_trial or not workbench.history.can_redo()}
         on.click={workbench.step_forward()}
       >
         <Icon name={icons.redo_2}/>
@@ -70,7 +70,11 @@ fn icon_of(tool: Tool) -> icons.Drawing {
 view Tools() {
   <div class="segmented" role="group" aria-label="Tool">
     for tool in Tool.all {
-      <button aria-pressed={tool == workbench.tool} on.click={workbench.pick(tool)}>
+      <button
+        aria-pressed={tool == workbench.tool}
+        disabled={session.is_in_trial}
+        on.click={workbench.pick(tool)}
+      >
         <Icon name={icon_of(tool)}/>
         {tool.label}
       </button>
@@ -95,7 +99,7 @@ view Speeds() {
 }
 
 view StartOver() {
-  <menus.Menu class="ghost">
+  <menus.Menu class="ghost" disabled={session.is_in_trial}>
     view label() { "Start over" }
     for plan in Plan.all {
       <menus.MenuItem on.click={workbench.start_over(plan)}>{plan.title}</menus.MenuItem>
@@ -108,14 +112,16 @@ pub view Hint() {
   live prime: Int = workbench.prime.value
 
   <div class="hint">
-    if workbench.tool == :press {
+    if workbench.tool == :press and not session.is_in_trial {
       <select aria-label="Prime to press" value={@prime} on.change={workbench.pick_prime(value)}>
         for choice in press_primes key choice.value {
           <option value="{choice.value}">"Press for {choice.value}"</option>
         }
       </select>
     }
-    if hand.is_aiming_by_keys {
+    if session.is_in_trial {
+      <p>"This is a trial. Nothing can be built or poured until you go back to the lesson."</p>
+    } else if hand.is_aiming_by_keys {
       <p>"Aim with the arrows, + and −. Enter clicks, and Space starts or ends a drag."</p>
     } else {
       <p>{workbench.tool.hint}</p>

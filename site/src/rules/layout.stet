@@ -170,8 +170,8 @@ pub fn Layout.lift(edit self, track: Track) {
 pub fn Layout.sort_tracks(edit self) {
   claim is_permutation(@tracks, old @tracks) and identical(@wheels, old @wheels)
 
-  @tracks = @tracks.sorted_by(track => {
-    (from, to) = (@center(track.from), @center(track.to))
+  @tracks.sort_by(track => {
+    (from, to) = (@wheels[track.from].at, @wheels[track.to].at)
     (from.x, from.y, to.x, to.y)
   })
 }

@@ -12,6 +12,11 @@ pub fn Watch.keep_up(edit self, news: News, room: Classroom) {
   // The number that's being watched was the last in line, so it's the egg that has just been
   // poured.
   if self is :asked_for(_) and room.requests.is_empty() { self = :rolling(room.mill.poured - 1) }
+  @hear(news)
+}
+
+// That's all that's needed in a trial, where nobody can ask for a number.
+pub fn Watch.hear(edit self, news: News) {
   for hatching in news.hatchings {
     if self == :rolling(hatching.roller) { self = :hatched(hatching.factors) }
   }

@@ -1,0 +1,163 @@
+import shading { vec2 }
+import test_tabs { BrowserTab, TestColor, css, open_tab, wait }
+import ./pupil { is_in_trial, open_on, start_basket, start_list }
+import ./rules/helpers { loop_of }
+import ./rules/plans { Plan }
+import ./rules/setup
+import ./viewer { Viewer, missing_presses }
+
+with test_tabs
+
+// The clock, and the eggs that are poured, hatched and circling.
+fn progress(tab: BrowserTab) -> List<Text> { tab.texts(css(".trial .figures dd")) }
+
+fn bins(tab: BrowserTab) -> Text {
+  tab.texts(css(".bin-counts dd")).map(text => text.replace(" found", "")).join(" ")
+}
+
+test "a trial starts with no eggs and empty bins, and keeps to the speeds and Pause" {
+  tab = open_tab("/")
+  tab.click("Pause")
+  start_basket(tab, "The top hundred")
+  expect progress(tab) == ["0 s of 600", "0 of 100", "0", "0"] and bins(tab) == "0 0 0 0 0 0 0 0"
+  expect tab.is_visible("Trial: The top hundred")
+
+  wait(10.1s)
+  expect progress(tab)[0] == "10 s of 600"
+  tab.click("Pause")
+  wait(10s)
+  tab.click("10×")
+  wait(2s)
+  expect progress(tab)[0] == "30 s of 600"
+}
+
+test "a trial's pieces go into its own bins, and its eggs can be watched" {
+  tab = open_on(loop_of([2, 3]))
+  start_list(tab, "12, 70 7-9")
+  wait(1s)
+  tab.click("find the oldest")
+  expect tab.texts(css(".sum")) == ["Is 12 prime?"]
+  wait(20s)
+  expect tab.texts(css(".sum")) == ["12 = 22 × 3"] and bins(tab) == "6 3 0 1 0 0 0 0"
+}
+
+test "a list that's refused says why, keeps the typing, and starts no trial" {
+  tab = open_tab("/")
+  for (typed, reason) in [
+    ("", "The list is empty."),
+    ("1", "“1” isn't a whole number from 2 to 100,000"),
+    ("100,001", "“100,001” isn't a whole number from 2 to 100,000"),
+    ("12,18", "“12,18” has a comma that doesn't mark thousands."),
+    ("9-7", "“9-7” runs backward."),
+    ("2-202", "That's more than 200 numbers"),
+    ("twelve", "“twelve” isn't a whole number"),
+  ] {
+    start_list(tab, typed)
+    expect tab.has_text(css(".basket [role=alert]"), reason)
+    expect tab.value("My list") == typed and not is_in_trial(tab)
+  }
+
+  for (typed, poured) in [("2-201", "0 of 200"), ("99,990-100,000", "0 of 11")] {
+    start_list(tab, typed)
+    expect is_in_trial(tab) and progress(tab)[1] == poured
+    tab.click("Back to the lesson")
+    expect tab.count(css(".basket [role=alert]")) == 0 and tab.value("My list") == typed
+  }
+}
+
+test "in a trial, no button or key builds, undoes, starts over or pours" {
+  tab = open_tab("/")
+  for plan in [Plan.one_loop, Plan.whole_mill] { pupil.start_over(tab, plan) }
+  tab.click("Undo")
+  kept = tab.stored(:local, "mill")
+  start_basket(tab, "The top hundred")
+  wait(200s)
+  for label in ["Track", "Press", "Move", "Erase", "Undo", "Redo", "Start over"] {
+    expect tab.is_disabled(label)
+  }
+
+  expect tab.texts(css(".panel :is(input, select, textarea, .shortage)")) == []
+  for key in ["control+z", "control+shift+z", "control+shift+z", "e"] { tab.press(key) }
+  tab.click("Back to the lesson")
+  expect tab.stored(:local, "mill") == kept and missing_presses(tab)[0] == "47"
+  expect tab.is_enabled("Undo") and tab.is_enabled("Redo")
+  expect tab.attribute("Track", "aria-pressed") == "true"
+}
+
+test "a reload during a trial opens the lesson" {
+  tab = open_on(Plan.one_loop.layout())
+  start_basket(tab, "2 to 100")
+  wait(20s)
+  tab.reload()
+  expect not is_in_trial(tab) and bins(tab) == "0 0 0 0 0 0 0 0"
+  expect missing_presses(tab)[0] == "47"
+}
+
+fn lesson_shown(tab: BrowserTab) -> List<Text> {
+  tab.texts(css(".bin-counts, .shortage, .inspector, .figures, .equations, [aria-pressed=true]"))
+}
+
+test "after trials, the lesson is as it was, and goes on just like one that had none" {
+  set_time_limit(5m)
+  (tab, twin) = (open_tab("/"), open_tab("/", browser: "another"))
+  wait(1.3s)
+  for it in [tab, twin] {
+    it.click("Pause")
+    it.click("Build it")
+    it.type("Your own number", "91")
+    it.click("Pour")
+  }
+
+  for time in [4s, 20s] {
+    start_basket(tab, "2 to 100")
+    tab.click("10×")
+    wait(1s)
+    tab.click("find the oldest")
+    wait(time)
+    tab.click("Back to the lesson")
+    expect lesson_shown(tab) == lesson_shown(twin) and tab.is_visible("91 is next into the mill.")
+    expect tab.attribute("Pause", "aria-pressed") == "true" and tab.is_enabled("Undo")
+  }
+
+  for it in [tab, twin] { it.click("Pause") }
+  for _ in 0..60 {
+    wait(5s)
+    expect lesson_shown(tab) == lesson_shown(twin)
+  }
+}
+
+fn picture(viewer: Viewer) -> List<TestColor> {
+  viewer.look()
+  List.filled_by(20 * 12, k => viewer.on_canvas(vec2(F32(k % 20) * 43 + 20, F32(k / 20) * 48 + 60)))
+}
+
+test "after an unfinished trial, the picture has every egg where it was" {
+  set_time_limit(5m)
+  var viewer = Viewer.open()
+  viewer.zoom(2)
+  viewer.zoom(0.5)
+  viewer.run("1×", 1.2s)
+  wait(5s)
+  before = picture(viewer)
+  start_basket(viewer.tab, "The top hundred")
+  viewer.run("10×", 2s)
+  expect picture(viewer) != before
+
+  viewer.tab.click("Back to the lesson")
+  expect picture(viewer) == before
+}
+
+test "in a trial, the pointer builds nothing, whatever tool was in hand" {
+  set_time_limit(5m)
+  var viewer = Viewer.on_bare_floor(), plan = Plan.bare_floor.layout()
+  (hopper, site) = (plan.center(0), plans.next_site(plan) else panic("there's no site"))
+  for tool in ["Press", "Track"] {
+    viewer.tab.click(tool)
+    start_list(viewer.tab, "4")
+    viewer.run("10×", 1s)
+    viewer.click_at(site)
+    if tool == "Track" { viewer.drag(hopper, hopper + vec2(0, 7)) }
+    viewer.tab.click("Back to the lesson")
+    expect setup.read(viewer.tab.stored(:local, "mill") else "")?.plan == plan
+  }
+}
