@@ -86,6 +86,9 @@ body { margin: 0; background: var(--timber) }
 .basket .danger { overflow-wrap: anywhere }
 .trial { outline: none }
 .trial progress { width: 100% }
+.verdict { font-weight: 600 }
+.panel :is(th, td) { padding: 3px 6px; font-variant-numeric: tabular-nums }
+.panel .buried { color: var(--alarm) }
 
 .help { width: 36rem }
 .help h2 { outline: none }

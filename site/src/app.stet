@@ -4,10 +4,11 @@ import widgets/tooltips
 import ./commands
 import ./inspector { Inspector }
 import ./panel { BinCounts, Figures, Pouring, Shortage, Unkept }
+import ./results { Fates }
 import ./session
 import ./stage { Stage }
 import ./toolbar { Hint, Toolbar }
-import ./trials { TrialProgress, Trials }
+import ./trials { TrialPanel, Trials }
 
 view Page() {
   <main class="classroom dark" on.keydown={commands.hear(event)}>
@@ -18,8 +19,9 @@ view Page() {
     <aside class="panel">
       <Unkept/>
       if session.is_in_trial {
-        <TrialProgress/>
+        <TrialPanel/>
         <Inspector/>
+        if session.outcome is some(outcome) { <Fates fates={outcome.fates}/> }
       } else {
         <Shortage/>
         <Inspector/>

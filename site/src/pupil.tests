@@ -1,5 +1,5 @@
 // Helpers for tests that run trials from the panel.
-import test_tabs { BrowserTab, css, open_blank_tab }
+import test_tabs { BrowserTab, becomes_true, css, open_blank_tab }
 import ./rules/layout { Layout }
 import ./rules/plans { Plan }
 import ./rules/setup { Setup }
@@ -29,3 +29,16 @@ pub fn start_list(tab: BrowserTab, typed: Str) {
 }
 
 pub fn is_in_trial(tab: BrowserTab) -> Bool { tab.count(css("#trial")) == 1 }
+
+pub fn skip(tab: BrowserTab) {
+  tab.click("Skip to the end")
+  expect becomes_true(1s, () => tab.count(css(".scores")) == 1)
+}
+
+// The number buried, the time, and the slowest easy and hard eggs.
+pub fn score(tab: BrowserTab) -> List<Text> { tab.texts(css(".scores tbody td:nth-child(2)")) }
+
+// Each egg's equation, in which an exponent is read as a plain digit, and then its time or its lack.
+pub fn lines(tab: BrowserTab) -> List<Text> {
+  tab.texts(css(".fates tbody td")).chunks(2).list().map(cells => cells.join(": "))
+}

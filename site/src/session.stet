@@ -6,6 +6,7 @@ import ./rules/baskets { Eggs }
 import ./rules/classroom { Classroom }
 import ./rules/layout { Layout }
 import ./rules/mill { Mill, News }
+import ./rules/outcome { Outcome }
 import ./rules/plans { Plan }
 import ./rules/setup
 import ./rules/teacher { Pace, Pour, beats_a_minute }
@@ -21,6 +22,8 @@ pub table Speed | label: Str | factor: F64 {
 
 // A first visit opens partway through a lesson, with eggs on the tracks and a few already circling.
 const head_start = 250
+
+const beats_skipped_at_once = 30
 
 // This follows what other tabs keep, so it's only read as the page opens.
 live kept = storage.slot(
@@ -52,6 +55,10 @@ pub var fresh_starts = 0
 // While there's a trial, `room` stands still.
 pub var trial: Trial? = none
 pub live is_in_trial = @trial is not none
+
+// It's none unless a trial is showing and is over.
+pub var outcome: Outcome? = none
+pub var is_skipping = false
 
 // This goes up each time that a trial is started.
 pub var trials_started = 0
@@ -134,7 +141,7 @@ pub fn mill_seconds(real_seconds: F64) -> F64 {
 pub fn advance(seconds: F64) -> List<News> {
   var news = List<News>()
   @phase += seconds * F64(beats_a_minute) / 60
-  while @phase >= 1 and not is_trial_over() {
+  while @phase >= 1 and @outcome is none {
     @phase -= 1
     news.push(trial_beat() else lesson_beat())
   }
@@ -164,15 +171,29 @@ pub fn start_trial(eggs: Eggs) {
 pub fn back_to_lesson() {
   left = @bookmark.take() else return
   (@speed, @phase, @watch) = (left.speed, left.phase, left.watch)
-  (@trial, @is_paused) = (none, true)
+  (@trial, @outcome, @is_skipping, @is_paused) = (none, none, false, true)
 }
 
-fn is_trial_over() -> Bool { @trial is some(trial) and trial.is_over() }
+pub fn skip_to_end() { (@is_skipping, @is_paused) = (true, false) }
+
+// The page gets a turn after each few beats.
+task skip {
+  run while @is_skipping and not @is_paused
+
+  loop {
+    for _ in 0..beats_skipped_at_once {
+      if @is_skipping { _ = trial_beat() }
+    }
+
+    await sleep(1ms)
+  }
+}
 
 // It's none if there's no trial.
 fn trial_beat() -> News? {
   edit running = @trial else return none
   news = running.beat()
   if edit @watch is some(watched) { watched.hear(news) }
+  if running.is_over() { (@outcome, @is_skipping) = (running.outcome(), false) }
   news
 }

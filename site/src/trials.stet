@@ -1,7 +1,8 @@
 // The panel's part in a trial: choosing a basket, and following it through the mill.
+import ./results
 import ./rules/baskets { Basket }
 import ./rules/outcome { whole_seconds }
-import ./rules/trial { most_seconds }
+import ./rules/trial { Trial, most_seconds }
 import ./session
 
 const own_list = "own_list"
@@ -61,26 +62,38 @@ fn go_back() {
   Window.focus("run-trial")
 }
 
-pub view TrialProgress() {
+pub view TrialPanel() {
   <section id="trial" class="trial" tabindex="-1" aria-labelledby="trial-title">
     <h2 id="trial-title">"Trial: {@title}"</h2>
     <div class="row">
+      if session.outcome is none {
+        <button class="small" aria-busy={session.is_skipping} on.click={session.skip_to_end()}>"Skip to the end"</button>
+      }
       <button class="small" on.click={go_back()}>"Back to the lesson"</button>
     </div>
-    if session.trial is some(trial) {
-      mill = trial.mill
-      circling = mill.rollers.count(roller => roller.place == :circling)
-      <progress
-        aria-label="Eggs hatched or circling"
-        max={trial.eggs.size}
-        value={mill.hatched + circling}
-      ></progress>
-      <dl class="figures">
-        <div><dt>"Clock"</dt><dd>"{whole_seconds(mill.beats)} s of {most_seconds}"</dd></div>
-        <div><dt>"Poured"</dt><dd>"{mill.poured} of {trial.eggs.size}"</dd></div>
-        <div><dt>"Hatched"</dt><dd>"{mill.hatched}"</dd></div>
-        <div><dt>"Circling"</dt><dd>"{circling}"</dd></div>
-      </dl>
+    <p class="verdict" role="status">
+      if session.outcome is some(outcome) { {results.verdict(outcome)} }
+    </p>
+    if session.outcome is some(outcome) {
+      <results.Scores score={outcome.score}/>
+    } else if session.trial is some(trial) {
+      <Progress trial={trial}/>
     }
   </section>
+}
+
+view Progress(trial: Trial) {
+  live circling = trial.mill.rollers.count(roller => roller.place == :circling)
+
+  <progress
+    aria-label="Eggs hatched or circling"
+    max={trial.eggs.size}
+    value={trial.mill.hatched + @circling}
+  ></progress>
+  <dl class="figures">
+    <div><dt>"Clock"</dt><dd>"{whole_seconds(trial.mill.beats)} s of {most_seconds}"</dd></div>
+    <div><dt>"Poured"</dt><dd>"{trial.mill.poured} of {trial.eggs.size}"</dd></div>
+    <div><dt>"Hatched"</dt><dd>"{trial.mill.hatched}"</dd></div>
+    <div><dt>"Circling"</dt><dd>"{@circling}"</dd></div>
+  </dl>
 }

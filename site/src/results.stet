@@ -1,0 +1,85 @@
+// What the panel says of a trial that's over.
+import fields
+import extra/data_table { Query, column }
+import ./equation { Equation }
+import ./rules/outcome { Fate, Outcome, Score, Slowest, whole_seconds }
+
+pub fn verdict(outcome: Outcome) -> Text {
+  buried = outcome.score.buried
+  if buried == 0 { return "None is buried." }
+  "{buried} of {outcome.fates.size} {if buried == 1 { "is" } else { "are" }} buried."
+}
+
+data Figure { name: Text, ours: Text }
+Figure is fields.Fields
+
+const figure_names = ["Buried", "Time", "Slowest easy", "Slowest hard"]
+
+fn figures_of(score: Score) -> List<Text> {
+  ["{score.buried}", "{score.seconds} s", written(score.slowest_easy), written(score.slowest_hard)]
+}
+
+fn written(slowest: Slowest?) -> Text {
+  slowest.map(egg => "{egg.number.with_commas()} in {egg.seconds} s") else "–"
+}
+
+pub view Scores(score: Score) {
+  live rows = List.filled_by(figure_names.size, k => Figure {
+    name: figure_names[k],
+    ours: figures_of(score)[k],
+  })
+
+  live columns = [
+    column("name", "Result", sortable: false),
+    column("ours", "This trial", sortable: false, numeric: true),
+  ]
+
+  live table = data_table.table(@rows, row => row.name, @columns)
+
+  <data_table.Table table={@table} label="The result" cards={false} class="scores"/>
+}
+
+// An egg is known by its place in the basket, since a number may be there twice.
+data Line { position: Int }
+Line is fields.Fields
+
+pub view Fates(fates: List<Fate>) {
+  live lines = List.filled_by(fates.size, position => Line { position })
+  live columns = [
+    column("position", "Egg", sortable: false),
+    column("time", "Time", sortable: false, numeric: true, has_data: false),
+  ]
+
+  live table =
+    data_table.table(@lines, line => "{line.position}", @columns, Query { page_size: fates.size })
+
+  <section>
+    <h2>"Every egg"</h2>
+    <data_table.Table table={@table} label="Every egg" cards={false} class="fates">
+      view cell(line, field) {
+        if fates.get(line.position) is some(fate) {
+          if field == "time" { <Ending fate={fate}/> } else { <Pieces fate={fate}/> }
+        }
+      }
+    </data_table.Table>
+  </section>
+}
+
+view Pieces(fate: Fate) {
+  match fate {
+    :hatched(factors, _) => <Equation number={factors.number} pieces={factors.pieces}/>
+    :buried(egg, _) => if egg.pieces.is_empty() {
+      {egg.number.with_commas()}
+    } else {
+      <Equation number={egg.number} pieces={egg.pieces} rest={egg.rest}/>
+    }
+  }
+}
+
+view Ending(fate: Fate) {
+  match fate {
+    :hatched(_, beats) => "{whole_seconds(beats)} s"
+    :buried(_, some(prime)) => <span class="buried">"circling for {prime.value}"</span>
+    :buried(_, none) => <span class="buried">"out of time"</span>
+  }
+}
