@@ -87,8 +87,11 @@ body { margin: 0; background: var(--timber) }
 .trial { outline: none }
 .trial progress { width: 100% }
 .verdict { font-weight: 600 }
-.panel :is(th, td) { padding: 3px 6px; font-variant-numeric: tabular-nums }
-.panel .buried { color: var(--alarm) }
+.scores, .fates { border-radius: 6px }
+.panel :is(th, td) { height: auto; padding: 3px 8px; background: #1c3a33; white-space: normal; font-size: 13px; font-variant-numeric: tabular-nums }
+.test-counts { columns: 2; margin: 0; padding: 0; list-style: none; font-size: 12px }
+.test-counts li { margin: 0 }
+.panel .buried { color: var(--alarm); font-size: 12px; white-space: nowrap }
 
 .help { width: 36rem }
 .help h2 { outline: none }

@@ -7,7 +7,13 @@ import ./rules/setup { Setup }
 // Opens a page that has kept this layout, and where nothing is being poured or built.
 pub fn open_on(plan: Layout) -> BrowserTab {
   tab = open_blank_tab()
-  tab.store(:local, "mill", setup.write(Setup { plan, pour: :lesson, pace: 0, class_builds: false }))
+  tab.store(:local, "mill", setup.write(Setup {
+    plan,
+    pour: :lesson,
+    pace: 0,
+    class_builds: false,
+  }))
+
   tab.visit("/")
   tab
 }
@@ -38,7 +44,8 @@ pub fn skip(tab: BrowserTab) {
 // The number buried, the time, and the slowest easy and hard eggs.
 pub fn score(tab: BrowserTab) -> List<Text> { tab.texts(css(".scores tbody td:nth-child(2)")) }
 
-// Each egg's equation, in which an exponent is read as a plain digit, and then its time or its lack.
+// Each egg's equation, in which an exponent is read as a plain digit, and then its time or its
+// lack.
 pub fn lines(tab: BrowserTab) -> List<Text> {
   tab.texts(css(".fates tbody td")).chunks(2).list().map(cells => cells.join(": "))
 }

@@ -2,7 +2,9 @@
 import fields
 import extra/data_table { Query, column }
 import ./equation { Equation }
+import ./rules/layout { Layout }
 import ./rules/outcome { Fate, Outcome, Score, Slowest, whole_seconds }
+import ./rules/work { Work }
 
 pub fn verdict(outcome: Outcome) -> Text {
   buried = outcome.score.buried
@@ -39,6 +41,22 @@ pub view Scores(score: Score) {
   <data_table.Table table={@table} label="The result" cards={false} class="scores"/>
 }
 
+// The floor shows these too, but not to a screen reader, and they're small on a phone.
+pub view TestCounts(plan: Layout, work: Work) {
+  live presses =
+    plan.wheels.keys().filter_map(id => plan.press_at(id).map(prime => (prime.value, id)))
+
+  <details>
+    <summary>"Tests at each press"</summary>
+    <ul class="test-counts">
+      for (prime, id) in @presses.sorted() key id {
+        <li>"The {prime}: {work.tests_at(id).with_noun("test", "tests")}"</li>
+      }
+    </ul>
+    if @presses.is_empty() { <p class="muted">"This floor has no presses."</p> }
+  </details>
+}
+
 // An egg is known by its place in the basket, since a number may be there twice.
 data Line { position: Int }
 Line is fields.Fields
@@ -46,7 +64,7 @@ Line is fields.Fields
 pub view Fates(fates: List<Fate>) {
   live lines = List.filled_by(fates.size, position => Line { position })
   live columns = [
-    column("position", "Egg", sortable: false),
+    column("egg", "Egg", sortable: false, has_data: false),
     column("time", "Time", sortable: false, numeric: true, has_data: false),
   ]
 

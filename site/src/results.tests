@@ -5,12 +5,18 @@ import ./rules/plans { Plan }
 
 with test_tabs
 
+fn test_counts(tab: BrowserTab) -> List<Text> {
+  tab.click(css("summary"))
+  tab.texts(css(".test-counts li"))
+}
+
 test "a result has its figures, and each egg with its equation and its time" {
   tab = open_on(loop_of([2, 3]))
   start_list(tab, "12")
   skip(tab)
   expect tab.is_visible("None is buried.")
   expect score(tab) == ["0", "6 s", "12 in 6 s", "–"] and lines(tab) == ["12 = 22 × 3: 6 s"]
+  expect test_counts(tab) == ["The 2: 2 tests", "The 3: 0 tests"]
 
   tab.click("Back to the lesson")
   start_list(tab, "12, 70 7-9")
@@ -41,6 +47,8 @@ test "the loop's needles take as long as they should" {
   skip(tab)
   expect score(tab) == ["0", "357 s", "1,600 in 225 s", "2,003 in 242 s"]
   expect lines(tab)[9] == "2,003 is prime: 242 s"
+  counts = test_counts(tab)
+  expect counts[0] == "The 2: 497 tests" and counts[13] == "The 43: 20 tests"
 }
 
 test "the class builds nothing in a trial, though its switch is on" {
@@ -54,7 +62,7 @@ test "the class builds nothing in a trial, though its switch is on" {
 
 fn finished(tab: BrowserTab) -> List<Text> {
   while tab.count(css(".scores")) == 0 { wait(5s) }
-  shown = score(tab) + lines(tab)
+  shown = score(tab) + lines(tab) + test_counts(tab)
   tab.click("Back to the lesson")
   shown
 }
@@ -69,7 +77,7 @@ test "the result is the same at any speed, with pauses, or by skipping" {
   }
 
   slowly = finished(tab)
-  expect slowly[0] == "10" and slowly.size == 104
+  expect slowly[0] == "10" and slowly.size == 4 + 100 + 13
 
   tab.click("Run a trial")
   tab.click("10×")

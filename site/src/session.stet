@@ -12,6 +12,7 @@ import ./rules/setup
 import ./rules/teacher { Pace, Pour, beats_a_minute }
 import ./rules/trial { Trial }
 import ./rules/watch { Watch }
+import ./rules/work { Work }
 
 pub table Speed | label: Str | factor: F64 {
   slow          | "½×"       | 0.5
@@ -60,6 +61,10 @@ pub live is_in_trial = @trial is not none
 pub var outcome: Outcome? = none
 pub var is_skipping = false
 
+// That of the latest trial to finish, until the lesson runs or the layout changes.
+var last_work: Work? = none
+pub live work_shown = if @is_in_trial { @outcome?.work } else { @last_work }
+
 // This goes up each time that a trial is started.
 pub var trials_started = 0
 
@@ -98,6 +103,7 @@ pub fn opening_room() -> Classroom {
 pub fn start_over(plan: Plan) {
   var fresh = Classroom.new(plan, new_seed())
   (fresh.teacher.pour, fresh.teacher.pace) = (@room.teacher.pour, @room.teacher.pace)
+  if fresh.mill.plan != @room.mill.plan { @last_work = none }
   (@room, @phase, @watch) = (fresh, 0, none)
   @fresh_starts += 1
   keep()
@@ -111,7 +117,9 @@ pub fn set_watch(take chosen: Watch?) {
 pub fn rebuild(plan: Layout) {
   is_a_change = plan != @room.mill.plan
   @room.rebuild(plan)
-  if is_a_change { keep() }
+  if not is_a_change { return }
+  @last_work = none
+  keep()
 }
 
 pub fn set_pour(pour: Pour) {
@@ -140,6 +148,7 @@ pub fn mill_seconds(real_seconds: F64) -> F64 {
 // Lets some of the mill's time pass, and returns the news of each beat that began in it.
 pub fn advance(seconds: F64) -> List<News> {
   var news = List<News>()
+  if seconds > 0 and not @is_in_trial { @last_work = none }
   @phase += seconds * F64(beats_a_minute) / 60
   while @phase >= 1 and @outcome is none {
     @phase -= 1
@@ -180,9 +189,9 @@ pub fn skip_to_end() { (@is_skipping, @is_paused) = (true, false) }
 task skip {
   run while @is_skipping and not @is_paused
 
-  loop {
+  while @outcome is none {
     for _ in 0..beats_skipped_at_once {
-      if @is_skipping { _ = trial_beat() }
+      if @outcome is none { _ = trial_beat() }
     }
 
     await sleep(1ms)
@@ -194,6 +203,8 @@ fn trial_beat() -> News? {
   edit running = @trial else return none
   news = running.beat()
   if edit @watch is some(watched) { watched.hear(news) }
-  if running.is_over() { (@outcome, @is_skipping) = (running.outcome(), false) }
+  if running.is_over() { finish(running.outcome()) }
   news
 }
+
+fn finish(reached: Outcome) { (@outcome, @last_work) = (reached, reached.work) }

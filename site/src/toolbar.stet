@@ -119,7 +119,11 @@ pub view Hint() {
         }
       </select>
     }
-    if session.is_in_trial {
+    if session.is_in_trial and hand.is_aiming_by_keys {
+      <p>"Aim with the arrows, + and −. Enter picks an egg to watch."</p>
+    } else if session.outcome is not none {
+      <p>"Each press shows its number of tests, and the bolder tracks carried more eggs."</p>
+    } else if session.is_in_trial {
       <p>"This is a trial. Nothing can be built or poured until you go back to the lesson."</p>
     } else if hand.is_aiming_by_keys {
       <p>"Aim with the arrows, + and −. Enter clicks, and Space starts or ends a drag."</p>

@@ -54,6 +54,11 @@ pub view Trials() {
       <button id="run-trial">"Run a trial"</button>
       if @refusal is some(reason) { <p class="danger" role="alert">{reason}</p> }
     </form>
+    if session.work_shown is not none {
+      <p class="muted">
+        "The floor shows the last trial's work, until the lesson runs or the layout changes."
+      </p>
+    }
   </section>
 }
 
@@ -66,16 +71,19 @@ pub view TrialPanel() {
   <section id="trial" class="trial" tabindex="-1" aria-labelledby="trial-title">
     <h2 id="trial-title">"Trial: {@title}"</h2>
     <div class="row">
-      if session.outcome is none {
-        <button class="small" aria-busy={session.is_skipping} on.click={session.skip_to_end()}>"Skip to the end"</button>
-      }
       <button class="small" on.click={go_back()}>"Back to the lesson"</button>
+      if session.outcome is none {
+        <button class="small" aria-busy={session.is_skipping} on.click={session.skip_to_end()}>
+          "Skip to the end"
+        </button>
+      }
     </div>
     <p class="verdict" role="status">
       if session.outcome is some(outcome) { {results.verdict(outcome)} }
     </p>
     if session.outcome is some(outcome) {
       <results.Scores score={outcome.score}/>
+      <results.TestCounts plan={session.room.mill.plan} work={outcome.work}/>
     } else if session.trial is some(trial) {
       <Progress trial={trial}/>
     }

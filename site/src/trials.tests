@@ -1,10 +1,12 @@
 import shading { vec2 }
 import test_tabs { BrowserTab, TestColor, css, open_tab, wait }
-import ./pupil { is_in_trial, open_on, start_basket, start_list }
+import ./pupil { is_in_trial, open_on, skip, start_basket, start_list }
 import ./rules/helpers { loop_of }
+import ./rules/layout { Track }
 import ./rules/plans { Plan }
 import ./rules/setup
-import ./viewer { Viewer, missing_presses }
+import ./scene/counts
+import ./viewer { Viewer, is_brown, missing_presses }
 
 with test_tabs
 
@@ -160,4 +162,65 @@ test "in a trial, the pointer builds nothing, whatever tool was in hand" {
     viewer.tab.click("Back to the lesson")
     expect setup.read(viewer.tab.stored(:local, "mill") else "")?.plan == plan
   }
+}
+
+// ## The marks on the floor
+
+// Whether the first press has a white tag with a number on it.
+fn has_tag(viewer: Viewer) -> Bool {
+  tag = Plan.spiral.layout().center(1) + counts.offset
+  [-1, 1].all(side => viewer.on_floor(tag + vec2(F32(side) * 0.55, 0)).b > 210)
+    and viewer.has_ink_across(viewer.instant(0).to_canvas(tag))
+}
+
+fn track_color(viewer: Viewer, from: Int, to: Int) -> TestColor {
+  course = Plan.spiral.layout().course(Track { from, to })
+  viewer.on_floor(
+    course.start.mix(course.end, 0.5)
+      + (course.end - course.start).normalize_or_zero().perpendicular() * 0.24
+  )
+}
+
+test "a finished trial's marks are on the floor until the lesson runs" {
+  set_time_limit(5m)
+  viewer = Viewer.open()
+  viewer.tab.type("Pace", "0")
+  pupil.start_over(viewer.tab, :spiral)
+  start_list(viewer.tab, "12")
+  skip(viewer.tab)
+  for is_back in [false, true] {
+    if is_back { viewer.tab.click("Back to the lesson") }
+    viewer.look()
+    expect has_tag(viewer) and track_color(viewer, 0, 1).g > 170
+    expect track_color(viewer, 6, 1).g < 110 and track_color(viewer, 6, 1).b > 45
+  }
+
+  viewer.run("1×", 200ms)
+  viewer.look()
+  expect not has_tag(viewer) and track_color(viewer, 0, 1).g < 110
+  expect is_brown(track_color(viewer, 6, 1)) and track_color(viewer, 6, 1).b < 45
+}
+
+fn has_marks(tab: BrowserTab) -> Bool { tab.has_text(css(".panel"), "the last trial's work") }
+
+test "the marks outlast an unfinished trial, but not a change of layout" {
+  tab = open_tab("/")
+  tab.click("Build it")
+  start_basket(tab, "2 to 100")
+  wait(10s)
+  tab.click("Back to the lesson")
+  expect not has_marks(tab)
+
+  tab.click("Run a trial")
+  skip(tab)
+  tab.click("Back to the lesson")
+  tab.click("Run a trial")
+  wait(10s)
+  tab.click("Back to the lesson")
+  tab.type("Pace", "10")
+  wait(10s)
+  expect has_marks(tab)
+
+  if each(true, false) { tab.click("Undo") } else { pupil.start_over(tab, :one_loop) }
+  expect not has_marks(tab)
 }

@@ -3,6 +3,8 @@ import shading { saturate }
 import ../rules/layout { Track, Wheel, WheelId }
 import ../rules/mill { Mill }
 import ../rules/roller { Place, Roller }
+import ../rules/work { Work }
+import ./counts { CountSprite }
 import ./eggs { EggSprite }
 import ./hopper { HopperSprite }
 import ./instant { Instant }
@@ -20,6 +22,7 @@ pub data Machinery {
   bridges: Level = Level {},
   wheels: Map<WheelId, WheelSprite> = Map(),
   presses: Map<WheelId, PressSprite> = Map(),
+  counts: List<CountSprite> = [],
 }
 
 pub data Level { tracks: Map<Track, TrackSprite> = Map(), eggs: List<EggSprite> = [] }
@@ -37,6 +40,17 @@ pub fn Machinery.of(mill: Mill, moods: Moods, now: Instant) -> Machinery {
   }
 
   parts
+}
+
+// Shows where a trial's work went, on the layout that it was run on.
+pub fn Machinery.show_work(edit self, work: Work, now: Instant) {
+  heaviest = work.loads.values().max() else 0
+  for track, edit sprite in @ground.tracks { sprite.show_load(work.load_on(track), heaviest) }
+  for track, edit sprite in @bridges.tracks { sprite.show_load(work.load_on(track), heaviest) }
+  for id, edit press in @presses {
+    @counts.push(CountSprite.of(press.at, work.tests_at(id), now))
+    if work.tests_at(id) == 0 { press.color = press.color.mix(paint.steel, 0.7) * 0.5 }
+  }
 }
 
 fn Machinery.add_wheel(edit self, id: WheelId, wheel: Wheel, mood: Mood) {

@@ -6,6 +6,7 @@ import shading { Camera2d, Quad, Rgba, Vec2, black }
 import ../rules/bins { Bin }
 import ../rules/mill { Mill, News }
 import ../rules/teacher { beats_a_minute }
+import ../rules/work { Work }
 import ./board
 import ./debris { Debris }
 import ./eggs { EggSprite }
@@ -48,15 +49,25 @@ pub fn Scene.follow(edit self, mill: Mill, now: Instant, seconds: F32, real_seco
   @sky.follow(mill, now, seconds * beats_a_minute / 60)
 }
 
-pub fn Scene.draw(self, canvas: HTMLCanvasElement, mill: Mill, marks: [Mark], now: Instant) {
+pub fn Scene.draw(
+  self,
+  canvas: HTMLCanvasElement,
+  mill: Mill,
+  marks: [Mark],
+  work: Work?,
+  now: Instant,
+) {
+  var parts = Machinery.of(mill, @moods, now)
+  if work is some(done) { parts.show_work(done, now) }
   g.Frame.new(canvas).render_to_screen(black, (edit pass) => {
     pass.camera = now.camera
     pass.fill(pixel => board.color_at(pixel.position_2d(), pixel.uv, now))
-    draw_machinery(edit pass, Machinery.of(mill, @moods, now), now, @numerals)
+    draw_machinery(edit pass, parts, now, @numerals)
     layer(edit pass, @debris.specks, it => it.quad(), (it, at) => it.color_at(at, now))
     aloft = @sky.sprites(mill, now)
     draw_marks(edit pass, aloft.marks + marks, now, @numerals)
     draw_aloft(edit pass, aloft, now, @numerals)
+    layer(edit pass, parts.counts, it => it.quad(), (it, at) => it.color_at(at, now, @numerals))
 
     pass.camera = Camera2d { top_left: Vec2.zero(), size: now.canvas_size() }
     draw_bins(edit pass, @shelf.yolks(mill.bins, now), now, @numerals)

@@ -4,12 +4,21 @@ import ../rules/layout { Course }
 import ./instant { Instant }
 import ./paint { amber, brass, chalk, outline }
 
-const half_width: F32 = 0.36
 const bed = srgb(0x4a3020)
+const worn_bed = srgb(0xffe9a0)
 
 // `signal` lights the arrows as the switch sends an egg this way, and `jam` turns the bed amber.
-// Both go from 0.0 to 1.0.
-pub data TrackSprite { start: Vec2, end: Vec2, height: F32 = 0.14, signal: F32 = 0, jam: F32 = 0 }
+// `wear` makes it bright with use. They all go from 0.0 to 1.0.
+pub data TrackSprite {
+  start: Vec2,
+  end: Vec2,
+  height: F32 = 0.14,
+  half_width: F32 = 0.36,
+  signal: F32 = 0,
+  jam: F32 = 0,
+  wear: F32 = 0,
+  opacity: F32 = 1,
+}
 
 // A long track is raised, so that it can cross whatever is in its way.
 pub fn is_bridge(course: Course) -> Bool { course.slots >= 7 }
@@ -24,7 +33,19 @@ pub fn TrackSprite.of(course: Course) -> TrackSprite {
   TrackSprite { start: course.start + inset, end: course.end - inset, height: bridge_height }
 }
 
-pub fn TrackSprite.quad(self) -> Quad { Quad.stroke(@start, @end, 0.65 + @height * 1.6) }
+// After a trial, a track is wider and brighter the more eggs it carried, or else it's a ghost.
+pub fn TrackSprite.show_load(edit self, load: Int, heaviest: Int) {
+  if load == 0 {
+    (@half_width, @opacity) = (0.26, 0.2)
+  } else {
+    @wear = (F32(load) / F32(heaviest)).sqrt()
+    @half_width = shading.mix(0.3, 0.68, @wear)
+  }
+}
+
+pub fn TrackSprite.quad(self) -> Quad {
+  Quad.stroke(@start, @end, @half_width + 0.29 + @height * 1.6)
+}
 
 pub fn TrackSprite.color_at(self, at: Vec2, now: Instant) -> Rgba {
   var coat = now.paint()
@@ -32,15 +53,16 @@ pub fn TrackSprite.color_at(self, at: Vec2, now: Instant) -> Rgba {
 
   (local, edge) = (@local(at), @edge(at))
   sleeper = shading.smoothstep(0.3, 0.38, (fract(local.x * 3) - 0.5).abs())
-  coat.fill(edge, bed.mix(amber * 0.6, @jam) * (1.15 - sleeper * 0.45))
+  coat.fill(edge, bed.mix(amber * 0.6, @jam).mix(worn_bed, @wear * @wear) * (1.15 - sleeper * 0.45))
 
   arrow = (fract(local.x + local.y.abs() * 0.9 - now.travel()) - 0.5).abs() * 0.7 - 0.05
   lit = @signal * saturate(2.2 - local.x * 0.7)
-  coat.fill(max(max(arrow, local.y.abs() - 0.19), edge), brass.mix(chalk, lit), 0.45 + lit * 0.55)
+  arrow_color = if @wear > 0.4 { paint.ink } else { brass.mix(chalk, lit) }
+  coat.fill(max(max(arrow, local.y.abs() - 0.19), edge), arrow_color, 0.45 + max(lit, @wear) * 0.55)
 
   shine = 0.95 + edge * 3
   coat.fill(outline(edge + 0.04, 0.045), brass * shine)
-  coat.color
+  coat.color * @opacity
 }
 
 // A point's distance along the track, and to the right of it.
@@ -49,4 +71,4 @@ fn TrackSprite.local(self, at: Vec2) -> Vec2 {
   vec2((at - @start).dot(ahead), (at - @start).dot(ahead.perpendicular()))
 }
 
-fn TrackSprite.edge(self, at: Vec2) -> F32 { paint.segment(at, @start, @end) - half_width }
+fn TrackSprite.edge(self, at: Vec2) -> F32 { paint.segment(at, @start, @end) - @half_width }
