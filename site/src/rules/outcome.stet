@@ -1,4 +1,5 @@
 // What came of a trial.
+import json { Json }
 import ./egg { Egg, Factors }
 import ./primes { Number, Prime }
 import ./tally
@@ -17,8 +18,10 @@ pub fn Fate.number(self) -> Number {
 }
 
 pub data Slowest { number: Number, seconds: Int }
+pub Slowest is Json
 
 pub data Score { buried: Int, seconds: Int, slowest_easy: Slowest?, slowest_hard: Slowest? }
+pub Score is Json
 
 // `fates` are in the basket's order.
 pub data Outcome { score: Score, fates: List<Fate>, work: Work }

@@ -41,3 +41,28 @@ pub fn damaged_texts() -> List<Text> {
   Damage.all.map(damage => small_mill.replace(damage.sound, damage.damaged))
     + ["", "{small_mill[..small_mill.size / 2]}", mill_of(151)]
 }
+
+// The small mill's floor, as the best for a basket. A later version has to go on reading this too.
+pub const small_best = small_mill.replace(
+  `"pour":"evens","pace":20,"class_builds":false`,
+  `"score":{"buried":90,"seconds":400,"slowest_easy":{"number":2048,"seconds":70}}`,
+)
+
+const impossible_figures: List<(Text, Text)> = [
+  (`"buried":90`, `"buried":-1`),
+  (`"buried":90`, `"buried":101`),
+  (`"buried":90,`, ""),
+  (`400,"slowest_easy":{"number":2048,"seconds":70}`, "20"),
+  (`"seconds":400`, `"seconds":601`),
+  (`"seconds":70`, `"seconds":401`),
+  (`"seconds":70`, `"seconds":0`),
+  (`2048`, `1`),
+]
+
+// None of these should be accepted.
+pub fn damaged_bests() -> List<Text> {
+  floors = Damage.all.filter(damage => damage is not :unknown_pour | :pace_too_fast)
+  floors.map(damage => small_best.replace(damage.sound, damage.damaged))
+    + impossible_figures.map(((sound, damaged)) => small_best.replace(sound, damaged))
+    + ["", "null", "{small_best[..small_best.size / 2]}"]
+}

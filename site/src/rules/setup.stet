@@ -4,7 +4,7 @@ import ./layout { Layout }
 import ./teacher { Pace, Pour }
 
 // No class could have built more wheels than this, and counting on from far more would overflow.
-const most_ever_built = 1_000_000_000_000
+pub const most_ever_built = 1_000_000_000_000
 
 pub data Setup { plan: Layout, pour: Pour, pace: Pace, class_builds: Bool }
 pub Setup is Json

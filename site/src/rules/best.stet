@@ -1,0 +1,45 @@
+// A basket's best result, and the text that it's kept as.
+import json { Json }
+import ./baskets { Basket }
+import ./layout { Layout }
+import ./outcome { Score }
+import ./setup { most_ever_built }
+import ./trial { most_seconds }
+
+pub data Best { score: Score, plan: Layout }
+pub Best is Json
+
+// How a result compares with the best that there was before it.
+pub type Standing = first | better(than: Score) | tied | worse
+
+pub fn offer(edit kept: Best?, entry: Best) -> Standing {
+  standing = standing_of(entry.score, kept?.score)
+  if standing is :first | :better(_) { kept = entry }
+  standing
+}
+
+fn standing_of(score: Score, best: Score?) -> Standing {
+  rival = best else return :first
+  ours = (score.buried, score.seconds)
+  theirs = (rival.buried, rival.seconds)
+  if ours < theirs { :better(rival) } else if ours == theirs { :tied } else { :worse }
+}
+
+pub fn write(best: Best) -> Text { json.encode(best) }
+
+// It's none if the text is damaged, or has a layout that the tools couldn't have made.
+pub fn read(text: Str, basket: Basket) -> Best? {
+  best = try json.try_decode<Best>(text)
+  if is_possible(best, basket.eggs().size) { best } else { none }
+}
+
+// Figures that no trial could give might never be beaten. The hopper takes at most one egg a beat.
+fn is_possible(best: Best, eggs: Int) -> Bool {
+  score = best.score
+  best.plan.next_id <= most_ever_built
+    and 0 <= score.buried <= eggs
+    and outcome.whole_seconds(eggs) <= score.seconds <= most_seconds
+    and [score.slowest_easy, score.slowest_hard].all(
+      egg => 1 <= (egg?.seconds else 1) <= score.seconds
+    )
+}
