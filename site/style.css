@@ -84,6 +84,9 @@ body { margin: 0; background: var(--timber) }
 .basket > :not(select, button) { grid-column: 1 / -1 }
 .basket textarea { min-height: 3lh; max-height: 8lh }
 .basket .danger { overflow-wrap: anywhere }
+.bests { display: grid; gap: 6px; margin: 0; padding: 0; list-style: none }
+.bests li { display: flex; flex-wrap: wrap; justify-content: space-between; align-items: baseline; margin: 0 }
+.bests span { width: 100%; opacity: 0.8 }
 .trial { outline: none }
 .trial progress { width: 100% }
 .verdict { font-weight: 600 }

@@ -1,5 +1,7 @@
 // What's written around the picture: the teacher's choices, and how the mill is doing.
 import ./equation { Equation }
+import ./keepsakes
+import ./rules/baskets { Basket }
 import ./rules/bins { Bin }
 import ./rules/teacher { Pace, Pour }
 import ./session
@@ -17,14 +19,20 @@ pub view BinCounts() {
 }
 
 pub view Unkept() {
-  if session.is_unkept {
-    <section>
-      <p class="danger" role="alert">
-        "The mill isn't being kept, because this browser won't save it. "
-        "A reload would lose your latest changes."
-      </p>
-    </section>
+  if session.is_unkept { <NotSaved what="The mill"/> }
+  for basket in Basket.all {
+    if keepsakes.is_unkept(basket) { <NotSaved what="The best for “{basket.title}”"/> }
   }
+  if keepsakes.is_list_unkept { <NotSaved what="Your list"/> }
+}
+
+view NotSaved(what: Str) {
+  <section>
+    <p class="danger" role="alert">
+      "{what} isn't being kept, because this browser won't save it. "
+      "A reload would lose your latest changes."
+    </p>
+  </section>
 }
 
 pub view Pouring() {

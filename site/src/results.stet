@@ -2,17 +2,30 @@
 import fields
 import extra/data_table { Query, column }
 import ./equation { Equation }
+import ./rules/best { Standing }
 import ./rules/layout { Layout }
 import ./rules/outcome { Fate, Outcome, Score, Slowest, whole_seconds }
 import ./rules/work { Work }
 
-pub fn verdict(outcome: Outcome) -> Text {
-  buried = outcome.score.buried
-  if buried == 0 { return "None is buried." }
-  "{buried} of {outcome.fates.size} {if buried == 1 { "is" } else { "are" }} buried."
+pub fn summary(score: Score) -> Text { "{score.buried} buried, {score.seconds} s" }
+
+pub fn verdict(outcome: Outcome, standing: Standing?) -> Text {
+  buried = match outcome.score.buried {
+    0 => "None is buried."
+    1 => "1 of {outcome.fates.size} is buried."
+    else => "{outcome.score.buried} of {outcome.fates.size} are buried."
+  }
+
+  compared = standing else return buried
+  match compared {
+    :first => "{buried} That's the best so far."
+    :better(old_best) => "{buried} That's a new best! The old one was {summary(old_best)}."
+    :tied => "{buried} That ties with the best, which stays."
+    :worse => "{buried} The best stays."
+  }
 }
 
-data Figure { name: Text, ours: Text }
+data Figure { name: Text, ours: Text, best: Text }
 Figure is fields.Fields
 
 const figure_names = ["Buried", "Time", "Slowest easy", "Slowest hard"]
@@ -25,15 +38,17 @@ fn written(slowest: Slowest?) -> Text {
   slowest.map(egg => "{egg.number.with_commas()} in {egg.seconds} s") else "–"
 }
 
-pub view Scores(score: Score) {
+pub view Scores(score: Score, best: Score?) {
   live rows = List.filled_by(figure_names.size, k => Figure {
     name: figure_names[k],
     ours: figures_of(score)[k],
+    best: best.map(it => figures_of(it)[k]) else "",
   })
 
   live columns = [
     column("name", "Result", sortable: false),
     column("ours", "This trial", sortable: false, numeric: true),
+    column("best", "Best", sortable: false, hidden: best is none, numeric: true),
   ]
 
   live table = data_table.table(@rows, row => row.name, @columns)

@@ -2,7 +2,9 @@
 // with the picture, so they outlast the loss of the GPU. The setup is also kept in the browser.
 import storage
 import widgets/toasts
-import ./rules/baskets { Eggs }
+import ./keepsakes
+import ./rules/baskets { Basket, Eggs }
+import ./rules/best { Best, Standing }
 import ./rules/classroom { Classroom }
 import ./rules/layout { Layout }
 import ./rules/mill { Mill, News }
@@ -57,8 +59,13 @@ pub var fresh_starts = 0
 pub var trial: Trial? = none
 pub live is_in_trial = @trial is not none
 
-// It's none unless a trial is showing and is over.
+// The trial's, or none if it's of a list that was typed.
+pub var basket: Basket? = none
+
+// These are none unless a trial is showing and is over. A list that was typed has no standing.
 pub var outcome: Outcome? = none
+pub var standing: Standing? = none
+
 pub var is_skipping = false
 
 // That of the latest trial to finish, until the lesson runs or the layout changes.
@@ -170,17 +177,18 @@ fn lesson_beat() -> News {
 
 // ## Trials
 
-pub fn start_trial(eggs: Eggs) {
+pub fn start_trial(eggs: Eggs, of: Basket?) {
   if @is_in_trial { return }
   @bookmark = Bookmark { speed: @speed, phase: @phase, watch: @watch }
   (@trial, @phase, @watch, @is_paused) = (Trial.new(@room.mill.plan, eggs), 0, none, false)
+  @basket = of
   @trials_started += 1
 }
 
 pub fn back_to_lesson() {
   left = @bookmark.take() else return
   (@speed, @phase, @watch) = (left.speed, left.phase, left.watch)
-  (@trial, @outcome, @is_skipping, @is_paused) = (none, none, false, true)
+  (@trial, @outcome, @standing, @is_skipping, @is_paused) = (none, none, none, false, true)
 }
 
 pub fn skip_to_end() { (@is_skipping, @is_paused) = (true, false) }
@@ -207,4 +215,9 @@ fn trial_beat() -> News? {
   news
 }
 
-fn finish(reached: Outcome) { (@outcome, @last_work) = (reached, reached.work) }
+fn finish(reached: Outcome) {
+  (@outcome, @last_work) = (reached, reached.work)
+  if @basket is some(basket) {
+    @standing = keepsakes.offer(basket, Best { score: reached.score, plan: @room.mill.plan })
+  }
+}

@@ -1,17 +1,17 @@
 // The panel's part in a trial: choosing a basket, and following it through the mill.
+import ./keepsakes
 import ./results
 import ./rules/baskets { Basket }
 import ./rules/outcome { whole_seconds }
 import ./rules/trial { Trial, most_seconds }
 import ./session
+import ./workbench
 
 const own_list = "own_list"
+const own_title = "My own list"
 
 // It's none for "My own list".
 var basket: Basket? = :first_hundred
-var typed = ""
-
-live title: Text = @basket?.title else "My own list"
 
 pub view Trials() {
   var refusal: Text? = none
@@ -21,13 +21,13 @@ pub view Trials() {
     eggs = if @basket is some(basket) {
       basket.eggs()
     } else {
-      baskets.read_list(@typed) catch mistake {
+      baskets.read_list(keepsakes.typed_list) catch mistake {
         @refusal = mistake.reason()
         return
       }
     }
 
-    session.start_trial(eggs)
+    session.start_trial(eggs, @basket)
     Window.focus("trial")
   }
 
@@ -42,13 +42,14 @@ pub view Trials() {
         for choice in Basket.all {
           <option value={choice.name}>{choice.title}</option>
         }
-        <option value={own_list}>"My own list"</option>
+        <option value={own_list}>{own_title}</option>
       </select>
       if @basket is none {
         <textarea
           aria-label="My list"
           placeholder="12, 70 90-99 2,003"
-          value={edit @typed}
+          value={keepsakes.typed_list}
+          on.input={keepsakes.set_list(value)}
         ></textarea>
       }
       <button id="run-trial">"Run a trial"</button>
@@ -59,7 +60,28 @@ pub view Trials() {
         "The floor shows the last trial's work, until the lesson runs or the layout changes."
       </p>
     }
+    <Bests/>
   </section>
+}
+
+view Bests() {
+  if Basket.all.all(it => keepsakes.best_for(it) is none) { return }
+  <ul class="bests" aria-label="The best results">
+    for choice in Basket.all {
+      best = keepsakes.best_for(choice) else continue
+      <li>
+        <span id="best-{choice.name}">{choice.title}</span>
+        <b>"Best: {results.summary(best.score)}"</b>
+        <button
+          class="link"
+          aria-describedby="best-{choice.name}"
+          on.click={workbench.adopt(best.plan)}
+        >
+          "Use this layout"
+        </button>
+      </li>
+    }
+  </ul>
 }
 
 fn go_back() {
@@ -68,8 +90,10 @@ fn go_back() {
 }
 
 pub view TrialPanel() {
+  live best = if session.basket is some(basket) { keepsakes.best_for(basket)?.score } else { none }
+
   <section id="trial" class="trial" tabindex="-1" aria-labelledby="trial-title">
-    <h2 id="trial-title">"Trial: {@title}"</h2>
+    <h2 id="trial-title">"Trial: {session.basket?.title else own_title}"</h2>
     <div class="row">
       <button class="small" on.click={go_back()}>"Back to the lesson"</button>
       if session.outcome is none {
@@ -79,10 +103,10 @@ pub view TrialPanel() {
       }
     </div>
     <p class="verdict" role="status">
-      if session.outcome is some(outcome) { {results.verdict(outcome)} }
+      if session.outcome is some(outcome) { {results.verdict(outcome, session.standing)} }
     </p>
     if session.outcome is some(outcome) {
-      <results.Scores score={outcome.score}/>
+      <results.Scores score={outcome.score} best={@best}/>
       <results.TestCounts plan={session.room.mill.plan} work={outcome.work}/>
     } else if session.trial is some(trial) {
       <Progress trial={trial}/>

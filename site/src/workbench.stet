@@ -43,7 +43,7 @@ pub fn provide(wanted: Prime) {
   adopt(plan)
 }
 
-fn adopt(plan: Layout) {
+pub fn adopt(plan: Layout) {
   remember_before(plan)
   session.rebuild(plan)
 }

@@ -7,7 +7,7 @@ import ./setup { most_ever_built }
 import ./trial { most_seconds }
 
 pub data Best { score: Score, plan: Layout }
-pub Best is Json
+pub Best is Json { is_saved = true }
 
 // How a result compares with the best that there was before it.
 pub type Standing = first | better(than: Score) | tied | worse

@@ -1,0 +1,167 @@
+import test_tabs { BrowserTab, css, open_blank_tab, open_tab, wait }
+import ./pupil { open_on, score, skip, start_basket, start_list, start_over }
+import ./rules/layout { Layout }
+import ./rules/plans { Plan }
+import ./rules/samples
+import ./rules/setup
+import ./viewer { missing_presses }
+
+with test_tabs
+
+const haystack = "Needles in a haystack"
+
+// Returns the verdict, and the best's figures that are beside the trial's.
+fn try_needles(tab: BrowserTab) -> (Text, List<Text>) {
+  start_basket(tab, haystack)
+  skip(tab)
+  shown = (tab.texts(css(".verdict"))[0], tab.texts(css(".scores tbody td:nth-child(3)")))
+  tab.click("Back to the lesson")
+  shown
+}
+
+fn bests(tab: BrowserTab) -> List<Text> { tab.texts(css(".bests :is(span, b)")) }
+
+fn kept_plan(tab: BrowserTab) -> Layout? { setup.read(try tab.stored(:local, "mill"))?.plan }
+
+test "the best outlasts worse trials, starting over, a reload and another tab" {
+  set_time_limit(3m)
+  (tab, second) = (open_tab("/"), open_tab("/"))
+  start_over(second, :one_loop)
+  second.click("Pause")
+  expect bests(tab) == []
+
+  start_over(tab, :one_loop)
+  loop_figures: List<Text> = ["0", "357 s", "1,600 in 225 s", "2,003 in 242 s"]
+  expect try_needles(tab) == ("None is buried. That's the best so far.", loop_figures)
+  start_over(tab, :spiral)
+  expect try_needles(tab) == ("10 of 100 are buried. The best stays.", loop_figures)
+  start_over(tab, :whole_mill)
+  expect try_needles(tab).0 == "None is buried. That's a new best! The old one was 0 buried, 357 s."
+
+  start_over(tab, :bare_floor)
+  tab.reload()
+  expect bests(tab) == [haystack, "Best: 0 buried, 204 s"]
+  tab.click("Use this layout")
+  expect kept_plan(tab) == Plan.whole_mill.layout()
+  expect try_needles(tab).0 == "None is buried. That ties with the best, which stays."
+  tab.click("Undo")
+  expect kept_plan(tab) == Plan.bare_floor.layout() and tab.is_disabled("Undo")
+
+  second.type("Pace", "20")
+  expect try_needles(second).0 == "None is buried. The best stays."
+  for it in [tab, second] {
+    it.reload()
+    expect bests(it) == [haystack, "Best: 0 buried, 204 s"]
+  }
+}
+
+test "of trials that run at once in several tabs, the best is kept, whichever ends last" {
+  set_time_limit(3m)
+  tabs = [Plan.whole_mill, Plan.one_loop, Plan.spiral].map(plan => {
+    tab = open_tab("/")
+    start_over(tab, plan)
+    start_basket(tab, haystack)
+    tab
+  })
+
+  for tab in tabs { tab.click("Skip to the end") }
+  wait(1s)
+  expect tabs.all(tab => tab.count(css(".scores")) == 1)
+  expect bests(open_tab("/")) == [haystack, "Best: 0 buried, 204 s"]
+}
+
+test "each set basket has its own best, and an unfinished trial or your own list makes none" {
+  tab = open_on(Plan.bare_floor.layout())
+  start_basket(tab, "2 to 100")
+  wait(70s)
+  tab.click("Back to the lesson")
+  start_list(tab, "2-100")
+  skip(tab)
+  expect tab.is_visible("97 of 99 are buried.") and tab.count(css(".scores th")) == 2
+  tab.click("Back to the lesson")
+  expect bests(tab) == []
+
+  for title in ["The top hundred", "2 to 100"] {
+    start_basket(tab, title)
+    skip(tab)
+    tab.click("Back to the lesson")
+  }
+
+  tab.reload()
+  expect bests(tab)
+    == ["2 to 100", "Best: 97 buried, 76 s", "The top hundred", "Best: 100 buried, 77 s"]
+}
+
+fn my_list(tab: BrowserTab) -> Text {
+  tab.type("Basket", "My own list")
+  tab.value("My list")
+}
+
+test "your list outlasts starting over and a reload, just as it was typed" {
+  tab = open_tab("/")
+  expect my_list(tab) == ""
+  tab.type("My list", "12, 70\n9-7 ")
+  start_over(tab, :bare_floor)
+  tab.reload()
+  expect my_list(tab) == "12, 70\n9-7 "
+}
+
+fn open_with(kept: [(Text, Text)]) -> BrowserTab {
+  tab = open_blank_tab()
+  for (key, text) in kept { tab.store(:local, key, text) }
+  tab.visit("/")
+  tab
+}
+
+test "a mill that was kept before there were trials opens with no bests and no notice" {
+  tab = open_with([("mill", samples.small_mill)])
+  expect bests(tab) == [] and tab.count(css(".toast, .panel [role=alert]")) == 0
+  expect tab.value("Pace") == "20" and missing_presses(tab)[0] == "3"
+}
+
+test "a damaged best is dropped with a notice, and costs nothing else" {
+  set_time_limit(3m)
+  for damaged in samples.damaged_bests() {
+    tab = open_with([
+      ("mill", samples.small_mill),
+      ("list", "5 7"),
+      ("best/first_hundred", samples.small_best),
+      ("best/needles", damaged),
+      ("best/top_hundred", samples.small_best),
+    ])
+
+    for notices in [1, 0] {
+      expect tab.count(css(".toast")) == notices
+      expect tab.has_text(css("body"), "“{haystack}” couldn't be read") == (notices == 1)
+      expect bests(tab)
+        == ["2 to 100", "Best: 90 buried, 400 s", "The top hundred", "Best: 90 buried, 400 s"]
+      expect tab.value("Pace") == "20" and my_list(tab) == "5 7"
+      tab.reload()
+    }
+
+    tab.close()
+  }
+}
+
+test "while the browser won't save, a trial gives its result and the panel says it isn't kept" {
+  tab = open_on(Plan.spiral.layout())
+  tab.set_storage_full(true)
+  start_basket(tab, haystack)
+  skip(tab)
+  expect score(tab)[..2] == ["10", "198 s"]
+  expect tab.has_text(css(".panel"), "The best for “{haystack}” isn't being kept")
+
+  tab.click("Back to the lesson")
+  start_list(tab, "12")
+  skip(tab)
+  expect score(tab)[0] == "0" and tab.has_text(css(".panel"), "Your list isn't being kept")
+
+  // Each is saved at its next chance.
+  tab.click("Back to the lesson")
+  tab.set_storage_full(false)
+  tab.type("My list", "13")
+  _ = try_needles(tab)
+  expect not tab.has_text(css(".panel"), "isn't being kept")
+  tab.reload()
+  expect bests(tab) == [haystack, "Best: 10 buried, 198 s"] and my_list(tab) == "13"
+}
