@@ -60,6 +60,8 @@ pub view Pouring() {
     </label>
     if session.room.teacher.is_waiting(session.room.mill) {
       <p class="muted">"The air is full of eggs, so the teacher is waiting."</p>
+    } else if session.room.teacher.outpaces_the_hopper() {
+      <p class="muted">"The hopper can't keep up with this pace, so fewer eggs are going in."</p>
     }
   </section>
 }

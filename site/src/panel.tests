@@ -147,3 +147,19 @@ test "Build it says that the mill is full once it has 150 wheels" {
   tab.click("Build it")
   expect plan.wheels.size == 150 and tab.is_visible(mill_is_full)
 }
+
+test "the page says when the hopper can't keep up, and stops once it can" {
+  behind = "The hopper can't keep up with this pace"
+  tab = open_tab("/")
+  wait(30s)
+  expect not tab.has_text(css(".panel"), behind)
+  tab.type("Pace", "180")
+  wait(20s)
+  expect tab.has_text(css(".panel"), behind)
+
+  tab.type("Pace", "0")
+  expect not tab.has_text(css(".panel"), behind)
+  wait(60s)
+  tab.type("Pace", "180")
+  expect not tab.has_text(css(".panel"), behind)
+}

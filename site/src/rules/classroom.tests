@@ -221,3 +221,25 @@ test "when every site of the spiral is blocked, the class builds on other free f
   run_minutes(edit room, 2)
   expect room.tally.latest.map(it => it.factors.pieces) == [[prime(2), prime(2)]]
 }
+
+test "the hopper is said to be behind just when it takes far fewer eggs than the pace" {
+  set_time_limit(120s)
+  (plan, pace, is_behind) = each(
+    (Plan.spiral, 60, false),
+    (Plan.spiral, 120, true),
+    (Plan.one_loop, 20, false),
+    (Plan.one_loop, 90, true),
+  )
+
+  var room = Classroom.new(plan, 1)
+  room.teacher.pace = pace
+  run_minutes(edit room, 2)
+  before = room.mill.poured
+  for _ in 0..5 * teacher.beats_a_minute {
+    _ = room.beat()
+    expect room.teacher.outpaces_the_hopper() == is_behind
+  }
+
+  percent_taken = (room.mill.poured - before) * 100 / (5 * pace)
+  expect if is_behind { percent_taken < 70 } else { percent_taken > 90 }
+}

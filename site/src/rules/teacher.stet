@@ -23,13 +23,21 @@ const most_aloft_in_a_lesson = 14
 // Without presses for all of these, too few numbers can be finished for a lesson to get easier.
 const first_primes = [2, 3, 5, 7]
 
-// `credit` builds up with each beat, and an egg costs a minute's worth of beats.
+// Strain rises each time that the hopper turns an egg away, and falls by one in each beat. So it
+// builds up if more than a sixth of the beats are lost, and a brief hold-up goes unremarked.
+const strain_of_a_refusal = 6
+const most_strain = 120
+
+// `credit` builds up with each beat, and an egg costs a minute's worth of beats. `too_fast` is the
+// pace at which the strain was last at its most, until it has all gone.
 pub type Teacher {
   pub pour: Pour = :lesson,
   pub pace: Pace = 60,
   rng: Rng,
   credit: Int = 0,
   counted: Number = largest_number,
+  strain: Int = 0,
+  too_fast: Pace? = none,
 }
 
 pub fn Teacher.new(seed: Int) -> Teacher { Teacher { rng: random.new(seed) } }
@@ -49,12 +57,16 @@ pub fn Teacher.is_waiting(self, mill: Mill) -> Bool {
     and not first_primes.all(prime => routes.any(route => route.prime.value == prime))
 }
 
+pub fn Teacher.outpaces_the_hopper(self) -> Bool { @too_fast is some(pace) and @pace >= pace }
+
 // Call this once in each beat.
 pub fn Teacher.attend(edit self, edit mill: Mill) {
   claim if old @pace == 0 or (old self).is_waiting(old mill) { identical(mill, old mill) }
   claim old mill.poured <= mill.poured <= old mill.poured + 1 and mill.hatched == old mill.hatched
   claim identical(mill.rollers[..old mill.rollers.size], old mill.rollers)
 
+  @strain = max(@strain - 1, 0)
+  if @strain == 0 { @too_fast = none }
   if @pace == 0 or @is_waiting(mill) { return }
   @credit += @pace
   if @credit < beats_a_minute { return }
@@ -64,7 +76,13 @@ pub fn Teacher.attend(edit self, edit mill: Mill) {
     if @pour == :counting { @counted = chosen }
   } else {
     @credit = beats_a_minute
+    if number is not none { @note_refusal() }
   }
+}
+
+fn Teacher.note_refusal(edit self) {
+  @strain = min(@strain + strain_of_a_refusal, most_strain)
+  if @strain == most_strain { @too_fast = @pace }
 }
 
 fn Teacher.choose(edit self, mill: Mill) -> Number? {
