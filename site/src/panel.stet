@@ -111,11 +111,15 @@ pub view Figures() {
         <dt>"A hard egg takes"</dt><dd>{in_seconds(session.room.tally.hard_seconds())}</dd>
       </div>
     </dl>
-    <ol class="equations" aria-label="The latest eggs to hatch">
-      for hatching in session.room.tally.latest key hatching.roller {
-        <li><Equation number={hatching.factors.number} pieces={hatching.factors.pieces}/></li>
-      }
-    </ol>
+    if session.room.tally.latest.is_empty() {
+      <p class="equations muted">"Nothing has hatched yet. The latest eggs will be listed here."</p>
+    } else {
+      <ol class="equations" aria-label="The latest eggs to hatch">
+        for hatching in session.room.tally.latest key hatching.roller {
+          <li><Equation number={hatching.factors.number} pieces={hatching.factors.pieces}/></li>
+        }
+      </ol>
+    }
   </section>
 }
 

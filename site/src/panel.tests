@@ -163,3 +163,13 @@ test "the page says when the hopper can't keep up, and stops once it can" {
   tab.type("Pace", "180")
   expect not tab.has_text(css(".panel"), behind)
 }
+
+test "until something hatches, the list of results says so" {
+  tab = open_tab("/")
+  tab.type("Numbers to pour", "2, 3, 4, 5…")
+  start_over(tab, "A young spiral")
+  expect tab.texts(css(".equations"))
+    == ["Nothing has hatched yet. The latest eggs will be listed here."]
+  wait(1.6s)
+  expect tab.texts(css(".equations")) == ["2 is prime"]
+}
