@@ -91,6 +91,7 @@ body { margin: 0; background: var(--timber) }
 .trial progress { width: 100% }
 .verdict { font-weight: 600 }
 .scores, .fates { border-radius: 6px }
+.scores td { text-wrap: balance }
 .panel :is(th, td) { height: auto; padding: 3px 8px; background: #1c3a33; white-space: normal; font-size: 13px; font-variant-numeric: tabular-nums }
 .test-counts { columns: 2; margin: 0; padding: 0; list-style: none; font-size: 12px }
 .test-counts li { margin: 0 }

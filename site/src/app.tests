@@ -147,3 +147,26 @@ test "a proven egg turns gold and bursts, and its yolk flies to its bin" {
   expect is_shade_of(viewer.on_canvas(yolk.at + vec2(0.6, 0) * yolk.radius), paint.color_of(3))
   expect viewer.on_floor(debris.specks[debris.specks.size - 1].at).r > 240
 }
+
+test "with all 65 presses in view, each track has a dart that points the way it runs" {
+  set_time_limit(5m)
+  var viewer = Viewer.open(), plan = Plan.whole_mill.layout()
+  viewer.tab.click("Start over")
+  viewer.tab.click("All 65 presses")
+  if each(false, true) { viewer.tab.resize(390, 800) }
+  wait(5s)
+  viewer.frame(plan)
+  viewer.look()
+
+  // A dart's middle is white for a good way ahead, and just as far behind it has a notch.
+  reach = 0.3 * (0.6 + 8 / viewer.lens.zoom())
+  for track in plan.tracks {
+    course = plan.course(track)
+    (middle, ahead) =
+      (course.start.mix(course.end, 0.5), (course.end - course.start).normalize_or_zero())
+    if viewer.instant(0).to_canvas(middle).y < 48 { continue }  // The zoom buttons are there.
+    expect viewer.on_floor(middle).b > 230
+    expect viewer.on_floor(middle + ahead * reach).b
+      > viewer.on_floor(middle - ahead * reach * 1.4).b + 40
+  }
+}

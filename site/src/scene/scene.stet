@@ -79,15 +79,22 @@ fn draw_machinery(edit pass: g.RenderPass, parts: Machinery, now: Instant, numer
   draw_tracks(edit pass, parts.ground.tracks.values(), now)
   layer(edit pass, parts.wheels.values(), it => it.quad(), (it, at) => it.color_at(at, now))
   layer(edit pass, presses, it => it.quad(), (it, at) => it.frame_at(at, now))
+  draw_darts(edit pass, parts.ground.tracks.values(), now)
   draw_eggs(edit pass, parts.ground.eggs, now, numerals)
   layer(edit pass, presses, it => it.quad(), (it, at) => it.hammer_at(at, now, numerals))
   layer(edit pass, [parts.hopper], it => it.quad(), (it, at) => it.color_at(at, now))
   draw_tracks(edit pass, parts.bridges.tracks.values(), now)
+  draw_darts(edit pass, parts.bridges.tracks.values(), now)
   draw_eggs(edit pass, parts.bridges.eggs, now, numerals)
 }
 
 fn draw_tracks(edit pass: g.RenderPass, sprites: [TrackSprite], now: Instant) {
   layer(edit pass, sprites, it => it.quad(), (it, at) => it.color_at(at, now))
+}
+
+fn draw_darts(edit pass: g.RenderPass, sprites: [TrackSprite], now: Instant) {
+  if tracks.dart_opacity(now) == 0 { return }
+  layer(edit pass, sprites, it => it.dart_quad(now), (it, at) => it.dart_at(at, now))
 }
 
 fn draw_eggs(edit pass: g.RenderPass, sprites: [EggSprite], now: Instant, numerals: Numerals) {

@@ -18,6 +18,7 @@ pub data TrackSprite {
   jam: F32 = 0,
   wear: F32 = 0,
   opacity: F32 = 1,
+  dart_size: F32 = 1,
 }
 
 // A long track is raised, so that it can cross whatever is in its way.
@@ -36,10 +37,10 @@ pub fn TrackSprite.of(course: Course) -> TrackSprite {
 // After a trial, a track is wider and brighter the more eggs it carried, or else it's a ghost.
 pub fn TrackSprite.show_load(edit self, load: Int, heaviest: Int) {
   if load == 0 {
-    (@half_width, @opacity) = (0.26, 0.2)
+    (@half_width, @opacity, @dart_size) = (0.26, 0.2, 0.5)
   } else {
     @wear = (F32(load) / F32(heaviest)).sqrt()
-    @half_width = shading.mix(0.3, 0.68, @wear)
+    (@half_width, @dart_size) = (shading.mix(0.3, 0.68, @wear), shading.mix(0.5, 1, @wear))
   }
 }
 
@@ -63,6 +64,27 @@ pub fn TrackSprite.color_at(self, at: Vec2, now: Instant) -> Rgba {
   shine = 0.95 + edge * 3
   coat.fill(outline(edge + 0.04, 0.045), brass * shine)
   coat.color * @opacity
+}
+
+// From far away the creeping arrows are too small to read, so each track also has one white dart.
+// This is how plainly that shows, from 0.0 to 1.0.
+pub fn dart_opacity(now: Instant) -> F32 { shading.smoothstep(22.5, 19, now.zoom) }
+
+fn dart_length(now: Instant) -> F32 { min(0.6 + 8 / now.zoom, 2.1) }
+
+pub fn TrackSprite.dart_quad(self, now: Instant) -> Quad {
+  Quad.square(@start.mix(@end, 0.5), dart_length(now))
+}
+
+pub fn TrackSprite.dart_at(self, at: Vec2, now: Instant) -> Rgba {
+  local = @local(at) - vec2((@end - @start).length() / 2, 0)
+  (ahead, aside, length) = (local.x, local.y.abs(), dart_length(now) * @dart_size)
+  point = (ahead - length * 0.55) * 0.37 + aside * 0.93
+  notch = (-length * 0.25 - ahead) * 0.87 - aside * 0.5
+  var coat = now.paint()
+  coat.fill(max(point, notch) - 1 / now.zoom, paint.ink)
+  coat.fill(max(point, notch), shading.white)
+  coat.color * (dart_opacity(now) * @opacity)
 }
 
 // A point's distance along the track, and to the right of it.
