@@ -81,7 +81,9 @@ body { margin: 0; background: var(--timber) }
 .tests .next { outline: 2px solid var(--chalk); font-weight: 700 }
 
 .basket { display: grid; grid-template-columns: minmax(0, 1fr) auto; gap: 6px }
-.basket > :not(select, button) { grid-column: 1 / -1 }
+.basket > :not(select, button), .basket select:has(+ textarea) { grid-column: 1 / -1 }
+.basket select { padding-inline: 8px 28px }
+.basket button { padding-inline: 8px }
 .basket textarea { min-height: 3lh; max-height: 8lh }
 .basket .danger { overflow-wrap: anywhere }
 .bests { display: grid; gap: 6px; margin: 0; padding: 0; list-style: none }
@@ -114,4 +116,8 @@ body { margin: 0; background: var(--timber) }
   .bin-counts dt { font-size: 11px }
   .hint { min-height: 46px }
   .bin-counts { font-size: 10px }
+}
+
+@media (max-width: 340px) {
+  .bar .segmented button { padding-inline: 7px }
 }

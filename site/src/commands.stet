@@ -58,6 +58,17 @@ pub view Help() {
         "second press beside a busy one, or a whole second line of them from the hopper."
       </p>
       <p>
+        "To find out whether a change helped, run a trial. It sets the lesson aside, and pours a "
+        "basket of numbers through an empty copy of your floor, as fast as the hopper takes them. "
+        "It ends when every egg has hatched or is circling, or at 600 seconds, and any egg that "
+        "hasn't hatched is buried. The same floor and basket always give the same result."
+      </p>
+      <p>
+        "Afterward, each press shows its number of tests, and the bolder tracks carried more eggs. "
+        "Each set basket keeps its best: the fewest buried, and then the fewest seconds. Your own "
+        "list can have up to 200 numbers, as in “12, 70 90-99”."
+      </p>
+      <p>
         "To build without a mouse, Tab to the picture, and aim its middle with the arrows, + and "
         "−. Enter clicks there, and Space starts or ends a drag."
       </p>

@@ -55,12 +55,12 @@ pub view Trials() {
       <button id="run-trial">"Run a trial"</button>
       if @refusal is some(reason) { <p class="danger" role="alert">{reason}</p> }
     </form>
+    <Bests/>
     if session.work_shown is not none {
       <p class="muted">
         "The floor shows the last trial's work, until the lesson runs or the layout changes."
       </p>
     }
-    <Bests/>
   </section>
 }
 
