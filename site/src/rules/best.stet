@@ -13,6 +13,21 @@ pub Best is Json { is_saved = true }
 pub type Standing = first | better(than: Score) | tied | worse
 
 pub fn offer(edit kept: Best?, entry: Best) -> Standing {
+  spec is_better = if old kept is some(rival) {
+    entry.score.buried < rival.score.buried
+      or (entry.score.buried == rival.score.buried and entry.score.seconds < rival.score.seconds)
+  } else {
+    true
+  }
+
+  claim if is_better { identical(kept, some(entry)) } else { identical(kept, old kept) }
+  claim (result is :first | :better(_)) == is_better
+
+  // However quick a floor is, it never takes the place of one that buried fewer.
+  claim kept is some(best)
+    and best.score.buried <= entry.score.buried
+    and if old kept is some(rival) { best.score.buried <= rival.score.buried }
+
   standing = standing_of(entry.score, kept?.score)
   if standing is :first | :better(_) { kept = entry }
   standing
@@ -25,10 +40,21 @@ fn standing_of(score: Score, best: Score?) -> Standing {
   if ours < theirs { :better(rival) } else if ours == theirs { :tied } else { :worse }
 }
 
-pub fn write(best: Best) -> Text { json.encode(best) }
+pub fn write(best: Best) -> Text {
+  claim json.spells(result, best)
+
+  json.encode(best)
+}
 
 // It's none if the text is damaged, or has a layout that the tools couldn't have made.
 pub fn read(text: Str, basket: Basket) -> Best? {
+  // What comes back is exactly what was written.
+  claim every kept: Best {
+    if json.spells(text, kept) and is_possible(kept, basket.eggs().size) {
+      json.is_copy(result, kept)
+    }
+  }
+
   best = try json.try_decode<Best>(text)
   if is_possible(best, basket.eggs().size) { best } else { none }
 }

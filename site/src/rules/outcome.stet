@@ -48,4 +48,8 @@ fn slowest(fates: [Fate]) -> Slowest? {
 }
 
 // Rounded up.
-pub fn whole_seconds(beats: Int) -> Int { beats.ceil_div(beats_a_minute / 60) }
+pub fn whole_seconds(beats: Int) -> Int {
+  claim (result - 1) * 3 < beats <= result * 3
+
+  beats.ceil_div(beats_a_minute / 60)
+}
