@@ -1,6 +1,7 @@
 import test_tabs { BrowserTab, becomes_true, css, wait }
 import ./pupil { lines, open_on, score, skip, start_basket, start_list }
 import ./rules/helpers { loop_of }
+import ./rules/layout { Track }
 import ./rules/plans { Plan }
 
 with test_tabs
@@ -88,6 +89,21 @@ test "the result is the same at any speed, with pauses, or by skipping" {
   tab.click("Pause")
   skip(tab)
   expect finished(tab) == slowly
+}
+
+test "a track that's erased and laid again makes no difference to the result" {
+  set_time_limit(2m)
+  var relaid = Plan.spiral.layout()
+  relaid.lift(Track { from: 1, to: 2 })
+  relaid.lay(Track { from: 1, to: 2 })
+  shown = [Plan.spiral.layout(), relaid].map(plan => {
+    tab = open_on(plan)
+    start_basket(tab, "Needles in a haystack")
+    skip(tab)
+    finished(tab)
+  })
+
+  expect shown[0] == shown[1]
 }
 
 test "a skip can be paused or left partway, and an egg that's watched through it hatches" {

@@ -108,6 +108,7 @@ pub fn opening_room() -> Classroom {
 }
 
 pub fn start_over(plan: Plan) {
+  if @is_in_trial { panic("nothing can be built in a trial") }
   var fresh = Classroom.new(plan, new_seed())
   (fresh.teacher.pour, fresh.teacher.pace) = (@room.teacher.pour, @room.teacher.pace)
   if fresh.mill.plan != @room.mill.plan { @last_work = none }
@@ -122,6 +123,7 @@ pub fn set_watch(take chosen: Watch?) {
 }
 
 pub fn rebuild(plan: Layout) {
+  if @is_in_trial { panic("nothing can be built in a trial") }
   is_a_change = plan != @room.mill.plan
   @room.rebuild(plan)
   if not is_a_change { return }

@@ -110,7 +110,7 @@ test "after trials, the lesson is as it was, and goes on just like one that had 
     it.click("Pour")
   }
 
-  for time in [4s, 20s] {
+  for (time, bests) in [(3s, 0), (20s, 1)] {
     start_basket(tab, "2 to 100")
     tab.click("10×")
     wait(1s)
@@ -119,6 +119,7 @@ test "after trials, the lesson is as it was, and goes on just like one that had 
     tab.click("Back to the lesson")
     expect lesson_shown(tab) == lesson_shown(twin) and tab.is_visible("91 is next into the mill.")
     expect tab.attribute("Pause", "aria-pressed") == "true" and tab.is_enabled("Undo")
+    expect tab.count(css(".bests li")) == bests
   }
 
   for it in [tab, twin] { it.click("Pause") }

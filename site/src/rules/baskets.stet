@@ -47,7 +47,8 @@ pub fn Mistake.reason(self) -> Text {
     :empty => "The list is empty. Type at least one number."
     :too_many => "That's more than {most_eggs} numbers, which is all that a basket holds."
     :not_a_number(entry) => "“{entry}” isn't a whole number from 2 to 100,000, or a range of them."
-    :stray_comma(entry) => "“{entry}” has a comma that doesn't mark thousands. Put a space after a comma between numbers."
+    :stray_comma(entry) =>
+      "“{entry}” has a comma that doesn't mark thousands. Put spaces between numbers."
     :backward(entry) => "“{entry}” runs backward. Put the smaller number first."
   }
 }

@@ -68,6 +68,7 @@ pub fn Trial.beat(edit self) -> News {
       or any roller in @mill.rollers { roller.id == earlier.id }
   }
 
+  // Whichever it did, it kept its number.
   prove every hatching in news.hatchings {
     any earlier in old @mill.rollers {
       earlier.id == hatching.roller and earlier.egg.number == hatching.factors.number
@@ -80,6 +81,7 @@ pub fn Trial.beat(edit self) -> News {
     }
   }
 
+  // None did both.
   prove every hatching in news.hatchings {
     every roller in @mill.rollers { roller.id != hatching.roller }
   }
