@@ -2,7 +2,7 @@
 
 A mill on a classroom chalkboard, drawn by WebGPU. A teacher pours in numbers up to 100,000 as speckled eggs, which ride wheels and tracks from press to press. Each press tests one prime. If it divides, it's cracked off and flies to its bin, and if not, the egg remembers and gains a stripe. An egg that has failed every prime up to its square root turns gold and hatches. One that needs a missing press is lifted by a red balloon, and circles the place where that press belongs. Left alone, the class builds what's missing, and the mill spirals out toward all 65 presses.
 
-- **Arrange it.** Drag from wheel to wheel to lay tracks, and build, move or erase presses and switches. Turn up the pace, and try to keep the 2s and 3s from burying the rare eggs. The panel counts what hatches in a minute, and times easy and hard eggs apart.
+- **Arrange it.** Drag from wheel to wheel to lay tracks, and build, move or erase presses and switches. Turn up the pace, and try to keep the 2s and 3s from burying the rare eggs. The panel counts what hatches in a minute, times easy and hard eggs apart, and says when the hopper can't keep up.
 - **Watch one egg.** Click it, or pour a number of your own. The view follows it, and the panel shows its pieces, its failed tests and where it's going.
 - **Change the lesson.** Choose what's poured, start over from another layout or a bare floor, run at ten times the speed, or turn on the chimes. Drag the floor to look around, scroll or pinch to zoom, and press `?` for the keys.
 - **Run a trial.** Set the lesson aside, and run a fixed basket of numbers through an empty copy of the floor, to find out whether a change helped. See [Trials](#trials).
@@ -24,7 +24,7 @@ The baskets are "2 to 100", "Needles in a haystack", "The top hundred" and "My o
 - **"Back to the lesson"** works at any moment, and brings it back paused. An unfinished trial records nothing.
 - **Bests.** Each set basket keeps its best result: the fewest buried, and then the fewest seconds. A tie keeps the old one. "Use this layout" brings back its floor, as one change. Bests and your list outlast a reload and Start over, and another tab never wipes out a better result. A damaged best is dropped with a notice.
 
-These always have to hold:
+These always have to hold. The next section says how far each is proved.
 
 - The same floor and basket give the same result, egg for egg, whatever the speed, whatever ran before, and in whatever order the floor was built.
 - Each egg of the basket is in the result exactly once, hatched or buried, and the mill's rules hold for it.
@@ -51,6 +51,9 @@ These are proved, for every number and every layout, and hold while the layout i
 - **Every layout obeys the mill's rules, even one that the browser kept.** It has at most 150 wheels, all on the floor and clear of each other. The hopper is there and has no press, each press is for a prime up to 313, and each track joins two wheels and is laid once (layout.stet).
 - **The class and "Build it" are only refused a place for a press at 150 wheels** (plans.stet). That the floor has a free place until then is checked on every call, and that it's near the mill is only tested.
 - **What's kept reads back exactly:** every wheel, place, press and track, and the three choices. A classroom that's reopened has just those, and no eggs (setup.stet, classroom.stet). That's for any layout in which fewer than a million million wheels have ever been built. That the browser's parser finds the same numbers is only tested.
+- **Each egg of a trial's basket is in its result exactly once,** in the basket's order. The number buried is the number that didn't hatch, and an egg that's still in the mill is listed with the pieces that it has. A trial runs the same mill as a lesson, so the rules above for eggs, presses, switches and bins hold in it too (trial.stet).
+- **A trial starts with the floor's own wheels and tracks, no eggs and empty bins,** and its floor never changes. It's over just when every egg has hatched or is circling, or at 600 seconds (trial.stet).
+- **A best only gives way to a result with fewer buried, or as many in fewer seconds,** and always does to that. It reads back exactly, if its figures are in the range that a trial could give (best.stet).
 
 The proofs stop at these places:
 
@@ -63,13 +66,17 @@ The proofs stop at these places:
 These are only tested:
 
 - The mill gets on with its work: it takes eggs in, moves each one unless another is in its way or your own number is going in ahead of it, doesn't lock up, and hatches every egg whose presses it can reach. rules/model.tests holds each beat against a plain account of it, in mills that are kept jammed and in ones that are changed at random while they run.
-- That the panel says when the teacher is waiting, and what's poured otherwise and how fast, including that every number from 2 to 100,000 can come up.
+- That a floor and a basket always give the same result. It's tested at several speeds, and on floors that are built in shuffled orders.
+- That a trial leaves the lesson as it was. A page that has run trials is held against one that hasn't, for five minutes more.
+- What's in the set baskets, how a list is read, when a trial's eggs go in, their times, which are the slowest, and the counts at presses and tracks.
+- That the page offers each finished trial to the right best, and what happens with several tabs, a damaged best or a full storage.
+- That the panel says when the teacher is waiting or the hopper is behind, and what's poured otherwise and how fast, including that every number from 2 to 100,000 can come up.
 - That the page saves after each change and opens with what it saved, and what it says when it can't read or can't save.
 - Which wheel or track a click, a drag or a key changes, what the class builds and when, undo, and the figures and equations in the panel.
 - Where eggs circle, and that the view holds them, on drawn floors and screens.
-- All that's drawn. The tests look in the picture for wheels, tracks, hammers, eggs, balloons, chalk marks, yolks and bins, and read the page's text. They check the chimes' pitches, but don't listen to them.
+- All that's drawn. The tests look in the picture for wheels, tracks, darts, a trial's marks, hammers, eggs, balloons, chalk marks, yolks and bins, and read the page's text. They check the chimes' pitches, but don't listen to them.
 
-A few things are checked at run time, and panic if they're wrong: that a wheel or a track is there when it's looked up, that a ready-made layout can be built, that a press's prime is no more than 313, that the class is only ever refused for lack of room, and any index or sum that the compiler couldn't prove safe.
+A few things are checked at run time, and panic if they're wrong: that a wheel or a track is there when it's looked up, that a ready-made layout can be built, that a press's prime is no more than 313, that the class is only ever refused for lack of room, that nothing is built during a trial, and any index or sum that the compiler couldn't prove safe.
 
 ## Choices that the brief left open
 
@@ -82,10 +89,17 @@ A few things are checked at run time, and panic if they're wrong: that a wheel o
 - Undo goes back to the whole earlier layout, so it also takes away what the class has built since. It keeps the last 100 layouts. After starting over, it brings back the old layout, but not its eggs or what was in the bins. A drag that's let go outside the picture, or over the bins, does nothing.
 - If what's kept can't be read, a notice says so until it's dismissed, and the next change is kept in its place. A browser that's killed outright may lose its last minute of changes.
 - The class and "Build it" use the innermost free site of the spiral. If your wheels block all of those, they use free floor near the hopper, and the chalk ring marks the place.
+- Where two routes are just as long, a lesson goes by the order in which the tracks were laid. A trial goes by where the wheels stand, so its eggs may take another way than a lesson's would.
+- A trial starts running, at the lesson's speed. Going back restores that speed, and the egg that was being watched. Pause also holds up a skip.
+- An egg counts each time that it comes onto a track, and a track's boldness is measured against the busiest. An unfinished trial leaves the marks of the one before it, and so does starting over with the very same layout.
+- A best keeps its figures and its floor, and not its list of eggs. It counts as damaged if it can't be read, its floor breaks the mill's rules, or its figures are out of range. A wrong figure that's in range isn't noticed. If two tabs save the same basket's best within a few milliseconds, the browser may keep either.
+- Your list is kept as you type it, even if it would be refused, and every tab shows the same one.
+- The hopper is said to be behind once it has been turning eggs away for more than a sixth of the time, or for eight seconds on end. That goes when it has caught up, or when the pace is lowered.
+- From far away, each track has a white dart to show which way it runs.
 - The chimes need a picture, and are silent without one.
 
 ## The code
 
-It's all in site/src. rules/ is the mill itself, which runs in whole beats and knows nothing of the page, so start with rules/mill.stet. scene/ draws it, with each shape cut out of a quad by its shader, and the digits too. The files at the top are the page: session.stet holds the mill and keeps it in the browser, stage.stet runs and draws it, and hand.stet and tools.stet change it.
+It's all in site/src. rules/ is the mill itself, which runs in whole beats and knows nothing of the page, so start with rules/mill.stet. scene/ draws it, with each shape cut out of a quad by its shader, and the digits too. The files at the top are the page: session.stet holds the mill and keeps it in the browser, stage.stet runs and draws it, and hand.stet and tools.stet change it. A trial is rules/trial.stet. trials.stet and results.stet are its part of the panel, and keepsakes.stet keeps the bests and your list.
 
-The page uses Stet's look, icons, dialog, menus, toasts, tooltips, shortcuts and storage slot, with extra/gestures, extra/undo and the buttons of extra/zoomable. It leaves out zoomable's frame, which scales markup where this has to redraw a canvas, and extra/data_table, since the panel's few figures are labeled values and not a table.
+The page uses Stet's look, icons, dialog, menus, toasts, tooltips, shortcuts and storage slot, with extra/data_table for a trial's result, extra/gestures, extra/undo and the buttons of extra/zoomable. It leaves out zoomable's frame, which scales markup where this has to redraw a canvas. The panel's other figures are labeled values, and not tables.
