@@ -53,7 +53,7 @@ These are proved, for every number and every layout, and hold while the layout i
 - **What's kept reads back exactly:** every wheel, place, press and track, and the three choices. A classroom that's reopened has just those, and no eggs (setup.stet, classroom.stet). That's for any layout in which fewer than a million million wheels have ever been built. That the browser's parser finds the same numbers is only tested.
 - **Each egg of a trial's basket is in its result exactly once,** in the basket's order. The number buried is the number that didn't hatch, and an egg that's still in the mill is listed with the pieces that it has. A trial runs the same mill as a lesson, so the rules above for eggs, presses, switches and bins hold in it too (trial.stet).
 - **A trial starts with the floor's own wheels and tracks, no eggs and empty bins,** and its floor never changes. It's over just when every egg has hatched or is circling, or at 600 seconds (trial.stet).
-- **A best only gives way to a result with fewer buried, or as many in fewer seconds,** and always does to that. It reads back exactly, if its figures are in the range that a trial could give (best.stet).
+- **A result replaces a best just when it has fewer buried, or as many in fewer seconds.** A best reads back exactly if its figures are in range, with the same limit on wheels as a kept mill (best.stet). That every real result is in range is only tested.
 
 The proofs stop at these places:
 
