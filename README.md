@@ -3,7 +3,7 @@
 A mill on a classroom chalkboard, drawn by WebGPU. A teacher pours in numbers up to 100,000 as speckled eggs, which ride wheels and tracks from press to press. Each press tests one prime. If it divides, it's cracked off and flies to its bin, and if not, the egg remembers and gains a stripe. An egg that has failed every prime up to its square root turns gold and hatches. One that needs a missing press is lifted by a red balloon, and circles the place where that press belongs. Left alone, the class builds what's missing, and the mill spirals out toward all 65 presses.
 
 - **Arrange it.** Drag from wheel to wheel to lay tracks, and build, move or erase presses and switches. Turn up the pace, and try to keep the 2s and 3s from burying the rare eggs. The panel counts what hatches in a minute, times easy and hard eggs apart, and says when the hopper can't keep up.
-- **Watch one egg.** Click it, or pour a number of your own. The view follows it, and the panel shows its pieces, its failed tests and where it's going.
+- **Watch one egg.** Click it, or pour a number of your own. The view follows it, and the panel shows its pieces, its failed tests and where it's going. A pupil can [guess a factor](#guesses) of it.
 - **Change the lesson.** Choose what's poured, start over from another layout or a bare floor, run at ten times the speed, or turn on the chimes. Drag the floor to look around, scroll or pinch to zoom, and press `?` for the keys.
 - **Run a trial.** Set the lesson aside, and run a fixed basket of numbers through an empty copy of the floor, to find out whether a change helped. See [Trials](#trials).
 - **Come back to it.** After each change, the browser keeps the layout, what's poured, the pace and whether the class builds. The page reopens with those, at 1×, with no eggs, empty bins and nothing to undo. It keeps one mill: two tabs never change each other's floor, but the latest change in either, even the class's, replaces all that was kept.
@@ -15,11 +15,33 @@ stet prove    # proves the claims
 stet test     # runs the tests, some of them in Chromium
 ```
 
+## Open questions
+
+Guessing meets three of the mill's older rules, and in each case the older rule is kept.
+
+- **What if a right guess isn't prime?** Only primes may enter a bin. So the whole guess is cracked off, and goes into the bins as its primes: 15 as a 3 and a 5. Should the pupil have to find those instead?
+- **May a pupil guess in a trial?** The same floor and basket have to give the same result, so a trial's egg has no box, and the panel says why.
+- **What if the egg has already failed that number?** No egg is given a test twice. The guess is taken, and the panel gives the remainder and says that the egg knew, but the egg doesn't change.
+
+## Guesses
+
+While the lesson's watched egg is on the floor or in the air, it has a box, "Guess a factor". A guess is a whole number, written as for "Your own number", from 2 up to but not including what's left in the shell. It needs no press, and works at once, even when paused.
+
+- **One that divides what's left** is cracked off, once. One that doesn't is remembered, and the panel gives the remainder. Anything else is refused with a reason, and the typing stays.
+- **The egg carries on from where it is.** It gives up its way to a press that it no longer needs. One that's circling goes on to the next press that it lacks, or floats back to the hopper to hatch if it needs no more tests. Undo doesn't take a guess back.
+- **A wrong guess only rules out that number,** so failing 6 says nothing of 2 or 3. It's only struck out in the panel if it's one of the egg's tests.
+- **What the panel said** stays once the egg has hatched, and outlasts a trial. It goes when you watch another egg, stop watching or start over. A refusal goes with the box.
+
+These always have to hold:
+
+- A right guess is never called wrong, nor a wrong one right.
+- A guess changes no other egg, and nothing in the layout.
+
 ## Trials
 
 The baskets are "2 to 100", "Needles in a haystack", "The top hundred" and "My own list". A list has 1 to 200 numbers from 2 to 100,000, between spaces or line breaks, each perhaps followed by a comma. "90-99" is a range, and any other comma has to mark thousands.
 
-- **Running.** Each egg goes in as soon as the hopper would take one from the teacher at top pace. Nobody can build, undo, start over or pour until you go back. It ends when every egg has hatched or is circling, or at 600 seconds, and each egg that hasn't hatched is *buried*. "Skip to the end" gets there quickly.
+- **Running.** Each egg goes in as soon as the hopper would take one from the teacher at top pace. Nobody can build, undo, start over, pour or guess until you go back. It ends when every egg has hatched or is circling, or at 600 seconds, and each egg that hasn't hatched is *buried*. "Skip to the end" gets there quickly.
 - **The result** has the number buried, the time, the slowest easy and hard eggs, and a line for each egg. On the floor, each press shows its number of tests, and busy tracks are bold. Those marks stay until the lesson runs or the layout changes.
 - **"Back to the lesson"** works at any moment, and brings it back paused. An unfinished trial records nothing.
 - **Bests.** Each set basket keeps its best result: the fewest buried, and then the fewest seconds. A tie keeps the old one. "Use this layout" brings back its floor, as one change. Bests and your list outlast a reload and Start over, and another tab never wipes out a better result. A damaged best is dropped with a notice.
