@@ -39,6 +39,18 @@ pub spec fn Factors.came_from(self, egg: Egg) -> Bool {
     and @pieces[..@pieces.size - 1] == egg.pieces
 }
 
+// A number's primes, found as a mill with every press would find them.
+fn Factors.of(number: Number) -> Factors {
+  claim result.number == number
+
+  var egg = Egg.new(number)
+  for prime in press_primes {
+    while egg.wants(prime) { _ = egg.test(prime) }
+  }
+
+  egg.hatch() else panic("an egg has had every test, and still needs one")
+}
+
 pub fn Egg.new(number: Number) -> Egg {
   claim result.number == number and result.rest == number and result.failed.is_empty()
 
@@ -84,6 +96,52 @@ pub fn Egg.test(edit self, prime: Prime) -> Bool {
   @rest /= prime.value
   @pieces.push(prime)
   true
+}
+
+// What came of a guess at a factor of `rest`. The guess was right if there's no remainder, and then
+// `pieces` has its primes. `was_known` is whether the egg had already failed it.
+pub data Verdict {
+  guess: Number,
+  rest: Number,
+  remainder: Int,
+  pieces: List<Prime> = [],
+  was_known: Bool = false,
+}
+
+// Whether it's an earlier egg after one guess, and the verdict says truly what became of that.
+pub spec fn Egg.had_guess(self, earlier: Egg, verdict: Verdict) -> Bool {
+  @grew_from(earlier)
+    and verdict.rest == earlier.rest
+    and verdict.remainder == earlier.rest % verdict.guess
+    and verdict.was_known == earlier.failed.has(verdict.guess)
+    and @pieces == earlier.pieces + verdict.pieces
+    and (every tried in @failed { earlier.failed.has(tried) or tried == verdict.guess })
+    and if verdict.remainder == 0 {
+      product(verdict.pieces) == verdict.guess
+        and @rest * verdict.guess == earlier.rest
+        and not @failed.has(verdict.guess)
+    } else {
+      verdict.pieces.is_empty() and @rest == earlier.rest and @failed.has(verdict.guess)
+    }
+}
+
+// A guess needn't be prime, and only primes can be pieces, so a right one comes off as its primes.
+pub fn Egg.guess(edit self, guess: Number) -> Verdict {
+  proved require guess < @rest
+  claim result.guess == guess and @had_guess(old self, result)
+  claim if result.was_known { identical(self, old self) }
+
+  verdict = Verdict { guess, rest: @rest, remainder: @rest % guess }
+  if @failed.has(guess) { return Verdict { ..verdict, was_known: true } }
+  if verdict.remainder != 0 {
+    @failed.add(guess)
+    return verdict
+  }
+
+  pieces = Factors.of(guess).pieces
+  @rest /= guess
+  @pieces.extend(pieces)
+  Verdict { ..verdict, pieces }
 }
 
 // All of the egg's primes, once its failed tests show that the rest is one of them. Nothing here

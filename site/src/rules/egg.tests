@@ -40,3 +40,47 @@ test "an egg remembers a failed test after it's cracked" {
   expect egg.needs().map(prime => prime.value) == [3, 5, 7]
   expect egg.hatch() is none
 }
+
+// ## Guesses
+
+fn values(pieces: [Prime]) -> List<Int> { pieces.map(prime => Int(prime.value)) }
+
+// The pieces and the rest of a new egg, after one guess.
+fn guessed(number: Number, guess: Number) -> (List<Int>, Int) {
+  var egg = Egg.new(number)
+  _ = egg.guess(guess)
+  (values(egg.pieces), egg.rest)
+}
+
+expect guessed(9991, 97) == ([97], 103)
+expect guessed(9991, 103) == ([103], 97)
+expect guessed(50_653, 37) == ([37], 1369)
+expect guessed(99_998, 49_999) == ([49_999], 2)
+expect guessed(105, 15) == ([3, 5], 7)
+expect guessed(64, 4) == ([2, 2], 16)
+expect guessed(100_000, 50_000) == ([2, 2, 2, 2, 5, 5, 5, 5, 5], 2)
+expect guessed(100_000, 99_999) == ([], 100_000)
+
+test "every guess at a small number is judged as division would judge it" {
+  for number in 3..=150 {
+    for guess in 2..number {
+      var egg = Egg.new(number)
+      verdict = egg.guess(guess)
+      is_right = List.filled_by(number, k => k * guess).has(number)
+      expect (verdict.remainder == 0) == is_right and egg.failed.has(guess) != is_right
+      expect values(verdict.pieces) == if is_right { trial_division(guess) } else { [] }
+    }
+  }
+}
+
+test "any number can be cracked off as a guess" (guess: Number) {
+  expect values(Factors.of(guess).pieces) == trial_division(guess)
+}
+
+test "a wrong guess rules out no other number, and changes nothing the second time" {
+  var egg = Egg.new(2 * 23)
+  for was_known in [false, true] {
+    expect egg.guess(6) == Verdict { guess: 6, rest: 46, remainder: 4, was_known }
+    expect egg.failed == Set.of([6]) and values(egg.needs()) == [2, 3, 5]
+  }
+}
