@@ -1,4 +1,5 @@
 // The mill and the people around it: the teacher pours, and the class builds what's missing.
+import ./egg { Verdict }
 import ./layout { Layout, Pocket }
 import ./mill { Mill, News }
 import ./plans { Plan }
@@ -103,6 +104,12 @@ pub fn Classroom.ask_for(edit self, number: Number) {
   claim @requests == old @requests + [number]
 
   @requests.push(number)
+}
+
+pub fn Classroom.guess(edit self, id: Int, guess: Number) -> Verdict? {
+  claim identical(self, Classroom { ..old self, mill: @mill })
+
+  @mill.guess(id, guess)
 }
 
 fn Classroom.build_if_noticed(edit self) {

@@ -1,7 +1,7 @@
 // The mill at work. It runs in beats, like a clock, and knows nothing of how it's drawn.
 import ./air
 import ./bins { Bin, Bins }
-import ./egg { Factors }
+import ./egg { Factors, Verdict }
 import ./layout { Layout, Pocket, WheelId }
 import ./primes { Number, Prime }
 import ./roller { Place, Roller, Stroke, are_unchanged }
@@ -40,6 +40,8 @@ pub type Mill {
   claim every roller in @rollers {
     roller.place != :circling or not air.has_work(roller, @network)
   }
+  // Nor does one that needs no press at all, which would circle for ever.
+  claim every roller in @rollers { roller.place != :circling or not roller.egg.is_proven() }
   claim every method { @grew_from(old self) }
 
 // Whether each egg in it is either new, or was in the earlier mill and has kept its number, its
@@ -150,6 +152,46 @@ pub fn Mill.beat(edit self, is_reserved: Bool = false) -> News {
   prove every roller in @rollers { roller.is_aloft() or roller.stalled <= 96 }
   air.bring_back(edit @rollers, @network, is_reserved)
   News { strokes, hatchings }
+}
+
+// Tries a guess on the egg with this id, at once and wherever it is. It's none if the egg isn't in
+// the mill, or the guess isn't less than what's left of it.
+pub fn Mill.guess(edit self, id: Int, guess: Number) -> Verdict? {
+  claim (result is not none)
+    == any roller in old @rollers { roller.id == id and guess < roller.egg.rest }
+  claim if result is none { identical(self, old self) }
+
+  // A right guess is never called wrong, nor a wrong one right.
+  claim every earlier in old @rollers {
+    if earlier.id == id and result is some(verdict) {
+      verdict.guess == guess and (verdict.remainder == 0) == (earlier.egg.rest % guess == 0)
+    }
+  }
+
+  // It changes that egg and the bins, and nothing else.
+  claim identical(self, Mill { ..old self, rollers: @rollers, bins: @bins })
+  claim @rollers.size == old @rollers.size
+  claim every k, earlier in old @rollers {
+    if earlier.id == id and result is some(verdict) {
+      @rollers[k].had_guess(earlier, verdict)
+    } else {
+      identical(@rollers[k], earlier)
+    }
+  }
+
+  // Each piece that's cracked off goes into its bin, once, and nothing else does.
+  claim if result is some(verdict) {
+    every bin: Bin {
+      @bins.pile(bin).count
+        == (old @bins).pile(bin).count + verdict.pieces.count(piece => bin.is_for(piece.value))
+    }
+  }
+
+  k = try @rollers.find_where(roller => roller.id == id)
+  if guess >= @rollers[k].egg.rest { return none }
+  verdict = @rollers[k].guess(guess)
+  for piece in verdict.pieces { @bins.add(piece) }
+  verdict
 }
 
 // An egg floats back to the hopper if its place has gone, or if it no longer has to circle.

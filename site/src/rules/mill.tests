@@ -1,5 +1,6 @@
 import shading { vec2 }
 import ./bins { Bin }
+import ./egg { Egg }
 import ./helpers { loop_of, prime, row_of }
 import ./layout { Track }
 import ./model
@@ -154,16 +155,48 @@ test "an egg is lifted after 32 seconds in a jam, and keeps its number, pieces a
   expect hatching.factors.pieces == [prime(2)] + List.filled(9, prime(3))
 }
 
+// ## Guesses
+
+test "a guess can finish an egg wherever it is, and it then hatches with no more tests" {
+  // It fails 2 and 3, and circles for 5. That takes it through every kind of place.
+  var mill = Mill.new(row_of([2, 3])), places = List<Place>()
+  expect mill.pour(11 * 13)
+  for _ in 0..60 {
+    var guessed = copy mill
+    places.push(mill.rollers[0].place)
+    for guess in [2, 3, 13] { _ = guessed.guess(0, guess) }
+    news = run(edit guessed, 20)
+    expect news.strokes.is_empty() and news.hatchings.size == 1
+    expect binned(guessed) == [13, 11]
+    _ = mill.beat()
+  }
+
+  expect places.any(it => it is :slot(..)) and places.has(:anvil(2)) and places.has(:circling)
+}
+
+test "an egg under the hammer still gets its test after a guess, unless the guess has settled it" {
+  (guess, tests) = each((2, 1), (5, 1), (3, 0), (11, 0))
+  var mill = Mill.new(row_of([3]))
+  expect mill.pour(5 * 11)
+  while mill.rollers[0].place is not :anvil(_) { _ = mill.beat() }
+  expect mill.guess(0, guess) is not none and mill.rollers[0].place == :anvil(1)
+  expect run(edit mill, 60).strokes.size == tests
+}
+
 // ## Any mill, changed in any way while it runs
 
 type SmallId = Int where 0 <= it <= 7
 type SmallPrime = Int where 0 <= it <= 4
+
+// A guess at random is seldom right, or a test that the egg needs, so those are drawn too.
+type Guess = any(Number) | divisor(u8) | need(u8) | every_need
 
 type Step =
   | pour(Number)
   | request(Number)
   | flood(Number)
   | wait(u8)
+  | guess(egg: u8, Guess)
   | lay(SmallId, SmallId)
   | lift(SmallId, SmallId)
   | remove(SmallId)
@@ -236,6 +269,35 @@ fn Auditor.beat(edit self, edit mill: Mill) {
   expect Bin.all.sum(bin => mill.bins.pile(bin).count) == @pieces.values().sum(list => list.size)
 }
 
+fn Auditor.guess(edit self, edit mill: Mill, id: Int, guess: Number) {
+  before = copy mill
+  verdict = mill.guess(id, guess)
+  pieces = model.check_guess(before, id, guess, verdict, mill)
+  @pieces.get_or_insert(id, []).extend(pieces)
+  if verdict is not none and pieces.is_empty() { @failures.add((id, guess)) }
+}
+
+fn guesses_at(egg: Egg, guess: Guess) -> List<Number> {
+  needs: List<Number> = egg.needs().map(prime => prime.value)
+  (choices, choice) = match guess {
+    :any(number) => return [number]
+    :every_need => return needs
+    :need(k) => (needs, k)
+    :divisor(k) => (divisors_of(egg.rest), k)
+  }
+
+  if choices.is_empty() { [] } else { [choices[Int(choice) % choices.size]] }
+}
+
+fn divisors_of(number: Number) -> List<Number> {
+  var divisors = List<Number>()
+  for divisor in 2..=number {
+    if number % divisor == 0 { divisors.push(divisor) }
+  }
+
+  divisors
+}
+
 fn Auditor.follow(edit self, edit mill: Mill, step: Step) {
   match step {
     :pour(number) => @pour(edit mill, number)
@@ -245,6 +307,11 @@ fn Auditor.follow(edit self, edit mill: Mill, step: Step) {
       @beat(edit mill)
     }
     :wait(beats) => for _ in 0..beats % 32 { @beat(edit mill) }
+    :guess(choice, guess) => {
+      if mill.rollers.is_empty() { return }
+      roller = copy mill.rollers[Int(choice) % mill.rollers.size]
+      for number in guesses_at(roller.egg, guess) { @guess(edit mill, roller.id, number) }
+    }
     :undo => if @earlier_plans.pop() is some(plan) { mill.rebuild(plan) }
     else => {
       plan = changed(mill.plan, step) catch _ { return }
@@ -268,6 +335,20 @@ test "a mill that's kept crowded follows the same rules" {
   }
 
   expect longest_wait == 96 and mill.hatched > 10
+}
+
+test "a crowded mill follows the same rules with a guess in every beat" {
+  set_time_limit(120s)
+  var mill = Mill.new(each(plans.Plan.spiral.layout(), loop_of([2, 3]))), auditor = Auditor {}
+  for k in 0..500 {
+    auditor.pour(edit mill, 2 + k * 97 % 5000)
+    choice = u8.wrap(k * 7)
+    guess: Guess = [Guess.divisor(choice), :need(choice), :any(2 + k), :every_need][k % 4]
+    auditor.follow(edit mill, :guess(choice, guess))
+    auditor.beat(edit mill)
+  }
+
+  expect mill.hatched > 50
 }
 
 test "eggs never collide, repeat a failed test or lose a piece" (steps: List<Step>) {

@@ -1,5 +1,7 @@
 // A slow, plain account of one beat, to hold the mill against. The claims cover each part of a beat
-// by itself, so this checks that they're all run, in order, and that eggs move when they can.
+// by itself, so this checks that they're all run, in order, and that eggs move when they can. An
+// account of one guess follows it.
+import ./egg { Verdict }
 import ./layout { WheelId, hopper }
 import ./mill { Mill, News }
 import ./roller { Place, Roller }
@@ -87,4 +89,38 @@ fn check_move(earlier: Roller, roller: Roller, errand: Route?, mill: Mill) {
   }
 
   if roller.riding() is some(wheel) { expect load_on(wheel, mill) <= 8 }
+}
+
+// ## A guess
+
+// `before` is the mill as it was before the guess. Returns the primes that should have come off.
+pub fn check_guess(before: Mill, id: Int, guess: Int, verdict: Verdict?, mill: Mill) -> List<Int> {
+  expect mill.plan == before.plan
+  expect mill.rollers.filter(it => it.id != id) == before.rollers.filter(it => it.id != id)
+  k = before.rollers.find_where(it => it.id == id and guess < it.egg.rest) else {
+    expect verdict is none and mill.rollers == before.rollers
+    return []
+  }
+
+  (earlier, roller) = (before.rollers[k], mill.rollers[k])
+  var left: Int = earlier.egg.rest, times = 0
+  while left >= guess { (left, times) = (left - guess, times + 1) }
+  expect verdict?.remainder == left
+  expect roller.egg.rest == if left == 0 { times } else { earlier.egg.rest }
+  expect roller.egg.failed.has(guess) == (left != 0)
+
+  needs = roller.egg.needs()
+  is_done_circling = earlier.place == :circling and needs.is_empty()
+  expect roller.place == if is_done_circling { :returning } else { earlier.place }
+  is_still_needed = earlier.errand is some(route) and needs.has(route.prime)
+  expect roller.errand == if is_still_needed { earlier.errand } else { none }
+  if left == 0 { primes_of(guess) } else { [] }
+}
+
+fn primes_of(number: Int) -> List<Int> {
+  for divisor in 2..number {
+    if number % divisor == 0 { return [divisor] + primes_of(number / divisor) }
+  }
+
+  [number]
 }

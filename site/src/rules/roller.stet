@@ -1,5 +1,5 @@
 // An egg on its way through the mill: where it is, and where a switch has sent it.
-import ./egg { Egg }
+import ./egg { Egg, Verdict }
 import ./layout { Course, Layout, Pocket, Track, WheelId }
 import ./primes { Number, Prime }
 import ./routes { Route }
@@ -105,6 +105,29 @@ pub fn Roller.strike(edit self) -> Stroke? {
   @errand = none
   cracked = @egg.test(prime)
   Stroke { roller: @id, wheel, prime, cracked }
+}
+
+// Whether it's an earlier egg after one guess. It keeps its errand if that's still of use, and its
+// place unless it was circling and needs no more tests.
+pub spec fn Roller.had_guess(self, earlier: Roller, verdict: Verdict) -> Bool {
+  is_released = earlier.place == :circling and @egg.is_proven()
+  is_errand_of_use = earlier.errand is some(route) and @egg.wants(route.prime)
+  @grew_from(earlier)
+    and @egg.had_guess(earlier.egg, verdict)
+    and @errand == (if is_errand_of_use { earlier.errand } else { none })
+    and @place == (if is_released { :returning } else { earlier.place })
+    and @stalled == (if is_released { 0 } else { earlier.stalled })
+    and @was == earlier.was
+}
+
+pub fn Roller.guess(edit self, guess: Number) -> Verdict {
+  proved require guess < @egg.rest
+  claim result.guess == guess and @had_guess(old self, result)
+
+  verdict = @egg.guess(guess)
+  if @errand is some(route) and not @egg.wants(route.prime) { @errand = none }
+  if @place == :circling and @egg.is_proven() { @advance_to(:returning) }
+  verdict
 }
 
 pub fn Roller.advance_to(edit self, take place: Place) { (@place, @stalled) = (place, 0) }
