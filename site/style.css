@@ -72,6 +72,8 @@ body { margin: 0; background: var(--timber) }
 .request { display: flex; flex-direction: row; gap: 6px }
 .request input { flex: 1; min-width: 0 }
 .sum { font-size: 1.15rem; font-weight: 600 }
+/* While it's empty, it takes back the gap that it would add. */
+.panel .answer:empty { margin-top: -8px }
 .doing { min-height: 2lh }
 
 .tests { display: flex; flex-wrap: wrap; gap: 3px; margin: 0; padding: 0; list-style: none; font-size: 11px }

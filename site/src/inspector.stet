@@ -1,5 +1,6 @@
 // The panel for one egg: its pieces, the tests that it remembers, and where it's going.
 import ./equation { Equation }
+import ./guessing { Answer, GuessBox }
 import ./rules/baskets { read_number }
 import ./rules/bins { Bin }
 import ./rules/primes { press_primes }
@@ -14,9 +15,10 @@ pub view Inspector() {
     if session.watch is some(watch) {
       match watch {
         :asked_for(number) => <p>"{number.with_commas()} is {place_in_line()}."</p>
-        :hatched(factors) => <p class="sum">
-          <Equation number={factors.number} pieces={factors.pieces}/>
-        </p>
+        :hatched(factors) => {
+          <p class="sum"><Equation number={factors.number} pieces={factors.pieces}/></p>
+          <Answer verdict={session.verdict}/>
+        }
         :rolling(_) => if watch.roller(session.mill()) is some(roller) {
           <Progress roller={roller}/>
         }
@@ -80,6 +82,11 @@ view Progress(roller: Roller) {
       <Equation number={roller.egg.number} pieces={roller.egg.pieces} rest={roller.egg.rest}/>
     }
   </p>
+  if session.is_in_trial {
+    <p class="muted">"There's no guessing in a trial, which only tests the floor."</p>
+  } else {
+    <GuessBox key={roller.id} rest={roller.egg.rest}/>
+  }
   <p class="doing">{doing(roller)}</p>
   <ul class="tests" aria-label="The tests up to its square root">
     for prime in @tests key prime.value {

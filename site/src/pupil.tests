@@ -1,4 +1,4 @@
-// Helpers for tests that run trials from the panel.
+// Helpers for tests that run trials and make guesses from the panel.
 import test_tabs { BrowserTab, becomes_true, css, open_blank_tab }
 import ./rules/layout { Layout }
 import ./rules/plans { Plan }
@@ -21,6 +21,10 @@ pub fn open_on(plan: Layout) -> BrowserTab {
 pub fn start_over(tab: BrowserTab, plan: Plan) {
   tab.click("Start over")
   tab.click(plan.title)
+}
+
+pub fn bins(tab: BrowserTab) -> Text {
+  tab.texts(css(".bin-counts dd")).map(text => text.replace(" found", "")).join(" ")
 }
 
 pub fn start_basket(tab: BrowserTab, title: Str) {

@@ -6,10 +6,12 @@ import ./keepsakes
 import ./rules/baskets { Basket, Eggs }
 import ./rules/best { Best, Standing }
 import ./rules/classroom { Classroom }
+import ./rules/egg { Verdict }
 import ./rules/layout { Layout }
 import ./rules/mill { Mill, News }
 import ./rules/outcome { Outcome }
 import ./rules/plans { Plan }
+import ./rules/primes { Number }
 import ./rules/setup
 import ./rules/teacher { Pace, Pour, beats_a_minute }
 import ./rules/trial { Trial }
@@ -46,6 +48,10 @@ pub var room = if @kept.found is some(found) {
 }
 
 pub var watch: Watch? = none
+
+// What came of the latest guess at the egg that's being watched.
+pub var verdict: Verdict? = none
+
 pub var speed = Speed.normal
 pub var is_paused = false
 
@@ -76,7 +82,7 @@ pub live work_shown = if @is_in_trial { @outcome?.work } else { @last_work }
 pub var trials_started = 0
 
 // A trial borrows the clock and the watch, so this is how the lesson had them.
-data Bookmark { speed: Speed, phase: F64, watch: Watch? }
+data Bookmark { speed: Speed, phase: F64, watch: Watch?, verdict: Verdict? }
 
 var bookmark: Bookmark? = none
 
@@ -112,14 +118,23 @@ pub fn start_over(plan: Plan) {
   var fresh = Classroom.new(plan, new_seed())
   (fresh.teacher.pour, fresh.teacher.pace) = (@room.teacher.pour, @room.teacher.pace)
   if fresh.mill.plan != @room.mill.plan { @last_work = none }
-  (@room, @phase, @watch) = (fresh, 0, none)
+  (@room, @phase, @watch, @verdict) = (fresh, 0, none, none)
   @fresh_starts += 1
   keep()
 }
 
 pub fn set_watch(take chosen: Watch?) {
   if chosen is some(:asked_for(number)) { @room.ask_for(number) }
+  if chosen != @watch { @verdict = none }
   @watch = chosen
+}
+
+// Tries a guess on the egg that's being watched. Returns false if it can't be taken.
+pub fn guess(factor: Number) -> Bool {
+  if @is_in_trial { panic("nothing can be guessed in a trial") }
+  some(:rolling(id)) = @watch else return false
+  @verdict = @room.guess(id, factor) else return false
+  true
 }
 
 pub fn rebuild(plan: Layout) {
@@ -181,15 +196,15 @@ fn lesson_beat() -> News {
 
 pub fn start_trial(eggs: Eggs, of: Basket?) {
   if @is_in_trial { return }
-  @bookmark = Bookmark { speed: @speed, phase: @phase, watch: @watch }
+  @bookmark = Bookmark { speed: @speed, phase: @phase, watch: @watch, verdict: @verdict }
   (@trial, @phase, @watch, @is_paused) = (Trial.new(@room.mill.plan, eggs), 0, none, false)
-  @basket = of
+  (@basket, @verdict) = (of, none)
   @trials_started += 1
 }
 
 pub fn back_to_lesson() {
   left = @bookmark.take() else return
-  (@speed, @phase, @watch) = (left.speed, left.phase, left.watch)
+  (@speed, @phase, @watch, @verdict) = (left.speed, left.phase, left.watch, left.verdict)
   (@trial, @outcome, @standing, @is_skipping, @is_paused) = (none, none, none, false, true)
 }
 

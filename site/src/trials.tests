@@ -1,6 +1,6 @@
 import shading { vec2 }
 import test_tabs { BrowserTab, TestColor, css, open_tab, wait }
-import ./pupil { is_in_trial, open_on, skip, start_basket, start_list }
+import ./pupil { bins, is_in_trial, open_on, skip, start_basket, start_list }
 import ./rules/helpers { loop_of }
 import ./rules/layout { Track }
 import ./rules/plans { Plan }
@@ -12,10 +12,6 @@ with test_tabs
 
 // The clock, and the eggs that are poured, hatched and circling.
 fn progress(tab: BrowserTab) -> List<Text> { tab.texts(css(".trial .figures dd")) }
-
-fn bins(tab: BrowserTab) -> Text {
-  tab.texts(css(".bin-counts dd")).map(text => text.replace(" found", "")).join(" ")
-}
 
 test "a trial starts with no eggs and empty bins, and keeps to the speeds and Pause" {
   tab = open_tab("/")

@@ -1,0 +1,210 @@
+import test_tabs { BrowserTab, becomes_true, css, open_tab, wait }
+import ./pupil { bins }
+import ./rules/plans { Plan }
+
+with test_tabs
+
+const no_primes = "0 0 0 0 0 0 0 0"
+
+// A young spiral, where nothing is being poured or built.
+fn open_quiet() -> BrowserTab { pupil.open_on(Plan.spiral.layout()) }
+
+fn pour(tab: BrowserTab, number: Str) {
+  tab.type("Your own number", number)
+  tab.click("Pour")
+}
+
+fn is_circling_for(tab: BrowserTab, prime: Int) -> Bool {
+  tab.is_visible("It's circling until it can get to a press for {prime}.")
+}
+
+fn pour_until_circling(tab: BrowserTab, number: Str) {
+  pour(tab, number)
+  expect becomes_true(2m, () => is_circling_for(tab, 37))
+}
+
+fn pour_and_pause(tab: BrowserTab, number: Str) {
+  pour(tab, number)
+  expect becomes_true(2s, () => has_box(tab))
+  tab.click("Pause")
+}
+
+fn guess(tab: BrowserTab, typed: Str) {
+  tab.type("Guess a factor", typed)
+  tab.click("Try it")
+}
+
+fn has_box(tab: BrowserTab) -> Bool { tab.count("Guess a factor") + tab.count("Try it") > 0 }
+
+// An exponent is read as a plain digit.
+fn equation(tab: BrowserTab) -> Text { tab.texts(css(".sum")).join("") }
+fn answer(tab: BrowserTab) -> Text { tab.texts(css(".answer")).join("") }
+fn refusal(tab: BrowserTab) -> Text { tab.texts(css(".inspector [role=alert]")).join("") }
+fn is_struck_out(tab: BrowserTab, prime: Str) -> Bool { tab.texts(css(".tests s")).has(prime) }
+
+test "a right guess is cracked off, and the egg floats back and hatches with no press built" {
+  (factor, rest, bins_between) =
+    each(("97", "103", "0 0 0 0 0 1 0 0"), ("103", "97", "0 0 0 0 0 0 1 0"))
+  tab = open_quiet()
+  kept = tab.stored(:local, "mill")
+  pour_until_circling(tab, "9,991")
+  guess(tab, factor)
+  expect answer(tab) == "Yes! {factor} divides 9,991, and is cracked off."
+  expect equation(tab) == "9,991 = {factor} × {rest}?" and bins(tab) == bins_between
+  expect tab.value("Guess a factor") == "" and tab.is_focused("Guess a factor")
+  expect tab.is_visible("No egg is waiting for a press.")
+
+  wait(3s)
+  expect has_box(tab) and bins(tab) == bins_between
+  wait(2s)
+  expect equation(tab) == "9,991 = 97 × 103" and bins(tab) == "0 0 0 0 0 1 1 0"
+  expect answer(tab).starts_with("Yes!") and not has_box(tab)
+  expect tab.stored(:local, "mill") == kept and tab.is_disabled("Undo")
+}
+
+test "wrong guesses are remembered, and can prove an egg prime" {
+  tab = open_quiet()
+  pour_until_circling(tab, "2,003")
+  expect not is_struck_out(tab, "37")
+  guess(tab, "37")
+  expect answer(tab) == "37 doesn't divide 2,003: the remainder is 5. The egg will remember that."
+  expect is_struck_out(tab, "37") and is_circling_for(tab, 41)
+  expect tab.is_visible("1 egg is circling. There's no press for 41.")
+
+  guess(tab, "41")
+  expect answer(tab).contains("the remainder is 35.") and is_circling_for(tab, 43)
+  guess(tab, "43")
+  expect answer(tab).contains("the remainder is 25.") and bins(tab) == no_primes
+  wait(5s)
+  expect equation(tab) == "2,003 is prime" and bins(tab) == "0 0 0 0 0 0 0 1"
+}
+
+test "a guess is cracked off once, even if it divides again" {
+  tab = open_quiet()
+  pour_until_circling(tab, "50,653")
+  guess(tab, "37")
+  wait(10s)
+  expect equation(tab) == "50,653 = 37 × 1,369?" and is_circling_for(tab, 37)
+  guess(tab, "37")
+  wait(5s)
+  expect equation(tab) == "50,653 = 373" and bins(tab) == "0 0 0 0 0 3 0 0"
+}
+
+test "a guess works while paused, Undo doesn't take it back, and the egg counts in the figures" {
+  tab = open_quiet()
+  pupil.start_over(tab, :one_loop)
+  tab.click("Undo")
+  pour_and_pause(tab, "91")
+  guess(tab, "13")
+  for step in ["Redo", "Undo"] {
+    expect equation(tab) == "91 = 13 × 7?" and bins(tab) == "0 0 0 0 1 0 0 0"
+    tab.click(step)
+  }
+
+  tab.click("1×")
+  wait(20s)
+  expect equation(tab) == "91 = 7 × 13" and tab.texts(css(".equations li")) == ["91 = 7 × 13"]
+  expect tab.texts(css(".figures dd"))[..3] == ["1", "1", "0"] and bins(tab) == "0 0 0 1 1 0 0 0"
+}
+
+test "a guess that can't be taken says why, keeps the typing, and changes nothing" {
+  tab = open_quiet()
+  pour_until_circling(tab, "2,003")
+  before = tab.texts(css(".tests s"))
+  for typed in ["", "1", "2,003", "5000", "3.5", "3,7", "seven", "-37", "9".repeat(30)] {
+    guess(tab, typed)
+    reason = match typed {
+      "2,003" => "2,003 is too large. A guess has to be"
+      "5000" => "5,000 is too large. A guess has to be"
+      else => "A guess has to be a whole number, at least 2 and"
+    }
+
+    expect refusal(tab) == "{reason} less than the 2,003 that's left in the shell."
+    expect tab.value("Guess a factor") == typed and answer(tab) == ""
+    expect is_circling_for(tab, 37) and bins(tab) == no_primes
+    expect tab.texts(css(".tests s")) == before
+  }
+
+  guess(tab, " 2,002 ")
+  expect refusal(tab) == "" and answer(tab).contains("the remainder is 1.")
+}
+
+test "a guess is only for the egg that's being watched, and so is what the panel said" {
+  tab = open_quiet()
+  for _ in 0..2 { pour_until_circling(tab, "2,003") }
+  expect tab.has_text(css(".shortage"), "2 eggs are circling.")
+  guess(tab, "37")
+  expect is_circling_for(tab, 41)
+
+  tab.click("Stop watching")
+  tab.click("find the oldest")
+  expect is_circling_for(tab, 37) and not is_struck_out(tab, "37")
+  expect not tab.has_text(css(".panel"), "remainder")
+}
+
+test "there's only a box while the watched egg is in the mill" {
+  tab = open_quiet()
+  tab.click("Pause")
+  expect not has_box(tab)
+  pour(tab, "91")
+  expect not has_box(tab)
+  tab.click("1×")
+  wait(1s)
+  expect has_box(tab)
+  guess(tab, "91")
+  wait(1m)
+  expect equation(tab) == "91 = 7 × 13" and not has_box(tab) and refusal(tab) == ""
+}
+
+test "a right guess that isn't prime goes into the bins as its primes" {
+  tab = open_quiet()
+  pour_and_pause(tab, "99,960")
+  guess(tab, "1,020")
+  expect answer(tab)
+    == "Yes! 1,020 divides 99,960. It isn't prime, so it's cracked off as 2 × 2 × 3 × 5 × 17."
+  expect equation(tab) == "99,960 = 22 × 3 × 5 × 17 × 98?" and bins(tab) == "2 1 1 0 1 0 0 0"
+
+  // The next guess is held against what's left, and not against the number that was poured.
+  guess(tab, "4")
+  expect answer(tab).starts_with("4 doesn't divide 98: the remainder is 2.")
+  guess(tab, "98")
+  expect refusal(tab).starts_with("98 is too large.") and answer(tab) == ""
+  tab.click("1×")
+  wait(1m)
+  expect equation(tab) == "99,960 = 23 × 3 × 5 × 72 × 17" and bins(tab) == "3 1 1 2 1 0 0 0"
+}
+
+test "a guess that the egg has already failed gets its remainder too" {
+  tab = open_quiet()
+  pour_until_circling(tab, "2,003")
+  guess(tab, "31")
+  expect answer(tab) == "31 doesn't divide 2,003: the remainder is 19. The egg already knew that."
+  expect tab.value("Guess a factor") == "" and is_circling_for(tab, 37)
+}
+
+test "what the panel said doesn't pass to the next number, or to a new mill's egg" {
+  tab = open_quiet()
+  pour_until_circling(tab, "2,003")
+  guess(tab, "37")
+  guess(tab, "seven")
+  if each(true, false) { pupil.start_over(tab, :spiral) }
+  pour_and_pause(tab, "2,003")
+  expect answer(tab) == "" and refusal(tab) == "" and tab.value("Guess a factor") == ""
+}
+
+test "a trial's egg can't be guessed at, and the lesson's answer is there afterward" {
+  tab = open_quiet()
+  pour_until_circling(tab, "2,003")
+  guess(tab, "37")
+  said = answer(tab)
+  pupil.start_list(tab, "91")
+  wait(1s)
+  tab.click("find the oldest")
+  expect equation(tab) == "Is 91 prime?" and not has_box(tab)
+  expect tab.has_text(css(".inspector"), "There's no guessing in a trial")
+  pupil.skip(tab)
+  expect equation(tab) == "91 = 7 × 13" and answer(tab) == ""
+
+  tab.click("Back to the lesson")
+  expect answer(tab) == said and has_box(tab) and is_circling_for(tab, 41)
+}
