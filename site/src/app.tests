@@ -137,7 +137,7 @@ test "a proven egg turns gold and bursts, and its yolk flies to its bin" {
   shelf.hear(news, mill)
   debris.hear(news, mill)
   for _ in 0..5 {
-    shelf.advance(0.1)
+    shelf.advance(0.1, 0.1)
     debris.advance(0.1)
   }
 

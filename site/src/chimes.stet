@@ -20,6 +20,7 @@ pub fn toggle() {
 fn pitches_for(news: [News]) -> List<F64> {
   var found = Set<Bin>()
   for beat in news {
+    for guessed in beat.guessed { found.add(Bin.for_number(guessed.prime.value)) }
     for stroke in beat.strokes {
       if stroke.cracked { found.add(Bin.for_number(stroke.prime.value)) }
     }

@@ -1,6 +1,14 @@
+import shading { vec2 }
 import test_tabs { BrowserTab, becomes_true, css, open_tab, wait }
 import ./pupil { bins }
+import ./rules/mill { Mill }
 import ./rules/plans { Plan }
+import ./scene/eggs
+import ./scene/motion
+import ./scene/paint
+import ./scene/shelf { Shelf }
+import ./session
+import ./viewer { Viewer, is_shade_of }
 
 with test_tabs
 
@@ -207,4 +215,50 @@ test "a trial's egg can't be guessed at, and the lesson's answer is there afterw
 
   tab.click("Back to the lesson")
   expect answer(tab) == said and has_box(tab) and is_circling_for(tab, 41)
+}
+
+// ## The picture
+
+test "while paused, a guessed egg stays where it is and turns gold, and its yolk flies to its bin" {
+  set_time_limit(5m)
+  var viewer = Viewer.on_bare_floor()
+  pour(viewer.tab, "39")
+  viewer.zoom(2)
+  viewer.run("1×", 600ms)
+  wait(1s)
+
+  // It's poured on the first beat, and is nearly in its pocket after six frames.
+  var mill = Mill.new(Plan.bare_floor.layout())
+  expect mill.pour(39) and mill.guess(0, 13) is not none
+  now = viewer.instant(1, phase: 0.8)
+  shell = motion.position_of(mill.rollers[0], mill, now) + vec2(-0.3, 0)
+  yolk = Shelf().yolks(mill.bins, now)[0]
+
+  // It's seen before the guess, with the yolk on its way, and once that has landed.
+  for (is_guessed, has_landed) in [(false, false), (true, false), (true, true)] {
+    if is_guessed and not has_landed { guess(viewer.tab, "13") }
+    viewer.look()
+    expect is_shade_of(viewer.on_floor(shell), eggs.gold) == is_guessed
+    in_bin = viewer.on_canvas(yolk.at + vec2(0.3, -0.7) * yolk.radius)
+    expect is_shade_of(in_bin, paint.color_of(13)) == has_landed
+  }
+}
+
+test "clicking another egg empties the box and the answer, and clicking the same one doesn't" {
+  set_time_limit(5m)
+  var viewer = Viewer.open()
+  mill = session.opening_room().mill
+  rolling = mill.rollers.filter(roller => roller.was is :slot(_, 1) and roller.egg.rest > 100)
+  for k, roller in [rolling[0], rolling[0], rolling[1]] {
+    viewer.click_at(motion.spot_of(roller.was, mill))
+    expect equation(viewer.tab).contains(roller.egg.number.with_commas())
+    expect viewer.tab.value("Guess a factor") == if k == 1 { "5" } else { "" }
+    expect answer(viewer.tab).is_empty() == (k != 1)
+    guess(viewer.tab, "97")
+    viewer.tab.type("Guess a factor", "5")
+
+    // That keeps the view from following the egg.
+    viewer.tab.click("Show all")
+    wait(5s)
+  }
 }

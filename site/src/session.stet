@@ -8,7 +8,7 @@ import ./rules/best { Best, Standing }
 import ./rules/classroom { Classroom }
 import ./rules/egg { Verdict }
 import ./rules/layout { Layout }
-import ./rules/mill { Mill, News }
+import ./rules/mill { Guessed, Mill, News }
 import ./rules/outcome { Outcome }
 import ./rules/plans { Plan }
 import ./rules/primes { Number }
@@ -51,6 +51,9 @@ pub var watch: Watch? = none
 
 // What came of the latest guess at the egg that's being watched.
 pub var verdict: Verdict? = none
+
+// What guesses have cracked off since the lesson last gave its news.
+var untold = List<Guessed>()
 
 pub var speed = Speed.normal
 pub var is_paused = false
@@ -119,6 +122,7 @@ pub fn start_over(plan: Plan) {
   (fresh.teacher.pour, fresh.teacher.pace) = (@room.teacher.pour, @room.teacher.pace)
   if fresh.mill.plan != @room.mill.plan { @last_work = none }
   (@room, @phase, @watch, @verdict) = (fresh, 0, none, none)
+  @untold.clear()
   @fresh_starts += 1
   keep()
 }
@@ -133,7 +137,9 @@ pub fn set_watch(take chosen: Watch?) {
 pub fn guess(factor: Number) -> Bool {
   if @is_in_trial { panic("nothing can be guessed in a trial") }
   some(:rolling(id)) = @watch else return false
-  @verdict = @room.guess(id, factor) else return false
+  given = @room.guess(id, factor) else return false
+  @untold.extend(given.pieces.map(prime => Guessed { roller: id, prime }))
+  @verdict = given
   true
 }
 
@@ -169,9 +175,14 @@ pub fn mill_seconds(real_seconds: F64) -> F64 {
   if @is_paused { 0 } else { real_seconds * @speed.factor }
 }
 
-// Lets some of the mill's time pass, and returns the news of each beat that began in it.
+// Lets some of the mill's time pass, and returns the news of any guesses before it, and then of
+// each beat that began in it.
 pub fn advance(seconds: F64) -> List<News> {
   var news = List<News>()
+  if not @untold.is_empty() and not @is_in_trial {
+    news.push(News { guessed: replace(edit @untold, []) })
+  }
+
   if seconds > 0 and not @is_in_trial { @last_work = none }
   @phase += seconds * F64(beats_a_minute) / 60
   while @phase >= 1 and @outcome is none {

@@ -78,7 +78,7 @@ fn aim(canvas: HTMLCanvasElement, part: F32, is_dragging: Bool) {
 
 fn show_frame(edit scene: Scene, canvas: HTMLCanvasElement, real_seconds: F64) {
   seconds = session.mill_seconds(real_seconds)
-  scene.advance(F32(seconds))
+  scene.advance(F32(seconds), F32(real_seconds))
   news = session.advance(seconds)
   for beat in news { scene.hear(beat, session.mill()) }
   chimes.play(news)

@@ -14,7 +14,7 @@ const flight_seconds: F32 = 1.3
 pub fn height_in(canvas: Vec2) -> F32 { shading.clamp(canvas.y * 0.125, 44, 110) }
 
 // `from` is a place on the floor, and `progress` goes from 0.0 to 1.0.
-data Flight { bin: Bin, from: Vec2, progress: F32 = 0 }
+data Flight { bin: Bin, from: Vec2, is_guessed: Bool, progress: F32 = 0 }
 
 // The rules put a prime in its bin at once. These are the latest, which still seem to be on the
 // way.
@@ -36,13 +36,19 @@ pub fn Shelf.hear(edit self, news: News, mill: Mill) {
   }
 }
 
-fn Shelf.launch(edit self, prime: Int, from: Vec2) {
-  @flights.push(Flight { bin: Bin.for_number(prime), from })
+pub fn Shelf.launch(edit self, prime: Int, from: Vec2, is_guessed: Bool = false) {
+  @flights.push(Flight { bin: Bin.for_number(prime), from, is_guessed })
 }
 
-pub fn Shelf.advance(edit self, seconds: F32) {
-  for edit flight in @flights { flight.progress += seconds / flight_seconds }
-  @flights.retain(flight => flight.progress < 1)
+// A yolk that was guessed flies in real seconds, so that it lands even while the mill is paused.
+pub fn Shelf.advance(edit self, seconds: F32, real_seconds: F32) {
+  for edit flight in @flights {
+    flown = if flight.is_guessed { real_seconds } else { seconds }
+    flight.progress = min(flight.progress + flown / flight_seconds, 1)
+  }
+
+  // One that has landed is kept until those before it have, so that each still matches its yolk.
+  @flights.remove_range(0, @flights.find_where(flight => flight.progress < 1) else @flights.size)
 }
 
 pub data BinSprite { center: Vec2, half_size: Vec2, color: Rgb }

@@ -22,9 +22,25 @@ test "a yolk flies from where it was cracked to its own bin" {
   shelf.launch(41, vec2(5, 0))
   expect shelf.yolks(bins, now).map(yolk => yolk.at) == [vec2(500, 200)]
 
-  shelf.advance(flight_seconds)
+  shelf.advance(flight_seconds, flight_seconds)
   yolks = shelf.yolks(bins, now)
   expect yolks.size == 1 and yolks[0].label.number == 41 and is_inside(yolks[0], :middling)
+}
+
+test "while paused, a guessed yolk lands, and one from a press stays where it was in the air" {
+  var bins = Bins.new(), shelf = Shelf()
+  for (n, is_guessed) in [(41, false), (97, true)] {
+    bins.add(prime(n))
+    shelf.launch(n, vec2(5, 0), is_guessed)
+  }
+
+  shelf.advance(0, flight_seconds * 2)
+  [pressed, guessed] = shelf.yolks(bins, now) else panic("there aren't two yolks")
+  expect pressed.label.number == 41 and pressed.at == vec2(500, 200)
+  expect guessed.label.number == 97 and is_inside(guessed, :middling)
+
+  shelf.advance(flight_seconds, flight_seconds)
+  expect shelf.flights.is_empty()
 }
 
 test "a pile never overflows its bin, and its newest yolk shows" {
