@@ -91,7 +91,7 @@ body { margin: 0; background: var(--timber) }
 .bests { display: grid; gap: 6px; margin: 0; padding: 0; list-style: none }
 .bests li { display: flex; flex-wrap: wrap; justify-content: space-between; align-items: baseline; margin: 0 }
 .bests span { width: 100%; opacity: 0.8 }
-.trial { outline: none }
+.trial, .inspector { outline: none }
 .trial progress { width: 100% }
 .verdict { font-weight: 600 }
 .scores, .fates { border-radius: 6px }

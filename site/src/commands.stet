@@ -53,6 +53,11 @@ pub view Help() {
         "get to a press that it needs is lifted by a red balloon, and circles until it can."
       </p>
       <p>
+        "If you've worked out a factor of the egg that you're watching, type it in “Guess a "
+        "factor”. It needs no press. If it divides what's left, it's cracked off, and if not, you "
+        "get the remainder and the egg remembers. There's no guessing in a trial."
+      </p>
+      <p>
         "Nearly every egg needs the 2s and the 3s, and they can bury the rare eggs that are bound "
         "for the far presses. Turn up the pace, and see how many you can hatch in a minute. Try a "
         "second press beside a busy one, or a whole second line of them from the hopper."

@@ -262,3 +262,41 @@ test "clicking another egg empties the box and the answer, and clicking the same
     wait(5s)
   }
 }
+
+// ## The keyboard, a phone and the help
+
+fn press_all(tab: BrowserTab, keys: Str) {
+  for key in keys.split(' ') { tab.press(key) }
+}
+
+test "an egg can be proved prime by the keyboard alone, on a phone, without leaving the box" {
+  set_time_limit(3m)
+  tab = open_quiet()
+  tab.resize(320, 600)
+  tab.focus("Your own number")
+  press_all(tab, "2 0 0 3 enter")
+  expect becomes_true(2m, () => is_circling_for(tab, 37))
+
+  // The letters are also the keys for tools.
+  press_all(tab, "tab tab e m b enter")
+  expect refusal(tab) != "" and tab.attribute("Track", "aria-pressed") == "true"
+  expect not tab.overflows_horizontally(css("html"))
+  press_all(tab, "backspace backspace backspace")
+  for (keys, remainder) in [("3 7 enter", 5), ("4 1 enter", 35), ("4 3 enter", 25)] {
+    press_all(tab, keys)
+    expect answer(tab).contains("the remainder is {remainder}.")
+    expect tab.is_focused("Guess a factor") and tab.value("Guess a factor") == ""
+    expect not tab.overflows_horizontally(css("html"))
+    expect tab.bounding_box("Guess a factor").width > 200
+  }
+
+  wait(5s)
+  expect equation(tab) == "2,003 is prime" and tab.is_focused(css(".inspector"))
+  expect 0 <= tab.bounding_box(css(".sum")).y < 580
+}
+
+test "How it works mentions guessing" {
+  tab = open_tab("/")
+  tab.click("How it works")
+  expect tab.has_text(css("dialog"), "Guess a factor")
+}

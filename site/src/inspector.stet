@@ -9,7 +9,8 @@ import ./session
 import ./viewpoint
 
 pub view Inspector() {
-  <section class="inspector">
+  // It takes the focus if the egg hatches while that's in the box for guesses.
+  <section class="inspector" tabindex="-1">
     <h2>"Watch one egg"</h2>
     if not session.is_in_trial { <Request/> }
     if session.watch is some(watch) {
