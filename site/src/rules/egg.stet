@@ -7,6 +7,12 @@ pub spec fn product(pieces: [Prime]) -> Int {
   product(pieces[..pieces.size - 1]) * last.value
 }
 
+proof fn products_multiply(first: [Prime], second: [Prime]) {
+  claim product(first + second) == product(first) * product(second)
+
+  if second.size > 0 { products_multiply(first, second[..second.size - 1]) }
+}
+
 // `rest` is the part that's still in the shell.
 pub type Egg {
   pub readonly number: Number,
@@ -139,6 +145,7 @@ pub fn Egg.guess(edit self, guess: Number) -> Verdict {
   }
 
   pieces = Factors.of(guess).pieces
+  proof products_multiply(@pieces, pieces)
   @rest /= guess
   @pieces.extend(pieces)
   Verdict { ..verdict, pieces }
