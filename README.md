@@ -32,7 +32,7 @@ While the lesson's watched egg is on the floor or in the air, it has a box, "Gue
 - **A wrong guess only rules out that number,** so failing 6 says nothing of 2 or 3. It's only struck out in the panel if it's one of the egg's tests.
 - **What the panel said** stays once the egg has hatched, and outlasts a trial. It goes when you watch another egg, stop watching or start over. A refusal goes with the box.
 
-These always have to hold:
+These always have to hold, and [Its rules](#its-rules) says how far each is proved.
 
 - A right guess is never called wrong, nor a wrong one right.
 - A guess changes no other egg, and nothing in the layout.
@@ -57,15 +57,17 @@ These always have to hold. The next section says how far each is proved.
 These are proved, for every number and every layout, and hold while the layout is changed:
 
 - **An egg's pieces always multiply back to its number,** both while it's being cracked and once it has hatched (egg.stet).
-- **Nothing in a bin could still be divided.** Prime means what it does in school: no smaller number but 1 divides it. The mill never checks this by dividing. An egg hatches on its memory of failed tests alone, and the proof shows that to be enough (primes.stet, egg.stet, bins.stet).
+- **Nothing in a bin could still be divided.** Prime means what it does in school: no smaller number but 1 divides it. An egg hatches on its memory of failed tests alone, with no further dividing, and the proof shows that to be enough. A right guess is split into primes in the same way (primes.stet, egg.stet, bins.stet).
 - **No egg is sent to a test that it has failed, or given one,** and the press that tests it is one for the prime that it was sent for (roller.stet, mill.stet).
-- **An egg keeps its number, its pieces and its memory until it hatches,** on the tracks and in the air. Only a press's stroke changes it, by one piece or one failure. The number of eggs poured is the number hatched plus the number in the mill (mill.stet, classroom.stet).
+- **An egg keeps its number, its pieces and its memory until it hatches,** on the tracks and in the air. Only a press's stroke changes it, by one piece or one failure, or else a guess. The number of eggs poured is the number hatched plus the number in the mill (mill.stet, classroom.stet).
 - **Each piece goes into the right bin, once** (bins.stet, mill.stet).
+- **The mill finds a guess right just when it divides what's left,** and gives the true remainder. A right one comes off once, as primes that multiply to it. A wrong one is remembered, and one that the egg has already failed leaves it as it was. A guess is taken just when the egg is in the mill and has more than that left, and otherwise nothing changes (egg.stet, mill.stet).
+- **A guess changes its own egg and the bins, and nothing else:** no other egg, and nothing in the layout. The egg stays where it is, unless it was circling and needs no more tests, and then it starts back to the hopper (roller.stet, mill.stet, classroom.stet).
 - **A switch picks the nearest useful press with room,** counting the eggs that are waiting on each press's own wheel, even those steered in the same beat. If they're all full it picks the nearest useful one, and it picks nothing only if none can be reached. It chooses for each egg that comes onto its wheel, and again after each lap unless the egg is waiting for that wheel's own press (switches.stet, steering.stet).
 - **Each wheel has the shortest route to every press that it can reach** (routes.stet), and an egg only leaves a wheel by balloon, by hatching, or for the track or the press that was chosen (traffic.stet).
 - **Two eggs never share a pocket, an anvil or a place on a track,** and none is left on one that has been erased (mill.stet).
 - **An egg is lifted out after 32 seconds in a jam,** or after a lap without getting anywhere if it has no press to go to. It's lifted no sooner unless its place is taken away, and building doesn't start its wait again (air.stet, mill.stet).
-- **No egg circles while the hopper has a route to a press that it needs.** The smallest press that each circling egg needs is asked for, and none that can already be reached (mill.stet).
+- **No egg circles while the hopper has a route to a press that it needs,** or once it needs none. The smallest press that each circling egg needs is asked for, and none that can already be reached (mill.stet).
 - **The teacher pours nothing while 48 eggs are in the air,** except in a lesson. That stops at 14, but only if the hopper has no route to a press for one of 2, 3, 5 and 7 (teacher.stet).
 - **A number of your own only leaves the line by being poured,** in its turn, and the teacher pours nothing meanwhile (classroom.stet). Starting over clears the line.
 - **The first number in your line is in within 35 seconds,** on any layout. While it waits, no other egg comes onto the hopper's wheel, by track or by balloon, and it takes any pocket there that's free. The rules above hold meanwhile, so no egg is lifted early, lost or changed to let it in (classroom.stet, mill.stet).
@@ -87,7 +89,8 @@ The proofs stop at these places:
 
 These are only tested:
 
-- The mill gets on with its work: it takes eggs in, moves each one unless another is in its way or your own number is going in ahead of it, doesn't lock up, and hatches every egg whose presses it can reach. rules/model.tests holds each beat against a plain account of it, in mills that are kept jammed and in ones that are changed at random while they run.
+- The mill gets on with its work: it takes eggs in, moves each one unless another is in its way or your own number is going in ahead of it, doesn't lock up, and hatches every egg whose presses it can reach. rules/model.tests holds each beat and each guess against a plain account of it, in mills that are kept jammed and in ones that are changed at random while they run.
+- How a guess is read, that it goes to the egg that's being watched, the words of the answer and how long they stay, and when there's a box.
 - That a floor and a basket always give the same result. It's tested at several speeds, and on floors that are built in shuffled orders.
 - That a trial leaves the lesson as it was. A page that has run trials is held against one that hasn't, for five minutes more.
 - What's in the set baskets, how a list is read, when a trial's eggs go in, their times, which are the slowest, and the counts at presses and tracks.
@@ -98,7 +101,7 @@ These are only tested:
 - Where eggs circle, and that the view holds them, on drawn floors and screens.
 - All that's drawn. The tests look in the picture for wheels, tracks, darts, a trial's marks, hammers, eggs, balloons, chalk marks, yolks and bins, and read the page's text. They check the chimes' pitches, but don't listen to them.
 
-A few things are checked at run time, and panic if they're wrong: that a wheel or a track is there when it's looked up, that a ready-made layout can be built, that a press's prime is no more than 313, that the class is only ever refused for lack of room, that nothing is built during a trial, and any index or sum that the compiler couldn't prove safe.
+A few things are checked at run time, and panic if they're wrong: that a wheel or a track is there when it's looked up, that a ready-made layout can be built, that a press's prime is no more than 313, that the class is only ever refused for lack of room, that nothing is built or guessed during a trial, that the presses' primes are enough to split a guess, and any index or sum that the compiler couldn't prove safe.
 
 ## Choices that the brief left open
 
@@ -118,10 +121,11 @@ A few things are checked at run time, and panic if they're wrong: that a wheel o
 - Your list is kept as you type it, even if it would be refused, and every tab shows the same one.
 - The hopper is said to be behind once it has been turning eggs away for more than a sixth of the time, or for eight seconds on end. That goes when it has caught up, or when the pace is lowered.
 - From far away, each track has a white dart to show which way it runs.
+- A prime that's guessed flies to its bin in real time, so it lands even while the mill is paused. It rings its chime too.
 - The chimes need a picture, and are silent without one.
 
 ## The code
 
-It's all in site/src. rules/ is the mill itself, which runs in whole beats and knows nothing of the page, so start with rules/mill.stet. scene/ draws it, with each shape cut out of a quad by its shader, and the digits too. The files at the top are the page: session.stet holds the mill and keeps it in the browser, stage.stet runs and draws it, and hand.stet and tools.stet change it. A trial is rules/trial.stet. trials.stet and results.stet are its part of the panel, and keepsakes.stet keeps the bests and your list.
+It's all in site/src. rules/ is the mill itself, which runs in whole beats and knows nothing of the page, so start with rules/mill.stet. scene/ draws it, with each shape cut out of a quad by its shader, and the digits too. The files at the top are the page: session.stet holds the mill and keeps it in the browser, stage.stet runs and draws it, and hand.stet and tools.stet change it. guessing.stet is the box for guesses. A trial is rules/trial.stet. trials.stet and results.stet are its part of the panel, and keepsakes.stet keeps the bests and your list.
 
 The page uses Stet's look, icons, dialog, menus, toasts, tooltips, shortcuts and storage slot, with extra/data_table for a trial's result, extra/gestures, extra/undo and the buttons of extra/zoomable. It leaves out zoomable's frame, which scales markup where this has to redraw a canvas. The panel's other figures are labeled values, and not tables.
