@@ -77,6 +77,10 @@ test "any number can be cracked off as a guess" (guess: Number) {
   expect values(Factors.of(guess).pieces) == trial_division(guess)
 }
 
+test "no guess is too large for the presses' primes to split" {
+  for guess in 2..=primes.largest_number { expect Factors.of(guess).number == guess }
+}
+
 test "a wrong guess rules out no other number, and changes nothing the second time" {
   var egg = Egg.new(2 * 23)
   for was_known in [false, true] {
