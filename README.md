@@ -54,24 +54,25 @@ These always have to hold. The next section says how far each is proved.
 
 ## Its rules
 
-These are proved, for every number and every layout, and hold while the layout is changed:
+These are proved, for every number and every layout, and hold while the layout is changed. The mill moves in steps called *beats*, three to a second at 1×. The seconds here are the mill's own, so they're longer at ½× and stop while it's paused.
 
 - **An egg's pieces always multiply back to its number,** both while it's being cracked and once it has hatched (egg.stet).
 - **Nothing in a bin could still be divided.** Prime means what it does in school: no smaller number but 1 divides it. An egg hatches on its memory of failed tests alone, with no further dividing, and the proof shows that to be enough. A right guess is split into primes in the same way (primes.stet, egg.stet, bins.stet).
 - **No egg is sent to a test that it has failed, or given one,** and the press that tests it is one for the prime that it was sent for (roller.stet, mill.stet).
 - **An egg keeps its number, its pieces and its memory until it hatches,** on the tracks and in the air. Only a press's stroke changes it, by one piece or one failure, or else a guess. The number of eggs poured is the number hatched plus the number in the mill (mill.stet, classroom.stet).
 - **Each piece goes into the right bin, once** (bins.stet, mill.stet).
-- **The mill finds a guess right just when it divides what's left,** and gives the true remainder. A right one comes off once, as primes that multiply to it. A wrong one is remembered, and one that the egg has already failed leaves it as it was. A guess is taken just when the egg is in the mill and has more than that left, and otherwise nothing changes (egg.stet, mill.stet).
+- **The mill finds a guess right just when it divides what's left,** and gives the true remainder. A right one comes off once, as primes that multiply to it. A wrong one is remembered, and one that the egg has already failed leaves it as it was. A guess is taken just when the egg is in the mill and the guess is less than what's left. Otherwise nothing changes (egg.stet, mill.stet).
 - **A guess changes its own egg and the bins, and nothing else:** no other egg, and nothing in the layout. The egg stays where it is, unless it was circling and needs no more tests, and then it starts back to the hopper (roller.stet, mill.stet, classroom.stet).
 - **A switch picks the nearest useful press with room,** counting the eggs that are waiting on each press's own wheel, even those steered in the same beat. If they're all full it picks the nearest useful one, and it picks nothing only if none can be reached. It chooses for each egg that comes onto its wheel, and again after each lap unless the egg is waiting for that wheel's own press (switches.stet, steering.stet).
 - **Each wheel has the shortest route to every press that it can reach** (routes.stet), and an egg only leaves a wheel by balloon, by hatching, or for the track or the press that was chosen (traffic.stet).
 - **Two eggs never share a pocket, an anvil or a place on a track,** and none is left on one that has been erased (mill.stet).
-- **An egg is lifted out after 32 seconds in a jam,** or after a lap without getting anywhere if it has no press to go to. It's lifted no sooner unless its place is taken away, and building doesn't start its wait again (air.stet, mill.stet).
-- **No egg circles while the hopper has a route to a press that it needs,** or once it needs none. The smallest press that each circling egg needs is asked for, and none that can already be reached (mill.stet).
-- **The teacher pours nothing while 48 eggs are in the air,** except in a lesson. That stops at 14, but only if the hopper has no route to a press for one of 2, 3, 5 and 7 (teacher.stet).
+- **An egg is lifted out after 32 seconds in a jam,** or after one lap of its wheel if it has no press to go to. It's lifted no sooner unless its place is taken away, and building doesn't start its wait again (air.stet, mill.stet).
+- **No egg circles while the hopper has a route to a press that it needs,** or once it needs none. The mill lists the smallest press that each circling egg needs, and never one that can already be reached (mill.stet). The panel only asks for the smallest on that list, and that choice is only tested.
+- **The teacher pours nothing while 48 eggs are in the air,** unless "A lesson" is being poured. Then the teacher stops at 14 eggs, but only if the hopper can't reach presses for all of 2, 3, 5 and 7 (teacher.stet). These limits don't hold back your own numbers, or a trial's.
 - **A number of your own only leaves the line by being poured,** in its turn, and the teacher pours nothing meanwhile (classroom.stet). Starting over clears the line.
-- **The first number in your line is in within 35 seconds,** on any layout. While it waits, no other egg comes onto the hopper's wheel, by track or by balloon, and it takes any pocket there that's free. The rules above hold meanwhile, so no egg is lifted early, lost or changed to let it in (classroom.stet, mill.stet).
-- **Changing one wheel or track changes no other,** except that an erased wheel takes its tracks with it, and a change that's refused does nothing (layout.stet). Each tool only makes its own kind of change (tools.stet).
+- **A number of your own is in within 35 seconds of becoming first in line,** on any layout. While it waits, no other egg comes onto the hopper's wheel, by track or by balloon, and it takes any pocket there that's free. The rules above hold meanwhile, so no egg is lifted early, lost or changed to let it in (classroom.stet, mill.stet).
+- **Changing one wheel or track changes no other,** except that an erased wheel takes its tracks with it, and a change that's refused does nothing (layout.stet).
+- **Each tool should only make its own kind of change.** That's proved of the change that a tool picks (tools.stet), but not of the whole click, and it doesn't always hold. A click in the chalk ring that eggs are circling can build or join their press, even with Erase or Move (see [REVIEWS.md](REVIEWS.md)).
 - **Every layout obeys the mill's rules, even one that the browser kept.** It has at most 150 wheels, all on the floor and clear of each other. The hopper is there and has no press, each press is for a prime up to 313, and each track joins two wheels and is laid once (layout.stet).
 - **The class and "Build it" are only refused a place for a press at 150 wheels** (plans.stet). That the floor has a free place until then is checked on every call, and that it's near the mill is only tested.
 - **What's kept reads back exactly:** every wheel, place, press and track, and the three choices. A classroom that's reopened has just those, and no eggs (setup.stet, classroom.stet). That's for any layout in which fewer than a million million wheels have ever been built. That the browser's parser finds the same numbers is only tested.
@@ -81,11 +82,12 @@ These are proved, for every number and every layout, and hold while the layout i
 
 The proofs stop at these places:
 
-- They're about calls that return, so they don't rule out a panic.
-- The hopper is proved to take an egg whenever its wheel is empty, but they'd allow a teacher who never poured, or eggs that never got anywhere. That the wheel is open to other eggs whenever your line is empty is only tested.
+- They don't rule out a panic, which is the program stopping on an error of its own.
+- They're about the mill, and not the page. That your clicks and typing reach the mill, and that the panel and the picture show what it did, is only tested.
+- The hopper is proved to take an egg whenever its wheel is empty, but the proofs would allow a teacher who never poured, or eggs that never got anywhere. That the wheel is open to other eggs whenever your line is empty is only tested.
 - The switches' choices, the single steps and the lifting of an egg with no press to go to are each proved of one part of a beat. That a beat runs each of those parts once, and in order, is only tested.
 - "Nearest" counts the places on each track, and three more for each wheel. How many places a track has, and whether a wheel has room to stand, are worked out from the floor's geometry, which is only tested.
-- They count in beats. That the page runs three a second, and only replaces the mill when you start over, is only tested.
+- That the page runs three beats a second, and only replaces the mill when you start over, is only tested.
 
 These are only tested:
 
