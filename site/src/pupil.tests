@@ -18,6 +18,13 @@ pub fn open_on(plan: Layout) -> BrowserTab {
   tab
 }
 
+pub fn kept_setup(tab: BrowserTab) -> Setup? { setup.read(try tab.stored(:local, "mill")) }
+
+// The numbers of wheels and of tracks in the mill that's kept.
+pub fn kept_size(tab: BrowserTab) -> (Int, Int)? {
+  kept_setup(tab).map(kept => (kept.plan.wheels.size, kept.plan.tracks.size))
+}
+
 pub fn start_over(tab: BrowserTab, plan: Plan) {
   tab.click("Start over")
   tab.click(plan.title)
