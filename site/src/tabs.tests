@@ -1,6 +1,11 @@
 // Which mill is kept while several tabs are open.
-import test_tabs { BrowserTab, css, open_tab, wait }
+import random
+import test_tabs { BrowserTab, becomes_true, css, open_tab, wait }
 import ./pupil { kept_setup, kept_size, start_over }
+import ./rules/plans { Plan }
+import ./rules/primes { press_primes }
+import ./rules/samples
+import ./rules/setup { Setup }
 import ./viewer { missing_presses }
 
 with test_tabs
@@ -53,4 +58,99 @@ test "a change by hand is kept in place of another tab's mill, and the class's w
   second.click("10×")
   wait(20s)
   expect missing_presses(second) != floor and kept_setup(second) != before and not warns(second)
+}
+
+test "a save that a sleeping tab never heard of is left alone, even if it can't be read" {
+  set_time_limit(2m)
+  saved = each(samples.small_mill, "a later version's mill")
+  tab = open_tab("/")
+  tab.store(:local, "mill", saved, is_heard: false)
+  wait(30s)
+  expect tab.stored(:local, "mill") == saved and warns(tab)
+}
+
+test "there's no warning of a mill that's the same as this one, or that's no longer kept" {
+  set_time_limit(2m)
+  (first, second) = (open_tab("/"), open_tab("/"))
+  plan = each(Plan.spiral, Plan.one_loop)
+  start_over(first, plan)
+  first.close()
+  if plan == :one_loop { second.store(:local, "mill", none) }
+  expect not warns(second)
+  wait(20s)
+  expect kept_size(second) == (15, 28)
+}
+
+// ## Any turns that three tabs might take
+
+type Step = start_over | change_pour | class_builds | reload | fill_or_free_storage
+
+const steps: List<Step> = Step.all + [:class_builds, :class_builds]
+
+// A paused page, and a plain account of it. It's overtaken once another tab has saved a different
+// mill since it opened or last saved.
+data Account { tab: BrowserTab, setup: Setup, is_overtaken: Bool = false }
+
+fn pause_on(tab: BrowserTab, kept: Setup) -> Account {
+  tab.click("Pause")
+  Account { tab, setup: kept }
+}
+
+// Nothing is poured but an egg that needs every press, so the class builds them in order.
+fn let_class_build(edit account: Account) {
+  missing = missing_presses(account.tab)
+  account.tab.click("10×")
+  expect becomes_true(1m, () => account.tab.count(css(".tests .missing")) < missing.size)
+  account.tab.click("Pause")
+  plans.provide(edit account.setup.plan, press_primes[65 - missing.size])
+}
+
+test "whatever three tabs do, the right mill is kept, and just those that are overtaken warn" {
+  set_time_limit(5m)
+  var rng = random.new(each(1, 2, 3)), is_full = false
+  var kept = Setup { plan: Plan.spiral.layout(), pour: :lesson, pace: 0, class_builds: true }
+  first = open_tab("/")
+  first.type("Pace", "0")
+  first.reload()
+  var accounts = [first, open_tab("/"), open_tab("/")].map(tab => pause_on(tab, kept))
+  for _ in 0..50 {
+    (step, turn) = (steps[rng.below(steps.size)], rng.below(3))
+    edit account = accounts[turn]
+    match step {
+      :start_over => {
+        plan = [Plan.spiral, Plan.one_loop][rng.below(2)]
+        start_over(account.tab, plan)
+        account.setup.plan = plan.layout()
+      }
+      :change_pour => {
+        account.setup.pour = if account.setup.pour == :lesson { :evens } else { :lesson }
+        account.tab.type("Numbers to pour", account.setup.pour.title)
+      }
+      :class_builds => let_class_build(edit account)
+      :reload => {
+        account.tab.reload()
+        account = pause_on(account.tab, kept)
+      }
+      :fill_or_free_storage => {
+        is_full = not is_full and rng.below(2) == 0
+        account.tab.set_storage_full(is_full)
+      }
+    }
+
+    is_to_be_kept =
+      step is :start_over | :change_pour or (step == :class_builds and not account.is_overtaken)
+
+    // Even a full storage takes the text that it already has.
+    if is_to_be_kept and account.setup == kept {
+      account.is_overtaken = false
+    } else if is_to_be_kept and not is_full {
+      (kept, account.is_overtaken) = (account.setup, false)
+      for edit other in accounts {
+        other.is_overtaken = other.is_overtaken or other.setup != kept
+      }
+    }
+
+    expect kept_setup(first) == kept
+    expect accounts.map(it => warns(it.tab)) == accounts.map(it => it.is_overtaken)
+  }
 }
