@@ -6,7 +6,7 @@ A mill on a classroom chalkboard, drawn by WebGPU. A teacher pours in numbers up
 - **Watch one egg.** Click it, or pour a number of your own. The view follows it, and the panel shows its pieces, its failed tests and where it's going. A pupil can [guess a factor](#guesses) of it.
 - **Change the lesson.** Choose what's poured, start over from another layout or a bare floor, run at ten times the speed, or turn on the chimes. Drag the floor to look around, scroll or pinch to zoom, and press `?` for the keys.
 - **Run a trial.** Set the lesson aside, and run a fixed basket of numbers through an empty copy of the floor, to find out whether a change helped. See [Trials](#trials).
-- **Come back to it.** After each change, the browser keeps the layout, what's poured, the pace and whether the class builds. The page reopens with those, at 1×, with no eggs, empty bins and nothing to undo. It keeps one mill: two tabs never change each other's floor, but the latest change in either, even the class's, replaces all that was kept.
+- **Come back to it.** After each change, the browser keeps the layout, what's poured, the pace and whether the class builds. The page reopens with those, at 1×, with no eggs, empty bins and nothing to undo. It keeps one mill, however many [tabs](#several-tabs) are open.
 - **Without a mouse,** Tab to the picture and aim its middle with the arrows, + and −. Enter clicks there, Space starts or ends a drag, and Escape gives one up.
 
 ```sh
@@ -51,6 +51,16 @@ These always have to hold. The next section says how far each is proved.
 - The same floor and basket give the same result, egg for egg, whatever the speed, whatever ran before, and in whatever order the floor was built.
 - Each egg of the basket is in the result exactly once, hatched or buried, and the mill's rules hold for it.
 - A trial leaves the lesson exactly as it was, and the lesson goes on as it would have.
+
+## Several tabs
+
+Two tabs never change each other's floor. A change by hand in either, even to the pace, replaces all that was kept.
+
+Once another tab has saved a different mill since this one opened or last saved, this tab's panel says that another tab's mill is the one being kept, and that a change here will replace it. Its class still builds, but that isn't kept. A change by hand that's saved ends the warning, and the class's work is kept again.
+
+This always has to hold, and it's only tested.
+
+- A tab that nobody touches never replaces a different mill that another tab has saved since it opened or last saved.
 
 ## Its rules
 
@@ -99,6 +109,7 @@ These are only tested:
 - That the page offers each finished trial to the right best, and what happens with several tabs, a damaged best or a full storage.
 - That the panel says when the teacher is waiting or the hopper is behind, and what's poured otherwise and how fast, including that every number from 2 to 100,000 can come up.
 - That the page saves after each change and opens with what it saved, and what it says when it can't read or can't save.
+- Which tab's mill is kept, and which tabs warn. tabs.tests holds three tabs' drawn turns against a plain account, with reloads and a full storage among them.
 - Which wheel or track a click, a drag or a key changes, what the class builds and when, undo, and the figures and equations in the panel.
 - Where eggs circle, and that the view holds them, on drawn floors and screens.
 - All that's drawn. The tests look in the picture for wheels, tracks, darts, a trial's marks, hammers, eggs, balloons, chalk marks, yolks and bins, and read the page's text. They check the chimes' pitches, but don't listen to them.
@@ -115,6 +126,7 @@ A few things are checked at run time, and panic if they're wrong: that a wheel o
 - "A lesson" has numbers of every size, but holds back those that need presses far beyond the mill's. With 14 eggs in the air it keeps to numbers that the mill can finish, or stops if the presses don't yet go up to 7. The other choices hold nothing back, and then the teacher waits while 48 eggs are in the air.
 - Undo goes back to the whole earlier layout, so it also takes away what the class has built since. It keeps the last 100 layouts. After starting over, it brings back the old layout, but not its eggs or what was in the bins. A drag that's let go outside the picture, or over the bins, does nothing.
 - If what's kept can't be read, a notice says so until it's dismissed, and the next change is kept in its place. A browser that's killed outright may lose its last minute of changes.
+- Another tab's mill is different if its layout or any of the three choices isn't this tab's, or if it can't be read. The warning stays even if that tab then undoes its change, and goes if the storage is cleared. The browser has no lock, so if two tabs save within a few milliseconds, it may keep either mill.
 - The class and "Build it" use the innermost free site of the spiral. If your wheels block all of those, they use free floor near the hopper, and the chalk ring marks the place.
 - Where two routes are just as long, a lesson goes by the order in which the tracks were laid. A trial goes by where the wheels stand, so its eggs may take another way than a lesson's would.
 - A trial starts running, at the lesson's speed. Going back restores that speed, and the egg that was being watched. Pause also holds up a skip.

@@ -19,6 +19,13 @@ pub view BinCounts() {
 }
 
 pub view Unkept() {
+  if session.is_overtaken {
+    <section>
+      <p class="warning" role="alert">
+        "Another tab's mill is the one being kept. A change here will replace it."
+      </p>
+    </section>
+  }
   if session.is_unkept { <NotSaved what="The mill"/> }
   for basket in Basket.all {
     if keepsakes.is_unkept(basket) { <NotSaved what="The best for “{basket.title}”"/> }

@@ -12,7 +12,7 @@ import ./rules/mill { Guessed, Mill, News }
 import ./rules/outcome { Outcome }
 import ./rules/plans { Plan }
 import ./rules/primes { Number }
-import ./rules/setup
+import ./rules/setup { Setup }
 import ./rules/teacher { Pace, Pour, beats_a_minute }
 import ./rules/trial { Trial }
 import ./rules/watch { Watch }
@@ -30,9 +30,11 @@ const head_start = 250
 
 const beats_skipped_at_once = 30
 
+const mill_key = "mill"
+
 // This follows what other tabs keep, so it's only read as the page opens.
 live kept = storage.slot(
-  "mill",
+  mill_key,
   Classroom.new(:spiral, 1).setup(),
   from_text: setup.read,
   to_text: setup.write,
@@ -40,6 +42,13 @@ live kept = storage.slot(
 )
 
 pub live is_unkept = @kept.has_failed
+
+// Whether another tab has saved a different mill since this one opened or last saved.
+pub var is_overtaken = false
+
+// The slot stops hearing other tabs once a save has failed, so the text itself is watched.
+var last_seen = kept_text()
+live other_tabs = storage.watch(mill_key, on.outside_change: notice_other_saves(@room.setup()))
 
 pub var room = if @kept.found is some(found) {
   Classroom.reopened(found, new_seed())
@@ -106,7 +115,20 @@ task tell_if_unreadable {
 
 fn new_seed() -> Int { Random.below(1_000_000) }
 
-fn keep() { @kept.set(@room.setup()) }
+fn kept_text() -> Text? { Storage.get(:local, mill_key) }
+
+fn keep() {
+  @kept.set(@room.setup())
+  if not @kept.has_failed { (@last_seen, @is_overtaken) = (kept_text(), false) }
+}
+
+// `ours` is the mill that this tab had when any such save was made.
+fn notice_other_saves(ours: Setup) {
+  text = kept_text()
+  if text == @last_seen { return }
+  @is_overtaken = text is some(saved) and (@is_overtaken or setup.read(saved) != ours)
+  @last_seen = text
+}
 
 pub fn opening_room() -> Classroom {
   var opening = Classroom.new(:spiral, 1)
@@ -196,9 +218,14 @@ pub fn advance(seconds: F64) -> List<News> {
 }
 
 fn lesson_beat() -> News {
-  plan_before = copy @room.mill.plan
+  before = @room.setup()
   news = @room.beat()
-  if @room.mill.plan != plan_before { keep() }
+  if @room.mill.plan != before.plan {
+    // The class has built something. A tab that was asleep may not have heard of another's save.
+    notice_other_saves(before)
+    if not @is_overtaken { keep() }
+  }
+
   if edit @watch is some(watched) { watched.keep_up(news, @room) }
   news
 }

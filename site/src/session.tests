@@ -164,7 +164,7 @@ test "while the browser won't save, the mill runs on and the panel says so" {
   expect has_track(viewer, grown.center(11), grown.center(1))
 }
 
-test "two tabs leave each other's floors alone, and the latest change is kept" {
+test "two tabs leave each other's floors alone, and the latest change by hand is kept" {
   (first, second) = (open_tab("/"), open_tab("/"))
   for tab in [first, second] { tab.click("Pause") }
   take_step(first, :start_over, Int(Plan.one_loop))

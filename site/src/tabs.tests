@@ -81,6 +81,16 @@ test "there's no warning of a mill that's the same as this one, or that's no lon
   expect kept_size(second) == (15, 28)
 }
 
+test "a mill that another tab has changed and changed back is still that tab's" {
+  set_time_limit(2m)
+  (first, second) = (open_tab("/"), open_tab("/"))
+  start_over(first, :one_loop)
+  first.click("Undo")
+  first.close()
+  wait(20s)
+  expect kept_size(second) == (14, 26) and warns(second)
+}
+
 // ## Any turns that three tabs might take
 
 type Step = start_over | change_pour | class_builds | reload | fill_or_free_storage
