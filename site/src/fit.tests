@@ -1,6 +1,8 @@
 // Whether the page fits the screen, by touch and by mouse.
+import random
 import test_tabs { BrowserTab, becomes_true, css, open_blank_tab }
-import ./pupil { skip, start_basket }
+import ./pupil { skip, start_basket, start_list }
+import ./rules/samples
 
 with test_tabs
 
@@ -43,4 +45,66 @@ test "a watched egg and a trial's result fit a tablet, a classroom's board and a
   }
 
   expect not scrolls_sideways(tab)
+}
+
+// ## Every part, at any width
+
+// The style sheet's rules change just after the first three.
+const edges: List<Int> = [340, 800, 1150, 341, 801, 1151, 320, 1920]
+
+const parts = "button, input, select, textarea, canvas, dialog, h1, h2, p, li, dt, dd, th, td"
+
+// A table's frame is meant to reach into the panel's margin, so its section is left out.
+const holders = "button, .bar, .hint, .panel section:not(:has(table)), .scores, .fates"
+
+// Tries the page as it stands at each edge, and at widths that are drawn, most of them a phone's.
+fn expect_fit(tab: BrowserTab, is_touch: Bool, edit rng: random.Rng) {
+  drawn = List.filled_by(6, k => 320 + rng.below(if k < 4 { 100 } else { 1600 }))
+  for width in edges + drawn {
+    tab.resize(width, 700)
+    expect is_within(tab, css(parts), width) and not scrolls_sideways(tab)
+
+    // Nothing is made to fit by spilling into its neighbor, or by being too small for a finger.
+    expect not tab.overflows_horizontally(css(holders))
+    buttons = tab.bounding_boxes(css(":is(.bar, .panel) button:not(.link)"))
+    expect not is_touch or buttons.all(box => box.width >= 30 and box.height >= 36)
+  }
+}
+
+test "every part of a lesson and of a trial fits from 320 wide up, by touch or by mouse" {
+  set_time_limit(5m)
+  is_touch = each(true, false)
+  tab = open_screen(1024, 700, is_touch)
+  var rng = random.new(1)
+  expect_fit(tab, is_touch, edit rng)
+
+  // This is the lesson with as much showing as it can have.
+  tab.click("Press")
+  watch(tab, "99,991")
+  tab.click("Pause")
+  for box in ["Your own number", "Guess a factor"] {
+    tab.type(box, "1")
+    tab.press("enter")
+  }
+
+  tab.store(:local, "mill", samples.small_mill)
+  tab.store(:local, "best/needles", samples.small_best)
+  tab.set_storage_full(true)
+  start_list(tab, "9".repeat(80))
+  expect_fit(tab, is_touch, edit rng)
+
+  for opener in ["Start over", "How it works"] {
+    tab.click(opener)
+    expect_fit(tab, is_touch, edit rng)
+    tab.press("escape")
+  }
+
+  start_basket(tab, "The top hundred")
+  expect becomes_true(2s, () => tab.is_enabled("find the oldest"))
+  tab.click("find the oldest")
+  expect_fit(tab, is_touch, edit rng)
+
+  skip(tab)
+  tab.click(css("summary"))
+  expect_fit(tab, is_touch, edit rng)
 }
