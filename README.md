@@ -111,6 +111,7 @@ These are only tested:
 - That the page saves after each change and opens with what it saved, and what it says when it can't read or can't save.
 - Which tab's mill is kept, and which tabs warn. tabs.tests holds three tabs' drawn turns against a plain account, with reloads and a full storage among them.
 - Which wheel or track a click, a drag or a key changes, what the class builds and when, undo, and the figures and equations in the panel.
+- That the page fits any screen from 320 wide up, by touch or by mouse, in a lesson and in a trial, with buttons that a finger can hit. It's measured in Chromium, at drawn widths.
 - Where eggs circle, and that the view holds them, on drawn floors and screens.
 - All that's drawn. The tests look in the picture for wheels, tracks, darts, a trial's marks, hammers, eggs, balloons, chalk marks, yolks and bins, and read the page's text. They check the chimes' pitches, but don't listen to them.
 

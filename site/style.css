@@ -34,6 +34,10 @@ body { margin: 0; background: var(--timber) }
 
 .bar .row { --gap: 0 }
 
+/* Where a group is too wide for the bar, its buttons give up some of their padding. */
+.bar .segmented { max-width: 100% }
+.bar .segmented button { flex: auto; min-width: 0 }
+
 .hint { grid-area: hint; display: flex; align-items: center; gap: 10px; min-height: 30px; padding: 0 14px; background: #17302b }
 .hint p { margin: 0; font-style: italic; color: #d5dccb }
 .hint select { flex: none; width: auto; height: 26px; min-height: 0; padding-block: 0 }
@@ -51,7 +55,7 @@ body { margin: 0; background: var(--timber) }
 .bin-counts dd { margin: 0; font-variant-numeric: tabular-nums; opacity: 0.8 }
 
 .panel { grid-area: panel; display: flex; flex-direction: column; gap: 14px; padding: 4px 14px 14px; overflow-y: auto }
-.panel section { display: grid; gap: 8px; padding-top: 10px; border-top: 1px solid #ffffff1f }
+.panel section { display: grid; grid-template-columns: minmax(0, 1fr); gap: 8px; padding-top: 10px; border-top: 1px solid #ffffff1f }
 .panel h2 { margin: 0; font-size: 1.05rem; color: #f0c873 }
 .panel p { margin: 0 }
 
