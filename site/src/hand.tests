@@ -1,4 +1,6 @@
 import test_tabs { css, wait }
+import ./pupil { kept_size }
+import ./rules/layout { Layout }
 import ./rules/plans { Plan }
 import ./scene/motion
 import ./tools { Tool }
@@ -11,6 +13,11 @@ const below = hopper + vec2(0, 8)
 
 // A point on the wood of a wheel, between two of its pockets.
 const on_wood = vec2(0.66, 1.6)
+
+// Nothing is kept until there's a change.
+fn floor_of(viewer: Viewer) -> Layout {
+  pupil.kept_setup(viewer.tab)?.plan else Plan.spiral.layout()
+}
 
 test "a press is built, joined to the hopper, moved and erased" {
   set_time_limit(5m)
@@ -72,6 +79,51 @@ test "clicking the ring that eggs are circling builds their press" {
   viewer.click_at(plans.next_site(Plan.spiral.layout()) else panic("there's no site"))
   viewer.run("1×", 500ms)
   expect viewer.tab.is_visible("No egg is waiting for a press.")
+}
+
+test "a double click with Erase takes a press away, and builds nothing in its place" {
+  set_time_limit(5m)
+  viewer = Viewer.open()
+  viewer.tab.click("Erase")
+  for _ in 0..2 { viewer.click_at(Plan.spiral.layout().center(13)) }
+  expect kept_size(viewer.tab) == (13, 24)
+  expect floor_of(viewer).wheels.all((_, wheel) => wheel.press?.value is not some(31 | 37))
+
+  viewer.tab.click("Undo")
+  expect kept_size(viewer.tab) == (14, 26) and viewer.tab.is_disabled("Undo")
+}
+
+test "a click in the ring builds its press with Track, and not with Erase or Move" {
+  set_time_limit(5m)
+  viewer = Viewer.open()
+  ring = plans.next_site(Plan.spiral.layout()) else panic("there's no site")
+  for tool in ["Erase", "Move"] {
+    viewer.tab.click(tool)
+    viewer.click_at(ring)
+    expect kept_size(viewer.tab) is none and viewer.tab.is_disabled("Undo")
+  }
+
+  viewer.tab.click("Track")
+  viewer.click_at(ring)
+  expect kept_size(viewer.tab) == (15, 28)
+}
+
+test "a click on a press that an egg is circling joins it with Track, and not with Move" {
+  set_time_limit(5m)
+  viewer = Viewer.on_bare_floor()
+  viewer.tab.click("Press")
+  viewer.click_at(below)
+  viewer.tab.type("Your own number", "4")
+  viewer.tab.click("Pour")
+  viewer.tab.click("Zoom in")
+  viewer.tab.click("Zoom out")
+  viewer.run("10×", 1s)
+  expect viewer.tab.is_visible("1 egg is circling. No track leads to 2.")
+  for (tool, tracks) in [("Move", 0), ("Track", 2)] {
+    viewer.tab.click(tool)
+    viewer.click_at(below)
+    expect kept_size(viewer.tab) == (2, tracks)
+  }
 }
 
 test "a long track is a bridge over the wheels in its way" {
