@@ -134,11 +134,11 @@ fn tap() {
 
   if session.is_in_trial { return }
 
-  // Clicking the ring that the eggs are circling builds their press.
   site = sky.gathering_place(session.room.mill) else return
   if (at - site).length() < layout.wheel_radius
-      and session.room.mill.wanted().first() is some(prime) {
-    workbench.provide(prime)
+      and session.room.mill.wanted().first() is some(prime)
+      and workbench.tool.on_ring(prime) is some(change) {
+    workbench.make(change)
   }
 }
 

@@ -1,3 +1,4 @@
+import random
 import test_tabs { css, wait }
 import ./pupil { kept_size }
 import ./rules/layout { Layout }
@@ -255,4 +256,59 @@ test "keys change nothing until their aim shows, or after a drag has been given 
   viewer.tab.press("escape")
   viewer.tab.press("space")
   expect viewer.tab.is_disabled("Undo")
+}
+
+// ## Whatever Erase and Move are used on
+
+type Means = mouse | finger | keys
+
+// It's a click if there's no `to`.
+fn use_tool(edit viewer: Viewer, means: Means, at: Vec2, to: Vec2?) {
+  viewer.aim_at(at)
+  match means {
+    :mouse => if to is some(end) { viewer.drag(at, end) } else { viewer.click_at(at) }
+    :finger => viewer.touch(at, to)
+    :keys => if to is some(end) {
+      viewer.tab.press("space")
+      viewer.aim_at(end)
+      viewer.tab.press("space")
+    } else {
+      viewer.tab.press("enter")
+    }
+  }
+}
+
+test "Erase only takes away and Move only moves, by mouse, finger or keys" {
+  set_time_limit(5m)
+  var viewer = Viewer.open(), rng = random.new(1), changes = Set<(Tool, Means)>()
+  viewer.zoom(2)
+  for turn in 0..48 {
+    (tool, means) = ([Tool.move, Tool.erase][turn % 2], Means.all[turn % 3])
+    before = floor_of(viewer)
+    ring = plans.next_site(before) else panic("there's no site")
+    hub = before.center(rng.choice(before.wheels.keys()) else layout.hopper)
+    near = hub + shading.direction(F32(rng.float() * 7)) * 3
+    at = [ring, hub, hub, near][turn / 6 % 4]
+    to: Vec2? = if tool == :move and at == hub {
+      hub + vec2(0, if hub.y < 0 { -5 } else { 5 })
+    } else {
+      none
+    }
+
+    viewer.tab.click(tool.label)
+    use_tool(edit viewer, means, at, to)
+
+    after = floor_of(viewer)
+    if after != before { changes.add((tool, means)) }
+    if tool == :erase {
+      expect after.wheels.all((id, wheel) => before.wheels.get(id) == wheel)
+      expect after.tracks.all(track => before.tracks.has(track))
+    } else {
+      expect after.wheels.keys() == before.wheels.keys() and after.tracks == before.tracks
+      expect after.wheels.all((id, wheel) => before.press_at(id) == wheel.press)
+    }
+  }
+
+  // Both tools did their own work by every means.
+  expect changes.size == 6
 }

@@ -83,7 +83,7 @@ pub view Shortage() {
         is_built = session.room.mill.plan.wheel_with(prime) is not none
         lack = if is_built { "No track leads to" } else { "There's no press for" }
         <p>"{@circling.with_noun("egg is", "eggs are")} circling. {lack} {prime.value}."</p>
-        <button class="primary small" on.click={workbench.provide(prime)}>
+        <button class="primary small" on.click={workbench.make(:provide(prime))}>
           if is_built { "Join it" } else { "Build it" }
         </button>
       } else {

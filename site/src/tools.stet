@@ -1,6 +1,7 @@
 // What each tool would do to the layout, and the chalk marks that show it beforehand.
 import shading { Rgb, Vec2 }
 import ./rules/layout { Layout, Track, WheelId, wheel_radius }
+import ./rules/plans
 import ./rules/primes { Prime }
 import ./scene/marks { Mark }
 import ./scene/paint
@@ -15,16 +16,17 @@ pub table Tool | label: Str | hint: Str {
 pub type Change =
   | lay(Track)
   | branch(from: WheelId, at: Vec2)
+  | provide(Prime)  // What the class would do in its own time.
   | build(at: Vec2, prime: Prime)
   | refit(wheel: WheelId, prime: Prime)
   | move(wheel: WheelId, to: Vec2)
   | remove(WheelId)
   | lift(Track)
 
-// Each kind of change can only come of the tool whose hint describes it.
+// Each kind of change can only come of one tool.
 spec fn Change.tool(self) -> Tool {
   match self {
-    :lay(_) | :branch(..) => :track
+    :lay(_) | :branch(..) | :provide(_) => :track
     :build(..) | :refit(..) => :press
     :move(..) => :move
     :remove(_) | :lift(_) => :erase
@@ -56,14 +58,35 @@ pub fn Tool.on_tap(self, plan: Layout, at: Vec2, prime: Prime) -> Change? {
   }
 }
 
+// What comes of a click in the ring that eggs are circling, where the press for `wanted` belongs.
+pub fn Tool.on_ring(self, wanted: Prime) -> Change? {
+  claim if result is some(change) { change.tool() == self }
+
+  :provide(wanted)
+}
+
 // The layout with this change made. It fails with a Refusal if the change isn't allowed.
 pub fn Change.applied_to(self, take plan: Layout) -> Layout {
+  // Erase only takes away.
+  claim if succeeds and @tool() == :erase {
+    every id, wheel in result.wheels { identical(old plan.wheels.get(id), some(wheel)) }
+      and every track in result.tracks { (old plan.tracks).has(track) }
+  }
+
+  // Move only moves.
+  claim if succeeds and @tool() == :move {
+    result.tracks == old plan.tracks and every id: WheelId {
+      result.wheels.has(id) == (old plan).wheels.has(id) and result.press_at(id) == (old plan).press_at(id)
+    }
+  }
+
   match self {
     :lay(track) => plan.lay(track)
     :branch(from, at) => {
       to = plan.add_wheel(at, none)
       plan.lay(Track { from, to })
     }
+    :provide(prime) => plans.provide(edit plan, prime)
     :build(at, prime) => _ = plan.add_wheel(at, prime)
     :refit(wheel, prime) => plan.fit_press(wheel, prime)
     :move(wheel, to) => plan.move_wheel(wheel, to)
@@ -83,6 +106,7 @@ pub fn Change.marks(self, plan: Layout) -> List<Mark> {
       ring(plan.center(track.to), color),
     ]
     :branch(from, at) => [arrow(plan.center(from), at, color), ring(at, color)]
+    :provide(_) => []  // The sky has already chalked its ring.
     :build(at, prime) => [Mark.ring(at, wheel_radius, color, number: prime.value)]
     :refit(wheel, _) | :remove(wheel) => [ring(plan.center(wheel), color)]
     :move(wheel, to) => [Mark.arrow(plan.center(wheel), to, color), ring(to, color)]

@@ -100,6 +100,14 @@ pub fn Viewer.drag(self, from: Vec2, to: Vec2) {
   @tab.pointer_up()
 }
 
+// A finger's tap, or its drag if there's a `to`.
+pub fn Viewer.touch(self, at: Vec2, to: Vec2?) {
+  (start, end) = (@instant(0).to_canvas(at), @instant(0).to_canvas(to else at))
+  @tab.finger_down(css("canvas"), F64(start.x), F64(start.y))
+  @tab.finger_move(css("canvas"), F64(end.x), F64(end.y))
+  @tab.finger_up()
+}
+
 // Starts on a bare floor with nothing being poured, and holds the view still.
 pub fn Viewer.on_bare_floor() -> Viewer {
   var viewer = Viewer.open()

@@ -32,17 +32,6 @@ pub fn make(change: Change) {
   adopt(plan)
 }
 
-// Does now what the class would do in its own time.
-pub fn provide(wanted: Prime) {
-  var plan = copy session.room.mill.plan
-  plans.provide(edit plan, wanted) catch refusal {
-    toasts.show(refusal.reason, kind: :warning, duration: 3s)
-    return
-  }
-
-  adopt(plan)
-}
-
 pub fn adopt(plan: Layout) {
   remember_before(plan)
   session.rebuild(plan)
