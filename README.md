@@ -2,7 +2,7 @@
 
 A mill on a classroom chalkboard, drawn by WebGPU. A teacher pours in numbers up to 100,000 as speckled eggs, which ride wheels and tracks from press to press. Each press tests one prime. If it divides, it's cracked off and flies to its bin, and if not, the egg remembers and gains a stripe. An egg that has failed every prime up to its square root turns gold and hatches. One that needs a missing press is lifted by a red balloon, and circles the place where that press belongs. Left alone, the class builds what's missing, and the mill spirals out toward all 65 presses.
 
-- **Arrange it.** Drag from wheel to wheel to lay tracks, and build, move or erase presses and switches. Turn up the pace, and try to keep the 2s and 3s from burying the rare eggs. The panel counts what hatches in a minute, times easy and hard eggs apart, and says when the hopper can't keep up.
+- **Arrange it.** Drag from wheel to wheel to lay tracks, and build, move or erase presses and switches. With Track, a click in the ring that eggs are circling builds their press, or joins it. Turn up the pace, and try to keep the 2s and 3s from burying the rare eggs. The panel counts what hatches in a minute, times easy and hard eggs apart, and says when the hopper can't keep up.
 - **Watch one egg.** Click it, or pour a number of your own. The view follows it, and the panel shows its pieces, its failed tests and where it's going. A pupil can [guess a factor](#guesses) of it.
 - **Change the lesson.** Choose what's poured, start over from another layout or a bare floor, run at ten times the speed, or turn on the chimes. Drag the floor to look around, scroll or pinch to zoom, and press `?` for the keys.
 - **Run a trial.** Set the lesson aside, and run a fixed basket of numbers through an empty copy of the floor, to find out whether a change helped. See [Trials](#trials).
@@ -82,7 +82,7 @@ These are proved, for every number and every layout, and hold while the layout i
 - **A number of your own only leaves the line by being poured,** in its turn, and the teacher pours nothing meanwhile (classroom.stet). Starting over clears the line.
 - **A number of your own is in within 35 seconds of becoming first in line,** on any layout. While it waits, no other egg comes onto the hopper's wheel, by track or by balloon, and it takes any pocket there that's free. The rules above hold meanwhile, so no egg is lifted early, lost or changed to let it in (classroom.stet, mill.stet).
 - **Changing one wheel or track changes no other,** except that an erased wheel takes its tracks with it, and a change that's refused does nothing (layout.stet).
-- **Each tool should only make its own kind of change.** That's proved of the change that a tool picks (tools.stet), but not of the whole click, and it doesn't always hold. A click in the chalk ring that eggs are circling can build or join their press, even with Erase or Move (see [REVIEWS.md](REVIEWS.md)).
+- **Erase only takes away, and Move only moves.** Whatever change Erase picks, each wheel, press and track that's left was there before, in the same place. Whatever Move picks, the mill has the same wheels, presses and tracks. Each tool picks only its own kind of change, even in the ring that eggs are circling (tools.stet). That the page makes just the change that the tool in hand picks is only tested, by mouse, finger and keys.
 - **Every layout obeys the mill's rules, even one that the browser kept.** It has at most 150 wheels, all on the floor and clear of each other. The hopper is there and has no press, each press is for a prime up to 313, and each track joins two wheels and is laid once (layout.stet).
 - **The class and "Build it" are only refused a place for a press at 150 wheels** (plans.stet). That the floor has a free place until then is checked on every call, and that it's near the mill is only tested.
 - **What's kept reads back exactly:** every wheel, place, press and track, and the three choices. A classroom that's reopened has just those, and no eggs (setup.stet, classroom.stet). That's for any layout in which fewer than a million million wheels have ever been built. That the browser's parser finds the same numbers is only tested.

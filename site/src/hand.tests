@@ -278,23 +278,25 @@ fn use_tool(edit viewer: Viewer, means: Means, at: Vec2, to: Vec2?) {
   }
 }
 
+// It's near enough to be in the picture while the hub is in the middle.
+fn outside(hub: Vec2) -> Vec2 {
+  hub + vec2(0, if hub.y < 0 { -3 } else { 3 })
+}
+
 test "Erase only takes away and Move only moves, by mouse, finger or keys" {
   set_time_limit(5m)
   var viewer = Viewer.open(), rng = random.new(1), changes = Set<(Tool, Means)>()
   viewer.zoom(2)
-  for turn in 0..48 {
+  for turn in 0..36 {
     (tool, means) = ([Tool.move, Tool.erase][turn % 2], Means.all[turn % 3])
     before = floor_of(viewer)
     ring = plans.next_site(before) else panic("there's no site")
-    hub = before.center(rng.choice(before.wheels.keys()) else layout.hopper)
+    movable = before.wheels.keys()
+      .filter(id => before.objection_to(outside(before.center(id)), ignoring: id) is none)
+    hub = before.center(rng.choice(movable) else panic("no wheel can move"))
     near = hub + shading.direction(F32(rng.float() * 7)) * 3
-    at = [ring, hub, hub, near][turn / 6 % 4]
-    to: Vec2? = if tool == :move and at == hub {
-      hub + vec2(0, if hub.y < 0 { -5 } else { 5 })
-    } else {
-      none
-    }
-
+    at = [ring, hub, near][turn / 6 % 3]
+    to: Vec2? = if tool == :move and at == hub { outside(hub) } else { none }
     viewer.tab.click(tool.label)
     use_tool(edit viewer, means, at, to)
 

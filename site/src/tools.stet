@@ -62,7 +62,7 @@ pub fn Tool.on_tap(self, plan: Layout, at: Vec2, prime: Prime) -> Change? {
 pub fn Tool.on_ring(self, wanted: Prime) -> Change? {
   claim if result is some(change) { change.tool() == self }
 
-  :provide(wanted)
+  if self == :track { :provide(wanted) } else { none }
 }
 
 // The layout with this change made. It fails with a Refusal if the change isn't allowed.
