@@ -217,6 +217,31 @@ test "a trial's egg can't be guessed at, and the lesson's answer is there afterw
   expect answer(tab) == said and has_box(tab) and is_circling_for(tab, 41)
 }
 
+// ## Sending a box twice
+
+test "a double click on Pour or Try it, or a second Enter, counts once and leaves the answer" {
+  tab = open_quiet()
+  pupil.start_over(tab, :spiral)
+  tab.type("Your own number", "50,653")
+  tab.double_click("Pour")
+  expect refusal(tab) == "" and tab.is_visible("50,653 is next into the mill.")
+  expect becomes_true(2s, () => has_box(tab))
+  tab.click("Pause")
+  expect tab.texts(css(".figures dd"))[2] == "1"
+
+  tab.click("Try it")
+  expect refusal(tab).starts_with("A guess has to be a whole number")
+  tab.type("Guess a factor", "41")
+  press_all(tab, "enter enter")
+  expect answer(tab).contains("the remainder is 18.") and refusal(tab) == ""
+
+  tab.type("Guess a factor", "37")
+  tab.double_click("Try it")
+  expect answer(tab) == "Yes! 37 divides 50,653, and is cracked off." and refusal(tab) == ""
+  expect equation(tab) == "50,653 = 37 × 1,369?" and bins(tab) == "0 0 0 0 0 1 0 0"
+  expect tab.is_focused("Guess a factor")
+}
+
 // ## The picture
 
 test "while paused, a guessed egg stays where it is and turns gold, and its yolk flies to its bin" {
