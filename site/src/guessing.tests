@@ -1,3 +1,4 @@
+import random
 import shading { vec2 }
 import test_tabs { BrowserTab, becomes_true, css, open_tab, wait }
 import ./pupil { bins }
@@ -240,6 +241,71 @@ test "a double click on Pour or Try it, or a second Enter, counts once and leave
   expect answer(tab) == "Yes! 37 divides 50,653, and is cracked off." and refusal(tab) == ""
   expect equation(tab) == "50,653 = 37 × 1,369?" and bins(tab) == "0 0 0 0 0 1 0 0"
   expect tab.is_focused("Guess a factor")
+}
+
+// What's in a box. It's spent if what it held has been taken, and nothing has been typed since.
+type Contents = blank | sound | unsound | spent
+
+type Step = type_sound | type_unsound | type_and_delete | click | double_click | enter | run_a_trial
+
+// Each of these boxes takes 1,999 as often as it's given, since that's a wrong guess at 2,003.
+test "a box takes what's typed once, and only refuses what's wrong or was never filled in" {
+  set_time_limit(3m)
+  (box, button) = each(("Your own number", "Pour"), ("Guess a factor", "Try it"))
+  tab = open_quiet()
+  tab.click("Pause")
+  if button == "Try it" {
+    tab.click("1×")
+    pour_and_pause(tab, "2,003")
+  }
+
+  var rng = random.new(1), contents = Contents.blank, taken = 0, is_refused = false
+  for _ in 0..150 {
+    step = Step.all[rng.below(Step.all.size)]
+    match step {
+      :type_sound => tab.type(box, "1,999")
+      :type_unsound => tab.type(box, "1")
+      :type_and_delete => {
+        tab.type(box, "7")
+        tab.press("backspace")
+      }
+      :click => tab.click(button)
+      :double_click => tab.double_click(button)
+      :enter => tab.press_in(box, "enter")
+      :run_a_trial => {
+        // A trial clears the typing and any refusal, so this is only tried where there's neither.
+        if contents != :spent { continue }
+        tab.click("Run a trial")
+        tab.click("Back to the lesson")
+      }
+    }
+
+    match (step, contents) {
+      (:type_sound, _) => contents = :sound
+      (:type_unsound, _) => contents = :unsound
+      (:type_and_delete, _) => contents = :blank
+      (_, :sound) => (contents, taken, is_refused) = (:spent, taken + 1, false)
+      (_, :blank | :unsound) => is_refused = true
+      (_, :spent) => {}
+    }
+
+    expect (refusal(tab) != "") == is_refused
+    if button == "Try it" {
+      expect answer(tab).contains("the remainder is 4.") == (taken > 0 and not is_refused)
+    } else if taken > 1 {
+      expect tab.is_visible("1,999 is in line behind {taken - 1} more of yours.")
+    }
+  }
+}
+
+test "the box of an egg that has had no guess is refused while it's empty, whatever the last egg had" {
+  tab = open_quiet()
+  pour_and_pause(tab, "2,003")
+  guess(tab, "37")
+  tab.click("1×")
+  pour_and_pause(tab, "91")
+  tab.click("Try it")
+  expect refusal(tab).starts_with("A guess has to be a whole number")
 }
 
 // ## The picture
