@@ -28,6 +28,7 @@ Guessing meets three of the mill's older rules, and in each case the older rule 
 While the lesson's watched egg is on the floor or in the air, it has a box, "Guess a factor". A guess is a whole number, written as for "Your own number", from 2 up to but not including what's left in the shell. It needs no press, and works at once, even when paused.
 
 - **One that divides what's left** is cracked off, once. One that doesn't is remembered, and the panel gives the remainder. Anything else is refused with a reason, and the typing stays.
+- **A double click counts once.** After a guess has been taken, sending the box again with nothing typed since does nothing, and the answer stays. "Your own number" does the same. Otherwise an empty box is refused, as is that of another egg.
 - **The egg carries on from where it is.** It gives up its way to a press that it no longer needs. One that's circling goes on to the next press that it lacks, or floats back to the hopper to hatch if it needs no more tests. Undo doesn't take a guess back.
 - **A wrong guess only rules out that number,** so failing 6 says nothing of 2 or 3. It's only struck out in the panel if it's one of the egg's tests.
 - **What the panel said** stays once the egg has hatched, and outlasts a trial. It goes when you watch another egg, stop watching or start over. A refusal goes with the box.
@@ -102,7 +103,7 @@ The proofs stop at these places:
 These are only tested:
 
 - The mill gets on with its work: it takes eggs in, moves each one unless another is in its way or your own number is going in ahead of it, doesn't lock up, and hatches every egg whose presses it can reach. rules/model.tests holds each beat and each guess against a plain account of it, in mills that are kept jammed and in ones that are changed at random while they run.
-- How a guess is read, that it goes to the egg that's being watched, the words of the answer and how long they stay, and when there's a box.
+- How a guess is read, that it goes to the egg that's being watched, the words of the answer and how long they stay, when there's a box, and what comes of sending either box twice.
 - That a floor and a basket always give the same result. It's tested at several speeds, and on floors that are built in shuffled orders.
 - That a trial leaves the lesson as it was. A page that has run trials is held against one that hasn't, for five minutes more.
 - What's in the set baskets, how a list is read, when a trial's eggs go in, their times, which are the slowest, and the counts at presses and tracks.

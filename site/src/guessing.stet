@@ -6,19 +6,26 @@ import ./session
 
 type Refusal = unreadable | too_large(Number)
 
+// Whether anything has been typed since a guess was last taken. Like the answer, it outlasts a
+// trial.
+var has_typed = false
+
 // `rest` is what's left in the egg's shell.
 pub view GuessBox(rest: Number) {
   var typed = ""
   var refusal: Refusal? = none
 
   fn submit() {
+    // This is the second half of a double click, so it leaves things as the first did.
+    if session.verdict is not none and not @has_typed { return Window.focus("guess") }
+
     guess = read_number(@typed) else {
       @refusal = :unreadable
       return
     }
 
     if session.guess(guess) {
-      (@typed, @refusal) = ("", none)
+      (@typed, @refusal, @has_typed) = ("", none, false)
       Window.focus("guess")
     } else {
       @refusal = :too_large(guess)
@@ -33,6 +40,7 @@ pub view GuessBox(rest: Number) {
       inputmode="numeric"
       autocomplete="off"
       value={edit @typed}
+      on.input={@has_typed = true}
     />
     <button>"Try it"</button>
   </form>

@@ -48,15 +48,20 @@ fn watch_oldest() {
   }
 }
 
+// Whether a number has been taken, with nothing typed since. A double click then pours it just once,
+// and isn't told off for the empty box.
+var is_spent = false
+
 view Request() {
   var typed = ""
   var is_refused = false
 
   fn submit() {
+    if @is_spent { return }
     number = read_number(@typed)
     @is_refused = number is none
     viewpoint.watch(:asked_for(number else return))
-    @typed = ""
+    (@typed, @is_spent) = ("", true)
   }
 
   <form class="request" on.submit={submit()}>
@@ -65,6 +70,7 @@ view Request() {
       placeholder="Your own number"
       inputmode="numeric"
       value={edit @typed}
+      on.input={@is_spent = false}
     />
     <button>"Pour"</button>
   </form>
