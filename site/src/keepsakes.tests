@@ -165,3 +165,56 @@ test "while the browser won't save, a trial gives its result and the panel says 
   tab.reload()
   expect bests(tab) == [haystack, "Best: 10 buried, 198 s"] and my_list(tab) == "13"
 }
+
+// ## After a save has failed
+
+fn try_needles_on(tab: BrowserTab, plan: Plan) -> Text {
+  start_over(tab, plan)
+  try_needles(tab).0
+}
+
+fn warns_of_best(tab: BrowserTab) -> Bool { tab.has_text(css(".panel"), "” isn't being kept") }
+
+// Returns a tab that couldn't save its result on one floor. There's room again, and another tab
+// has since saved its result on another floor.
+fn after_failed_save(ours: Plan, theirs: Plan) -> BrowserTab {
+  tab = open_on(ours.layout())
+  tab.set_storage_full(true)
+  expect try_needles(tab).0.ends_with("That's the best so far.") and warns_of_best(tab)
+  tab.set_storage_full(false)
+
+  second = open_tab("/")
+  expect try_needles_on(second, theirs).ends_with("That's the best so far.")
+  second.close()
+  tab
+}
+
+test "a best that couldn't be saved isn't lost to another tab's worse one" {
+  set_time_limit(3m)
+  (plan, verdict, figures) = each(
+    (
+      Plan.whole_mill,
+      "None is buried. That's a new best! The old one was 0 buried, 357 s.",
+      "0 buried, 204 s",
+    ),
+    (Plan.spiral, "10 of 100 are buried. The best stays.", "0 buried, 357 s"),
+  )
+
+  tab = after_failed_save(:one_loop, :spiral)
+  expect try_needles_on(tab, plan) == verdict and not warns_of_best(tab)
+  tab.reload()
+  expect bests(tab) == [haystack, "Best: {figures}"]
+  tab.click("Use this layout")
+  expect kept_plan(tab) == if plan == :spiral { Plan.one_loop.layout() } else { plan.layout() }
+}
+
+test "a tab that couldn't save its best judges a result against another tab's better one" {
+  set_time_limit(3m)
+  tab = after_failed_save(:spiral, :whole_mill)
+  start_over(tab, :one_loop)
+  (verdict, best_figures) = try_needles(tab)
+  expect verdict == "None is buried. The best stays." and best_figures[..2] == ["0", "204 s"]
+  expect bests(tab) == [haystack, "Best: 0 buried, 204 s"] and not warns_of_best(tab)
+  tab.reload()
+  expect bests(tab) == [haystack, "Best: 0 buried, 204 s"]
+}
