@@ -1,3 +1,4 @@
+import random
 import test_tabs { BrowserTab, css, open_blank_tab, open_tab, wait }
 import ./pupil { open_on, score, skip, start_basket, start_list, start_over }
 import ./rules/layout { Layout }
@@ -217,4 +218,62 @@ test "a tab that couldn't save its best judges a result against another tab's be
   expect bests(tab) == [haystack, "Best: 0 buried, 204 s"] and not warns_of_best(tab)
   tab.reload()
   expect bests(tab) == [haystack, "Best: 0 buried, 204 s"]
+}
+
+test "a result is judged against a best that a sleeping tab never heard of" {
+  tab = open_on(Plan.bare_floor.layout())
+  tab.store(:local, "best/needles", samples.small_best, is_heard: false)
+  expect try_needles(tab).0.ends_with("The best stays.")
+  expect tab.stored(:local, "best/needles") == samples.small_best
+}
+
+// The number buried and the seconds, so that the lesser of two is the better.
+type Figures = (Int, Int)
+
+fn least(all: [Figures?]) -> Figures? { all.filter_map(it => it).min() }
+
+fn figures_shown(tab: BrowserTab) -> Figures {
+  numbers = score(tab)[..2].filter_map(text => text.replace(" s", "").to_int())
+  (numbers[0], numbers[1])
+}
+
+fn in_words(figures: Figures) -> Text { "{figures.0} buried, {figures.1} s" }
+
+test "however two tabs' trials meet a full storage, each is judged against the best, and that's kept" {
+  set_time_limit(5m)
+  var rng = random.new(each(0..12)), kept: Figures? = none, own: List<Figures?> = [none, none]
+  tabs = [open_on(Plan.bare_floor.layout()), open_tab("/")]
+  for round in 0..6 {
+    // The storage is full at first, since a best is soon too good to beat.
+    (turn, is_full) = (round % 2, round == 0 or rng.below(3) == 0)
+    tab = tabs[turn]
+    tab.set_storage_full(is_full)
+    if rng.below(8) == 0 {
+      tab.reload()
+      own[turn] = none
+    }
+
+    start_over(tab, Plan.all[rng.below(4)])
+    start_basket(tab, "2 to 100")
+    skip(tab)
+    (reached, rival) = (figures_shown(tab), least([own[turn], kept]))
+    expect tab.texts(css(".verdict"))[0].ends_with(match rival {
+      none => "That's the best so far."
+      some(best) if reached < best => "The old one was {in_words(best)}."
+      some(best) if reached == best => "which stays."
+      some(_) => "The best stays."
+    })
+
+    tab.click("Back to the lesson")
+    own[turn] = least([reached, rival])
+    if not is_full { kept = own[turn] }
+
+    saved = best.read(tab.stored(:local, "best/first_hundred") else "", :first_hundred)
+    expect saved.map(it => (it.score.buried, it.score.seconds)) == kept
+    for k, it in tabs {
+      shown = least([own[k], kept])
+      expect bests(it).last() == shown.map(figures => "Best: {in_words(figures)}")
+      expect warns_of_best(it) == (shown != kept)
+    }
+  }
 }
