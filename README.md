@@ -45,13 +45,15 @@ The baskets are "2 to 100", "Needles in a haystack", "The top hundred" and "My o
 - **Running.** Each egg goes in as soon as the hopper would take one from the teacher at top pace. Nobody can build, undo, start over, pour or guess until you go back. It ends when every egg has hatched or is circling, or at 600 seconds, and each egg that hasn't hatched is *buried*. "Skip to the end" gets there quickly.
 - **The result** has the number buried, the time, the slowest easy and hard eggs, and a line for each egg. On the floor, each press shows its number of tests, and busy tracks are bold. Those marks stay until the lesson runs or the layout changes.
 - **"Back to the lesson"** works at any moment, and brings it back paused. An unfinished trial records nothing.
-- **Bests.** Each set basket keeps its best result: the fewest buried, and then the fewest seconds. A tie keeps the old one. "Use this layout" brings back its floor, as one change. Bests and your list outlast a reload and Start over, and another tab never wipes out a better result. A damaged best is dropped with a notice.
+- **Bests.** Each set basket keeps its best result: the fewest buried, and then the fewest seconds. A tie keeps the old one. "Use this layout" brings back its floor, as one change. Bests and your list outlast a reload and Start over. A damaged best is dropped with a notice.
+- **If the browser won't save a best,** the tab holds on to it, and warns for as long as it's better than the one that's kept. A result is judged against the better of those two. When a trial of that basket finishes and the browser can save, the best of the three is kept, and the warning goes. A reload before then loses it, as the warning says.
 
 These always have to hold. The next section says how far each is proved.
 
 - The same floor and basket give the same result, egg for egg, whatever the speed, whatever ran before, and in whatever order the floor was built.
 - Each egg of the basket is in the result exactly once, hatched or buried, and the mill's rules hold for it.
 - A trial leaves the lesson exactly as it was, and the lesson goes on as it would have.
+- While the browser can save, a better result is never lost to a worse one.
 
 ## Several tabs
 
@@ -89,7 +91,7 @@ These are proved, for every number and every layout, and hold while the layout i
 - **What's kept reads back exactly:** every wheel, place, press and track, and the three choices. A classroom that's reopened has just those, and no eggs (setup.stet, classroom.stet). That's for any layout in which fewer than a million million wheels have ever been built. That the browser's parser finds the same numbers is only tested.
 - **Each egg of a trial's basket is in its result exactly once,** in the basket's order. The number buried is the number that didn't hatch, and an egg that's still in the mill is listed with the pieces that it has. A trial runs the same mill as a lesson, so the rules above for eggs, presses, switches and bins hold in it too (trial.stet).
 - **A trial starts with the floor's own wheels and tracks, no eggs and empty bins,** and its floor never changes. It's over just when every egg has hatched or is circling, or at 600 seconds (trial.stet).
-- **A result replaces a best just when it has fewer buried, or as many in fewer seconds.** A best reads back exactly if its figures are in range, with the same limit on wheels as a kept mill (best.stet). That every real result is in range is only tested.
+- **A result replaces a best just when it has fewer buried, or as many in fewer seconds.** Of a tab's unsaved best and the kept one, the better is the one that counts. A best reads back exactly if its figures are in range, with the same limit on wheels as a kept mill (best.stet). That every real result is in range is only tested.
 
 The proofs stop at these places:
 
@@ -107,7 +109,7 @@ These are only tested:
 - That a floor and a basket always give the same result. It's tested at several speeds, and on floors that are built in shuffled orders.
 - That a trial leaves the lesson as it was. A page that has run trials is held against one that hasn't, for five minutes more.
 - What's in the set baskets, how a list is read, when a trial's eggs go in, their times, which are the slowest, and the counts at presses and tracks.
-- That the page offers each finished trial to the right best, and what happens with several tabs, a damaged best or a full storage.
+- That the page offers each finished trial to the right best, that it saves the winner, and what happens with several tabs, a damaged best or a full storage.
 - That the panel says when the teacher is waiting or the hopper is behind, and what's poured otherwise and how fast, including that every number from 2 to 100,000 can come up.
 - That the page saves after each change and opens with what it saved, and what it says when it can't read or can't save.
 - Which tab's mill is kept, and which tabs warn. tabs.tests holds three tabs' drawn turns against a plain account, with reloads and a full storage among them.

@@ -8,6 +8,7 @@ import ./rules/best { Best, Standing }
 helper keeper(basket: Basket) {
   live key = "best/{basket.name}"
 
+  // This only reads, since a slot whose own save has failed stops hearing other tabs.
   live slot = storage.slot<Best?>(
     @key,
     none,
@@ -16,11 +17,21 @@ helper keeper(basket: Basket) {
     shows_notice: false,
   )
 
-  pub live value = @slot.value
-  pub live has_failed = @slot.has_failed
+  // This tab's best, if the browser wouldn't save it.
+  var unsaved: Best? = none
 
-  // It's compared with the newest that any tab has saved.
-  pub fn offer(entry: Best) -> Standing { @slot.change(kept => best.offer(edit kept, entry)) }
+  pub live value = best.better_of(@slot.value, @unsaved)
+  pub live has_failed = @value != @slot.value
+
+  // It's compared with this tab's best, and with the newest that any tab has saved.
+  pub fn offer(entry: Best) -> Standing {
+    @slot.read_again()
+    var leader = @value
+    standing = best.offer(edit leader, entry)
+    is_kept = leader == @slot.value or Storage.set(:local, @key, leader.map(best.write))
+    @unsaved = if is_kept { none } else { leader }
+    standing
+  }
 
   task drop_if_damaged {
     run while @slot.is_unreadable

@@ -33,6 +33,23 @@ pub fn offer(edit kept: Best?, entry: Best) -> Standing {
   standing
 }
 
+// A tie goes to the one that's kept.
+pub fn better_of(take kept: Best?, unsaved: Best?) -> Best? {
+  // It's one of the two, and neither is better than it.
+  claim identical(result, old kept) or identical(result, unsaved)
+  claim is_no_worse(result, old kept) and is_no_worse(result, unsaved)
+
+  if unsaved is some(entry) { _ = offer(edit kept, entry) }
+  kept
+}
+
+spec fn is_no_worse(one: Best?, other: Best?) -> Bool {
+  rival = other else return true
+  best = one else return false
+  best.score.buried < rival.score.buried
+    or (best.score.buried == rival.score.buried and best.score.seconds <= rival.score.seconds)
+}
+
 fn standing_of(score: Score, best: Score?) -> Standing {
   rival = best else return :first
   ours = (score.buried, score.seconds)
