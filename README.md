@@ -15,19 +15,11 @@ stet prove    # proves the claims
 stet test     # runs the tests, some of them in Chromium
 ```
 
-## Open questions
-
-Guessing meets three of the mill's older rules, and in each case the older rule is kept.
-
-- **What if a right guess isn't prime?** Only primes may enter a bin. So the whole guess is cracked off, and goes into the bins as its primes: 15 as a 3 and a 5. Should the pupil have to find those instead?
-- **May a pupil guess in a trial?** The same floor and basket have to give the same result, so a trial's egg has no box, and the panel says why.
-- **What if the egg has already failed that number?** No egg is given a test twice. The guess is taken, and the panel gives the remainder and says that the egg knew, but the egg doesn't change.
-
 ## Guesses
 
-While the lesson's watched egg is on the floor or in the air, it has a box, "Guess a factor". A guess is a whole number, written as for "Your own number", from 2 up to but not including what's left in the shell. It needs no press, and works at once, even when paused.
+While the lesson's watched egg is on the floor or in the air, it has a box, "Guess a factor". A guess is a whole number, written as for "Your own number", from 2 up to but not including what's left in the shell. It needs no press, and works at once, even when paused. A trial's egg has no box, and the panel says why.
 
-- **One that divides what's left** is cracked off, once. One that doesn't is remembered, and the panel gives the remainder. Anything else is refused with a reason, and the typing stays.
+- **One that divides what's left** is cracked off, once, and goes into the bins as its primes: 15 as a 3 and a 5. One that doesn't is remembered, and the panel gives the remainder. If the egg had already failed it, the panel says that too, and nothing changes. Anything else is refused with a reason, and the typing stays.
 - **A double click counts once.** After a guess has been taken, sending the box again with nothing typed since does nothing, and the answer stays. "Your own number" does the same. Otherwise an empty box is refused, as is that of another egg.
 - **The egg carries on from where it is.** It gives up its way to a press that it no longer needs. One that's circling goes on to the next press that it lacks, or floats back to the hopper to hatch if it needs no more tests. Undo doesn't take a guess back.
 - **A wrong guess only rules out that number,** so failing 6 says nothing of 2 or 3. It's only struck out in the panel if it's one of the egg's tests.
