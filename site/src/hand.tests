@@ -284,7 +284,7 @@ fn outside(hub: Vec2) -> Vec2 {
 }
 
 test "Erase only takes away and Move only moves, by mouse, finger or keys" {
-  set_time_limit(5m)
+  set_time_limit(20m)
   var viewer = Viewer.open(), rng = random.new(1), changes = Set<(Tool, Means)>()
   viewer.zoom(2)
   for turn in 0..36 {

@@ -48,8 +48,8 @@ fn watch_oldest() {
   }
 }
 
-// Whether a number has been taken, with nothing typed since. A double click then pours it just once,
-// and isn't told off for the empty box.
+// Whether a number has been taken, with nothing typed since. The second half of a double click then
+// isn't told off for the empty box.
 var is_spent = false
 
 view Request() {

@@ -76,7 +76,8 @@ pub fn Change.applied_to(self, take plan: Layout) -> Layout {
   // Move only moves.
   claim if succeeds and @tool() == :move {
     result.tracks == old plan.tracks and every id: WheelId {
-      result.wheels.has(id) == (old plan).wheels.has(id) and result.press_at(id) == (old plan).press_at(id)
+      result.wheels.has(id) == (old plan).wheels.has(id)
+        and result.press_at(id) == (old plan).press_at(id)
     }
   }
 
