@@ -1,6 +1,7 @@
 // These look at the picture. Each works out where things belong from a mill and a lens of its own.
 import shading { vec2 }
 import test_tabs { css, wait }
+import ./pupil { pour, start_over }
 import ./rules/bins { Bin }
 import ./rules/layout
 import ./rules/mill { Mill }
@@ -116,8 +117,7 @@ test "a clicked egg is seen close up, with its number and a stripe for its faile
 test "a proven egg turns gold and bursts, and its yolk flies to its bin" {
   set_time_limit(5m)
   var viewer = Viewer.on_bare_floor()
-  viewer.tab.type("Your own number", "3")
-  viewer.tab.click("Pour")
+  pour(viewer.tab, "3")
   viewer.tab.click("Stop watching")
   wait(5s)
   plan = Plan.bare_floor.layout()
@@ -151,8 +151,7 @@ test "a proven egg turns gold and bursts, and its yolk flies to its bin" {
 test "with all 65 presses in view, each track has a dart that points the way it runs" {
   set_time_limit(5m)
   var viewer = Viewer.open(), plan = Plan.whole_mill.layout()
-  viewer.tab.click("Start over")
-  viewer.tab.click("All 65 presses")
+  start_over(viewer.tab, :whole_mill)
   if each(false, true) { viewer.tab.resize(390, 800) }
   wait(5s)
   viewer.frame(plan)

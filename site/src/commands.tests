@@ -1,7 +1,7 @@
 import random
 import test_tabs { css, open_tab, wait }
+import ./pupil { pour, pour_to_list_missing, start_over }
 import ./rules/plans { Plan }
-import ./viewer { missing_presses }
 
 with test_tabs
 
@@ -29,8 +29,7 @@ test "undo also takes away what the class has built since, and redo puts it back
   tab.click("10×")
   wait(30s)
   tab.click("Pause")
-  tab.type("Your own number", "{53 * 53}")
-  tab.click("Pour")
+  pour(tab, "{53 * 53}")
   tab.click("1×")
   wait(3s)
   tab.click("Pause")
@@ -52,11 +51,10 @@ test "undo brings back the layout that starting over took away" {
   tab = open_tab("/")
   tab.click("Pause")
   tab.click("Build it")
-  tab.click("Start over")
-  tab.click("A bare floor")
-  expect missing_presses(tab)[0] == "2" and tab.is_enabled("Undo")
+  start_over(tab, :bare_floor)
+  expect pour_to_list_missing(tab)[0] == "2" and tab.is_enabled("Undo")
   tab.click("Undo")
-  expect missing_presses(tab)[0] == "41"
+  expect pour_to_list_missing(tab)[0] == "41"
 }
 
 type Step = start_over(Plan) | undo | redo
@@ -79,8 +77,7 @@ test "each layout that's left behind can be reached again by undo or redo" {
   for _ in 0..60 {
     match steps[rng.below(steps.size)] {
       :start_over(plan) => {
-        tab.click("Start over")
-        tab.click(plan.title)
+        start_over(tab, plan)
         if plan != layouts[at] { (layouts, at) = (layouts[..at + 1] + [plan], at + 1) }
       }
       :undo => {
@@ -93,6 +90,6 @@ test "each layout that's left behind can be reached again by undo or redo" {
       }
     }
 
-    expect missing_presses(tab).size == presses_lacking(layouts[at])
+    expect pour_to_list_missing(tab).size == presses_lacking(layouts[at])
   }
 }

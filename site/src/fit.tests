@@ -1,7 +1,7 @@
 // Whether the page fits the screen, by touch and by mouse.
 import random
 import test_tabs { BrowserTab, becomes_true, css, open_blank_tab }
-import ./pupil { skip, start_basket, start_list }
+import ./pupil { pour_until_in, skip, start_basket, start_list }
 import ./rules/samples
 
 with test_tabs
@@ -12,12 +12,6 @@ fn open_screen(width: Int, height: Int, is_touch: Bool) -> BrowserTab {
   tab.resize(width, height)
   tab.visit("/")
   tab
-}
-
-fn watch(tab: BrowserTab, number: Str) {
-  tab.type("Your own number", number)
-  tab.click("Pour")
-  expect becomes_true(40s, () => tab.count("Try it") == 1)
 }
 
 fn is_within(tab: BrowserTab, target: Str, width: Int) -> Bool {
@@ -31,7 +25,7 @@ test "a watched egg and a trial's result fit a tablet, a classroom's board and a
   (width, height) =
     each((1024, 768), (820, 1180), (844, 390), (1920, 1080), (320, 640), (344, 882), (360, 780))
   tab = open_screen(width, height, is_touch: true)
-  watch(tab, "2,003")
+  pour_until_in(tab, "2,003", 40s)
   for target in ["Pour", "Try it", "Stop watching", "Erase", css(".tests li")] {
     expect is_within(tab, target, width)
   }
@@ -80,7 +74,7 @@ test "every part of a lesson and of a trial fits from 320 wide up, by touch or b
 
   // This is the lesson with as much showing as it can have.
   tab.click("Press")
-  watch(tab, "99,991")
+  pour_until_in(tab, "99,991", 40s)
   tab.click("Pause")
   for box in ["Your own number", "Guess a factor"] {
     tab.type(box, "1")

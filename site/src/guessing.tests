@@ -1,7 +1,7 @@
 import random
 import shading { vec2 }
 import test_tabs { BrowserTab, becomes_true, css, open_tab, wait }
-import ./pupil { bins }
+import ./pupil { bins, figures, has_box, pour, pour_and_pause, skip, start_list, start_over }
 import ./rules/mill { Mill }
 import ./rules/plans { Plan }
 import ./scene/eggs
@@ -9,19 +9,12 @@ import ./scene/motion
 import ./scene/paint
 import ./scene/shelf { Shelf }
 import ./session
+import ./stored { open_quiet_spiral }
 import ./viewer { Viewer, is_shade_of }
 
 with test_tabs
 
 const no_primes = "0 0 0 0 0 0 0 0"
-
-// A young spiral, where nothing is being poured or built.
-fn open_quiet() -> BrowserTab { pupil.open_on(Plan.spiral.layout()) }
-
-fn pour(tab: BrowserTab, number: Str) {
-  tab.type("Your own number", number)
-  tab.click("Pour")
-}
 
 fn is_circling_for(tab: BrowserTab, prime: Int) -> Bool {
   tab.is_visible("It's circling until it can get to a press for {prime}.")
@@ -32,18 +25,10 @@ fn pour_until_circling(tab: BrowserTab, number: Str) {
   expect becomes_true(2m, () => is_circling_for(tab, 37))
 }
 
-fn pour_and_pause(tab: BrowserTab, number: Str) {
-  pour(tab, number)
-  expect becomes_true(2s, () => has_box(tab))
-  tab.click("Pause")
-}
-
 fn guess(tab: BrowserTab, typed: Str) {
   tab.type("Guess a factor", typed)
   tab.click("Try it")
 }
-
-fn has_box(tab: BrowserTab) -> Bool { tab.count("Guess a factor") + tab.count("Try it") > 0 }
 
 // An exponent is read as a plain digit.
 fn equation(tab: BrowserTab) -> Text { tab.texts(css(".sum")).join("") }
@@ -54,7 +39,7 @@ fn is_struck_out(tab: BrowserTab, prime: Str) -> Bool { tab.texts(css(".tests s"
 test "a right guess is cracked off, and the egg floats back and hatches with no press built" {
   (factor, rest, bins_between) =
     each(("97", "103", "0 0 0 0 0 1 0 0"), ("103", "97", "0 0 0 0 0 0 1 0"))
-  tab = open_quiet()
+  tab = open_quiet_spiral()
   kept = tab.stored(:local, "mill")
   pour_until_circling(tab, "9,991")
   guess(tab, factor)
@@ -72,7 +57,7 @@ test "a right guess is cracked off, and the egg floats back and hatches with no 
 }
 
 test "wrong guesses are remembered, and can prove an egg prime" {
-  tab = open_quiet()
+  tab = open_quiet_spiral()
   pour_until_circling(tab, "2,003")
   expect not is_struck_out(tab, "37")
   guess(tab, "37")
@@ -89,7 +74,7 @@ test "wrong guesses are remembered, and can prove an egg prime" {
 }
 
 test "a guess is cracked off once, even if it divides again" {
-  tab = open_quiet()
+  tab = open_quiet_spiral()
   pour_until_circling(tab, "50,653")
   guess(tab, "37")
   wait(10s)
@@ -100,8 +85,8 @@ test "a guess is cracked off once, even if it divides again" {
 }
 
 test "a guess works while paused, Undo doesn't take it back, and the egg counts in the figures" {
-  tab = open_quiet()
-  pupil.start_over(tab, :one_loop)
+  tab = open_quiet_spiral()
+  start_over(tab, :one_loop)
   tab.click("Undo")
   pour_and_pause(tab, "91")
   guess(tab, "13")
@@ -113,11 +98,11 @@ test "a guess works while paused, Undo doesn't take it back, and the egg counts 
   tab.click("1×")
   wait(20s)
   expect equation(tab) == "91 = 7 × 13" and tab.texts(css(".equations li")) == ["91 = 7 × 13"]
-  expect tab.texts(css(".figures dd"))[..3] == ["1", "1", "0"] and bins(tab) == "0 0 0 1 1 0 0 0"
+  expect figures(tab)[..3] == ["1", "1", "0"] and bins(tab) == "0 0 0 1 1 0 0 0"
 }
 
 test "a guess that can't be taken says why, keeps the typing, and changes nothing" {
-  tab = open_quiet()
+  tab = open_quiet_spiral()
   pour_until_circling(tab, "2,003")
   before = tab.texts(css(".tests s"))
   for typed in ["", "1", "2,003", "5000", "3.5", "3,7", "seven", "-37", "9".repeat(30)] {
@@ -139,7 +124,7 @@ test "a guess that can't be taken says why, keeps the typing, and changes nothin
 }
 
 test "a guess is only for the egg that's being watched, and so is what the panel said" {
-  tab = open_quiet()
+  tab = open_quiet_spiral()
   for _ in 0..2 { pour_until_circling(tab, "2,003") }
   expect tab.has_text(css(".shortage"), "2 eggs are circling.")
   guess(tab, "37")
@@ -152,7 +137,7 @@ test "a guess is only for the egg that's being watched, and so is what the panel
 }
 
 test "there's only a box while the watched egg is in the mill" {
-  tab = open_quiet()
+  tab = open_quiet_spiral()
   tab.click("Pause")
   expect not has_box(tab)
   pour(tab, "91")
@@ -166,7 +151,7 @@ test "there's only a box while the watched egg is in the mill" {
 }
 
 test "a right guess that isn't prime goes into the bins as its primes" {
-  tab = open_quiet()
+  tab = open_quiet_spiral()
   pour_and_pause(tab, "99,960")
   guess(tab, "1,020")
   expect answer(tab)
@@ -184,7 +169,7 @@ test "a right guess that isn't prime goes into the bins as its primes" {
 }
 
 test "a guess that the egg has already failed gets its remainder too" {
-  tab = open_quiet()
+  tab = open_quiet_spiral()
   pour_until_circling(tab, "2,003")
   guess(tab, "31")
   expect answer(tab) == "31 doesn't divide 2,003: the remainder is 19. The egg already knew that."
@@ -192,26 +177,26 @@ test "a guess that the egg has already failed gets its remainder too" {
 }
 
 test "what the panel said doesn't pass to the next number, or to a new mill's egg" {
-  tab = open_quiet()
+  tab = open_quiet_spiral()
   pour_until_circling(tab, "2,003")
   guess(tab, "37")
   guess(tab, "seven")
-  if each(true, false) { pupil.start_over(tab, :spiral) }
+  if each(true, false) { start_over(tab, :spiral) }
   pour_and_pause(tab, "2,003")
   expect answer(tab) == "" and refusal(tab) == "" and tab.value("Guess a factor") == ""
 }
 
 test "a trial's egg can't be guessed at, and the lesson's answer is there afterward" {
-  tab = open_quiet()
+  tab = open_quiet_spiral()
   pour_until_circling(tab, "2,003")
   guess(tab, "37")
   said = answer(tab)
-  pupil.start_list(tab, "91")
+  start_list(tab, "91")
   wait(1s)
   tab.click("find the oldest")
   expect equation(tab) == "Is 91 prime?" and not has_box(tab)
   expect tab.has_text(css(".inspector"), "There's no guessing in a trial")
-  pupil.skip(tab)
+  skip(tab)
   expect equation(tab) == "91 = 7 × 13" and answer(tab) == ""
 
   tab.click("Back to the lesson")
@@ -221,14 +206,14 @@ test "a trial's egg can't be guessed at, and the lesson's answer is there afterw
 // ## Sending a box twice
 
 test "a double click on Pour or Try it, or a second Enter, counts once and leaves the answer" {
-  tab = open_quiet()
-  pupil.start_over(tab, :spiral)
+  tab = open_quiet_spiral()
+  start_over(tab, :spiral)
   tab.type("Your own number", "50,653")
   tab.double_click("Pour")
   expect refusal(tab) == "" and tab.is_visible("50,653 is next into the mill.")
   expect becomes_true(2s, () => has_box(tab))
   tab.click("Pause")
-  expect tab.texts(css(".figures dd"))[2] == "1"
+  expect figures(tab)[2] == "1"
 
   tab.click("Try it")
   expect refusal(tab).starts_with("A guess has to be a whole number")
@@ -252,7 +237,7 @@ type Step = type_sound | type_unsound | type_and_delete | click | double_click |
 test "a box takes what's typed once, and only refuses what's wrong or was never filled in" {
   set_time_limit(3m)
   (box, button) = each(("Your own number", "Pour"), ("Guess a factor", "Try it"))
-  tab = open_quiet()
+  tab = open_quiet_spiral()
   tab.click("Pause")
   if button == "Try it" {
     tab.click("1×")
@@ -299,7 +284,7 @@ test "a box takes what's typed once, and only refuses what's wrong or was never 
 }
 
 test "the box of an egg that has had no guess is refused while it's empty, whatever the last egg had" {
-  tab = open_quiet()
+  tab = open_quiet_spiral()
   pour_and_pause(tab, "2,003")
   guess(tab, "37")
   tab.click("1×")
@@ -362,7 +347,7 @@ fn press_all(tab: BrowserTab, keys: Str) {
 
 test "an egg can be proved prime by the keyboard alone, on a phone, without leaving the box" {
   set_time_limit(3m)
-  tab = open_quiet()
+  tab = open_quiet_spiral()
   tab.resize(320, 600)
   tab.focus("Your own number")
   press_all(tab, "2 0 0 3 enter")

@@ -1,9 +1,10 @@
 import random
-import test_tabs { css, wait }
-import ./pupil { kept_size }
+import test_tabs { css }
+import ./pupil { pour }
 import ./rules/layout { Layout }
 import ./rules/plans { Plan }
 import ./scene/motion
+import ./stored { kept_setup, kept_size }
 import ./tools { Tool }
 import ./viewer { Viewer, is_board, is_brown, is_shade_of }
 
@@ -16,9 +17,7 @@ const below = hopper + vec2(0, 8)
 const on_wood = vec2(0.66, 1.6)
 
 // Nothing is kept until there's a change.
-fn floor_of(viewer: Viewer) -> Layout {
-  pupil.kept_setup(viewer.tab)?.plan else Plan.spiral.layout()
-}
+fn floor_of(viewer: Viewer) -> Layout { kept_setup(viewer.tab)?.plan else Plan.spiral.layout() }
 
 test "a press is built, joined to the hopper, moved and erased" {
   set_time_limit(5m)
@@ -114,8 +113,7 @@ test "a click on a press that an egg is circling joins it with Track, and not wi
   viewer = Viewer.on_bare_floor()
   viewer.tab.click("Press")
   viewer.click_at(below)
-  viewer.tab.type("Your own number", "4")
-  viewer.tab.click("Pour")
+  pour(viewer.tab, "4")
   viewer.tab.click("Zoom in")
   viewer.tab.click("Zoom out")
   viewer.run("10×", 1s)

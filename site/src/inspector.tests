@@ -1,19 +1,17 @@
 import test_tabs { css, open_tab, wait }
+import ./pupil { pour, start_over }
 
 with test_tabs
 
 test "an egg of your own shows its pieces, its failed tests and the press that it lacks" {
   tab = open_tab("/")
   tab.type("Pace", "0")
-  tab.click("Start over")
-  tab.click("A young spiral")
+  start_over(tab, :spiral)
   tab.click("The class builds what's missing")
-  tab.type("Your own number", "1")
-  tab.click("Pour")
+  pour(tab, "1")
   expect tab.is_visible("Choose a whole number from 2 to 100,000.")
 
-  tab.type("Your own number", "{2 * 37 * 41}")
-  tab.click("Pour")
+  pour(tab, "{2 * 37 * 41}")
   expect tab.is_visible("3,034 is next into the mill.")
   wait(1s)
   expect tab.texts(css(".sum, .doing")) == ["Is 3,034 prime?", "It's going to be tested for 2."]
@@ -43,12 +41,8 @@ test "a number of your own isn't lost if you pour another before it has gone in"
   tab = open_tab("/")
   tab.click("Pause")
   tab.type("Pace", "0")
-  tab.click("Start over")
-  tab.click("A young spiral")
-  for number in ["91", "35"] {
-    tab.type("Your own number", number)
-    tab.click("Pour")
-  }
+  start_over(tab, :spiral)
+  for number in ["91", "35"] { pour(tab, number) }
 
   expect tab.is_visible("35 is in line behind 1 more of yours.")
   tab.click("10×")

@@ -1,11 +1,9 @@
 import random
-import test_tabs { BrowserTab, css, open_blank_tab, open_tab, wait }
-import ./pupil { open_on, score, skip, start_basket, start_list, start_over }
-import ./rules/layout { Layout }
+import test_tabs { BrowserTab, css, open_tab, wait }
+import ./pupil { pour_to_list_missing, score, skip, start_basket, start_list, start_over }
 import ./rules/plans { Plan }
 import ./rules/samples
-import ./rules/setup
-import ./viewer { missing_presses }
+import ./stored { kept_setup, open_on, open_with }
 
 with test_tabs
 
@@ -21,8 +19,6 @@ fn try_needles(tab: BrowserTab) -> (Text, List<Text>) {
 }
 
 fn bests(tab: BrowserTab) -> List<Text> { tab.texts(css(".bests :is(span, b)")) }
-
-fn kept_plan(tab: BrowserTab) -> Layout? { setup.read(try tab.stored(:local, "mill"))?.plan }
 
 test "the best outlasts worse trials, starting over, a reload and another tab" {
   set_time_limit(3m)
@@ -43,10 +39,10 @@ test "the best outlasts worse trials, starting over, a reload and another tab" {
   tab.reload()
   expect bests(tab) == [haystack, "Best: 0 buried, 204 s"]
   tab.click("Use this layout")
-  expect kept_plan(tab) == Plan.whole_mill.layout()
+  expect kept_setup(tab)?.plan == Plan.whole_mill.layout()
   expect try_needles(tab).0 == "None is buried. That ties with the best, which stays."
   tab.click("Undo")
-  expect kept_plan(tab) == Plan.bare_floor.layout() and tab.is_disabled("Undo")
+  expect kept_setup(tab)?.plan == Plan.bare_floor.layout() and tab.is_disabled("Undo")
 
   second.type("Pace", "20")
   expect try_needles(second).0 == "None is buried. The best stays."
@@ -107,17 +103,10 @@ test "your list outlasts starting over and a reload, just as it was typed" {
   expect my_list(tab) == "12, 70\n9-7 "
 }
 
-fn open_with(kept: [(Text, Text)]) -> BrowserTab {
-  tab = open_blank_tab()
-  for (key, text) in kept { tab.store(:local, key, text) }
-  tab.visit("/")
-  tab
-}
-
 test "a mill that was kept before there were trials opens with no bests and no notice" {
   tab = open_with([("mill", samples.small_mill)])
   expect bests(tab) == [] and tab.count(css(".toast, .panel [role=alert]")) == 0
-  expect tab.value("Pace") == "20" and missing_presses(tab)[0] == "3"
+  expect tab.value("Pace") == "20" and pour_to_list_missing(tab)[0] == "3"
 }
 
 test "a damaged best is dropped with a notice, and costs nothing else" {
@@ -206,7 +195,8 @@ test "a best that couldn't be saved isn't lost to another tab's worse one" {
   tab.reload()
   expect bests(tab) == [haystack, "Best: {figures}"]
   tab.click("Use this layout")
-  expect kept_plan(tab) == if plan == :spiral { Plan.one_loop.layout() } else { plan.layout() }
+  expect kept_setup(tab)?.plan
+    == if plan == :spiral { Plan.one_loop.layout() } else { plan.layout() }
 }
 
 test "a tab that couldn't save its best judges a result against another tab's better one" {

@@ -1,25 +1,19 @@
 // These run without a GPU, where the mill goes on unseen.
 import shading { vec2 }
-import test_tabs { BrowserTab, css, open_blank_tab, open_tab, wait }
+import test_tabs { BrowserTab, css, open_tab, wait }
+import ./pupil { bins, figures, pour, start_over }
 import ./rules/layout { Layout }
 import ./rules/plans
-import ./rules/setup { Setup }
+import ./stored { open_on }
 
 with test_tabs
-
-fn figures(tab: BrowserTab) -> List<Text> { tab.texts(css(".figures dd")) }
-
-fn start_over(tab: BrowserTab, title: Str) {
-  tab.click("Start over")
-  tab.click(title)
-}
 
 test "counting up fills the bins, the list and the figures" {
   tab = open_tab("/")
   expect tab.is_visible("The picture needs a browser with WebGPU.")
   tab.type("Numbers to pour", "2, 3, 4, 5…")
   tab.type("Pace", "10")
-  start_over(tab, "A young spiral")
+  start_over(tab, :spiral)
   expect figures(tab) == ["0", "0", "0", "–", "–"] and tab.is_visible("10 eggs a minute")
 
   // That's time to pour the eggs from 2 to 12.
@@ -27,8 +21,7 @@ test "counting up fills the bins, the list and the figures" {
   tab.type("Pace", "0")
   wait(30s)
   expect tab.texts(css(".bin-counts dt"))[3..5] == ["7", "11–31"]
-  expect tab.texts(css(".bin-counts dd")).map(text => text.replace(" found", "")).join(" ")
-    == "10 5 2 1 1 0 0 0"
+  expect bins(tab) == "10 5 2 1 1 0 0 0"
 
   // An exponent is read here as a plain digit.
   expect tab.texts(css(".equations li")).sorted()
@@ -41,7 +34,7 @@ test "each speed runs the mill as fast as it says" {
   tab = open_tab("/")
   tab.type("Numbers to pour", "Any to 100,000")
   tab.type("Pace", "30")
-  start_over(tab, "A bare floor")
+  start_over(tab, :bare_floor)
   tab.click(speed)
 
   // With no presses these can't hatch, so there's an egg for every two of the mill's seconds.
@@ -80,7 +73,7 @@ test "the page says which press is missing, until the class builds it" {
 test "the page says when the teacher is waiting" {
   tab = open_tab("/")
   tab.type("Numbers to pour", "Any to 100,000")
-  start_over(tab, "A bare floor")
+  start_over(tab, :bare_floor)
   expect tab.is_visible("No egg is waiting for a press.")
   wait(90s)
   expect tab.is_visible("The air is full of eggs, so the teacher is waiting.")
@@ -95,7 +88,7 @@ test "a press that's built while the mill is paused is no longer asked for" {
 
 test "the page also says so when a lesson has stopped for want of the first presses" {
   tab = open_tab("/")
-  start_over(tab, "A bare floor")
+  start_over(tab, :bare_floor)
   wait(60s)
   in_the_mill = figures(tab)[2]
   wait(60s)
@@ -111,17 +104,8 @@ test "the keyboard can reach everything that has a tip" {
 
 // Opens a page with this layout, where the class isn't building and a 4 is circling.
 fn with_4_circling(plan: Layout) -> BrowserTab {
-  tab = open_blank_tab()
-  tab.store(:local, "mill", setup.write(Setup {
-    plan,
-    pour: :lesson,
-    pace: 0,
-    class_builds: false,
-  }))
-
-  tab.visit("/")
-  tab.type("Your own number", "4")
-  tab.click("Pour")
+  tab = open_on(plan)
+  pour(tab, "4")
   wait(5s)
   expect tab.is_visible("1 egg is circling. There's no press for 2.")
   tab
@@ -167,7 +151,7 @@ test "the page says when the hopper can't keep up, and stops once it can" {
 test "until something hatches, the list of results says so" {
   tab = open_tab("/")
   tab.type("Numbers to pour", "2, 3, 4, 5…")
-  start_over(tab, "A young spiral")
+  start_over(tab, :spiral)
   expect tab.texts(css(".equations"))
     == ["Nothing has hatched yet. The latest eggs will be listed here."]
   wait(1.6s)

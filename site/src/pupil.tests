@@ -1,29 +1,6 @@
-// Helpers for tests that run trials and make guesses from the panel.
-import test_tabs { BrowserTab, becomes_true, css, open_blank_tab }
-import ./rules/layout { Layout }
+// Helpers for tests that use the page's controls and read its panel.
+import test_tabs { BrowserTab, becomes_true, css }
 import ./rules/plans { Plan }
-import ./rules/setup { Setup }
-
-// Opens a page that has kept this layout, and where nothing is being poured or built.
-pub fn open_on(plan: Layout) -> BrowserTab {
-  tab = open_blank_tab()
-  tab.store(:local, "mill", setup.write(Setup {
-    plan,
-    pour: :lesson,
-    pace: 0,
-    class_builds: false,
-  }))
-
-  tab.visit("/")
-  tab
-}
-
-pub fn kept_setup(tab: BrowserTab) -> Setup? { setup.read(try tab.stored(:local, "mill")) }
-
-// The numbers of wheels and of tracks in the mill that's kept.
-pub fn kept_size(tab: BrowserTab) -> (Int, Int)? {
-  kept_setup(tab).map(kept => (kept.plan.wheels.size, kept.plan.tracks.size))
-}
 
 pub fn start_over(tab: BrowserTab, plan: Plan) {
   tab.click("Start over")
@@ -33,6 +10,43 @@ pub fn start_over(tab: BrowserTab, plan: Plan) {
 pub fn bins(tab: BrowserTab) -> Text {
   tab.texts(css(".bin-counts dd")).map(text => text.replace(" found", "")).join(" ")
 }
+
+pub fn figures(tab: BrowserTab) -> List<Text> { tab.texts(css(".figures dd")) }
+
+// ## One egg
+
+pub fn pour(tab: BrowserTab, number: Str) {
+  tab.type("Your own number", number)
+  tab.click("Pour")
+}
+
+pub fn has_box(tab: BrowserTab) -> Bool { tab.count("Guess a factor") + tab.count("Try it") > 0 }
+
+// It may take longer to go in if the mill is busy.
+pub fn pour_until_in(tab: BrowserTab, number: Str, within: Duration) {
+  pour(tab, number)
+  expect becomes_true(within, () => has_box(tab))
+}
+
+pub fn pour_and_pause(tab: BrowserTab, number: Str) {
+  pour_until_in(tab, number, 2s)
+  tab.click("Pause")
+}
+
+// The panel only lists the presses that the layout lacks for an egg that needs all 65. So unless an
+// egg is being watched already, this pours one, runs the mill until it's in, and pauses.
+pub fn pour_to_list_missing(tab: BrowserTab) -> List<Text> {
+  if tab.count(css(".tests li")) == 0 {
+    pour(tab, "99991")
+    tab.click("1×")
+    expect becomes_true(10s, () => tab.count(css(".tests li")) == 65)
+    tab.click("Pause")
+  }
+
+  tab.texts(css(".tests .missing"))
+}
+
+// ## Trials
 
 pub fn start_basket(tab: BrowserTab, title: Str) {
   tab.type("Basket", title)

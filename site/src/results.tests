@@ -1,8 +1,9 @@
 import test_tabs { BrowserTab, becomes_true, css, wait }
-import ./pupil { lines, open_on, score, skip, start_basket, start_list }
+import ./pupil { lines, score, skip, start_basket, start_list }
 import ./rules/helpers { loop_of }
 import ./rules/layout { Track }
 import ./rules/plans { Plan }
+import ./stored { open_on }
 
 with test_tabs
 

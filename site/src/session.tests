@@ -1,13 +1,15 @@
 // What outlasts a reload.
 import random
 import shading { Vec2, vec2 }
-import test_tabs { BrowserTab, css, open_blank_tab, open_tab, wait }
+import test_tabs { BrowserTab, css, open_tab, wait }
+import ./pupil { figures, pour, pour_to_list_missing }
 import ./rules/layout
 import ./rules/plans
+import ./rules/primes
 import ./rules/samples
 import ./scene/paint
-import ./viewer { Viewer, is_board, is_brown, is_shade_of, missing_presses }
-import ./rules/primes
+import ./stored { kept_setup, open_with }
+import ./viewer { Viewer, is_board, is_brown, is_shade_of }
 
 with test_tabs
 
@@ -42,7 +44,7 @@ test "a mill that was built by hand is there after a reload, with the teacher's 
   expect viewer.tab.value("Numbers to pour") == "evens" and viewer.tab.value("Pace") == "0"
   expect not viewer.tab.is_checked("The class builds what's missing")
   expect viewer.tab.texts(css(".bin-counts dd")).all(text => text == "0 found")
-  expect viewer.tab.texts(css(".figures dd")) == ["0", "0", "0", "–", "–"]
+  expect figures(viewer.tab) == ["0", "0", "0", "–", "–"]
   expect viewer.tab.is_disabled("Undo")
 
   viewer.look()
@@ -51,8 +53,7 @@ test "a mill that was built by hand is there after a reload, with the teacher's 
     expect has_track(viewer, from, to) and not has_track(viewer, to, from)
   }
 
-  viewer.tab.type("Your own number", "12")
-  viewer.tab.click("Pour")
+  pour(viewer.tab, "12")
   viewer.run("10×", 3s)
   expect viewer.tab.texts(css(".sum")) == ["12 = 22 × 3"]
 }
@@ -84,13 +85,6 @@ test "what the class builds is kept, and so are an erasure and its undoing" {
 const unreadable = "The kept mill couldn't be read"
 const unkept = "The mill isn't being kept"
 
-fn open_with(kept: Str) -> BrowserTab {
-  tab = open_blank_tab()
-  tab.store(:local, "mill", kept)
-  tab.visit("/")
-  tab
-}
-
 test "a kept mill reopens running at 1×, and nothing is kept until there's a change" {
   tab = open_tab("/")
   tab.click("10×")
@@ -100,11 +94,11 @@ test "a kept mill reopens running at 1×, and nothing is kept until there's a ch
   tab.store(:local, "mill", samples.small_mill)
   tab.reload()
   expect tab.attribute("1×", "aria-pressed") == "true" and not tab.has_text(css("body"), unreadable)
-  expect tab.texts(css(".figures dd"))[2] == "0"
+  expect figures(tab)[2] == "0"
 
   // It's kept at 20 eggs a minute.
   wait(3.5s)
-  expect tab.texts(css(".figures dd"))[2] == "1"
+  expect figures(tab)[2] == "1"
 }
 
 // The proof that a setup reads back assumes that the browser's parser finds the same numbers.
@@ -117,19 +111,19 @@ test "a browser gives back the largest mill to the last digit" {
   }
 
   before = setup.Setup { plan, pour: :counting, pace: 0, class_builds: false }
-  tab = open_with(setup.write(before))
+  tab = open_with([("mill", setup.write(before))])
 
   // Asking for a box moves the test to Chromium.
   expect tab.bounding_box(css("canvas")).width > 0
   tab.type("Pace", "10")
-  expect setup.read(tab.stored(:local, "mill") else "") == setup.Setup { ..before, pace: 10 }
+  expect kept_setup(tab) == setup.Setup { ..before, pace: 10 }
 }
 
 test "if what's kept can't be used, the page opens as on a first visit and says so" {
   set_time_limit(5m)
   first_visit = open_tab("/", browser: "another").texts(css(".panel, .bin-counts"))
   for text in samples.damaged_texts() {
-    tab = open_with(text)
+    tab = open_with([("mill", text)])
     expect tab.has_text(css("body"), unreadable)
     expect tab.texts(css(".panel, .bin-counts")) == first_visit
     tab.close()
@@ -143,8 +137,7 @@ test "while the browser won't save, the mill runs on and the panel says so" {
   viewer.tab.click("The class builds what's missing")
   viewer.tab.set_storage_full(true)
   viewer.tab.click("Build it")
-  viewer.tab.type("Your own number", "{37 * 37}")
-  viewer.tab.click("Pour")
+  pour(viewer.tab, "{37 * 37}")
 
   // Moving the view by hand keeps it still while a crowd gathers for 41.
   wait(5s)
@@ -168,15 +161,15 @@ test "two tabs leave each other's floors alone, and the latest change by hand is
   (first, second) = (open_tab("/"), open_tab("/"))
   for tab in [first, second] { tab.click("Pause") }
   take_step(first, :start_over, Int(Plan.one_loop))
-  expect missing_presses(second)[0] == "37"
+  expect pour_to_list_missing(second)[0] == "37"
   second.reload()
-  expect missing_presses(second)[0] == "47"
+  expect pour_to_list_missing(second)[0] == "47"
 
   // The first tab's floor is the same after this, but it's still the latest change.
   take_step(second, :start_over, Int(Plan.bare_floor))
   take_step(first, :start_over, Int(Plan.one_loop))
-  expect missing_presses(second)[0] == "2"
-  expect missing_presses(open_tab("/"))[0] == "47"
+  expect pour_to_list_missing(second)[0] == "2"
+  expect pour_to_list_missing(open_tab("/"))[0] == "47"
 }
 
 // ## Any change at all
@@ -185,10 +178,7 @@ type Step = start_over | undo | redo | build_it | pour | pace | toggle_class | l
 
 fn take_step(tab: BrowserTab, step: Step, choice: Int) {
   match step {
-    :start_over => {
-      tab.click("Start over")
-      tab.click(Plan.all[choice].title)
-    }
+    :start_over => pupil.start_over(tab, Plan.all[choice])
     :undo => tab.press("control+z")
     :redo => tab.press("control+shift+z")
     :build_it => if tab.count(css(".shortage button")) == 1 { tab.click(css(".shortage button")) }
@@ -205,7 +195,7 @@ fn take_step(tab: BrowserTab, step: Step, choice: Int) {
 
 fn setup_shown(tab: BrowserTab) -> (List<Text>, Text, Text, Bool) {
   class_builds = tab.is_checked("The class builds what's missing")
-  (missing_presses(tab), tab.value("Numbers to pour"), tab.value("Pace"), class_builds)
+  (pour_to_list_missing(tab), tab.value("Numbers to pour"), tab.value("Pace"), class_builds)
 }
 
 test "after any change, a page that's opened has the same presses and the same choices" {

@@ -1,12 +1,12 @@
 // Which mill is kept while several tabs are open.
 import random
 import test_tabs { BrowserTab, becomes_true, css, open_tab, wait }
-import ./pupil { kept_setup, kept_size, start_over }
+import ./pupil { pour_to_list_missing, start_over }
 import ./rules/plans { Plan }
 import ./rules/primes { press_primes }
 import ./rules/samples
 import ./rules/setup { Setup }
-import ./viewer { missing_presses }
+import ./stored { kept_setup, kept_size }
 
 with test_tabs
 
@@ -29,9 +29,9 @@ fn open_two() -> (BrowserTab, BrowserTab) {
 test "a tab that nobody touches builds on its own floor, and leaves the other tab's mill kept" {
   set_time_limit(2m)
   (first, second) = open_two()
-  expect not missing_presses(second).has("37")
+  expect not pour_to_list_missing(second).has("37")
   first.reload()
-  expect missing_presses(first) == [] and kept_size(first) == (68, 134) and not warns(first)
+  expect pour_to_list_missing(first) == [] and kept_size(first) == (68, 134) and not warns(first)
 }
 
 test "with one tab alone, what the class builds is kept, and there's no warning" {
@@ -40,24 +40,26 @@ test "with one tab alone, what the class builds is kept, and there's no warning"
   wait(1m)
   expect not warns(tab)
   tab.reload()
-  expect not missing_presses(tab).has("37") and not warns(tab)
+  expect not pour_to_list_missing(tab).has("37") and not warns(tab)
 }
 
 test "a change by hand is kept in place of another tab's mill, and the class's work is kept again" {
   set_time_limit(2m)
   (first, second) = open_two()
-  floor = missing_presses(second)
+  floor = pour_to_list_missing(second)
   second.type("Pace", "20")
   expect warns(first) and not warns(second)
 
   third = open_tab("/")
-  expect third.value("Pace") == "20" and missing_presses(third) == floor and not warns(third)
+  expect third.value("Pace") == "20" and pour_to_list_missing(third) == floor and not warns(third)
   third.close()
 
   before = kept_setup(second)
   second.click("10×")
   wait(20s)
-  expect missing_presses(second) != floor and kept_setup(second) != before and not warns(second)
+  expect pour_to_list_missing(second) != floor
+    and kept_setup(second) != before
+    and not warns(second)
 }
 
 test "a save that a sleeping tab never heard of is left alone, even if it can't be read" {
@@ -108,7 +110,7 @@ fn pause_on(tab: BrowserTab, kept: Setup) -> Account {
 
 // Nothing is poured but an egg that needs every press, so the class builds them in order.
 fn let_class_build(edit account: Account) {
-  missing = missing_presses(account.tab)
+  missing = pour_to_list_missing(account.tab)
   account.tab.click("10×")
   expect becomes_true(1m, () => account.tab.count(css(".tests .missing")) < missing.size)
   account.tab.click("Pause")

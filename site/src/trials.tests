@@ -1,12 +1,14 @@
 import shading { vec2 }
 import test_tabs { BrowserTab, TestColor, css, open_tab, wait }
-import ./pupil { bins, is_in_trial, open_on, skip, start_basket, start_list }
+import ./pupil {
+  bins, is_in_trial, lines, pour, pour_to_list_missing, skip, start_basket, start_list, start_over,
+}
 import ./rules/helpers { loop_of }
 import ./rules/layout { Track }
 import ./rules/plans { Plan }
-import ./rules/setup
 import ./scene/counts
-import ./viewer { Viewer, is_brown, missing_presses }
+import ./stored { kept_setup, open_on }
+import ./viewer { Viewer, is_brown }
 
 with test_tabs
 
@@ -65,7 +67,7 @@ test "a list that's refused says why, keeps the typing, and starts no trial" {
 
 test "in a trial, no button or key builds, undoes, starts over or pours" {
   tab = open_tab("/")
-  for plan in [Plan.one_loop, Plan.whole_mill] { pupil.start_over(tab, plan) }
+  for plan in [Plan.one_loop, Plan.whole_mill] { start_over(tab, plan) }
   tab.click("Undo")
   kept = tab.stored(:local, "mill")
   start_basket(tab, "The top hundred")
@@ -77,7 +79,7 @@ test "in a trial, no button or key builds, undoes, starts over or pours" {
   expect tab.texts(css(".panel :is(input, select, textarea, .shortage)")) == []
   for key in ["control+z", "control+shift+z", "control+shift+z", "e"] { tab.press(key) }
   tab.click("Back to the lesson")
-  expect tab.stored(:local, "mill") == kept and missing_presses(tab)[0] == "47"
+  expect tab.stored(:local, "mill") == kept and pour_to_list_missing(tab)[0] == "47"
   expect tab.is_enabled("Undo") and tab.is_enabled("Redo")
   expect tab.attribute("Track", "aria-pressed") == "true"
 }
@@ -88,7 +90,7 @@ test "a reload during a trial opens the lesson" {
   wait(20s)
   tab.reload()
   expect not is_in_trial(tab) and bins(tab) == "0 0 0 0 0 0 0 0"
-  expect missing_presses(tab)[0] == "47"
+  expect pour_to_list_missing(tab)[0] == "47"
 }
 
 fn lesson_shown(tab: BrowserTab) -> List<Text> {
@@ -102,8 +104,7 @@ test "after trials, the lesson is as it was, and goes on just like one that had 
   for it in [tab, twin] {
     it.click("Pause")
     it.click("Build it")
-    it.type("Your own number", "91")
-    it.click("Pour")
+    pour(it, "91")
   }
 
   for (time, bests) in [(3s, 0), (20s, 1)] {
@@ -157,7 +158,7 @@ test "in a trial, the pointer builds nothing, whatever tool was in hand" {
     viewer.click_at(site)
     if tool == "Track" { viewer.drag(hopper, hopper + vec2(0, 7)) }
     viewer.tab.click("Back to the lesson")
-    expect setup.read(viewer.tab.stored(:local, "mill") else "")?.plan == plan
+    expect kept_setup(viewer.tab)?.plan == plan
   }
 }
 
@@ -182,7 +183,7 @@ test "a finished trial's marks are on the floor until the lesson runs" {
   set_time_limit(5m)
   viewer = Viewer.open()
   viewer.tab.type("Pace", "0")
-  pupil.start_over(viewer.tab, :spiral)
+  start_over(viewer.tab, :spiral)
   start_list(viewer.tab, "12")
   skip(viewer.tab)
   for is_back in [false, true] {
@@ -218,7 +219,7 @@ test "the marks outlast an unfinished trial, but not a change of layout" {
   wait(10s)
   expect has_marks(tab)
 
-  if each(true, false) { tab.click("Undo") } else { pupil.start_over(tab, :one_loop) }
+  if each(true, false) { tab.click("Undo") } else { start_over(tab, :one_loop) }
   expect not has_marks(tab)
 }
 
@@ -236,7 +237,7 @@ test "a trial can be run, skipped and left by the keyboard alone, which never lo
   expect tab.is_focused(css("#trial"))
   for key in ["tab", "tab", "enter"] { tab.press(key) }
   wait(1s)
-  expect pupil.lines(tab)[0].starts_with("91 = 7 × 13") and tab.is_focused(css("#trial"))
+  expect lines(tab)[0].starts_with("91 = 7 × 13") and tab.is_focused(css("#trial"))
   for key in ["tab", "enter"] { tab.press(key) }
   expect not is_in_trial(tab) and tab.is_focused("Run a trial")
 }

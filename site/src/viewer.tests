@@ -1,8 +1,9 @@
 // Helpers for tests that point at the picture and read its colors.
 import shading { Rgb, Vec2, vec2 }
-import test_tabs { BrowserTab, TestColor, becomes_true, css, open_blank_tab, wait }
+import test_tabs { BrowserTab, TestColor, css, open_blank_tab, wait }
 import extra/gestures { Motion }
 import ./lens { Lens }
+import ./pupil { start_over }
 import ./rules/layout { Layout }
 import ./rules/plans { Plan }
 import ./scene/instant { Instant }
@@ -112,8 +113,7 @@ pub fn Viewer.touch(self, at: Vec2, to: Vec2?) {
 pub fn Viewer.on_bare_floor() -> Viewer {
   var viewer = Viewer.open()
   viewer.tab.type("Pace", "0")
-  viewer.tab.click("Start over")
-  viewer.tab.click("A bare floor")
+  start_over(viewer.tab, :bare_floor)
   wait(300ms)
   viewer.frame(Plan.bare_floor.layout())
   viewer.zoom(0.5)
@@ -149,17 +149,4 @@ pub fn Viewer.aim_at(edit self, at: Vec2) {
   }
 
   @lens.follow(Motion { x: 0, y: 0, dx: F64(step.x) * F64(-across), dy: F64(step.y) * F64(-down) })
-}
-
-// The presses that the layout lacks, as the panel shows them for an egg that needs all 65.
-pub fn missing_presses(tab: BrowserTab) -> List<Text> {
-  if tab.count(css(".tests li")) == 0 {
-    tab.type("Your own number", "99991")
-    tab.click("Pour")
-    tab.click("1×")
-    expect becomes_true(10s, () => tab.count(css(".tests li")) == 65)
-    tab.click("Pause")
-  }
-
-  tab.texts(css(".tests .missing"))
 }

@@ -1,12 +1,13 @@
 // How the view allows for a crowd of circling eggs.
 import shading { vec2 }
-import test_tabs { css, wait }
+import test_tabs { wait }
+import ./pupil { figures }
+import ./rules/layout
 import ./rules/plans { Plan }
+import ./rules/primes
 import ./scene/paint
 import ./scene/sky { Sky }
 import ./viewer { Viewer, is_brown, is_red, is_shade_of }
-import ./rules/layout
-import ./rules/primes
 
 with test_tabs
 
@@ -28,7 +29,7 @@ fn let_it_crowd(viewer: Viewer) {
   wait(30s)
   viewer.tab.press("p")
   expect viewer.tab.is_visible("76 eggs are circling. There's no press for 37.")
-  expect viewer.tab.texts(css(".figures dd"))[2] == "76"
+  expect figures(viewer.tab)[2] == "76"
 }
 
 // Works out the view of the 76 from a mill and a sky of its own.
