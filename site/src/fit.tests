@@ -2,7 +2,9 @@
 import random
 import test_tabs { BrowserTab, becomes_true, css, open_blank_tab }
 import ./pupil { pour_until_in, skip, start_basket, start_list }
+import ./rules/plans { Plan }
 import ./rules/samples
+import ./stored { open_on }
 
 with test_tabs
 
@@ -39,6 +41,25 @@ test "a watched egg and a trial's result fit a tablet, a classroom's board and a
   }
 
   expect not scrolls_sideways(tab)
+}
+
+test "a trial fits a phone, and its widest result fits the panel" {
+  set_time_limit(3m)
+  tab = open_on(Plan.one_loop.layout())
+  tab.resize(each(320, 390, 1200), 700)
+  start_list(tab, "9".repeat(80))
+  expect not tab.overflows_horizontally(css("html"))
+    and not tab.overflows_horizontally(css(".panel"))
+
+  start_basket(tab, "The top hundred")
+  expect 0 <= tab.bounding_box("Skip to the end").y < 670
+  skip(tab)
+  for part in [css("html"), css(".panel"), css(".scores"), css(".fates")] {
+    expect not tab.overflows_horizontally(part)
+  }
+
+  tab.click("Back to the lesson")
+  expect not tab.overflows_horizontally(css("html")) and tab.is_visible("Use this layout")
 }
 
 // ## Every part, at any width

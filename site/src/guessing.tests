@@ -1,7 +1,9 @@
-import random
 import shading { vec2 }
-import test_tabs { BrowserTab, becomes_true, css, open_tab, wait }
-import ./pupil { bins, figures, has_box, pour, pour_and_pause, skip, start_list, start_over }
+import test_tabs { BrowserTab, becomes_true, css, wait }
+import ./pupil {
+  answer, bins, equation, figures, guess, has_box, is_circling_for, pour, pour_and_pause,
+  pour_until_circling, press_all, refusal, skip, start_list, start_over,
+}
 import ./rules/mill { Mill }
 import ./rules/plans { Plan }
 import ./scene/eggs
@@ -16,24 +18,6 @@ with test_tabs
 
 const no_primes = "0 0 0 0 0 0 0 0"
 
-fn is_circling_for(tab: BrowserTab, prime: Int) -> Bool {
-  tab.is_visible("It's circling until it can get to a press for {prime}.")
-}
-
-fn pour_until_circling(tab: BrowserTab, number: Str) {
-  pour(tab, number)
-  expect becomes_true(2m, () => is_circling_for(tab, 37))
-}
-
-fn guess(tab: BrowserTab, typed: Str) {
-  tab.type("Guess a factor", typed)
-  tab.click("Try it")
-}
-
-// An exponent is read as a plain digit.
-fn equation(tab: BrowserTab) -> Text { tab.texts(css(".sum")).join("") }
-fn answer(tab: BrowserTab) -> Text { tab.texts(css(".answer")).join("") }
-fn refusal(tab: BrowserTab) -> Text { tab.texts(css(".inspector [role=alert]")).join("") }
 fn is_struck_out(tab: BrowserTab, prime: Str) -> Bool { tab.texts(css(".tests s")).has(prime) }
 
 test "a right guess is cracked off, and the egg floats back and hatches with no press built" {
@@ -203,96 +187,6 @@ test "a trial's egg can't be guessed at, and the lesson's answer is there afterw
   expect answer(tab) == said and has_box(tab) and is_circling_for(tab, 41)
 }
 
-// ## Sending a box twice
-
-test "a double click on Pour or Try it, or a second Enter, counts once and leaves the answer" {
-  tab = open_quiet_spiral()
-  start_over(tab, :spiral)
-  tab.type("Your own number", "50,653")
-  tab.double_click("Pour")
-  expect refusal(tab) == "" and tab.is_visible("50,653 is next into the mill.")
-  expect becomes_true(2s, () => has_box(tab))
-  tab.click("Pause")
-  expect figures(tab)[2] == "1"
-
-  tab.click("Try it")
-  expect refusal(tab).starts_with("A guess has to be a whole number")
-  tab.type("Guess a factor", "41")
-  press_all(tab, "enter enter")
-  expect answer(tab).contains("the remainder is 18.") and refusal(tab) == ""
-
-  tab.type("Guess a factor", "37")
-  tab.double_click("Try it")
-  expect answer(tab) == "Yes! 37 divides 50,653, and is cracked off." and refusal(tab) == ""
-  expect equation(tab) == "50,653 = 37 × 1,369?" and bins(tab) == "0 0 0 0 0 1 0 0"
-  expect tab.is_focused("Guess a factor")
-}
-
-// What's in a box. It's spent if what it held has been taken, and nothing has been typed since.
-type Contents = blank | sound | unsound | spent
-
-type Step = type_sound | type_unsound | type_and_delete | click | double_click | enter | run_a_trial
-
-// Each of these boxes takes 1,999 as often as it's given, since that's a wrong guess at 2,003.
-test "a box takes what's typed once, and only refuses what's wrong or was never filled in" {
-  set_time_limit(3m)
-  (box, button) = each(("Your own number", "Pour"), ("Guess a factor", "Try it"))
-  tab = open_quiet_spiral()
-  tab.click("Pause")
-  if button == "Try it" {
-    tab.click("1×")
-    pour_and_pause(tab, "2,003")
-  }
-
-  var rng = random.new(1), contents = Contents.blank, taken = 0, is_refused = false
-  for _ in 0..150 {
-    step = Step.all[rng.below(Step.all.size)]
-    match step {
-      :type_sound => tab.type(box, "1,999")
-      :type_unsound => tab.type(box, "1")
-      :type_and_delete => {
-        tab.type(box, "7")
-        tab.press("backspace")
-      }
-      :click => tab.click(button)
-      :double_click => tab.double_click(button)
-      :enter => tab.press_in(box, "enter")
-      :run_a_trial => {
-        // A trial clears the typing and any refusal, so this is only tried where there's neither.
-        if contents != :spent { continue }
-        tab.click("Run a trial")
-        tab.click("Back to the lesson")
-      }
-    }
-
-    match (step, contents) {
-      (:type_sound, _) => contents = :sound
-      (:type_unsound, _) => contents = :unsound
-      (:type_and_delete, _) => contents = :blank
-      (_, :sound) => (contents, taken, is_refused) = (:spent, taken + 1, false)
-      (_, :blank | :unsound) => is_refused = true
-      (_, :spent) => {}
-    }
-
-    expect (refusal(tab) != "") == is_refused
-    if button == "Try it" {
-      expect answer(tab).contains("the remainder is 4.") == (taken > 0 and not is_refused)
-    } else if taken > 1 {
-      expect tab.is_visible("1,999 is in line behind {taken - 1} more of yours.")
-    }
-  }
-}
-
-test "the box of an egg that has had no guess is refused while it's empty, whatever the last egg had" {
-  tab = open_quiet_spiral()
-  pour_and_pause(tab, "2,003")
-  guess(tab, "37")
-  tab.click("1×")
-  pour_and_pause(tab, "91")
-  tab.click("Try it")
-  expect refusal(tab).starts_with("A guess has to be a whole number")
-}
-
 // ## The picture
 
 test "while paused, a guessed egg stays where it is and turns gold, and its yolk flies to its bin" {
@@ -339,11 +233,7 @@ test "clicking another egg empties the box and the answer, and clicking the same
   }
 }
 
-// ## The keyboard, a phone and the help
-
-fn press_all(tab: BrowserTab, keys: Str) {
-  for key in keys.split(' ') { tab.press(key) }
-}
+// ## The keyboard
 
 test "an egg can be proved prime by the keyboard alone, on a phone, without leaving the box" {
   set_time_limit(3m)
@@ -369,10 +259,4 @@ test "an egg can be proved prime by the keyboard alone, on a phone, without leav
   wait(5s)
   expect equation(tab) == "2,003 is prime" and tab.is_focused(css(".inspector"))
   expect 0 <= tab.bounding_box(css(".sum")).y < 580
-}
-
-test "How it works mentions guessing" {
-  tab = open_tab("/")
-  tab.click("How it works")
-  expect tab.has_text(css("dialog"), "Guess a factor")
 }

@@ -13,6 +13,10 @@ pub fn bins(tab: BrowserTab) -> Text {
 
 pub fn figures(tab: BrowserTab) -> List<Text> { tab.texts(css(".figures dd")) }
 
+pub fn press_all(tab: BrowserTab, keys: Str) {
+  for key in keys.split(' ') { tab.press(key) }
+}
+
 // ## One egg
 
 pub fn pour(tab: BrowserTab, number: Str) {
@@ -32,6 +36,25 @@ pub fn pour_and_pause(tab: BrowserTab, number: Str) {
   pour_until_in(tab, number, 2s)
   tab.click("Pause")
 }
+
+pub fn is_circling_for(tab: BrowserTab, prime: Int) -> Bool {
+  tab.is_visible("It's circling until it can get to a press for {prime}.")
+}
+
+pub fn pour_until_circling(tab: BrowserTab, number: Str) {
+  pour(tab, number)
+  expect becomes_true(2m, () => is_circling_for(tab, 37))
+}
+
+pub fn guess(tab: BrowserTab, typed: Str) {
+  tab.type("Guess a factor", typed)
+  tab.click("Try it")
+}
+
+// An exponent is read as a plain digit.
+pub fn equation(tab: BrowserTab) -> Text { tab.texts(css(".sum")).join("") }
+pub fn answer(tab: BrowserTab) -> Text { tab.texts(css(".answer")).join("") }
+pub fn refusal(tab: BrowserTab) -> Text { tab.texts(css(".inspector [role=alert]")).join("") }
 
 // The panel only lists the presses that the layout lacks for an egg that needs all 65. So unless an
 // egg is being watched already, this pours one, runs the mill until it's in, and pauses.

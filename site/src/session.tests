@@ -157,21 +157,6 @@ test "while the browser won't save, the mill runs on and the panel says so" {
   expect has_track(viewer, grown.center(11), grown.center(1))
 }
 
-test "two tabs leave each other's floors alone, and the latest change by hand is kept" {
-  (first, second) = (open_tab("/"), open_tab("/"))
-  for tab in [first, second] { tab.click("Pause") }
-  take_step(first, :start_over, Int(Plan.one_loop))
-  expect pour_to_list_missing(second)[0] == "37"
-  second.reload()
-  expect pour_to_list_missing(second)[0] == "47"
-
-  // The first tab's floor is the same after this, but it's still the latest change.
-  take_step(second, :start_over, Int(Plan.bare_floor))
-  take_step(first, :start_over, Int(Plan.one_loop))
-  expect pour_to_list_missing(second)[0] == "2"
-  expect pour_to_list_missing(open_tab("/"))[0] == "47"
-}
-
 // ## Any change at all
 
 type Step = start_over | undo | redo | build_it | pour | pace | toggle_class | let_it_run

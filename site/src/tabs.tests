@@ -14,6 +14,21 @@ const warning = "Another tab's mill is the one being kept. A change here will re
 
 fn warns(tab: BrowserTab) -> Bool { tab.texts(css(".panel [role=alert]")).has(warning) }
 
+test "two tabs leave each other's floors alone, and the latest change by hand is kept" {
+  (first, second) = (open_tab("/"), open_tab("/"))
+  for tab in [first, second] { tab.click("Pause") }
+  start_over(first, :one_loop)
+  expect pour_to_list_missing(second)[0] == "37"
+  second.reload()
+  expect pour_to_list_missing(second)[0] == "47"
+
+  // The first tab's floor is the same after this, but it's still the latest change.
+  start_over(second, :bare_floor)
+  start_over(first, :one_loop)
+  expect pour_to_list_missing(second)[0] == "2"
+  expect pour_to_list_missing(open_tab("/"))[0] == "47"
+}
+
 // The first has all 65 presses, and the second has been left alone for a minute.
 fn open_two() -> (BrowserTab, BrowserTab) {
   (first, second) = (open_tab("/"), open_tab("/"))

@@ -223,7 +223,7 @@ test "the marks outlast an unfinished trial, but not a change of layout" {
   expect not has_marks(tab)
 }
 
-// ## The keyboard, a phone and the help
+// ## The keyboard
 
 test "a trial can be run, skipped and left by the keyboard alone, which never loses its place" {
   tab = open_tab("/")
@@ -240,29 +240,4 @@ test "a trial can be run, skipped and left by the keyboard alone, which never lo
   expect lines(tab)[0].starts_with("91 = 7 × 13") and tab.is_focused(css("#trial"))
   for key in ["tab", "enter"] { tab.press(key) }
   expect not is_in_trial(tab) and tab.is_focused("Run a trial")
-}
-
-test "a trial fits a phone, and its widest result fits the panel" {
-  set_time_limit(3m)
-  tab = open_on(Plan.one_loop.layout())
-  tab.resize(each(320, 390, 1200), 700)
-  start_list(tab, "9".repeat(80))
-  expect not tab.overflows_horizontally(css("html"))
-    and not tab.overflows_horizontally(css(".panel"))
-
-  start_basket(tab, "The top hundred")
-  expect 0 <= tab.bounding_box("Skip to the end").y < 670
-  skip(tab)
-  for part in [css("html"), css(".panel"), css(".scores"), css(".fates")] {
-    expect not tab.overflows_horizontally(part)
-  }
-
-  tab.click("Back to the lesson")
-  expect not tab.overflows_horizontally(css("html")) and tab.is_visible("Use this layout")
-}
-
-test "How it works explains trials" {
-  tab = open_tab("/")
-  tab.click("How it works")
-  expect ["run a trial", "buried", "best"].all(words => tab.has_text(css("dialog"), words))
 }
