@@ -85,6 +85,20 @@ test "a guess works while paused, Undo doesn't take it back, and the egg counts 
   expect figures(tab)[..3] == ["1", "1", "0"] and bins(tab) == "0 0 0 1 1 0 0 0"
 }
 
+test "an egg that's floating back can be guessed at, and each of its primes is binned once" {
+  tab = open_quiet_spiral()
+  pour_until_circling(tab, "1,517")
+  tab.click("Pause")
+  tab.click("Build it")
+  expect tab.is_visible("It's floating back to the hopper.")
+  guess(tab, "41")
+  expect tab.is_visible("No test is left, so that's prime.")
+
+  tab.click("1×")
+  wait(10s)
+  expect equation(tab) == "1,517 = 37 × 41" and bins(tab) == "0 0 0 0 0 2 0 0"
+}
+
 test "a guess that can't be taken says why, keeps the typing, and changes nothing" {
   tab = open_quiet_spiral()
   pour_until_circling(tab, "2,003")

@@ -1,9 +1,10 @@
 import random
 import test_tabs { css }
-import ./pupil { pour }
+import ./pupil { is_circling_for, pour }
 import ./rules/layout { Layout }
 import ./rules/plans { Plan }
 import ./scene/motion
+import ./scene/sky { Sky }
 import ./stored { kept_setup, kept_size }
 import ./tools { Tool }
 import ./viewer { Viewer, is_board, is_brown, is_shade_of }
@@ -15,6 +16,11 @@ const below = hopper + vec2(0, 8)
 
 // A point on the wood of a wheel, between two of its pockets.
 const on_wood = vec2(0.66, 1.6)
+
+// The middle of the ring that eggs are circling on a first visit.
+fn opening_ring() -> Vec2 {
+  plans.next_site(Plan.spiral.layout()) else panic("there's no site")
+}
 
 // Nothing is kept until there's a change.
 fn floor_of(viewer: Viewer) -> Layout { kept_setup(viewer.tab)?.plan else Plan.spiral.layout() }
@@ -76,7 +82,7 @@ test "a drag shows its chalk arrow, and one on the floor moves the view" {
 test "clicking the ring that eggs are circling builds their press" {
   set_time_limit(5m)
   viewer = Viewer.open()
-  viewer.click_at(plans.next_site(Plan.spiral.layout()) else panic("there's no site"))
+  viewer.click_at(opening_ring())
   viewer.run("1×", 500ms)
   expect viewer.tab.is_visible("No egg is waiting for a press.")
 }
@@ -96,7 +102,7 @@ test "a double click with Erase takes a press away, and builds nothing in its pl
 test "a click in the ring builds its press with Track, and not with Erase or Move" {
   set_time_limit(5m)
   viewer = Viewer.open()
-  ring = plans.next_site(Plan.spiral.layout()) else panic("there's no site")
+  ring = opening_ring()
   for tool in ["Erase", "Move"] {
     viewer.tab.click(tool)
     viewer.click_at(ring)
@@ -123,6 +129,63 @@ test "a click on a press that an egg is circling joins it with Track, and not wi
     viewer.click_at(below)
     expect kept_size(viewer.tab) == (2, tracks)
   }
+}
+
+test "a click in the ring with Press builds the press alone, and Join it then lays its tracks" {
+  set_time_limit(5m)
+  viewer = Viewer.open()
+  viewer.tab.click("Press")
+  viewer.click_at(opening_ring())
+  expect kept_size(viewer.tab) == (15, 26)
+  expect viewer.tab.has_text(css(".shortage"), "No track leads to 37.")
+
+  viewer.tab.click("Join it")
+  expect kept_size(viewer.tab) == (15, 28)
+  expect viewer.tab.is_visible("No egg is waiting for a press.")
+}
+
+test "a click that's both in the ring and on an egg picks the egg, and builds nothing" {
+  set_time_limit(5m)
+  viewer = Viewer.open()
+  (mill, ring) = (session.opening_room().mill, opening_ring())
+  var air = Sky()
+  air.follow(mill, viewer.instant(mill.beats), 0)
+  egg = air.positions.values().min_by(at => (at - ring).length()) else panic("there's no egg")
+  at = ring + (egg - ring).normalize_or_zero() * (layout.wheel_radius - 0.1)
+  expect (egg - at).length() < 0.8
+
+  viewer.click_at(at)
+  expect is_circling_for(viewer.tab, 37) and kept_size(viewer.tab) is none
+}
+
+test "a press that a click would join is ringed in chalk under the pointer, as any wheel is" {
+  set_time_limit(5m)
+  var viewer = Viewer.open()
+  for factor in [0.5, 2.0] { viewer.zoom(factor) }
+  viewer.tab.click("Press")
+  viewer.click_at(opening_ring())
+  viewer.tab.click("Track")
+  rim = List.filled_by(40, k => opening_ring() + shading.direction(F32(k) / 40) * 2.17)
+  viewer.look()
+  before = rim.map(at => viewer.on_floor(at))
+
+  viewer.point_at(opening_ring())
+  viewer.look()
+  expect rim.filter(at => viewer.on_floor(at).b > 120).size > before.count(it => it.b > 120) + 5
+}
+
+test "a change that's refused says why, and isn't kept or left to undo" {
+  set_time_limit(5m)
+  viewer = Viewer.open()
+  plan = Plan.spiral.layout()
+  viewer.tab.click("Erase")
+  viewer.click_at(plan.center(layout.hopper))
+  expect viewer.tab.is_visible("The hopper has to stay as it is.")
+
+  viewer.tab.click("Track")
+  viewer.drag(plan.center(layout.hopper), plan.center(1))
+  expect viewer.tab.is_visible("That track is already there.")
+  expect viewer.tab.stored_keys(:local) == [] and viewer.tab.is_disabled("Undo")
 }
 
 test "a long track is a bridge over the wheels in its way" {

@@ -1,12 +1,17 @@
 // What comes of sending "Your own number" or "Guess a factor" twice.
 import random
-import test_tabs { becomes_true }
+import test_tabs { becomes_true, wait }
 import ./pupil {
   answer, bins, equation, figures, guess, has_box, pour_and_pause, press_all, refusal, start_over,
 }
 import ./stored { open_quiet_spiral }
 
 with test_tabs
+
+const no_number = "Choose a whole number from 2 to 100,000."
+
+const no_guess =
+  "A guess has to be a whole number, at least 2 and less than the 2,003 that's left in the shell."
 
 test "a double click on Pour or Try it, or a second Enter, counts once and leaves the answer" {
   tab = open_quiet_spiral()
@@ -94,4 +99,54 @@ test "the box of an egg that has had no guess is refused while it's empty, whate
   pour_and_pause(tab, "91")
   tab.click("Try it")
   expect refusal(tab).starts_with("A guess has to be a whole number")
+}
+
+test "the box for guesses starts afresh when its egg is watched again, and Pour's never does" {
+  tab = open_quiet_spiral()
+  tab.click("Pour")
+  expect refusal(tab) == no_number
+  pour_and_pause(tab, "2,003")
+  guess(tab, "37")
+
+  tab.click("Stop watching")
+  tab.click("find the oldest")
+  tab.click("Try it")
+  expect refusal(tab) == no_guess
+
+  start_over(tab, :spiral)
+  tab.click("Pour")
+  expect refusal(tab) == "" and tab.count("Stop watching") == 0
+  tab.click("1×")
+  wait(5s)
+  expect figures(tab)[..3] == ["0", "0", "0"]
+}
+
+test "a trial empties both boxes, and what had been typed in them still counts as typing" {
+  tab = open_quiet_spiral()
+  pour_and_pause(tab, "2,003")
+  guess(tab, "37")
+  tab.type("Guess a factor", "41")
+  tab.type("Your own number", "91")
+  tab.click("Run a trial")
+  tab.click("Back to the lesson")
+  expect tab.value("Guess a factor") == "" and tab.value("Your own number") == ""
+  expect answer(tab).contains("the remainder is 5.")
+
+  tab.click("Try it")
+  expect refusal(tab) == no_guess
+  tab.click("Pour")
+  expect refusal(tab) == no_number + no_guess
+}
+
+test "watching a trial's egg doesn't make the lesson's box start afresh" {
+  tab = open_quiet_spiral()
+  pour_and_pause(tab, "2,003")
+  guess(tab, "37")
+  tab.click("Run a trial")
+  wait(1s)
+  tab.click("find the oldest")
+  tab.click("Stop watching")
+  tab.click("Back to the lesson")
+  tab.click("Try it")
+  expect refusal(tab) == "" and answer(tab).contains("the remainder is 5.")
 }

@@ -1,7 +1,7 @@
 // Which mill is kept while several tabs are open.
 import random
 import test_tabs { BrowserTab, becomes_true, css, open_tab, wait }
-import ./pupil { pour_to_list_missing, start_over }
+import ./pupil { is_in_trial, pour_to_list_missing, skip, start_basket, start_over }
 import ./rules/plans { Plan }
 import ./rules/primes { press_primes }
 import ./rules/samples
@@ -106,6 +106,23 @@ test "a mill that another tab has changed and changed back is still that tab's" 
   first.close()
   wait(20s)
   expect kept_size(second) == (14, 26) and warns(second)
+}
+
+test "a tab is warned during its trial, and neither its best nor its own layout ends that" {
+  set_time_limit(2m)
+  (first, second) = (open_tab("/"), open_tab("/"))
+  second.click("Pause")
+  start_basket(first, "2 to 100")
+  start_over(second, :one_loop)
+  expect is_in_trial(first) and warns(first)
+
+  skip(first)
+  first.click("Back to the lesson")
+  for uses_layout in [false, true] {
+    if uses_layout { first.click("Use this layout") }
+    expect first.texts(css(".bests b")) == ["Best: 0 buried, 85 s"] and warns(first)
+    expect kept_setup(first)?.plan == Plan.one_loop.layout()
+  }
 }
 
 // ## Any turns that three tabs might take

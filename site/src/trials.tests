@@ -31,6 +31,35 @@ test "a trial starts with no eggs and empty bins, and keeps to the speeds and Pa
   expect progress(tab)[0] == "30 s of 600"
 }
 
+// The clock's buttons that are pressed in, and the line above the picture.
+fn speed_and_hint(tab: BrowserTab) -> List<Text> {
+  ["Pause", "½×", "1×", "3×", "10×"]
+      .filter(label => tab.attribute(label, "aria-pressed") == "true")
+      .map(label => Text(label))
+    + tab.texts(css(".hint"))
+}
+
+test "a trial starts at the lesson's speed, and gives that back with the tool's hint" {
+  tab = open_tab("/")
+  tab.click("3×")
+  tab.click("Move")
+  start_basket(tab, "2 to 100")
+  expect speed_and_hint(tab)
+    == ["3×", "This is a trial. Nothing can be built or poured until you go back to the lesson."]
+  wait(2.1s)
+  expect progress(tab)[0] == "6 s of 600"
+
+  tab.click("10×")
+  skip(tab)
+  expect speed_and_hint(tab)
+    == ["10×", "Each press shows its number of tests, and the bolder tracks carried more eggs."]
+
+  tab.click("Back to the lesson")
+  expect speed_and_hint(tab) == ["Pause", "Drag a wheel to move it, with its tracks."]
+  tab.press("p")
+  expect speed_and_hint(tab) == ["3×", "Drag a wheel to move it, with its tracks."]
+}
+
 test "a trial's pieces go into its own bins, and its eggs can be watched" {
   tab = open_on(loop_of([2, 3]))
   start_list(tab, "12, 70 7-9")

@@ -2,6 +2,7 @@
 import random
 import test_tabs { css, open_tab, wait }
 import ./pupil { pour, pour_to_list_missing }
+import ./stored { kept_size }
 
 with test_tabs
 
@@ -32,6 +33,22 @@ test "undo brings back the layout that starting over took away" {
   expect pour_to_list_missing(tab)[0] == "2" and tab.is_enabled("Undo")
   tab.click("Undo")
   expect pour_to_list_missing(tab)[0] == "41"
+}
+
+test "undo goes back through the last 100 layouts, and no further" {
+  set_time_limit(3m)
+  tab = open_tab("/")
+  tab.click("Pause")
+  for k in 0..101 {
+    pupil.start_over(tab, if k % 2 == 0 { :one_loop } else { :bare_floor })
+  }
+
+  for _ in 0..100 {
+    expect tab.is_enabled("Undo")
+    tab.click("Undo")
+  }
+
+  expect tab.is_disabled("Undo") and kept_size(tab) == (15, 15)
 }
 
 type Step = start_over(Plan) | undo | redo
