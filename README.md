@@ -134,6 +134,13 @@ A few things are checked at run time, and panic if they're wrong: that a wheel o
 - A prime that's guessed flies to its bin in real time, so it lands even while the mill is paused. It rings its chime too.
 - The chimes need a picture, and are silent without one.
 
+## Known limits
+
+- The floor slides under a drag while the view follows an egg.
+- Start over turns the class's building back on, except on a bare floor, and Undo leaves it on. A reload after Start over loses the old floor.
+- A kept mill that can't be read is replaced by the class's first press, but not by starting over with the young spiral.
+- Escape in the box for guesses stops watching the egg.
+
 ## The code
 
 It's all in site/src. rules/ is the mill itself, which runs in whole beats and knows nothing of the page, so start with rules/mill.stet. scene/ draws it, with each shape cut out of a quad by its shader, and the digits too. The files at the top are the page: session.stet holds the mill and keeps it in the browser, stage.stet runs and draws it, and hand.stet and tools.stet change it. guessing.stet is the box for guesses. A trial is rules/trial.stet. trials.stet and results.stet are its part of the panel, and keepsakes.stet keeps the bests and your list.
