@@ -1,8 +1,8 @@
 // The box in which a pupil guesses a factor of the egg that's being watched, and the answer.
-import ./rules/baskets { read_number }
 import ./rules/egg { Verdict }
 import ./rules/primes { Number }
 import ./session
+import ./rules/typed_number { read_number }
 
 type Refusal = unreadable | too_large(Number)
 

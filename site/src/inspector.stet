@@ -1,12 +1,12 @@
 // The panel for one egg: its pieces, the tests that it remembers, and where it's going.
 import ./equation { Equation }
 import ./guessing { Answer, GuessBox }
-import ./rules/baskets { read_number }
 import ./rules/bins { Bin }
 import ./rules/primes { press_primes }
 import ./rules/roller { Roller }
 import ./session
 import ./viewpoint
+import ./rules/typed_number { read_number }
 
 pub view Inspector() {
   // It takes the focus if the egg hatches while that's in the box for guesses.

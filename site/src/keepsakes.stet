@@ -21,7 +21,9 @@ helper keeper(basket: Basket) {
   var unsaved: Best? = none
 
   pub live value = best.better_of(@slot.value, @unsaved)
-  pub live has_failed = @value != @slot.value
+
+  // Whether this tab's best is better than the one that's kept.
+  pub live is_unkept = @value != @slot.value
 
   // It's compared with this tab's best, and with the newest that any tab has saved.
   pub fn offer(entry: Best) -> Standing {
@@ -56,9 +58,9 @@ pub fn best_for(basket: Basket) -> Best? {
 
 pub fn is_unkept(basket: Basket) -> Bool {
   match basket {
-    :first_hundred => @first_hundred.has_failed
-    :needles => @needles.has_failed
-    :top_hundred => @top_hundred.has_failed
+    :first_hundred => @first_hundred.is_unkept
+    :needles => @needles.is_unkept
+    :top_hundred => @top_hundred.is_unkept
   }
 }
 

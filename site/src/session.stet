@@ -8,12 +8,12 @@ import ./rules/best { Best, Standing }
 import ./rules/classroom { Classroom }
 import ./rules/egg { Verdict }
 import ./rules/layout { Layout }
-import ./rules/mill { Guessed, Mill, News }
+import ./rules/mill { Guessed, Mill, News, beats_a_minute }
 import ./rules/outcome { Outcome }
 import ./rules/plans { Plan }
 import ./rules/primes { Number }
 import ./rules/setup { Setup }
-import ./rules/teacher { Pace, Pour, beats_a_minute }
+import ./rules/teacher { Pace, Pour }
 import ./rules/trial { Trial }
 import ./rules/watch { Watch }
 import ./rules/work { Work }

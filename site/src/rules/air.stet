@@ -3,7 +3,7 @@
 import ./layout
 import ./roller { Place, Roller, are_unchanged }
 import ./routes { Network }
-import ./traffic { Floor }
+import ./traffic { Occupancy }
 
 // An egg that has got nowhere for this many beats is in a jam.
 pub const patience = 96
@@ -76,14 +76,14 @@ pub fn bring_back(edit rollers: [Roller], network: Network, is_reserved: Bool) {
         and rollers[k].stalled == 0)
   }
 
-  var floor = Floor.of(rollers)
+  var occupancy = Occupancy.of(rollers)
   for edit roller in rollers {
-    invariant floor.holds(rollers)
+    invariant occupancy.holds(rollers)
 
     if roller.place == :circling and has_work(roller, network) {
       roller.advance_to(:returning)
     } else if roller.place == :returning and roller.stalled >= flight_beats and not is_reserved {
-      _ = floor.drop_from_hopper(edit roller)
+      _ = occupancy.drop_from_hopper(edit roller)
     }
   }
 }

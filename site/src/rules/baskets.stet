@@ -1,6 +1,7 @@
 // The numbers that a trial pours: three set baskets, and any list that's typed.
 import unicode
 import ./primes { Number }
+import ./typed_number { read_number }
 
 const most_eggs = 200
 
@@ -75,20 +76,6 @@ fn read_range(word: Str) -> (Number, Number) {
 
 fn read_end(written: Str, word: Str) -> Number {
   if read_number(written) is some(number) { return number }
-  has_stray_comma =
-    word == "," or (digits_of(written) is some(n) and has_misplaced_comma(written, n))
+  has_stray_comma = word == "," or typed_number.has_stray_comma(written)
   fail if has_stray_comma { Mistake.stray_comma(word) } else { Mistake.not_a_number(word) }
-}
-
-// A comma may only mark the thousands.
-pub fn read_number(typed: Str) -> Number? {
-  written = typed.trim()
-  number = try digits_of(written)
-  if has_misplaced_comma(written, number) { none } else { Number.of(number) }
-}
-
-fn digits_of(written: Str) -> Int? { written.replace(",", "").to_int() }
-
-fn has_misplaced_comma(written: Str, number: Int) -> Bool {
-  written.has(',') and written != number.with_commas()
 }

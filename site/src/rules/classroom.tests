@@ -1,10 +1,11 @@
 import shading { vec2 }
 import ./helpers { prime, row_of }
 import ./layout { Layout, Track }
+import ./mill { beats_a_minute }
 import ./primes { press_primes }
 
 fn run_minutes(edit room: Classroom, minutes: Int) {
-  for _ in 0..minutes * teacher.beats_a_minute { _ = room.beat() }
+  for _ in 0..minutes * beats_a_minute { _ = room.beat() }
 }
 
 test "left alone, the class grows the spiral into a whole mill, and eggs keep hatching" {
@@ -142,7 +143,7 @@ test "with no room for another wheel, the class builds nothing and the egg goes 
 
 // ## Letting a request in first
 
-const longest_wait = 35 * teacher.beats_a_minute / 60
+const longest_wait = 35 * beats_a_minute / 60
 
 // Runs until all of these are in, and expects each to go in in its turn and in time.
 fn pour_own(edit room: Classroom, numbers: [Number]) {
@@ -163,7 +164,7 @@ test "a number of your own is in within 35 seconds, even in a flooded loop" {
   var room = Classroom.new(:one_loop, each(1, 2, 3))
   room.teacher.pour = :evens
   for minute in 1..=20 {
-    while room.mill.beats < minute * teacher.beats_a_minute { _ = room.beat() }
+    while room.mill.beats < minute * beats_a_minute { _ = room.beat() }
     if minute % 2 == 0 { pour_own(edit room, [91]) }
     if minute == 5 { pour_own(edit room, [35, 49, 97]) }
   }
@@ -235,7 +236,7 @@ test "the hopper is said to be behind just when it takes far fewer eggs than the
   room.teacher.pace = pace
   run_minutes(edit room, 2)
   before = room.mill.poured
-  for _ in 0..5 * teacher.beats_a_minute {
+  for _ in 0..5 * beats_a_minute {
     _ = room.beat()
     expect room.teacher.outpaces_the_hopper() == is_behind
   }

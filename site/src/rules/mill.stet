@@ -7,7 +7,10 @@ import ./primes { Number, Prime }
 import ./roller { Place, Roller, Stroke, are_unchanged }
 import ./routes { Network }
 import ./switches
-import ./traffic { Floor }
+import ./traffic { Occupancy }
+
+// The mill's own time is counted in beats, at whatever speed they're shown.
+pub const beats_a_minute = 180
 
 pub type Mill {
   pub readonly plan: Layout,
@@ -86,8 +89,8 @@ pub fn Mill.pour(edit self, number: Number, is_request: Bool = false) -> Bool {
   claim if result { @rollers.last()?.egg.number == number }
   claim identical(@rollers[..old @rollers.size], old @rollers) and identical(@bins, old @bins)
 
-  var floor = Floor.of(@rollers), roller = Roller.new(@poured, number, @beats)
-  if not floor.drop_from_hopper(edit roller, is_request) { return false }
+  var occupancy = Occupancy.of(@rollers), roller = Roller.new(@poured, number, @beats)
+  if not occupancy.drop_from_hopper(edit roller, is_request) { return false }
 
   // The hopper's wheel is in every layout.
   prove roller.was == :hopper and roller.is_in(@plan, @network.courses)

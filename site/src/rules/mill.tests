@@ -4,7 +4,6 @@ import ./egg { Egg }
 import ./helpers { loop_of, prime, row_of }
 import ./layout { Track }
 import ./model
-import ./teacher
 import ./plans
 
 // Runs the mill, and gathers all of its news.
@@ -142,7 +141,7 @@ fn pour_until_jammed(edit mill: Mill) -> (Roller, Int) {
 test "an egg is lifted after 32 seconds in a jam, and keeps its number, pieces and memory" {
   var mill = Mill.new(loop_of([2, 3]))
   (jammed, waited) = pour_until_jammed(edit mill)
-  expect waited == 32 * teacher.beats_a_minute / 60
+  expect waited == 32 * beats_a_minute / 60
   expect jammed.egg.pieces == [prime(2)] and jammed.egg.failed == Set.of([2])
   expect mill.rollers.first_where(it => it.id == jammed.id)?.egg == jammed.egg
 

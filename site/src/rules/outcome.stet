@@ -1,9 +1,9 @@
 // What came of a trial.
 import json { Json }
 import ./egg { Egg, Factors }
+import ./mill { beats_a_minute }
 import ./primes { Number, Prime }
 import ./tally
-import ./teacher { beats_a_minute }
 import ./work { Work }
 
 // `beats` are counted from the egg's own pouring. A buried egg that isn't circling for a press has

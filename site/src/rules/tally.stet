@@ -1,7 +1,7 @@
 // How well the mill has been doing lately.
-import ./mill { Hatching }
+import ./mill { Hatching, beats_a_minute }
 import ./primes { Number }
-import ./teacher { beats_a_minute }
+import ./teacher
 
 // The presses from 2 to 31 can finish an easy egg, and any other is hard.
 const presses_for_easy_eggs = 11

@@ -1,10 +1,8 @@
 // The teacher, who chooses the numbers and pours them in.
 import random { Rng }
 import ./layout
-import ./mill { Mill }
+import ./mill { Mill, beats_a_minute }
 import ./primes { Number, largest_number, press_primes }
-
-pub const beats_a_minute = 180
 
 pub table Pour | title: Str {
   lesson       | "A lesson"

@@ -16,7 +16,7 @@ const most_on_a_wheel = layout.pocket_count
 const most_under_the_hopper = 4
 
 // The places that have an egg in them.
-pub type Floor { taken: Set<Place> }
+pub type Occupancy { taken: Set<Place> }
 
 // Whether no two eggs share a pocket, an anvil or a slot.
 pub spec fn are_apart(rollers: [Roller]) -> Bool {
@@ -28,20 +28,20 @@ pub spec fn are_apart(rollers: [Roller]) -> Bool {
 }
 
 // Whether the eggs are apart, and it has the place of each one that isn't in the air.
-pub spec fn Floor.holds(self, rollers: [Roller]) -> Bool {
+pub spec fn Occupancy.holds(self, rollers: [Roller]) -> Bool {
   are_apart(rollers) and every roller in rollers { roller.is_aloft() or @taken.has(roller.place) }
 }
 
 // Whether an egg has stayed put or gone to a place that was free, and has left the others' alone.
-pub spec fn Floor.follows(self, earlier: Floor, from: Place, to: Place) -> Bool {
+pub spec fn Occupancy.follows(self, earlier: Occupancy, from: Place, to: Place) -> Bool {
   (from == to or (not earlier.taken.has(to) and @taken.has(to)))
     and every place in earlier.taken { @taken.has(place) or (place == from and from != to) }
 }
 
-pub fn Floor.of(rollers: [Roller]) -> Floor {
+pub fn Occupancy.of(rollers: [Roller]) -> Occupancy {
   claim if are_apart(rollers) { result.holds(rollers) }
 
-  Floor { taken: Set.of(rollers.map(roller => roller.place)) }
+  Occupancy { taken: Set.of(rollers.map(roller => roller.place)) }
 }
 
 // An egg's wait only starts again when it gets somewhere, and going round a wheel doesn't count.
@@ -119,34 +119,38 @@ pub fn move_all(edit rollers: [Roller], courses: Map<Track, Course>, is_reserved
   }
 
   // An egg that takes a track or an anvil does so in place of turning with its wheel.
-  var floor = Floor.of(rollers)
+  var occupancy = Occupancy.of(rollers)
   for k in order_on_tracks(rollers, courses) {
-    invariant are_a_beat_on(rollers, old rollers, courses) and floor.holds(rollers)
+    invariant are_a_beat_on(rollers, old rollers, courses) and occupancy.holds(rollers)
 
-    floor.roll_along(edit rollers[k], courses, is_reserved)
+    occupancy.roll_along(edit rollers[k], courses, is_reserved)
   }
 
   for edit roller in rollers {
-    invariant are_a_beat_on(rollers, old rollers, courses) and floor.holds(rollers)
+    invariant are_a_beat_on(rollers, old rollers, courses) and occupancy.holds(rollers)
 
-    floor.leave_by_track(edit roller, courses)
+    occupancy.leave_by_track(edit roller, courses)
   }
 
   for edit roller in rollers {
-    invariant are_a_beat_on(rollers, old rollers, courses) and floor.holds(rollers)
+    invariant are_a_beat_on(rollers, old rollers, courses) and occupancy.holds(rollers)
 
-    floor.leave_anvil(edit roller)
+    occupancy.leave_anvil(edit roller)
   }
 
   for edit roller in rollers {
-    invariant are_a_beat_on(rollers, old rollers, courses) and floor.holds(rollers)
+    invariant are_a_beat_on(rollers, old rollers, courses) and occupancy.holds(rollers)
 
-    floor.mount_anvil(edit roller)
+    occupancy.mount_anvil(edit roller)
   }
 }
 
 // Drops an egg from the hopper into a pocket of its wheel. Returns false if there's no room.
-pub fn Floor.drop_from_hopper(edit self, edit roller: Roller, is_request: Bool = false) -> Bool {
+pub fn Occupancy.drop_from_hopper(
+  edit self,
+  edit roller: Roller,
+  is_request: Bool = false,
+) -> Bool {
   claim roller.is_unchanged_from(old roller)
   claim @follows(old self, old roller.place, roller.place)
   claim result or any pocket: Pocket { (old @taken).has(:pocket(layout.hopper, pocket)) }
@@ -182,7 +186,7 @@ fn order_on_tracks(rollers: [Roller], courses: Map<Track, Course>) -> List<Int> 
   queue.sorted().map(((_, _, k)) => k)
 }
 
-fn Floor.roll_along(
+fn Occupancy.roll_along(
   edit self,
   edit roller: Roller,
   courses: Map<Track, Course>,
@@ -199,27 +203,27 @@ fn Floor.roll_along(
   }
 }
 
-fn Floor.leave_by_track(edit self, edit roller: Roller, courses: Map<Track, Course>) {
+fn Occupancy.leave_by_track(edit self, edit roller: Roller, courses: Map<Track, Course>) {
   track = roller.errand?.first_track else return
   if roller.was == :pocket(track.from, course_of(track, courses).exit) {
     _ = @move(edit roller, :slot(track, 0))
   }
 }
 
-fn Floor.leave_anvil(edit self, edit roller: Roller) {
+fn Occupancy.leave_anvil(edit self, edit roller: Roller) {
   :anvil(wheel) = roller.was else return
   if roller.stalled >= beats_on_an_anvil and @free_pocket(wheel, outlets) is some(outlet) {
     _ = @move(edit roller, outlet)
   }
 }
 
-fn Floor.mount_anvil(edit self, edit roller: Roller) {
+fn Occupancy.mount_anvil(edit self, edit roller: Roller) {
   :pocket(wheel, pocket) = roller.was else return
   if roller.is_queued_at(wheel) and intakes.has(pocket) { _ = @move(edit roller, :anvil(wheel)) }
 }
 
 // Returns false, and leaves the egg where it is, if the place is taken.
-fn Floor.move(edit self, edit roller: Roller, place: Place) -> Bool {
+fn Occupancy.move(edit self, edit roller: Roller, place: Place) -> Bool {
   if @taken.has(place) { return false }
   @taken.swap_remove(roller.place)
   @taken.add(place)
@@ -227,11 +231,11 @@ fn Floor.move(edit self, edit roller: Roller, place: Place) -> Bool {
   true
 }
 
-fn Floor.free_pocket(self, wheel: WheelId, choices: [Pocket]) -> Place? {
+fn Occupancy.free_pocket(self, wheel: WheelId, choices: [Pocket]) -> Place? {
   choices.map(pocket => Place.pocket(wheel, pocket)).first_where(place => not @taken.has(place))
 }
 
-fn Floor.load_on(self, wheel: WheelId) -> Int {
+fn Occupancy.load_on(self, wheel: WheelId) -> Int {
   claim result <= 1 or any pocket: Pocket { @taken.has(:pocket(wheel, pocket)) }
 
   var load = if @taken.has(:anvil(wheel)) { 1 } else { 0 }

@@ -4,9 +4,8 @@ import ./baskets { Eggs }
 import ./bins { Bin }
 import ./egg { Egg }
 import ./layout { Layout }
-import ./mill { Hatching, Mill, News }
+import ./mill { Hatching, Mill, News, beats_a_minute }
 import ./outcome { Fate, Outcome, Score }
-import ./teacher { beats_a_minute }
 import ./work { Work }
 
 pub const most_seconds = 600

@@ -1,7 +1,7 @@
 // What every shader needs to know about the frame that's being drawn.
 import shading { Camera2d, Vec2, mix, smoothstep }
 import ../rules/layout { pocket_count }
-import ../rules/teacher { beats_a_minute }
+import ../rules/mill { beats_a_minute }
 import ./paint { Paint }
 
 // `camera` is the part of the floor that shows. `zoom` is how many of the page's pixels an egg's

@@ -5,8 +5,7 @@ import graphics as g
 import shading { Camera2d, Quad, Rgba, Vec2, black }
 import ../rules/bins { Bin }
 import ../rules/layout
-import ../rules/mill { Mill, News }
-import ../rules/teacher { beats_a_minute }
+import ../rules/mill { Mill, News, beats_a_minute }
 import ../rules/work { Work }
 import ./board
 import ./debris { Debris }
