@@ -5,7 +5,8 @@ import ./pupil { pour, start_over }
 import ./rules/bins { Bin }
 import ./rules/layout
 import ./rules/mill { Mill }
-import ./rules/plans { Plan }
+import ./rules/plans
+import ./rules/presets { Preset }
 import ./scene/debris { Debris }
 import ./scene/eggs
 import ./scene/motion
@@ -19,7 +20,7 @@ with test_tabs
 
 // The 7 has its bar at the top right, and nothing below the end of that.
 fn has_chalked_37(viewer: Viewer) -> Bool {
-  site = plans.next_site(Plan.spiral.layout()) else panic("there's no site")
+  site = plans.next_site(Preset.spiral.layout()) else panic("there's no site")
   is_red(viewer.on_floor(site + vec2(0.48, -0.6)))
     and is_board(viewer.on_floor(site + vec2(0.8, 0.4)))
 }
@@ -120,7 +121,7 @@ test "a proven egg turns gold and bursts, and its yolk flies to its bin" {
   pour(viewer.tab, "3")
   viewer.tab.click("Stop watching")
   wait(5s)
-  plan = Plan.bare_floor.layout()
+  plan = Preset.bare_floor.layout()
   viewer.frame(plan)
 
   // It's poured on the first beat, and is nearly in its pocket after six frames.
@@ -150,7 +151,7 @@ test "a proven egg turns gold and bursts, and its yolk flies to its bin" {
 
 test "with all 65 presses in view, each track has a dart that points the way it runs" {
   set_time_limit(5m)
-  var viewer = Viewer.open(), plan = Plan.whole_mill.layout()
+  var viewer = Viewer.open(), plan = Preset.whole_mill.layout()
   start_over(viewer.tab, :whole_mill)
   if each(false, true) { viewer.tab.resize(390, 800) }
   wait(5s)

@@ -2,7 +2,7 @@
 import random
 import test_tabs { BrowserTab, becomes_true, css, open_blank_tab }
 import ./pupil { pour_until_in, skip, start_basket, start_list }
-import ./rules/plans { Plan }
+import ./rules/presets { Preset }
 import ./rules/samples
 import ./stored { open_on }
 
@@ -45,7 +45,7 @@ test "a watched egg and a trial's result fit a tablet, a classroom's board and a
 
 test "a trial fits a phone, and its widest result fits the panel" {
   set_time_limit(3m)
-  tab = open_on(Plan.one_loop.layout())
+  tab = open_on(Preset.one_loop.layout())
   tab.resize(each(320, 390, 1200), 700)
   start_list(tab, "9".repeat(80))
   expect not tab.overflows_horizontally(css("html"))

@@ -5,7 +5,7 @@ import ./pupil {
   pour_until_circling, press_all, refusal, skip, start_list, start_over,
 }
 import ./rules/mill { Mill }
-import ./rules/plans { Plan }
+import ./rules/presets { Preset }
 import ./scene/eggs
 import ./scene/motion
 import ./scene/paint
@@ -212,7 +212,7 @@ test "while paused, a guessed egg stays where it is and turns gold, and its yolk
   wait(1s)
 
   // It's poured on the first beat, and is nearly in its pocket after six frames.
-  var mill = Mill.new(Plan.bare_floor.layout())
+  var mill = Mill.new(Preset.bare_floor.layout())
   expect mill.pour(39) and mill.guess(0, 13) is not none
   now = viewer.instant(1, phase: 0.8)
   shell = motion.position_of(mill.rollers[0], mill, now) + vec2(-0.3, 0)

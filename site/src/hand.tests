@@ -2,7 +2,8 @@ import random
 import test_tabs { css }
 import ./pupil { is_circling_for, pour }
 import ./rules/layout { Layout }
-import ./rules/plans { Plan }
+import ./rules/plans
+import ./rules/presets { Preset }
 import ./scene/motion
 import ./scene/sky { Sky }
 import ./stored { kept_setup, kept_size }
@@ -11,7 +12,7 @@ import ./viewer { Viewer, is_board, is_brown, is_shade_of }
 
 with test_tabs
 
-const hopper = Plan.bare_floor.layout().center(layout.hopper)
+const hopper = Preset.bare_floor.layout().center(layout.hopper)
 const below = hopper + vec2(0, 8)
 
 // A point on the wood of a wheel, between two of its pockets.
@@ -19,11 +20,11 @@ const on_wood = vec2(0.66, 1.6)
 
 // The middle of the ring that eggs are circling on a first visit.
 fn opening_ring() -> Vec2 {
-  plans.next_site(Plan.spiral.layout()) else panic("there's no site")
+  plans.next_site(Preset.spiral.layout()) else panic("there's no site")
 }
 
 // Nothing is kept until there's a change.
-fn floor_of(viewer: Viewer) -> Layout { kept_setup(viewer.tab)?.plan else Plan.spiral.layout() }
+fn floor_of(viewer: Viewer) -> Layout { kept_setup(viewer.tab)?.plan else Preset.spiral.layout() }
 
 test "a press is built, joined to the hopper, moved and erased" {
   set_time_limit(5m)
@@ -91,7 +92,7 @@ test "a double click with Erase takes a press away, and builds nothing in its pl
   set_time_limit(5m)
   viewer = Viewer.open()
   viewer.tab.click("Erase")
-  for _ in 0..2 { viewer.click_at(Plan.spiral.layout().center(13)) }
+  for _ in 0..2 { viewer.click_at(Preset.spiral.layout().center(13)) }
   expect kept_size(viewer.tab) == (13, 24)
   expect floor_of(viewer).wheels.all((_, wheel) => wheel.press?.value is not some(31 | 37))
 
@@ -177,7 +178,7 @@ test "a press that a click would join is ringed in chalk under the pointer, as a
 test "a change that's refused says why, and isn't kept or left to undo" {
   set_time_limit(5m)
   viewer = Viewer.open()
-  plan = Plan.spiral.layout()
+  plan = Preset.spiral.layout()
   viewer.tab.click("Erase")
   viewer.click_at(plan.center(layout.hopper))
   expect viewer.tab.is_visible("The hopper has to stay as it is.")
@@ -191,7 +192,7 @@ test "a change that's refused says why, and isn't kept or left to undo" {
 test "a long track is a bridge over the wheels in its way" {
   set_time_limit(5m)
   viewer = Viewer.open()
-  plan = Plan.spiral.layout()
+  plan = Preset.spiral.layout()
 
   // This runs from the 19 to the 7, across the hopper.
   viewer.drag(plan.center(10), plan.center(6))
@@ -310,7 +311,7 @@ test "keys change nothing until their aim shows, or after a drag has been given 
 
   viewer.tab.click("Track")
   viewer.zoom(2)
-  plan = Plan.spiral.layout()
+  plan = Preset.spiral.layout()
   viewer.aim_at(plan.center(10))
   viewer.tab.press("space")
   viewer.aim_at(plan.center(6))

@@ -1,7 +1,7 @@
 import random
 import test_tabs { BrowserTab, css, open_tab, wait }
 import ./pupil { pour_to_list_missing, score, skip, start_basket, start_list, start_over }
-import ./rules/plans { Plan }
+import ./rules/presets { Preset }
 import ./rules/samples
 import ./stored { kept_setup, open_on, open_with }
 
@@ -39,10 +39,10 @@ test "the best outlasts worse trials, starting over, a reload and another tab" {
   tab.reload()
   expect bests(tab) == [haystack, "Best: 0 buried, 204 s"]
   tab.click("Use this layout")
-  expect kept_setup(tab)?.plan == Plan.whole_mill.layout()
+  expect kept_setup(tab)?.plan == Preset.whole_mill.layout()
   expect try_needles(tab).0 == "None is buried. That ties with the best, which stays."
   tab.click("Undo")
-  expect kept_setup(tab)?.plan == Plan.bare_floor.layout() and tab.is_disabled("Undo")
+  expect kept_setup(tab)?.plan == Preset.bare_floor.layout() and tab.is_disabled("Undo")
 
   second.type("Pace", "20")
   expect try_needles(second).0 == "None is buried. The best stays."
@@ -54,9 +54,9 @@ test "the best outlasts worse trials, starting over, a reload and another tab" {
 
 test "of trials that run at once in several tabs, the best is kept, whichever ends last" {
   set_time_limit(3m)
-  tabs = [Plan.whole_mill, Plan.one_loop, Plan.spiral].map(plan => {
+  tabs = [Preset.whole_mill, Preset.one_loop, Preset.spiral].map(preset => {
     tab = open_tab("/")
-    start_over(tab, plan)
+    start_over(tab, preset)
     start_basket(tab, haystack)
     tab
   })
@@ -68,7 +68,7 @@ test "of trials that run at once in several tabs, the best is kept, whichever en
 }
 
 test "each set basket has its own best, and an unfinished trial or your own list makes none" {
-  tab = open_on(Plan.bare_floor.layout())
+  tab = open_on(Preset.bare_floor.layout())
   start_basket(tab, "2 to 100")
   wait(70s)
   tab.click("Back to the lesson")
@@ -134,7 +134,7 @@ test "a damaged best is dropped with a notice, and costs nothing else" {
 }
 
 test "while the browser won't save, a trial gives its result and the panel says it isn't kept" {
-  tab = open_on(Plan.spiral.layout())
+  tab = open_on(Preset.spiral.layout())
   tab.set_storage_full(true)
   start_basket(tab, haystack)
   skip(tab)
@@ -158,8 +158,8 @@ test "while the browser won't save, a trial gives its result and the panel says 
 
 // ## After a save has failed
 
-fn try_needles_on(tab: BrowserTab, plan: Plan) -> Text {
-  start_over(tab, plan)
+fn try_needles_on(tab: BrowserTab, preset: Preset) -> Text {
+  start_over(tab, preset)
   try_needles(tab).0
 }
 
@@ -167,7 +167,7 @@ fn warns_of_best(tab: BrowserTab) -> Bool { tab.has_text(css(".panel"), "” isn
 
 // Returns a tab that couldn't save its result on one floor. There's room again, and another tab
 // has since saved its result on another floor.
-fn after_failed_save(ours: Plan, theirs: Plan) -> BrowserTab {
+fn after_failed_save(ours: Preset, theirs: Preset) -> BrowserTab {
   tab = open_on(ours.layout())
   tab.set_storage_full(true)
   expect try_needles(tab).0.ends_with("That's the best so far.") and warns_of_best(tab)
@@ -181,22 +181,22 @@ fn after_failed_save(ours: Plan, theirs: Plan) -> BrowserTab {
 
 test "a best that couldn't be saved isn't lost to another tab's worse one" {
   set_time_limit(3m)
-  (plan, verdict, figures) = each(
+  (preset, verdict, figures) = each(
     (
-      Plan.whole_mill,
+      Preset.whole_mill,
       "None is buried. That's a new best! The old one was 0 buried, 357 s.",
       "0 buried, 204 s",
     ),
-    (Plan.spiral, "10 of 100 are buried. The best stays.", "0 buried, 357 s"),
+    (Preset.spiral, "10 of 100 are buried. The best stays.", "0 buried, 357 s"),
   )
 
   tab = after_failed_save(:one_loop, :spiral)
-  expect try_needles_on(tab, plan) == verdict and not warns_of_best(tab)
+  expect try_needles_on(tab, preset) == verdict and not warns_of_best(tab)
   tab.reload()
   expect bests(tab) == [haystack, "Best: {figures}"]
   tab.click("Use this layout")
   expect kept_setup(tab)?.plan
-    == if plan == :spiral { Plan.one_loop.layout() } else { plan.layout() }
+    == if preset == :spiral { Preset.one_loop.layout() } else { preset.layout() }
 }
 
 test "a tab that couldn't save its best judges a result against another tab's better one" {
@@ -211,7 +211,7 @@ test "a tab that couldn't save its best judges a result against another tab's be
 }
 
 test "a result is judged against a best that a sleeping tab never heard of" {
-  tab = open_on(Plan.bare_floor.layout())
+  tab = open_on(Preset.bare_floor.layout())
   tab.store(:local, "best/needles", samples.small_best, is_heard: false)
   expect try_needles(tab).0.ends_with("The best stays.")
   expect tab.stored(:local, "best/needles") == samples.small_best
@@ -232,7 +232,7 @@ fn in_words(figures: Figures) -> Text { "{figures.0} buried, {figures.1} s" }
 test "however two tabs' trials meet a full storage, each is judged against the best, and that's kept" {
   set_time_limit(5m)
   var rng = random.new(each(0..12)), kept: Figures? = none, own: List<Figures?> = [none, none]
-  tabs = [open_on(Plan.bare_floor.layout()), open_tab("/")]
+  tabs = [open_on(Preset.bare_floor.layout()), open_tab("/")]
   for round in 0..6 {
     // The storage is full at first, since a best is soon too good to beat.
     (turn, is_full) = (round % 2, round == 0 or rng.below(3) == 0)
@@ -243,7 +243,7 @@ test "however two tabs' trials meet a full storage, each is judged against the b
       own[turn] = none
     }
 
-    start_over(tab, Plan.all[rng.below(4)])
+    start_over(tab, Preset.all[rng.below(4)])
     start_basket(tab, "2 to 100")
     skip(tab)
     (reached, rival) = (figures_shown(tab), least([own[turn], kept]))

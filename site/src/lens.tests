@@ -1,13 +1,14 @@
 import ./rules/helpers { prime }
 import ./rules/mill { Mill }
-import ./rules/plans { Plan }
+import ./rules/plans
+import ./rules/presets { Preset }
 import ./rules/primes { Prime }
 import ./scene/instant { Instant }
 import ./scene/sky { Sky }
 
 // A mill with this layout, in which this many eggs are circling for want of a press for 2.
 fn crowded(plan: Layout, eggs: Int) -> Mill {
-  var mill = Mill.new(Plan.bare_floor.layout())
+  var mill = Mill.new(Preset.bare_floor.layout())
   while mill.aloft() < eggs {
     if mill.poured < eggs { _ = mill.pour(4) }
     _ = mill.beat()
@@ -52,14 +53,14 @@ type Side = Int where 300 <= it <= 2000
 
 // With the presses for 2 erased, the crowd gathers deep inside the mill.
 test "on any floor and screen, each circling egg shows, and only a dozen may be over a wheel" (
-  start: Plan,
+  preset: Preset,
   switches: List<(Across, Down)>,
   cut_off_press: (Across, Down)?,
   eggs: Eggs,
   screen: (Side, Side),
 ) {
   set_time_limit(120s)
-  var plan = start.layout()
+  var plan = preset.layout()
   while plan.wheel_with(prime(2)) is some(wheel) { plan.remove_wheel(wheel) }
   if cut_off_press is some((x, y)) { try_to_add(edit plan, vec2(F32(x), F32(y)), prime(2)) }
   for (x, y) in switches { try_to_add(edit plan, vec2(F32(x), F32(y)), none) }

@@ -1,10 +1,10 @@
 // Helpers for tests that use the page's controls and read its panel.
 import test_tabs { BrowserTab, becomes_true, css }
-import ./rules/plans { Plan }
+import ./rules/presets { Preset }
 
-pub fn start_over(tab: BrowserTab, plan: Plan) {
+pub fn start_over(tab: BrowserTab, preset: Preset) {
   tab.click("Start over")
-  tab.click(plan.title)
+  tab.click(preset.title)
 }
 
 pub fn bins(tab: BrowserTab) -> Text {

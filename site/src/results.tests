@@ -2,7 +2,7 @@ import test_tabs { BrowserTab, becomes_true, css, wait }
 import ./pupil { lines, score, skip, start_basket, start_list }
 import ./rules/helpers { loop_of }
 import ./rules/layout { Track }
-import ./rules/plans { Plan }
+import ./rules/presets { Preset }
 import ./stored { open_on }
 
 with test_tabs
@@ -44,7 +44,7 @@ test "a trial that runs out of time has a line for each of its 200 eggs" {
 }
 
 test "the loop's needles take as long as they should" {
-  tab = open_on(Plan.one_loop.layout())
+  tab = open_on(Preset.one_loop.layout())
   start_basket(tab, "Needles in a haystack")
   skip(tab)
   expect score(tab) == ["0", "357 s", "1,600 in 225 s", "2,003 in 242 s"]
@@ -94,10 +94,10 @@ test "the result is the same at any speed, with pauses, or by skipping" {
 
 test "a track that's erased and laid again makes no difference to the result" {
   set_time_limit(2m)
-  var relaid = Plan.spiral.layout()
+  var relaid = Preset.spiral.layout()
   relaid.lift(Track { from: 1, to: 2 })
   relaid.lay(Track { from: 1, to: 2 })
-  shown = [Plan.spiral.layout(), relaid].map(plan => {
+  shown = [Preset.spiral.layout(), relaid].map(plan => {
     tab = open_on(plan)
     start_basket(tab, "Needles in a haystack")
     skip(tab)
@@ -108,7 +108,7 @@ test "a track that's erased and laid again makes no difference to the result" {
 }
 
 test "a skip can be paused or left partway, and an egg that's watched through it hatches" {
-  tab = open_on(Plan.one_loop.layout())
+  tab = open_on(Preset.one_loop.layout())
   start_basket(tab, "Needles in a haystack")
   tab.click("Skip to the end")
   tab.click("Back to the lesson")

@@ -10,7 +10,7 @@ import ./rules/egg { Verdict }
 import ./rules/layout { Layout }
 import ./rules/mill { Guessed, Mill, News, beats_a_minute }
 import ./rules/outcome { Outcome }
-import ./rules/plans { Plan }
+import ./rules/presets { Preset }
 import ./rules/primes { Number }
 import ./rules/setup { Setup }
 import ./rules/teacher { Pace, Pour }
@@ -138,9 +138,9 @@ pub fn opening_room() -> Classroom {
   opening
 }
 
-pub fn start_over(plan: Plan) {
+pub fn start_over(preset: Preset) {
   if @is_in_trial { panic("nothing can be built in a trial") }
-  var fresh = Classroom.new(plan, new_seed())
+  var fresh = Classroom.new(preset, new_seed())
   (fresh.teacher.pour, fresh.teacher.pace) = (@room.teacher.pour, @room.teacher.pace)
   if fresh.mill.plan != @room.mill.plan { @last_work = none }
   (@room, @phase, @watch, @verdict) = (fresh, 0, none, none)

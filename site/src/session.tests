@@ -13,7 +13,7 @@ import ./viewer { Viewer, is_board, is_brown, is_shade_of }
 
 with test_tabs
 
-const hopper = Plan.bare_floor.layout().center(layout.hopper)
+const hopper = Preset.bare_floor.layout().center(layout.hopper)
 
 fn has_press(viewer: Viewer, at: Vec2, prime: Int) -> Bool {
   is_shade_of(viewer.on_floor(at + vec2(0.5, -0.7)), paint.color_of(prime))
@@ -38,7 +38,7 @@ test "a mill that was built by hand is there after a reload, with the teacher's 
   viewer.drag(misplaced, three)
   viewer.tab.type("Numbers to pour", "A flood of evens")
 
-  var plan = Plan.bare_floor.layout()
+  var plan = Preset.bare_floor.layout()
   for at in [two, three] { _ = plan.add_wheel(at, none) }
   viewer.reload(plan)
   expect viewer.tab.value("Numbers to pour") == "evens" and viewer.tab.value("Pace") == "0"
@@ -60,7 +60,7 @@ test "a mill that was built by hand is there after a reload, with the teacher's 
 
 test "what the class builds is kept, and so are an erasure and its undoing" {
   set_time_limit(5m)
-  var viewer = Viewer.open(), grown = Plan.spiral.layout()
+  var viewer = Viewer.open(), grown = Preset.spiral.layout()
   plans.provide(edit grown, primes.press_primes[11])
   site = grown.center(14)
   viewer.run("10×", 2.5s)
@@ -77,7 +77,7 @@ test "what the class builds is kept, and so are an erasure and its undoing" {
 
   viewer.tab.click("Erase")
   viewer.click_at(site)
-  viewer.reload(Plan.spiral.layout())
+  viewer.reload(Preset.spiral.layout())
   viewer.look()
   expect is_board(viewer.on_floor(site + vec2(0.5, -0.7)))
 }
@@ -103,7 +103,7 @@ test "a kept mill reopens running at 1×, and nothing is kept until there's a ch
 
 // The proof that a setup reads back assumes that the browser's parser finds the same numbers.
 test "a browser gives back the largest mill to the last digit" {
-  var plan = Plan.whole_mill.layout(), rng = random.new(1)
+  var plan = Preset.whole_mill.layout(), rng = random.new(1)
   plan.remove_wheel(5)
   while plan.wheels.size < 150 {
     at = vec2(F32(rng.float() * 2 - 1), F32(rng.float() * 2 - 1)) * layout.floor_reach
@@ -132,7 +132,7 @@ test "if what's kept can't be used, the page opens as on a first visit and says 
 
 test "while the browser won't save, the mill runs on and the panel says so" {
   set_time_limit(5m)
-  var viewer = Viewer.open(), grown = Plan.spiral.layout()
+  var viewer = Viewer.open(), grown = Preset.spiral.layout()
   plans.provide(edit grown, primes.press_primes[11])
   viewer.tab.click("The class builds what's missing")
   viewer.tab.set_storage_full(true)
@@ -163,7 +163,7 @@ type Step = start_over | undo | redo | build_it | pour | pace | toggle_class | l
 
 fn take_step(tab: BrowserTab, step: Step, choice: Int) {
   match step {
-    :start_over => pupil.start_over(tab, Plan.all[choice])
+    :start_over => pupil.start_over(tab, Preset.all[choice])
     :undo => tab.press("control+z")
     :redo => tab.press("control+shift+z")
     :build_it => if tab.count(css(".shortage button")) == 1 { tab.click(css(".shortage button")) }

@@ -1,7 +1,7 @@
 // Helpers for tests that open the page on what the browser has kept, or read that back.
 import test_tabs { BrowserTab, open_blank_tab }
 import ./rules/layout { Layout }
-import ./rules/plans { Plan }
+import ./rules/presets { Preset }
 import ./rules/setup { Setup }
 
 // Opens the page in a browser that has kept each of these texts under its key.
@@ -17,7 +17,7 @@ pub fn open_on(plan: Layout) -> BrowserTab {
   open_with([("mill", setup.write(Setup { plan, pour: :lesson, pace: 0, class_builds: false }))])
 }
 
-pub fn open_quiet_spiral() -> BrowserTab { open_on(Plan.spiral.layout()) }
+pub fn open_quiet_spiral() -> BrowserTab { open_on(Preset.spiral.layout()) }
 
 pub fn kept_setup(tab: BrowserTab) -> Setup? { setup.read(try tab.stored(:local, "mill")) }
 

@@ -2,7 +2,8 @@
 import random
 import test_tabs { BrowserTab, becomes_true, css, open_tab, wait }
 import ./pupil { is_in_trial, pour_to_list_missing, skip, start_basket, start_over }
-import ./rules/plans { Plan }
+import ./rules/plans
+import ./rules/presets { Preset }
 import ./rules/primes { press_primes }
 import ./rules/samples
 import ./rules/setup { Setup }
@@ -89,10 +90,10 @@ test "a save that a sleeping tab never heard of is left alone, even if it can't 
 test "there's no warning of a mill that's the same as this one, or that's no longer kept" {
   set_time_limit(2m)
   (first, second) = (open_tab("/"), open_tab("/"))
-  plan = each(Plan.spiral, Plan.one_loop)
-  start_over(first, plan)
+  preset = each(Preset.spiral, Preset.one_loop)
+  start_over(first, preset)
   first.close()
-  if plan == :one_loop { second.store(:local, "mill", none) }
+  if preset == :one_loop { second.store(:local, "mill", none) }
   expect not warns(second)
   wait(20s)
   expect kept_size(second) == (15, 28)
@@ -121,7 +122,7 @@ test "a tab is warned during its trial, and neither its best nor its own layout 
   for uses_layout in [false, true] {
     if uses_layout { first.click("Use this layout") }
     expect first.texts(css(".bests b")) == ["Best: 0 buried, 85 s"] and warns(first)
-    expect kept_setup(first)?.plan == Plan.one_loop.layout()
+    expect kept_setup(first)?.plan == Preset.one_loop.layout()
   }
 }
 
@@ -152,7 +153,7 @@ fn let_class_build(edit account: Account) {
 test "whatever three tabs do, the right mill is kept, and just those that are overtaken warn" {
   set_time_limit(5m)
   var rng = random.new(each(1, 2, 3)), is_full = false
-  var kept = Setup { plan: Plan.spiral.layout(), pour: :lesson, pace: 0, class_builds: true }
+  var kept = Setup { plan: Preset.spiral.layout(), pour: :lesson, pace: 0, class_builds: true }
   first = open_tab("/")
   first.type("Pace", "0")
   first.reload()
@@ -162,9 +163,9 @@ test "whatever three tabs do, the right mill is kept, and just those that are ov
     edit account = accounts[turn]
     match step {
       :start_over => {
-        plan = [Plan.spiral, Plan.one_loop][rng.below(2)]
-        start_over(account.tab, plan)
-        account.setup.plan = plan.layout()
+        preset = [Preset.spiral, Preset.one_loop][rng.below(2)]
+        start_over(account.tab, preset)
+        account.setup.plan = preset.layout()
       }
       :change_pour => {
         account.setup.pour = if account.setup.pour == :lesson { :evens } else { :lesson }

@@ -4,7 +4,7 @@ import widgets/menus
 import ./chimes
 import ./commands
 import ./hand
-import ./rules/plans { Plan }
+import ./rules/presets { Preset }
 import ./rules/primes { press_primes }
 import ./session { Speed }
 import ./tools { Tool }
@@ -101,8 +101,8 @@ view Speeds() {
 view StartOver() {
   <menus.Menu class="ghost" disabled={session.is_in_trial}>
     view label() { "Start over" }
-    for plan in Plan.all {
-      <menus.MenuItem on.click={workbench.start_over(plan)}>{plan.title}</menus.MenuItem>
+    for preset in Preset.all {
+      <menus.MenuItem on.click={workbench.start_over(preset)}>{preset.title}</menus.MenuItem>
     }
   </menus.Menu>
 }

@@ -5,7 +5,8 @@ import ./pupil {
 }
 import ./rules/helpers { loop_of }
 import ./rules/layout { Track }
-import ./rules/plans { Plan }
+import ./rules/plans
+import ./rules/presets { Preset }
 import ./scene/counts
 import ./stored { kept_setup, open_on }
 import ./viewer { Viewer, is_brown }
@@ -96,7 +97,7 @@ test "a list that's refused says why, keeps the typing, and starts no trial" {
 
 test "in a trial, no button or key builds, undoes, starts over or pours" {
   tab = open_tab("/")
-  for plan in [Plan.one_loop, Plan.whole_mill] { start_over(tab, plan) }
+  for preset in [Preset.one_loop, Preset.whole_mill] { start_over(tab, preset) }
   tab.click("Undo")
   kept = tab.stored(:local, "mill")
   start_basket(tab, "The top hundred")
@@ -114,7 +115,7 @@ test "in a trial, no button or key builds, undoes, starts over or pours" {
 }
 
 test "a reload during a trial opens the lesson" {
-  tab = open_on(Plan.one_loop.layout())
+  tab = open_on(Preset.one_loop.layout())
   start_basket(tab, "2 to 100")
   wait(20s)
   tab.reload()
@@ -178,7 +179,7 @@ test "after an unfinished trial, the picture has every egg where it was" {
 
 test "in a trial, the pointer builds nothing, whatever tool was in hand" {
   set_time_limit(5m)
-  var viewer = Viewer.on_bare_floor(), plan = Plan.bare_floor.layout()
+  var viewer = Viewer.on_bare_floor(), plan = Preset.bare_floor.layout()
   (hopper, site) = (plan.center(0), plans.next_site(plan) else panic("there's no site"))
   for tool in ["Press", "Track"] {
     viewer.tab.click(tool)
@@ -195,13 +196,13 @@ test "in a trial, the pointer builds nothing, whatever tool was in hand" {
 
 // Whether the first press has a white tag with a number on it.
 fn has_tag(viewer: Viewer) -> Bool {
-  tag = Plan.spiral.layout().center(1) + counts.offset
+  tag = Preset.spiral.layout().center(1) + counts.offset
   [-1, 1].all(side => viewer.on_floor(tag + vec2(F32(side) * 0.55, 0)).b > 210)
     and viewer.has_ink_across(viewer.instant(0).to_canvas(tag))
 }
 
 fn track_color(viewer: Viewer, from: Int, to: Int) -> TestColor {
-  course = Plan.spiral.layout().course(Track { from, to })
+  course = Preset.spiral.layout().course(Track { from, to })
   viewer.on_floor(
     course.start.mix(course.end, 0.5)
       + (course.end - course.start).normalize_or_zero().perpendicular() * 0.24

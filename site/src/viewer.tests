@@ -5,7 +5,7 @@ import extra/gestures { Motion }
 import ./lens { Lens }
 import ./pupil { start_over }
 import ./rules/layout { Layout }
-import ./rules/plans { Plan }
+import ./rules/presets { Preset }
 import ./scene/instant { Instant }
 
 // A page that's paused, and which draws only when it's looked at, since drawing is slow here.
@@ -21,7 +21,7 @@ pub fn Viewer.open() -> Viewer {
   tab.click("Pause")
   wait(300ms)
   var viewer = Viewer { tab, lens: Lens() }
-  viewer.frame(Plan.spiral.layout())
+  viewer.frame(Preset.spiral.layout())
   viewer
 }
 
@@ -115,7 +115,7 @@ pub fn Viewer.on_bare_floor() -> Viewer {
   viewer.tab.type("Pace", "0")
   start_over(viewer.tab, :bare_floor)
   wait(300ms)
-  viewer.frame(Plan.bare_floor.layout())
+  viewer.frame(Preset.bare_floor.layout())
   viewer.zoom(0.5)
   viewer
 }

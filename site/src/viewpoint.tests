@@ -3,7 +3,8 @@ import shading { vec2 }
 import test_tabs { wait }
 import ./pupil { figures }
 import ./rules/layout
-import ./rules/plans { Plan }
+import ./rules/plans
+import ./rules/presets { Preset }
 import ./rules/primes
 import ./scene/paint
 import ./scene/sky { Sky }
@@ -20,7 +21,7 @@ fn about_to_crowd(width: Int, height: Int) -> Viewer {
   viewer.run("10×", 0s)
   viewer.tab.resize(width, height)
   wait(5s)
-  viewer.frame(Plan.spiral.layout())
+  viewer.frame(Preset.spiral.layout())
   viewer
 }
 
@@ -43,7 +44,7 @@ fn frame_the_crowd(edit viewer: Viewer) {
 }
 
 fn shows_every_press(viewer: Viewer) -> Bool {
-  Plan.spiral.layout().wheels.values().all(wheel => {
+  Preset.spiral.layout().wheels.values().all(wheel => {
     prime = wheel.press else return true
     is_shade_of(viewer.on_floor(wheel.at + vec2(0.48, -0.72)), paint.color_of(prime.value))
   })
@@ -73,7 +74,7 @@ test "76 circling eggs are all in the picture, and hide no press" {
 test "the view is still while a wheel is held, then draws back, and closes in afterward" {
   set_time_limit(5m)
   var viewer = about_to_crowd(1280, 800)
-  viewer.point_at(Plan.spiral.layout().center(layout.hopper))
+  viewer.point_at(Preset.spiral.layout().center(layout.hopper))
   viewer.tab.pointer_down()
   let_it_crowd(viewer)
   viewer.look()
@@ -91,7 +92,7 @@ test "the view is still while a wheel is held, then draws back, and closes in af
 
   // That releases all 76, and the mill is paused, so none comes back to circle for 41.
   viewer.tab.click("Build it")
-  var grown = Plan.spiral.layout()
+  var grown = Preset.spiral.layout()
   plans.provide(edit grown, primes.press_primes[11])
   wait(3s)
   viewer.frame(grown)
@@ -111,7 +112,7 @@ test "a view that has been moved by hand is left alone" {
 test "the key for the whole mill still works in the middle of a drag" {
   set_time_limit(5m)
   var viewer = Viewer.open()
-  plan = Plan.spiral.layout()
+  plan = Preset.spiral.layout()
   viewer.zoom(2)
   viewer.aim_at(plan.center(10))
   for key in ["space", "0"] { viewer.tab.press(key) }

@@ -2,7 +2,7 @@
 import extra/undo
 import widgets/toasts
 import ./rules/layout { Layout }
-import ./rules/plans { Plan }
+import ./rules/presets { Preset }
 import ./rules/primes { Prime, press_primes }
 import ./session
 import ./tools { Change, Tool }
@@ -52,7 +52,7 @@ pub fn step_forward() {
   if @history.redo(edit plan) { session.rebuild(plan) }
 }
 
-pub fn start_over(plan: Plan) {
-  remember_before(plan.layout())
-  session.start_over(plan)
+pub fn start_over(preset: Preset) {
+  remember_before(preset.layout())
+  session.start_over(preset)
 }

@@ -51,12 +51,12 @@ test "undo goes back through the last 100 layouts, and no further" {
   expect tab.is_disabled("Undo") and kept_size(tab) == (15, 15)
 }
 
-type Step = start_over(Plan) | undo | redo
+type Step = start_over(Preset) | undo | redo
 
 const steps: List<Step> =
-  Plan.all.map(plan => Step.start_over(plan)) + [:undo, :undo, :undo, :redo, :redo]
+  Preset.all.map(preset => Step.start_over(preset)) + [:undo, :undo, :undo, :redo, :redo]
 
-table presses_lacking(plan: Plan) -> Int {
+table presses_lacking(preset: Preset) -> Int {
   :spiral     => 54
   :one_loop   => 51
   :whole_mill => 0
@@ -67,12 +67,12 @@ test "each layout that's left behind can be reached again by undo or redo" {
   set_time_limit(5m)
   tab = open_tab("/")
   tab.click("Pause")
-  var layouts: List<Plan> = [:spiral], at = 0, rng = random.new(each(1, 2))
+  var layouts: List<Preset> = [:spiral], at = 0, rng = random.new(each(1, 2))
   for _ in 0..60 {
     match steps[rng.below(steps.size)] {
-      :start_over(plan) => {
-        pupil.start_over(tab, plan)
-        if plan != layouts[at] { (layouts, at) = (layouts[..at + 1] + [plan], at + 1) }
+      :start_over(preset) => {
+        pupil.start_over(tab, preset)
+        if preset != layouts[at] { (layouts, at) = (layouts[..at + 1] + [preset], at + 1) }
       }
       :undo => {
         tab.press("control+z")

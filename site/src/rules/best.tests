@@ -1,11 +1,11 @@
 import ./outcome { Slowest }
-import ./plans { Plan }
+import ./presets { Preset }
 import ./samples
 
-fn result(buried: Int, seconds: Int, plan: Plan) -> Best {
+fn result(buried: Int, seconds: Int, preset: Preset) -> Best {
   Best {
     score: Score { buried, seconds, slowest_easy: none, slowest_hard: none },
-    plan: plan.layout(),
+    plan: preset.layout(),
   }
 }
 
@@ -22,7 +22,7 @@ test "fewer buried is better, and then fewer seconds, and a tie keeps the old on
 
 test "the result of any set basket on any ready-made floor comes back as it was" {
   set_time_limit(2m)
-  (plan, basket) = (each(Plan.all).layout(), each(Basket.all))
+  (plan, basket) = (each(Preset.all).layout(), each(Basket.all))
   best = Best { score: trial.run(plan, basket.eggs()).score, plan }
   expect read(write(best), basket) == best
 }

@@ -2,7 +2,8 @@
 import ./egg { Verdict }
 import ./layout { Layout, Pocket }
 import ./mill { Mill, News }
-import ./plans { Plan }
+import ./plans
+import ./presets { Preset }
 import ./primes { Number }
 import ./roller { are_unchanged }
 import ./setup { Setup }
@@ -34,11 +35,11 @@ pub type Classroom {
   // The page can only reach the mill through these methods, and none of them swaps an egg.
   claim every method { @mill.grew_from(old @mill) }
 
-pub fn Classroom.new(plan: Plan, seed: Int) -> Classroom {
+pub fn Classroom.new(preset: Preset, seed: Int) -> Classroom {
   Classroom {
-    mill: Mill.new(plan.layout()),
+    mill: Mill.new(preset.layout()),
     teacher: Teacher.new(seed),
-    class_builds: plan != :bare_floor,
+    class_builds: preset != :bare_floor,
     tally: Tally.new(),
   }
 }

@@ -24,7 +24,7 @@ test "without the class, a lesson goes on with numbers that the mill can finish"
   var room = Classroom.new(:spiral, 1)
   room.class_builds = false
   run_minutes(edit room, 10)
-  expect room.mill.plan == Plan.spiral.layout()
+  expect room.mill.plan == Preset.spiral.layout()
   expect room.mill.wanted().map(prime => prime.value) == [37]
   expect room.tally.in_last_minute() >= 40
 }
@@ -98,8 +98,8 @@ fn hatched_at_full_pace(plan: Layout) -> Int {
 
 test "the arrangement matters: two lines beat the spiral, and that beats one long loop" {
   set_time_limit(120s)
-  spiral = hatched_at_full_pace(Plan.spiral.layout())
-  expect spiral > hatched_at_full_pace(Plan.one_loop.layout()) * 5 / 4
+  spiral = hatched_at_full_pace(Preset.spiral.layout())
+  expect spiral > hatched_at_full_pace(Preset.one_loop.layout()) * 5 / 4
   expect hatched_at_full_pace(two_lines()) > spiral * 5 / 4
 }
 
@@ -132,7 +132,7 @@ fn note_request(edit room: Classroom, edit poured: List<Number>, asked: [Number]
 }
 
 test "with no room for another wheel, the class builds nothing and the egg goes on circling" {
-  var room = Classroom.new(:bare_floor, 1), plan = Plan.bare_floor.layout()
+  var room = Classroom.new(:bare_floor, 1), plan = Preset.bare_floor.layout()
   while plans.next_site(plan) is some(site) { _ = plan.add_wheel(site, none) }
   room.rebuild(plan)
   (room.teacher.pace, room.class_builds) = (0, true)
@@ -226,10 +226,10 @@ test "when every site of the spiral is blocked, the class builds on other free f
 test "the hopper is said to be behind just when it takes far fewer eggs than the pace" {
   set_time_limit(120s)
   (plan, pace, is_behind) = each(
-    (Plan.spiral, 60, false),
-    (Plan.spiral, 120, true),
-    (Plan.one_loop, 20, false),
-    (Plan.one_loop, 90, true),
+    (Preset.spiral, 60, false),
+    (Preset.spiral, 120, true),
+    (Preset.one_loop, 20, false),
+    (Preset.one_loop, 90, true),
   )
 
   var room = Classroom.new(plan, 1)

@@ -4,7 +4,7 @@ import ./egg { Egg }
 import ./helpers { loop_of, prime, row_of }
 import ./layout { Track }
 import ./model
-import ./plans
+import ./presets { Preset }
 
 // Runs the mill, and gathers all of its news.
 fn run(edit mill: Mill, beats: Int) -> News {
@@ -323,7 +323,7 @@ fn Auditor.follow(edit self, edit mill: Mill, step: Step) {
 // Random steps seldom keep a mill crowded for long enough to jam it.
 test "a mill that's kept crowded follows the same rules" {
   set_time_limit(120s)
-  var mill = Mill.new(each(plans.Plan.spiral.layout(), loop_of([2, 3]), row_of([3, 2, 2])))
+  var mill = Mill.new(each(Preset.spiral.layout(), loop_of([2, 3]), row_of([3, 2, 2])))
   var auditor = Auditor {}, longest_wait = 0
   for k in 0..800 {
     auditor.pour(edit mill, if k % 4 == 0 { 2 + k * 97 } else { 2 * 3.pow(k % 10) })
@@ -338,7 +338,7 @@ test "a mill that's kept crowded follows the same rules" {
 
 test "a crowded mill follows the same rules with a guess in every beat" {
   set_time_limit(120s)
-  var mill = Mill.new(each(plans.Plan.spiral.layout(), loop_of([2, 3]))), auditor = Auditor {}
+  var mill = Mill.new(each(Preset.spiral.layout(), loop_of([2, 3]))), auditor = Auditor {}
   for k in 0..500 {
     auditor.pour(edit mill, 2 + k * 97 % 5000)
     choice = u8.wrap(k * 7)

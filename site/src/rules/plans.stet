@@ -1,31 +1,9 @@
-// Ready-made layouts, and the way that the class adds a press to any layout.
-import math { pi, tau }
+// The way that the class adds a press to any layout, on a spiral if there's room.
+import math { pi }
 import shading { Vec2, direction, vec2 }
 import ./layout { Layout, Refusal, Track, WheelId }
-import ./primes { Prime, press_primes }
+import ./primes { Prime }
 import ./routes { Network }
-
-pub table Plan | title: Str {
-  spiral       | "A young spiral"
-  one_loop     | "One long loop"
-  whole_mill   | "All 65 presses"
-  bare_floor   | "A bare floor"
-}
-
-pub fn Plan.layout(self) -> Layout {
-  var plan = Layout.new(if self == :one_loop { on_oval(0) } else { spiral_sites[0] })
-  _ = @build(edit plan) catch refusal { panic("a ready-made layout was refused: {refusal.reason}") }
-  plan
-}
-
-fn Plan.build(self, edit plan: Layout) {
-  match self {
-    :spiral => build_spiral(edit plan, press_primes[..11])
-    :whole_mill => build_spiral(edit plan, press_primes)
-    :one_loop => build_loop(edit plan)
-    :bare_floor => {}
-  }
-}
 
 // ## The spiral
 
@@ -34,7 +12,7 @@ const lap_gap: F32 = 6.0
 const straight: F32 = 16.6
 
 // Places for wheels, on a spiral that's shaped like a running track so as to fill a wide screen.
-const spiral_sites: List<Vec2> = walk_spiral()
+pub const spiral_sites: List<Vec2> = walk_spiral()
 
 fn walk_spiral() -> List<Vec2> {
   var sites: List<Vec2> = [on_spiral(0, 0)]
@@ -55,31 +33,6 @@ fn on_spiral(half_lap: Int, along: F32) -> Vec2 {
   if along < 1 { return vec2((along - 0.5) * straight, level) * side }
   radius = lap_gap * F32(half_lap + 1) / 2
   (vec2(straight / 2, level + radius) + direction((along - 1.5) * pi) * radius) * side
-}
-
-fn build_spiral(edit plan: Layout, presses: [Prime]) {
-  // Most of the cracking is of 2s and 3s, so they get two presses each.
-  for k, prime in (presses[..2] + presses).sorted_by(prime => prime.value) {
-    wheel = plan.add_wheel(spiral_sites[k + 1], prime)
-    join(edit plan, wheel, plan.wheels.keys())
-  }
-}
-
-// ## The loop
-
-const loop_wheels = 15
-
-fn on_oval(k: Int) -> Vec2 {
-  direction(F32(k) / F32(loop_wheels) * tau + pi) * vec2(17, 11.5)
-}
-
-fn build_loop(edit plan: Layout) {
-  for k in 1..loop_wheels {
-    wheel = plan.add_wheel(on_oval(k), press_primes[k - 1])
-    plan.lay(Track { from: wheel - 1, to: wheel })
-  }
-
-  plan.lay(Track { from: loop_wheels - 1, to: layout.hopper })
 }
 
 // ## Adding a press
@@ -132,7 +85,7 @@ fn build_press(edit plan: Layout, prime: Prime) -> WheelId {
 
 // Lays a track in from the nearest of the neighbors, and one out to the next nearest. On the
 // spiral, that leads inward, which is the way back for an egg that has skipped a busy press.
-fn join(edit plan: Layout, wheel: WheelId, neighbors: [WheelId]) {
+pub fn join(edit plan: Layout, wheel: WheelId, neighbors: [WheelId]) {
   at = plan.center(wheel)
   nearest = neighbors.filter(id => id != wheel).sorted_by(id => (plan.center(id) - at).length())
   is_second_close = nearest.size > 1 and (plan.center(nearest[1]) - at).length() < 1.5 * lap_gap

@@ -1,24 +1,31 @@
 import ./helpers { prime, row_of }
+import ./presets { Preset }
+import ./primes { press_primes }
 
 fn reachable(plan: Layout, from: WheelId) -> Set<Prime> {
   Set.of(Network.of(plan).routes_from(from).map(route => route.prime))
 }
 
 test "in every ready-made layout, each press can be reached from each wheel" {
-  for (choice, count) in [(Plan.spiral, 11), (:one_loop, 14), (:whole_mill, 65), (:bare_floor, 0)] {
-    plan = choice.layout()
+  for (preset, count) in [
+    (Preset.spiral, 11),
+    (:one_loop, 14),
+    (:whole_mill, 65),
+    (:bare_floor, 0),
+  ] {
+    plan = preset.layout()
     for id, _ in plan.wheels { expect reachable(plan, id) == Set.of(press_primes[..count]) }
   }
 }
 
 test "any layout can be grown into a whole mill" {
-  var plan = each(Plan.all).layout()
+  var plan = each(Preset.all).layout()
   for prime in press_primes { provide(edit plan, prime) }
   expect reachable(plan, layout.hopper).size == 65
 }
 
 test "a press that's cut off is joined up, and not built again" {
-  var plan = Plan.spiral.layout()
+  var plan = Preset.spiral.layout()
   _ = plan.add_wheel(vec2(40, 0), prime(41))
   wheels = plan.wheels.size
   provide(edit plan, prime(41))
@@ -49,7 +56,7 @@ test "in any layout, the class makes a press reachable and takes nothing away" (
 
 // A bare floor, with a switch between each pair of the spiral's sites.
 pub fn blocked_spiral() -> Layout {
-  var plan = Plan.bare_floor.layout()
+  var plan = Preset.bare_floor.layout()
   for pair in spiral_sites[1..].chunks(2) { _ = plan.add_wheel(pair[0].mix(pair[1], 0.5), none) }
   expect plan.wheels.size == 85 and spiral_sites.all(site => plan.objection_to(site) is not none)
   plan

@@ -2,7 +2,7 @@ import shading { vec2 }
 import ./classroom { Classroom }
 import ./helpers { prime }
 import ./layout { Track }
-import ./plans { Plan }
+import ./presets { Preset }
 import ./samples
 
 test "a kept mill is read, with its wheels, its tracks and the teacher's choices" {
@@ -20,6 +20,6 @@ test "what's damaged, or couldn't have been made with the tools, isn't read" {
 }
 
 test "each ready-made layout comes back as it was" {
-  setup = Classroom.new(each(Plan.all), 1).setup()
+  setup = Classroom.new(each(Preset.all), 1).setup()
   expect read(write(setup)) == setup
 }

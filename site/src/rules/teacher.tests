@@ -1,6 +1,6 @@
 import ./egg { Egg }
 import ./helpers { row_of }
-import ./plans { Plan }
+import ./presets { Preset }
 
 expect [2, 3, 4, 9, 1024, 47, 49, 99_991].map(n => presses_needed(n)) == [0, 0, 1, 2, 1, 3, 4, 65]
 
@@ -18,7 +18,7 @@ test "a number needs the presses that an egg of it would visit, smallest first" 
 
 // The numbers that are poured in one minute.
 fn poured(pour: Pour, pace: Pace) -> List<Int> {
-  var mill = Mill.new(Plan.whole_mill.layout()), teacher = Teacher.new(1), numbers = List<Int>()
+  var mill = Mill.new(Preset.whole_mill.layout()), teacher = Teacher.new(1), numbers = List<Int>()
   (teacher.pour, teacher.pace) = (pour, pace)
   for _ in 0..beats_a_minute {
     _ = mill.beat()
@@ -52,8 +52,8 @@ test "any number from 2 to 100,000 can be poured, and none is favored" {
 
 test "a lesson has numbers of every size, but none that needs a press far beyond the mill's" {
   // The spiral's presses go up to 31.
-  (plan, hardest) = each((Plan.spiral, 67), (Plan.whole_mill, 313), (Plan.bare_floor, 5))
-  numbers = choices(:lesson, Mill.new(plan.layout()), 3000)
+  (preset, hardest) = each((Preset.spiral, 67), (Preset.whole_mill, 313), (Preset.bare_floor, 5))
+  numbers = choices(:lesson, Mill.new(preset.layout()), 3000)
   expect numbers.map(number => presses_needed(number)).max()
     == press_primes.count(prime => prime.value <= hardest)
   expect numbers.any(number => number < 1000) and numbers.any(number => number > 95_000)

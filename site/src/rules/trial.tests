@@ -4,7 +4,7 @@ import ./baskets { Basket, read_list }
 import ./classroom { Classroom }
 import ./helpers { loop_of, prime }
 import ./layout { Track, WheelId }
-import ./plans { Plan }
+import ./presets { Preset }
 import ./primes { Number }
 
 pub fn run(plan: Layout, eggs: Eggs) -> Outcome {
@@ -44,27 +44,27 @@ test "a trial stops at 600 seconds, and buries the eggs that are left, poured or
 }
 
 test "the loop finds every needle, but the haystack holds them up" {
-  score = run(Plan.one_loop.layout(), Basket.needles.eggs()).score
+  score = run(Preset.one_loop.layout(), Basket.needles.eggs()).score
   expect (score.buried, score.seconds) == (0, 357)
   expect (score.slowest_easy?.seconds, score.slowest_hard?.seconds) == (225, 242)
 
-  alone = run(Plan.one_loop.layout(), Basket.needles.eggs().filter(n => n % 2 == 1)).score
+  alone = run(Preset.one_loop.layout(), Basket.needles.eggs().filter(n => n % 2 == 1)).score
   expect alone.slowest_hard?.seconds == 56 and alone.slowest_easy is none
 }
 
 test "the top hundred are buried for want of the first press that's missing" {
-  (plan, buried, missing) = each((Plan.spiral, 70, 37), (Plan.one_loop, 60, 47))
-  Outcome { score, fates, .. } = run(plan.layout(), Basket.top_hundred.eggs())
+  (preset, buried, missing) = each((Preset.spiral, 70, 37), (Preset.one_loop, 60, 47))
+  Outcome { score, fates, .. } = run(preset.layout(), Basket.top_hundred.eggs())
   expect score.buried == buried
   expect fates.count(fate => fate is :buried(_, need) and need == prime(missing)) == buried
 }
 
 test "all 65 presses finish the top hundred, and a bare floor only 2 and 3" {
-  Outcome { score, fates, .. } = run(Plan.whole_mill.layout(), Basket.top_hundred.eggs())
+  Outcome { score, fates, .. } = run(Preset.whole_mill.layout(), Basket.top_hundred.eggs())
   expect score.buried == 0 and told(fates[90]) == "99991"
   expect told(fates[99]).split(' ').list().sorted().join(" ") == "2 2 2 2 2 5 5 5 5 5"
 
-  bare = run(Plan.bare_floor.layout(), Basket.first_hundred.eggs())
+  bare = run(Preset.bare_floor.layout(), Basket.first_hundred.eggs())
   expect bare.score.buried == 97 and bare.fates[..3].map(told) == ["2", "3", "(4) needs 2"]
 }
 
@@ -72,14 +72,14 @@ test "times are rounded up, and an egg's is counted from its own pouring" {
   expect [1, 3, 4, 1800].map(outcome.whole_seconds) == [1, 1, 2, 600]
 
   // Each of these is poured after one beat, and hatches in the next.
-  Outcome { score, fates, .. } = run(Plan.bare_floor.layout(), [2, 3, 2, 3, 2, 3])
+  Outcome { score, fates, .. } = run(Preset.bare_floor.layout(), [2, 3, 2, 3, 2, 3])
   expect fates.all(fate => fate is :hatched(_, 1)) and score.seconds == 3
   expect score.slowest_easy == outcome.Slowest { number: 2, seconds: 1 }
 }
 
 test "eggs go in just as they would from a teacher who's counting at top pace" {
-  plan = each(Plan.spiral, Plan.one_loop, Plan.whole_mill)
-  var trial = Trial.new(plan.layout(), List.filled_by(200, k => k + 2))
+  preset = each(Preset.spiral, Preset.one_loop, Preset.whole_mill)
+  var trial = Trial.new(preset.layout(), List.filled_by(200, k => k + 2))
   var room = Classroom.new(:bare_floor, 1)
   room.rebuild(trial.mill.plan)
   (room.teacher.pour, room.teacher.pace) = (:counting, 180)
@@ -99,7 +99,7 @@ test "each press counts its tests, and each track the eggs that it carried" {
   expect work_of(loop_of([2, 3]), [12]) == ([0, 2, 0], [1, 0, 0])
   expect work_of(loop_of([2, 3]), [70]) == ([0, 2, 1], [1, 1, 0])
 
-  (tests, loads) = work_of(Plan.one_loop.layout(), Basket.needles.eggs())
+  (tests, loads) = work_of(Preset.one_loop.layout(), Basket.needles.eggs())
   expect tests[1] == 497 and tests[14] == 20 and loads.all(load => load >= 100)
 }
 
@@ -142,7 +142,7 @@ fn expect_same_outcome(plan: Layout, other: Layout, eggs: Eggs) {
 
 test "a track that's laid again, or a floor that's built backward, gives the same result" {
   set_time_limit(2m)
-  (plan, eggs) = (each(Plan.spiral, Plan.whole_mill).layout(), Basket.needles.eggs())
+  (plan, eggs) = (each(Preset.spiral, Preset.whole_mill).layout(), Basket.needles.eggs())
   var relaid = copy plan
   relaid.lift(Track { from: 1, to: 2 })
   relaid.lay(Track { from: 1, to: 2 })
