@@ -2,9 +2,9 @@
 import shading { Vec2, vec2 }
 import extra/gestures
 import ./rules/layout { WheelId }
+import ./rules/ring { Ring }
 import ./scene/marks { Mark }
 import ./scene/paint
-import ./scene/sky
 import ./session
 import ./tools { Change }
 import ./viewpoint
@@ -120,29 +120,21 @@ fn wheel_under_cursor() -> WheelId? { session.room.mill.plan.wheel_under(try pla
 fn pending() -> Change? {
   if session.is_in_trial { return none }
   at = try place_under_cursor()
-  if @gripped is some(wheel) {
-    return workbench.tool.on_drop(session.room.mill.plan, wheel, at)
-  }
+  mill = session.room.mill
+  if @gripped is some(wheel) { return workbench.tool.on_drop(mill.plan, wheel, at) }
+  change = try workbench.tool.on_tap(mill.plan, at, workbench.prime, Ring.of(mill))
 
-  workbench.tool.on_tap(session.room.mill.plan, at, workbench.prime)
+  // Eggs circle close to the ring, and a click on one of those is meant for the egg.
+  if change is :provide(_) and viewpoint.egg_near(at) is not none { none } else { change }
 }
 
 fn tap() {
   at = place_under_cursor() else return
   if pending() is some(change) { return workbench.make(change) }
-  if viewpoint.egg_near(at) is some(id) { return viewpoint.watch(:rolling(id)) }
-
-  if session.is_in_trial { return }
-
-  site = sky.gathering_place(session.room.mill) else return
-  if (at - site).length() < layout.wheel_radius
-      and session.room.mill.wanted().first() is some(prime)
-      and workbench.tool.on_ring(prime) is some(change) {
-    workbench.make(change)
-  }
+  if viewpoint.egg_near(at) is some(id) { viewpoint.watch(:rolling(id)) }
 }
 
-pub fn marks() -> List<Mark> { watch_marks() + tool_marks() + aim_marks() }
+pub fn marks() -> List<Mark> { tool_marks() + aim_marks() }
 
 // The keys have no pointer to show where they're aiming.
 fn aim_marks() -> List<Mark> {
@@ -150,22 +142,11 @@ fn aim_marks() -> List<Mark> {
   if @is_aiming_by_keys { [Mark.ring(at, 10 / viewpoint.lens.zoom(), paint.chalk)] } else { [] }
 }
 
-// A ring round the egg that's being watched, and one round the press that it's making for.
-fn watch_marks() -> List<Mark> {
-  at = viewpoint.watched_position() else return []
-  var rings: List<Mark> = [Mark.ring(at, 0.8, paint.chalk)]
-  if session.watch is some(watch) and watch.roller(session.mill())?.errand is some(route) {
-    color = paint.color_of(route.prime.value)
-    rings.push(tools.ring(session.room.mill.plan.center(route.wheel), color))
-  }
-
-  rings
-}
-
-// What the tool is about to do.
+// What the tool is about to do. If there's nothing to show for that, it's the wheel that it's over.
 fn tool_marks() -> List<Mark> {
   if session.is_in_trial { return [] }
-  if pending() is some(change) { return change.marks(session.room.mill.plan) }
+  planned = pending().map(change => change.marks(session.room.mill.plan)) else []
+  if not planned.is_empty() { return planned }
   wheel = wheel_under_cursor() else return []
-  [tools.ring(session.room.mill.plan.center(wheel), paint.chalk * 0.6)]
+  [Mark.round_wheel(session.room.mill.plan.center(wheel), paint.chalk * 0.6)]
 }

@@ -74,7 +74,7 @@ pub view Pouring() {
 }
 
 pub view Shortage() {
-  live wanted = session.room.mill.wanted().first()
+  live wanted = session.room.mill.next_wanted()
   live circling = session.room.mill.rollers.count(roller => roller.place == :circling)
 
   <section>

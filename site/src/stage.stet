@@ -85,7 +85,8 @@ fn show_frame(edit scene: Scene, canvas: HTMLCanvasElement, real_seconds: F64) {
   now = instant_on(canvas)
   scene.follow(session.mill(), now, F32(seconds), F32(real_seconds))
   viewpoint.see_eggs(scene.sky.positions, scene.sky.crowd_extent(session.mill(), now))
-  scene.draw(canvas, session.mill(), hand.marks(), session.work_shown, now)
+  marks = viewpoint.watch_marks() + hand.marks()
+  scene.draw(canvas, session.mill(), marks, session.work_shown, now)
 }
 
 fn instant_on(canvas: HTMLCanvasElement) -> Instant {

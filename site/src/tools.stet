@@ -3,8 +3,9 @@ import shading { Rgb, Vec2 }
 import ./rules/layout { Layout, Track, WheelId, wheel_radius }
 import ./rules/plans
 import ./rules/primes { Prime }
+import ./rules/ring { Ring }
 import ./scene/marks { Mark }
-import ./scene/paint
+import ./scene/paint { chalk }
 
 pub table Tool | label: Str | hint: Str {
   track        | "Track"    | "Drag from one wheel to another to lay a track, or to the bare floor for a new switch."
@@ -47,22 +48,17 @@ pub fn Tool.on_drop(self, plan: Layout, gripped: WheelId, at: Vec2) -> Change? {
   if target == gripped { none } else { :lay(Track { from: gripped, to: target }) }
 }
 
-pub fn Tool.on_tap(self, plan: Layout, at: Vec2, prime: Prime) -> Change? {
+// What comes of a click here. `prime` is the one that Press builds for.
+pub fn Tool.on_tap(self, plan: Layout, at: Vec2, prime: Prime, ring: Ring?) -> Change? {
   claim if result is some(change) { change.tool() == self }
 
   wheel = plan.wheel_under(at)
   match self {
+    :track => if ring is some(wanted) and wanted.has(at) { :provide(wanted.prime) } else { none }
     :press => if wheel is some(id) { :refit(id, prime) } else { :build(at, prime) }
     :erase => if wheel is some(id) { :remove(id) } else { :lift(try plan.track_under(at)) }
-    :track | :move => none
+    :move => none
   }
-}
-
-// What comes of a click in the ring that eggs are circling, where the press for `wanted` belongs.
-pub fn Tool.on_ring(self, wanted: Prime) -> Change? {
-  claim if result is some(change) { change.tool() == self }
-
-  if self == :track { :provide(wanted) } else { none }
 }
 
 // The layout with this change made. It fails with a Refusal if the change isn't allowed.
@@ -100,29 +96,34 @@ pub fn Change.applied_to(self, take plan: Layout) -> Layout {
 
 // The marks are red if the change would be refused, and amber if it takes something away.
 pub fn Change.marks(self, plan: Layout) -> List<Mark> {
+  var marks = @chalk_marks(plan)
+  if marks.is_empty() { return marks }
   color = @color_on(plan)
+  for edit mark in marks { mark.color = color }
+  marks
+}
+
+fn Change.chalk_marks(self, plan: Layout) -> List<Mark> {
   match self {
     :lay(track) => [
-      arrow(plan.center(track.from), plan.center(track.to), color),
-      ring(plan.center(track.to), color),
+      arrow(plan.center(track.from), plan.center(track.to)),
+      Mark.round_wheel(plan.center(track.to), chalk),
     ]
-    :branch(from, at) => [arrow(plan.center(from), at, color), ring(at, color)]
+    :branch(from, at) => [arrow(plan.center(from), at), Mark.round_wheel(at, chalk)]
     :provide(_) => []  // The sky has already chalked its ring.
-    :build(at, prime) => [Mark.ring(at, wheel_radius, color, number: prime.value)]
-    :refit(wheel, _) | :remove(wheel) => [ring(plan.center(wheel), color)]
-    :move(wheel, to) => [Mark.arrow(plan.center(wheel), to, color), ring(to, color)]
-    :lift(track) => [arrow(plan.center(track.from), plan.center(track.to), color)]
+    :build(at, prime) => [Mark.ring(at, wheel_radius, chalk, number: prime.value)]
+    :refit(wheel, _) | :remove(wheel) => [Mark.round_wheel(plan.center(wheel), chalk)]
+    :move(wheel, to) => [Mark.arrow(plan.center(wheel), to, chalk), Mark.round_wheel(to, chalk)]
+    :lift(track) => [arrow(plan.center(track.from), plan.center(track.to))]
   }
 }
 
 fn Change.color_on(self, plan: Layout) -> Rgb {
   _ = @applied_to(plan) catch _ { return paint.alarm }
-  if self is :remove(_) | :lift(_) { paint.amber } else { paint.chalk }
+  if self is :remove(_) | :lift(_) { paint.amber } else { chalk }
 }
 
-pub fn ring(at: Vec2, color: Rgb) -> Mark { Mark.ring(at, wheel_radius + 0.25, color) }
-
-fn arrow(from: Vec2, to: Vec2, color: Rgb) -> Mark {
+fn arrow(from: Vec2, to: Vec2) -> Mark {
   course = layout.course_between(from, to)
-  Mark.arrow(course.start, course.end, color)
+  Mark.arrow(course.start, course.end, chalk)
 }

@@ -16,11 +16,21 @@ test "a drag lays a track to a wheel, or branches to a new switch" {
 }
 
 test "a tap builds, refits or erases what's under it" {
-  expect Tool.press.on_tap(plan, vec2(0, 0), prime(5)) == :build(vec2(0, 0), prime(5))
-  expect Tool.press.on_tap(plan, vec2(-54, 0), prime(5)) == :refit(1, prime(5))
-  expect Tool.erase.on_tap(plan, vec2(-54, 0), prime(5)) == :remove(1)
-  expect Tool.erase.on_tap(plan, vec2(-51, -1), prime(5)) == :lift(Track { from: 1, to: 2 })
-  expect Tool.erase.on_tap(plan, vec2(0, 0), prime(5)) is none
+  expect Tool.press.on_tap(plan, vec2(0, 0), prime(5), none) == :build(vec2(0, 0), prime(5))
+  expect Tool.press.on_tap(plan, vec2(-54, 0), prime(5), none) == :refit(1, prime(5))
+  expect Tool.erase.on_tap(plan, vec2(-54, 0), prime(5), none) == :remove(1)
+  expect Tool.erase.on_tap(plan, vec2(-51, -1), prime(5), none) == :lift(Track { from: 1, to: 2 })
+  expect Tool.erase.on_tap(plan, vec2(0, 0), prime(5), none) is none
+}
+
+test "only a tap in the ring with Track provides its press, and that adds no mark" {
+  ring = Ring { prime: prime(7), center: vec2(0, 0) }
+  (inside, outside) = (vec2(1.9, 0), vec2(2, 0))
+  expect Tool.all.map(tool => tool.on_tap(plan, inside, prime(5), ring))
+    == [some(:provide(prime(7))), some(:build(inside, prime(5))), none, none]
+  expect Tool.track.on_tap(plan, outside, prime(5), ring) is none
+  expect Tool.track.on_tap(plan, inside, prime(5), none) is none
+  expect Change.provide(prime(7)).marks(plan).is_empty()
 }
 
 test "a change that would be refused is marked in red" {

@@ -4,6 +4,8 @@ import shading { Vec2 }
 import extra/gestures { Motion }
 import ./lens { Lens }
 import ./rules/watch { Watch }
+import ./scene/marks { Mark }
+import ./scene/paint
 import ./session
 
 const close_up_zoom = 64.0
@@ -43,9 +45,21 @@ pub fn egg_near(at: Vec2) -> Int? {
   if distance <= click_reach { id } else { none }
 }
 
-pub fn watched_position() -> Vec2? {
+fn watched_position() -> Vec2? {
   :rolling(id) = try session.watch else return none
   @egg_positions.get(id)
+}
+
+// A ring round the egg that's being watched, and one round the press that it's making for.
+pub fn watch_marks() -> List<Mark> {
+  at = watched_position() else return []
+  var rings: List<Mark> = [Mark.ring(at, 0.8, paint.chalk)]
+  if session.watch is some(watch) and watch.roller(session.mill())?.errand is some(route) {
+    color = paint.color_of(route.prime.value)
+    rings.push(Mark.round_wheel(session.room.mill.plan.center(route.wheel), color))
+  }
+
+  rings
 }
 
 pub fn watch(take chosen: Watch) {

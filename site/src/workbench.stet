@@ -16,7 +16,7 @@ pub var history = undo.History<Layout>.new(max_steps: 100)
 
 pub fn pick(chosen: Tool) {
   @tool = chosen
-  if chosen == :press and session.room.mill.wanted().first() is some(wanted) { @prime = wanted }
+  if chosen == :press and session.room.mill.next_wanted() is some(wanted) { @prime = wanted }
 }
 
 pub fn pick_prime(value: Int) {

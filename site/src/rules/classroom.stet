@@ -117,7 +117,7 @@ fn Classroom.build_if_noticed(edit self) {
   claim are_unchanged(@mill.rollers, old @mill.rollers) and @mill.hatched == old @mill.hatched
   claim if not old @class_builds { identical(@mill, old @mill) }
 
-  prime = @mill.wanted().first() else {
+  prime = @mill.next_wanted() else {
     @unnoticed_beats = 0
     return
   }

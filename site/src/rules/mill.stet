@@ -284,6 +284,9 @@ pub fn Mill.wanted(self) -> List<Prime> {
   primes.press_primes.filter(prime => asked.has(prime))
 }
 
+// The press that the panel asks for, that the ring is chalked for, and that the class builds next.
+pub fn Mill.next_wanted(self) -> Prime? { @wanted().first() }
+
 pub fn Mill.aloft(self) -> Int { @rollers.count(roller => roller.is_aloft()) }
 
 pub fn Mill.full_presses(self) -> Set<WheelId> {

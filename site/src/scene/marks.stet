@@ -1,6 +1,7 @@
 // Chalk marks on the board: a dashed ring or arrow, which says where something could go.
 import math { tau }
 import shading { Quad, Rgb, Rgba, Vec2, fract, noise, vec2 }
+import ../rules/layout { wheel_radius }
 import ./instant { Instant }
 import ./numerals { Label, Numerals }
 import ./paint { circle, outline, segment }
@@ -12,6 +13,8 @@ pub fn Mark.ring(at: Vec2, radius: F32, color: Rgb, number: Int? = none) -> Mark
   label = number.map(n => Label.fit(n, radius * 1.4, radius * 0.62)) else Label.blank()
   Mark { from: at, to: at, radius, color, label }
 }
+
+pub fn Mark.round_wheel(at: Vec2, color: Rgb) -> Mark { Mark.ring(at, wheel_radius + 0.25, color) }
 
 pub fn Mark.arrow(from: Vec2, to: Vec2, color: Rgb) -> Mark {
   Mark { from, to, radius: 0, color, label: Label.blank() }

@@ -4,7 +4,7 @@ import shading { Vec2, direction, mix, saturate, smoothstep, srgb, vec2 }
 import ../rules/air
 import ../rules/layout
 import ../rules/mill { Mill }
-import ../rules/plans
+import ../rules/ring { Ring }
 import ../rules/roller { Place, Roller }
 import ./balloons { BalloonSprite }
 import ./crowd { Crowd }
@@ -18,20 +18,20 @@ import ./paint { alarm }
 const golden_angle: F32 = 2.4
 const homeward = srgb(0x4aa8e8)
 
-pub type Sky { pub readonly positions: Map<Int, Vec2> = Map(), crowd: Crowd? = none }
+pub type Sky {
+  pub readonly positions: Map<Int, Vec2> = Map(),
+  ring: Ring? = none,
+  crowd: Crowd? = none,
+}
 
 pub fn Sky.new() -> Sky { Sky {} }
-
-// Circling eggs gather round the place where the first press that they lack belongs.
-pub fn gathering_place(mill: Mill) -> Vec2? {
-  plans.site_for(mill.plan, try mill.wanted().first()) else mill.plan.center(layout.hopper)
-}
 
 // `beats` is the time that has passed since the last call.
 pub fn Sky.follow(edit self, mill: Mill, now: Instant, beats: F32) {
   hopper = mill.plan.center(layout.hopper)
   (circling, returning) = (ids_in(mill, :circling), ids_in(mill, :returning))
-  @crowd = gathering_place(mill).map(site => Crowd.new(mill.plan, site, circling.size))
+  @ring = Ring.of(mill)
+  @crowd = @ring.map(ring => Crowd.new(mill.plan, ring.center, circling.size))
   @positions = Map.of(mill.rollers, roller => {
     position = if @crowd is some(crowd) and circling.find(roller.id) is some(rank) {
       @drift(roller, crowd.place_of(rank, now), 1 - (beats * -0.6).exp())
@@ -88,11 +88,11 @@ pub fn Sky.sprites(self, mill: Mill, now: Instant) -> Aloft {
     if roller.is_aloft() and @positions.get(roller.id) is some(at) { aloft.add(roller, at, now) }
   }
 
-  if mill.wanted().first() is some(prime) and gathering_place(mill) is some(site) {
-    is_vacant = mill.plan.wheel_under(site) is none
-    number: Int? = if is_vacant { prime.value } else { none }
+  if @ring is some(ring) {
+    is_vacant = mill.plan.wheel_under(ring.center) is none
+    number: Int? = if is_vacant { ring.prime.value } else { none }
     aloft.marks.push(
-      Mark.ring(site, layout.wheel_radius, alarm.mix(paint.chalk, 0.2), number: number)
+      Mark.ring(ring.center, layout.wheel_radius, alarm.mix(paint.chalk, 0.2), number: number)
     )
   }
 

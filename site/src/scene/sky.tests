@@ -1,5 +1,6 @@
 import shading { Camera2d }
 import ../rules/helpers { prime, row_of }
+import ../rules/plans
 
 fn run(edit mill: Mill, edit sky: Sky, beats: Int) {
   for _ in 0..beats {
