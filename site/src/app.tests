@@ -3,6 +3,7 @@ import shading { vec2 }
 import test_tabs { css, wait }
 import ./pupil { pour, start_over }
 import ./rules/bins { Bin }
+import ./rules/finds
 import ./rules/layout
 import ./rules/mill { Mill }
 import ./rules/plans
@@ -135,7 +136,7 @@ test "a proven egg turns gold and bursts, and its yolk flies to its bin" {
   // It hatches in the next frame, and this is five frames after that.
   var shelf = Shelf(), debris = Debris()
   news = mill.beat()
-  shelf.hear(news, mill)
+  shelf.hear(finds.of_beat(news), mill, Map())
   debris.hear(news, mill)
   for _ in 0..5 {
     shelf.advance(0.1, 0.1)

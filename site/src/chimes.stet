@@ -1,7 +1,7 @@
 // The mill as a music box: each bin has a note, which rings when a prime is found for it.
 import browser
 import ./rules/bins { Bin }
-import ./rules/mill { News }
+import ./rules/finds { Find }
 
 // A browser only allows sound after a click, so this is made when the chimes are first turned on.
 var audio: AudioContext? = none
@@ -16,29 +16,18 @@ pub fn toggle() {
   @are_on = not @are_on
 }
 
-// The pitches for a stretch of news, in hertz. Each rings once, however fast the mill is going.
-fn pitches_for(news: [News]) -> List<F64> {
-  var found = Set<Bin>()
-  for beat in news {
-    for guessed in beat.guessed { found.add(Bin.for_number(guessed.prime.value)) }
-    for stroke in beat.strokes {
-      if stroke.cracked { found.add(Bin.for_number(stroke.prime.value)) }
-    }
-
-    for hatching in beat.hatchings {
-      if hatching.factors.pieces.last() is some(prime) { found.add(Bin.for_number(prime.value)) }
-    }
-  }
-
+// The pitches for these primes, in hertz. Each rings once, however fast the mill is going.
+fn pitches_for(found: [Find]) -> List<F64> {
+  bins = Set.of(found.map(find => find.bin()))
   Bin.all
-    .filter(bin => found.has(bin))
+    .filter(bin => bins.has(bin))
     .map(bin => middle_c * F64(2).pow(F64(semitones_above_c[Int(bin)]) / 12))
 }
 
-pub fn play(news: [News]) {
+pub fn play(found: [Find]) {
   if not @are_on { return }
   context = @audio else return
-  for pitch in pitches_for(news) { ring(context, pitch) }
+  for pitch in pitches_for(found) { ring(context, pitch) }
 }
 
 fn ring(context: AudioContext, pitch: F64) {

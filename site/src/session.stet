@@ -7,8 +7,9 @@ import ./rules/baskets { Basket, Eggs }
 import ./rules/best { Best, Standing }
 import ./rules/classroom { Classroom }
 import ./rules/egg { Verdict }
+import ./rules/finds { Find }
 import ./rules/layout { Layout }
-import ./rules/mill { Guessed, Mill, News, beats_a_minute }
+import ./rules/mill { Mill, News, beats_a_minute }
 import ./rules/outcome { Outcome }
 import ./rules/presets { Preset }
 import ./rules/primes { Number }
@@ -61,8 +62,8 @@ pub var watch: Watch? = none
 // What came of the latest guess at the egg that's being watched.
 pub var verdict: Verdict? = none
 
-// What guesses have cracked off since the lesson last gave its news.
-var untold = List<Guessed>()
+// What guesses have cracked off since the lesson was last advanced.
+var untold = List<Find>()
 
 pub var speed = Speed.normal
 pub var is_paused = false
@@ -160,7 +161,7 @@ pub fn guess(factor: Number) -> Bool {
   if @is_in_trial { panic("nothing can be guessed in a trial") }
   some(:rolling(id)) = @watch else return false
   given = @room.guess(id, factor) else return false
-  @untold.extend(given.pieces.map(prime => Guessed { roller: id, prime }))
+  @untold.append(finds.of_guess(id, given))
   @verdict = given
   true
 }
@@ -197,24 +198,26 @@ pub fn mill_seconds(real_seconds: F64) -> F64 {
   if @is_paused { 0 } else { real_seconds * @speed.factor }
 }
 
-// Lets some of the mill's time pass, and returns the news of any guesses before it, and then of
-// each beat that began in it.
-pub fn advance(seconds: F64) -> List<News> {
-  var news = List<News>()
-  if not @untold.is_empty() and not @is_in_trial {
-    news.push(News { guessed: replace(edit @untold, []) })
-  }
+// The beats that began in a stretch of time, and the primes that were found by them, after any that
+// had been guessed since the stretch before.
+pub data Stretch { beats: List<News> = [], found: List<Find> = [] }
 
+// Lets some of the mill's time pass.
+pub fn advance(seconds: F64) -> Stretch {
+  var passed = Stretch {}
+  if not @untold.is_empty() and not @is_in_trial { passed.found = replace(edit @untold, []) }
   if seconds > 0 and not @is_in_trial { @last_work = none }
   @phase += seconds * F64(beats_a_minute) / 60
   while @phase >= 1 and @outcome is none {
     @phase -= 1
-    news.push(trial_beat() else lesson_beat())
+    news = trial_beat() else lesson_beat()
+    passed.found.append(finds.of_beat(news))
+    passed.beats.push(news)
   }
 
   // A trial that's over stands at the end of its last beat.
   @phase = min(@phase, 1)
-  news
+  passed
 }
 
 fn lesson_beat() -> News {

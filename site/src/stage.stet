@@ -79,9 +79,9 @@ fn aim(canvas: HTMLCanvasElement, part: F32, is_dragging: Bool) {
 fn show_frame(edit scene: Scene, canvas: HTMLCanvasElement, real_seconds: F64) {
   seconds = session.mill_seconds(real_seconds)
   scene.advance(F32(seconds), F32(real_seconds))
-  news = session.advance(seconds)
-  for beat in news { scene.hear(beat, session.mill()) }
-  chimes.play(news)
+  passed = session.advance(seconds)
+  scene.hear(passed.beats, passed.found, session.mill())
+  chimes.play(passed.found)
   now = instant_on(canvas)
   scene.follow(session.mill(), now, F32(seconds), F32(real_seconds))
   viewpoint.see_eggs(scene.sky.positions, scene.sky.crowd_extent(session.mill(), now))

@@ -62,15 +62,8 @@ spec fn Hatching.is_of(self, roller: Roller, now: Int) -> Bool {
   @roller == roller.id and @factors.came_from(roller.egg) and @beats == now - roller.poured_at
 }
 
-// A prime that a guess cracked off an egg.
-pub data Guessed { roller: Int, prime: Prime }
-
-// What happened in one beat, or between two, which is when guesses are made.
-pub data News {
-  strokes: List<Stroke> = [],
-  hatchings: List<Hatching> = [],
-  guessed: List<Guessed> = [],
-}
+// What happened in one beat.
+pub data News { strokes: List<Stroke> = [], hatchings: List<Hatching> = [] }
 
 pub fn Mill.new(take plan: Layout) -> Mill {
   Mill { network: Network.of(plan), plan, bins: Bins.new() }

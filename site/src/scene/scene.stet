@@ -4,7 +4,7 @@ import gpu
 import graphics as g
 import shading { Camera2d, Quad, Rgba, Vec2, black }
 import ../rules/bins { Bin }
-import ../rules/layout
+import ../rules/finds { Find }
 import ../rules/mill { Mill, News, beats_a_minute }
 import ../rules/work { Work }
 import ./board
@@ -32,16 +32,10 @@ pub fn Scene.new(mill: Mill) -> Scene {
   Scene { numerals: Numerals(), shelf: Shelf(), debris: Debris(), moods: Moods(mill), sky: Sky() }
 }
 
-// Call this after each beat, and after a guess.
-pub fn Scene.hear(edit self, news: News, mill: Mill) {
-  for guessed in news.guessed {
-    // An egg has no position if it was poured while there was no picture, and is yet to be drawn.
-    from = @sky.positions.get(guessed.roller) else mill.plan.center(layout.hopper)
-    @shelf.launch(guessed.prime.value, from, is_guessed: true)
-  }
-
-  @shelf.hear(news, mill)
-  @debris.hear(news, mill)
+// Call this with the beats that have run since the last frame, and the primes found since then.
+pub fn Scene.hear(edit self, beats: [News], found: [Find], mill: Mill) {
+  @shelf.hear(found, mill, @sky.positions)
+  for news in beats { @debris.hear(news, mill) }
 }
 
 pub fn Scene.advance(edit self, seconds: F32, real_seconds: F32) {

@@ -2,7 +2,9 @@
 // prime. Lengths here are in the page's pixels, since the bins stay put when the floor is moved.
 import shading { Quad, Rgb, Rgba, Vec2, mix, smoothstep, srgb, vec2, white }
 import ../rules/bins { Bin, Bins, Pile }
-import ../rules/mill { Mill, News }
+import ../rules/finds { Find }
+import ../rules/layout
+import ../rules/mill { Mill }
 import ./instant { Instant }
 import ./motion
 import ./numerals { Label, Numerals }
@@ -22,22 +24,23 @@ pub type Shelf { flights: List<Flight> = [] }
 
 pub fn Shelf.new() -> Shelf { Shelf {} }
 
-// This goes in the order that the mill fills its bins, so that each flight matches its yolk.
-pub fn Shelf.hear(edit self, news: News, mill: Mill) {
-  for hatching in news.hatchings {
-    prime = hatching.factors.pieces.last() else continue
-    @launch(prime.value, motion.spot_of(hatching.place, mill))
-  }
+// Each flight is matched to its yolk by its order. `eggs` has where each egg was last drawn.
+pub fn Shelf.hear(edit self, found: [Find], mill: Mill, eggs: Map<Int, Vec2>) {
+  for find in found {
+    from = match find.source {
+      :hatching(place) => motion.spot_of(place, mill)
+      :press(wheel) => motion.spot_of(:anvil(wheel), mill)
 
-  for stroke in news.strokes {
-    if stroke.cracked {
-      @launch(stroke.prime.value, motion.spot_of(:anvil(stroke.wheel), mill))
+      // An egg has no position if it was poured while there was no picture, and is yet to be drawn.
+      :guess(roller) => eggs.get(roller) else mill.plan.center(layout.hopper)
     }
+
+    @launch(find.bin(), from, is_guessed: find.source is :guess(_))
   }
 }
 
-pub fn Shelf.launch(edit self, prime: Int, from: Vec2, is_guessed: Bool = false) {
-  @flights.push(Flight { bin: Bin.for_number(prime), from, is_guessed })
+fn Shelf.launch(edit self, bin: Bin, from: Vec2, is_guessed: Bool = false) {
+  @flights.push(Flight { bin, from, is_guessed })
 }
 
 // A yolk that was guessed flies in real seconds, so that it lands even while the mill is paused.

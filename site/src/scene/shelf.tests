@@ -19,7 +19,7 @@ fn is_inside(yolk: YolkSprite, bin: Bin) -> Bool {
 test "a yolk flies from where it was cracked to its own bin" {
   var bins = Bins.new(), shelf = Shelf()
   bins.add(prime(41))
-  shelf.launch(41, vec2(5, 0))
+  shelf.launch(:middling, vec2(5, 0))
   expect shelf.yolks(bins, now).map(yolk => yolk.at) == [vec2(500, 200)]
 
   shelf.advance(flight_seconds, flight_seconds)
@@ -31,7 +31,7 @@ test "while paused, a guessed yolk lands, and one from a press stays where it wa
   var bins = Bins.new(), shelf = Shelf()
   for (n, is_guessed) in [(41, false), (97, true)] {
     bins.add(prime(n))
-    shelf.launch(n, vec2(5, 0), is_guessed)
+    shelf.launch(:middling, vec2(5, 0), is_guessed)
   }
 
   shelf.advance(0, flight_seconds * 2)
@@ -56,8 +56,17 @@ test "a pile never overflows its bin, and its newest yolk shows" {
 test "each piece of an egg is launched from its press, and a failed test launches nothing" {
   var mill = Mill.new(row_of([2, 3])), shelf = Shelf()
   expect mill.pour(2 * 3 * 5)
-  for _ in 0..60 { shelf.hear(mill.beat(), mill) }
+  for _ in 0..60 { shelf.hear(finds.of_beat(mill.beat()), mill, Map()) }
   expect shelf.flights.map(flight => flight.bin) == [:twos, :threes, :fives]
   expect shelf.flights.map(flight => mill.plan.wheel_under(flight.from))
     == [some(1), some(2), some(2)]
+}
+
+test "a guessed yolk is launched from its egg, or from the hopper if that has yet to be drawn" {
+  var shelf = Shelf(), eggs = Map<Int, Vec2>()
+  eggs[4] = vec2(3, 7)
+  mill = Mill.new(row_of([2]))
+  shelf.hear([4, 5].map(id => Find { prime: prime(41), source: :guess(id) }), mill, eggs)
+  expect shelf.flights.map(flight => flight.from) == [vec2(3, 7), mill.plan.center(layout.hopper)]
+  expect shelf.flights.all(flight => flight.is_guessed and flight.bin == :middling)
 }
