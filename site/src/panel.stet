@@ -1,6 +1,7 @@
 // What's written around the picture: the teacher's choices, and how the mill is doing.
 import ./equation { Equation }
 import ./keepsakes
+import ./kept_mill
 import ./rules/baskets { Basket }
 import ./rules/bins { Bin }
 import ./rules/teacher { Pace, Pour }
@@ -19,14 +20,14 @@ pub view BinCounts() {
 }
 
 pub view Unkept() {
-  if session.is_overtaken {
+  if kept_mill.is_overtaken {
     <section>
       <p class="warning" role="alert">
         "Another tab's mill is the one being kept. A change here will replace it."
       </p>
     </section>
   }
-  if session.is_unkept { <NotSaved what="The mill"/> }
+  if kept_mill.is_unkept { <NotSaved what="The mill"/> }
   for basket in Basket.all {
     if keepsakes.is_unkept(basket) { <NotSaved what="The best for “{basket.title}”"/> }
   }

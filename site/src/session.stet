@@ -1,8 +1,7 @@
 // The classroom, any trial that's showing in its place, and their clock. They're kept here and not
-// with the picture, so they outlast the loss of the GPU. The setup is also kept in the browser.
-import storage
-import widgets/toasts
+// with the picture, so they outlast the loss of the GPU.
 import ./keepsakes
+import ./kept_mill
 import ./rules/baskets { Basket, Eggs }
 import ./rules/best { Best, Standing }
 import ./rules/classroom { Classroom }
@@ -13,7 +12,6 @@ import ./rules/mill { Mill, News, beats_a_minute }
 import ./rules/outcome { Outcome }
 import ./rules/presets { Preset }
 import ./rules/primes { Number }
-import ./rules/setup { Setup }
 import ./rules/teacher { Pace, Pour }
 import ./rules/trial { Trial }
 import ./rules/watch { Watch }
@@ -31,27 +29,7 @@ const head_start = 250
 
 const beats_skipped_at_once = 30
 
-const mill_key = "mill"
-
-// This follows what other tabs keep, so it's only read as the page opens.
-live kept = storage.slot(
-  mill_key,
-  Classroom.new(:spiral, 1).setup(),
-  from_text: setup.read,
-  to_text: setup.write,
-  shows_notice: false,
-)
-
-pub live is_unkept = @kept.has_failed
-
-// Whether another tab has saved a different mill since this one opened or last saved.
-pub var is_overtaken = false
-
-// The slot stops hearing other tabs once a save has failed, so the text itself is watched.
-var last_seen = kept_text()
-live other_tabs = storage.watch(mill_key, on.outside_change: notice_other_saves(@room.setup()))
-
-pub var room = if @kept.found is some(found) {
+pub var room = if kept_mill.found is some(found) {
   Classroom.reopened(found, new_seed())
 } else {
   opening_room()
@@ -104,35 +82,10 @@ pub fn mill() -> Mill {
   if @trial is some(trial) { trial.mill } else { @room.mill }
 }
 
-task tell_if_unreadable {
-  if @kept.is_unreadable {
-    toasts.show(
-      "The kept mill couldn't be read, so this is a new one.",
-      kind: :warning,
-      duration: 0s,
-    )
-  }
-}
-
 fn new_seed() -> Int { Random.below(1_000_000) }
 
-fn kept_text() -> Text? { Storage.get(:local, mill_key) }
-
-fn keep() {
-  @kept.set(@room.setup())
-  if not @kept.has_failed { (@last_seen, @is_overtaken) = (kept_text(), false) }
-}
-
-// `ours` is the mill that this tab had when any such save was made.
-fn notice_other_saves(ours: Setup) {
-  text = kept_text()
-  if text == @last_seen { return }
-  @is_overtaken = text is some(saved) and (@is_overtaken or setup.read(saved) != ours)
-  @last_seen = text
-}
-
 pub fn opening_room() -> Classroom {
-  var opening = Classroom.new(:spiral, 1)
+  var opening = Classroom.reopened(kept_mill.first_visit(), 1)
   opening.class_builds = false
   for _ in 0..head_start { _ = opening.beat() }
   opening.class_builds = true
@@ -147,7 +100,7 @@ pub fn start_over(preset: Preset) {
   (@room, @phase, @watch, @verdict) = (fresh, 0, none, none)
   @untold.clear()
   @fresh_starts += 1
-  keep()
+  kept_mill.keep_change(@room)
 }
 
 pub fn set_watch(take chosen: Watch?) {
@@ -172,22 +125,22 @@ pub fn rebuild(plan: Layout) {
   @room.rebuild(plan)
   if not is_a_change { return }
   @last_work = none
-  keep()
+  kept_mill.keep_change(@room)
 }
 
 pub fn set_pour(pour: Pour) {
   @room.teacher.pour = pour
-  keep()
+  kept_mill.keep_change(@room)
 }
 
 pub fn set_pace(pace: Pace) {
   @room.teacher.pace = pace
-  keep()
+  kept_mill.keep_change(@room)
 }
 
 pub fn set_class_builds(is_on: Bool) {
   @room.class_builds = is_on
-  keep()
+  kept_mill.keep_change(@room)
 }
 
 pub fn set_speed(chosen: Speed) { (@speed, @is_paused) = (chosen, false) }
@@ -221,14 +174,8 @@ pub fn advance(seconds: F64) -> Stretch {
 }
 
 fn lesson_beat() -> News {
-  before = @room.setup()
   news = @room.beat()
-  if @room.mill.plan != before.plan {
-    // The class has built something. A tab that was asleep may not have heard of another's save.
-    notice_other_saves(before)
-    if not @is_overtaken { keep() }
-  }
-
+  kept_mill.keep_class_work(@room)
   if edit @watch is some(watched) { watched.keep_up(news, @room) }
   news
 }

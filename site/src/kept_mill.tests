@@ -2,11 +2,13 @@
 import random
 import shading { Vec2, vec2 }
 import test_tabs { BrowserTab, css, open_tab, wait }
-import ./pupil { figures, pour, pour_to_list_missing }
+import ./pupil { figures, pour, pour_to_list_missing, start_over }
 import ./rules/layout
 import ./rules/plans
+import ./rules/presets { Preset }
 import ./rules/primes
 import ./rules/samples
+import ./rules/teacher { Pour }
 import ./scene/paint
 import ./stored { kept_setup, open_with }
 import ./viewer { Viewer, is_board, is_brown, is_shade_of }
@@ -110,13 +112,13 @@ test "a browser gives back the largest mill to the last digit" {
     if plan.objection_to(at) is none { _ = plan.add_wheel(at, none) }
   }
 
-  before = setup.Setup { plan, pour: :counting, pace: 0, class_builds: false }
+  before = Setup { plan, pour: :counting, pace: 0, class_builds: false }
   tab = open_with([("mill", setup.write(before))])
 
   // Asking for a box moves the test to Chromium.
   expect tab.bounding_box(css("canvas")).width > 0
   tab.type("Pace", "10")
-  expect kept_setup(tab) == setup.Setup { ..before, pace: 10 }
+  expect kept_setup(tab) == Setup { ..before, pace: 10 }
 }
 
 test "if what's kept can't be used, the page opens as on a first visit and says so" {
@@ -163,7 +165,7 @@ type Step = start_over | undo | redo | build_it | pour | pace | toggle_class | l
 
 fn take_step(tab: BrowserTab, step: Step, choice: Int) {
   match step {
-    :start_over => pupil.start_over(tab, Preset.all[choice])
+    :start_over => start_over(tab, Preset.all[choice])
     :undo => tab.press("control+z")
     :redo => tab.press("control+shift+z")
     :build_it => if tab.count(css(".shortage button")) == 1 { tab.click(css(".shortage button")) }
