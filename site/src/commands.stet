@@ -1,6 +1,7 @@
 // The keyboard's shortcuts, and the sheet that explains the mill.
 import widgets/dialog
 import widgets/shortcuts { Command }
+import ./clock
 import ./session
 import ./tools { Tool }
 import ./viewpoint
@@ -30,7 +31,7 @@ pub fn hear(event: KeyEvent) {
   if session.is_in_trial and chosen is :pick(_) | :undo | :redo { return }
   match chosen {
     :pick(tool) => workbench.pick(tool)
-    :pause => session.toggle_pause()
+    :pause => clock.toggle_pause()
     :undo => workbench.step_back()
     :redo => workbench.step_forward()
     :stop_watching => viewpoint.stop_watching()

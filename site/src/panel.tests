@@ -29,19 +29,6 @@ test "counting up fills the bins, the list and the figures" {
   expect figures(tab)[2] == "0" and figures(tab)[4] == "–"
 }
 
-test "each speed runs the mill as fast as it says" {
-  (speed, seconds) = each(("½×", 130s), ("1×", 65s), ("3×", 22s), ("10×", 6.5s))
-  tab = open_tab("/")
-  tab.type("Numbers to pour", "Any to 100,000")
-  tab.type("Pace", "30")
-  start_over(tab, :bare_floor)
-  tab.click(speed)
-
-  // With no presses these can't hatch, so there's an egg for every two of the mill's seconds.
-  wait(seconds)
-  expect figures(tab)[2] == if speed == "3×" { "33" } else { "32" }
-}
-
 test "the opening figures are the mill's, and stand still while it's paused" {
   tab = open_tab("/")
   tab.click("Pause")

@@ -1,5 +1,6 @@
-// The classroom, any trial that's showing in its place, and their clock. They're kept here and not
-// with the picture, so they outlast the loss of the GPU.
+// The classroom, and any trial that's showing in its place. They're kept here and not with the
+// picture, so they outlast the loss of the GPU.
+import ./clock
 import ./keepsakes
 import ./kept_mill
 import ./rules/baskets { Basket, Eggs }
@@ -8,7 +9,7 @@ import ./rules/classroom { Classroom }
 import ./rules/egg { Verdict }
 import ./rules/finds { Find }
 import ./rules/layout { Layout }
-import ./rules/mill { Mill, News, beats_a_minute }
+import ./rules/mill { Mill, News }
 import ./rules/outcome { Outcome }
 import ./rules/presets { Preset }
 import ./rules/primes { Number }
@@ -16,13 +17,6 @@ import ./rules/teacher { Pace, Pour }
 import ./rules/trial { Trial }
 import ./rules/watch { Watch }
 import ./rules/work { Work }
-
-pub table Speed | label: Str | factor: F64 {
-  slow          | "½×"       | 0.5
-  normal        | "1×"       | 1.0
-  fast          | "3×"       | 3.0
-  racing        | "10×"      | 10.0
-}
 
 // A first visit opens partway through a lesson, with eggs on the tracks and a few already circling.
 const head_start = 250
@@ -42,12 +36,6 @@ pub var verdict: Verdict? = none
 
 // What guesses have cracked off since the lesson was last advanced.
 var untold = List<Find>()
-
-pub var speed = Speed.normal
-pub var is_paused = false
-
-// How far the present beat has got, from 0.0 to 1.0.
-pub var phase = 0.0
 
 // This goes up each time that the mill is replaced by a new one.
 pub var fresh_starts = 0
@@ -73,7 +61,7 @@ pub live work_shown = if @is_in_trial { @outcome?.work } else { @last_work }
 pub var trials_started = 0
 
 // A trial borrows the clock and the watch, so this is how the lesson had them.
-data Bookmark { speed: Speed, phase: F64, watch: Watch?, verdict: Verdict? }
+data Bookmark { clock: clock.Bookmark, watch: Watch?, verdict: Verdict? }
 
 var bookmark: Bookmark? = none
 
@@ -97,7 +85,8 @@ pub fn start_over(preset: Preset) {
   var fresh = Classroom.new(preset, new_seed())
   (fresh.teacher.pour, fresh.teacher.pace) = (@room.teacher.pour, @room.teacher.pace)
   if fresh.mill.plan != @room.mill.plan { @last_work = none }
-  (@room, @phase, @watch, @verdict) = (fresh, 0, none, none)
+  (@room, @watch, @verdict) = (fresh, none, none)
+  clock.restart_beat()
   @untold.clear()
   @fresh_starts += 1
   kept_mill.keep_change(@room)
@@ -143,14 +132,6 @@ pub fn set_class_builds(is_on: Bool) {
   kept_mill.keep_change(@room)
 }
 
-pub fn set_speed(chosen: Speed) { (@speed, @is_paused) = (chosen, false) }
-pub fn toggle_pause() { @is_paused = not @is_paused }
-
-// How much of the mill's time passes in this many real seconds.
-pub fn mill_seconds(real_seconds: F64) -> F64 {
-  if @is_paused { 0 } else { real_seconds * @speed.factor }
-}
-
 // The beats that began in a stretch of time, and the primes that were found by them, after any that
 // had been guessed since the stretch before.
 pub data Stretch { beats: List<News> = [], found: List<Find> = [] }
@@ -160,16 +141,15 @@ pub fn advance(seconds: F64) -> Stretch {
   var passed = Stretch {}
   if not @untold.is_empty() and not @is_in_trial { passed.found = replace(edit @untold, []) }
   if seconds > 0 and not @is_in_trial { @last_work = none }
-  @phase += seconds * F64(beats_a_minute) / 60
-  while @phase >= 1 and @outcome is none {
-    @phase -= 1
+  clock.advance(seconds)
+  while @outcome is none and clock.take_beat() {
     news = trial_beat() else lesson_beat()
     passed.found.append(finds.of_beat(news))
     passed.beats.push(news)
   }
 
   // A trial that's over stands at the end of its last beat.
-  @phase = min(@phase, 1)
+  clock.drop_due_beats()
   passed
 }
 
@@ -184,23 +164,27 @@ fn lesson_beat() -> News {
 
 pub fn start_trial(eggs: Eggs, of: Basket?) {
   if @is_in_trial { return }
-  @bookmark = Bookmark { speed: @speed, phase: @phase, watch: @watch, verdict: @verdict }
-  (@trial, @phase, @watch, @is_paused) = (Trial.new(@room.mill.plan, eggs), 0, none, false)
+  @bookmark = Bookmark { clock: clock.lend(), watch: @watch, verdict: @verdict }
+  (@trial, @watch) = (Trial.new(@room.mill.plan, eggs), none)
   (@basket, @verdict) = (of, none)
   @trials_started += 1
 }
 
 pub fn back_to_lesson() {
   left = @bookmark.take() else return
-  (@speed, @phase, @watch, @verdict) = (left.speed, left.phase, left.watch, left.verdict)
-  (@trial, @outcome, @standing, @is_skipping, @is_paused) = (none, none, none, false, true)
+  clock.give_back(left.clock)
+  (@watch, @verdict) = (left.watch, left.verdict)
+  (@trial, @outcome, @standing, @is_skipping) = (none, none, none, false)
 }
 
-pub fn skip_to_end() { (@is_skipping, @is_paused) = (true, false) }
+pub fn skip_to_end() {
+  @is_skipping = true
+  clock.resume()
+}
 
 // The page gets a turn after each few beats.
 task skip {
-  run while @is_skipping and not @is_paused
+  run while @is_skipping and not clock.is_paused
 
   while @outcome is none {
     for _ in 0..beats_skipped_at_once {

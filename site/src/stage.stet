@@ -6,6 +6,7 @@ import shading { vec2 }
 import extra/gestures
 import extra/zoomable/buttons
 import ./chimes
+import ./clock
 import ./hand
 import ./scene/instant { Instant }
 import ./scene/scene { Scene }
@@ -65,7 +66,7 @@ task play_unseen {
 
   loop {
     await sleep(250ms)
-    _ = session.advance(session.mill_seconds(0.25))
+    _ = session.advance(clock.mill_seconds(0.25))
   }
 }
 
@@ -77,7 +78,7 @@ fn aim(canvas: HTMLCanvasElement, part: F32, is_dragging: Bool) {
 }
 
 fn show_frame(edit scene: Scene, canvas: HTMLCanvasElement, real_seconds: F64) {
-  seconds = session.mill_seconds(real_seconds)
+  seconds = clock.mill_seconds(real_seconds)
   scene.advance(F32(seconds), F32(real_seconds))
   passed = session.advance(seconds)
   scene.hear(passed.beats, passed.found, session.mill())
@@ -96,7 +97,7 @@ fn instant_on(canvas: HTMLCanvasElement) -> Instant {
     viewpoint.lens.zoom(),
     pixel_ratio,
     session.mill().beats,
-    session.phase,
+    clock.phase,
   )
 }
 

@@ -2,11 +2,12 @@
 import icons { Icon }
 import widgets/menus
 import ./chimes
+import ./clock { Speed }
 import ./commands
 import ./hand
 import ./rules/presets { Preset }
 import ./rules/primes { press_primes }
-import ./session { Speed }
+import ./session
 import ./tools { Tool }
 import ./workbench
 
@@ -84,13 +85,13 @@ view Tools() {
 
 view Speeds() {
   <div class="segmented" role="group" aria-label="Speed">
-    <button aria-label="Pause" aria-pressed={session.is_paused} on.click={session.toggle_pause()}>
+    <button aria-label="Pause" aria-pressed={clock.is_paused} on.click={clock.toggle_pause()}>
       <Icon name={icons.pause}/>
     </button>
     for speed in Speed.all {
       <button
-        aria-pressed={speed == session.speed and not session.is_paused}
-        on.click={session.set_speed(speed)}
+        aria-pressed={speed == clock.speed and not clock.is_paused}
+        on.click={clock.set_speed(speed)}
       >
         {speed.label}
       </button>
