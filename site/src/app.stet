@@ -5,9 +5,9 @@ import ./commands
 import ./inspector { Inspector }
 import ./panel { BinCounts, Figures, Pouring, Shortage, Unkept }
 import ./results { Fates }
-import ./session
 import ./stage { Stage }
 import ./toolbar { Hint, Toolbar }
+import ./trial_run
 import ./trials { TrialPanel, Trials }
 
 view Page() {
@@ -18,10 +18,10 @@ view Page() {
     <BinCounts/>
     <aside class="panel">
       <Unkept/>
-      if session.is_in_trial {
+      if trial_run.is_on {
         <TrialPanel/>
         <Inspector/>
-        if session.outcome is some(outcome) { <Fates fates={outcome.fates}/> }
+        if trial_run.outcome is some(outcome) { <Fates fates={outcome.fates}/> }
       } else {
         <Shortage/>
         <Inspector/>

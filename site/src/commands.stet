@@ -2,8 +2,8 @@
 import widgets/dialog
 import widgets/shortcuts { Command }
 import ./clock
-import ./session
 import ./tools { Tool }
+import ./trial_run
 import ./viewpoint
 import ./workbench
 
@@ -28,7 +28,7 @@ pub fn open_help() { @shows_help = true }
 
 pub fn hear(event: KeyEvent) {
   chosen = @listener.press(event, commands) else return
-  if session.is_in_trial and chosen is :pick(_) | :undo | :redo { return }
+  if trial_run.is_on and chosen is :pick(_) | :undo | :redo { return }
   match chosen {
     :pick(tool) => workbench.pick(tool)
     :pause => clock.toggle_pause()

@@ -1,8 +1,9 @@
 // The box in which a pupil guesses a factor of the egg that's being watched, and the answer.
 import ./rules/egg { Verdict }
 import ./rules/primes { Number }
-import ./session
 import ./rules/typed_number { read_number }
+import ./session
+import ./watching
 
 type Refusal = unreadable | too_large(Number)
 
@@ -17,7 +18,7 @@ pub view GuessBox(rest: Number) {
 
   fn submit() {
     // This is the second half of a double click, so it leaves things as the first did.
-    if session.verdict is not none and not @has_typed { return Window.focus("guess") }
+    if watching.verdict is not none and not @has_typed { return Window.focus("guess") }
 
     guess = read_number(@typed) else {
       @refusal = :unreadable
@@ -47,7 +48,7 @@ pub view GuessBox(rest: Number) {
   if @refusal is some(refusal) { <p class="danger" role="alert">{refusal.reason(rest)}</p> }
 
   // Beside a refusal, an earlier "Yes!" would seem to be about the guess that was refused.
-  <Answer verdict={if @refusal is none { session.verdict } else { none }}/>
+  <Answer verdict={if @refusal is none { watching.verdict } else { none }}/>
 }
 
 fn Refusal.reason(self, rest: Number) -> Text {

@@ -7,6 +7,7 @@ import ./scene/marks { Mark }
 import ./scene/paint
 import ./session
 import ./tools { Change }
+import ./trial_run
 import ./viewpoint
 import ./workbench
 
@@ -25,7 +26,7 @@ var gripped: WheelId? = none
 pub fn is_dragging() -> Bool { @gripped is not none or @pointers.count() > 0 }
 
 // In a trial, no tool does anything, so every drag moves the view and a click only picks an egg.
-fn tool_grips() -> Bool { workbench.tool.grips() and not session.is_in_trial }
+fn tool_grips() -> Bool { workbench.tool.grips() and not trial_run.is_on }
 
 pub fn press(event: PointerEvent) {
   if event.button != 0 { return }
@@ -118,7 +119,7 @@ fn wheel_under_cursor() -> WheelId? { session.room.mill.plan.wheel_under(try pla
 
 // The change that would be made if the pointer were let go, or clicked, now.
 fn pending() -> Change? {
-  if session.is_in_trial { return none }
+  if trial_run.is_on { return none }
   at = try place_under_cursor()
   mill = session.room.mill
   if @gripped is some(wheel) { return workbench.tool.on_drop(mill.plan, wheel, at) }
@@ -144,7 +145,7 @@ fn aim_marks() -> List<Mark> {
 
 // What the tool is about to do. If there's nothing to show for that, it's the wheel that it's over.
 fn tool_marks() -> List<Mark> {
-  if session.is_in_trial { return [] }
+  if trial_run.is_on { return [] }
   planned = pending().map(change => change.marks(session.room.mill.plan)) else []
   if not planned.is_empty() { return planned }
   wheel = wheel_under_cursor() else return []

@@ -4,21 +4,23 @@ import ./guessing { Answer, GuessBox }
 import ./rules/bins { Bin }
 import ./rules/primes { press_primes }
 import ./rules/roller { Roller }
-import ./session
-import ./viewpoint
 import ./rules/typed_number { read_number }
+import ./session
+import ./trial_run
+import ./viewpoint
+import ./watching
 
 pub view Inspector() {
   // It takes the focus if the egg hatches while that's in the box for guesses.
   <section class="inspector" tabindex="-1">
     <h2>"Watch one egg"</h2>
-    if not session.is_in_trial { <Request/> }
-    if session.watch is some(watch) {
+    if not trial_run.is_on { <Request/> }
+    if watching.watch is some(watch) {
       match watch {
         :asked_for(number) => <p>"{number.with_commas()} is {place_in_line()}."</p>
         :hatched(factors) => {
           <p class="sum"><Equation number={factors.number} pieces={factors.pieces}/></p>
-          <Answer verdict={session.verdict}/>
+          <Answer verdict={watching.verdict}/>
         }
         :rolling(_) => if watch.roller(session.mill()) is some(roller) {
           <Progress roller={roller}/>
@@ -27,7 +29,7 @@ pub view Inspector() {
       <button class="small" on.click={viewpoint.stop_watching()}>"Stop watching"</button>
     } else {
       <p class="muted">
-        if session.is_in_trial { "Click any egg, or " } else { "Or click any egg, or " }
+        if trial_run.is_on { "Click any egg, or " } else { "Or click any egg, or " }
         <button class="link" disabled={session.mill().rollers.is_empty()} on.click={watch_oldest()}>
           "find the oldest"
         </button>
@@ -60,7 +62,9 @@ view Request() {
     if @is_spent { return }
     number = read_number(@typed)
     @is_refused = number is none
-    viewpoint.watch(:asked_for(number else return))
+    asked = number else return
+    session.ask_for(asked)
+    viewpoint.watch(:asked_for(asked))
     (@typed, @is_spent) = ("", true)
   }
 
@@ -89,7 +93,7 @@ view Progress(roller: Roller) {
       <Equation number={roller.egg.number} pieces={roller.egg.pieces} rest={roller.egg.rest}/>
     }
   </p>
-  if session.is_in_trial {
+  if trial_run.is_on {
     <p class="muted">"There's no guessing in a trial, which only tests the floor."</p>
   } else {
     <GuessBox key={roller.id} rest={roller.egg.rest}/>

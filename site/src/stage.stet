@@ -11,6 +11,7 @@ import ./hand
 import ./scene/instant { Instant }
 import ./scene/scene { Scene }
 import ./session
+import ./trial_run
 import ./viewpoint
 import ./workbench
 
@@ -48,11 +49,11 @@ task play {
     real_seconds = min((this_frame - last_frame) / 1000, longest_frame)
     last_frame = this_frame
     aim(canvas, F32(1 - (real_seconds * -2.5).exp()), is_dragging: hand.is_dragging())
-    if session.is_in_trial and trial_scene?.0 != session.trials_started {
-      trial_scene = (session.trials_started, Scene(session.mill()))
+    if trial_run.is_on and trial_scene?.0 != trial_run.started {
+      trial_scene = (trial_run.started, Scene(session.mill()))
     }
 
-    if session.is_in_trial and edit trial_scene is some((_, scene)) {
+    if trial_run.is_on and edit trial_scene is some((_, scene)) {
       show_frame(edit scene, canvas, real_seconds)
     } else {
       show_frame(edit lesson_scene, canvas, real_seconds)
@@ -87,7 +88,7 @@ fn show_frame(edit scene: Scene, canvas: HTMLCanvasElement, real_seconds: F64) {
   scene.follow(session.mill(), now, F32(seconds), F32(real_seconds))
   viewpoint.see_eggs(scene.sky.positions, scene.sky.crowd_extent(session.mill(), now))
   marks = viewpoint.watch_marks() + hand.marks()
-  scene.draw(canvas, session.mill(), marks, session.work_shown, now)
+  scene.draw(canvas, session.mill(), marks, trial_run.work_shown, now)
 }
 
 fn instant_on(canvas: HTMLCanvasElement) -> Instant {
@@ -107,7 +108,7 @@ pub view Stage() {
       role="img"
       aria-label="A mill on a chalkboard, where numbered eggs roll along tracks from press to press, and primes drop into colored bins."
       tabindex="0"
-      class={if session.is_in_trial { "in-trial" } else { "with-{workbench.tool.name}" }}
+      class={if trial_run.is_on { "in-trial" } else { "with-{workbench.tool.name}" }}
       on.mount={@screen = element}
       on.pointerdown={hand.press(event)}
       on.pointermove={hand.move(event)}

@@ -7,8 +7,8 @@ import ./commands
 import ./hand
 import ./rules/presets { Preset }
 import ./rules/primes { press_primes }
-import ./session
 import ./tools { Tool }
+import ./trial_run
 import ./workbench
 
 pub view Toolbar() {
@@ -20,7 +20,7 @@ pub view Toolbar() {
         class="ghost icon"
         aria-label="Undo"
         data-tip="Undo"
-        disabled={session.is_in_trial or not workbench.history.can_undo()}
+        disabled={trial_run.is_on or not workbench.history.can_undo()}
         on.click={workbench.step_back()}
       >
         <Icon name={icons.undo_2}/>
@@ -29,7 +29,7 @@ pub view Toolbar() {
         class="ghost icon"
         aria-label="Redo"
         data-tip="Redo"
-        disabled={session.is_in_trial or not workbench.history.can_redo()}
+        disabled={trial_run.is_on or not workbench.history.can_redo()}
         on.click={workbench.step_forward()}
       >
         <Icon name={icons.redo_2}/>
@@ -73,7 +73,7 @@ view Tools() {
     for tool in Tool.all {
       <button
         aria-pressed={tool == workbench.tool}
-        disabled={session.is_in_trial}
+        disabled={trial_run.is_on}
         on.click={workbench.pick(tool)}
       >
         <Icon name={icon_of(tool)}/>
@@ -100,7 +100,7 @@ view Speeds() {
 }
 
 view StartOver() {
-  <menus.Menu class="ghost" disabled={session.is_in_trial}>
+  <menus.Menu class="ghost" disabled={trial_run.is_on}>
     view label() { "Start over" }
     for preset in Preset.all {
       <menus.MenuItem on.click={workbench.start_over(preset)}>{preset.title}</menus.MenuItem>
@@ -113,18 +113,18 @@ pub view Hint() {
   live prime: Int = workbench.prime.value
 
   <div class="hint">
-    if workbench.tool == :press and not session.is_in_trial {
+    if workbench.tool == :press and not trial_run.is_on {
       <select aria-label="Prime to press" value={@prime} on.change={workbench.pick_prime(value)}>
         for choice in press_primes key choice.value {
           <option value="{choice.value}">"Press for {choice.value}"</option>
         }
       </select>
     }
-    if session.is_in_trial and hand.is_aiming_by_keys {
+    if trial_run.is_on and hand.is_aiming_by_keys {
       <p>"Aim with the arrows, + and −. Enter picks an egg to watch."</p>
-    } else if session.outcome is not none {
+    } else if trial_run.outcome is not none {
       <p>"Each press shows its number of tests, and the bolder tracks carried more eggs."</p>
-    } else if session.is_in_trial {
+    } else if trial_run.is_on {
       <p>"This is a trial. Nothing can be built or poured until you go back to the lesson."</p>
     } else if hand.is_aiming_by_keys {
       <p>"Aim with the arrows, + and −. Enter clicks, and Space starts or ends a drag."</p>

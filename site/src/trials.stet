@@ -5,6 +5,7 @@ import ./rules/baskets { Basket }
 import ./rules/outcome { whole_seconds }
 import ./rules/trial { Trial, most_seconds }
 import ./session
+import ./trial_run
 import ./workbench
 
 const own_list = "own_list"
@@ -27,7 +28,7 @@ pub view Trials() {
       }
     }
 
-    session.start_trial(eggs, @basket)
+    trial_run.start(session.room.mill.plan, eggs, @basket)
     Window.focus("trial")
   }
 
@@ -56,7 +57,7 @@ pub view Trials() {
       if @refusal is some(reason) { <p class="danger" role="alert">{reason}</p> }
     </form>
     <Bests/>
-    if session.work_shown is not none {
+    if trial_run.work_shown is not none {
       <p class="muted">
         "The floor shows the last trial's work, until the lesson runs or the layout changes."
       </p>
@@ -85,31 +86,35 @@ view Bests() {
 }
 
 fn go_back() {
-  session.back_to_lesson()
+  trial_run.leave()
   Window.focus("run-trial")
 }
 
 pub view TrialPanel() {
-  live best = if session.basket is some(basket) { keepsakes.best_for(basket)?.score } else { none }
+  live best = if trial_run.basket is some(basket) {
+    keepsakes.best_for(basket)?.score
+  } else {
+    none
+  }
 
   <section id="trial" class="trial" tabindex="-1" aria-labelledby="trial-title">
-    <h2 id="trial-title">"Trial: {session.basket?.title else own_title}"</h2>
+    <h2 id="trial-title">"Trial: {trial_run.basket?.title else own_title}"</h2>
     <div class="row">
       <button class="small" on.click={go_back()}>"Back to the lesson"</button>
-      if session.outcome is none {
-        <button class="small" aria-busy={session.is_skipping} on.click={session.skip_to_end()}>
+      if trial_run.outcome is none {
+        <button class="small" aria-busy={trial_run.is_skipping} on.click={trial_run.skip_to_end()}>
           "Skip to the end"
         </button>
       }
     </div>
     <p class="verdict" role="status">
-      if session.outcome is some(outcome) { {results.verdict(outcome, session.standing)} }
+      if trial_run.outcome is some(outcome) { {results.verdict(outcome, trial_run.standing)} }
     </p>
-    if session.outcome is some(outcome) {
+    if trial_run.outcome is some(outcome) {
       <results.Scores score={outcome.score} best={@best}/>
       <results.TestCounts plan={session.room.mill.plan} work={outcome.work}/>
-    } else if session.trial is some(trial) {
-      <Progress trial={trial}/>
+    } else if trial_run.current is some(run) {
+      <Progress trial={run.trial}/>
     }
   </section>
 }

@@ -7,6 +7,7 @@ import ./rules/watch { Watch }
 import ./scene/marks { Mark }
 import ./scene/paint
 import ./session
+import ./watching
 
 const close_up_zoom = 64.0
 
@@ -46,7 +47,7 @@ pub fn egg_near(at: Vec2) -> Int? {
 }
 
 fn watched_position() -> Vec2? {
-  :rolling(id) = try session.watch else return none
+  :rolling(id) = try watching.watch else return none
   @egg_positions.get(id)
 }
 
@@ -54,7 +55,7 @@ fn watched_position() -> Vec2? {
 pub fn watch_marks() -> List<Mark> {
   at = watched_position() else return []
   var rings: List<Mark> = [Mark.ring(at, 0.8, paint.chalk)]
-  if session.watch is some(watch) and watch.roller(session.mill())?.errand is some(route) {
+  if watching.watch is some(watch) and watch.roller(session.mill())?.errand is some(route) {
     color = paint.color_of(route.prime.value)
     rings.push(Mark.round_wheel(session.room.mill.plan.center(route.wheel), color))
   }
@@ -63,12 +64,12 @@ pub fn watch_marks() -> List<Mark> {
 }
 
 pub fn watch(take chosen: Watch) {
-  session.set_watch(chosen)
+  watching.choose(chosen)
   @subject = :watched_egg
 }
 
 pub fn stop_watching() {
-  session.set_watch(none)
+  watching.choose(none)
   if @subject == :watched_egg { show_all() }
 }
 
