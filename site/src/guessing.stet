@@ -1,50 +1,34 @@
 // The box in which a pupil guesses a factor of the egg that's being watched, and the answer.
+import ./number_box { NumberBox }
 import ./rules/egg { Verdict }
 import ./rules/primes { Number }
-import ./rules/typed_number { read_number }
 import ./session
 import ./watching
 
 type Refusal = unreadable | too_large(Number)
 
-// Whether anything has been typed since a guess was last taken. Like the answer, it outlasts a
-// trial.
-var has_typed = false
-
 // `rest` is what's left in the egg's shell.
 pub view GuessBox(rest: Number) {
-  var typed = ""
   var refusal: Refusal? = none
 
-  fn submit() {
-    // This is the second half of a double click, so it leaves things as the first did.
-    if watching.verdict is not none and not @has_typed { return Window.focus("guess") }
-
-    guess = read_number(@typed) else {
-      @refusal = :unreadable
-      return
+  fn try_guess(typed: Number?) -> Bool {
+    @refusal = match typed {
+      none => :unreadable
+      some(guess) => if session.guess(guess) { none } else { :too_large(guess) }
     }
 
-    if session.guess(guess) {
-      (@typed, @refusal, @has_typed) = ("", none, false)
-      Window.focus("guess")
-    } else {
-      @refusal = :too_large(guess)
-    }
+    @refusal is none
   }
 
-  <form class="request" on.submit={submit()}>
-    <input
-      id="guess"
-      aria-label="Guess a factor"
-      placeholder="Guess a factor"
-      inputmode="numeric"
-      autocomplete="off"
-      value={edit @typed}
-      on.input={@has_typed = true}
-    />
-    <button>"Try it"</button>
-  </form>
+  <NumberBox
+    id="guess"
+    label="Guess a factor"
+    button="Try it"
+    autocomplete="off"
+    latch={watching.guess_latch}
+    offer={try_guess}
+    on.taken={Window.focus("guess")}
+  />
   if @refusal is some(refusal) { <p class="danger" role="alert">{refusal.reason(rest)}</p> }
 
   // Beside a refusal, an earlier "Yes!" would seem to be about the guess that was refused.

@@ -1,10 +1,10 @@
 // The panel for one egg: its pieces, the tests that it remembers, and where it's going.
 import ./equation { Equation }
 import ./guessing { Answer, GuessBox }
+import ./number_box { NumberBox }
 import ./rules/bins { Bin }
-import ./rules/primes { press_primes }
+import ./rules/primes { Number, press_primes }
 import ./rules/roller { Roller }
-import ./rules/typed_number { read_number }
 import ./session
 import ./trial_run
 import ./viewpoint
@@ -50,34 +50,20 @@ fn watch_oldest() {
   }
 }
 
-// Whether a number has been taken, with nothing typed since. The second half of a double click then
-// isn't told off for the empty box.
-var is_spent = false
+live request_latch = number_box.latch()
 
 view Request() {
-  var typed = ""
   var is_refused = false
 
-  fn submit() {
-    if @is_spent { return }
-    number = read_number(@typed)
-    @is_refused = number is none
-    asked = number else return
-    session.ask_for(asked)
-    viewpoint.watch(:asked_for(asked))
-    (@typed, @is_spent) = ("", true)
+  fn pour(typed: Number?) -> Bool {
+    @is_refused = typed is none
+    number = typed else return false
+    session.ask_for(number)
+    viewpoint.watch(:asked_for(number))
+    true
   }
 
-  <form class="request" on.submit={submit()}>
-    <input
-      aria-label="Your own number"
-      placeholder="Your own number"
-      inputmode="numeric"
-      value={edit @typed}
-      on.input={@is_spent = false}
-    />
-    <button>"Pour"</button>
-  </form>
+  <NumberBox label="Your own number" button="Pour" latch={@request_latch} offer={pour}/>
   if @is_refused {
     <p class="danger" role="alert">"Choose a whole number from 2 to 100,000."</p>
   }
