@@ -3,15 +3,17 @@
 import storage
 import widgets/toasts
 import ./rules/classroom { Classroom }
+import ./rules/presets { Preset }
 import ./rules/setup { Setup }
 
 const mill_key = "mill"
 
-pub fn first_visit() -> Setup { Classroom.new(:spiral, 1).setup() }
+// What the page opens with if no mill is kept.
+pub const first_preset = Preset.spiral
 
 live slot = storage.slot(
   mill_key,
-  first_visit(),
+  Classroom.new(first_preset, 1).setup(),
   from_text: setup.read,
   to_text: setup.write,
   shows_notice: false,
@@ -44,18 +46,16 @@ task tell_if_unreadable {
 }
 
 // Call this after each change by hand.
-pub fn keep_change(room: Classroom) {
-  @ours = room.setup()
+pub fn keep_change(take changed: Setup) {
+  @ours = changed
   save()
 }
 
-// Call this after each beat, in case the class has built something.
-pub fn keep_class_work(room: Classroom) {
-  if room.mill.plan == @ours.plan { return }
-
+// Call this after the class has built something.
+pub fn keep_class_work(take grown: Setup) {
   // A tab that was asleep may not have heard of another's save.
   notice_other_saves()
-  @ours = room.setup()
+  @ours = grown
   if not @is_overtaken { save() }
 }
 

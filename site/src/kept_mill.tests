@@ -5,7 +5,6 @@ import test_tabs { BrowserTab, css, open_tab, wait }
 import ./pupil { figures, pour, pour_to_list_missing, start_over }
 import ./rules/layout
 import ./rules/plans
-import ./rules/presets { Preset }
 import ./rules/primes
 import ./rules/samples
 import ./rules/teacher { Pour }

@@ -36,7 +36,7 @@ pub fn mill() -> Mill {
 fn new_seed() -> Int { Random.below(1_000_000) }
 
 pub fn opening_room() -> Classroom {
-  var opening = Classroom.reopened(kept_mill.first_visit(), 1)
+  var opening = Classroom.new(kept_mill.first_preset, 1)
   opening.class_builds = false
   for _ in 0..head_start { _ = opening.beat() }
   opening.class_builds = true
@@ -53,7 +53,7 @@ pub fn start_over(preset: Preset) {
   clock.restart_beat()
   @untold.clear()
   @fresh_starts += 1
-  kept_mill.keep_change(@room)
+  kept_mill.keep_change(@room.setup())
 }
 
 pub fn ask_for(number: Number) { @room.ask_for(number) }
@@ -74,22 +74,22 @@ pub fn rebuild(plan: Layout) {
   @room.rebuild(plan)
   if not is_a_change { return }
   trial_run.wipe_marks()
-  kept_mill.keep_change(@room)
+  kept_mill.keep_change(@room.setup())
 }
 
 pub fn set_pour(pour: Pour) {
   @room.teacher.pour = pour
-  kept_mill.keep_change(@room)
+  kept_mill.keep_change(@room.setup())
 }
 
 pub fn set_pace(pace: Pace) {
   @room.teacher.pace = pace
-  kept_mill.keep_change(@room)
+  kept_mill.keep_change(@room.setup())
 }
 
 pub fn set_class_builds(is_on: Bool) {
   @room.class_builds = is_on
-  kept_mill.keep_change(@room)
+  kept_mill.keep_change(@room.setup())
 }
 
 // The beats that began in a stretch of time, and the primes that were found by them, after any that
@@ -114,8 +114,9 @@ pub fn advance(seconds: F64) -> Stretch {
 }
 
 fn lesson_beat() -> News {
+  before = @room.mill.plan
   news = @room.beat()
-  kept_mill.keep_class_work(@room)
-  watching.keep_up(news, @room)
+  if @room.mill.plan != before { kept_mill.keep_class_work(@room.setup()) }
+  watching.keep_up(news, @room.requests.size, @room.mill.poured)
   news
 }

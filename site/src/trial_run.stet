@@ -31,7 +31,7 @@ pub type Run {
 
 pub var current: Run? = none
 
-// A view that reads these in place of `current` isn't drawn again at each beat.
+// The parts of it that other files read.
 pub live is_on = @current is not none
 pub live basket = @current?.basket
 pub live watch = @current?.watch

@@ -1,7 +1,6 @@
 // The egg that's being watched, and what came of guessing at it. A trial has a watch of its own, so
 // the lesson's is still there afterward.
 import ./number_box
-import ./rules/classroom { Classroom }
 import ./rules/egg { Verdict }
 import ./rules/mill { News }
 import ./rules/watch { Watch }
@@ -27,7 +26,8 @@ pub fn choose(take chosen: Watch?) {
 
 pub fn note_verdict(given: Verdict) { @lesson_verdict = given }
 
-// Call this after each of the lesson's beats.
-pub fn keep_up(news: News, room: Classroom) {
-  if edit @lesson_watch is some(watched) { watched.keep_up(news, room) }
+// Call this after each of the lesson's beats. It isn't given the classroom, which would then be
+// copied at the next beat.
+pub fn keep_up(news: News, in_line: Int, poured: Int) {
+  if edit @lesson_watch is some(watched) { watched.keep_up(news, in_line, poured) }
 }

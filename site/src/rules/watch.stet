@@ -1,5 +1,4 @@
 // One egg that someone is watching, from before it's poured until after it has hatched.
-import ./classroom { Classroom }
 import ./egg { Factors }
 import ./mill { Mill, News }
 import ./primes { Number }
@@ -7,11 +6,12 @@ import ./roller { Roller }
 
 pub type Watch = asked_for(Number) | rolling(id: Int) | hatched(Factors)
 
-// Call this after each beat.
-pub fn Watch.keep_up(edit self, news: News, room: Classroom) {
+// Call this after each beat, with how many numbers are still in line, and how many have been
+// poured.
+pub fn Watch.keep_up(edit self, news: News, in_line: Int, poured: Int) {
   // The number that's being watched was the last in line, so it's the egg that has just been
   // poured.
-  if self is :asked_for(_) and room.requests.is_empty() { self = :rolling(room.mill.poured - 1) }
+  if self is :asked_for(_) and in_line == 0 { self = :rolling(poured - 1) }
   @hear(news)
 }
 

@@ -1,3 +1,4 @@
+import ./classroom { Classroom }
 import ./helpers { prime }
 
 test "a number that's asked for goes in ahead of the teacher's, and is watched until it hatches" {
@@ -6,7 +7,8 @@ test "a number that's asked for goes in ahead of the teacher's, and is watched u
   for _ in 0..100 { _ = room.beat() }
   room.ask_for(1001)
   for _ in 0..1000 {
-    watch.keep_up(room.beat(), room)
+    news = room.beat()
+    watch.keep_up(news, room.requests.size, room.mill.poured)
     if watch.roller(room.mill) is some(roller) { expect roller.egg.number == 1001 }
   }
 
