@@ -28,7 +28,7 @@ Now compare two layouts. "Needles in a haystack" hides ten primes, from 2,003 up
 4. Under "Trials", choose "Needles in a haystack". Click "Run a trial", and then "Skip to the end". The result is 10 buried in 198 s. All ten are circling for 37, since this spiral's presses stop at 31.
 5. Click "Back to the lesson", start over with "One long loop", and run the trial again in the same way. The result is 0 buried in 357 s. The loop is slower, but it buries none, so the panel says "That's a new best!"
 
-Then try to beat it. Track lays a track when you drag from wheel to wheel, and Press, Move and Erase build, move and remove things.
+Then try to beat it. Track lays a track when you drag from wheel to wheel, and Press, Move and Erase build, move and remove things. Back in the lesson, you can also choose what's poured, turn up the pace, or run at ten times the speed.
 
 ## What's proved, and what's only tested
 
@@ -64,7 +64,7 @@ The other rules are [below](#the-rules). Those that are marked **Proved** hold j
 ### Pouring
 
 - Every number from 2 to 100,000 can come up. "A lesson" has numbers of every size, but holds back those that need presses far beyond the mill's. With 14 eggs in the air, it keeps to numbers that the mill can finish. The other choices hold nothing back.
-- **Proved:** The teacher pours nothing while 48 eggs are in the air. In "A lesson" the limit is 14 instead, but only if the hopper can't reach presses for all of 2, 3, 5 and 7 (teacher.stet).
+- **Proved:** The teacher pours nothing while 48 eggs are in the air, unless "A lesson" is being poured. Then the teacher stops at 14, but only if the hopper can't reach presses for all of 2, 3, 5 and 7 (teacher.stet).
 - Those limits don't hold back your own numbers or a trial's, and the panel says when the teacher is waiting.
 - **Proved:** A number of your own only leaves the line by being poured in its turn, or by Start over. It's in within 35 seconds of becoming first in line. Meanwhile the teacher pours nothing, no other egg comes onto the hopper's wheel, and it takes any pocket there that's free. No egg is lifted early, lost or changed to let it in (classroom.stet, mill.stet).
 - **Proved:** The hopper takes an egg whenever its wheel is empty (mill.stet).
@@ -111,7 +111,7 @@ The set baskets are "2 to 100", "Needles in a haystack" and "The top hundred". "
 
 Each set basket keeps its best result, with its figures and its floor but not its list of eggs. "Use this layout" brings back that floor, as one change.
 
-- **Proved:** A result replaces a best just when it has fewer buried, or as many in fewer seconds. It's judged against the better of the kept best and any that this tab couldn't save (best.stet).
+- **Proved:** A result replaces a best just when it has fewer buried, or as many in fewer seconds. Of the kept best and one that this tab couldn't save, the better is the one that counts. That the page offers each finished trial to the right best, and saves the winner, is only tested (best.stet).
 - While the browser can save, a better result is never lost to a worse one. If it can't, the tab holds on to its best, and warns for as long as that's better than the kept one. When a trial of that basket next finishes and the browser can save, the best of the three is kept. A reload before then loses it, as the warning says.
 - A best that can't be read, whose floor breaks the mill's rules, or whose figures are out of range is dropped with a notice. Every real result is in range.
 
